@@ -1,0 +1,36 @@
+// Small pictures for tests.
+import random
+import ./bitmap { Bitmap }
+
+// Draws rows such as "#..#", where # is ink.
+pub fn drawn(rows: [Str]) -> Bitmap {
+  Bitmap.by_pixels(rows[0].size, rows.size, (x, y) => rows[y][x] == '#')
+}
+
+// These fall on both sides of a byte's edge and a word's.
+pub table Width | pixels: Int {
+  one           | 1
+  nine          | 9
+  under_a_word  | 63
+  a_word        | 64
+  over_a_word   | 65
+  three_words   | 150
+}
+
+pub table Density | chance: F64 {
+  white           | 0.0
+  specks          | 0.01
+  light           | 0.1
+  half            | 0.5
+  dark            | 0.95
+  black           | 1.0
+}
+
+pub type Height = Int where 1 <= it <= 70
+
+pub data Speckle { density: Density, seed: u16 }
+
+pub fn Speckle.picture(self, width: Width, height: Height) -> Bitmap {
+  var rng = random.new(@seed)
+  Bitmap.by_pixels(width.pixels, height, (_, _) => rng.chance(@density.chance))
+}
