@@ -9,12 +9,15 @@ pub const max_side = 65_535
 
 pub type Side = Int where 1 <= it <= max_side
 
-// The bits past the right edge are always 0, so they never count as ink or as a difference.
 pub type Bitmap {
   pub readonly width: Side,
   pub readonly height: Side,
   pub readonly words: List<u64>,
 } where words.size == columns_for(width) * height
+  // The bits past the right edge are 0, so they never count as ink or as a difference.
+  claim every i in @words.size - @height..@words.size { @words[i] & ~last_word_mask(@width) == 0 }
+
+fn last_word_mask(width: Side) -> u64 { u64.max_value() <<% (63 - (width - 1) % 64) }
 
 pub fn columns_for(width: Side) -> Int { (width + 63) / 64 }
 
@@ -32,8 +35,8 @@ pub inline fn Bitmap.by_columns(width: Side, height: Side, fill: fn(Int, edit [u
     fill(column, edit words[column * height..(column + 1) * height])
   }
 
-  inside = u64.max_value() <<% (columns * 64 - width)
-  for edit word in words[(columns - 1) * height..] { word &= inside }
+  inside = last_word_mask(width)
+  for i in words.size - height..words.size { words[i] &= inside }
   Bitmap { width, height, words }
 }
 

@@ -1,0 +1,32 @@
+import ./pictures { Height, Speckle, Width }
+
+test "marks come back exactly, over any print" (
+  marks: Speckle,
+  print: Speckle,
+  width: Width,
+  height: Height,
+) {
+  under = print.picture(width, height)
+  over = marks.picture(width, height)
+  expect decode(encode(over, under), under) == over
+}
+
+test "no marks take almost no room" {
+  white = Bitmap.white(2480, 3508)
+  expect encode(white, white).size < 12
+}
+
+test "input that's cut short is refused" {
+  print = Speckle { density: :light, seed: 1 }.picture(:three_words, 40)
+  input = encode(Speckle { density: :light, seed: 2 }.picture(:three_words, 40), print)
+  expect decode(input[..each(0, 3, input.size - 1)], print) is none
+}
+
+test "bytes that no encoder wrote don't crash the decoder" (
+  input: List<u8>,
+  print: Speckle,
+  width: Width,
+) {
+  marks = decode(input, print.picture(width, 40))
+  expect marks is none or marks?.width == width.pixels
+}
