@@ -63,3 +63,48 @@ pub fn Bitmap.column(self, column: Int) -> [u64] {
 pub fn Bitmap.is_ink(self, x: Int, y: Int) -> Bool {
   0 <= x < @width and 0 <= y < @height and (@words[x / 64 * @height + y] >> (63 - x % 64)) & 1 == 1
 }
+
+pub simd fn Bitmap.ink(self) -> Int {
+  var count = u64(0)
+  for word in @words { count +%= u64(word.count_ones()) }
+  Int(count)
+}
+
+// Combines two pictures of one size, a word at a time.
+pub inline fn Bitmap.combined(self, other: Bitmap, combine: fn(u64, u64) -> u64) -> Bitmap {
+  require other.width == @width, other.height == @height
+
+  Bitmap.by_columns(@width, @height, (column, edit words) => {
+    mine = @column(column)
+    theirs = other.column(column)
+    for y in 0..words.size { words[y] = combine(mine[y], theirs[y]) }
+  })
+}
+
+// A distance is counted in steps up, down, left or right. It's never less than the straight line.
+pub type Distance = Int where 0 <= it < 64
+
+// Returns the picture with every pixel inked that's within the distance of ink.
+pub simd fn Bitmap.grown(self, distance: Distance) -> Bitmap {
+  claim result.width == @width and result.height == @height
+
+  white = List.filled(@height, u64(0))
+  var padded = List.filled(@height + 2, u64(0))
+  Bitmap.by_columns(@width, @height, (column, edit words) => {
+    left = if column > 0 { @column(column - 1) } else { white[..] }
+    here = @column(column)
+    right = if column + 1 < @columns() { @column(column + 1) } else { white[..] }
+
+    // Ink that's moved `sideways` joins in that pass, so the passes that are left spread it up and
+    // down by the rest of the distance.
+    words.copy_from(here)
+    for sideways in 1..=distance {
+      padded[1..=@height].copy_from(words)
+      for y in 0..words.size {
+        from_left = (here[y] >> sideways) | (left[y] <<% (64 - sideways))
+        from_right = (here[y] <<% sideways) | (right[y] >> (64 - sideways))
+        words[y] = padded[y] | padded[y + 1] | padded[y + 2] | from_left | from_right
+      }
+    }
+  })
+}

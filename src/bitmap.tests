@@ -1,4 +1,4 @@
-import ./pictures { drawn }
+import ./pictures { Height, Speckle, Width, drawn, has_ink_near }
 
 test "the leftmost pixel is the highest bit, and columns come one after another" {
   picture = Bitmap.by_pixels(65, 2, (x, y) => (x, y) == (0, 0) or (x, y) == (64, 1))
@@ -14,4 +14,25 @@ test "everything outside a picture is white" {
 test "ink past the right edge is dropped" {
   picture = Bitmap.by_columns(3, 1, (_, edit words) => words.fill(u64.max_value()))
   expect picture == drawn(["###"])
+}
+
+type Near = Int where 0 <= it <= 4
+
+test "growing agrees with a search around each pixel" (
+  ink: Speckle,
+  width: Width,
+  height: Height,
+  distance: Near,
+) {
+  picture = ink.picture(width, height)
+  expect picture.grown(distance)
+    == Bitmap.by_pixels(width.pixels, height, (x, y) => has_ink_near(picture, x, y, distance))
+}
+
+test "a dot grows into a diamond, at every distance" {
+  dot = Bitmap.by_pixels(200, 70, (x, y) => (x, y) == (100, 3))
+  for distance in 0..64 {
+    expect dot.grown(distance)
+      == Bitmap.by_pixels(200, 70, (x, y) => (x - 100).abs() + (y - 3).abs() <= distance)
+  }
 }

@@ -34,3 +34,15 @@ pub fn Speckle.picture(self, width: Width, height: Height) -> Bitmap {
   var rng = random.new(@seed)
   Bitmap.by_pixels(width.pixels, height, (_, _) => rng.chance(@density.chance))
 }
+
+// The slow and obvious way to ask whether there's ink within a distance of a pixel.
+pub fn has_ink_near(picture: Bitmap, x: Int, y: Int, distance: Int) -> Bool {
+  for dy in -distance..=distance {
+    rest = distance - dy.abs()
+    for dx in -rest..=rest {
+      if picture.is_ink(x + dx, y + dy) { return true }
+    }
+  }
+
+  false
+}
