@@ -108,3 +108,38 @@ pub simd fn Bitmap.grown(self, distance: Distance) -> Bitmap {
     }
   })
 }
+
+// Fills each word of `rows` with 64 pixels, starting at (x, y) and going down. Those outside the
+// picture are white.
+pub inline fn Bitmap.read(self, x: Int, y: Int, edit rows: [u64]) {
+  column = x >> 6
+  shift = x & 63
+  if 0 <= column < @columns() - 1 and 0 <= y <= @height - rows.size {
+    first = column * @height + y
+    left = @words[first..first + rows.size]
+    right = @words[first + @height..first + @height + rows.size]
+    for i in 0..rows.size {
+      rows[i] = (left[i] <<% shift) | ((right[i] >> 1) >> (63 - shift))
+    }
+  } else {
+    @read_at_edge(column, shift, y, edit rows)
+  }
+}
+
+simd fn Bitmap.read_at_edge(self, column: Int, shift: Distance, y: Int, edit rows: [u64]) {
+  rows.fill(0)
+  top = max(y, 0)
+  bottom = min(y + rows.size, @height)
+  if top >= bottom { return }
+
+  edit inside = rows[top - y..bottom - y]
+  if 0 <= column < @columns() {
+    left = @column(column)[top..bottom]
+    for i in 0..inside.size { inside[i] = left[i] <<% shift }
+  }
+
+  if 0 <= column + 1 < @columns() {
+    right = @column(column + 1)[top..bottom]
+    for i in 0..inside.size { inside[i] |= (right[i] >> 1) >> (63 - shift) }
+  }
+}

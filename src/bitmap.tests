@@ -36,3 +36,18 @@ test "a dot grows into a diamond, at every distance" {
       == Bitmap.by_pixels(200, 70, (x, y) => (x - 100).abs() + (y - 3).abs() <= distance)
   }
 }
+
+type Place = Int where -140 <= it <= 160
+
+test "reading rows agrees with reading pixels, on and off the picture" (
+  ink: Speckle,
+  width: Width,
+  height: Height,
+  x: Place,
+  y: Place,
+) {
+  picture = ink.picture(width, height)
+  var rows = [u64.max_value(); 8]
+  picture.read(x, y / 2, edit rows)
+  expect rows[..] == Bitmap.by_pixels(64, 8, (dx, dy) => picture.is_ink(x + dx, y / 2 + dy)).words
+}
