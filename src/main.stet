@@ -3,14 +3,18 @@ import cli
 import cores
 import io
 import system
+import ./answer_boxes
 import ./codec
 import ./pbm
+import ./samples/canvas
+import ./samples/office
 import ./stored
 
 // Stores scanned forms as just what was written or stamped on them.
 type Command =
   | encode(scans: Files, Encoding)  // store each scan NAME.pbm as NAME.marks
   | decode(pages: Files, Decoding)  // rebuild each NAME.marks as NAME.pbm
+  | sample(Sampling)                // make up some blanks and scans to try
 
 type Files = List<cli.File> where it.size > 0
 
@@ -22,9 +26,20 @@ data Decoding {
   out: cli.File,  // the folder for the rebuilt pages
 }
 
+data Sampling {
+  out: cli.File,     // the folder to make blanks/ and scans/ in
+  forms: Count = 4,  // how many different forms
+  pages: Count = 6,  // how many scans
+  dpi: Dpi = 300,    // dots per inch
+}
+
+type Count = Int where it >= 1, "has to be at least 1"
+type Dpi = Int where 100 <= it <= 600 and it % 100 == 0, "has to be 100, 200, 300, 400, 500 or 600"
+
 Command is cli.Cli
 Encoding is cli.Cli { out as "-o --out DIR" }
 Decoding is cli.Cli { out as "-o --out DIR" }
+Sampling is cli.Cli { out as "-o --out DIR" }
 
 const some_page_failed: u8 = 1
 const could_not_start: u8 = 2
@@ -38,6 +53,10 @@ fn run(command: Command) -> u8 {
   match command {
     :encode(scans, options) => encode_all(scans, options.out.path())
     :decode(pages, options) => decode_all(pages, options.out.path())
+    :sample(options) => {
+      make_samples(options.out.path(), canvas.a4(options.dpi / 100), options.forms, options.pages)
+      0
+    }
   }
 }
 
@@ -56,6 +75,22 @@ fn decode_all(pages: [cli.File], out: Path) -> u8 {
     picture = codec.decode(stored.parse(io.read(page.path())))
     save_once("{out}/{stem(page.text())}.pbm", pbm.format(picture))
     "rebuilt"
+  })
+}
+
+fn make_samples(out: Path, paper: canvas.Paper, form_count: Count, page_count: Count) {
+  io.make_folders("{out}/blanks")
+  io.make_folders("{out}/scans")
+  editions = office.editions(form_count)
+  _ = cores.map(editions, edition => {
+    form = edition.draw(paper)
+    save_once("{out}/blanks/{edition.name()}.pbm", pbm.format(form.sheet.picture()))
+    save_once("{out}/blanks/{edition.name()}.boxes", answer_boxes.format(form.boxes()))
+  })
+
+  _ = cores.map(List.filled_by(page_count, i => i + 1), page_number => {
+    (name, scan) = office.post(paper, editions, page_number)
+    save_once("{out}/scans/{name}.pbm", pbm.format(scan))
   })
 }
 

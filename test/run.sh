@@ -1,8 +1,8 @@
 #!/bin/sh
-# Takes pages through the built program, $PROGRAM, and back. It runs in an empty folder.
+# Takes made-up pages through the built program, $PROGRAM, and back. It runs in an empty folder.
 set -eu
 
-printf 'P4\n8 2\nhi' > letter.pbm
-"$PROGRAM" encode -o stored letter.pbm
-"$PROGRAM" decode -o back stored/letter.marks
-cmp letter.pbm back/letter.pbm
+"$PROGRAM" sample -o demo
+"$PROGRAM" encode -o stored demo/scans/*.pbm
+"$PROGRAM" decode -o back stored/*.marks
+diff -r demo/scans back
