@@ -1,0 +1,30 @@
+import random
+import ./pictures { Height, Speckle, Width }
+import ./samples/scanner { Scanner }
+
+// Ten columns of words, so the first and the last are 576 pixels apart.
+fn scanned_grid(degrees: F64) -> Bitmap {
+  var rng = random.new(1)
+  Scanner { degrees, roughness: 0.6 }.scan(640, 200, edit rng, (x, y) => x % 90 < 3 or y % 37 < 3)
+}
+
+test "the fall is found to within a row" {
+  degrees = each(-2.3, -1.0, -0.2, 0.0, 0.5, 2.0)
+  expect (F64(measure(scanned_grid(degrees))) - 576.0 * degrees.to_radians().tan()).abs() <= 1.0
+}
+
+test "a straightened scan has level and upright lines" {
+  scan = scanned_grid(each(-2.0, 2.0))
+  straight = straighten(scan, measure(scan)).grown(1)
+  for x in 20..620 { expect straight.is_ink(x, 75) }
+  for y in 20..180 { expect straight.is_ink(361, y) }
+}
+
+test "a page with no edges has no skew" {
+  is_black = each(false, true)
+  expect measure(Bitmap.by_pixels(640, 50, (_, _) => is_black)) == 0
+}
+
+test "any picture has a slight skew" (ink: Speckle, width: Width, height: Height) {
+  expect measure(ink.picture(width, height)).abs() <= width.pixels / 24
+}
