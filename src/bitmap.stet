@@ -143,3 +143,12 @@ simd fn Bitmap.read_at_edge(self, column: Int, shift: Distance, y: Int, edit row
     for i in 0..inside.size { inside[i] |= (right[i] >> 1) >> (63 - shift) }
   }
 }
+
+// Counts the pixels that are ink in both.
+pub inline fn shared_ink(a: [u64], b: [u64]) -> Int {
+  require a.size == b.size
+
+  var count = u64(0)
+  for i in 0..a.size { count +%= u64((a[i] & b[i]).count_ones()) }
+  Int(count)
+}
