@@ -1,0 +1,46 @@
+import random
+import ./marks
+import ./samples/canvas { Paper }
+import ./samples/forms
+import ./samples/scanner { Scanner }
+import ./skew
+
+fn sheet() -> Bitmap {
+  forms.draw(Paper { width: 330, height: 400, scale: 2 }, 2, 2026).sheet.picture()
+}
+
+fn unmoved(picture: Bitmap) -> List<Strip> { skew.turn(0, picture.width, picture.height) }
+
+test "a perfect placement is left alone" {
+  blank = sheet()
+  expect fit(blank, blank, unmoved(blank), 1) == unmoved(blank)
+}
+
+test "strips follow a page that's shifted, turned and stretched" {
+  blank = sheet()
+  var rng = random.new(1)
+  machine = Scanner { degrees: 0.2, shift_x: 5.0, shift_y: -3.0, stretch: 0.008, roughness: 0.6 }
+  scan = machine.scan(blank.width, blank.height, edit rng, (x, y) => blank.is_ink(x, y))
+  print = placement.place(blank, fit(scan, blank, unmoved(blank), 2), scan.width, scan.height)
+  expect marks.clear_differences(scan, print, 2).ink() == 0
+}
+
+test "strips catch up after the paper slips" {
+  blank = sheet()
+  scan = Bitmap.by_pixels(blank.width, blank.height, (x, y) => {
+    if y < 320 { blank.is_ink(x, y) } else { blank.is_ink(x + 6, y - 5) }
+  })
+
+  expect placement.place(blank, fit(scan, blank, unmoved(blank), 2), scan.width, scan.height)
+    == scan
+}
+
+test "print that was erased doesn't move its strips" {
+  blank = sheet()
+  scan = Bitmap.by_pixels(
+    blank.width,
+    blank.height,
+    (x, y) => blank.is_ink(x, y) and not (300 <= y < 500),
+  )
+  expect fit(scan, blank, unmoved(blank), 2) == unmoved(blank)
+}
