@@ -1,0 +1,19 @@
+// A printed form with nothing written on it.
+import sha256
+import ./bitmap { Bitmap }
+import ./pbm
+
+// The SHA-256 of a blank's picture as a binary PBM file with no comments. So one changed pixel
+// makes another edition, while a new name or a new comment doesn't.
+pub type Edition = [u8; 32]
+
+pub type Blank {
+  pub readonly name: Text,
+  pub readonly print: Bitmap,
+  pub readonly edition: Edition,
+}
+
+pub fn Blank.new(take name: Text, take print: Bitmap) -> Blank {
+  edition = sha256.sha256(pbm.format(print))
+  Blank { name, print, edition }
+}

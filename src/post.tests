@@ -1,0 +1,38 @@
+// A small office for tests: its forms, and filled-in scans whose truth is known.
+import random
+import ./bitmap { Bitmap }
+import ./blank { Blank }
+import ./recognition { Form }
+import ./samples/canvas { Paper }
+import ./samples/filling
+import ./samples/office { Edition }
+import ./samples/scanner { Scanner }
+
+pub const paper = Paper { width: 300, height: 360, scale: 2 }
+
+pub fn form_of(edition: Edition) -> Form {
+  drawn = edition.draw(paper)
+  Form(Blank(edition.name(), drawn.sheet.picture()), drawn.boxes())
+}
+
+// These are p1-2026, p2-2026, p3-2026 and p1-2028.
+pub const editions: List<Edition> = office.editions(3)
+
+pub fn all_forms() -> List<Form> { editions.map(edition => form_of(edition)) }
+
+pub fn filled_scan(edition: Edition, machine: Scanner, seed: Int) -> Bitmap {
+  var rng = random.new(seed)
+  drawn = edition.draw(paper)
+  ink = filling.fill_in(drawn, edit rng)
+  machine.scan(
+    ink.width,
+    ink.height,
+    edit rng,
+    (x, y) => ink.is_ink(x, y) or drawn.sheet.is_ink(x, y),
+  )
+}
+
+pub fn scanner_for(seed: Int) -> Scanner {
+  var rng = random.new(seed)
+  scanner.random_scanner(edit rng, paper.height * paper.scale)
+}

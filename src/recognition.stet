@@ -1,0 +1,77 @@
+// Works out which blank a scan shows, and how it lies.
+import ./answer_boxes { AnswerBox }
+import ./bitmap { Bitmap }
+import ./blank { Blank }
+import ./fitting
+import ./marks
+import ./placement { Strip }
+import ./shortlist { Thumbnails }
+import ./skew
+
+// A blank, with what's needed to recognize and store its scans.
+pub type Form {
+  pub readonly blank: Blank,
+  pub readonly boxes: List<AnswerBox>,
+  thumbnails: Thumbnails,
+  ink: Int,
+}
+
+pub fn Form.new(take blank: Blank, take boxes: List<AnswerBox>) -> Form {
+  (thumbnails, ink) = (Thumbnails(blank.print), blank.print.ink())
+  Form { blank, boxes, thumbnails, ink }
+}
+
+// A form that fits the scan. `print` is its blank as the strips place it.
+pub data Match {
+  form: Int,
+  strips: List<Strip>,
+  print: Bitmap,
+  clear_differences: Int,
+  differences: Int,
+}
+
+// The shortlist is in order, so after this many forms that don't fit, the rest won't either.
+const max_misses = 3
+
+// Returns the forms that fit well enough, with the best one first.
+pub fn matches(scan: Bitmap, forms: [Form]) -> List<Match> {
+  fall = skew.measure(scan)
+  turned = skew.turn(fall, scan.width, scan.height)
+  candidates =
+    shortlist.make(Thumbnails(skew.straighten(scan, fall)), forms.map(form => form.thumbnails))
+  var found = List<Match>(), misses = 0
+  for guess in candidates.guesses {
+    shift = placement.shift_by(guess.x * candidates.cell, guess.y * candidates.cell)
+    form = forms[guess.blank]
+    strips =
+      fitting.fit(scan, form.blank.print, turned.map(strip => strip.plus(shift)), candidates.cell)
+    print = placement.place(form.blank.print, strips, scan.width, scan.height)
+    if fits(scan, print, form.ink) {
+      // Noise is most of the differences, so editions are told apart by the clear ones first.
+      clear_differences = marks.clear_differences(scan, print, slack).ink()
+      differences = scan.combined(print, (a, b) => a ^ b).ink()
+      found.push(Match { form: guess.blank, strips, print, clear_differences, differences })
+    } else {
+      misses += 1
+      if misses == max_misses { break }
+    }
+  }
+
+  found.sort_by(each => (each.clear_differences, each.differences))
+  found
+}
+
+// How far print may be from ink and still count as found. It's not the tolerance, so that asking
+// for exact pages doesn't stop them from being recognized.
+const slack = 2
+
+// Nine tenths of the print has to be on the scan. Three quarters of the paper just around it has
+// to be clean too, or a dark photograph would fit every form.
+simd fn fits(scan: Bitmap, print: Bitmap, blank_ink: Int) -> Bool {
+  found = bitmap.shared_ink(print.words, scan.grown(slack).words)
+  near_print = print.grown(slack)
+  around = near_print.grown(1).combined(near_print, (outer, inner) => outer & ~inner)
+  blank_ink > 0
+    and 10 * found >= 9 * blank_ink
+    and 4 * bitmap.shared_ink(around.words, scan.words) <= around.ink()
+}

@@ -1,0 +1,40 @@
+import ./post { all_forms, editions, filled_scan, form_of, paper, scanner_for }
+import ./samples/office { Edition }
+import ./samples/scanner { Scanner }
+
+fn best_name(scan: Bitmap, forms: [Form]) -> Text? {
+  best = try matches(scan, forms).first()
+  forms[best.form].blank.name
+}
+
+test "each form is recognized, down to its edition" {
+  forms = all_forms()
+  for seed, edition in editions {
+    expect best_name(filled_scan(edition, scanner_for(seed), seed), forms) == edition.name()
+  }
+}
+
+test "a page is recognized at two degrees, and a thirty-second of its height off" {
+  sign = each(-1.0, 1.0)
+  machine = Scanner {
+    degrees: 2.0 * sign,
+    shift_x: 22.0 * sign,
+    shift_y: -22.0 * sign,
+    roughness: 0.6,
+  }
+
+  expect best_name(filled_scan(editions[1], machine, 1), all_forms()) == "p2-2026"
+}
+
+test "a letter, an unknown form and an upside-down page match nothing" {
+  forms = all_forms()
+  expect best_name(office.post(paper, [], 1).1, forms) is none
+  expect best_name(filled_scan(Edition { number: 9, year: 2026 }, scanner_for(1), 1), forms) is none
+  expect best_name(filled_scan(editions[0], Scanner { degrees: 180.0 }, 1), forms) is none
+}
+
+test "a white page and a black page match nothing, not even an empty blank" {
+  is_black = each(false, true)
+  forms = [form_of(editions[0]), Form(Blank("empty", Bitmap.white(600, 720)), [])]
+  expect best_name(Bitmap.by_pixels(600, 720, (_, _) => is_black), forms) is none
+}
