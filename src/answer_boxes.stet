@@ -51,16 +51,18 @@ pub fn format(boxes: [AnswerBox]) -> Text {
 // more pixels on each side are treated as part of it.
 const margin = 3
 
-// Returns a picture that has ink wherever there's a box or its margin.
-pub fn mask(boxes: [AnswerBox], width: Side, height: Side) -> Bitmap {
+// Returns a picture that's all ink, but for the boxes and their margins. It's this way round so
+// that whatever is off the blank's edge gets the same care as a box, which may end at that edge.
+pub simd fn outside(boxes: [AnswerBox], width: Side, height: Side) -> Bitmap {
   Bitmap.by_columns(width, height, (column, edit words) => {
+    words.fill(u64.max_value())
     for box in boxes {
       first = max(box.left - margin - column * 64, 0)
       end = min(box.left + box.width + margin - column * 64, 64)
       if first >= end { continue }
       pixels = (u64.max_value() >> first) & (u64.max_value() <<% (64 - end))
       for y in max(box.top - margin, 0)..min(box.top + box.height + margin, height) {
-        words[y] |= pixels
+        words[y] &= ~pixels
       }
     }
   })

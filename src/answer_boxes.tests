@@ -13,11 +13,13 @@ test "a bad line is refused by its number" {
 type Place = Int where 0 <= it < 140
 type Extent = Int where 1 <= it <= 140
 
-test "the mask is the boxes and their margins" (corners: List<(Place, Place, Extent, Extent)>) {
+test "the mask leaves out the boxes and their margins" (
+  corners: List<(Place, Place, Extent, Extent)>,
+) {
   boxes = corners.first_items(3)
     .map(((left, top, width, height)) => AnswerBox { left, top, width, height })
   expect parse(format(boxes), 280, 280) == boxes
-  expect mask(boxes, 150, 150) == Bitmap.by_pixels(150, 150, (x, y) => {
-    boxes.any(box => -3 <= x - box.left < box.width + 3 and -3 <= y - box.top < box.height + 3)
+  expect outside(boxes, 150, 150) == Bitmap.by_pixels(150, 150, (x, y) => {
+    not boxes.any(box => -3 <= x - box.left < box.width + 3 and -3 <= y - box.top < box.height + 3)
   })
 }

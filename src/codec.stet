@@ -1,14 +1,70 @@
 // Turns a scan into a stored page, and a stored page back into a picture.
+import ./answer_boxes
 import ./bitmap { Bitmap }
+import ./blank { Blank }
 import ./mark_coding
-import ./stored { Stored }
+import ./marks { Tolerance }
+import ./placement
+import ./recognition { Form, Match }
+import ./stored { Stored, Underlay }
 
-pub fn encode(scan: Bitmap) -> Stored {
-  coded_marks = mark_coding.encode(scan, Bitmap.white(scan.width, scan.height))
-  Stored { width: scan.width, height: scan.height, coded_marks }
+pub fn encode(scan: Bitmap, forms: [Form], tolerance: Tolerance) -> Stored {
+  (width, height) = (scan.width, scan.height)
+  matches = recognition.matches(scan, forms)
+  best = matches.first() else {
+    coded_marks = mark_coding.encode(scan, Bitmap.white(width, height))
+    return Stored { width, height, underlay: none, coded_marks }
+  }
+
+  found = marks.find(scan, best.print, boxes_on(scan, matches, forms), tolerance)
+  chosen = forms[best.form].blank
+  underlay = Underlay { edition: chosen.edition, name: chosen.name, strips: best.strips }
+  Stored { width, height, underlay, coded_marks: mark_coding.encode(found, best.print) }
 }
 
-pub fn decode(page: Stored) -> Bitmap {
-  print = Bitmap.white(page.width, page.height)
-  mark_coding.decode(page.coded_marks, print) else fail stored.Unreadable.damaged
+// Takes the boxes of every form that fits, so that no answer is lost if two editions look alike
+// and the wrong one is picked.
+fn boxes_on(scan: Bitmap, matches: [Match], forms: [Form]) -> Bitmap {
+  var all = Bitmap.white(scan.width, scan.height)
+  for each in matches {
+    form = forms[each.form]
+    outside = answer_boxes.outside(form.boxes, form.blank.print.width, form.blank.print.height)
+    placed = placement.place(outside, each.strips, scan.width, scan.height)
+    all = all.combined(placed, (in_box, is_outside) => in_box | ~is_outside)
+  }
+
+  all
+}
+
+// The page's own edition isn't among the blanks. `has_namesake` is whether another has its name.
+pub data EditionMissing { name: Text, has_namesake: Bool }
+
+EditionMissing is Shown {
+  fn text(self) -> Text {
+    if @has_namesake {
+      "it was stored with a different edition of the blank {@name}"
+    } else {
+      "it needs the blank {@name}, which isn't among the blanks"
+    }
+  }
+}
+
+pub fn decode(page: Stored, blanks: [Blank]) -> Bitmap {
+  print = if page.underlay is some(underlay) {
+    placement.place(blank_for(underlay, blanks).print, underlay.strips, page.width, page.height)
+  } else {
+    Bitmap.white(page.width, page.height)
+  }
+
+  marks.rebuild(
+    print,
+    mark_coding.decode(page.coded_marks, print) else fail stored.Unreadable.damaged,
+  )
+}
+
+fn blank_for(underlay: Underlay, blanks: [Blank]) -> read Blank {
+  blanks.first_where(each => each.edition == underlay.edition) else fail EditionMissing {
+    name: underlay.name,
+    has_namesake: blanks.any(each => each.name == underlay.name),
+  }
 }

@@ -63,7 +63,7 @@ fn run(command: Command) -> u8 {
 fn encode_all(scans: [cli.File], out: Path) -> u8 {
   io.make_folders(out)
   convert_all(scans, scan => {
-    file = stored.format(codec.encode(pbm.parse(io.read(scan.path()))))
+    file = stored.format(codec.encode(pbm.parse(io.read(scan.path())), [], 2))
     save_once("{out}/{stem(scan.text())}.marks", file)
     "stored whole, {file.size} bytes"
   })
@@ -72,7 +72,7 @@ fn encode_all(scans: [cli.File], out: Path) -> u8 {
 fn decode_all(pages: [cli.File], out: Path) -> u8 {
   io.make_folders(out)
   convert_all(pages, page => {
-    picture = codec.decode(stored.parse(io.read(page.path())))
+    picture = codec.decode(stored.parse(io.read(page.path())), [])
     save_once("{out}/{stem(page.text())}.pbm", pbm.format(picture))
     "rebuilt"
   })

@@ -1,12 +1,46 @@
-const example = Stored { width: 300, height: 2, coded_marks: [7, 8, 9] }
+const whole = Stored { width: 300, height: 2, underlay: none, coded_marks: [7, 8, 9] }
+
+const example = Stored {
+  width: 300,
+  height: 33,
+  underlay: Underlay {
+    edition: [5; 32],
+    name: "p1",
+    strips: [
+      placement.shift_by(1, -1),
+      Strip { left: Offset { x: 1, y: 0 }, right: Offset { x: 65, y: -1 } },
+    ],
+  },
+  coded_marks: [7, 8, 9],
+}
 
 fn with_checksum(bytes: [u8]) -> List<u8> { concat([bytes, crc.crc32(0, bytes).be_bytes()]) }
 
 test "the format, worked by hand" {
-  expect format(example) == with_checksum(concat(["DROP", [1, 1, 44, 0, 2, 0, 7, 8, 9]]))
+  expect format(whole) == with_checksum(concat(["DROP", [1, 1, 44, 0, 2, 0, 7, 8, 9]]))
+  expect format(example) == with_checksum(concat([
+    "DROP",
+    [1, 1, 44, 0, 33, 1],
+    [5; 32],
+    [2],
+    "p1",
+    [2, 1, 2, 1, 0, 2, 128, 1, 0, 7, 8, 9],
+  ]))
 }
 
 test "a page reads back as it was written" (page: Stored) { expect parse(format(page)) == page }
+
+test "strips read back as they were written" (underlay: Underlay, last: Strip) {
+  strips = underlay.strips + [last]
+  page = Stored {
+    width: 1,
+    height: 32 * strips.size,
+    underlay: Underlay { ..underlay, strips },
+    coded_marks: [],
+  }
+
+  expect parse(format(page)) == page
+}
 
 test "a flipped bit or a cut is refused, wherever it is" {
   file = format(example)
@@ -26,4 +60,13 @@ test "a good checksum doesn't excuse bad fields" {
   expect parse(with_checksum(concat(["DROP", [1, 0, 0, 0, 1, 0]]))) fails :damaged
   expect parse(with_checksum(concat(["DROP", [1, 0, 1, 0, 1, 9]]))) fails :damaged
   expect parse(with_checksum(concat(["DROP", [1, 0, 1]]))) fails :damaged
+
+  start = concat(["DROP", [1, 0, 1, 0, 1, 1], [5; 32]])
+  expect parse(with_checksum(concat([start, [0, 0, 0, 0, 0]]))) succeeds
+  expect parse(with_checksum(concat([start, [1, 0xff, 0, 0, 0, 0]]))) fails :damaged
+  expect parse(with_checksum(concat([start, [0, 0, 0, 0]]))) fails :damaged
+  expect parse(with_checksum(concat([
+    start,
+    [0, 0, 0, 0, 0xff, 0xff, 0xff, 0xff, 0x7f],
+  ]))) fails :damaged
 }

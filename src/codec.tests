@@ -1,0 +1,111 @@
+import random
+import ./answer_boxes { AnswerBox }
+import ./pictures { Height, Speckle, Width, has_ink_near }
+import ./post { all_forms, editions, filled_scan, form_of, paper, scanner_for }
+import ./samples/office
+import ./samples/scanner { Scanner }
+
+fn round_trip(scan: Bitmap, forms: [Form], tolerance: Tolerance) -> Bitmap {
+  file = stored.format(encode(scan, forms, tolerance))
+  decode(stored.parse(file), forms.map(form => form.blank))
+}
+
+// Where the scanner really put something that's on the paper.
+fn truly_placed(machine: Scanner, is_on_paper: fn(Int, Int) -> Bool) -> Bitmap {
+  var rng = random.new(0)
+  Scanner { ..machine, roughness: 0.0, speck_chance: 0.0 }.scan(600, 720, edit rng, is_on_paper)
+}
+
+test "answer boxes come back exactly, and so does everything that's away from the print" (
+  seed: u16,
+) {
+  edition = editions[seed % 4]
+  machine = scanner_for(seed)
+  scan = filled_scan(edition, machine, seed)
+  forms = all_forms()
+  form = forms[seed % 4]
+  underlay = encode(scan, forms, 2).underlay else panic("it wasn't recognized")
+  expect underlay.name == edition.name()
+
+  page = round_trip(scan, forms, 2)
+  print = placement.place(form.blank.print, underlay.strips, 600, 720)
+  true_print = truly_placed(machine, (x, y) => form.blank.print.is_ink(x, y))
+  boxes = truly_placed(
+    machine,
+    (x, y) => form.boxes.any(
+      box => 0 <= x - box.left < box.width and 0 <= y - box.top < box.height
+    ),
+  )
+  for y in 0..720 {
+    for x in 0..600 {
+      if page.is_ink(x, y) == scan.is_ink(x, y) { continue }
+      expect not boxes.is_ink(x, y)
+      expect has_ink_near(print, x, y, 2) and has_ink_near(scan, x, y, 2)
+
+      // Strips move by whole pixels, so the lined-up print can be a pixel off each way.
+      expect has_ink_near(true_print, x, y, 4)
+    }
+  }
+}
+
+test "with no tolerance, a recognized page comes back exactly" {
+  scan = filled_scan(editions[1], scanner_for(1), 1)
+  expect encode(scan, all_forms(), 0).underlay is not none
+  expect round_trip(scan, all_forms(), 0) == scan
+}
+
+test "a page that matches no blank comes back exactly, and needs no blanks" {
+  letter = office.post(paper, [], 1).1
+  page = encode(letter, all_forms(), 2)
+  expect page.underlay is none
+  expect decode(page, []) == letter
+}
+
+test "odd pictures and odd blanks keep their boxes" (
+  printed: Speckle,
+  written: Speckle,
+  width: Width,
+  height: Height,
+) {
+  print = printed.picture(width, height)
+  scan = print.combined(written.picture(width, height), (a, b) => a | b)
+  everywhere = AnswerBox { left: 0, top: 0, width: width.pixels, height }
+  expect round_trip(scan, [Form(Blank("odd", print), [everywhere])], 2) == scan
+}
+
+test "a box at the blank's very edge is kept, even if a strip is a pixel off" {
+  print = Speckle { density: :half, seed: 16 }.picture(:over_a_word, 57)
+  scan =
+    print.combined(Speckle { density: :half, seed: 0 }.picture(:over_a_word, 57), (a, b) => a | b)
+  everywhere = AnswerBox { left: 0, top: 0, width: 65, height: 57 }
+  expect round_trip(scan, [Form(Blank("odd", print), [everywhere])], 2) == scan
+}
+
+test "of two forms that look alike, the boxes of both are kept" {
+  with_boxes = form_of(editions[0])
+  without = Form(with_boxes.blank, [])
+  scan = filled_scan(editions[0], scanner_for(1), 1)
+  expect round_trip(scan, [without, with_boxes], 2) == round_trip(scan, [with_boxes], 2)
+  expect round_trip(scan, [without], 2) != round_trip(scan, [with_boxes], 2)
+}
+
+test "a blank that differs by one pixel is refused, and one that's only renamed isn't" {
+  form = form_of(editions[0])
+  print = form.blank.print
+  page = encode(filled_scan(editions[0], scanner_for(1), 1), [form], 2)
+  changed = Blank(
+    "p1-2026",
+    Bitmap.by_pixels(600, 720, (x, y) => print.is_ink(x, y) or (x, y) == (599, 719)),
+  )
+  expect decode(page, [changed]) fails EditionMissing { name: "p1-2026", has_namesake: true }
+  expect decode(page, []) fails EditionMissing { name: "p1-2026", has_namesake: false }
+  expect decode(page, [changed, Blank("old", print)]) == decode(page, [form.blank])
+}
+
+test "marks of the wrong length are refused" {
+  page = encode(Bitmap.white(9, 9), [], 2)
+  expect decode(
+    Stored { ..page, coded_marks: page.coded_marks + [0] },
+    [],
+  ) fails stored.Unreadable.damaged
+}
