@@ -3,7 +3,6 @@ import ./answer_boxes { AnswerBox }
 import ./bitmap { Bitmap }
 import ./blank { Blank }
 import ./fitting
-import ./marks
 import ./placement { Strip }
 import ./shortlist { Thumbnails }
 import ./skew
@@ -21,13 +20,13 @@ pub fn Form.new(take blank: Blank, take boxes: List<AnswerBox>) -> Form {
   Form { blank, boxes, thumbnails, ink }
 }
 
-// A form that fits the scan. `print` is its blank as the strips place it.
-pub data Match {
-  form: Int,
-  strips: List<Strip>,
-  print: Bitmap,
-  clear_differences: Int,
-  differences: Int,
+// A form laid on the scan. `print` is its blank as the strips place it.
+pub data Match { form: Int, strips: List<Strip>, print: Bitmap, differences: Int }
+
+simd fn lay(scan: Bitmap, forms: [Form], form: Int, take strips: List<Strip>) -> Match {
+  print = placement.place(forms[form].blank.print, strips, scan.width, scan.height)
+  differences = scan.ink() + print.ink() - 2 * bitmap.shared_ink(scan.words, print.words)
+  Match { form, strips, print, differences }
 }
 
 // The shortlist is in order, so after this many forms that don't fit, the rest won't either.
@@ -45,20 +44,29 @@ pub fn matches(scan: Bitmap, forms: [Form]) -> List<Match> {
     form = forms[guess.blank]
     strips =
       fitting.fit(scan, form.blank.print, turned.map(strip => strip.plus(shift)), candidates.cell)
-    print = placement.place(form.blank.print, strips, scan.width, scan.height)
-    if fits(scan, print, form.ink) {
-      // Noise is most of the differences, so editions are told apart by the clear ones first.
-      clear_differences = marks.clear_differences(scan, print, slack).ink()
-      differences = scan.combined(print, (a, b) => a ^ b).ink()
-      found.push(Match { form: guess.blank, strips, print, clear_differences, differences })
+    laid = lay(scan, forms, guess.blank, strips)
+    if fits(scan, laid.print, form.ink) {
+      found.push(laid)
     } else {
       misses += 1
       if misses == max_misses { break }
     }
   }
 
-  found.sort_by(each => (each.clear_differences, each.differences))
+  rank(scan, forms, edit found)
   found
+}
+
+// Two editions may differ by one digit, which is less than a lucky strip is worth. So each of the
+// others also gets to try the leader's strips.
+fn rank(scan: Bitmap, forms: [Form], edit found: List<Match>) {
+  found.sort_by(each => each.differences)
+  for i in 1..found.size {
+    rival = lay(scan, forms, found[i].form, found[0].strips)
+    if rival.differences < found[i].differences { found[i] = rival }
+  }
+
+  found.sort_by(each => each.differences)
 }
 
 // How far print may be from ink and still count as found. It's not the tolerance, so that asking

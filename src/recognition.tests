@@ -1,4 +1,6 @@
+import random
 import ./post { all_forms, editions, filled_scan, form_of, paper, scanner_for }
+import ./samples/filling
 import ./samples/office { Edition }
 import ./samples/scanner { Scanner }
 
@@ -12,6 +14,16 @@ test "each form is recognized, down to its edition" {
   for seed, edition in editions {
     expect best_name(filled_scan(edition, scanner_for(seed), seed), forms) == edition.name()
   }
+}
+
+test "a stamp on the year doesn't make it look like the other edition" {
+  seed = each(0, 168, 630, 882)
+  var rng = random.new(seed)
+  machine = scanner.random_scanner(edit rng, 720)
+  form = editions[0].draw(paper)
+  ink = filling.fill_in(form, edit rng)
+  scan = machine.scan(600, 720, edit rng, (x, y) => ink.is_ink(x, y) or form.sheet.is_ink(x, y))
+  expect best_name(scan, all_forms()) == "p1-2026"
 }
 
 test "a page is recognized at two degrees, and a thirty-second of its height off" {
