@@ -11,7 +11,7 @@ pub fn fit(scan: Bitmap, blank: Bitmap, rough: [Strip], cell: Int) -> List<Strip
   require rough.size == placement.strips_for(scan.height)
   claim result.size == rough.size
 
-  var strips = List<Strip>(), correction = shift_by(0, 0)
+  var fitted = List<Trial>(), correction = shift_by(0, 0)
   for i, guess in rough {
     band = Band { scan, blank, top: i * strip_rows }
     var best = band.climb(band.trial(guess.plus(correction)))
@@ -21,10 +21,17 @@ pub fn fit(scan: Bitmap, blank: Bitmap, rough: [Strip], cell: Int) -> List<Strip
     }
 
     if not best.is_lost() { correction = best.strip.minus(guess) }
-    strips.push(best.strip)
+    fitted.push(best)
   }
 
-  strips
+  // A strip with only a sliver of print can't tell that it's off, but the one below it could.
+  for i in reverse 1..rough.size {
+    band = Band { scan, blank, top: (i - 1) * strip_rows }
+    tried = band.trial(rough[i - 1].plus(fitted[i].strip.minus(rough[i])))
+    if tried.errors() <= fitted[i - 1].errors() { fitted[i - 1] = tried }
+  }
+
+  fitted.map(trial => trial.strip)
 }
 
 // The rows of the scan that one strip covers.
@@ -53,9 +60,11 @@ const stiffness = 6
 // Landing more print isn't enough if still more of it misses. And missing less isn't enough, or a
 // strip would slide away from print that was erased.
 fn Trial.beats(self, other: Trial, pixels_moved: Int) -> Bool {
-  gain = @landed - other.landed
-  gain > stiffness * pixels_moved and 2 * gain > @printed - other.printed
+  @landed - other.landed > stiffness * pixels_moved and @errors() < other.errors()
 }
+
+// How many more pixels differ from the scan than would with no print at all.
+fn Trial.errors(self) -> Int { @printed - 2 * @landed }
 
 fn Trial.is_lost(self) -> Bool { 3 * @landed < 2 * @printed }
 

@@ -44,3 +44,9 @@ test "print that was erased doesn't move its strips" {
   )
   expect fit(scan, blank, unmoved(blank), 2) == unmoved(blank)
 }
+
+test "strips above the first print take its correction" {
+  blank = Bitmap.by_pixels(200, 128, (x, y) => y >= 70 and (x % 23 < 3 or y % 19 < 3))
+  scan = Bitmap.by_pixels(200, 128, (x, y) => blank.is_ink(x + 2, y + 1))
+  expect fit(scan, blank, unmoved(blank), 1)[..3] == [shift_by(2, 1); 3]
+}
