@@ -4,8 +4,11 @@ import cores
 import io
 import system
 import ./answer_boxes
+import ./blank { Blank }
 import ./codec
+import ./marks { Tolerance }
 import ./pbm
+import ./recognition { Form }
 import ./samples/canvas
 import ./samples/office
 import ./stored
@@ -19,11 +22,14 @@ type Command =
 type Files = List<cli.File> where it.size > 0
 
 data Encoding {
-  out: cli.File,  // the folder for the stored pages
+  blanks: cli.File,          // the folder that has NAME.pbm and NAME.boxes for each blank
+  out: cli.File,             // the folder for the stored pages
+  tolerance: Tolerance = 2,  // how many pixels from the print noise may be; 0 loses nothing
 }
 
 data Decoding {
-  out: cli.File,  // the folder for the rebuilt pages
+  blanks: cli.File,  // the folder that has the blanks
+  out: cli.File,     // the folder for the rebuilt pages
 }
 
 data Sampling {
@@ -37,8 +43,12 @@ type Count = Int where it >= 1, "has to be at least 1"
 type Dpi = Int where 100 <= it <= 600 and it % 100 == 0, "has to be 100, 200, 300, 400, 500 or 600"
 
 Command is cli.Cli
-Encoding is cli.Cli { out as "-o --out DIR" }
-Decoding is cli.Cli { out as "-o --out DIR" }
+
+Encoding is cli.Cli {
+  blanks as "-b --blanks DIR", out as "-o --out DIR", tolerance as "-t --tolerance PIXELS"
+}
+
+Decoding is cli.Cli { blanks as "-b --blanks DIR", out as "-o --out DIR" }
 Sampling is cli.Cli { out as "-o --out DIR" }
 
 const some_page_failed: u8 = 1
@@ -51,8 +61,10 @@ fn main() -> u8 {
 
 fn run(command: Command) -> u8 {
   match command {
-    :encode(scans, options) => encode_all(scans, options.out.path())
-    :decode(pages, options) => decode_all(pages, options.out.path())
+    :encode(scans, options) =>
+      encode_all(scans, load_forms(options.blanks.path()), options.tolerance, options.out.path())
+    :decode(pages, options) =>
+      decode_all(pages, load_blanks(options.blanks.path()), options.out.path())
     :sample(options) => {
       make_samples(options.out.path(), canvas.a4(options.dpi / 100), options.forms, options.pages)
       0
@@ -60,19 +72,54 @@ fn run(command: Command) -> u8 {
   }
 }
 
-fn encode_all(scans: [cli.File], out: Path) -> u8 {
-  io.make_folders(out)
-  convert_all(scans, scan => {
-    file = stored.format(codec.encode(pbm.parse(io.read(scan.path())), [], 2))
-    save_once("{out}/{stem(scan.text())}.marks", file)
-    "stored whole, {file.size} bytes"
+// A file in the folder of blanks that can't be used.
+type BadBlank { file_name: Text, problem: Text }
+
+BadBlank is Shown {
+  fn text(self) -> Text { "the blank {@file_name}: {@problem}" }
+}
+
+fn blank_names(folder: Path) -> List<Text> {
+  io.list_names(folder).filter_map(file_name => "{try file_name.strip_suffix(".pbm")}")
+}
+
+fn load_blank(folder: Path, name: Str) -> Blank {
+  file = io.read("{folder}/{name}.pbm")
+  Blank(name, pbm.parse(file) catch e { fail BadBlank { file_name: "{name}.pbm", problem: "{e}" } })
+}
+
+fn load_blanks(folder: Path) -> List<Blank> {
+  cores.map(blank_names(folder), name => load_blank(folder, name))
+}
+
+// A missing list of boxes is an error, since taking it for an empty one would lose answers.
+fn load_forms(folder: Path) -> List<Form> {
+  cores.map(blank_names(folder), name => {
+    loaded = load_blank(folder, name)
+    list = io.read_text("{folder}/{name}.boxes")
+    boxes = answer_boxes.parse(list, loaded.print.width, loaded.print.height) catch e {
+      fail BadBlank { file_name: "{name}.boxes", problem: "{e}" }
+    }
+
+    Form(loaded, boxes)
   })
 }
 
-fn decode_all(pages: [cli.File], out: Path) -> u8 {
+fn encode_all(scans: [cli.File], forms: [Form], tolerance: Tolerance, out: Path) -> u8 {
+  io.make_folders(out)
+  convert_all(scans, scan => {
+    page = codec.encode(pbm.parse(io.read(scan.path())), forms, tolerance)
+    file = stored.format(page)
+    save_once("{out}/{stem(scan.text())}.marks", file)
+    how = if page.underlay is some(underlay) { "over {underlay.name}" } else { "whole" }
+    "stored {how}, {file.size} bytes"
+  })
+}
+
+fn decode_all(pages: [cli.File], blanks: [Blank], out: Path) -> u8 {
   io.make_folders(out)
   convert_all(pages, page => {
-    picture = codec.decode(stored.parse(io.read(page.path())), [])
+    picture = codec.decode(stored.parse(io.read(page.path())), blanks)
     save_once("{out}/{stem(page.text())}.pbm", pbm.format(picture))
     "rebuilt"
   })

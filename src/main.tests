@@ -5,72 +5,160 @@ import server/scenarios {
 
 const letter = "P4\n8 2\nhi"
 
-fn with_letters(scene: fn()) {
+fn is_frame(x: Int, y: Int) -> Bool {
+  10 <= x < 90 and (y == 10 or y == 40) or 10 <= y <= 40 and (x == 10 or x == 89)
+}
+
+fn picture(is_ink: fn(Int, Int) -> Bool) -> Text {
+  var text = "P1 100 50\n"
+  for y in 0..50 {
+    for x in 0..100 {
+      text.push(if is_ink(x, y) { '1' } else { '0' })
+    }
+  }
+
+  text
+}
+
+// The frame is shifted by (3, 2). It has a speck on its edge inside the answer box, a speck in the
+// open, and maybe one on its edge outside the box.
+fn filled_frame(has_noise: Bool) -> Text {
+  picture(
+    (x, y) => is_frame(x - 3, y - 2)
+      or (x, y) == (20, 13)
+      or (x, y) == (60, 27)
+      or has_noise and (x, y) == (80, 43)
+  )
+}
+
+fn with_office(scene: fn()) {
   scenarios.run(
     main,
     autostart: false,
-    files: [("a/letter.pbm", letter), ("b/letter.pbm", "P4\n8 2\nho")],
+    files: [
+      ("blanks/frame.pbm", picture(is_frame)),
+      ("blanks/frame.boxes", "11 11 28 8\n"),
+      ("a/letter.pbm", letter),
+      ("b/letter.pbm", "P4\n8 2\nho"),
+    ],
     scene,
   )
 }
 
 test "a page that's stored whole comes back byte for byte" with scenarios {
-  with_letters(() => {
-    expect run_command("encode -o stored a/letter.pbm")
+  with_office(() => {
+    expect run_command("encode -b blanks -o stored a/letter.pbm")
       == CommandResult { stdout: "a/letter.pbm: stored whole, 21 bytes\n" }
-    expect run_command("decode -o back stored/letter.marks")
+    expect run_command("decode -b blanks -o back stored/letter.marks")
       == CommandResult { stdout: "stored/letter.marks: rebuilt\n" }
     expect read_file_bytes("back/letter.pbm") == letter.bytes
   })
 }
 
 test "a bad file is reported, and the others are still done" with scenarios {
-  with_letters(() => {
+  with_office(() => {
     write_file("torn.pbm", "P4\n8 2\nh")
-    expect run_command("encode -o stored torn.pbm gone.pbm a/letter.pbm") == CommandResult {
-      exit_code: 1,
-      stdout: "a/letter.pbm: stored whole, 21 bytes\n",
-      stderr: "dropout: torn.pbm: the picture is cut short\ndropout: gone.pbm: \"gone.pbm\": no such file or folder\n",
-    }
+    expect run_command("encode -b blanks -o stored torn.pbm gone.pbm a/letter.pbm")
+      == CommandResult {
+        exit_code: 1,
+        stdout: "a/letter.pbm: stored whole, 21 bytes\n",
+        stderr: "dropout: torn.pbm: the picture is cut short\ndropout: gone.pbm: \"gone.pbm\": no such file or folder\n",
+      }
 
     write_file(
       "torn.marks",
       (read_file_bytes("stored/letter.marks") else panic("it was stored"))[..15],
     )
-    expect run_command("decode -o back torn.marks")
+    expect run_command("decode -b blanks -o back torn.marks")
       == CommandResult { exit_code: 1, stderr: "dropout: torn.marks: it's damaged\n" }
     expect read_file_bytes("back/torn.pbm") is none
   })
 }
 
 test "a run can be repeated, but it never replaces another page" with scenarios {
-  with_letters(() => {
+  with_office(() => {
     for _ in 0..2 {
-      expect run_command("encode -o stored a/letter.pbm").exit_code == 0
+      expect run_command("encode -b blanks -o stored a/letter.pbm").exit_code == 0
     }
 
     first = read_file_bytes("stored/letter.marks")
-    expect run_command("encode -o stored b/letter.pbm") == CommandResult {
+    expect run_command("encode -b blanks -o stored b/letter.pbm") == CommandResult {
       exit_code: 1,
       stderr: "dropout: b/letter.pbm: \"stored/letter.marks\": it already exists\n",
     }
 
     expect read_file_bytes("stored/letter.marks") == first
-    expect run_command("decode -o b stored/letter.marks").exit_code == 1
+    expect run_command("decode -b blanks -o b stored/letter.marks").exit_code == 1
     expect read_file_bytes("b/letter.pbm") == "P4\n8 2\nho".bytes
   })
 }
 
 test "of two runs that want one name, only one gets it" with scenarios {
-  with_letters(() => check_concurrent("encode -o . a/letter.pbm", "encode -o . b/letter.pbm"))
+  with_office(
+    () => check_concurrent(
+      "encode -b blanks -o . a/letter.pbm",
+      "encode -b blanks -o . b/letter.pbm",
+    )
+  )
 }
 
 test "whatever fails, a page is stored completely or not at all" with scenarios {
-  with_letters(() => check_all_or_nothing("encode -o . a/letter.pbm"))
+  with_office(() => check_all_or_nothing("encode -b blanks -o . a/letter.pbm"))
 }
 
 test "a wrong command line exits with 2" with scenarios {
-  with_letters(() => {
-    expect run_command(each("", "encode a/letter.pbm", "decode -o back")).exit_code == 2
+  with_office(() => {
+    expect run_command(
+      each(
+        "",
+        "encode -b blanks a/letter.pbm",
+        "decode -b blanks -o back",
+        "encode -b blanks -o out -t 33 a/letter.pbm",
+      )
+    ).exit_code == 2
+  })
+}
+
+test "a form comes back without its noise, unless the tolerance is 0" with scenarios {
+  with_office(() => {
+    tolerance = each(0, 2)
+    write_file("form.pbm", filled_frame(true))
+    result = run_command("encode -b blanks -o . -t {tolerance} form.pbm")
+    size = (read_file_bytes("form.marks") else []).size
+    expect result == CommandResult { stdout: "form.pbm: stored over frame, {size} bytes\n" }
+    expect run_command("decode -b blanks -o back form.marks").exit_code == 0
+    expect read_file_bytes("back/form.pbm") == pbm.format(pbm.parse(filled_frame(tolerance == 0)))
+  })
+}
+
+test "decoding with a different edition is refused, and writes nothing" with scenarios {
+  with_office(() => {
+    write_file("form.pbm", filled_frame(true))
+    expect run_command("encode -b blanks -o . form.pbm").exit_code == 0
+    write_file("blanks/frame.pbm", picture((x, y) => is_frame(x, y) or (x, y) == (0, 0)))
+    expect run_command("decode -b blanks -o back form.marks") == CommandResult {
+      exit_code: 1,
+      stderr: "dropout: form.marks: it was stored with a different edition of the blank frame\n",
+    }
+
+    expect read_file_bytes("back/form.pbm") is none
+  })
+}
+
+test "a blank that can't be used stops the run before any page" with scenarios {
+  with_office(() => {
+    (name, contents, message) = each(
+      ("new.pbm", "P4 8", "the blank new.pbm: the picture is cut short"),
+      ("new.pbm", letter, "\"blanks/new.boxes\": no such file or folder"),
+      (
+        "frame.boxes",
+        "1 2 3",
+        "the blank frame.boxes: line 1 isn't the left, top, width and height of a box that's inside the blank",
+      ),
+    )
+
+    write_file("blanks/{name}", contents)
+    expect run_command("encode -b blanks -o . a/letter.pbm")
+      == CommandResult { exit_code: 2, stderr: "dropout: {message}\n" }
   })
 }
