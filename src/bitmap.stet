@@ -88,25 +88,53 @@ pub type Distance = Int where 0 <= it < 64
 pub simd fn Bitmap.grown(self, distance: Distance) -> Bitmap {
   claim result.width == @width and result.height == @height
 
+  if distance == 0 { return self }
   white = List.filled(@height, u64(0))
-  var padded = List.filled(@height + 2, u64(0))
+  var spare = List.filled(@height, u64(0))
   Bitmap.by_columns(@width, @height, (column, edit words) => {
-    left = if column > 0 { @column(column - 1) } else { white[..] }
-    here = @column(column)
-    right = if column + 1 < @columns() { @column(column + 1) } else { white[..] }
+    beside = Beside {
+      left: if column > 0 { @column(column - 1) } else { white[..] },
+      here: @column(column),
+      right: if column + 1 < @columns() { @column(column + 1) } else { white[..] },
+    }
 
-    // Ink that's moved `sideways` joins in that pass, so the passes that are left spread it up and
-    // down by the rest of the distance.
-    words.copy_from(here)
-    for sideways in 1..=distance {
-      padded[1..=@height].copy_from(words)
-      for y in 0..words.size {
-        from_left = (here[y] >> sideways) | (left[y] <<% (64 - sideways))
-        from_right = (here[y] <<% sideways) | (right[y] >> (64 - sideways))
-        words[y] = padded[y] | padded[y + 1] | padded[y + 2] | from_left | from_right
+    // The passes go back and forth between two buffers, so that the last one ends in `words`.
+    if distance % 2 == 1 {
+      beside.spread(1, beside.here, edit words)
+    } else {
+      beside.spread(1, beside.here, edit spare)
+    }
+
+    for step in 2..=distance {
+      if (distance - step) % 2 == 0 {
+        beside.spread(step, spare, edit words)
+      } else {
+        beside.spread(step, words, edit spare)
       }
     }
   })
+}
+
+// A column of words, and the columns on each side of it.
+type Beside { left: [u64], here: [u64], right: [u64] }
+
+// Spreads the ink so far by one row up and down, and adds the ink that's `step` pixels to each
+// side. The passes that are left then spread that by the rest of the distance.
+inline fn Beside.spread(self, step: Distance, so_far: [u64], edit next: [u64]) {
+  require step >= 1, next.size >= 1, so_far.size == next.size
+  require @left.size == next.size, @here.size == next.size, @right.size == next.size
+
+  last = next.size - 1
+  next[0] = @sideways(step, 0) | so_far[0] | so_far[min(1, last)]
+  for y in 1..last {
+    next[y] = @sideways(step, y) | so_far[y - 1] | so_far[y] | so_far[y + 1]
+  }
+
+  next[last] = @sideways(step, last) | so_far[max(last - 1, 0)] | so_far[last]
+}
+
+inline fn Beside.sideways(self, step: Distance, y: Int) -> u64 {
+  (@here[y] >> step) | (@left[y] <<% (64 - step)) | (@here[y] <<% step) | (@right[y] >> (64 - step))
 }
 
 // Fills each word of `rows` with 64 pixels, starting at (x, y) and going down. Those outside the

@@ -11,12 +11,12 @@ import ./skew
 pub type Form {
   pub readonly blank: Blank,
   pub readonly boxes: List<AnswerBox>,
-  thumbnails: Thumbnails,
+  thumbnails: Frozen<Thumbnails>,
   ink: Int,
 }
 
 pub fn Form.new(take blank: Blank, take boxes: List<AnswerBox>) -> Form {
-  (thumbnails, ink) = (Thumbnails(blank.print), blank.print.ink())
+  (thumbnails, ink) = (Frozen.of(Thumbnails(blank.print)), blank.print.ink())
   Form { blank, boxes, thumbnails, ink }
 }
 

@@ -65,7 +65,7 @@ pub data Guess { blank: Int, x: Int, y: Int, differences: Int }
 // The best guess comes first, and no blank has two. A cell is `cell` pixels wide.
 pub data Shortlist { guesses: List<Guess>, cell: Int }
 
-pub fn make(scan: Thumbnails, blanks: [Thumbnails]) -> Shortlist {
+pub fn make(scan: Thumbnails, blanks: [Frozen<Thumbnails>]) -> Shortlist {
   start = start_level(scan.width, scan.height)
   last = max(start - refinements, 0)
   var guesses = List<Guess>()

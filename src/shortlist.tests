@@ -43,7 +43,7 @@ fn blank(number: Int) -> Bitmap {
 
 test "the right blank comes first with its offset, on a scan of a slightly different size" {
   blanks = [blank(1), blank(2), blank(3)]
-  thumbnails = blanks.map(picture => Thumbnails(picture))
+  thumbnails = blanks.map(picture => Frozen.of(Thumbnails(picture)))
 
   // Each of these scans but the first starts its search at another level than the blanks would.
   for index, (width, height, x, y) in [
@@ -59,5 +59,6 @@ test "the right blank comes first with its offset, on a scan of a slightly diffe
 }
 
 test "a blank of quite another size isn't considered" {
-  expect make(Thumbnails(Bitmap.white(100, 100)), [Thumbnails(blank(1))]).guesses.is_empty()
+  expect make(Thumbnails(Bitmap.white(100, 100)), [Frozen.of(Thumbnails(blank(1)))]).guesses
+    .is_empty()
 }
