@@ -70,15 +70,26 @@ pub simd fn Bitmap.ink(self) -> Int {
   Int(count)
 }
 
-// Combines two pictures of one size, a word at a time.
-pub inline fn Bitmap.combined(self, other: Bitmap, combine: fn(u64, u64) -> u64) -> Bitmap {
+// Returns the pixels where two pictures differ.
+pub simd fn Bitmap.xor(self, other: Bitmap) -> Bitmap {
   require other.width == @width, other.height == @height
+  claim result.width == @width and result.height == @height
+  claim every i in 0..@words.size { result.words[i] == @words[i] ^ other.words[i] }
 
-  Bitmap.by_columns(@width, @height, (column, edit words) => {
-    mine = @column(column)
-    theirs = other.column(column)
-    for y in 0..words.size { words[y] = combine(mine[y], theirs[y]) }
-  })
+  Bitmap {
+    width: @width,
+    height: @height,
+    words: List.filled_by(@words.size, i => @words[i] ^ other.words[i]),
+  }
+}
+
+// Keeps only the ink that's under the mask, which is asked for by a word's index.
+pub inline fn Bitmap.masked(self, mask: fn(Int) -> u64) -> Bitmap {
+  Bitmap {
+    width: @width,
+    height: @height,
+    words: List.filled_by(@words.size, i => @words[i] & mask(i)),
+  }
 }
 
 // A distance is counted in steps up, down, left or right. It's never less than the straight line.

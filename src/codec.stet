@@ -16,7 +16,7 @@ pub fn encode(scan: Bitmap, forms: [Form], tolerance: Tolerance) -> Stored {
     return Stored { width, height, underlay: none, coded_marks }
   }
 
-  found = marks.find(scan, best.print, boxes_on(scan, matches, forms), tolerance)
+  found = marks.find(scan, best.print, outside_boxes(scan, matches, forms), tolerance)
   chosen = forms[best.form].blank
   underlay = Underlay { edition: chosen.edition, name: chosen.name, strips: best.strips }
   Stored { width, height, underlay, coded_marks: mark_coding.encode(found, best.print) }
@@ -24,13 +24,14 @@ pub fn encode(scan: Bitmap, forms: [Form], tolerance: Tolerance) -> Stored {
 
 // Takes the boxes of every form that fits, so that no answer is lost if two editions look alike
 // and the wrong one is picked.
-fn boxes_on(scan: Bitmap, matches: [Match], forms: [Form]) -> Bitmap {
-  var all = Bitmap.white(scan.width, scan.height)
+fn outside_boxes(scan: Bitmap, matches: [Match], forms: [Form]) -> Bitmap {
+  var all =
+    Bitmap.by_columns(scan.width, scan.height, (_, edit words) => words.fill(u64.max_value()))
   for each in matches {
     form = forms[each.form]
     outside = answer_boxes.outside(form.boxes, form.blank.print.width, form.blank.print.height)
     placed = placement.place(outside, each.strips, scan.width, scan.height)
-    all = all.combined(placed, (in_box, is_outside) => in_box | ~is_outside)
+    all = all.masked(i => placed.words[i])
   }
 
   all
@@ -56,10 +57,7 @@ pub fn decode(page: Stored, blanks: [Blank]) -> Bitmap {
     Bitmap.white(page.width, page.height)
   }
 
-  marks.rebuild(
-    print,
-    mark_coding.decode(page.coded_marks, print) else fail stored.Unreadable.damaged,
-  )
+  print.xor(mark_coding.decode(page.coded_marks, print) else fail stored.Unreadable.damaged)
 }
 
 fn blank_for(underlay: Underlay, blanks: [Blank]) -> read Blank {

@@ -10,6 +10,10 @@ fn round_trip(scan: Bitmap, forms: [Form], tolerance: Tolerance) -> Bitmap {
   decode(stored.parse(file), forms.map(form => form.blank))
 }
 
+fn written_on(print: Bitmap, ink: Bitmap) -> Bitmap {
+  Bitmap.by_pixels(print.width, print.height, (x, y) => print.is_ink(x, y) or ink.is_ink(x, y))
+}
+
 // Where the scanner really put something that's on the paper.
 fn truly_placed(machine: Scanner, is_on_paper: fn(Int, Int) -> Bool) -> Bitmap {
   var rng = random.new(0)
@@ -68,15 +72,14 @@ test "odd pictures and odd blanks keep their boxes" (
   height: Height,
 ) {
   print = printed.picture(width, height)
-  scan = print.combined(written.picture(width, height), (a, b) => a | b)
+  scan = written_on(print, written.picture(width, height))
   everywhere = AnswerBox { left: 0, top: 0, width: width.pixels, height }
   expect round_trip(scan, [Form(Blank("odd", print), [everywhere])], 2) == scan
 }
 
 test "a box at the blank's very edge is kept, even if a strip is a pixel off" {
   print = Speckle { density: :half, seed: 16 }.picture(:over_a_word, 57)
-  scan =
-    print.combined(Speckle { density: :half, seed: 0 }.picture(:over_a_word, 57), (a, b) => a | b)
+  scan = written_on(print, Speckle { density: :half, seed: 0 }.picture(:over_a_word, 57))
   everywhere = AnswerBox { left: 0, top: 0, width: 65, height: 57 }
   expect round_trip(scan, [Form(Blank("odd", print), [everywhere])], 2) == scan
 }

@@ -1,5 +1,4 @@
 import random
-import ./marks
 import ./samples/canvas { Paper }
 import ./samples/forms
 import ./samples/scanner { Scanner }
@@ -22,7 +21,9 @@ test "strips follow a page that's shifted, turned and stretched" {
   machine = Scanner { degrees: 0.2, shift_x: 5.0, shift_y: -3.0, stretch: 0.008, roughness: 0.6 }
   scan = machine.scan(blank.width, blank.height, edit rng, (x, y) => blank.is_ink(x, y))
   print = placement.place(blank, fit(scan, blank, unmoved(blank), 2), scan.width, scan.height)
-  expect marks.clear_differences(scan, print, 2).ink() == 0
+  for (ink, near) in [(scan, print.grown(2)), (print, scan.grown(2))] {
+    expect ink.masked(i => ~near.words[i]).ink() == 0
+  }
 }
 
 test "strips catch up after the paper slips" {

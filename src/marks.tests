@@ -1,7 +1,7 @@
 import ./pictures { Height, Speckle, Width, drawn, has_ink_near }
 
 fn rebuilt(scan: Bitmap, print: Bitmap, tolerance: Tolerance) -> Bitmap {
-  rebuild(print, find(scan, print, Bitmap.white(scan.width, scan.height), tolerance))
+  print.xor(find(scan, print, Bitmap.by_pixels(scan.width, scan.height, (_, _) => true), tolerance))
 }
 
 fn line() -> Bitmap {
@@ -15,8 +15,8 @@ fn rough_line() -> Bitmap {
 test "a rough edge is discarded" { expect rebuilt(rough_line(), line(), 2) == line() }
 
 test "a rough edge is kept inside an answer box" {
-  left_half = Bitmap.by_pixels(8, 7, (x, _) => x < 4)
-  expect rebuild(line(), find(rough_line(), line(), left_half, 2))
+  right_half = Bitmap.by_pixels(8, 7, (x, _) => x >= 4)
+  expect line().xor(find(rough_line(), line(), right_half, 2))
     == drawn(["........", "........", ".##.....", "###.####", "########", "...#....", "........"])
 }
 
@@ -43,19 +43,19 @@ type Small = Int where 0 <= it <= 3
 test "only a difference outside the boxes that hugs both pictures' ink is ever lost" (
   printed: Speckle,
   changed: Speckle,
-  boxed: Speckle,
+  unboxed: Speckle,
   width: Width,
   height: Height,
   tolerance: Small,
 ) {
   print = printed.picture(width, height)
-  scan = print.combined(changed.picture(width, height), (a, b) => a ^ b)
-  boxes = boxed.picture(width, height)
-  page = rebuild(print, find(scan, print, boxes, tolerance))
+  scan = print.xor(changed.picture(width, height))
+  outside_boxes = unboxed.picture(width, height)
+  page = print.xor(find(scan, print, outside_boxes, tolerance))
   for y in 0..height {
     for x in 0..width.pixels {
       if page.is_ink(x, y) == scan.is_ink(x, y) { continue }
-      expect page.is_ink(x, y) == print.is_ink(x, y) and not boxes.is_ink(x, y)
+      expect page.is_ink(x, y) == print.is_ink(x, y) and outside_boxes.is_ink(x, y)
       expect has_ink_near(print, x, y, tolerance) and has_ink_near(scan, x, y, tolerance)
     }
   }

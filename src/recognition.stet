@@ -78,7 +78,7 @@ const slack = 2
 simd fn fits(scan: Bitmap, print: Bitmap, blank_ink: Int) -> Bool {
   found = bitmap.shared_ink(print.words, scan.grown(slack).words)
   near_print = print.grown(slack)
-  around = near_print.grown(1).combined(near_print, (outer, inner) => outer & ~inner)
+  around = near_print.grown(1).xor(near_print)
   blank_ink > 0
     and 10 * found >= 9 * blank_ink
     and 4 * bitmap.shared_ink(around.words, scan.words) <= around.ink()

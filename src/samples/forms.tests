@@ -16,6 +16,6 @@ test "answer boxes are on the sheet, and have no print in them" {
 
 test "editions differ in a few pixels, and forms in many" {
   first = draw(paper, 1, 2026).sheet.picture()
-  expect 0 < first.combined(draw(paper, 1, 2028).sheet.picture(), (a, b) => a ^ b).ink() < 35
-  expect first.combined(draw(paper, 2, 2026).sheet.picture(), (a, b) => a ^ b).ink() > 5000
+  expect 0 < first.xor(draw(paper, 1, 2028).sheet.picture()).ink() < 35
+  expect first.xor(draw(paper, 2, 2026).sheet.picture()).ink() > 5000
 }
