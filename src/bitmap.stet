@@ -148,9 +148,12 @@ inline fn Beside.sideways(self, step: Distance, y: Int) -> u64 {
   (@here[y] >> step) | (@left[y] <<% (64 - step)) | (@here[y] <<% step) | (@right[y] >> (64 - step))
 }
 
+// A position that may be far off the picture.
+pub type Coordinate = Int where -(1 << 48) <= it <= 1 << 48
+
 // Fills each word of `rows` with 64 pixels, starting at (x, y) and going down. Those outside the
 // picture are white.
-pub inline fn Bitmap.read(self, x: Int, y: Int, edit rows: [u64]) {
+pub inline fn Bitmap.read(self, x: Coordinate, y: Coordinate, edit rows: [u64]) {
   column = x >> 6
   shift = x & 63
   if 0 <= column < @columns() - 1 and 0 <= y <= @height - rows.size {
@@ -165,7 +168,13 @@ pub inline fn Bitmap.read(self, x: Int, y: Int, edit rows: [u64]) {
   }
 }
 
-simd fn Bitmap.read_at_edge(self, column: Int, shift: Distance, y: Int, edit rows: [u64]) {
+simd fn Bitmap.read_at_edge(
+  self,
+  column: Coordinate,
+  shift: Distance,
+  y: Coordinate,
+  edit rows: [u64],
+) {
   rows.fill(0)
   top = max(y, 0)
   bottom = min(y + rows.size, @height)

@@ -51,6 +51,8 @@ EditionMissing is Shown {
 }
 
 pub fn decode(page: Stored, blanks: [Blank]) -> Bitmap {
+  claim never panics
+
   print = if page.underlay is some(underlay) {
     placement.place(blank_for(underlay, blanks).print, underlay.strips, page.width, page.height)
   } else {

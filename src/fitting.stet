@@ -14,24 +14,38 @@ pub fn fit(scan: Bitmap, blank: Bitmap, rough: [Strip], cell: Int) -> List<Strip
   var fitted = List<Trial>(), correction = shift_by(0, 0)
   for i, guess in rough {
     band = Band { scan, blank, top: i * strip_rows }
-    var best = band.climb(band.trial(guess.plus(correction)))
+    var best = band.climb(band.trial(plus(guess, correction)))
     if best.is_lost() {
       found = band.climb(band.search(best, cell))
       if not found.is_lost() { best = found }
     }
 
-    if not best.is_lost() { correction = best.strip.minus(guess) }
+    if not best.is_lost() { correction = minus(best.strip, guess) }
     fitted.push(best)
   }
 
   // A strip with only a sliver of print can't tell that it's off, but the one below it could.
   for i in reverse 1..rough.size {
     band = Band { scan, blank, top: (i - 1) * strip_rows }
-    tried = band.trial(rough[i - 1].plus(fitted[i].strip.minus(rough[i])))
+    tried = band.trial(plus(rough[i - 1], minus(fitted[i].strip, rough[i])))
     if tried.errors() <= fitted[i - 1].errors() { fitted[i - 1] = tried }
   }
 
   fitted.map(trial => trial.strip)
+}
+
+pub fn plus(a: Strip, b: Strip) -> Strip {
+  Strip {
+    left: Offset { x: a.left.x + b.left.x, y: a.left.y + b.left.y },
+    right: Offset { x: a.right.x + b.right.x, y: a.right.y + b.right.y },
+  }
+}
+
+fn minus(a: Strip, b: Strip) -> Strip {
+  Strip {
+    left: Offset { x: a.left.x - b.left.x, y: a.left.y - b.left.y },
+    right: Offset { x: a.right.x - b.right.x, y: a.right.y - b.right.y },
+  }
 }
 
 // The rows of the scan that one strip covers.
@@ -85,7 +99,7 @@ fn Band.climb(self, start: Trial) -> Trial {
   var best = start, failures = 0, turn = 0
   while failures < 2 * nudges.size {
     nudge = nudges[turn / 2 % nudges.size]
-    tried = @trial(if turn % 2 == 0 { best.strip.plus(nudge) } else { best.strip.minus(nudge) })
+    tried = @trial(if turn % 2 == 0 { plus(best.strip, nudge) } else { minus(best.strip, nudge) })
     if tried.beats(best, 1) {
       best = tried
       failures = 0
@@ -104,7 +118,7 @@ fn Band.search(self, start: Trial, cell: Int) -> Trial {
   var best = start, best_moved = 0
   for y in -8..=8 {
     for x in -8..=8 {
-      tried = @trial(start.strip.plus(shift_by(x * step, y * step)))
+      tried = @trial(plus(start.strip, shift_by(x * step, y * step)))
       moved = (x.abs() + y.abs()) * step
       if tried.beats(best, moved - best_moved) { (best, best_moved) = (tried, moved) }
     }

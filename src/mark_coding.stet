@@ -9,6 +9,8 @@
 import ./bitmap { Bitmap }
 import ./range_coder { Coder, Decoder, Encoder, Odds }
 
+must not panic
+
 const band_rows = 32
 
 pub fn encode(marks: Bitmap, print: Bitmap) -> List<u8> {
@@ -22,6 +24,8 @@ pub fn encode(marks: Bitmap, print: Bitmap) -> List<u8> {
 
 // Returns none if the input isn't as long as the marks that it describes.
 pub fn decode(input: [u8], print: Bitmap) -> Bitmap? {
+  claim if result is some(marks) { marks.width == print.width and marks.height == print.height }
+
   var decoder = try Decoder.new(input)
   marks = code_marks(edit decoder, Bitmap.white(print.width, print.height), print)
   if decoder.is_at_end() { marks } else { none }
@@ -66,6 +70,7 @@ type Surroundings {
 // Passes `source` through the coder, and returns the marks that come out.
 fn code_marks<C: Coder>(edit coder: C, source: Bitmap, print: Bitmap) -> Bitmap {
   require source.width == print.width, source.height == print.height
+  claim result.width == print.width and result.height == print.height
 
   var model = Model {}
   white = List.filled(print.height, u64(0))

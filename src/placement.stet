@@ -2,7 +2,9 @@
 //
 // It's always the blank that moves. The scan is never resampled, which is why its pixels can come
 // back exactly. Stored pages depend on the arithmetic here.
-import ./bitmap { Bitmap, Side }
+import ./bitmap { Bitmap, Coordinate, Side }
+
+must not panic
 
 pub const strip_rows = 32
 
@@ -11,21 +13,9 @@ pub type Pixels = Int where -(1 << 30) <= it <= 1 << 30
 // What to add to a position on the scan to get the position on the blank.
 pub data Offset { x: Pixels, y: Pixels }
 
-pub fn Offset.plus(self, other: Offset) -> Offset { Offset { x: @x + other.x, y: @y + other.y } }
-
-pub fn Offset.minus(self, other: Offset) -> Offset { Offset { x: @x - other.x, y: @y - other.y } }
-
 // The offsets of a strip's first and last columns of words. The columns between get offsets
 // between, so a strip can be shifted, tilted and stretched.
 pub data Strip { left: Offset, right: Offset }
-
-pub fn Strip.plus(self, other: Strip) -> Strip {
-  Strip { left: @left.plus(other.left), right: @right.plus(other.right) }
-}
-
-pub fn Strip.minus(self, other: Strip) -> Strip {
-  Strip { left: @left.minus(other.left), right: @right.minus(other.right) }
-}
 
 pub fn shift_by(x: Pixels, y: Pixels) -> Strip {
   Strip { left: Offset { x, y }, right: Offset { x, y } }
@@ -34,7 +24,9 @@ pub fn shift_by(x: Pixels, y: Pixels) -> Strip {
 pub fn strips_for(height: Side) -> Int { height.ceil_div(strip_rows) }
 
 // Returns the position on the blank of the word whose first pixel is at (column * 64, y).
-pub inline fn Strip.source(self, column: Int, y: Int, columns: Int) -> (Int, Int) {
+pub inline fn Strip.source(self, column: Int, y: Int, columns: Int) -> (Coordinate, Coordinate) {
+  require 0 <= column < columns <= 1024, 0 <= y <= bitmap.max_side
+
   // This is how far along the strip the column is, out of 65,536.
   along = column * (65_536 / max(columns - 1, 1))
   (

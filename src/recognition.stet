@@ -42,8 +42,12 @@ pub fn matches(scan: Bitmap, forms: [Form]) -> List<Match> {
   for guess in candidates.guesses {
     shift = placement.shift_by(guess.x * candidates.cell, guess.y * candidates.cell)
     form = forms[guess.blank]
-    strips =
-      fitting.fit(scan, form.blank.print, turned.map(strip => strip.plus(shift)), candidates.cell)
+    strips = fitting.fit(
+      scan,
+      form.blank.print,
+      turned.map(strip => fitting.plus(strip, shift)),
+      candidates.cell,
+    )
     laid = lay(scan, forms, guess.blank, strips)
     if fits(scan, laid.print, form.ink) {
       found.push(laid)

@@ -13,7 +13,7 @@ pub type Canvas {
   pub readonly width: Side,
   pub readonly height: Side,
   pixels: List<Bool>,
-}
+} where pixels.size == width * height
 
 pub fn Canvas.new(paper: Paper) -> Canvas {
   (width, height) = (paper.width * paper.scale, paper.height * paper.scale)
@@ -54,7 +54,8 @@ pub fn Canvas.dot(edit self, x: F64, y: F64, radius: F64) {
   }
 }
 
-pub fn floor(position: F64) -> Int { position.floor().to_int() else panic("positions are finite") }
+// A position that's off every sheet stays off it.
+pub fn floor(position: F64) -> Int { position.floor().to_int_clamped(-1, bitmap.max_side) }
 
 // Each dot of the font is `size` points wide.
 pub fn Canvas.print(edit self, text: Str, left: Int, top: Int, size: Int) {
