@@ -12,6 +12,7 @@ pub type Blank {
   pub readonly print: Bitmap,
   pub readonly edition: Edition,
 }
+  claim @edition == sha256.sha256(pbm.format(@print))
 
 pub fn Blank.new(take name: Text, take print: Bitmap) -> Blank {
   edition = sha256.sha256(pbm.format(print))

@@ -52,6 +52,15 @@ EditionMissing is Shown {
 
 pub fn decode(page: Stored, blanks: [Blank]) -> Bitmap {
   claim never panics
+  claim if page.underlay is some(underlay) and succeeds {
+    blanks.any(each => each.edition == underlay.edition)
+  }
+
+  // Whatever other blanks there are, only the page's own edition is laid under it.
+  claim before placement.place(laid, _, _, _) {
+    page.underlay is some(underlay)
+      and blanks.any(each => each.edition == underlay.edition and each.print == laid)
+  }
 
   print = if page.underlay is some(underlay) {
     placement.place(blank_for(underlay, blanks).print, underlay.strips, page.width, page.height)
@@ -63,6 +72,8 @@ pub fn decode(page: Stored, blanks: [Blank]) -> Bitmap {
 }
 
 fn blank_for(underlay: Underlay, blanks: [Blank]) -> read Blank {
+  claim succeeds == blanks.any(each => each.edition == underlay.edition)
+
   blanks.first_where(each => each.edition == underlay.edition) else fail EditionMissing {
     name: underlay.name,
     has_namesake: blanks.any(each => each.name == underlay.name),

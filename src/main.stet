@@ -55,6 +55,9 @@ const some_page_failed: u8 = 1
 const could_not_start: u8 = 2
 
 fn main() -> u8 {
+  // No file is replaced, changed or removed.
+  claim never uses files except [files.read, io.make_folders, io.save_new, io.sync, io.sync_parent]
+
   command = cli.read<Command>("dropout") catch e { return cli.report(e) }
   run(command) catch e { complain(could_not_start, "{e}") }
 }

@@ -65,6 +65,10 @@ fn put_underlay(edit file: List<u8>, underlay: Underlay) {
 }
 
 pub fn parse(file: [u8]) -> Stored fails Unreadable {
+  claim if succeeds {
+    file.size >= 4 and file.be32(file.size - 4) == crc.crc32(0, file[..file.size - 4])
+  }
+
   if not file.starts_with(magic) { fail :not_a_page }
   if file.size < magic.size + 5 { fail :damaged }
   checked = file[..file.size - 4]
