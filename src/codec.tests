@@ -1,7 +1,11 @@
+import codec as encodings
 import random
+import sha256
 import ./answer_boxes { AnswerBox }
+import ./pbm
 import ./pictures { Height, Speckle, Width, has_ink_near }
 import ./post { all_forms, editions, filled_scan, form_of, paper, scanner_for }
+import ./samples/filling
 import ./samples/office
 import ./samples/scanner { Scanner }
 
@@ -111,4 +115,46 @@ test "marks of the wrong length are refused" {
     Stored { ..page, coded_marks: page.coded_marks + [0] },
     [],
   ) fails stored.Unreadable.damaged
+}
+
+test "handwriting and stamps are kept, even where they cross the print" {
+  seed = each(0..4)
+  scan = filled_scan(editions[seed], scanner_for(seed), seed)
+  var rng = random.new(seed)
+  ink = filling.fill_in(editions[seed].draw(paper), edit rng)
+  written = truly_placed(scanner_for(seed), (x, y) => ink.is_ink(x, y)).masked(i => scan.words[i])
+  page = round_trip(scan, all_forms(), 2)
+  expect written.masked(i => ~page.words[i]).ink() * 200 < written.ink()
+}
+
+test "a black border and correction fluid are kept, and don't hide the form" {
+  clean = filled_scan(editions[1], scanner_for(1), 1)
+  scan = Bitmap.by_pixels(
+    600,
+    720,
+    (x, y) => x < 12 or y < 15 or clean.is_ink(x, y) and not is_painted_over(x, y),
+  )
+  expect encode(scan, all_forms(), 2).underlay?.name == "p2-2026"
+
+  page = round_trip(scan, all_forms(), 2)
+  expect Bitmap.by_pixels(600, 720, (x, y) => is_painted_over(x, y) and clean.is_ink(x, y)).ink()
+    > 500
+  for y in 0..720 {
+    for x in 0..600 {
+      if x < 12 or y < 15 or is_painted_over(x, y) { expect page.is_ink(x, y) == scan.is_ink(x, y) }
+    }
+  }
+}
+
+fn is_painted_over(x: Int, y: Int) -> Bool { 70 <= x < 170 and 60 <= y < 125 }
+
+const version1_blank: [u8] = embed "version1/blank.pbm"
+const version1_page: [u8] = embed "version1/page.marks"
+
+// If this fails, a change has made the pages that people have already stored unreadable. Don't
+// make the sample again. Give the new format a new version, and go on reading this one.
+test "a page that the first version stored is still rebuilt" {
+  page = decode(stored.parse(version1_page), [Blank("blank", pbm.parse(version1_blank))])
+  expect encodings.hex(sha256.sha256(pbm.format(page)))
+    == "899e9c514e9cb76492e9805f0436df35592006f4dd9fb6ae5cd442241879957b"
 }
