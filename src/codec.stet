@@ -16,15 +16,19 @@ pub fn encode(scan: Bitmap, forms: [Form], tolerance: Tolerance) -> Stored {
     return Stored { width, height, underlay: none, coded_marks }
   }
 
-  found = marks.find(scan, best.print, outside_boxes(scan, matches, forms), tolerance)
+  found = marks.find(scan, best.print, discardable(scan, matches, forms), tolerance)
   chosen = forms[best.form].blank
   underlay = Underlay { edition: chosen.edition, name: chosen.name, strips: best.strips }
   Stored { width, height, underlay, coded_marks: mark_coding.encode(found, best.print) }
 }
 
-// Takes the boxes of every form that fits, so that no answer is lost if two editions look alike
-// and the wrong one is picked.
-fn outside_boxes(scan: Bitmap, matches: [Match], forms: [Form]) -> Bitmap {
+// How far around a pixel that two blanks disagree on the scan is kept.
+const dispute_margin = 4
+
+// Returns where noise may be discarded. Two editions can look so alike that the wrong one is
+// picked, and that mustn't lose an answer or change a word. So this leaves out the boxes of every
+// form that fits, and wherever a close runner-up's print isn't the winner's.
+fn discardable(scan: Bitmap, matches: [Match], forms: [Form]) -> Bitmap {
   var all =
     Bitmap.by_columns(scan.width, scan.height, (_, edit words) => words.fill(u64.max_value()))
   for each in matches {
@@ -32,6 +36,12 @@ fn outside_boxes(scan: Bitmap, matches: [Match], forms: [Form]) -> Bitmap {
     outside = answer_boxes.outside(form.boxes, form.blank.print.width, form.blank.print.height)
     placed = placement.place(outside, each.strips, scan.width, scan.height)
     all = all.masked(i => placed.words[i])
+  }
+
+  for rival in matches[1..] {
+    if not rival.is_close_behind(matches[0]) { continue }
+    disputed = rival.print.xor(matches[0].print).grown(dispute_margin)
+    all = all.masked(i => ~disputed.words[i])
   }
 
   all

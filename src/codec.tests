@@ -33,10 +33,17 @@ test "answer boxes come back exactly, and so does everything that's away from th
   forms = all_forms()
   form = forms[seed % 4]
   underlay = encode(scan, forms, 2).underlay else panic("it wasn't recognized")
-  expect underlay.name == edition.name()
+  expect underlay.name.starts_with("p{edition.number}-")
+  chosen = forms.first_where(each => each.blank.name == underlay.name) else panic("it's a form")
 
   page = round_trip(scan, forms, 2)
-  print = placement.place(form.blank.print, underlay.strips, 600, 720)
+  print = placement.place(chosen.blank.print, underlay.strips, 600, 720)
+
+  // Noise or a stamp can hide which edition it is, but then the year has to come back as scanned.
+  misprinted = truly_placed(
+    machine,
+    (x, y) => form.blank.print.is_ink(x, y) != chosen.blank.print.is_ink(x, y),
+  )
   true_print = truly_placed(machine, (x, y) => form.blank.print.is_ink(x, y))
   boxes = truly_placed(
     machine,
@@ -47,7 +54,7 @@ test "answer boxes come back exactly, and so does everything that's away from th
   for y in 0..720 {
     for x in 0..600 {
       if page.is_ink(x, y) == scan.is_ink(x, y) { continue }
-      expect not boxes.is_ink(x, y)
+      expect not boxes.is_ink(x, y) and not has_ink_near(misprinted, x, y, 1)
       expect has_ink_near(print, x, y, 2) and has_ink_near(scan, x, y, 2)
 
       // Strips move by whole pixels, so the lined-up print can be a pixel off each way.
@@ -94,6 +101,17 @@ test "of two forms that look alike, the boxes of both are kept" {
   scan = filled_scan(editions[0], scanner_for(1), 1)
   expect round_trip(scan, [without, with_boxes], 2) == round_trip(scan, [with_boxes], 2)
   expect round_trip(scan, [without], 2) != round_trip(scan, [with_boxes], 2)
+}
+
+test "the year comes back as it was scanned, even when noise makes the other edition closer" {
+  forms = all_forms()
+  machine = scanner_for(119)
+  scan = filled_scan(editions[3], machine, 119)
+  expect encode(scan, forms, 2).underlay?.name == "p1-2026"
+
+  years = forms[0].blank.print.xor(forms[3].blank.print)
+  digit = truly_placed(machine, (x, y) => years.is_ink(x, y)).grown(2)
+  expect round_trip(scan, forms, 2).xor(scan).masked(i => digit.words[i]).ink() == 0
 }
 
 test "a blank that differs by one pixel is refused, and one that's only renamed isn't" {

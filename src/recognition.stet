@@ -23,6 +23,11 @@ pub fn Form.new(take blank: Blank, take boxes: List<AnswerBox>) -> Form {
 // A form laid on the scan. `print` is its blank as the strips place it.
 pub data Match { form: Int, strips: List<Strip>, print: Bitmap, differences: Int }
 
+// Whether the scanner's noise could have decided between the two.
+pub fn Match.is_close_behind(self, best: Match) -> Bool {
+  @differences - best.differences <= best.differences / 32
+}
+
 simd fn lay(scan: Bitmap, forms: [Form], form: Int, take strips: List<Strip>) -> Match {
   print = placement.place(forms[form].blank.print, strips, scan.width, scan.height)
   differences = scan.ink() + print.ink() - 2 * bitmap.shared_ink(scan.words, print.words)
