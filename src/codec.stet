@@ -29,6 +29,8 @@ const dispute_margin = 4
 // picked, and that mustn't lose an answer or change a word. So this leaves out the boxes of every
 // form that fits, and wherever a close runner-up's print isn't the winner's.
 fn discardable(scan: Bitmap, matches: [Match], forms: [Form]) -> Bitmap {
+  require matches.all(each => each.print.width == scan.width and each.print.height == scan.height)
+
   var all =
     Bitmap.by_columns(scan.width, scan.height, (_, edit words) => words.fill(u64.max_value()))
   for each in matches {
