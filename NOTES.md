@@ -1,9 +1,10 @@
 # Notes
 
 ## Open questions
-- **What is the allowed distance?** SPEC.md gives no number. It's 2 pixels unless `--tolerance` says otherwise.
+- **What is the allowed distance?** SPEC.md gives no number. It's 2 pixels unless `--tolerance` says otherwise. It's measured from the blank's ink as lined up with the scan, which can be a pixel or so off the ink on the paper.
 - **Is missing ink a difference that hugs the print?** By the letter it always is, so a clause under correction fluid would be printed back in. We keep it out: missing print only counts as noise if the scan has ink within the allowed distance.
 - **Are the answer boxes part of an edition?** We say no. An edition is the blank's size and pixels, which are all that decoding uses, so mending a list of boxes doesn't lock anyone out of the pages that are already stored.
+- **What is "well enough"?** Nine tenths of the blank's ink has scanned ink within 2 pixels, and three quarters of the paper just around the print is clean. So an edition that isn't among the blanks is usually stored over one that is, and a change of wording that stays within the allowed distance is then lost as noise.
 
 ## Rules that must always hold
 1. Every pixel inside an answer box comes back as it was scanned.
@@ -13,3 +14,17 @@
 5. My page is never rebuilt on another edition of the blank.
 6. A damaged file is refused. It doesn't crash the program or turn into some other page.
 7. No file that I already have is overwritten.
+
+## Other rules
+- Distance is counted in steps up, down, left and right, so nothing is discarded that's further than the tolerance in a straight line.
+- The 3 pixels around each answer box are kept exactly too, and so is anything that lies off the blank's edge.
+- Differences within the tolerance plus 8 pixels of a mark are kept, so that a stroke has no gap where it crosses the print.
+- If several blanks fit, the one with the fewest differing pixels is used, and the answer boxes of them all are kept. Where a close runner-up's print differs from the winner's, the scan is kept too. So noise can make a page's report name the wrong edition, but it doesn't change the words on the page.
+- A scan can be turned by about 2 degrees, shifted by a thirty-second of its longer side, and differ from its blank's size by an eighth. Much beyond that, it's stored whole.
+- A blank with no ink matches nothing.
+- A rebuilt page has the scan's size, shift and skew. It's always binary PBM, without the scan's comments.
+- A blank is found by its edition, so it can be renamed. Decoding doesn't need the `.boxes` files.
+- Encoding stops before the first page if a blank has no `.boxes` file, or one with a box that isn't inside the blank. An empty file means that there are no boxes.
+- A PBM file that holds more than one picture is refused.
+- If an output file already exists, the page counts as done when the file has the very bytes that would be written, and fails otherwise. So an interrupted run can be repeated.
+- A page that fails doesn't stop the others.
