@@ -92,6 +92,12 @@ pub inline fn Bitmap.masked(self, mask: fn(Int) -> u64) -> Bitmap {
   }
 }
 
+pub simd fn Bitmap.without(self, other: Bitmap) -> Bitmap {
+  require other.width == @width, other.height == @height
+
+  @masked(i => ~other.words[i])
+}
+
 // A distance is counted in steps up, down, left or right. It's never less than the straight line.
 pub type Distance = Int where 0 <= it < 64
 

@@ -29,8 +29,6 @@ const dispute_margin = 4
 // picked, and that mustn't lose an answer or change a word. So this leaves out the boxes of every
 // form that fits, and wherever a close runner-up's print isn't the winner's.
 fn discardable(scan: Bitmap, matches: [Match], forms: [Form]) -> Bitmap {
-  require matches.all(each => each.print.width == scan.width and each.print.height == scan.height)
-
   var all =
     Bitmap.by_columns(scan.width, scan.height, (_, edit words) => words.fill(u64.max_value()))
   for each in matches {
@@ -42,8 +40,7 @@ fn discardable(scan: Bitmap, matches: [Match], forms: [Form]) -> Bitmap {
 
   for rival in matches[1..] {
     if not rival.is_close_behind(matches[0]) { continue }
-    disputed = rival.print.xor(matches[0].print).grown(dispute_margin)
-    all = all.masked(i => ~disputed.words[i])
+    all = all.without(rival.print.xor(matches[0].print).grown(dispute_margin))
   }
 
   all
