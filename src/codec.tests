@@ -4,6 +4,8 @@ import sha256
 import ./answer_boxes { AnswerBox }
 import ./pbm
 import ./pictures { Height, Speckle, Width, has_ink_near }
+import ./plain/codec as plain
+import ./plain/recognition as plain_recognition
 import ./post { all_forms, editions, filled_scan, form_of, paper, scanner_for }
 import ./samples/filling
 import ./samples/office
@@ -175,4 +177,42 @@ test "a page that the first version stored is still rebuilt" {
   page = decode(stored.parse(version1_page), [Blank("blank", pbm.parse(version1_blank))])
   expect encodings.hex(sha256.sha256(pbm.format(page)))
     == "899e9c514e9cb76492e9805f0436df35592006f4dd9fb6ae5cd442241879957b"
+}
+
+fn expect_plain_file(scan: Bitmap, forms: [Form], tolerance: Tolerance) {
+  plain_forms = forms.map(form => plain_recognition.Form(form.blank, form.boxes))
+  expect encode(scan, forms, tolerance) == plain.encode(scan, plain_forms, tolerance)
+}
+
+test "a form is stored as the plain version stores it" (seed: u16, tolerance: Tolerance) {
+  expect_plain_file(
+    filled_scan(editions[seed % 4], scanner_for(seed), seed),
+    all_forms(),
+    tolerance,
+  )
+}
+
+test "a letter and a close call between editions are stored as the plain version stores them" {
+  expect_plain_file(office.post(paper, [], 1).1, all_forms(), 2)
+  expect_plain_file(filled_scan(editions[3], scanner_for(119), 119), all_forms(), 2)
+}
+
+test "odd pictures and odd blanks are stored as the plain version stores them" (
+  printed: Speckle,
+  changed: Speckle,
+  width: Width,
+  height: Height,
+  tolerance: Tolerance,
+) {
+  print = printed.picture(width, height)
+  reprint = print.xor(Speckle { density: :specks, seed: changed.seed }.picture(width, height))
+  corner = AnswerBox {
+    left: 0,
+    top: 0,
+    width: width.pixels.ceil_div(3),
+    height: height.ceil_div(3),
+  }
+
+  forms = [Form(Blank("odd", print), [corner]), Form(Blank("reprint", reprint), [])]
+  expect_plain_file(print.xor(changed.picture(width, height)), forms, tolerance)
 }

@@ -1,0 +1,48 @@
+// The plain version of encoding, which the tests compare the program with. It makes a whole picture
+// at each step, and takes no shortcuts. To change what the program stores, change this folder
+// first.
+import ../answer_boxes
+import ../bitmap { Bitmap }
+import ./mark_coding
+import ./marks { Tolerance }
+import ../placement
+import ./recognition { Form, Match }
+import ../stored { Stored, Underlay }
+
+pub fn encode(scan: Bitmap, forms: [Form], tolerance: Tolerance) -> Stored {
+  (width, height) = (scan.width, scan.height)
+  matches = recognition.matches(scan, forms)
+  best = matches.first() else {
+    coded_marks = mark_coding.encode(scan, Bitmap.white(width, height))
+    return Stored { width, height, underlay: none, coded_marks }
+  }
+
+  found = marks.find(scan, best.print, discardable(scan, matches, forms), tolerance)
+  chosen = forms[best.form].blank
+  underlay = Underlay { edition: chosen.edition, name: chosen.name, strips: best.strips }
+  Stored { width, height, underlay, coded_marks: mark_coding.encode(found, best.print) }
+}
+
+// How far around a pixel that two blanks disagree on the scan is kept.
+const dispute_margin = 4
+
+// Returns where noise may be discarded. Two editions can look so alike that the wrong one is
+// picked, and that mustn't lose an answer or change a word. So this leaves out the boxes of every
+// form that fits, and wherever a close runner-up's print isn't the winner's.
+fn discardable(scan: Bitmap, matches: [Match], forms: [Form]) -> Bitmap {
+  var all =
+    Bitmap.by_columns(scan.width, scan.height, (_, edit words) => words.fill(u64.max_value()))
+  for each in matches {
+    form = forms[each.form]
+    outside = answer_boxes.outside(form.boxes, form.blank.print.width, form.blank.print.height)
+    placed = placement.place(outside, each.strips, scan.width, scan.height)
+    all = all.masked(i => placed.words[i])
+  }
+
+  for rival in matches[1..] {
+    if not rival.is_close_behind(matches[0]) { continue }
+    all = all.without(rival.print.xor(matches[0].print).grown(dispute_margin))
+  }
+
+  all
+}

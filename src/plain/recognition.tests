@@ -1,0 +1,94 @@
+// Works out which blank a scan shows, and how it lies.
+import ../answer_boxes { AnswerBox }
+import ../bitmap { Bitmap }
+import ../blank { Blank }
+import ./fitting
+import ../placement { Strip }
+import ./shortlist { Thumbnails }
+import ./skew
+
+// A blank, with what's needed to recognize and store its scans.
+pub type Form {
+  pub readonly blank: Blank,
+  pub readonly boxes: List<AnswerBox>,
+  thumbnails: Frozen<Thumbnails>,
+  ink: Int,
+}
+
+pub fn Form.new(take blank: Blank, take boxes: List<AnswerBox>) -> Form {
+  (thumbnails, ink) = (Frozen.of(Thumbnails(blank.print)), blank.print.ink())
+  Form { blank, boxes, thumbnails, ink }
+}
+
+// A form laid on the scan. `print` is its blank as the strips place it.
+pub data Match { form: Int, strips: List<Strip>, print: Bitmap, differences: Int }
+
+// Whether the scanner's noise could have decided between the two.
+pub fn Match.is_close_behind(self, best: Match) -> Bool {
+  @differences - best.differences <= best.differences / 32
+}
+
+fn lay(scan: Bitmap, forms: [Form], form: Int, take strips: List<Strip>) -> Match {
+  print = placement.place(forms[form].blank.print, strips, scan.width, scan.height)
+  differences = scan.ink() + print.ink() - 2 * bitmap.shared_ink(scan.words, print.words)
+  Match { form, strips, print, differences }
+}
+
+// The shortlist is in order, so after this many forms that don't fit, the rest won't either.
+const max_misses = 3
+
+// Returns the forms that fit well enough, with the best one first.
+pub fn matches(scan: Bitmap, forms: [Form]) -> List<Match> {
+  fall = skew.measure(scan)
+  turned = skew.turn(fall, scan.width, scan.height)
+  candidates =
+    shortlist.make(Thumbnails(skew.straighten(scan, fall)), forms.map(form => form.thumbnails))
+  var found = List<Match>(), misses = 0
+  for guess in candidates.guesses {
+    shift = placement.shift_by(guess.x * candidates.cell, guess.y * candidates.cell)
+    form = forms[guess.blank]
+    strips = fitting.fit(
+      scan,
+      form.blank.print,
+      turned.map(strip => fitting.plus(strip, shift)),
+      candidates.cell,
+    )
+    laid = lay(scan, forms, guess.blank, strips)
+    if fits(scan, laid.print, form.ink) {
+      found.push(laid)
+    } else {
+      misses += 1
+      if misses == max_misses { break }
+    }
+  }
+
+  rank(scan, forms, edit found)
+  found
+}
+
+// Two editions may differ by one digit, which is less than a lucky strip is worth. So each of the
+// others also gets to try the leader's strips.
+fn rank(scan: Bitmap, forms: [Form], edit found: List<Match>) {
+  found.sort_by(each => each.differences)
+  for i in 1..found.size {
+    rival = lay(scan, forms, found[i].form, found[0].strips)
+    if rival.differences < found[i].differences { found[i] = rival }
+  }
+
+  found.sort_by(each => each.differences)
+}
+
+// How far print may be from ink and still count as found. It's not the tolerance, so that asking
+// for exact pages doesn't stop them from being recognized.
+const slack = 2
+
+// Nine tenths of the print has to be on the scan. Three quarters of the paper just around it has
+// to be clean too, or a dark photograph would fit every form.
+fn fits(scan: Bitmap, print: Bitmap, blank_ink: Int) -> Bool {
+  found = bitmap.shared_ink(print.words, scan.grown(slack).words)
+  near_print = print.grown(slack)
+  around = near_print.grown(1).xor(near_print)
+  blank_ink > 0
+    and 10 * found >= 9 * blank_ink
+    and 4 * bitmap.shared_ink(around.words, scan.words) <= around.ink()
+}

@@ -1,0 +1,145 @@
+// Finds the few blanks that a straightened scan may show, and roughly where, by comparing the
+// packed rows of their thumbnails. Every shift is tried on the smallest thumbnail, and only the
+// promising ones on the larger.
+import ../bitmap { Bitmap, Side }
+
+// A picture at some of its halvings, from the largest to the smallest.
+pub type Thumbnails { width: Side, height: Side, first_level: Int, levels: List<Level> }
+
+type Level { picture: Bitmap, ink: Int }
+
+// The search starts at the first halving whose sides are within this, so it takes about as long,
+// and allows about as many millimeters of shift, at any resolution.
+const smallest_side = 256
+const shift_cells = 8
+const refinements = 2
+const shifts_per_blank = 4
+
+fn start_level(width: Side, height: Side) -> Int {
+  ((max(width, height) - 1) / smallest_side).bit_width()
+}
+
+// A blank's start level can be one off its scan's, so there's a spare level at each end.
+pub fn Thumbnails.new(picture: Bitmap) -> Thumbnails {
+  start = start_level(picture.width, picture.height)
+  first_level = max(start - refinements - 1, 0)
+  var levels = List<Level>(), smaller = halve(picture)
+  if first_level == 0 { levels.push(Level { picture, ink: picture.ink() }) }
+  for level in 1..=start + 1 {
+    if level >= first_level { levels.push(Level { picture: smaller, ink: smaller.ink() }) }
+    smaller = halve(smaller)
+  }
+
+  Thumbnails { width: picture.width, height: picture.height, first_level, levels }
+}
+
+fn Thumbnails.at(self, level: Int) -> read Level { @levels[level - @first_level] }
+
+// A pixel of the result is ink if any of its four were, so thin lines survive.
+fn halve(picture: Bitmap) -> Bitmap {
+  Bitmap.by_columns((picture.width + 1) / 2, (picture.height + 1) / 2, (column, edit words) => {
+    for half in 0..min(2, picture.columns() - 2 * column) {
+      rows = picture.column(2 * column + half)
+      shift = 32 - 32 * half
+      for y in 0..rows.size / 2 { words[y] |= squeeze(rows[2 * y] | rows[2 * y + 1]) <<% shift }
+      if rows.size % 2 == 1 {
+        words[rows.size / 2] |= squeeze(rows[rows.size - 1]) <<% shift
+      }
+    }
+  })
+}
+
+// Merges each pair of bits into one.
+inline fn squeeze(word: u64) -> u64 {
+  var bits = (word | (word >> 1)) & 0x5555_5555_5555_5555
+  bits = (bits | (bits >> 1)) & 0x3333_3333_3333_3333
+  bits = (bits | (bits >> 2)) & 0x0f0f_0f0f_0f0f_0f0f
+  bits = (bits | (bits >> 4)) & 0x00ff_00ff_00ff_00ff
+  bits = (bits | (bits >> 8)) & 0x0000_ffff_0000_ffff
+  (bits | (bits >> 16)) & 0xffff_ffff
+}
+
+// The scan looks like this blank at an offset of (x, y) cells, apart from `differences` cells.
+pub data Guess { blank: Int, x: Int, y: Int, differences: Int }
+
+// The best guess comes first, and no blank has two. A cell is `cell` pixels wide.
+pub data Shortlist { guesses: List<Guess>, cell: Int }
+
+pub fn make(scan: Thumbnails, blanks: [Frozen<Thumbnails>]) -> Shortlist {
+  start = start_level(scan.width, scan.height)
+  last = max(start - refinements, 0)
+  var guesses = List<Guess>()
+  for index, blank in blanks {
+    if is_about(blank.width, scan.width) and is_about(blank.height, scan.height) {
+      guesses.append(first_guesses(scan.at(start), blank.at(start), index))
+    }
+  }
+
+  for level in reverse last..start {
+    guesses =
+      promising(guesses).map(guess => refine(guess, scan.at(level), blanks[guess.blank].at(level)))
+  }
+
+  var seen = Set<Int>()
+  Shortlist { guesses: promising(guesses).filter(guess => seen.add(guess.blank)), cell: 1 << last }
+}
+
+// Scanners crop and pad a little, and A4 and Letter paper share a tray.
+fn is_about(blank: Side, scan: Side) -> Bool { (blank - scan).abs() <= blank / 8 }
+
+fn promising(guesses: [Guess]) -> List<Guess> {
+  fewest = guesses.map(guess => guess.differences).min() else return []
+  guesses.filter(guess => 2 * guess.differences <= 3 * fewest).sorted_by(guess => guess.differences)
+}
+
+// A form's rows repeat, so its right shift may not be the best one on so small a picture.
+fn first_guesses(scan: Level, blank: Level, index: Int) -> List<Guess> {
+  spare_x = blank.picture.width - scan.picture.width
+  spare_y = blank.picture.height - scan.picture.height
+  radius = shift_cells + (max(spare_x.abs(), spare_y.abs()) + 1) / 2
+  grid = compare(scan, blank, index, spare_x / 2, spare_y / 2, radius)
+  side = 2 * radius + 1
+  var dips = List<Guess>()
+  for i, guess in grid {
+    is_dip = [i - 1, i + 1, i - side, i + side].all(next => {
+      not (grid.get(next) is some(other) and other.differences < guess.differences)
+    })
+
+    if is_dip { dips.push(guess) }
+  }
+
+  dips.sort_by(guess => (guess.differences, guess.x.abs() + guess.y.abs()))
+  dips.truncate(shifts_per_blank)
+  dips
+}
+
+fn refine(guess: Guess, scan: Level, blank: Level) -> Guess {
+  grid = compare(scan, blank, guess.blank, 2 * guess.x, 2 * guess.y, 1)
+  grid.min_by(tried => (tried.differences, tried.x.abs() + tried.y.abs())) else panic("it has 9")
+}
+
+// Counts the cells that differ at each offset within the radius of (x, y), a column of offsets at a
+// time. Ink that a shift pushes off the other picture still counts.
+fn compare(scan: Level, blank: Level, index: Int, x: Int, y: Int, radius: Int) -> List<Guess> {
+  side = 2 * radius + 1
+  height = scan.picture.height
+  var grid = List.filled_by(side * side, i => Guess {
+    blank: index,
+    x: x - radius + i / side,
+    y: y - radius + i % side,
+    differences: scan.ink + blank.ink,
+  })
+
+  var shifted = List.filled(height + side - 1, u64(0))
+  for across in 0..side {
+    for column in 0..scan.picture.columns() {
+      blank.picture.read(column * 64 + x - radius + across, y - radius, edit shifted)
+      for down in 0..side {
+        grid[across * side + down].differences -= 2
+          * bitmap.shared_ink(scan.picture.column(column), shifted[down..down + height])
+      }
+    }
+  }
+
+  grid
+}
