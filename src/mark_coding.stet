@@ -1,198 +1,191 @@
 // Compresses marks, which are the pixels where a page differs from the print under it. For a page
 // that's stored whole, the print is all white.
 //
-// Marks are sparse, so each level only says which parts of the next have any: a band of 32 words,
-// a word, and a byte. Only the pixels of a marked byte are coded, each with odds that depend on the
-// page above it and to its left, and on the print around it.
+// Marks are sparse, so each level only says which parts of the next have any: a tile, a word, and a
+// byte. Only the pixels of a marked byte are coded, each with odds that depend on the page above it
+// and to its left, and on the print around it. They're the page's pixels and not the marks, so that
+// a stroke stays predictable where it crosses the print.
 //
-// Stored pages depend on the order of this walk, and on every context.
+// Stored pages depend on the order of this walk, and on every context. plain/mark_coding.tests
+// spells them out a bit at a time.
 import ./bitmap { Bitmap }
-import ./range_coder { Coder, Decoder, Encoder, Odds }
+import ./mark_contexts { Layers, Surroundings, byte_contexts, word_contexts }
+import ./range_coder { Decision, Decoder, Encoder, Model }
+import ./tiles { Column, tile_rows }
 
 must not panic
 
-const band_rows = 32
+// A word takes a decision for itself, and at most one for each of its bytes and pixels. They're
+// written 8 at a time, so there's room for that many more.
+const most_per_word = 1 + 8 + 64
+const room = 1 + most_per_word * tile_rows + 8
+
+// Lists each tile's decisions and then codes them, since neither loop then has much to branch on.
+pub simd fn add_column(edit encoder: Encoder, layers: Layers) {
+  var decisions = [Decision(0); room], is_above_marked = false
+  for top in 0..layers.marks.height by tile_rows {
+    is_marked = tiles.union(layers.marks.tile(top)) != 0
+    decisions[0] = 2 * layers.tile_context(top, is_above_marked) + u32(is_marked)
+    is_above_marked = is_marked
+    count = if is_marked { list_words(layers, top, edit decisions) } else { 1 }
+    encoder.add(decisions[..count])
+  }
+}
+
+// Lists the decisions for a tile's words, after the tile's own. Returns how many there are in all.
+inline fn list_words(layers: Layers, top: Int, edit decisions: [Decision; room]) -> Int {
+  words = layers.word_decisions(top)
+  var bytes = [u64(0); tile_rows]
+  for k in 0..tile_rows { bytes[k] = layers.surroundings(top + k).byte_decisions() }
+
+  var count = 1
+  for k in 0..min(tile_rows, layers.marks.height - top) {
+    decisions[count] = word_contexts <<% 1 | u32(words[k] & 31)
+    count += 1
+    if words[k] & 1 == 0 { continue }
+    count += list_bytes(
+      layers.surroundings(top + k),
+      bytes[k].swap_bytes(),
+      edit decisions[count..count + most_per_word + 7],
+    )
+  }
+
+  count
+}
+
+// Lists the decisions for a marked word's bytes and pixels, and returns how many there are. `bytes`
+// has those for the bytes, with the first one lowest.
+inline fn list_bytes(near: Surroundings, bytes: u64, edit decisions: [Decision]) -> Int {
+  require decisions.size == most_per_word + 7
+
+  patches = near.patches()
+  var marked = bytes & mark_contexts.low_bits, listed = 0, pixels = 0
+  while marked != 0 {
+    byte = marked.trailing_zeros() >> 3
+    list_eight(edit decisions, listed + pixels, i => byte_decision(bytes >> (8 * listed), i))
+    listed = byte + 1
+    list_eight(edit decisions, listed + pixels, i => mark_contexts.pixel_decision(patches[byte], i))
+    pixels += 8
+    marked &= marked -% 1
+  }
+
+  list_eight(edit decisions, listed + pixels, i => byte_decision(bytes >> (8 * (listed % 8)), i))
+  8 + pixels
+}
+
+inline fn list_eight(edit decisions: [Decision], at: Int, decision: fn(Int) -> Decision) {
+  edit eight = decisions[at..at + 8]
+  for i in 0..8 { eight[i] = decision(i) }
+}
+
+inline fn byte_decision(bytes: u64, i: Int) -> Decision {
+  (2 * byte_contexts) | u32((bytes >> (8 * i)) & 0xff)
+}
 
 pub fn encode(marks: Bitmap, print: Bitmap) -> List<u8> {
   require marks.width == print.width, marks.height == print.height
   tested claim decode(result, print) == marks
 
   var encoder = Encoder.new()
-  _ = code_marks(edit encoder, marks, print)
+  var marks_left = Column.white(print.height), marks_here = Column.white(print.height)
+  var print_left = Column.white(print.height), print_here = Column.white(print.height)
+  for column in 0..print.columns() {
+    swap(edit marks_left, edit marks_here)
+    swap(edit print_left, edit print_here)
+    marks_here.edit_rows((edit rows) => rows.copy_from(marks.column(column)))
+    print_here.edit_rows((edit rows) => rows.copy_from(print.column(column)))
+    add_column(edit encoder, Layers {
+      marks_left,
+      marks: marks_here,
+      print_left,
+      print: print_here,
+    })
+  }
+
   encoder.finish()
 }
 
 // Returns none if the input isn't as long as the marks that it describes.
-pub fn decode(input: [u8], print: Bitmap) -> Bitmap? {
+pub simd fn decode(input: [u8], print: Bitmap) -> Bitmap? {
   claim if result is some(marks) { marks.width == print.width and marks.height == print.height }
 
-  var decoder = try Decoder.new(input)
-  marks = code_marks(edit decoder, Bitmap.white(print.width, print.height), print)
+  var decoder = try Decoder.new(input), model = Model.new()
+  var marks_left = Column.white(print.height), marks_here = Column.white(print.height)
+  var print_left = Column.white(print.height), print_here = Column.white(print.height)
+  marks = Bitmap.by_columns(print.width, print.height, (column, edit words) => {
+    swap(edit marks_left, edit marks_here)
+    swap(edit print_left, edit print_here)
+    marks_here.edit_rows((edit rows) => rows.fill(0))
+    print_here.edit_rows((edit rows) => rows.copy_from(print.column(column)))
+    read_column(edit decoder, edit model, marks_left, edit marks_here, print_left, print_here)
+    words.copy_from(marks_here.rows())
+  })
+
   if decoder.is_at_end() { marks } else { none }
 }
 
-// The odds for each context at each level.
-type Model {
-  bands: [Odds; 4] = [Odds.new(); 4],
-  words: [Odds; 16] = [Odds.new(); 16],
-  bytes: [Odds; 128] = [Odds.new(); 128],
-  pixels: List<Odds> = List.filled(1 << 15, Odds.new()),
-}
-
-// A word, and the word to its left.
-type Row { left: u64, word: u64 }
-
-// Returns the pixels of one byte, with 2 more on each side. Those right of the word count as white.
-inline fn Row.around(self, byte: Int) -> u64 {
-  require 0 <= byte < 8
-
-  pixels = match byte {
-    0 => (@left <<% 10) | (@word >> 54)
-    7 => @word <<% 2
-    else => @word >> (54 - 8 * byte)
-  }
-
-  pixels & 0xfff
-}
-
-// All that the Decoder knows around a word when it gets there.
-type Surroundings {
-  page_two_above: Row,
-  page_above: Row,
-  marks_two_above: Row,
-  marks_above: Row,
-  marks_left: u64,
-  print_above: Row,
-  print: Row,
-  print_below: Row,
-}
-
-// Passes `source` through the coder, and returns the marks that come out.
-fn code_marks<C: Coder>(edit coder: C, source: Bitmap, print: Bitmap) -> Bitmap {
-  require source.width == print.width, source.height == print.height
-  claim result.width == print.width and result.height == print.height
-
-  var model = Model {}
-  white = List.filled(print.height, u64(0))
-  var marks_left = copy white
-  Bitmap.by_columns(print.width, print.height, (column, edit marks) => {
-    given = source.column(column)
-    print_here = print.column(column)
-    print_left = if column > 0 { print.column(column - 1) } else { white[..] }
-    var is_above_marked = false
-    for top in 0..print.height by band_rows {
-      bottom = min(top + band_rows, print.height)
-      context = Int(is_above_marked) + 2 * Int(union(marks_left[top..bottom]) & 0xf != 0)
-      is_above_marked = coder.code(edit model.bands[context], union(given[top..bottom]) != 0)
-      if not is_above_marked { continue }
-
-      for y in top..bottom {
-        near = surroundings(marks_left, marks, print_left, print_here, y)
-        marks[y] = code_word(edit coder, edit model, near, given[y])
-      }
-    }
-
-    marks_left[..].copy_from(marks)
-  })
-}
-
-inline fn union(words: [u64]) -> u64 {
-  var all = u64(0)
-  for word in words { all |= word }
-  all
-}
-
-inline fn row_at(left: [u64], words: [u64], y: Int) -> Row {
-  if 0 <= y < words.size { Row { left: left[y], word: words[y] } } else { Row { left: 0, word: 0 } }
-}
-
-inline fn Row.flipped_by(self, marks: Row) -> Row {
-  Row { left: @left ^ marks.left, word: @word ^ marks.word }
-}
-
-inline fn surroundings(
-  marks_left: [u64],
-  marks: [u64],
-  print_left: [u64],
-  print: [u64],
-  y: Int,
-) -> Surroundings {
-  marks_two_above = row_at(marks_left, marks, y - 2)
-  marks_above = row_at(marks_left, marks, y - 1)
-  print_above = row_at(print_left, print, y - 1)
-  Surroundings {
-    page_two_above: row_at(print_left, print, y - 2).flipped_by(marks_two_above),
-    page_above: print_above.flipped_by(marks_above),
-    marks_two_above,
-    marks_above,
-    marks_left: marks_left[y],
-    print_above,
-    print: row_at(print_left, print, y),
-    print_below: row_at(print_left, print, y + 1),
-  }
-}
-
-inline fn code_word<C: Coder>(
-  edit coder: C,
+inline fn read_column(
+  edit decoder: Decoder,
   edit model: Model,
-  near: Surroundings,
-  given: u64,
-) -> u64 {
-  edges = (near.print.word ^ near.print_above.word) | (near.print.word ^ near.print_below.word)
-  word_context = Int(near.marks_above.word != 0)
-    + 2 * Int(near.marks_two_above.word != 0)
-    + 4 * Int(near.marks_left & 1 != 0)
-    + 8 * Int(edges != 0)
-  if not coder.code(edit model.words[word_context], given != 0) { return 0 }
+  marks_left: Column,
+  edit marks: Column,
+  print_left: Column,
+  print: Column,
+) {
+  var is_marked = false
+  for top in 0..marks.height by tile_rows {
+    layers = Layers { marks_left, marks, print_left, print }
+    is_marked = decoder.read(edit model, layers.tile_context(top, is_marked))
+    if not is_marked { continue }
 
-  var marks = Row { left: near.marks_left, word: 0 }
-  for byte in 0..8 {
-    shift = 56 - 8 * byte
-    above = near.marks_above.around(byte)
-    byte_context = Int(above & 0x3fc != 0)
-      + 2 * Int(above & 0x402 != 0)
-      + 4 * Int(near.marks_two_above.around(byte) & 0x3fc != 0)
-      + 8 * Int(marks.around(byte) & 0x400 != 0)
-      + 16 * Int(marks.word != 0)
-      + 32 * Int((edges >> shift) & 0xff != 0)
-      + 64 * Int(near.print.around(byte) != 0)
-    wanted = (given >> shift) & 0xff
-    if coder.code(edit model.bytes[byte_context], wanted != 0) {
-      page_left = near.print.flipped_by(marks).around(byte) >> 10
-      marks.word |= code_pixels(edit coder, edit model.pixels, near, byte, page_left, wanted)
-        <<% shift
+    beside = layers.fixed_word_contexts(top)
+    var above = u32(marks.at(top - 1) != 0) | u32(marks.at(top - 2) != 0) << 1
+    for k in 0..min(tile_rows, marks.height - top) {
+      is_word_marked = decoder.read(edit model, word_contexts + (u32(beside[k] & 12) | above))
+      above = (above & 1) << 1
+      if not is_word_marked { continue }
+
+      near = Layers { marks_left, marks, print_left, print }.surroundings(top + k)
+      word = read_word(edit decoder, edit model, near)
+      marks.set(top + k, word)
+      above |= u32(word != 0)
     }
   }
-
-  marks.word
 }
 
-// Codes the page's pixels and not the marks, so that a stroke stays predictable where it crosses
-// the print. `page_left` has the two pixels before the byte. Returns the byte's marks.
-inline fn code_pixels<C: Coder>(
-  edit coder: C,
-  edit odds: [Odds],
-  near: Surroundings,
-  byte: Int,
-  page_left: u64,
-  given: u64,
-) -> u64 {
-  two_above = near.page_two_above.around(byte)
-  above = near.page_above.around(byte)
-  print_above = near.print_above.around(byte)
-  print = near.print.around(byte)
-  print_below = near.print_below.around(byte)
-  wanted = given ^ (print >> 2)
-  var page = page_left
-  for bit in reverse 0..8 {
-    context = (page & 3)
-      | ((above >> bit) & 31) << 2
-      | ((two_above >> (bit + 1)) & 7) << 7
-      | ((print >> (bit + 1)) & 7) << 10
-      | ((print_above >> (bit + 2)) & 1) << 13
-      | ((print_below >> (bit + 2)) & 1) << 14
-    page = (page <<% 1) | u64(coder.code(edit odds[Int(context)], (wanted >> bit) & 1 == 1))
+// `near` has no marks in the word yet, so those that contexts depend on are added as they're read.
+inline fn read_word(edit decoder: Decoder, edit model: Model, near: Surroundings) -> u64 {
+  patches = near.patches()
+  var contexts = near.fixed_byte_contexts().swap_bytes()
+  var marks = near.marks.left & 3, is_any_marked = false
+  for byte in 0..8 {
+    context = byte_contexts | u32(contexts & 0x7f) | u32(marks & 1) | u32(is_any_marked) << 1
+    contexts >>= 8
+    if not decoder.read(edit model, context) {
+      marks = marks <<% 8
+      continue
+    }
+
+    found = read_byte(edit decoder, edit model, patches[byte], if byte == 0 { 0 } else { marks })
+    marks = marks <<% 8 | found
+    is_any_marked = is_any_marked | (found != 0)
   }
 
-  (page ^ (print >> 2)) & 0xff
+  marks
+}
+
+// Returns a byte's marks. `earlier` ends with the marks to its left that the patch doesn't have.
+inline fn read_byte(edit decoder: Decoder, edit model: Model, patch: u64, earlier: u64) -> u64 {
+  var fixed = [u32(0); 8]
+  for pixel in 0..8 {
+    fixed[pixel] = (mark_contexts.pixel_decision(patch, pixel) >> 1) & 0x7ffc
+  }
+
+  var page = u32(((patch >> 8) ^ earlier) & 3)
+  for pixel in 0..8 {
+    is_ink = decoder.read(edit model, fixed[pixel] | (page & 3))
+    page = if is_ink { page +% page +% 1 } else { page +% page }
+  }
+
+  (u64(page) ^ patch) & 0xff
 }

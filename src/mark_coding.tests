@@ -1,4 +1,5 @@
 import ./pictures { Height, Speckle, Width }
+import ./plain/mark_coding as plain
 
 test "marks come back exactly, over any print" (
   marks: Speckle,
@@ -29,4 +30,27 @@ test "bytes that no encoder wrote don't crash the decoder" (
 ) {
   marks = decode(input, print.picture(width, 40))
   expect marks is none or marks?.width == width.pixels
+}
+
+test "marks are written as the plain version writes them" (
+  marks: Speckle,
+  print: Speckle,
+  width: Width,
+  height: Height,
+) {
+  (under, over) = (print.picture(width, height), marks.picture(width, height))
+  expect encode(over, under) == plain.encode(over, under)
+}
+
+// No encoder says that a word is marked and then marks none of it, but other bytes can.
+test "any bytes are read as the plain version reads them" (
+  noise: Speckle,
+  print: Speckle,
+  width: Width,
+) {
+  under = print.picture(width, 5)
+  input = noise.picture(:a_word, 12).words.flat_map(word => word.be_bytes().list())
+  for size in 0..=input.size {
+    expect decode(input[..size], under) == plain.decode(input[..size], under)
+  }
 }

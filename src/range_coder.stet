@@ -1,69 +1,104 @@
-// A binary arithmetic coder. A bit that its Odds expect takes a small fraction of a bit to store.
+// A binary arithmetic coder. A bit that its context expects takes a small fraction of a bit to
+// store.
 //
-// Stored pages depend on every number in this file.
+// Stored pages depend on every number in this file. plain/range_coder.tests has the same arithmetic
+// in its usual form.
+import hint
 
 must not panic
 
-// What has been learned about one kind of bit. `one` is the chance of a 1, out of 65,536.
-pub type Odds { one: u16, seen: Seen }
+// The kinds of bit that are learned about separately.
+pub const context_count = (1 << 15) + 256
+
+pub type Context = u32 where it < context_count
+
+// Twice a bit's context, plus the bit.
+pub type Decision = u32 where it < 2 * context_count
+
+// What has been learned about one kind of bit. `one` is the chance of a 1, out of 65,536, and
+// `stage` is twice the number of bits that have been seen.
+type Odds { one: u16 = 1 << 15, stage: Stage = 0 }
 
 const max_seen = 255
 
-type Seen = u8
+type Stage = u16 where it <= 2 * max_seen
 
-pub fn Odds.new() -> Odds { Odds { one: 1 << 15, seen: 0 } }
+// What a bit does to odds at some stage: they become (one * kept + added) / 65,536.
+type Lesson { kept: u16, next: Stage, added: u32 }
 
-// How far the odds move toward a bit, out of 65,536. They start as an average of the bits so far,
+// These are indexed by the stage plus the bit. The odds start as an average of the bits so far,
 // because most kinds of bit come up only a few times on a page.
-const learning_rates: List<u16> =
-  List.filled_by(max_seen + 1, seen => u16(131_072 / (2 * seen + 3)))
-
-inline fn Odds.learn(edit self, bit: Bool) {
-  rate = u32(learning_rates[@seen])
-  if bit {
-    @one += u16((u32(65_535 - @one) * rate) >> 16)
-  } else {
-    @one -= u16((u32(@one) * rate) >> 16)
+const lessons: List<Lesson> = List.filled_by(2 * max_seen + 2, i => {
+  rate = 131_072 / (i / 2 * 2 + 3)
+  Lesson {
+    kept: u16(65_536 - rate),
+    next: u16(2 * min(i / 2 + 1, max_seen)),
+    added: u32(65_535 * if i % 2 == 1 { rate } else { 1 }),
   }
+})
 
-  if @seen < max_seen { @seen += 1 }
+type Bit = u32 where it <= 1
+
+inline fn Odds.learn(edit self, bit: Bit) {
+  lesson = lessons[u32(@stage) + bit]
+  @one = u16((u32(@one) * u32(lesson.kept) +% lesson.added) >> 16)
+  @stage = lesson.next
 }
 
-// The Encoder and the Decoder have one interface, so that one walk over a picture serves both and
-// they can't disagree about its order.
-pub trait Coder {
-  // The Encoder writes `bit` and returns it. The Decoder ignores it, and returns the bit it reads.
-  code(edit self, edit odds: Odds, bit: Bool) -> Bool
+// The codes that fit the bits so far, from `low` to `low + span`.
+type Interval { low: u32 = 0, span: u32 = u32.max_value() }
+
+// Codes up to this far above `low` mean 1, and the rest mean 0.
+inline fn Interval.split(self, odds: Odds) -> u32 { u32((u64(@span) * u64(odds.one)) >> 16) }
+
+// Keeps the part that stands for the bit. It doesn't branch, since the bit is hard to predict.
+inline fn Interval.narrow(edit self, split: u32, bit: Bit) {
+  if_zero = bit -% 1
+  flipped = split ^ if_zero
+  @span = flipped +% (@span & if_zero)
+  @low -%= flipped & if_zero
 }
 
-// The codes that fit the bits so far. Both ends are included.
-type Interval { low: u32 = 0, high: u32 = u32.max_value() }
+// Whether all the codes have the same leading byte.
+inline fn Interval.is_settled(self) -> Bool { (@low +% @span) ^ @low < 1 << 24 }
 
-// Codes up to this one mean 1, and the rest mean 0.
-inline fn Interval.split(self, odds: Odds) -> u32 {
-  @low +% u32((u64(@high -% @low) * u64(odds.one)) >> 16)
-}
-
-// Keeps the part that stands for the bit, and shifts out each leading byte that is then settled.
-inline fn Interval.narrow(edit self, split: u32, bit: Bool, settle: fn(u8)) {
-  if bit { @high = split } else { @low = split +% 1 }
-  while @low >> 24 == @high >> 24 {
-    settle(u8(@low >> 24))
+// Shifts out each leading byte that's settled. After most bits there's none.
+inline fn Interval.settle(edit self, settled: fn(u8)) {
+  if not @is_settled() { return }
+  hint.cold_path()
+  loop {
+    settled(u8(@low >> 24))
     @low = @low <<% 8
-    @high = (@high <<% 8) | 0xff
+    @span = (@span <<% 8) | 0xff
+    if not @is_settled() { break }
   }
 }
 
-pub type Encoder { interval: Interval, output: List<u8> }
+// The odds of every context.
+pub type Model { odds: [Odds; context_count] }
 
-pub fn Encoder.new() -> Encoder { Encoder { interval: Interval {}, output: [] } }
+pub inline fn Model.new() -> Model { Model { odds: [Odds {}; context_count] } }
 
-pub Encoder is Coder {
-  inline fn code(edit self, edit odds: Odds, bit: Bool) -> Bool {
-    @interval.narrow(@interval.split(odds), bit, byte => @output.push(byte))
-    odds.learn(bit)
-    bit
+pub type Encoder { interval: Interval, model: Box<Model>, output: List<u8> }
+
+pub fn Encoder.new() -> Encoder {
+  Encoder { interval: Interval {}, model: Box.of(Model.new()), output: [] }
+}
+
+pub simd fn Encoder.add(edit self, decisions: [Decision]) {
+  hint.no_inline()
+
+  // As locals, these stay in registers.
+  var interval = Interval { low: @interval.low, span: @interval.span }
+  var output = replace(edit @output, [])
+  for decision in decisions {
+    edit odds = @model.odds[decision >> 1]
+    interval.narrow(interval.split(odds), decision & 1)
+    odds.learn(decision & 1)
+    interval.settle(byte => output.push(byte))
   }
+
+  (@interval, @output) = (interval, output)
 }
 
 pub fn Encoder.finish(take self) -> List<u8> {
@@ -72,31 +107,44 @@ pub fn Encoder.finish(take self) -> List<u8> {
   output
 }
 
-pub type Decoder { interval: Interval, window: u32, rest: [u8], ran_out: Bool }
+// `code` is how far above the interval's start the next four bytes of input are.
+pub type Decoder { interval: Interval, code: u32, rest: [u8], ran_out: Bool }
 
-pub fn Decoder.new(input: [u8]) -> Decoder? {
-  window = try input.be32(0)
-  Decoder { interval: Interval {}, window, rest: input[4..], ran_out: false }
+pub inline fn Decoder.new(input: [u8]) -> Decoder? {
+  code = try input.be32(0)
+  Decoder { interval: Interval {}, code, rest: input[4..], ran_out: false }
 }
 
-pub Decoder is Coder {
-  inline fn code(edit self, edit odds: Odds, _bit: Bool) -> Bool {
-    split = @interval.split(odds)
-    bit = @window <= split
-    @interval.narrow(split, bit, _ => {
-      @window = @window <<% 8
-      if @rest.is_empty() {
-        @ran_out = true
-      } else {
-        @window |= u32(@rest[0])
-        @rest = @rest[1..]
-      }
-    })
-
-    odds.learn(bit)
-    bit
+// This one branches on the bit, so that the processor can guess it and start on the next.
+pub inline fn Decoder.read(edit self, edit model: Model, context: Context) -> Bool {
+  edit odds = model.odds[context]
+  split = @interval.split(odds)
+  if @code <= split {
+    @interval.span = split
+    odds.learn(1)
+    @refill()
+    true
+  } else {
+    passed = split +% 1
+    @interval = Interval { low: @interval.low +% passed, span: @interval.span -% passed }
+    @code -%= passed
+    odds.learn(0)
+    @refill()
+    false
   }
 }
 
+inline fn Decoder.refill(edit self) {
+  @interval.settle(_ => {
+    @code = @code <<% 8
+    if @rest.is_empty() {
+      @ran_out = true
+    } else {
+      @code |= u32(@rest[0])
+      @rest = @rest[1..]
+    }
+  })
+}
+
 // Whether the bits that were read took exactly all of the input. If not, they mean nothing.
-pub fn Decoder.is_at_end(self) -> Bool { @rest.is_empty() and not @ran_out }
+pub inline fn Decoder.is_at_end(self) -> Bool { @rest.is_empty() and not @ran_out }

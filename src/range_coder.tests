@@ -1,17 +1,26 @@
+import ./plain/range_coder as plain
+
 // Long runs drive the odds to their limits, and the bit after one is the worst surprise.
 data Run { bit: Bool, length: Length }
 type Length = Int where 1 <= it <= 3000
 
 fn encoded(bits: [Bool]) -> List<u8> {
-  var encoder = Encoder.new(), odds = Odds.new()
-  for bit in bits { _ = encoder.code(edit odds, bit) }
+  var encoder = Encoder.new()
+  encoder.add(bits.map(bit => Decision(u32(bit))))
   encoder.finish()
 }
 
 fn decoded(input: [u8], count: Size) -> List<Bool>? {
-  var decoder = try Decoder.new(input), odds = Odds.new()
-  bits = List.filled_by(count, _ => decoder.code(edit odds, false))
+  var decoder = try Decoder.new(input), model = Model.new()
+  bits = List.filled_by(count, _ => decoder.read(edit model, 0))
   if decoder.is_at_end() { bits } else { none }
+}
+
+test "bits are written as the plain version writes them" (runs: List<Run>, last: List<Bool>) {
+  bits = runs.flat_map(run => List.filled(run.length, run.bit)) + last
+  var encoder = plain.Encoder.new(), odds = plain.Odds.new()
+  for bit in bits { _ = encoder.code(edit odds, bit) }
+  expect encoded(bits) == encoder.finish()
 }
 
 test "bits read back as they were written" (bits: List<Bool>) {
