@@ -1,5 +1,6 @@
 // Lets a page be worked on a column of words at a time, so that the work stays in the cache.
-import ./bitmap { Side }
+import hint
+import ./bitmap { Bitmap, Coordinate, Distance, Side }
 
 must not panic
 
@@ -55,3 +56,74 @@ pub inline fn union(tile: [u64]) -> u64 {
   for k in 0..tile_rows { all |= tile[k] }
   all
 }
+
+// Returns the tile whose first pixel is at (x, y). What's outside the picture is white.
+pub inline fn at(picture: Bitmap, x: Coordinate, y: Coordinate) -> Tile {
+  if not (0 <= y <= picture.height - tile_rows) { return at_edge(picture, x, y) }
+
+  shift = x & 63
+  left = rows_of(picture, x >> 6, y)
+  right = rows_of(picture, if shift == 0 { -1 } else { (x >> 6) + 1 }, y)
+  var tile = white
+  for k in 0..tile_rows { tile[k] = left[k] <<% shift | right[k] >> (-shift & 63) }
+  tile
+}
+
+inline fn rows_of(picture: Bitmap, column: Int, top: Int) -> [u64] {
+  require 0 <= top <= picture.height - tile_rows
+  claim result.size == tile_rows
+
+  if 0 <= column < picture.columns() {
+    picture.column(column)[top..top + tile_rows]
+  } else {
+    white[..]
+  }
+}
+
+simd fn at_edge(picture: Bitmap, x: Coordinate, y: Coordinate) -> Tile {
+  hint.no_inline()
+
+  var tile = white
+  picture.read(x, y, edit tile)
+  tile
+}
+
+// Returns a tile whose first rows have these pixels, and whose other rows are white.
+pub inline fn rectangle(pixels: u64, rows: Int) -> Tile {
+  var tile = white
+  for k in 0..tile_rows {
+    tile[k] = if k < rows { pixels } else { 0 }
+  }
+
+  tile
+}
+
+// Counts ink in several lanes, which are only added up at the end. A page has under 2^32 pixels, so
+// no count of them wraps.
+pub type Tally { lanes: [u64; 8] }
+
+pub inline fn Tally.new() -> Tally { Tally { lanes: [0; 8] } }
+
+// Adds the pixels that are ink in both tiles.
+pub inline fn Tally.add_shared(edit self, a: [u64], b: [u64]) {
+  require a.size == tile_rows, b.size == tile_rows
+
+  for part in 0..tile_rows / 8 {
+    for k in 0..8 {
+      @lanes[k] +%= u64((a[8 * part + k] & b[8 * part + k]).count_ones())
+    }
+  }
+}
+
+// Moves the count so far up, so that another can be kept below it.
+pub inline fn Tally.shift(edit self, bits: Distance) {
+  for k in 0..8 { @lanes[k] = @lanes[k] <<% bits }
+}
+
+pub inline fn Tally.sum(self) -> u64 {
+  var sum = u64(0)
+  for k in 0..8 { sum +%= @lanes[k] }
+  sum
+}
+
+pub inline fn Tally.total(self) -> Int { Int(u32.wrap(@sum())) }
