@@ -21,6 +21,11 @@ fn last_word_mask(width: Side) -> u64 { u64.max_value() <<% (63 - (width - 1) % 
 
 pub fn columns_for(width: Side) -> Int { (width + 63) / 64 }
 
+// The pixels of a column's words that are left of the right edge.
+pub fn column_mask(width: Side, column: Int) -> u64 {
+  if column == columns_for(width) - 1 { last_word_mask(width) } else { u64.max_value() }
+}
+
 pub fn Bitmap.white(width: Side, height: Side) -> Bitmap {
   Bitmap { width, height, words: List.filled(columns_for(width) * height, u64(0)) }
 }

@@ -3,10 +3,11 @@
 // It's always the blank that moves. The scan is never resampled, which is why its pixels can come
 // back exactly. Stored pages depend on the arithmetic here.
 import ./bitmap { Bitmap, Coordinate, Side }
+import ./tiles
 
 must not panic
 
-pub const strip_rows = 32
+pub const strip_rows = tiles.tile_rows
 
 pub type Pixels = Int where -(1 << 30) <= it <= 1 << 30
 
@@ -35,17 +36,40 @@ pub inline fn Strip.source(self, column: Int, y: Int, columns: Int) -> (Coordina
   )
 }
 
+// Fills `words` with one column of the picture as it lies on a scan that's this wide.
+pub simd fn place_column(
+  picture: Bitmap,
+  strips: [Strip],
+  width: Side,
+  column: Int,
+  edit words: [u64],
+) {
+  require 1 <= words.size <= bitmap.max_side, strips.size == strips_for(words.size)
+  require 0 <= column < bitmap.columns_for(width)
+
+  columns = bitmap.columns_for(width)
+  inside = bitmap.column_mask(width, column)
+  for i, strip in strips {
+    top = i * strip_rows
+    (x, y) = strip.source(column, top, columns)
+    tile = tiles.at(picture, x, y)
+    if top + strip_rows <= words.size {
+      edit rows = words[top..top + strip_rows]
+      for k in 0..strip_rows { rows[k] = tile[k] & inside }
+    } else {
+      for k in 0..words.size - top { words[top + k] = tile[k] & inside }
+    }
+  }
+}
+
 // Returns the picture as it lies on a scan of this size.
-pub simd fn place(picture: Bitmap, strips: [Strip], width: Side, height: Side) -> Bitmap {
+pub fn place(picture: Bitmap, strips: [Strip], width: Side, height: Side) -> Bitmap {
   require strips.size == strips_for(height)
   claim result.width == width and result.height == height
 
-  columns = bitmap.columns_for(width)
-  Bitmap.by_columns(width, height, (column, edit words) => {
-    for i, strip in strips {
-      top = i * strip_rows
-      (x, y) = strip.source(column, top, columns)
-      picture.read(x, y, edit words[top..min(top + strip_rows, height)])
-    }
-  })
+  Bitmap.by_columns(
+    width,
+    height,
+    (column, edit words) => place_column(picture, strips, width, column, edit words),
+  )
 }

@@ -16,7 +16,7 @@ pub type Form {
 }
 
 pub fn Form.new(take blank: Blank, take boxes: List<AnswerBox>) -> Form {
-  (thumbnails, ink) = (Frozen.of(Thumbnails(blank.print)), blank.print.ink())
+  (thumbnails, ink) = (Frozen.of(Thumbnails.of_blank(blank.print)), blank.print.ink())
   Form { blank, boxes, thumbnails, ink }
 }
 
@@ -41,8 +41,10 @@ const max_misses = 3
 pub fn matches(scan: Bitmap, forms: [Form]) -> List<Match> {
   fall = skew.measure(scan)
   turned = skew.turn(fall, scan.width, scan.height)
-  candidates =
-    shortlist.make(Thumbnails(skew.straighten(scan, fall)), forms.map(form => form.thumbnails))
+  candidates = shortlist.make(
+    Thumbnails.of_scan(scan, skew.straighten(scan, fall)),
+    forms.map(form => form.thumbnails),
+  )
   var found = List<Match>(), misses = 0
   for guess in candidates.guesses {
     shift = placement.shift_by(guess.x * candidates.cell, guess.y * candidates.cell)

@@ -1,12 +1,25 @@
 // Finds the few blanks that a straightened scan may show, and roughly where, by comparing the
-// packed rows of their thumbnails. Every shift is tried on the smallest thumbnail, and only the
-// promising ones on the larger.
+// packed rows of their thumbnails. Every shift is tried or ruled out on the smallest thumbnail, and
+// only the promising ones are tried on the larger.
 import ./bitmap { Bitmap, Side }
+import ./placement { Strip }
 
 // A picture at some of its halvings, from the largest to the smallest.
 pub type Thumbnails { width: Side, height: Side, first_level: Int, levels: List<Level> }
 
-type Level { picture: Bitmap, ink: Int }
+// `rows` has the ink of each row.
+type Level { picture: Bitmap, ink: Int, rows: List<u16> }
+
+simd fn Level.new(take picture: Bitmap) -> Level {
+  var rows = List.filled(picture.height, u16(0))
+  for column in 0..picture.columns() {
+    words = picture.column(column)
+    for y in 0..rows.size { rows[y] +%= u16(words[y].count_ones()) }
+  }
+
+  ink = rows.sum(row => Int(row))
+  Level { picture, ink, rows }
+}
 
 // The search starts at the first halving whose sides are within this, so it takes about as long,
 // and allows about as many millimeters of shift, at any resolution.
@@ -19,34 +32,88 @@ fn start_level(width: Side, height: Side) -> Int {
   ((max(width, height) - 1) / smallest_side).bit_width()
 }
 
-// A blank's start level can be one off its scan's, so there's a spare level at each end.
-pub fn Thumbnails.new(picture: Bitmap) -> Thumbnails {
-  start = start_level(picture.width, picture.height)
-  first_level = max(start - refinements - 1, 0)
-  var levels = List<Level>(), smaller = halve(picture)
-  if first_level == 0 { levels.push(Level { picture, ink: picture.ink() }) }
-  for level in 1..=start + 1 {
-    if level >= first_level { levels.push(Level { picture: smaller, ink: smaller.ink() }) }
-    smaller = halve(smaller)
-  }
+// A scan's start level can be one off its blank's, if the size is near where that changes.
+pub fn Thumbnails.of_blank(blank: Bitmap) -> Thumbnails {
+  longer = max(blank.width, blank.height)
+  (least, most) = (longer - longer / 8, min(longer + longer / 8, bitmap.max_side))
+  build(
+    blank.width,
+    blank.height,
+    start_level(least, least),
+    start_level(most, most),
+    (column, edit words) => words.copy_from(blank.column(column)),
+  )
+}
 
-  Thumbnails { width: picture.width, height: picture.height, first_level, levels }
+// The thumbnails show the scan as these strips place it.
+pub fn Thumbnails.of_scan(scan: Bitmap, strips: [Strip]) -> Thumbnails {
+  start = start_level(scan.width, scan.height)
+  build(scan.width, scan.height, start, start, (column, edit words) => {
+    placement.place_column(scan, strips, scan.width, column, edit words)
+  })
+}
+
+// Makes the levels for a search that starts anywhere from `lowest` to `highest`.
+fn build(
+  width: Side,
+  height: Side,
+  lowest: Int,
+  highest: Int,
+  fill: fn(Int, edit [u64]),
+) -> Thumbnails {
+  first_level = max(lowest - refinements, 0)
+  var levels: List<Level> = [Level(shrink(width, height, first_level, fill))]
+  for _ in first_level..highest { levels.push(Level(halve(levels[levels.size - 1].picture))) }
+  Thumbnails { width, height, first_level, levels }
 }
 
 fn Thumbnails.at(self, level: Int) -> read Level { @levels[level - @first_level] }
 
-// A pixel of the result is ink if any of its four were, so thin lines survive.
-simd fn halve(picture: Bitmap) -> Bitmap {
-  Bitmap.by_columns((picture.width + 1) / 2, (picture.height + 1) / 2, (column, edit words) => {
-    for half in 0..min(2, picture.columns() - 2 * column) {
-      rows = picture.column(2 * column + half)
-      shift = 32 - 32 * half
-      for y in 0..rows.size / 2 { words[y] |= squeeze(rows[2 * y] | rows[2 * y + 1]) <<% shift }
-      if rows.size % 2 == 1 {
-        words[rows.size / 2] |= squeeze(rows[rows.size - 1]) <<% shift
+fn halve(picture: Bitmap) -> Bitmap {
+  shrink(
+    picture.width,
+    picture.height,
+    1,
+    (column, edit words) => words.copy_from(picture.column(column)),
+  )
+}
+
+// Halves a picture several times, given a way to get each of its columns. A pixel of the result is
+// ink if any that it stands for was, so thin lines survive.
+fn shrink(width: Side, height: Side, halvings: Int, fill: fn(Int, edit [u64])) -> Bitmap {
+  require 0 <= halvings <= 6
+
+  scale = 1 << halvings
+  var rows = List.filled(height, u64(0)), spare = List.filled(height, u64(0))
+  Bitmap.by_columns(width.ceil_div(scale), height.ceil_div(scale), (column, edit words) => {
+    for part in 0..min(scale, bitmap.columns_for(width) - scale * column) {
+      fill(scale * column + part, edit rows)
+      for halving in 0..halvings {
+        merge_rows(rows[..height.ceil_div(1 << halving)], edit spare)
+        swap(edit rows, edit spare)
       }
+
+      merge_pixels(edit rows[..words.size], halvings, 64 - (part + 1) * (64 / scale), edit words)
     }
   })
+}
+
+// Merges each pair of rows into one.
+simd fn merge_rows(rows: [u64], edit merged: [u64]) {
+  edit pairs = merged[..rows.size / 2]
+  for y in 0..pairs.size { pairs[y] = rows[2 * y] | rows[2 * y + 1] }
+  if rows.size % 2 == 1 { merged[rows.size / 2] = rows[rows.size - 1] }
+}
+
+// Halves the width of each row several times, and adds it to a word, this far from the right.
+simd fn merge_pixels(edit rows: [u64], halvings: Int, shift: bitmap.Distance, edit words: [u64]) {
+  require rows.size == words.size
+
+  for _ in 0..halvings {
+    for edit row in rows { row = squeeze(row) }
+  }
+
+  for y in 0..words.size { words[y] |= rows[y] <<% shift }
 }
 
 // Merges each pair of bits into one.
@@ -68,13 +135,7 @@ pub data Shortlist { guesses: List<Guess>, cell: Int }
 pub fn make(scan: Thumbnails, blanks: [Frozen<Thumbnails>]) -> Shortlist {
   start = start_level(scan.width, scan.height)
   last = max(start - refinements, 0)
-  var guesses = List<Guess>()
-  for index, blank in blanks {
-    if is_about(blank.width, scan.width) and is_about(blank.height, scan.height) {
-      guesses.append(first_guesses(scan.at(start), blank.at(start), index))
-    }
-  }
-
+  var guesses = first_guesses(scan, blanks, start)
   for level in reverse last..start {
     guesses =
       promising(guesses).map(guess => refine(guess, scan.at(level), blanks[guess.blank].at(level)))
@@ -87,25 +148,85 @@ pub fn make(scan: Thumbnails, blanks: [Frozen<Thumbnails>]) -> Shortlist {
 // Scanners crop and pad a little, and A4 and Letter paper share a tray.
 fn is_about(blank: Side, scan: Side) -> Bool { (blank - scan).abs() <= blank / 8 }
 
+fn is_promising(differences: Int, fewest: Int) -> Bool { 2 * differences <= 3 * fewest }
+
 fn promising(guesses: [Guess]) -> List<Guess> {
   fewest = guesses.map(guess => guess.differences).min() else return []
-  guesses.filter(guess => 2 * guess.differences <= 3 * fewest).sorted_by(guess => guess.differences)
+  guesses
+    .filter(guess => is_promising(guess.differences, fewest))
+    .sorted_by(guess => guess.differences)
 }
 
-// A form's rows repeat, so its right shift may not be the best one on so small a picture.
-fn first_guesses(scan: Level, blank: Level, index: Int) -> List<Guess> {
+// Returns each blank's best few offsets, apart from those that can't be promising. The rows' ink
+// alone rules out nearly all, once the likeliest has shown how few differences there can be.
+fn first_guesses(scan: Thumbnails, blanks: [Frozen<Thumbnails>], level: Int) -> List<Guess> {
+  var searches = List<Search>()
+  for index, blank in blanks {
+    if is_about(blank.width, scan.width) and is_about(blank.height, scan.height) {
+      searches.push(Search(scan.at(level), blank.at(level), index))
+    }
+  }
+
+  likeliest = searches.min_by(search => search.least()) else return []
+  var fewest = likeliest.run(bound => bound == likeliest.least())[0].differences
+  var guesses = List<Guess>()
+  for search in searches {
+    if not is_promising(search.least(), fewest) { continue }
+    dips = search.run(bound => is_promising(bound, fewest))
+    fewest = min(fewest, dips[0].differences)
+    guesses.append(dips)
+  }
+
+  guesses
+}
+
+// The offsets within the radius of (x, y).
+type Square { x: Int, y: Int, radius: Int }
+
+// The offsets to try for one blank. For each row of them, at least `bounds` cells differ.
+type Search { scan: read Level, blank: read Level, index: Int, square: Square, bounds: List<Int> }
+
+fn Search.new(scan: read Level, blank: read Level, index: Int) -> Search {
   spare_x = blank.picture.width - scan.picture.width
   spare_y = blank.picture.height - scan.picture.height
   radius = shift_cells + (max(spare_x.abs(), spare_y.abs()) + 1) / 2
-  grid = compare(scan, blank, index, spare_x / 2, spare_y / 2, radius)
-  side = 2 * radius + 1
-  var dips = List<Guess>()
-  for i, guess in grid {
-    is_dip = [i - 1, i + 1, i - side, i + side].all(next => {
-      not (grid.get(next) is some(other) and other.differences < guess.differences)
-    })
+  square = Square { x: spare_x / 2, y: spare_y / 2, radius }
+  bounds = List.filled_by(2 * radius + 1, down => {
+    scan.ink + blank.ink - 2 * most_shared(scan.rows, blank.rows, square.y - radius + down)
+  })
 
-    if is_dip { dips.push(guess) }
+  Search { scan, blank, index, square, bounds }
+}
+
+// However two rows are shifted, they share no more ink than the lighter one has.
+simd fn most_shared(scan: [u16], blank: [u16], y: Int) -> Int {
+  (top, bottom) = (max(-y, 0), min(scan.size, blank.size - y))
+  if top >= bottom { return 0 }
+  (a, b) = (scan[top..bottom], blank[top + y..bottom + y])
+  var shared = u32(0)
+  for i in 0..a.size { shared +%= u32(min(a[i], b[i])) }
+  Int(shared)
+}
+
+fn Search.least(self) -> Int { @bounds.min() else panic("a square has rows") }
+
+// Compares the rows of offsets whose bounds are worth it, and returns the best few offsets that
+// are no worse than their neighbors. A form's rows repeat, so its right shift may not be the best
+// one on so small a picture.
+fn Search.run(self, is_worth_it: fn(Int) -> Bool) -> List<Guess> {
+  first = @bounds.find_where(is_worth_it) else panic("the least bound is worth it")
+  last = @bounds.find_last_where(is_worth_it) else first
+  grid = compare(@scan, @blank, @index, @square, first, last)
+  side = @bounds.size
+  var dips = List<Guess>()
+  for across in 0..side {
+    for i in across * side + first..=across * side + last {
+      is_dip = [i - 1, i + 1, i - side, i + side].all(next => {
+        not (grid.get(next) is some(other) and other.differences < grid[i].differences)
+      })
+
+      if is_dip { dips.push(grid[i]) }
+    }
   }
 
   dips.sort_by(guess => (guess.differences, guess.x.abs() + guess.y.abs()))
@@ -114,28 +235,42 @@ fn first_guesses(scan: Level, blank: Level, index: Int) -> List<Guess> {
 }
 
 fn refine(guess: Guess, scan: Level, blank: Level) -> Guess {
-  grid = compare(scan, blank, guess.blank, 2 * guess.x, 2 * guess.y, 1)
+  grid =
+    compare(scan, blank, guess.blank, Square { x: 2 * guess.x, y: 2 * guess.y, radius: 1 }, 0, 2)
   grid.min_by(tried => (tried.differences, tried.x.abs() + tried.y.abs())) else panic("it has 9")
 }
 
-// Counts the cells that differ at each offset within the radius of (x, y), a column of offsets at a
-// time. Ink that a shift pushes off the other picture still counts.
-simd fn compare(scan: Level, blank: Level, index: Int, x: Int, y: Int, radius: Int) -> List<Guess> {
-  side = 2 * radius + 1
+// Counts the cells that differ at each offset of the square, a column of offsets at a time. Ink
+// that a shift pushes off the other picture still counts. Only the rows of offsets from `first` to
+// `last` are compared, and the others are given the most differences that there can be.
+simd fn compare(
+  scan: Level,
+  blank: Level,
+  index: Int,
+  square: Square,
+  first: Int,
+  last: Int,
+) -> List<Guess> {
+  side = 2 * square.radius + 1
+  (left, top) = (square.x - square.radius, square.y - square.radius)
   height = scan.picture.height
-  var grid = List.filled_by(side * side, i => Guess {
-    blank: index,
-    x: x - radius + i / side,
-    y: y - radius + i % side,
-    differences: scan.ink + blank.ink,
-  })
-
-  var shifted = List.filled(height + side - 1, u64(0))
+  var grid = List<Guess>()
+  grid.reserve(side * side)
+  var shifted = List.filled(height + last - first, u64(0))
   for across in 0..side {
+    for down in 0..side {
+      grid.push(Guess {
+        blank: index,
+        x: left + across,
+        y: top + down,
+        differences: scan.ink + blank.ink,
+      })
+    }
+
     for column in 0..scan.picture.columns() {
-      blank.picture.read(column * 64 + x - radius + across, y - radius, edit shifted)
-      for down in 0..side {
-        grid[across * side + down].differences -= 2
+      blank.picture.read(column * 64 + left + across, top + first, edit shifted)
+      for down in 0..=last - first {
+        grid[across * side + first + down].differences -= 2
           * bitmap.shared_ink(scan.picture.column(column), shifted[down..down + height])
       }
     }

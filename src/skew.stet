@@ -11,60 +11,118 @@ const steepest = 24
 // Rules and lines of text have level edges, so the right fall is the one along which they add up
 // most sharply.
 pub fn measure(scan: Bitmap) -> Int {
-  edges = level_edges(scan)
+  if scan.height <= 2 { return 0 }  // No word has a word two rows above it.
   limit = (scan.columns() - 1) * 64 / steepest
   step = max(scan.columns() / 10, 1)
-  rough = sharpest(edges, scan.height, 0, limit / step, step)
-  sharpest(edges, scan.height, rough, step - 1, 1)
+  counts = count_ink(scan, limit + step)
+  counts.sharpest(counts.sharpest(0, limit / step, step), step - 1, 1)
 }
 
-// For each word, how much more ink it has than the word two rows above it.
-simd fn level_edges(scan: Bitmap) -> List<i8> {
-  var edges = List.filled(scan.words.size, i8(0))
-  for i, word in scan.words { edges[i] = i8(word.count_ones()) }
-  var counts = List.filled(scan.height, i8(0))
-  for top in 0..edges.size by scan.height {
-    edit column = edges[top..top + scan.height]
-    counts[..].copy_from(column)
-    column[..min(2, column.size)].fill(0)
-    for y in 2..column.size { column[y] = counts[y] -% counts[y - 2] }
+// The ink of each word, a column at a time. A word's level edge is how much more ink it has than
+// the word two rows above. Each column goes on for `margin` rows at both ends, where it repeats
+// its outer two rows, and so has no edges.
+type Counts { columns: Int, height: Side, margin: Int, ink: List<u8> }
+
+// This many rows are added up at once, and give two fewer edges.
+const block_rows = 256
+
+simd fn count_ink(scan: Bitmap, most_fall: Int) -> Counts {
+  margin = 2 * most_fall + block_rows
+  stride = margin + scan.height + margin
+  var ink = List.filled(scan.columns() * stride, u8(0))
+  for column in 0..scan.columns() {
+    words = scan.column(column)
+    edit counts = ink[column * stride..(column + 1) * stride]
+    edit inside = counts[margin..margin + words.size]
+    for y in 0..words.size { inside[y] = u8(words[y].count_ones()) }
+    repeat_pair(edit counts[..margin], counts[margin..margin + 2])
+    end = margin + words.size
+    repeat_pair(edit counts[end..], counts[end - 2..end])
   }
 
-  edges
+  Counts { columns: scan.columns(), height: scan.height, margin, ink }
+}
+
+inline fn repeat_pair(edit counts: [u8], pair: [u8]) {
+  (even, odd) = (pair[0], pair[1])
+  for y in 0..counts.size {
+    counts[y] = if y & 1 == 0 { even } else { odd }
+  }
 }
 
 // Tries `count` falls on each side of the middle one. In a tie, the nearest to it wins.
-fn sharpest(edges: [i8], height: Side, middle: Int, count: Int, step: Int) -> Int {
-  var best = middle, best_sharpness = sharpness(edges, height, middle)
-  for away in 1..=count {
-    for fall in [middle - away * step, middle + away * step] {
-      tried = sharpness(edges, height, fall)
-      if tried > best_sharpness { (best, best_sharpness) = (fall, tried) }
+fn Counts.sharpest(self, middle: Int, count: Int, step: Int) -> Int {
+  falls =
+    List.filled_by(2 * count + 1, i => middle + (i + 1) / 2 * if i % 2 == 1 { -step } else { step })
+  sharpness = @sharpness(falls)
+  var best = 0
+  for i in 1..falls.size {
+    if sharpness[i] > sharpness[best] { best = i }
+  }
+
+  falls[best]
+}
+
+// For each fall, adds up the edges along each line, and then the squares of those totals. All the
+// falls are tried on a block of rows while it's in the cache.
+simd fn Counts.sharpness(self, falls: [Int]) -> List<u64> {
+  starts = falls.map(fall => @line_starts(fall))
+  var sharpness = List.filled(falls.size, u64(0))
+  most_fall = (@margin - block_rows) / 2
+  for top in -most_fall - 2..@height + most_fall by block_rows - 2 {
+    for i, fall in falls {
+      if top + block_rows <= -fall.abs() / 2 - 1 or top > @height + fall.abs() / 2 { continue }
+      sharpness[i] += block_sharpness(@ink, starts[i], top)
     }
   }
 
-  best
+  sharpness
 }
 
-simd fn sharpness(edges: [i8], height: Side, fall: Int) -> Int {
-  columns = edges.size / height
-  var totals = List.filled(height + fall.abs(), i32(0))
-  for column in 0..columns {
-    top = max(fall, 0) - (2 * fall * column + columns - 1).floor_div(2 * max(columns - 1, 1))
-    add_to(edit totals[top..top + height], edges[column * height..(column + 1) * height])
+// Where in `ink` each column meets the line with this fall whose middle is at row 0.
+fn Counts.line_starts(self, fall: Int) -> List<Int> {
+  stride = @ink.size / @columns
+  List.filled_by(@columns, column => {
+    dropped = (2 * fall * column + @columns - 1).floor_div(2 * max(@columns - 1, 1))
+    column * stride + @margin + dropped - fall / 2
+  })
+}
+
+// A total is at most the page's width, and three words have at most 192 pixels, so nothing wraps.
+inline fn block_sharpness(ink: [u8], starts: [Int], top: Int) -> u64 {
+  var totals = [u16(0); block_rows + 2]
+  for at in 0..starts.size - 2 by 3 {
+    (a, b, c) = (
+      block(ink, starts[at] + top),
+      block(ink, starts[at + 1] + top),
+      block(ink, starts[at + 2] + top),
+    )
+    for y in 0..block_rows { totals[y] +%= u16(a[y] +% b[y] +% c[y]) }
   }
 
-  // A total is at most the page's width, so neither it nor this sum can wrap.
-  var sum = 0
-  for total in totals { sum +%= Int(total) * Int(total) }
+  for start in starts[starts.size / 3 * 3..] {
+    a = block(ink, start + top)
+    for y in 0..block_rows { totals[y] +%= u16(a[y]) }
+  }
+
+  // The last two edges belong to the next block, so they're made 0 here.
+  totals[block_rows] = totals[block_rows - 2]
+  totals[block_rows + 1] = totals[block_rows - 1]
+  var sums = [u64(0); 32]
+  for part in 0..block_rows / 32 {
+    for k in 0..32 {
+      (above, below) = (totals[32 * part + k], totals[32 * part + k + 2])
+      edge = u64(max(above, below) -% min(above, below))
+      sums[k] +%= edge * edge
+    }
+  }
+
+  var sum = u64(0)
+  for k in 0..32 { sum +%= sums[k] }
   sum
 }
 
-inline fn add_to(edit totals: [i32], edges: [i8]) {
-  require totals.size == edges.size
-
-  for y in 0..totals.size { totals[y] +%= i32(edges[y]) }
-}
+inline fn block(ink: [u8], at: Int) -> [u8] { ink[at..at + block_rows] }
 
 // Returns the strips that turn an upright picture about its middle, so that its lines have this
 // fall.
@@ -77,6 +135,5 @@ pub fn turn(fall: Int, width: Side, height: Side) -> List<Strip> {
   })
 }
 
-pub fn straighten(scan: Bitmap, fall: Int) -> Bitmap {
-  placement.place(scan, turn(-fall, scan.width, scan.height), scan.width, scan.height)
-}
+// Returns the strips that undo a scan's fall.
+pub fn straighten(scan: Bitmap, fall: Int) -> List<Strip> { turn(-fall, scan.width, scan.height) }
