@@ -1,6 +1,7 @@
 // The list of a blank's answer boxes. Each line has a box's left, top, width and height in pixels.
 // A # starts a comment.
-import ./bitmap { Bitmap, Side }
+import ./bitmap { Coordinate, Side }
+import ./tiles { Tile, tile_rows }
 
 pub type Position = Int where 0 <= it < bitmap.max_side
 
@@ -51,19 +52,34 @@ pub fn format(boxes: [AnswerBox]) -> Text {
 // more pixels on each side are treated as part of it.
 const margin = 3
 
-// Returns a picture that's all ink, but for the boxes and their margins. It's this way round so
-// that whatever is off the blank's edge gets the same care as a box, which may end at that edge.
-pub simd fn outside(boxes: [AnswerBox], width: Side, height: Side) -> Bitmap {
-  Bitmap.by_columns(width, height, (column, edit words) => {
-    words.fill(u64.max_value())
-    for box in boxes {
-      first = max(box.left - margin - column * 64, 0)
-      end = min(box.left + box.width + margin - column * 64, 64)
-      if first >= end { continue }
-      pixels = (u64.max_value() >> first) & (u64.max_value() <<% (64 - end))
-      for y in max(box.top - margin, 0)..min(box.top + box.height + margin, height) {
-        words[y] &= ~pixels
-      }
+// Returns the boxes that a tile could meet, if its left edge is anywhere from `least` to `most`.
+pub fn within_reach(boxes: [AnswerBox], least: Coordinate, most: Coordinate) -> List<AnswerBox> {
+  boxes.filter(box => box.left - margin < most + 64 and box.left + box.width + margin > least)
+}
+
+// Returns the pixels of the tile at (x, y) that are on the blank, and outside the boxes and their
+// margins. So whatever is off the blank's edge gets the same care as a box, which may end there.
+pub inline fn outside(
+  boxes: [AnswerBox],
+  width: Side,
+  height: Side,
+  x: Coordinate,
+  y: Coordinate,
+) -> Tile {
+  var tile = tiles.rectangle(span(-x, width - x), -y, height - y)
+  for box in boxes {
+    (top, bottom) = (box.top - margin - y, box.top + box.height + margin - y)
+    if (top < tile_rows) & (bottom > 0) {
+      pixels = span(box.left - margin - x, box.left + box.width + margin - x)
+      tile = tiles.without(tile, tiles.rectangle(pixels, top, bottom))
     }
-  })
+  }
+
+  tile
+}
+
+// Returns those of the pixels from `first` up to `end` that are in a word.
+inline fn span(first: Int, end: Int) -> u64 {
+  if first >= 64 or end <= 0 { return 0 }
+  (u64.max_value() >> max(first, 0)) & (u64.max_value() <<% (64 - min(end, 64)))
 }

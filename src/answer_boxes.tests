@@ -1,3 +1,5 @@
+import ./bitmap { Bitmap }
+
 test "comments and empty lines are skipped" {
   expect parse("# name\n\n1 2 3 4  # surname\r\n0\t0 10 10", 10, 10) == [
     AnswerBox { left: 1, top: 2, width: 3, height: 4 },
@@ -11,15 +13,27 @@ test "a bad line is refused by its number" {
 }
 
 type Place = Int where 0 <= it < 140
+type Corner = Int where -70 <= it <= 160
 type Extent = Int where 1 <= it <= 140
 
 test "the mask leaves out the boxes and their margins" (
   corners: List<(Place, Place, Extent, Extent)>,
+  x: Corner,
+  y: Corner,
 ) {
   boxes = corners.first_items(3)
     .map(((left, top, width, height)) => AnswerBox { left, top, width, height })
   expect parse(format(boxes), 280, 280) == boxes
-  expect outside(boxes, 150, 150) == Bitmap.by_pixels(150, 150, (x, y) => {
-    not boxes.any(box => -3 <= x - box.left < box.width + 3 and -3 <= y - box.top < box.height + 3)
-  })
+  for (left, top) in [(x, y), (0, 0), (64, 32), (128, 128)] {
+    wanted = Bitmap.by_pixels(64, 32, (dx, dy) => {
+      (at_x, at_y) = (left + dx, top + dy)
+      0 <= at_x < 150
+        and 0 <= at_y < 150
+        and not boxes.any(
+          box => -3 <= at_x - box.left < box.width + 3 and -3 <= at_y - box.top < box.height + 3
+        )
+    })
+
+    expect outside(within_reach(boxes, left, left), 150, 150, left, top)[..] == wanted.words
+  }
 }

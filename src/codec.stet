@@ -1,49 +1,75 @@
 // Turns a scan into a stored page, and a stored page back into a picture.
-import ./answer_boxes
 import ./bitmap { Bitmap }
 import ./blank { Blank }
+import ./discarding { Discardable }
 import ./mark_coding
+import ./mark_contexts { Layers }
 import ./marks { Tolerance }
+import ./nearness { beside }
 import ./placement
+import ./range_coder { Encoder }
 import ./recognition { Form, Match }
 import ./stored { Stored, Underlay }
+import ./tiles { Ring }
 
 pub fn encode(scan: Bitmap, forms: [Form], tolerance: Tolerance) -> Stored {
   (width, height) = (scan.width, scan.height)
   matches = recognition.matches(scan, forms)
-  best = matches.first() else {
-    coded_marks = mark_coding.encode(scan, Bitmap.white(width, height))
-    return Stored { width, height, underlay: none, coded_marks }
+  best = matches.first() else return Stored {
+    width,
+    height,
+    underlay: none,
+    coded_marks: mark_coding.encode_whole(scan),
   }
 
-  found = marks.find(scan, best.print, discardable(scan, matches, forms), tolerance)
   chosen = forms[best.form].blank
   underlay = Underlay { edition: chosen.edition, name: chosen.name, strips: best.strips }
-  Stored { width, height, underlay, coded_marks: mark_coding.encode(found, best.print) }
+  Stored { width, height, underlay, coded_marks: encode_marks(scan, matches, tolerance) }
 }
 
-// How far around a pixel that two blanks disagree on the scan is kept.
-const dispute_margin = 4
+// Finds and codes the marks over the best match, a column at a time. A column's marks depend on the
+// clear differences of the next one, and those on the scan and the print one further on.
+fn encode_marks(scan: Bitmap, matches: [Match], tolerance: Tolerance) -> List<u8> {
+  (width, height, columns) = (scan.width, scan.height, scan.columns())
+  var ink = Ring(height, 3), print = Ring(height, 4), clear = Ring(height, 3)
+  var found = Ring(height, 2)
+  var discardable = Discardable(matches, width, height), encoder = Encoder.new()
+  for column in -2..columns {
+    ink.load(column + 2, columns, (edit rows) => rows.copy_from(scan.column(column + 2)))
+    print.load(
+      column + 2,
+      columns,
+      (edit rows) => matches[0].place_column(width, column + 2, edit rows),
+    )
+    if column < -1 { continue }
 
-// Returns where noise may be discarded. Two editions can look so alike that the wrong one is
-// picked, and that mustn't lose an answer or change a word. So this leaves out the boxes of every
-// form that fits, and wherever a close runner-up's print isn't the winner's.
-fn discardable(scan: Bitmap, matches: [Match], forms: [Form]) -> Bitmap {
-  var all =
-    Bitmap.by_columns(scan.width, scan.height, (_, edit words) => words.fill(u64.max_value()))
-  for each in matches {
-    form = forms[each.form]
-    outside = answer_boxes.outside(form.boxes, form.blank.print.width, form.blank.print.height)
-    placed = placement.place(outside, each.strips, scan.width, scan.height)
-    all = all.masked(i => placed.words[i])
+    clear.put(column + 1, (edit next) => {
+      marks.find_clear(beside(ink, column + 1), beside(print, column + 1), tolerance, edit next)
+    })
+
+    if column < 0 { continue }
+
+    discardable.next_column()
+    found.put(column, (edit next) => {
+      marks.find(
+        ink.at(column),
+        print.at(column),
+        beside(clear, column),
+        tolerance,
+        top => discardable.tile(top),
+        edit next,
+      )
+    })
+
+    mark_coding.add_column(edit encoder, Layers {
+      marks_left: found.at(column - 1),
+      marks: found.at(column),
+      print_left: print.at(column - 1),
+      print: print.at(column),
+    })
   }
 
-  for rival in matches[1..] {
-    if not rival.is_close_behind(matches[0]) { continue }
-    all = all.without(rival.print.xor(matches[0].print).grown(dispute_margin))
-  }
-
-  all
+  encoder.finish()
 }
 
 // The page's own edition isn't among the blanks. `has_namesake` is whether another has its name.

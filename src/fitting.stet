@@ -75,7 +75,7 @@ fn Band.trial(self, strip: Strip) -> Trial {
 
 simd fn Band.printed(self, strip: Strip) -> Int {
   columns = @scan.columns()
-  on_scan = tiles.rectangle(u64.max_value(), @scan.height - @top)
+  on_scan = tiles.rectangle(u64.max_value(), 0, @scan.height - @top)
   var printed = Tally.new()
   for column in 0..columns {
     (x, y) = strip.source(column, @top, columns)

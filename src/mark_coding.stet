@@ -11,7 +11,7 @@
 import ./bitmap { Bitmap }
 import ./mark_contexts { Layers, Surroundings, byte_contexts, word_contexts }
 import ./range_coder { Decision, Decoder, Encoder, Model }
-import ./tiles { Column, tile_rows }
+import ./tiles { Column, Ring, tile_rows }
 
 must not panic
 
@@ -82,23 +82,22 @@ inline fn byte_decision(bytes: u64, i: Int) -> Decision {
   (2 * byte_contexts) | u32((bytes >> (8 * i)) & 0xff)
 }
 
-pub fn encode(marks: Bitmap, print: Bitmap) -> List<u8> {
-  require marks.width == print.width, marks.height == print.height
-  tested claim decode(result, print) == marks
+// Codes a page that has no print under it, so that all of its ink is marks.
+pub fn encode_whole(page: Bitmap) -> List<u8> {
+  tested claim decode(result, Bitmap.white(page.width, page.height)) == page
 
-  var encoder = Encoder.new()
-  var marks_left = Column.white(print.height), marks_here = Column.white(print.height)
-  var print_left = Column.white(print.height), print_here = Column.white(print.height)
-  for column in 0..print.columns() {
-    swap(edit marks_left, edit marks_here)
-    swap(edit print_left, edit print_here)
-    marks_here.edit_rows((edit rows) => rows.copy_from(marks.column(column)))
-    print_here.edit_rows((edit rows) => rows.copy_from(print.column(column)))
+  var encoder = Encoder.new(), marks = Ring(page.height, 2)
+  white = Column.white(page.height)
+  for column in 0..page.columns() {
+    marks.put(
+      column,
+      (edit next) => next.edit_rows((edit rows) => rows.copy_from(page.column(column))),
+    )
     add_column(edit encoder, Layers {
-      marks_left,
-      marks: marks_here,
-      print_left,
-      print: print_here,
+      marks_left: marks.at(column - 1),
+      marks: marks.at(column),
+      print_left: white,
+      print: white,
     })
   }
 

@@ -1,5 +1,21 @@
-import ./pictures { Height, Speckle, Width }
+import ./pictures { Height, Speckle, Width, column_of }
 import ./plain/mark_coding as plain
+
+fn encode(marks: Bitmap, print: Bitmap) -> List<u8> {
+  var encoder = Encoder.new()
+  for column in 0..print.columns() {
+    (marks_left, print_left) = (column_of(marks, column - 1), column_of(print, column - 1))
+    (marks_here, print_here) = (column_of(marks, column), column_of(print, column))
+    add_column(edit encoder, Layers {
+      marks_left,
+      marks: marks_here,
+      print_left,
+      print: print_here,
+    })
+  }
+
+  encoder.finish()
+}
 
 test "marks come back exactly, over any print" (
   marks: Speckle,

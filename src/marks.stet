@@ -1,53 +1,74 @@
 // Decides which differences between a scan and the print under it are marks, and which are noise.
-import ./bitmap { Bitmap }
+import ./nearness { Beside }
+import ./tiles { Column, Tile, tile_rows }
 
 must not panic
 
 // How far a difference may be from ink and still be discarded, in pixels.
 pub type Tolerance = Int where 0 <= it <= 32
 
-// Where a stroke runs into print, it's followed this much further than the tolerance.
+// Where a stroke runs into print, it's followed this much further than the tolerance. Without that,
+// a signature would have a gap on both sides of each line that it crosses.
 const reach = 8
 
-// Returns the pixels of the print that have to be flipped to rebuild the page. All three pictures
-// are lined up with the scan.
-pub simd fn find(
-  scan: Bitmap,
-  print: Bitmap,
-  outside_boxes: Bitmap,
-  tolerance: Tolerance,
-) -> Bitmap {
-  require scan.width == print.width, scan.height == print.height
-  require scan.width == outside_boxes.width, scan.height == outside_boxes.height
-  claim result.width == scan.width and result.height == scan.height
+// Finds a column's clear differences, which are those that don't hug both pictures' ink.
+pub simd fn find_clear(scan: Beside, print: Beside, tolerance: Tolerance, edit clear: Column) {
+  require print.here.height == scan.here.height, clear.height == scan.here.height
 
-  // A pixel only comes back changed if it's outside the answer boxes, near the print, and near ink
-  // on the scan.
-  claim every i in 0..scan.words.size {
-    lost(scan, print, result, i) & ~outside_boxes.words[i] == 0
+  for top in 0..clear.height by tile_rows {
+    clear.set_tile(top, clear_in(scan, print, top, tolerance))
   }
-
-  claim every i in 0..scan.words.size {
-    lost(scan, print, result, i) & ~print.grown(tolerance).words[i] == 0
-  }
-
-  claim every i in 0..scan.words.size {
-    lost(scan, print, result, i) & ~scan.grown(tolerance).words[i] == 0
-  }
-
-  // Nothing is made up: each mark is a place where the scan differs from the print.
-  claim every i in 0..scan.words.size { result.words[i] & ~(scan.words[i] ^ print.words[i]) == 0 }
-
-  differences = scan.xor(print)
-  (near_print, near_ink) = (print.grown(tolerance), scan.grown(tolerance))
-  clear = differences.masked(i => ~(near_print.words[i] & near_ink.words[i]))
-
-  // Without the reach, a signature would have a gap on both sides of each line that it crosses.
-  near_clear = clear.grown(tolerance + reach)
-  differences.masked(i => clear.words[i] | near_clear.words[i] | ~outside_boxes.words[i])
 }
 
-// The pixels of one word where the print with these marks flipped isn't the scan.
-spec fn lost(scan: Bitmap, print: Bitmap, marks: Bitmap, i: Int) -> u64 {
-  scan.words[i] ^ print.words[i] ^ marks.words[i]
+inline fn clear_in(scan: Beside, print: Beside, top: Int, tolerance: Tolerance) -> Tile {
+  require print.here.height == scan.here.height, 0 <= top < scan.here.height
+
+  differences = tiles.xor(scan.here.tile(top), print.here.tile(top))
+  if tiles.union(differences) == 0 { return differences }
+  near_print = tiles.both(differences, print.near(top, tolerance))
+  if tiles.union(near_print) == 0 { return differences }
+  tiles.xor(differences, tiles.both(near_print, scan.near(top, tolerance)))
+}
+
+// Finds the pixels of a column's print that have to be flipped to rebuild the page. `discardable`
+// gives the pixels of the tile at some row where noise may be discarded.
+pub simd fn find(
+  scan: Column,
+  print: Column,
+  clear: Beside,
+  tolerance: Tolerance,
+  discardable: fn(Int) -> Tile,
+  edit marks: Column,
+) {
+  require print.height == scan.height, clear.here.height == scan.height, marks.height == scan.height
+
+  for top in 0..scan.height by tile_rows {
+    differences = tiles.xor(scan.tile(top), print.tile(top))
+    is_all_clear = tiles.union(tiles.xor(differences, clear.here.tile(top))) == 0
+    marks.set_tile(
+      top,
+      if is_all_clear {
+        differences
+      } else {
+        marks_in(differences, clear, top, tolerance, discardable(top))
+      },
+    )
+  }
+}
+
+inline fn marks_in(
+  differences: Tile,
+  clear: Beside,
+  top: Int,
+  tolerance: Tolerance,
+  discardable: Tile,
+) -> Tile {
+  require 0 <= top < clear.here.height
+
+  var noise = tiles.without(tiles.both(differences, discardable), clear.here.tile(top))
+  if tiles.union(noise) != 0 and clear.may_be_near(top, tolerance + reach) {
+    noise = tiles.without(noise, clear.near(top, tolerance + reach))
+  }
+
+  tiles.xor(differences, noise)
 }

@@ -1,6 +1,7 @@
 // Small pictures for tests.
 import random
 import ./bitmap { Bitmap }
+import ./tiles { Column }
 
 // Draws rows such as "#..#", where # is ink.
 pub fn drawn(rows: [Str]) -> Bitmap {
@@ -45,4 +46,11 @@ pub fn has_ink_near(picture: Bitmap, x: Int, y: Int, distance: Int) -> Bool {
   }
 
   false
+}
+
+// Returns one of a picture's columns, or a white one if it's off the picture.
+pub fn column_of(picture: Bitmap, index: Int) -> Column {
+  var column = Column.white(picture.height)
+  column.edit_rows((edit rows) => picture.read(64 * index, 0, edit rows))
+  column
 }

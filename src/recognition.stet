@@ -1,11 +1,13 @@
 // Works out which blank a scan shows, and how it lies.
 import ./answer_boxes { AnswerBox }
-import ./bitmap { Bitmap }
+import ./bitmap { Bitmap, Side }
 import ./blank { Blank }
 import ./fitting
+import ./nearness { Beside }
 import ./placement { Strip }
 import ./shortlist { Thumbnails }
 import ./skew
+import ./tiles { Ring, Tally, tile_rows }
 
 // A blank, with what's needed to recognize and store its scans.
 pub type Form {
@@ -20,18 +22,23 @@ pub fn Form.new(take blank: Blank, take boxes: List<AnswerBox>) -> Form {
   Form { blank, boxes, thumbnails, ink }
 }
 
-// A form laid on the scan. `print` is its blank as the strips place it.
-pub data Match { form: Int, strips: List<Strip>, print: Bitmap, differences: Int }
+// A form laid on the scan.
+pub data Match {
+  form: Int,
+  blank: read Bitmap,
+  boxes: [AnswerBox],
+  strips: List<Strip>,
+  differences: Int,
+}
+
+// Fills `words` with one column of the print, as it lies on a scan that's this wide.
+pub fn Match.place_column(self, width: Side, column: Int, edit words: [u64]) {
+  placement.place_column(@blank, @strips, width, column, edit words)
+}
 
 // Whether the scanner's noise could have decided between the two.
 pub fn Match.is_close_behind(self, best: Match) -> Bool {
   @differences - best.differences <= best.differences / 32
-}
-
-simd fn lay(scan: Bitmap, forms: [Form], form: Int, take strips: List<Strip>) -> Match {
-  print = placement.place(forms[form].blank.print, strips, scan.width, scan.height)
-  differences = scan.ink() + print.ink() - 2 * bitmap.shared_ink(scan.words, print.words)
-  Match { form, strips, print, differences }
 }
 
 // The shortlist is in order, so after this many forms that don't fit, the rest won't either.
@@ -55,26 +62,34 @@ pub fn matches(scan: Bitmap, forms: [Form]) -> List<Match> {
       turned.map(strip => fitting.plus(strip, shift)),
       candidates.cell,
     )
-    laid = lay(scan, forms, guess.blank, strips)
-    if fits(scan, laid.print, form.ink) {
-      found.push(laid)
+    counts = count(scan, form.blank.print, strips)
+    if counts.fit(form.ink) {
+      found.push(Match {
+        form: guess.blank,
+        blank: form.blank.print,
+        boxes: form.boxes,
+        strips,
+        differences: counts.differences,
+      })
     } else {
       misses += 1
       if misses == max_misses { break }
     }
   }
 
-  rank(scan, forms, edit found)
+  rank(scan, edit found)
   found
 }
 
 // Two editions may differ by one digit, which is less than a lucky strip is worth. So each of the
 // others also gets to try the leader's strips.
-fn rank(scan: Bitmap, forms: [Form], edit found: List<Match>) {
+fn rank(scan: Bitmap, edit found: List<Match>) {
   found.sort_by(each => each.differences)
   for i in 1..found.size {
-    rival = lay(scan, forms, found[i].form, found[0].strips)
-    if rival.differences < found[i].differences { found[i] = rival }
+    differences = count(scan, found[i].blank, found[0].strips).differences
+    if differences < found[i].differences {
+      (found[i].strips, found[i].differences) = (found[0].strips, differences)
+    }
   }
 
   found.sort_by(each => each.differences)
@@ -84,13 +99,56 @@ fn rank(scan: Bitmap, forms: [Form], edit found: List<Match>) {
 // for exact pages doesn't stop them from being recognized.
 const slack = 2
 
+// How a blank lies on a scan, in pixels. `found` is the print that's near ink, and `around` is the
+// paper just beyond the slack, of which `smudged` has ink on it.
+type Counts { differences: Int = 0, found: Int = 0, around: Int = 0, smudged: Int = 0 }
+
 // Nine tenths of the print has to be on the scan. Three quarters of the paper just around it has
 // to be clean too, or a dark photograph would fit every form.
-simd fn fits(scan: Bitmap, print: Bitmap, blank_ink: Int) -> Bool {
-  found = bitmap.shared_ink(print.words, scan.grown(slack).words)
-  near_print = print.grown(slack)
-  around = near_print.grown(1).xor(near_print)
-  blank_ink > 0
-    and 10 * found >= 9 * blank_ink
-    and 4 * bitmap.shared_ink(around.words, scan.words) <= around.ink()
+fn Counts.fit(self, blank_ink: Int) -> Bool {
+  blank_ink > 0 and 10 * @found >= 9 * blank_ink and 4 * @smudged <= @around
+}
+
+fn count(scan: Bitmap, blank: Bitmap, strips: [Strip]) -> Counts {
+  var scanned = Ring(scan.height, 3), print = Ring(scan.height, 3), counts = Counts {}
+  columns = scan.columns()
+  for next in 0..=columns {
+    scanned.load(next, columns, (edit rows) => rows.copy_from(scan.column(next)))
+    print.load(
+      next,
+      columns,
+      (edit rows) => placement.place_column(blank, strips, scan.width, next, edit rows),
+    )
+    column = next - 1
+    if column < 0 { continue }
+    counts.add(
+      nearness.beside(scanned, column),
+      nearness.beside(print, column),
+      bitmap.column_mask(scan.width, column),
+    )
+  }
+
+  counts
+}
+
+// Adds a column, of which the pixels in `inside` are on the scan.
+simd fn Counts.add(edit self, scan: Beside, print: Beside, inside: u64) {
+  require scan.here.height == print.here.height
+
+  var differences = Tally.new(), found = Tally.new(), around = Tally.new(), smudged = Tally.new()
+  for top in 0..scan.here.height by tile_rows {
+    (ink, printed) = (scan.here.tile(top), print.here.tile(top))
+    differences.add(tiles.xor(ink, printed))
+    if not print.may_be_near(top, slack + 1) { continue }
+
+    found.add_shared(printed, scan.near(top, slack))
+    rim = tiles.xor(print.near(top, slack + 1), print.near(top, slack))
+    around.add_shared(rim, tiles.rectangle(inside, 0, scan.here.height - top))
+    smudged.add_shared(rim, ink)
+  }
+
+  @differences += differences.total()
+  @found += found.total()
+  @around += around.total()
+  @smudged += smudged.total()
 }

@@ -1,4 +1,5 @@
 import random
+import ./pictures { Height, Speckle, Width }
 import ./post { all_forms, editions, filled_scan, form_of, paper, scanner_for }
 import ./samples/filling
 import ./samples/office { Edition }
@@ -49,4 +50,22 @@ test "a white page and a black page match nothing, not even an empty blank" {
   is_black = each(false, true)
   forms = [form_of(editions[0]), Form(Blank("empty", Bitmap.white(600, 720)), [])]
   expect best_name(Bitmap.by_pixels(600, 720, (_, _) => is_black), forms) is none
+}
+
+test "a blank is counted against a scan as whole pictures would count it" (
+  printed: Speckle,
+  written: Speckle,
+  width: Width,
+  height: Height,
+) {
+  (blank, scan) = (printed.picture(width, height), written.picture(width, height))
+  strips = List.filled(placement.strips_for(height), placement.shift_by(1, -2))
+  print = placement.place(blank, strips, width.pixels, height)
+  rim = print.grown(3).xor(print.grown(2))
+  expect count(scan, blank, strips) == Counts {
+    differences: scan.xor(print).ink(),
+    found: bitmap.shared_ink(print.words, scan.grown(2).words),
+    around: rim.ink(),
+    smudged: bitmap.shared_ink(rim.words, scan.words),
+  }
 }

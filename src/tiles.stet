@@ -49,6 +49,68 @@ pub inline fn Column.tile(self, top: Int) -> [u64] {
   @padded[margin + top..margin + top + tile_rows]
 }
 
+// Rows that are below the column have to be white.
+pub inline fn Column.set_tile(edit self, top: Int, tile: Tile) {
+  require 0 <= top < @height
+
+  edit rows = @padded[margin + top..margin + top + tile_rows]
+  for k in 0..tile_rows { rows[k] = tile[k] }
+}
+
+// The last few columns of a picture, as it's worked on from left to right. They start out white,
+// which stands for what's left of the picture.
+pub type Ring { pub readonly height: Side, columns: List<Column> }
+  where columns.size > 0 and columns.all(column => column.height == height)
+
+pub fn Ring.new(height: Side, count: Int) -> Ring {
+  require 1 <= count <= 4
+  claim result.height == height
+
+  Ring { height, columns: List.filled_by(count, _ => Column.white(height)) }
+}
+
+pub inline fn Ring.at(self, column: Int) -> read Column {
+  @columns[column.floor_mod(@columns.size)]
+}
+
+// Fills a column in place of the oldest one.
+pub inline fn Ring.put(edit self, column: Int, fill: fn(edit Column)) {
+  fill(edit @columns[column.floor_mod(@columns.size)])
+}
+
+// Puts one of a picture's columns, or a white one if it has no more.
+pub inline fn Ring.load(edit self, column: Int, columns: Int, fill: fn(edit [u64])) {
+  @put(column, (edit next) => next.edit_rows((edit rows) => {
+    if column < columns { fill(edit rows) } else { rows.fill(0) }
+  }))
+}
+
+inline fn combine(a: [u64], b: [u64], f: fn(u64, u64) -> u64) -> Tile {
+  require a.size == tile_rows, b.size == tile_rows
+
+  var tile = white
+  for k in 0..tile_rows { tile[k] = f(a[k], b[k]) }
+  tile
+}
+
+pub inline fn xor(a: [u64], b: [u64]) -> Tile {
+  require a.size == tile_rows, b.size == tile_rows
+
+  combine(a, b, (x, y) => x ^ y)
+}
+
+pub inline fn both(a: [u64], b: [u64]) -> Tile {
+  require a.size == tile_rows, b.size == tile_rows
+
+  combine(a, b, (x, y) => x & y)
+}
+
+pub inline fn without(a: [u64], b: [u64]) -> Tile {
+  require a.size == tile_rows, b.size == tile_rows
+
+  combine(a, b, (x, y) => x & ~y)
+}
+
 pub inline fn union(tile: [u64]) -> u64 {
   require tile.size == tile_rows
 
@@ -88,11 +150,11 @@ simd fn at_edge(picture: Bitmap, x: Coordinate, y: Coordinate) -> Tile {
   tile
 }
 
-// Returns a tile whose first rows have these pixels, and whose other rows are white.
-pub inline fn rectangle(pixels: u64, rows: Int) -> Tile {
+// Returns a tile that has these pixels in the rows from `top` up to `bottom`.
+pub inline fn rectangle(pixels: u64, top: Int, bottom: Int) -> Tile {
   var tile = white
   for k in 0..tile_rows {
-    tile[k] = if k < rows { pixels } else { 0 }
+    tile[k] = if (top <= k) & (k < bottom) { pixels } else { 0 }
   }
 
   tile
@@ -113,6 +175,12 @@ pub inline fn Tally.add_shared(edit self, a: [u64], b: [u64]) {
       @lanes[k] +%= u64((a[8 * part + k] & b[8 * part + k]).count_ones())
     }
   }
+}
+
+pub inline fn Tally.add(edit self, tile: [u64]) {
+  require tile.size == tile_rows
+
+  @add_shared(tile, tile)
 }
 
 // Moves the count so far up, so that another can be kept below it.

@@ -1,8 +1,8 @@
 // The plain version of encoding, which the tests compare the program with. It makes a whole picture
 // at each step, and takes no shortcuts. To change what the program stores, change this folder
 // first.
-import ../answer_boxes
-import ../bitmap { Bitmap }
+import ../answer_boxes { AnswerBox }
+import ../bitmap { Bitmap, Side }
 import ./mark_coding
 import ./marks { Tolerance }
 import ../placement
@@ -34,7 +34,7 @@ fn discardable(scan: Bitmap, matches: [Match], forms: [Form]) -> Bitmap {
     Bitmap.by_columns(scan.width, scan.height, (_, edit words) => words.fill(u64.max_value()))
   for each in matches {
     form = forms[each.form]
-    outside = answer_boxes.outside(form.boxes, form.blank.print.width, form.blank.print.height)
+    outside = outside_boxes(form.boxes, form.blank.print.width, form.blank.print.height)
     placed = placement.place(outside, each.strips, scan.width, scan.height)
     all = all.masked(i => placed.words[i])
   }
@@ -45,4 +45,23 @@ fn discardable(scan: Bitmap, matches: [Match], forms: [Form]) -> Bitmap {
   }
 
   all
+}
+
+const margin = 3
+
+// Returns a picture that's all ink, but for the boxes and their margins. It's this way round so
+// that whatever is off the blank's edge gets the same care as a box, which may end at that edge.
+fn outside_boxes(boxes: [AnswerBox], width: Side, height: Side) -> Bitmap {
+  Bitmap.by_columns(width, height, (column, edit words) => {
+    words.fill(u64.max_value())
+    for box in boxes {
+      first = max(box.left - margin - column * 64, 0)
+      end = min(box.left + box.width + margin - column * 64, 64)
+      if first >= end { continue }
+      pixels = (u64.max_value() >> first) & (u64.max_value() <<% (64 - end))
+      for y in max(box.top - margin, 0)..min(box.top + box.height + margin, height) {
+        words[y] &= ~pixels
+      }
+    }
+  })
 }

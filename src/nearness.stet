@@ -1,0 +1,63 @@
+// Finds the pixels of a tile that are near ink.
+import ./tiles { Column, Ring, Tile, tile_rows }
+
+must not panic
+
+// A distance is counted in steps up, down, left or right. It's never less than the straight line.
+pub type Distance = Int where 0 <= it <= tiles.margin
+
+// A column, and the columns on each side of it.
+pub data Beside { left: read Column, here: read Column, right: read Column }
+  where left.height == here.height and right.height == here.height
+
+pub inline fn beside(ring: read Ring, column: Int) -> Beside {
+  Beside { left: ring.at(column - 1), here: ring.at(column), right: ring.at(column + 1) }
+}
+
+// Returns the pixels of a tile that are within the distance of ink. Each step takes in one more row
+// above and below, and spreads all the rows so far sideways by the distance that's left.
+pub inline fn Beside.near(self, top: Int, distance: Distance) -> Tile {
+  require 0 <= top < @here.height
+
+  var near = tiles.white, left = tiles.white, here = tiles.white, right = tiles.white
+  for rows in 0..distance {
+    take_in(edit left, @left, top, rows)
+    take_in(edit here, @here, top, rows)
+    take_in(edit right, @right, top, rows)
+    rest = distance - rows
+    for k in 0..tile_rows {
+      near[k] |= here[k] >> rest
+        | left[k] <<% (64 - rest)
+        | here[k] <<% rest
+        | right[k] >> (64 - rest)
+    }
+  }
+
+  take_in(edit here, @here, top, distance)
+  for k in 0..tile_rows { near[k] |= here[k] }
+  near
+}
+
+inline fn take_in(edit ink: Tile, column: Column, top: Int, rows: Distance) {
+  require 0 <= top < column.height
+
+  (above, below) = (column.tile(top - rows), column.tile(top + rows))
+  for k in 0..tile_rows { ink[k] |= above[k] | below[k] }
+}
+
+// A quick look. If it's false, no pixel of the tile is within the distance of ink.
+pub inline fn Beside.may_be_near(self, top: Int, distance: Distance) -> Bool {
+  require 0 <= top < @here.height
+
+  (last_pixels, first_pixels) = (~(u64.max_value() <<% distance), ~(u64.max_value() >> distance))
+  var ink = tiles.white
+  for y in top - distance..top + distance + tile_rows by tile_rows {
+    at = min(y, top + distance)
+    (left, here, right) = (@left.tile(at), @here.tile(at), @right.tile(at))
+    for k in 0..tile_rows {
+      ink[k] |= (left[k] & last_pixels) | here[k] | (right[k] & first_pixels)
+    }
+  }
+
+  tiles.union(ink) != 0
+}
