@@ -1,6 +1,6 @@
 // A printed form with nothing written on it.
 import sha256
-import ./bitmap { Bitmap }
+import ./packed { Packed }
 import ./pbm
 
 // The SHA-256 of a blank's picture as a binary PBM file with no comments. So one changed pixel
@@ -9,12 +9,12 @@ pub type Edition = [u8; 32]
 
 pub type Blank {
   pub readonly name: Text,
-  pub readonly print: Bitmap,
+  pub readonly print: Packed,
   pub readonly edition: Edition,
 }
-  claim @edition == sha256.sha256(pbm.format(@print))
+  claim @edition == sha256.sha256(pbm.format(@print.unpack()))
 
-pub fn Blank.new(take name: Text, take print: Bitmap) -> Blank {
-  edition = sha256.sha256(pbm.format(print))
+pub fn Blank.new(take name: Text, take print: Packed) -> Blank {
+  edition = sha256.sha256(pbm.format(print.unpack()))
   Blank { name, print, edition }
 }

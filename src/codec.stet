@@ -6,6 +6,7 @@ import ./mark_coding
 import ./mark_contexts { Layers }
 import ./marks { Tolerance }
 import ./nearness { beside }
+import ./packed { Packed }
 import ./placement
 import ./range_coder { Encoder }
 import ./recognition { Form, Match }
@@ -92,13 +93,18 @@ pub fn decode(page: Stored, blanks: [Blank]) -> Bitmap {
   }
 
   // Whatever other blanks there are, only the page's own edition is laid under it.
-  claim before placement.place(laid, _, _, _) {
+  claim before Packed.unpack(laid) {
     page.underlay is some(underlay)
       and blanks.any(each => each.edition == underlay.edition and each.print == laid)
   }
 
   print = if page.underlay is some(underlay) {
-    placement.place(blank_for(underlay, blanks).print, underlay.strips, page.width, page.height)
+    placement.place(
+      blank_for(underlay, blanks).print.unpack(),
+      underlay.strips,
+      page.width,
+      page.height,
+    )
   } else {
     Bitmap.white(page.width, page.height)
   }

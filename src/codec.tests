@@ -39,14 +39,12 @@ test "answer boxes come back exactly, and so does everything that's away from th
   chosen = forms.first_where(each => each.blank.name == underlay.name) else panic("it's a form")
 
   page = round_trip(scan, forms, 2)
-  print = placement.place(chosen.blank.print, underlay.strips, 600, 720)
+  (true_blank, chosen_blank) = (form.blank.print.unpack(), chosen.blank.print.unpack())
+  print = placement.place(chosen_blank, underlay.strips, 600, 720)
 
   // Noise or a stamp can hide which edition it is, but then the year has to come back as scanned.
-  misprinted = truly_placed(
-    machine,
-    (x, y) => form.blank.print.is_ink(x, y) != chosen.blank.print.is_ink(x, y),
-  )
-  true_print = truly_placed(machine, (x, y) => form.blank.print.is_ink(x, y))
+  misprinted = truly_placed(machine, (x, y) => true_blank.is_ink(x, y) != chosen_blank.is_ink(x, y))
+  true_print = truly_placed(machine, (x, y) => true_blank.is_ink(x, y))
   boxes = truly_placed(
     machine,
     (x, y) => form.boxes.any(
@@ -87,14 +85,14 @@ test "odd pictures and odd blanks keep their boxes" (
   print = printed.picture(width, height)
   scan = written_on(print, written.picture(width, height))
   everywhere = AnswerBox { left: 0, top: 0, width: width.pixels, height }
-  expect round_trip(scan, [Form(Blank("odd", print), [everywhere])], 2) == scan
+  expect round_trip(scan, [Form(Blank("odd", Packed(print)), [everywhere])], 2) == scan
 }
 
 test "a box at the blank's very edge is kept, even if a strip is a pixel off" {
   print = Speckle { density: :half, seed: 16 }.picture(:over_a_word, 57)
   scan = written_on(print, Speckle { density: :half, seed: 0 }.picture(:over_a_word, 57))
   everywhere = AnswerBox { left: 0, top: 0, width: 65, height: 57 }
-  expect round_trip(scan, [Form(Blank("odd", print), [everywhere])], 2) == scan
+  expect round_trip(scan, [Form(Blank("odd", Packed(print)), [everywhere])], 2) == scan
 }
 
 test "of two forms that look alike, the boxes of both are kept" {
@@ -111,22 +109,22 @@ test "the year comes back as it was scanned, even when noise makes the other edi
   scan = filled_scan(editions[3], machine, 119)
   expect encode(scan, forms, 2).underlay?.name == "p1-2026"
 
-  years = forms[0].blank.print.xor(forms[3].blank.print)
+  years = forms[0].blank.print.unpack().xor(forms[3].blank.print.unpack())
   digit = truly_placed(machine, (x, y) => years.is_ink(x, y)).grown(2)
   expect round_trip(scan, forms, 2).xor(scan).masked(i => digit.words[i]).ink() == 0
 }
 
 test "a blank that differs by one pixel is refused, and one that's only renamed isn't" {
   form = form_of(editions[0])
-  print = form.blank.print
+  print = form.blank.print.unpack()
   page = encode(filled_scan(editions[0], scanner_for(1), 1), [form], 2)
   changed = Blank(
     "p1-2026",
-    Bitmap.by_pixels(600, 720, (x, y) => print.is_ink(x, y) or (x, y) == (599, 719)),
+    Packed(Bitmap.by_pixels(600, 720, (x, y) => print.is_ink(x, y) or (x, y) == (599, 719))),
   )
   expect decode(page, [changed]) fails EditionMissing { name: "p1-2026", has_namesake: true }
   expect decode(page, []) fails EditionMissing { name: "p1-2026", has_namesake: false }
-  expect decode(page, [changed, Blank("old", print)]) == decode(page, [form.blank])
+  expect decode(page, [changed, Blank("old", Packed(print))]) == decode(page, [form.blank])
 }
 
 test "marks of the wrong length are refused" {
@@ -174,7 +172,7 @@ const version1_page: [u8] = embed "version1/page.marks"
 // If this fails, a change has made the pages that people have already stored unreadable. Don't
 // make the sample again. Give the new format a new version, and go on reading this one.
 test "a page that the first version stored is still rebuilt" {
-  page = decode(stored.parse(version1_page), [Blank("blank", pbm.parse(version1_blank))])
+  page = decode(stored.parse(version1_page), [Blank("blank", Packed(pbm.parse(version1_blank)))])
   expect encodings.hex(sha256.sha256(pbm.format(page)))
     == "899e9c514e9cb76492e9805f0436df35592006f4dd9fb6ae5cd442241879957b"
 }
@@ -213,6 +211,6 @@ test "odd pictures and odd blanks are stored as the plain version stores them" (
     height: height.ceil_div(3),
   }
 
-  forms = [Form(Blank("odd", print), [corner]), Form(Blank("reprint", reprint), [])]
+  forms = [Form(Blank("odd", Packed(print)), [corner]), Form(Blank("reprint", Packed(reprint)), [])]
   expect_plain_file(print.xor(changed.picture(width, height)), forms, tolerance)
 }

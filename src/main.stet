@@ -7,6 +7,7 @@ import ./answer_boxes
 import ./blank { Blank }
 import ./codec
 import ./marks { Tolerance }
+import ./packed { Packed }
 import ./pbm
 import ./recognition { Form }
 import ./samples/canvas
@@ -88,7 +89,9 @@ fn blank_names(folder: Path) -> List<Text> {
 
 fn load_blank(folder: Path, name: Str) -> Blank {
   file = io.read("{folder}/{name}.pbm")
-  Blank(name, pbm.parse(file) catch e { fail BadBlank { file_name: "{name}.pbm", problem: "{e}" } })
+  print =
+    Packed(pbm.parse(file) catch e { fail BadBlank { file_name: "{name}.pbm", problem: "{e}" } })
+  Blank(name, print)
 }
 
 fn load_blanks(folder: Path) -> List<Blank> {

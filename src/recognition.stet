@@ -18,14 +18,15 @@ pub type Form {
 }
 
 pub fn Form.new(take blank: Blank, take boxes: List<AnswerBox>) -> Form {
-  (thumbnails, ink) = (Frozen.of(Thumbnails.of_blank(blank.print)), blank.print.ink())
+  print = blank.print.unpack()
+  (thumbnails, ink) = (Frozen.of(Thumbnails.of_blank(print)), print.ink())
   Form { blank, boxes, thumbnails, ink }
 }
 
 // A form laid on the scan.
 pub data Match {
   form: Int,
-  blank: read Bitmap,
+  blank: Bitmap,
   boxes: [AnswerBox],
   strips: List<Strip>,
   differences: Int,
@@ -56,17 +57,14 @@ pub fn matches(scan: Bitmap, forms: [Form]) -> List<Match> {
   for guess in candidates.guesses {
     shift = placement.shift_by(guess.x * candidates.cell, guess.y * candidates.cell)
     form = forms[guess.blank]
-    strips = fitting.fit(
-      scan,
-      form.blank.print,
-      turned.map(strip => fitting.plus(strip, shift)),
-      candidates.cell,
-    )
-    counts = count(scan, form.blank.print, strips)
+    blank = form.blank.print.unpack()
+    strips =
+      fitting.fit(scan, blank, turned.map(strip => fitting.plus(strip, shift)), candidates.cell)
+    counts = count(scan, blank, strips)
     if counts.fit(form.ink) {
       found.push(Match {
         form: guess.blank,
-        blank: form.blank.print,
+        blank,
         boxes: form.boxes,
         strips,
         differences: counts.differences,

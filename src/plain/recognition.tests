@@ -10,14 +10,16 @@ import ./skew
 // A blank, with what's needed to recognize and store its scans.
 pub type Form {
   pub readonly blank: Blank,
+  pub readonly print: Bitmap,
   pub readonly boxes: List<AnswerBox>,
   thumbnails: Frozen<Thumbnails>,
   ink: Int,
 }
 
 pub fn Form.new(take blank: Blank, take boxes: List<AnswerBox>) -> Form {
-  (thumbnails, ink) = (Frozen.of(Thumbnails(blank.print)), blank.print.ink())
-  Form { blank, boxes, thumbnails, ink }
+  print = blank.print.unpack()
+  (thumbnails, ink) = (Frozen.of(Thumbnails(print)), print.ink())
+  Form { blank, print, boxes, thumbnails, ink }
 }
 
 // A form laid on the scan. `print` is its blank as the strips place it.
@@ -29,7 +31,7 @@ pub fn Match.is_close_behind(self, best: Match) -> Bool {
 }
 
 fn lay(scan: Bitmap, forms: [Form], form: Int, take strips: List<Strip>) -> Match {
-  print = placement.place(forms[form].blank.print, strips, scan.width, scan.height)
+  print = placement.place(forms[form].print, strips, scan.width, scan.height)
   differences = scan.ink() + print.ink() - 2 * bitmap.shared_ink(scan.words, print.words)
   Match { form, strips, print, differences }
 }
@@ -49,7 +51,7 @@ pub fn matches(scan: Bitmap, forms: [Form]) -> List<Match> {
     form = forms[guess.blank]
     strips = fitting.fit(
       scan,
-      form.blank.print,
+      form.print,
       turned.map(strip => fitting.plus(strip, shift)),
       candidates.cell,
     )
