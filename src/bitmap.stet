@@ -30,19 +30,30 @@ pub fn Bitmap.white(width: Side, height: Side) -> Bitmap {
   Bitmap { width, height, words: List.filled(columns_for(width) * height, u64(0)) }
 }
 
+// Calls fill with all the words, which start out white.
+pub inline fn Bitmap.by_words<E>(
+  width: Side,
+  height: Side,
+  fill: fn(edit [u64]) fails E,
+) -> Bitmap {
+  claim if succeeds { result.width == width and result.height == height }
+
+  var words = List.filled(columns_for(width) * height, u64(0))
+  fill(edit words)
+  inside = last_word_mask(width)
+  for i in words.size - height..words.size { words[i] &= inside }
+  Bitmap { width, height, words }
+}
+
 // Calls fill with each column of words, from left to right. The column starts out white.
 pub inline fn Bitmap.by_columns(width: Side, height: Side, fill: fn(Int, edit [u64])) -> Bitmap {
   claim result.width == width and result.height == height
 
-  columns = columns_for(width)
-  var words = List.filled(columns * height, u64(0))
-  for column in 0..columns {
-    fill(column, edit words[column * height..(column + 1) * height])
-  }
-
-  inside = last_word_mask(width)
-  for i in words.size - height..words.size { words[i] &= inside }
-  Bitmap { width, height, words }
+  Bitmap.by_words(width, height, (edit words) => {
+    for column in 0..columns_for(width) {
+      fill(column, edit words[column * height..(column + 1) * height])
+    }
+  })
 }
 
 pub fn Bitmap.by_pixels(width: Side, height: Side, is_ink: fn(Int, Int) -> Bool) -> Bitmap {

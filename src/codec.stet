@@ -86,7 +86,8 @@ EditionMissing is Shown {
   }
 }
 
-pub fn decode(page: Stored, blanks: [Blank]) -> Bitmap {
+// Returns the page as a PBM file.
+pub fn decode(page: Stored, blanks: [Blank]) -> List<u8> {
   claim never panics
   claim if page.underlay is some(underlay) and succeeds {
     blanks.any(each => each.edition == underlay.edition)
@@ -98,18 +99,17 @@ pub fn decode(page: Stored, blanks: [Blank]) -> Bitmap {
       and blanks.any(each => each.edition == underlay.edition and each.print == laid)
   }
 
-  print = if page.underlay is some(underlay) {
-    placement.place(
-      blank_for(underlay, blanks).print.unpack(),
-      underlay.strips,
-      page.width,
-      page.height,
-    )
+  (coded, width, height) = (page.coded_marks, page.width, page.height)
+  file = if page.underlay is some(underlay) {
+    print = blank_for(underlay, blanks).print.unpack()
+    mark_coding.decode(coded, width, height, (column, edit rows) => {
+      placement.place_column(print, underlay.strips, width, column, edit rows)
+    })
   } else {
-    Bitmap.white(page.width, page.height)
+    mark_coding.decode(coded, width, height, (_, _) => {})
   }
 
-  print.xor(mark_coding.decode(page.coded_marks, print) else fail stored.Unreadable.damaged)
+  file else fail stored.Unreadable.damaged
 }
 
 fn blank_for(underlay: Underlay, blanks: [Blank]) -> read Blank {

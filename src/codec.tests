@@ -13,7 +13,7 @@ import ./samples/scanner { Scanner }
 
 fn round_trip(scan: Bitmap, forms: [Form], tolerance: Tolerance) -> Bitmap {
   file = stored.format(encode(scan, forms, tolerance))
-  decode(stored.parse(file), forms.map(form => form.blank))
+  pbm.parse(decode(stored.parse(file), forms.map(form => form.blank)))
 }
 
 fn written_on(print: Bitmap, ink: Bitmap) -> Bitmap {
@@ -73,7 +73,7 @@ test "a page that matches no blank comes back exactly, and needs no blanks" {
   letter = office.post(paper, [], 1).1
   page = encode(letter, all_forms(), 2)
   expect page.underlay is none
-  expect decode(page, []) == letter
+  expect decode(page, []) == pbm.format(letter)
 }
 
 test "odd pictures and odd blanks keep their boxes" (
@@ -173,7 +173,7 @@ const version1_page: [u8] = embed "version1/page.marks"
 // make the sample again. Give the new format a new version, and go on reading this one.
 test "a page that the first version stored is still rebuilt" {
   page = decode(stored.parse(version1_page), [Blank("blank", Packed(pbm.parse(version1_blank)))])
-  expect encodings.hex(sha256.sha256(pbm.format(page)))
+  expect encodings.hex(sha256.sha256(page))
     == "899e9c514e9cb76492e9805f0436df35592006f4dd9fb6ae5cd442241879957b"
 }
 

@@ -125,8 +125,8 @@ fn encode_all(scans: [cli.File], forms: [Form], tolerance: Tolerance, out: Path)
 fn decode_all(pages: [cli.File], blanks: [Blank], out: Path) -> u8 {
   io.make_folders(out)
   convert_all(pages, page => {
-    picture = codec.decode(stored.parse(io.read(page.path())), blanks)
-    save_once("{out}/{stem(page.text())}.pbm", pbm.format(picture))
+    file = codec.decode(stored.parse(io.read(page.path())), blanks)
+    save_once("{out}/{stem(page.text())}.pbm", file)
     "rebuilt"
   })
 }

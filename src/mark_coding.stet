@@ -8,8 +8,10 @@
 //
 // Stored pages depend on the order of this walk, and on every context. plain/mark_coding.tests
 // spells them out a bit at a time.
-import ./bitmap { Bitmap }
+import hint
+import ./bitmap { Bitmap, Side }
 import ./mark_contexts { Layers, Surroundings, byte_contexts, word_contexts }
+import ./pbm
 import ./range_coder { Decision, Decoder, Encoder, Model }
 import ./tiles { Column, Ring, tile_rows }
 
@@ -84,7 +86,7 @@ inline fn byte_decision(bytes: u64, i: Int) -> Decision {
 
 // Codes a page that has no print under it, so that all of its ink is marks.
 pub fn encode_whole(page: Bitmap) -> List<u8> {
-  tested claim decode(result, Bitmap.white(page.width, page.height)) == page
+  tested claim decode(result, page.width, page.height, (_, _) => {}) == pbm.format(page)
 
   var encoder = Encoder.new(), marks = Ring(page.height, 2)
   white = Column.white(page.height)
@@ -104,23 +106,44 @@ pub fn encode_whole(page: Bitmap) -> List<u8> {
   encoder.finish()
 }
 
-// Returns none if the input isn't as long as the marks that it describes.
-pub simd fn decode(input: [u8], print: Bitmap) -> Bitmap? {
-  claim if result is some(marks) { marks.width == print.width and marks.height == print.height }
+// Lays the marks over the print, and returns the page as a PBM file. `place_print` fills in a
+// column of the print, or leaves every column white. Returns none if the input isn't as long as the
+// marks that it describes.
+pub simd fn decode(
+  input: [u8],
+  width: Side,
+  height: Side,
+  place_print: fn(Int, edit [u64]),
+) -> List<u8>? {
+  var decoder = try Decoder.new(input), model = Model.new(), page = pbm.Draft.white(width, height)
+  var marks_left = Column.white(height), marks = Column.white(height)
+  var print_left = Column.white(height), print = Column.white(height)
+  for column in 0..bitmap.columns_for(width) {
+    swap(edit marks_left, edit marks)
+    swap(edit print_left, edit print)
+    marks.edit_rows((edit rows) => rows.fill(0))
+    print.edit_rows((edit rows) => place_print(column, edit rows))
+    read_column(edit decoder, edit model, marks_left, edit marks, print_left, print)
+    lay_over(marks, print, column, edit page)
+  }
 
-  var decoder = try Decoder.new(input), model = Model.new()
-  var marks_left = Column.white(print.height), marks_here = Column.white(print.height)
-  var print_left = Column.white(print.height), print_here = Column.white(print.height)
-  marks = Bitmap.by_columns(print.width, print.height, (column, edit words) => {
-    swap(edit marks_left, edit marks_here)
-    swap(edit print_left, edit print_here)
-    marks_here.edit_rows((edit rows) => rows.fill(0))
-    print_here.edit_rows((edit rows) => rows.copy_from(print.column(column)))
-    read_column(edit decoder, edit model, marks_left, edit marks_here, print_left, print_here)
-    words.copy_from(marks_here.rows())
-  })
+  if decoder.is_at_end() { page.finish() } else { none }
+}
 
-  if decoder.is_at_end() { marks } else { none }
+// Marks that no encoder wrote can be past the right edge, and are dropped.
+simd fn lay_over(marks: Column, print: Column, column: Int, edit page: pbm.Draft) {
+  require marks.height == page.height, print.height == page.height
+  require 0 <= column < bitmap.columns_for(page.width)
+
+  hint.no_inline()
+
+  inside = [bitmap.column_mask(page.width, column); tile_rows]
+  for top in 0..page.height by tile_rows {
+    tile = tiles.both(tiles.xor(marks.tile(top), print.tile(top)), inside)
+    if tiles.union(tile) != 0 {
+      page.add(column, top, tile[..min(tile_rows, page.height - top)])
+    }
+  }
 }
 
 inline fn read_column(

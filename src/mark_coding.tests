@@ -17,6 +17,18 @@ fn encode(marks: Bitmap, print: Bitmap) -> List<u8> {
   encoder.finish()
 }
 
+fn decoded(input: [u8], print: Bitmap) -> Bitmap? {
+  file = try decode(
+    input,
+    print.width,
+    print.height,
+    (column, edit rows) => rows.copy_from(print.column(column)),
+  )
+  page = pbm.parse(file) catch _ { panic("it isn't PBM") }
+  expect pbm.format(page) == file
+  page.xor(print)
+}
+
 test "marks come back exactly, over any print" (
   marks: Speckle,
   print: Speckle,
@@ -25,7 +37,7 @@ test "marks come back exactly, over any print" (
 ) {
   under = print.picture(width, height)
   over = marks.picture(width, height)
-  expect decode(encode(over, under), under) == over
+  expect decoded(encode(over, under), under) == over
 }
 
 test "no marks take almost no room" {
@@ -36,7 +48,7 @@ test "no marks take almost no room" {
 test "input that's cut short is refused" {
   print = Speckle { density: :light, seed: 1 }.picture(:three_words, 40)
   input = encode(Speckle { density: :light, seed: 2 }.picture(:three_words, 40), print)
-  expect decode(input[..each(0, 3, input.size - 1)], print) is none
+  expect decoded(input[..each(0, 3, input.size - 1)], print) is none
 }
 
 test "bytes that no encoder wrote don't crash the decoder" (
@@ -44,7 +56,7 @@ test "bytes that no encoder wrote don't crash the decoder" (
   print: Speckle,
   width: Width,
 ) {
-  marks = decode(input, print.picture(width, 40))
+  marks = decoded(input, print.picture(width, 40))
   expect marks is none or marks?.width == width.pixels
 }
 
@@ -67,6 +79,6 @@ test "any bytes are read as the plain version reads them" (
   under = print.picture(width, 5)
   input = noise.picture(:a_word, 12).words.flat_map(word => word.be_bytes().list())
   for size in 0..=input.size {
-    expect decode(input[..size], under) == plain.decode(input[..size], under)
+    expect decoded(input[..size], under) == plain.decode(input[..size], under)
   }
 }

@@ -58,14 +58,46 @@ fn parse_side(text: [u8]) -> (Side, [u8]) fails Invalid {
 }
 
 fn parse_binary(width: Side, height: Side, raster: [u8]) -> Bitmap fails Invalid {
-  row_size = (width + 7) / 8
-  if raster.size < row_size * height { fail :truncated }
-  if raster.skip(row_size * height, spaces) < raster.size { fail :trailing_data }
+  size = row_size(width) * height
+  if raster.size < size { fail :truncated }
+  if raster.skip(size, spaces) < raster.size { fail :trailing_data }
+  Bitmap.by_words(
+    width,
+    height,
+    (edit words) => read_rows(raster, width, height, 0, height, edit words),
+  )
+}
 
-  // A row's last word may take in bytes of the next row. Those are past the right edge.
-  Bitmap.by_columns(width, height, (column, edit words) => {
-    for y, edit word in words { word = padded_word(raster, y * row_size + column * 8) }
-  })
+pub fn row_size(width: Side) -> Int { (width + 7) / 8 }
+
+// Rows become columns, and back, in blocks that fit the cache.
+const block_rows = 32
+
+// Sets the rows of a picture's words from `first` up to `end`, given bytes that start with them. A
+// row's last word may take in bytes of the next row. Those are past the right edge.
+pub simd fn read_rows(
+  raster: [u8],
+  width: Side,
+  height: Side,
+  first: Int,
+  end: Int,
+  edit words: [u64],
+) {
+  require 0 <= first <= end <= height, words.size == bitmap.columns_for(width) * height
+
+  step = row_size(width)
+  for top in first..end by block_rows {
+    rows = min(block_rows, end - top)
+    for column in 0..bitmap.columns_for(width) {
+      edit part = words[column * height + top..column * height + top + rows]
+      at = (top - first) * step + column * 8
+      if rows == block_rows and at + (block_rows - 1) * step + 8 <= raster.size {
+        for y in 0..block_rows { part[y] = raster.load_be64(at + y * step) }
+      } else {
+        for y in 0..rows { part[y] = padded_word(raster, at + y * step) }
+      }
+    }
+  }
 }
 
 inline fn padded_word(bytes: [u8], at: Int) -> u64 {
@@ -88,22 +120,46 @@ fn parse_plain(width: Side, height: Side, text: [u8]) -> Bitmap fails Invalid {
   Bitmap.by_pixels(width, height, (x, y) => pixels[y * width + x])
 }
 
-// Writes the binary form.
-pub fn format(picture: Bitmap) -> List<u8> {
-  var file = "P4\n{picture.width} {picture.height}\n".into_bytes()
-  start = file.size
-  row_size = (picture.width + 7) / 8
-  end = start + row_size * picture.height
+// A binary PBM file that's being filled in. A row's last word may reach past the row, so the file
+// has some spare bytes at its end.
+pub type Draft { pub readonly width: Side, pub readonly height: Side, start: Size, file: List<u8> }
+  where file.size == start + row_size(width) * height + 8
 
-  // A row's last word may spill into the next row. The columns go from right to left, so that the
-  // next row's own words are written over the spill.
-  file.grow_to(end + 8, 0)
-  for column in reverse 0..picture.columns() {
-    for y, word in picture.column(column) {
-      file.store_be64(start + y * row_size + column * 8, word)
+pub fn Draft.white(width: Side, height: Side) -> Draft {
+  claim result.width == width and result.height == height
+
+  header = "P4\n{width} {height}\n"
+  var file = List.filled(header.size + row_size(width) * height + 8, u8(0))
+  file[..header.size].copy_from(header.bytes)
+  Draft { width, height, start: header.size, file }
+}
+
+// Inks some of a column's words, from this row down. What's past the right edge has to be white.
+pub inline fn Draft.add(edit self, column: Int, top: Int, words: [u64]) {
+  require 0 <= column < bitmap.columns_for(@width), 0 <= top <= @height - words.size
+
+  step = row_size(@width)
+  first = @start + top * step + column * 8
+  edit file = @file[..]
+  for y, word in words {
+    file.store_be64(first + y * step, file.load_be64(first + y * step) | word)
+  }
+}
+
+pub fn Draft.finish(take self) -> List<u8> {
+  var file = take @file
+  file.truncate(file.size - 8)
+  file
+}
+
+// Writes the binary form.
+pub simd fn format(picture: Bitmap) -> List<u8> {
+  var draft = Draft.white(picture.width, picture.height)
+  for top in 0..picture.height by block_rows {
+    for column in 0..picture.columns() {
+      draft.add(column, top, picture.column(column)[top..min(top + block_rows, picture.height)])
     }
   }
 
-  file.truncate(end)
-  file
+  draft.finish()
 }
