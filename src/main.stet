@@ -3,7 +3,9 @@ import cli
 import cores
 import io
 import system
+import tasks
 import ./answer_boxes
+import ./bitmap { Bitmap }
 import ./blank { Blank }
 import ./codec
 import ./marks { Tolerance }
@@ -88,10 +90,26 @@ fn blank_names(folder: Path) -> List<Text> {
 }
 
 fn load_blank(folder: Path, name: Str) -> Blank {
-  file = io.read("{folder}/{name}.pbm")
-  print =
-    Packed(pbm.parse(file) catch e { fail BadBlank { file_name: "{name}.pbm", problem: "{e}" } })
+  print = Packed(read_picture("{folder}/{name}.pbm") catch pbm.Invalid(e) {
+    fail BadBlank { file_name: "{name}.pbm", problem: "{e}" }
+  })
+
   Blank(name, print)
+}
+
+fn read_picture(path: Path) -> Bitmap {
+  // Whatever is unusual or goes wrong is left to the plain way, which also says what it is.
+  (read_in_pieces(path) catch _ { none }) else pbm.parse(io.read(path))
+}
+
+// Reads a binary PBM file without ever holding all of its bytes.
+fn read_in_pieces(path: Path) -> Bitmap? {
+  // A pipe can't be read twice.
+  if io.stat(path)?.kind != :file { return none }
+  file = io.open(path)
+  file.fail_if_changed(() => pbm.parse_pieces(file.size(), (at, edit piece) => {
+    if file.read_at(at, edit piece) < piece.size { fail file.error(:changed) }
+  }))
 }
 
 fn load_blanks(folder: Path) -> List<Blank> {
@@ -114,7 +132,7 @@ fn load_forms(folder: Path) -> List<Form> {
 fn encode_all(scans: [cli.File], forms: [Form], tolerance: Tolerance, out: Path) -> u8 {
   io.make_folders(out)
   convert_all(scans, scan => {
-    page = codec.encode(pbm.parse(io.read(scan.path())), forms, tolerance)
+    page = codec.encode(read_picture(scan.path()), forms, tolerance)
     file = stored.format(page)
     save_once("{out}/{stem(scan.text())}.marks", file)
     how = if page.underlay is some(underlay) { "over {underlay.name}" } else { "whole" }
@@ -149,26 +167,65 @@ fn make_samples(out: Path, paper: canvas.Paper, form_count: Count, page_count: C
 
 type Outcome = done(Text) | failed(Text)
 
+// A core has this many files under way, so that it can work on one while others wait for the disk.
+const tasks_per_core = 4
+
 // Converts the files on all cores, and reports on each in order. One that fails doesn't stop the
 // rest. Returns the exit code.
 fn convert_all<E: Shown>(
   files: [cli.File],
   convert: concurrent fn(cli.File) -> Text fails E,
 ) -> u8 {
-  cores.fold(
-    files,
-    :in_order,
-    u8(0),
-    file => {
-      summary = convert(file) catch e { return Outcome.failed("{file.text()}: {e}") }
-      Outcome.done("{file.text()}: {summary}")
-    },
-    (edit exit_code, take outcome) => match outcome {
-      :done(line) => Console.print(line)
-      :failed(line) => exit_code = complain(some_page_failed, line)
-    },
-  )
+  with Run = Progress { count: files.size } {
+    cores.each(
+      min(cores.count(), files.size),
+      _ => tasks.each_index(tasks_per_core, tasks_per_core, _ => {
+        while Run.start_next() is some(index) {
+          file = files[index]
+          summary = convert(file) catch e {
+            Run.finish(index, :failed("{file.text()}: {e}"))
+            continue
+          }
+
+          Run.finish(index, :done("{file.text()}: {summary}"))
+        }
+      }),
+    )
+
+    Run.exit_code()
+  }
 }
+
+// `waiting` has the outcomes that came before an earlier file's did.
+type Progress {
+  count: Size,
+  started: Size = 0,
+  reported: Size = 0,
+  waiting: Map<Int, Outcome> = Map(),
+  code: u8 = 0,
+}
+
+locked port Run = Progress { start_next, finish, exit_code }
+
+fn Progress.start_next(edit self) -> Int? {
+  if @started == @count { return none }
+  @started += 1
+  @started - 1
+}
+
+fn Progress.finish(edit self, index: Int, take outcome: Outcome) {
+  @waiting[index] = outcome
+  while @waiting.swap_remove(@reported) is some(next) {
+    match next {
+      :done(line) => Console.print(line)
+      :failed(line) => @code = complain(some_page_failed, line)
+    }
+
+    @reported += 1
+  }
+}
+
+fn Progress.exit_code(self) -> u8 { @code }
 
 // A file that's already there may be the only copy of another page, so it's never replaced. It
 // counts as saved if it has these very bytes, so that a run that was interrupted can be repeated.

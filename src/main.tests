@@ -162,3 +162,24 @@ test "a blank that can't be used stops the run before any page" with scenarios {
       == CommandResult { exit_code: 2, stderr: "dropout: {message}\n" }
   })
 }
+
+test "pages that are under way together are reported in order, and each name is saved once"
+    with scenarios {
+  with_office(() => {
+    var command = "encode -b blanks -o stored", stdout = "", stderr = ""
+    for i in 0..40 {
+      // Each page is given twice, and every fifth is torn.
+      name = "p{i / 2}.pbm"
+      is_torn = i / 2 % 5 == 0
+      write_file(name, if is_torn { "P4 8" } else { letter })
+      command.add(" {name}")
+      if is_torn {
+        stderr.add("dropout: {name}: the picture is cut short\n")
+      } else {
+        stdout.add("{name}: stored whole, 21 bytes\n")
+      }
+    }
+
+    expect run_command(command) == CommandResult { exit_code: 1, stdout, stderr }
+  })
+}

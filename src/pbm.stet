@@ -21,17 +21,51 @@ const line_ends = ascii_set("\r\n")
 
 // Takes both the binary form, P4, and the plain one, P1.
 pub fn parse(file: [u8]) -> Bitmap fails Invalid {
+  (width, height, rest) = parse_header(file)
+  if file.starts_with("P4") {
+    parse_binary(width, height, rest)
+  } else {
+    parse_plain(width, height, rest)
+  }
+}
+
+// Returns the width, the height, and the bytes that have the pixels.
+fn parse_header(file: [u8]) -> (Side, Side, [u8]) fails Invalid {
   is_binary = file.starts_with("P4")
   if not is_binary and not file.starts_with("P1") { fail :not_pbm }
   (width, after_width) = parse_side(file[2..])
   (height, rest) = parse_side(after_width)
-  if not is_binary { return parse_plain(width, height, rest) }
+  if not is_binary { return (width, height, rest) }
 
   // Just one space ends the header, since the first byte of pixels may look like another.
   ending = skip_comment(rest)
   if ending.is_empty() { fail :truncated }
   if not spaces.has(ending[0]) { fail :not_pbm }
-  parse_binary(width, height, ending[1..])
+  (width, height, ending[1..])
+}
+
+const header_room = 512
+const piece_rows = 256
+
+// Parses a file of this size a few rows at a time. `fetch` fills a buffer from some offset. Returns
+// none, and leaves the file to `parse`, unless it's binary, has a short header, and ends with its
+// last row.
+pub inline fn parse_pieces<E>(size: Size, fetch: fn(Int, edit [u8]) fails E) -> Bitmap? fails E {
+  var start = List.filled(min(size, header_room), u8(0))
+  fetch(0, edit start)
+  (width, height, rest) = parse_header(start) catch _ { return none }
+  (header_size, step) = (start.size - rest.size, row_size(width))
+  if not start.starts_with("P4") or size != header_size + step * height { return none }
+
+  var buffer = List.filled(step * min(piece_rows, height), u8(0))
+  Bitmap.by_words(width, height, (edit words) => {
+    for top in 0..height by piece_rows {
+      bottom = min(top + piece_rows, height)
+      edit piece = buffer[..step * (bottom - top)]
+      fetch(header_size + step * top, edit piece)
+      read_rows(piece, width, height, top, bottom, edit words)
+    }
+  })
 }
 
 fn skip_comment(text: [u8]) -> [u8] {
@@ -68,14 +102,14 @@ fn parse_binary(width: Side, height: Side, raster: [u8]) -> Bitmap fails Invalid
   )
 }
 
-pub fn row_size(width: Side) -> Int { (width + 7) / 8 }
+fn row_size(width: Side) -> Int { (width + 7) / 8 }
 
 // Rows become columns, and back, in blocks that fit the cache.
 const block_rows = 32
 
 // Sets the rows of a picture's words from `first` up to `end`, given bytes that start with them. A
 // row's last word may take in bytes of the next row. Those are past the right edge.
-pub simd fn read_rows(
+simd fn read_rows(
   raster: [u8],
   width: Side,
   height: Side,

@@ -36,3 +36,23 @@ test "each kind of bad file is refused" {
   expect parse("P1 1 1 1 0") fails :trailing_data
   expect parse("P4 8 1\nxP4 8 1\nx") fails :trailing_data
 }
+
+fn parsed_in_pieces(file: [u8]) -> Bitmap? {
+  parse_pieces(file.size, (at, edit piece) => piece.copy_from(file[at..at + piece.size]))
+}
+
+test "a picture reads back in pieces" (ink: Speckle, width: Width, height: Height) {
+  picture = ink.picture(width, height * 9)
+  expect parsed_in_pieces(format(picture)) == picture
+}
+
+test "pieces give the picture that the whole file does, or none" (
+  comment_size: u16,
+  tail: List<u8>,
+) {
+  comment = "x".repeat(490 + comment_size % 30)
+  for header in ["P4 #{comment}\n8 1\n", "P4 8 1#{comment}\n", "P4 8 #{comment}\n1", "P1 1 1\n"] {
+    file = concat([header, tail.first_items(3)])
+    if parsed_in_pieces(file) is some(picture) { expect parse(file) == picture }
+  }
+}

@@ -31,7 +31,7 @@ pub type Height = Int where 1 <= it <= 70
 
 pub data Speckle { density: Density, seed: u16 }
 
-pub fn Speckle.picture(self, width: Width, height: Height) -> Bitmap {
+pub fn Speckle.picture(self, width: Width, height: bitmap.Side) -> Bitmap {
   var rng = random.new(@seed)
   Bitmap.by_pixels(width.pixels, height, (_, _) => rng.chance(@density.chance))
 }
