@@ -7,7 +7,7 @@ import ./mark_contexts { Layers }
 import ./marks { Tolerance }
 import ./nearness { beside }
 import ./packed { Packed }
-import ./placement
+import ./placement { Strip }
 import ./range_coder { Encoder }
 import ./recognition { Form, Match }
 import ./stored { Stored, Underlay }
@@ -99,17 +99,18 @@ pub fn decode(page: Stored, blanks: [Blank]) -> List<u8> {
       and blanks.any(each => each.edition == underlay.edition and each.print == laid)
   }
 
-  (coded, width, height) = (page.coded_marks, page.width, page.height)
-  file = if page.underlay is some(underlay) {
-    print = blank_for(underlay, blanks).print.unpack()
-    mark_coding.decode(coded, width, height, (column, edit rows) => {
-      placement.place_column(print, underlay.strips, width, column, edit rows)
-    })
-  } else {
-    mark_coding.decode(coded, width, height, (_, _) => {})
-  }
+  underlay = page.underlay else return rebuild(page, none, [])
+  rebuild(page, blank_for(underlay, blanks).print.unpack(), underlay.strips)
+}
 
-  file else fail stored.Unreadable.damaged
+fn rebuild(page: Stored, print: Bitmap?, strips: [Strip]) -> List<u8> {
+  require print is none or strips.size == placement.strips_for(page.height)
+
+  mark_coding.decode(page.coded_marks, page.width, page.height, (column, edit rows) => {
+    if print is some(blank) {
+      placement.place_column(blank, strips, page.width, column, edit rows)
+    }
+  }) else fail stored.Unreadable.damaged
 }
 
 fn blank_for(underlay: Underlay, blanks: [Blank]) -> read Blank {

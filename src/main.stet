@@ -1,6 +1,7 @@
 // The command line, and all of the program's use of files.
 import cli
 import cores
+import file_changes
 import io
 import system
 import tasks
@@ -59,7 +60,17 @@ const could_not_start: u8 = 2
 
 fn main() -> u8 {
   // No file is replaced, changed or removed.
-  claim never uses files except [files.read, io.make_folders, io.save_new, io.sync, io.sync_parent]
+  claim never uses files except [
+    files.read,
+    io.make_folders,
+    io.save_new,
+    io.sync,
+    io.sync_parent,
+    io.Folder.open_to_edit,
+    file_changes.save_many,
+    file_changes.SaveBatch.stage,
+  ]
+  claim before file_changes.SaveBatch.stage(_, _, _, options, _) { options.overwrite is :nothing }
 
   command = cli.read<Command>("dropout") catch e { return cli.report(e) }
   run(command) catch e { complain(could_not_start, "{e}") }
@@ -143,8 +154,8 @@ fn encode_all(scans: [cli.File], forms: [Form], tolerance: Tolerance, out: Path)
 fn decode_all(pages: [cli.File], blanks: [Blank], out: Path) -> u8 {
   io.make_folders(out)
   convert_all(pages, page => {
-    file = codec.decode(stored.parse(io.read(page.path())), blanks)
-    save_once("{out}/{stem(page.text())}.pbm", file)
+    stored_page = stored.parse(io.read(page.path()))
+    save_large_once(out, "{stem(page.text())}.pbm", () => codec.decode(stored_page, blanks))
     "rebuilt"
   })
 }
@@ -234,6 +245,29 @@ fn save_once(path: Path, contents: [u8]) {
     if e.reason is not :exists or io.read(path) != contents { fail e }
     io.sync(path)
     io.sync_parent(path)
+  }
+}
+
+// Saves as `save_once` does, but lets go of the contents before it waits for the disk. Otherwise
+// the pages that are waiting would take most of the memory. If the name is taken, or anything else
+// stops it from being saved this way, the contents are made again for `save_once` to deal with.
+fn save_large_once<E>(folder: Path, name: Str, make: fn() -> List<u8> fails E) {
+  path: Path = "{folder}/{name}"
+  is_free = not (io.exists(path) catch _ { true })
+  if not (is_free and save_and_release(folder, name, make())) { save_once(path, make()) }
+}
+
+// Returns false if nothing has been saved, and the disk hasn't lost anything that it was given.
+fn save_and_release(folder: Path, name: Str, take contents: List<u8>) -> Bool {
+  opened = io.Folder.open_to_edit(folder) catch _ { return false }
+  var held = contents
+  file_changes.save_many((edit batch) => {
+    options = file_changes.SaveOptions { mode: 0o666, overwrite: :nothing }
+    batch.stage(opened, name, options, add => add(held)) catch _ { return false }
+    held = []
+    true
+  }) catch io.Error { reason: :exists | :busy, .. } {
+    false
   }
 }
 

@@ -106,6 +106,41 @@ test "whatever fails, a page is stored completely or not at all" with scenarios 
   with_office(() => check_all_or_nothing("encode -b blanks -o . a/letter.pbm"))
 }
 
+fn with_stored_letters(scene: fn()) {
+  with_office(() => {
+    for folder in ["a", "b"] {
+      expect run_command("encode -b blanks -o {folder} {folder}/letter.pbm").exit_code == 0
+    }
+
+    scene()
+  })
+}
+
+test "of two runs that rebuild one name, only one gets it, unless it's one page" with scenarios {
+  other = each("a", "b")
+  with_stored_letters(
+    () => check_concurrent(
+      "decode -b blanks -o . a/letter.marks",
+      "decode -b blanks -o . {other}/letter.marks",
+    )
+  )
+}
+
+test "whatever fails, a page is rebuilt completely or not at all" with scenarios {
+  with_stored_letters(() => check_all_or_nothing("decode -b blanks -o . a/letter.marks"))
+}
+
+test "a page that's rebuilt again counts as done, in one run or the next" with scenarios {
+  with_stored_letters(() => {
+    for _ in 0..2 {
+      expect run_command("decode -b blanks -o . a/letter.marks a/letter.marks")
+        == CommandResult { stdout: "a/letter.marks: rebuilt\n".repeat(2) }
+    }
+
+    expect read_file_bytes("letter.pbm") == letter.bytes
+  })
+}
+
 test "a wrong command line exits with 2" with scenarios {
   with_office(() => {
     expect run_command(

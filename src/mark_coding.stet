@@ -204,10 +204,22 @@ inline fn read_byte(edit decoder: Decoder, edit model: Model, patch: u64, earlie
   }
 
   var page = u32(((patch >> 8) ^ earlier) & 3)
-  for pixel in 0..8 {
-    is_ink = decoder.read(edit model, fixed[pixel] | (page & 3))
-    page = if is_ink { page +% page +% 1 } else { page +% page }
-  }
 
+  // These are written out, since the end of a loop would be one more branch to guess.
+  page = read_pixel(edit decoder, edit model, fixed[0], page)
+  page = read_pixel(edit decoder, edit model, fixed[1], page)
+  page = read_pixel(edit decoder, edit model, fixed[2], page)
+  page = read_pixel(edit decoder, edit model, fixed[3], page)
+  page = read_pixel(edit decoder, edit model, fixed[4], page)
+  page = read_pixel(edit decoder, edit model, fixed[5], page)
+  page = read_pixel(edit decoder, edit model, fixed[6], page)
+  page = read_pixel(edit decoder, edit model, fixed[7], page)
   (u64(page) ^ patch) & 0xff
+}
+
+// Returns the page's pixels so far, with one more at the end.
+inline fn read_pixel(edit decoder: Decoder, edit model: Model, fixed: u32, page: u32) -> u32 {
+  require fixed < 1 << 15
+
+  if decoder.read(edit model, fixed | (page & 3)) { page +% page +% 1 } else { page +% page }
 }

@@ -75,14 +75,14 @@ inline fn Interval.settle(edit self, settled: fn(u8)) {
 }
 
 // The odds of every context.
-pub type Model { odds: [Odds; context_count] }
+pub type Model { odds: List<Odds> } where odds.size == context_count
 
-pub inline fn Model.new() -> Model { Model { odds: [Odds {}; context_count] } }
+pub inline fn Model.new() -> Model { Model { odds: List.filled(context_count, Odds {}) } }
 
-pub type Encoder { interval: Interval, model: Box<Model>, output: List<u8> }
+pub type Encoder { interval: Interval, model: Model, output: List<u8> }
 
 pub fn Encoder.new() -> Encoder {
-  Encoder { interval: Interval {}, model: Box.of(Model.new()), output: [] }
+  Encoder { interval: Interval {}, model: Model.new(), output: [] }
 }
 
 pub simd fn Encoder.add(edit self, decisions: [Decision]) {
