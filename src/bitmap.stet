@@ -30,16 +30,17 @@ pub fn Bitmap.white(width: Side, height: Side) -> Bitmap {
   Bitmap { width, height, words: List.filled(columns_for(width) * height, u64(0)) }
 }
 
-// Calls fill with all the words, which start out white.
-pub inline fn Bitmap.by_words<E>(
-  width: Side,
-  height: Side,
-  fill: fn(edit [u64]) fails E,
-) -> Bitmap {
-  claim if succeeds { result.width == width and result.height == height }
+pub fn white_words(width: Side, height: Side) -> List<u64> {
+  claim result.size == columns_for(width) * height
 
-  var words = List.filled(columns_for(width) * height, u64(0))
-  fill(edit words)
+  List.filled(columns_for(width) * height, u64(0))
+}
+
+// Drops any ink that's past the right edge.
+pub inline fn Bitmap.of_words(width: Side, height: Side, take words: List<u64>) -> Bitmap {
+  require words.size == columns_for(width) * height
+  claim result.width == width and result.height == height
+
   inside = last_word_mask(width)
   for i in words.size - height..words.size { words[i] &= inside }
   Bitmap { width, height, words }
@@ -49,11 +50,12 @@ pub inline fn Bitmap.by_words<E>(
 pub inline fn Bitmap.by_columns(width: Side, height: Side, fill: fn(Int, edit [u64])) -> Bitmap {
   claim result.width == width and result.height == height
 
-  Bitmap.by_words(width, height, (edit words) => {
-    for column in 0..columns_for(width) {
-      fill(column, edit words[column * height..(column + 1) * height])
-    }
-  })
+  var words = white_words(width, height)
+  for column in 0..columns_for(width) {
+    fill(column, edit words[column * height..(column + 1) * height])
+  }
+
+  Bitmap.of_words(width, height, words)
 }
 
 pub fn Bitmap.by_pixels(width: Side, height: Side, is_ink: fn(Int, Int) -> Bool) -> Bitmap {

@@ -6,7 +6,6 @@ import ./mark_coding
 import ./mark_contexts { Layers }
 import ./marks { Tolerance }
 import ./nearness { beside }
-import ./packed { Packed }
 import ./placement { Strip }
 import ./range_coder { Encoder }
 import ./recognition { Form, Match }
@@ -31,17 +30,13 @@ pub fn encode(scan: Bitmap, forms: [Form], tolerance: Tolerance) -> Stored {
 // Finds and codes the marks over the best match, a column at a time. A column's marks depend on the
 // clear differences of the next one, and those on the scan and the print one further on.
 fn encode_marks(scan: Bitmap, matches: [Match], tolerance: Tolerance) -> List<u8> {
-  (width, height, columns) = (scan.width, scan.height, scan.columns())
+  (width, height, best) = (scan.width, scan.height, matches[0])
   var ink = Ring(height, 3), print = Ring(height, 4), clear = Ring(height, 3)
   var found = Ring(height, 2)
   var discardable = Discardable(matches, width, height), encoder = Encoder.new()
-  for column in -2..columns {
-    ink.load(column + 2, columns, (edit rows) => rows.copy_from(scan.column(column + 2)))
-    print.load(
-      column + 2,
-      columns,
-      (edit rows) => matches[0].place_column(width, column + 2, edit rows),
-    )
+  for column in -2..scan.columns() {
+    ink.load(scan, column + 2)
+    recognition.lay_column(best.blank, best.strips, width, column + 2, edit print.rows(column + 2))
     if column < -1 { continue }
 
     clear.put(column + 1, (edit next) => {
@@ -94,9 +89,9 @@ pub fn decode(page: Stored, blanks: [Blank]) -> List<u8> {
   }
 
   // Whatever other blanks there are, only the page's own edition is laid under it.
-  claim before Packed.unpack(laid) {
+  claim before placement.place_column(laid, _, _, _, _) {
     page.underlay is some(underlay)
-      and blanks.any(each => each.edition == underlay.edition and each.print == laid)
+      and blanks.any(each => each.edition == underlay.edition and each.print.unpack() == laid)
   }
 
   underlay = page.underlay else return rebuild(page, none, [])

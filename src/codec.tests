@@ -2,6 +2,7 @@ import codec as encodings
 import random
 import sha256
 import ./answer_boxes { AnswerBox }
+import ./packed { Packed }
 import ./pbm
 import ./pictures { Height, Speckle, Width, has_ink_near }
 import ./plain/codec as plain

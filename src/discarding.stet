@@ -4,7 +4,7 @@
 // change a word. So this leaves out the boxes of every form that fits, and wherever a close
 // runner-up's print isn't the winner's.
 import ./answer_boxes { AnswerBox }
-import ./bitmap { Side }
+import ./bitmap { Coordinate, Side }
 import ./nearness
 import ./placement { strip_rows }
 import ./recognition { Match }
@@ -13,14 +13,24 @@ import ./tiles { Ring, Tile }
 // How far around a pixel that two blanks disagree on the scan is kept.
 const dispute_margin = 4
 
-// `disputed` has the pixels where any of the close runners-up differs from the winner, and `boxes`
-// has each match's boxes that may be in the column.
+type Place = Int where -1 <= it < 1024
+
+// `disputed` has the pixels where any of the close runners-up differs from the winner.
 pub type Discardable {
   matches: [Match],
   width: Side,
-  column: Int,
+  column: Place,
   disputed: Ring?,
-  boxes: List<List<AnswerBox>>,
+  sheets: List<Sheet>,
+}
+
+// One match's blank, as it lies under the column: where each tile is on it, and the boxes that
+// those may meet.
+type Sheet {
+  width: Side,
+  height: Side,
+  corners: List<(Coordinate, Coordinate)>,
+  boxes: List<AnswerBox>,
 }
 
 // The best match comes first. It starts just left of the page.
@@ -31,7 +41,7 @@ pub fn Discardable.new(matches: [Match], width: Side, height: Side) -> Discardab
     width,
     column: -1,
     disputed: if is_close { Ring(height, 3) } else { none },
-    boxes: [],
+    sheets: [],
   }
 
   discardable.load_dispute(0)
@@ -42,44 +52,40 @@ pub fn Discardable.next_column(edit self) {
   @column += 1
   @load_dispute(@column + 1)
   columns = bitmap.columns_for(@width)
-  @boxes = @matches.map(each => {
-    var least = Int.max_value(), most = Int.min_value()
-    for strip in each.strips {
-      x = strip.source(@column, 0, columns).0
-      (least, most) = (min(least, x), max(most, x))
-    }
-
-    answer_boxes.within_reach(each.boxes, least, most)
+  @sheets = @matches.map(each => {
+    corners =
+      List.filled_by(each.strips.size, i => each.strips[i].source(@column, i * strip_rows, columns))
+    var least = corners[0].0, most = corners[0].0
+    for (x, _) in corners { (least, most) = (min(least, x), max(most, x)) }
+    boxes = answer_boxes.within_reach(each.boxes, least, most)
+    Sheet { width: each.blank.width, height: each.blank.height, corners, boxes }
   })
 }
 
 fn Discardable.load_dispute(edit self, column: Int) {
   edit disputed = @disputed else return
-  height = disputed.height
-  disputed.load(column, bitmap.columns_for(@width), (edit rows) => {
-    var best = List.filled(height, u64(0)), other = List.filled(height, u64(0))
-    @matches[0].place_column(@width, column, edit best)
-    rows.fill(0)
-    for rival in @matches[1..] {
-      if not rival.is_close_behind(@matches[0]) { continue }
-      rival.place_column(@width, column, edit other)
-      for y in 0..height { rows[y] |= best[y] ^ other[y] }
-    }
-  })
+  best = @matches[0]
+  var print = List.filled(disputed.height, u64(0)), other = List.filled(disputed.height, u64(0))
+  recognition.lay_column(best.blank, best.strips, @width, column, edit print)
+  edit rows = disputed.rows(column)
+  rows.fill(0)
+  for rival in @matches[1..] {
+    if not rival.is_close_behind(best) { continue }
+    recognition.lay_column(rival.blank, rival.strips, @width, column, edit other)
+    for y in 0..rows.size { rows[y] |= print[y] ^ other[y] }
+  }
 }
 
-// Returns where noise may be discarded in one of the column's tiles.
+// Returns where noise may be discarded in the column's tile at this row. Off the page, that's
+// nowhere.
 pub inline fn Discardable.tile(self, top: Int) -> Tile {
   var tile = [u64.max_value(); strip_rows]
-  for i, each in @matches {
-    (x, y) = each.strips[top / strip_rows].source(@column, top, bitmap.columns_for(@width))
-    tile =
-      tiles.both(tile, answer_boxes.outside(@boxes[i], each.blank.width, each.blank.height, x, y))
+  for sheet in @sheets {
+    (x, y) = sheet.corners.get(top / strip_rows) else return tiles.white
+    tile = tiles.both(tile, answer_boxes.outside(sheet.boxes, sheet.width, sheet.height, x, y))
   }
 
-  if @disputed is some(disputed) {
-    tile = tiles.without(tile, nearness.beside(disputed, @column).near(top, dispute_margin))
-  }
-
-  tile
+  disputed = @disputed else return tile
+  if not (0 <= top < disputed.height) { return tiles.white }
+  tiles.without(tile, nearness.beside(disputed, @column).near(top, dispute_margin))
 }

@@ -13,7 +13,7 @@ import ./bitmap { Bitmap, Side }
 import ./mark_contexts { Layers, Surroundings, byte_contexts, word_contexts }
 import ./pbm
 import ./range_coder { Decision, Decoder, Encoder, Model }
-import ./tiles { Column, Ring, tile_rows }
+import ./tiles { Column, tile_rows }
 
 must not panic
 
@@ -36,12 +36,17 @@ pub simd fn add_column(edit encoder: Encoder, layers: Layers) {
 
 // Lists the decisions for a tile's words, after the tile's own. Returns how many there are in all.
 inline fn list_words(layers: Layers, top: Int, edit decisions: [Decision; room]) -> Int {
+  require 0 <= top < layers.marks.height
+  claim 1 <= result <= room
+
   words = layers.word_decisions(top)
   var bytes = [u64(0); tile_rows]
   for k in 0..tile_rows { bytes[k] = layers.surroundings(top + k).byte_decisions() }
 
   var count = 1
   for k in 0..min(tile_rows, layers.marks.height - top) {
+    invariant 1 <= count <= 1 + most_per_word * k
+
     decisions[count] = word_contexts <<% 1 | u32(words[k] & 31)
     count += 1
     if words[k] & 1 == 0 { continue }
@@ -59,10 +64,14 @@ inline fn list_words(layers: Layers, top: Int, edit decisions: [Decision; room])
 // has those for the bytes, with the first one lowest.
 inline fn list_bytes(near: Surroundings, bytes: u64, edit decisions: [Decision]) -> Int {
   require decisions.size == most_per_word + 7
+  claim 8 <= result < most_per_word
 
   patches = near.patches()
   var marked = bytes & mark_contexts.low_bits, listed = 0, pixels = 0
   while marked != 0 {
+    invariant 0 <= listed <= 8 and 0 <= pixels <= 8 * listed
+    invariant marked & ~mark_contexts.low_bits == 0 and marked.trailing_zeros() >= 8 * listed
+
     byte = marked.trailing_zeros() >> 3
     list_eight(edit decisions, listed + pixels, i => byte_decision(bytes >> (8 * listed), i))
     listed = byte + 1
@@ -88,19 +97,13 @@ inline fn byte_decision(bytes: u64, i: Int) -> Decision {
 pub fn encode_whole(page: Bitmap) -> List<u8> {
   tested claim decode(result, page.width, page.height, (_, _) => {}) == pbm.format(page)
 
-  var encoder = Encoder.new(), marks = Ring(page.height, 2)
+  var encoder = Encoder.new()
+  var marks_left = Column.white(page.height), marks = Column.white(page.height)
   white = Column.white(page.height)
   for column in 0..page.columns() {
-    marks.put(
-      column,
-      (edit next) => next.edit_rows((edit rows) => rows.copy_from(page.column(column))),
-    )
-    add_column(edit encoder, Layers {
-      marks_left: marks.at(column - 1),
-      marks: marks.at(column),
-      print_left: white,
-      print: white,
-    })
+    swap(edit marks_left, edit marks)
+    marks.rows().copy_from(page.column(column))
+    add_column(edit encoder, Layers { marks_left, marks, print_left: white, print: white })
   }
 
   encoder.finish()
@@ -121,8 +124,8 @@ pub simd fn decode(
   for column in 0..bitmap.columns_for(width) {
     swap(edit marks_left, edit marks)
     swap(edit print_left, edit print)
-    marks.edit_rows((edit rows) => rows.fill(0))
-    print.edit_rows((edit rows) => place_print(column, edit rows))
+    marks.rows().fill(0)
+    place_print(column, edit print.rows())
     read_column(edit decoder, edit model, marks_left, edit marks, print_left, print)
     lay_over(marks, print, column, edit page)
   }

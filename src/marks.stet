@@ -23,6 +23,13 @@ pub simd fn find_clear(scan: Beside, print: Beside, tolerance: Tolerance, edit c
 inline fn clear_in(scan: Beside, print: Beside, top: Int, tolerance: Tolerance) -> Tile {
   require print.here.height == scan.here.height, 0 <= top < scan.here.height
 
+  // Each difference is clear unless it's near the print, and near ink on the scan.
+  claim every k in 0..tile_rows {
+    (scan.here.at(top + k) ^ print.here.at(top + k) ^ result[k])
+        & ~(print.near(top, tolerance)[k] & scan.near(top, tolerance)[k])
+      == 0
+  }
+
   differences = tiles.xor(scan.here.tile(top), print.here.tile(top))
   if tiles.union(differences) == 0 { return differences }
   near_print = tiles.both(differences, print.near(top, tolerance))
@@ -64,6 +71,13 @@ inline fn marks_in(
   discardable: Tile,
 ) -> Tile {
   require 0 <= top < clear.here.height
+
+  // A difference is only lost if it may be discarded, and isn't clear.
+  claim every k in 0..tile_rows { (differences[k] ^ result[k]) & ~discardable[k] == 0 }
+  claim every k in 0..tile_rows { (differences[k] ^ result[k]) & clear.here.at(top + k) == 0 }
+
+  // Nothing is made up: each mark is a difference.
+  claim every k in 0..tile_rows { result[k] & ~differences[k] == 0 }
 
   var noise = tiles.without(tiles.both(differences, discardable), clear.here.tile(top))
   if tiles.union(noise) != 0 and clear.may_be_near(top, tolerance + reach) {

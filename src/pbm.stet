@@ -58,14 +58,15 @@ pub inline fn parse_pieces<E>(size: Size, fetch: fn(Int, edit [u8]) fails E) -> 
   if not start.starts_with("P4") or size != header_size + step * height { return none }
 
   var buffer = List.filled(step * min(piece_rows, height), u8(0))
-  Bitmap.by_words(width, height, (edit words) => {
-    for top in 0..height by piece_rows {
-      bottom = min(top + piece_rows, height)
-      edit piece = buffer[..step * (bottom - top)]
-      fetch(header_size + step * top, edit piece)
-      read_rows(piece, width, height, top, bottom, edit words)
-    }
-  })
+  var words = bitmap.white_words(width, height)
+  for top in 0..height by piece_rows {
+    bottom = min(top + piece_rows, height)
+    edit piece = buffer[..step * (bottom - top)]
+    fetch(header_size + step * top, edit piece)
+    read_rows(piece, width, height, top, bottom, edit words)
+  }
+
+  Bitmap.of_words(width, height, words)
 }
 
 fn skip_comment(text: [u8]) -> [u8] {
@@ -95,11 +96,10 @@ fn parse_binary(width: Side, height: Side, raster: [u8]) -> Bitmap fails Invalid
   size = row_size(width) * height
   if raster.size < size { fail :truncated }
   if raster.skip(size, spaces) < raster.size { fail :trailing_data }
-  Bitmap.by_words(
-    width,
-    height,
-    (edit words) => read_rows(raster, width, height, 0, height, edit words),
-  )
+
+  var words = bitmap.white_words(width, height)
+  read_rows(raster, width, height, 0, height, edit words)
+  Bitmap.of_words(width, height, words)
 }
 
 fn row_size(width: Side) -> Int { (width + 7) / 8 }

@@ -51,6 +51,6 @@ pub fn has_ink_near(picture: Bitmap, x: Int, y: Int, distance: Int) -> Bool {
 // Returns one of a picture's columns, or a white one if it's off the picture.
 pub fn column_of(picture: Bitmap, index: Int) -> Column {
   var column = Column.white(picture.height)
-  column.edit_rows((edit rows) => picture.read(64 * index, 0, edit rows))
+  picture.read(64 * index, 0, edit column.rows())
   column
 }

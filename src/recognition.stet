@@ -32,9 +32,14 @@ pub data Match {
   differences: Int,
 }
 
-// Fills `words` with one column of the print, as it lies on a scan that's this wide.
-pub fn Match.place_column(self, width: Side, column: Int, edit words: [u64]) {
-  placement.place_column(@blank, @strips, width, column, edit words)
+// Fills `words` with one column of a blank as it lies on a scan that's this wide, or with white if
+// the scan has no more.
+pub fn lay_column(blank: Bitmap, strips: [Strip], width: Side, column: Int, edit words: [u64]) {
+  if column < bitmap.columns_for(width) {
+    placement.place_column(blank, strips, width, column, edit words)
+  } else {
+    words.fill(0)
+  }
 }
 
 // Whether the scanner's noise could have decided between the two.
@@ -109,14 +114,9 @@ fn Counts.fit(self, blank_ink: Int) -> Bool {
 
 fn count(scan: Bitmap, blank: Bitmap, strips: [Strip]) -> Counts {
   var scanned = Ring(scan.height, 3), print = Ring(scan.height, 3), counts = Counts {}
-  columns = scan.columns()
-  for next in 0..=columns {
-    scanned.load(next, columns, (edit rows) => rows.copy_from(scan.column(next)))
-    print.load(
-      next,
-      columns,
-      (edit rows) => placement.place_column(blank, strips, scan.width, next, edit rows),
-    )
+  for next in 0..=scan.columns() {
+    scanned.load(scan, next)
+    lay_column(blank, strips, scan.width, next, edit print.rows(next))
     column = next - 1
     if column < 0 { continue }
     counts.add(

@@ -84,18 +84,26 @@ fn shrink(width: Side, height: Side, halvings: Int, fill: fn(Int, edit [u64])) -
   require 0 <= halvings <= 6
 
   scale = 1 << halvings
+  (small_width, small_height) = (width.ceil_div(scale), height.ceil_div(scale))
+  var words = bitmap.white_words(small_width, small_height)
   var rows = List.filled(height, u64(0)), spare = List.filled(height, u64(0))
-  Bitmap.by_columns(width.ceil_div(scale), height.ceil_div(scale), (column, edit words) => {
-    for part in 0..min(scale, bitmap.columns_for(width) - scale * column) {
-      fill(scale * column + part, edit rows)
-      for halving in 0..halvings {
-        merge_rows(rows[..height.ceil_div(1 << halving)], edit spare)
-        swap(edit rows, edit spare)
-      }
-
-      merge_pixels(edit rows[..words.size], halvings, 64 - (part + 1) * (64 / scale), edit words)
+  for column in 0..bitmap.columns_for(width) {
+    fill(column, edit rows)
+    for halving in 0..halvings {
+      merge_rows(rows[..height.ceil_div(1 << halving)], edit spare)
+      swap(edit rows, edit spare)
     }
-  })
+
+    shift = 64 - (column % scale + 1) * (64 / scale)
+    merge_pixels(
+      edit rows[..small_height],
+      halvings,
+      shift,
+      edit words.chunk(column / scale, small_height),
+    )
+  }
+
+  Bitmap.of_words(small_width, small_height, words)
 }
 
 // Merges each pair of rows into one.

@@ -1,8 +1,7 @@
-// Lets a page be worked on a column of words at a time, so that the work stays in the cache.
+// Lets a page be worked on a tile or a column of words at a time, so that the work stays in the
+// cache, and white tiles can be skipped.
 import hint
 import ./bitmap { Bitmap, Coordinate, Distance, Side }
-
-must not panic
 
 // A tile is one word wide and this many rows high.
 pub const tile_rows = 32
@@ -25,11 +24,7 @@ pub fn Column.white(height: Side) -> Column {
   Column { height, padded: List.filled(margin + height + margin + tile_rows, u64(0)) }
 }
 
-pub inline fn Column.rows(self) -> [u64] { @padded[margin..margin + @height] }
-
-pub inline fn Column.edit_rows(edit self, change: fn(edit [u64])) {
-  change(edit @padded[margin..margin + @height])
-}
+pub inline fn Column.rows(self) -> edit [u64] { @padded[margin..margin + @height] }
 
 pub inline fn Column.at(self, y: Int) -> u64 {
   require -margin <= y < @height + margin + tile_rows
@@ -78,11 +73,17 @@ pub inline fn Ring.put(edit self, column: Int, fill: fn(edit Column)) {
   fill(edit @columns[column.floor_mod(@columns.size)])
 }
 
+// The rows of a column, to be filled in place of the oldest one.
+pub inline fn Ring.rows(self, column: Int) -> edit [u64] {
+  @columns[column.floor_mod(@columns.size)].rows()
+}
+
 // Puts one of a picture's columns, or a white one if it has no more.
-pub inline fn Ring.load(edit self, column: Int, columns: Int, fill: fn(edit [u64])) {
-  @put(column, (edit next) => next.edit_rows((edit rows) => {
-    if column < columns { fill(edit rows) } else { rows.fill(0) }
-  }))
+pub fn Ring.load(edit self, picture: Bitmap, column: Int) {
+  require picture.height == @height, column >= 0
+
+  edit rows = @rows(column)
+  if column < picture.columns() { rows.copy_from(picture.column(column)) } else { rows.fill(0) }
 }
 
 inline fn combine(a: [u64], b: [u64], f: fn(u64, u64) -> u64) -> Tile {
@@ -95,18 +96,21 @@ inline fn combine(a: [u64], b: [u64], f: fn(u64, u64) -> u64) -> Tile {
 
 pub inline fn xor(a: [u64], b: [u64]) -> Tile {
   require a.size == tile_rows, b.size == tile_rows
+  claim every k in 0..tile_rows { result[k] == a[k] ^ b[k] }
 
   combine(a, b, (x, y) => x ^ y)
 }
 
 pub inline fn both(a: [u64], b: [u64]) -> Tile {
   require a.size == tile_rows, b.size == tile_rows
+  claim every k in 0..tile_rows { result[k] == a[k] & b[k] }
 
   combine(a, b, (x, y) => x & y)
 }
 
 pub inline fn without(a: [u64], b: [u64]) -> Tile {
   require a.size == tile_rows, b.size == tile_rows
+  claim every k in 0..tile_rows { result[k] == a[k] & ~b[k] }
 
   combine(a, b, (x, y) => x & ~y)
 }
