@@ -8,7 +8,6 @@
 //
 // Stored pages depend on the order of this walk, and on every context. plain/mark_coding.tests
 // spells them out a bit at a time.
-import hint
 import ./bitmap { Bitmap, Side }
 import ./mark_contexts { Layers, Surroundings, byte_contexts, word_contexts }
 import ./pbm
@@ -137,8 +136,6 @@ pub simd fn decode(
 simd fn lay_over(marks: Column, print: Column, column: Int, edit page: pbm.Draft) {
   require marks.height == page.height, print.height == page.height
   require 0 <= column < bitmap.columns_for(page.width)
-
-  hint.no_inline()
 
   inside = [bitmap.column_mask(page.width, column); tile_rows]
   for top in 0..page.height by tile_rows {

@@ -3,7 +3,6 @@
 //
 // Stored pages depend on every number in this file. plain/range_coder.tests has the same arithmetic
 // in its usual form.
-import hint
 
 must not panic
 
@@ -65,7 +64,6 @@ inline fn Interval.is_settled(self) -> Bool { (@low +% @span) ^ @low < 1 << 24 }
 // Shifts out each leading byte that's settled. After most bits there's none.
 inline fn Interval.settle(edit self, settled: fn(u8)) {
   if not @is_settled() { return }
-  hint.cold_path()
   loop {
     settled(u8(@low >> 24))
     @low = @low <<% 8
@@ -86,8 +84,6 @@ pub fn Encoder.new() -> Encoder {
 }
 
 pub simd fn Encoder.add(edit self, decisions: [Decision]) {
-  hint.no_inline()
-
   // As locals, these stay in registers.
   var interval = Interval { low: @interval.low, span: @interval.span }
   var output = replace(edit @output, [])

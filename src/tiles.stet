@@ -1,6 +1,5 @@
 // Lets a page be worked on a tile or a column of words at a time, so that the work stays in the
 // cache, and white tiles can be skipped.
-import hint
 import ./bitmap { Bitmap, Coordinate, Distance, Side }
 
 // A tile is one word wide and this many rows high.
@@ -147,8 +146,6 @@ inline fn rows_of(picture: Bitmap, column: Int, top: Int) -> [u64] {
 }
 
 simd fn at_edge(picture: Bitmap, x: Coordinate, y: Coordinate) -> Tile {
-  hint.no_inline()
-
   var tile = white
   picture.read(x, y, edit tile)
   tile
