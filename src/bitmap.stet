@@ -88,7 +88,8 @@ pub simd fn Bitmap.ink(self) -> Int {
   Int(count)
 }
 
-// Returns the pixels where two pictures differ.
+// Returns the pixels where two pictures differ. This and the next two are for the tests and the
+// plain version, since the program works a tile at a time.
 pub simd fn Bitmap.xor(self, other: Bitmap) -> Bitmap {
   require other.width == @width, other.height == @height
   claim result.width == @width and result.height == @height
@@ -116,61 +117,8 @@ pub simd fn Bitmap.without(self, other: Bitmap) -> Bitmap {
   @masked(i => ~other.words[i])
 }
 
-// A distance is counted in steps up, down, left or right. It's never less than the straight line.
-pub type Distance = Int where 0 <= it < 64
-
-// Returns the picture with every pixel inked that's within the distance of ink.
-pub simd fn Bitmap.grown(self, distance: Distance) -> Bitmap {
-  claim result.width == @width and result.height == @height
-
-  if distance == 0 { return self }
-  white = List.filled(@height, u64(0))
-  var spare = List.filled(@height, u64(0))
-  Bitmap.by_columns(@width, @height, (column, edit words) => {
-    beside = Beside {
-      left: if column > 0 { @column(column - 1) } else { white[..] },
-      here: @column(column),
-      right: if column + 1 < @columns() { @column(column + 1) } else { white[..] },
-    }
-
-    // The passes go back and forth between two buffers, so that the last one ends in `words`.
-    if distance % 2 == 1 {
-      beside.spread(1, beside.here, edit words)
-    } else {
-      beside.spread(1, beside.here, edit spare)
-    }
-
-    for step in 2..=distance {
-      if (distance - step) % 2 == 0 {
-        beside.spread(step, spare, edit words)
-      } else {
-        beside.spread(step, words, edit spare)
-      }
-    }
-  })
-}
-
-// A column of words, and the columns on each side of it.
-type Beside { left: [u64], here: [u64], right: [u64] }
-
-// Spreads the ink so far by one row up and down, and adds the ink that's `step` pixels to each
-// side. The passes that are left then spread that by the rest of the distance.
-inline fn Beside.spread(self, step: Distance, so_far: [u64], edit next: [u64]) {
-  require step >= 1, next.size >= 1, so_far.size == next.size
-  require @left.size == next.size, @here.size == next.size, @right.size == next.size
-
-  last = next.size - 1
-  next[0] = @sideways(step, 0) | so_far[0] | so_far[min(1, last)]
-  for y in 1..last {
-    next[y] = @sideways(step, y) | so_far[y - 1] | so_far[y] | so_far[y + 1]
-  }
-
-  next[last] = @sideways(step, last) | so_far[max(last - 1, 0)] | so_far[last]
-}
-
-inline fn Beside.sideways(self, step: Distance, y: Int) -> u64 {
-  (@here[y] >> step) | (@left[y] <<% (64 - step)) | (@here[y] <<% step) | (@right[y] >> (64 - step))
-}
+// How many bits a word is shifted by.
+pub type Shift = Int where 0 <= it < 64
 
 // A position that may be far off the picture.
 pub type Coordinate = Int where -(1 << 48) <= it <= 1 << 48
@@ -195,7 +143,7 @@ pub inline fn Bitmap.read(self, x: Coordinate, y: Coordinate, edit rows: [u64]) 
 simd fn Bitmap.read_at_edge(
   self,
   column: Coordinate,
-  shift: Distance,
+  shift: Shift,
   y: Coordinate,
   edit rows: [u64],
 ) {

@@ -1,4 +1,5 @@
 import ./pictures { Height, Speckle, Width, drawn, has_ink_near }
+import ./plain/growing { grown }
 
 test "the leftmost pixel is the highest bit, and columns come one after another" {
   picture = Bitmap.by_pixels(65, 2, (x, y) => (x, y) == (0, 0) or (x, y) == (64, 1))
@@ -25,14 +26,14 @@ test "growing agrees with a search around each pixel" (
   distance: Near,
 ) {
   picture = ink.picture(width, height)
-  expect picture.grown(distance)
+  expect grown(picture, distance)
     == Bitmap.by_pixels(width.pixels, height, (x, y) => has_ink_near(picture, x, y, distance))
 }
 
 test "a dot grows into a diamond, at every distance" {
   dot = Bitmap.by_pixels(200, 70, (x, y) => (x, y) == (100, 3))
   for distance in 0..64 {
-    expect dot.grown(distance)
+    expect grown(dot, distance)
       == Bitmap.by_pixels(200, 70, (x, y) => (x - 100).abs() + (y - 3).abs() <= distance)
   }
 }

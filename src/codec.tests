@@ -11,6 +11,7 @@ import ./post { all_forms, editions, filled_scan, form_of, paper, scanner_for }
 import ./samples/filling
 import ./samples/office
 import ./samples/scanner { Scanner }
+import ./plain/growing { grown }
 
 fn round_trip(scan: Bitmap, forms: [Form], tolerance: Tolerance) -> Bitmap {
   file = stored.format(encode(scan, forms, tolerance))
@@ -111,7 +112,7 @@ test "the year comes back as it was scanned, even when noise makes the other edi
   expect encode(scan, forms, 2).underlay?.name == "p1-2026"
 
   years = forms[0].blank.print.unpack().xor(forms[3].blank.print.unpack())
-  digit = truly_placed(machine, (x, y) => years.is_ink(x, y)).grown(2)
+  digit = grown(truly_placed(machine, (x, y) => years.is_ink(x, y)), 2)
   expect round_trip(scan, forms, 2).xor(scan).masked(i => digit.words[i]).ink() == 0
 }
 

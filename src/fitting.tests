@@ -5,6 +5,7 @@ import ./samples/canvas { Paper }
 import ./samples/forms
 import ./samples/scanner { Scanner }
 import ./skew
+import ./plain/growing { grown }
 
 fn sheet() -> Bitmap {
   forms.draw(Paper { width: 330, height: 400, scale: 2 }, 2, 2026).sheet.picture()
@@ -23,7 +24,7 @@ test "strips follow a page that's shifted, turned and stretched" {
   machine = Scanner { degrees: 0.2, shift_x: 5.0, shift_y: -3.0, stretch: 0.008, roughness: 0.6 }
   scan = machine.scan(blank.width, blank.height, edit rng, (x, y) => blank.is_ink(x, y))
   print = placement.place(blank, fit(scan, blank, unmoved(blank), 2), scan.width, scan.height)
-  for (ink, near) in [(scan, print.grown(2)), (print, scan.grown(2))] {
+  for (ink, near) in [(scan, grown(print, 2)), (print, grown(scan, 2))] {
     expect ink.masked(i => ~near.words[i]).ink() == 0
   }
 }
@@ -65,7 +66,7 @@ test "strips are fitted as the plain version fits them" (
   ends: (Near, Near, Near, Near),
   cell: Cell,
 ) {
-  blank = printed.picture(width, height).grown(1)
+  blank = grown(printed.picture(width, height), 1)
   moved = Strip { left: Offset { x: ends.0, y: ends.1 }, right: Offset { x: ends.2, y: ends.3 } }
   strips = List.filled(placement.strips_for(height), moved)
   scan = placement.place(blank, strips, width.pixels, height).xor(written.picture(width, height))

@@ -1,8 +1,9 @@
 import ./bitmap { Bitmap }
 import ./pictures { Height, Speckle, Width, column_of }
+import ./plain/growing { grown }
 
 fn expect_as_grown(picture: Bitmap, distance: Distance) {
-  grown = picture.grown(distance)
+  grown = grown(picture, distance)
   for column in 0..picture.columns() {
     (left, here, right) =
       (column_of(picture, column - 1), column_of(picture, column), column_of(picture, column + 1))

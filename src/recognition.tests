@@ -5,6 +5,7 @@ import ./post { all_forms, editions, filled_scan, form_of, paper, scanner_for }
 import ./samples/filling
 import ./samples/office { Edition }
 import ./samples/scanner { Scanner }
+import ./plain/growing { grown }
 
 fn best_name(scan: Bitmap, forms: [Form]) -> Text? {
   best = try matches(scan, forms).first()
@@ -62,10 +63,10 @@ test "a blank is counted against a scan as whole pictures would count it" (
   (blank, scan) = (printed.picture(width, height), written.picture(width, height))
   strips = List.filled(placement.strips_for(height), placement.shift_by(1, -2))
   print = placement.place(blank, strips, width.pixels, height)
-  rim = print.grown(3).xor(print.grown(2))
+  rim = grown(print, 3).xor(grown(print, 2))
   expect count(scan, blank, strips) == Counts {
     differences: scan.xor(print).ink(),
-    found: bitmap.shared_ink(print.words, scan.grown(2).words),
+    found: bitmap.shared_ink(print.words, grown(scan, 2).words),
     around: rim.ink(),
     smudged: bitmap.shared_ink(rim.words, scan.words),
   }

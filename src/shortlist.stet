@@ -114,7 +114,7 @@ simd fn merge_rows(rows: [u64], edit merged: [u64]) {
 }
 
 // Halves the width of each row several times, and adds it to a word, this far from the right.
-simd fn merge_pixels(edit rows: [u64], halvings: Int, shift: bitmap.Distance, edit words: [u64]) {
+simd fn merge_pixels(edit rows: [u64], halvings: Int, shift: bitmap.Shift, edit words: [u64]) {
   require rows.size == words.size
 
   for _ in 0..halvings {

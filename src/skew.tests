@@ -2,6 +2,7 @@ import random
 import ./pictures { Height, Speckle, Width }
 import ./plain/skew as plain
 import ./samples/scanner { Scanner }
+import ./plain/growing { grown }
 
 // Ten columns of words, so the first and the last are 576 pixels apart.
 fn scanned_grid(degrees: F64) -> Bitmap {
@@ -16,7 +17,7 @@ test "the fall is found to within a row" {
 
 test "a straightened scan has level and upright lines" {
   scan = scanned_grid(each(-2.0, 2.0))
-  straight = placement.place(scan, straighten(scan, measure(scan)), 640, 200).grown(1)
+  straight = grown(placement.place(scan, straighten(scan, measure(scan)), 640, 200), 1)
   for x in 20..620 { expect straight.is_ink(x, 75) }
   for y in 20..180 { expect straight.is_ink(361, y) }
 }

@@ -1,6 +1,6 @@
 // Lets a page be worked on a tile or a column of words at a time, so that the work stays in the
 // cache, and white tiles can be skipped.
-import ./bitmap { Bitmap, Coordinate, Distance, Side }
+import ./bitmap { Bitmap, Coordinate, Shift, Side }
 
 // A tile is one word wide and this many rows high.
 pub const tile_rows = 32
@@ -185,7 +185,7 @@ pub inline fn Tally.add(edit self, tile: [u64]) {
 }
 
 // Moves the count so far up, so that another can be kept below it.
-pub inline fn Tally.shift(edit self, bits: Distance) {
+pub inline fn Tally.shift(edit self, bits: Shift) {
   for k in 0..8 { @lanes[k] = @lanes[k] <<% bits }
 }
 

@@ -8,6 +8,7 @@ import ./marks { Tolerance }
 import ../placement
 import ./recognition { Form, Match }
 import ../stored { Stored, Underlay }
+import ./growing { grown }
 
 pub fn encode(scan: Bitmap, forms: [Form], tolerance: Tolerance) -> Stored {
   (width, height) = (scan.width, scan.height)
@@ -41,7 +42,7 @@ fn discardable(scan: Bitmap, matches: [Match], forms: [Form]) -> Bitmap {
 
   for rival in matches[1..] {
     if not rival.is_close_behind(matches[0]) { continue }
-    all = all.without(rival.print.xor(matches[0].print).grown(dispute_margin))
+    all = all.without(grown(rival.print.xor(matches[0].print), dispute_margin))
   }
 
   all

@@ -1,5 +1,6 @@
 // Decides which differences between a scan and the print under it are marks, and which are noise.
 import ../bitmap { Bitmap }
+import ./growing { grown }
 
 // How far a difference may be from ink and still be discarded, in pixels.
 pub type Tolerance = Int where 0 <= it <= 32
@@ -14,10 +15,10 @@ pub fn find(scan: Bitmap, print: Bitmap, outside_boxes: Bitmap, tolerance: Toler
   require scan.width == outside_boxes.width, scan.height == outside_boxes.height
 
   differences = scan.xor(print)
-  (near_print, near_ink) = (print.grown(tolerance), scan.grown(tolerance))
+  (near_print, near_ink) = (grown(print, tolerance), grown(scan, tolerance))
   clear = differences.masked(i => ~(near_print.words[i] & near_ink.words[i]))
 
   // Without the reach, a signature would have a gap on both sides of each line that it crosses.
-  near_clear = clear.grown(tolerance + reach)
+  near_clear = grown(clear, tolerance + reach)
   differences.masked(i => clear.words[i] | near_clear.words[i] | ~outside_boxes.words[i])
 }

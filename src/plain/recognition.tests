@@ -6,6 +6,7 @@ import ./fitting
 import ../placement { Strip }
 import ./shortlist { Thumbnails }
 import ./skew
+import ./growing { grown }
 
 // A blank, with what's needed to recognize and store its scans.
 pub type Form {
@@ -87,9 +88,9 @@ const slack = 2
 // Nine tenths of the print has to be on the scan. Three quarters of the paper just around it has
 // to be clean too, or a dark photograph would fit every form.
 fn fits(scan: Bitmap, print: Bitmap, blank_ink: Int) -> Bool {
-  found = bitmap.shared_ink(print.words, scan.grown(slack).words)
-  near_print = print.grown(slack)
-  around = near_print.grown(1).xor(near_print)
+  found = bitmap.shared_ink(print.words, grown(scan, slack).words)
+  near_print = grown(print, slack)
+  around = grown(near_print, 1).xor(near_print)
   blank_ink > 0
     and 10 * found >= 9 * blank_ink
     and 4 * bitmap.shared_ink(around.words, scan.words) <= around.ink()
