@@ -13,6 +13,16 @@ test "$(grep -c -- '-letter\.pbm: stored whole,' report)" = 2
 "$PROGRAM" decode -b demo/blanks -o back stored/*.marks
 cmp demo/scans/0010-letter.pbm back/0010-letter.pbm
 
+# These are the very bytes that the plain version stores and rebuilds at full size.
+test "$(cat stored/*.marks | cksum)" = '3121293117 544986'
+test "$(cat back/*.pbm | cksum)" = '2423130221 21813800'
+
+# A scan can come from a pipe, which can only be read once.
+mkfifo piped.pbm
+cat demo/scans/0001-p1-2026.pbm > piped.pbm &
+"$PROGRAM" encode -b demo/blanks -o piped piped.pbm
+cmp piped/piped.marks stored/0001-p1-2026.marks
+
 # Forms take less than a third of the room that they would if they were stored whole.
 mkdir no-blanks
 "$PROGRAM" encode -b no-blanks -o whole demo/scans/*.pbm
