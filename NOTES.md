@@ -27,4 +27,5 @@
 - Encoding stops before the first page if a blank has no `.boxes` file, or one with a box that isn't inside the blank. An empty file means that there are no boxes.
 - A PBM file that holds more than one picture is refused.
 - If an output file already exists, the page counts as done when the file has the very bytes that would be written, and fails otherwise. So an interrupted run can be repeated.
+- If two different pages of one run would get the same output name, either may get it, and the other fails.
 - A page that fails doesn't stop the others.

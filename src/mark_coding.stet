@@ -44,6 +44,7 @@ inline fn list_words(layers: Layers, top: Int, edit decisions: [Decision; room])
 
   var count = 1
   for k in 0..min(tile_rows, layers.marks.height - top) {
+    // This is why `room` is enough.
     invariant 1 <= count <= 1 + most_per_word * k
 
     decisions[count] = word_contexts <<% 1 | u32(words[k] & 31)
