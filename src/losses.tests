@@ -1,0 +1,65 @@
+// What's lost from a worn scanner's pages, measured against where the boxes and the print really
+// are.
+import random
+import ./bitmap { Bitmap }
+import ./codec
+import ./marks { Tolerance }
+import ./pbm
+import ./pictures { has_ink_near }
+import ./post { editions, form_of, paper }
+import ./samples/filling
+import ./worn_scanner { Tone, WornScanner }
+
+data Outcome { is_recognized: Bool, lost: Int }
+
+// Fills in, scans, stores and rebuilds a form, and checks every pixel that has changed.
+fn checked_round_trip(tone: Tone, seed: Int, tolerance: Tolerance) -> Outcome {
+  var rng = random.new(seed)
+  machine = WornScanner {
+    tone,
+    slope: rng.between(-25, 25),
+    shift_x: rng.between(-8, 8),
+    shift_y: rng.between(-8, 8),
+  }
+
+  form = form_of(editions[seed % 3])
+  print = form.blank.print.unpack()
+  ink = filling.fill_in(editions[seed % 3].draw(paper), edit rng)
+  sheet = Bitmap.by_pixels(600, 720, (x, y) => ink.is_ink(x, y) or print.is_ink(x, y))
+  (scan, true_print) = (machine.scan(sheet, seed), machine.place(print))
+  stored = codec.encode(scan, [form], tolerance)
+  changes = pbm.parse(codec.decode(stored, [form.blank])).xor(scan)
+  for y in 0..720 {
+    for x in 0..600 {
+      if not changes.is_ink(x, y) { continue }
+      (paper_x, paper_y) = machine.on_paper(x, y)
+      expect not form.boxes.any(
+        box => 0 <= paper_x - box.left < box.width and 0 <= paper_y - box.top < box.height
+      )
+
+      // Strips move by whole pixels, so the lined-up print can be a pixel off each way.
+      expect has_ink_near(true_print, x, y, tolerance + 2)
+      expect has_ink_near(scan, x, y, tolerance)
+    }
+  }
+
+  Outcome { is_recognized: stored.underlay is not none, lost: changes.ink() }
+}
+
+test "dark or faint print loses nothing in a box or away from the print" (
+  tone: Tone,
+  seed: u16,
+  tolerance: Tolerance,
+) {
+  set_time_limit(120s)
+  _ = checked_round_trip(tone, seed, tolerance)
+}
+
+test "dark or faint print is still recognized, and its noise is discarded" {
+  outcome = checked_round_trip(each(Tone.dark, :thin, :patchy), each(0..3), 2)
+  expect outcome.is_recognized and outcome.lost > 1000
+}
+
+test "print that's two pixels thicker on each side is stored whole" {
+  expect checked_round_trip(:very_dark, 0, 2) == Outcome { is_recognized: false, lost: 0 }
+}
