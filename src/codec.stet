@@ -24,7 +24,10 @@ pub fn encode(scan: Bitmap, forms: [Form], tolerance: Tolerance) -> Stored {
 
   chosen = forms[best.form].blank
   underlay = Underlay { edition: chosen.edition, name: chosen.name, strips: best.strips }
-  Stored { width, height, underlay, coded_marks: encode_marks(scan, matches, tolerance) }
+
+  // If the paper slipped, the boxes and the print may not be where the strips put them.
+  allowed = if best.is_steady() { tolerance } else { 0 }
+  Stored { width, height, underlay, coded_marks: encode_marks(scan, matches, allowed) }
 }
 
 // Finds and codes the marks over the best match, a column at a time. A column's marks depend on the

@@ -22,6 +22,15 @@ pub fn shift_by(x: Pixels, y: Pixels) -> Strip {
   Strip { left: Offset { x, y }, right: Offset { x, y } }
 }
 
+// The most that either end's offset differs by, across or down.
+pub fn Strip.distance_from(self, other: Strip) -> Int {
+  max(@left.distance_from(other.left), @right.distance_from(other.right))
+}
+
+fn Offset.distance_from(self, other: Offset) -> Int {
+  max((@x - other.x).abs(), (@y - other.y).abs())
+}
+
 pub fn strips_for(height: Side) -> Int { height.ceil_div(strip_rows) }
 
 // Returns the position on the blank of the word whose first pixel is at (column * 64, y).

@@ -23,13 +23,15 @@ pub fn Form.new(take blank: Blank, take boxes: List<AnswerBox>) -> Form {
   Form { blank, boxes, thumbnails, ink }
 }
 
-// A form laid on the scan.
+// A form laid on the scan. `is_any_strip_astray` is whether some strip has too much print that
+// isn't on the scan.
 pub data Match {
   form: Int,
   blank: Bitmap,
   boxes: [AnswerBox],
   strips: List<Strip>,
   differences: Int,
+  is_any_strip_astray: Bool,
 }
 
 // Fills `words` with one column of a blank as it lies on a scan that's this wide, or with white if
@@ -46,6 +48,16 @@ pub fn lay_column(blank: Bitmap, strips: [Strip], width: Side, column: Int, edit
 pub fn Match.is_close_behind(self, best: Match) -> Bool {
   @differences - best.differences <= best.differences / 32
 }
+
+// Whether the strips can be trusted to say where the boxes are. When the paper slips, part of a
+// strip is out of place, and the strips below it either jump or stay out of place too.
+pub fn Match.is_steady(self) -> Bool {
+  not @is_any_strip_astray
+    and every i in 1..@strips.size { @strips[i].distance_from(@strips[i - 1]) <= max_jump }
+}
+
+// Skew, stretch and rounding move a strip by up to this many pixels from the one above it.
+const max_jump = 3
 
 // The shortlist is in order, so after this many forms that don't fit, the rest won't either.
 const max_misses = 3
@@ -73,6 +85,7 @@ pub fn matches(scan: Bitmap, forms: [Form]) -> List<Match> {
         boxes: form.boxes,
         strips,
         differences: counts.differences,
+        is_any_strip_astray: counts.is_any_strip_astray,
       })
     } else {
       misses += 1
@@ -89,9 +102,10 @@ pub fn matches(scan: Bitmap, forms: [Form]) -> List<Match> {
 fn rank(scan: Bitmap, edit found: List<Match>) {
   found.sort_by(each => each.differences)
   for i in 1..found.size {
-    differences = count(scan, found[i].blank, found[0].strips).differences
-    if differences < found[i].differences {
-      (found[i].strips, found[i].differences) = (found[0].strips, differences)
+    counts = count(scan, found[i].blank, found[0].strips)
+    if counts.differences < found[i].differences {
+      (found[i].strips, found[i].differences) = (found[0].strips, counts.differences)
+      found[i].is_any_strip_astray = counts.is_any_strip_astray
     }
   }
 
@@ -104,7 +118,22 @@ const slack = 2
 
 // How a blank lies on a scan, in pixels. `found` is the print that's near ink, and `around` is the
 // paper just beyond the slack, of which `smudged` has ink on it.
-type Counts { differences: Int = 0, found: Int = 0, around: Int = 0, smudged: Int = 0 }
+type Counts {
+  differences: Int = 0,
+  found: Int = 0,
+  around: Int = 0,
+  smudged: Int = 0,
+  is_any_strip_astray: Bool = false,
+}
+
+// A strip's print, and how much of that is near ink.
+type StripTally { printed: Tally = Tally.new(), found: Tally = Tally.new() }
+
+// Each strip has to have nine tenths of its print too, though any strip may miss a few specks.
+fn StripTally.is_astray(self) -> Bool {
+  printed = @printed.total()
+  printed - @found.total() > max(printed / 10, 16)
+}
 
 // Nine tenths of the print has to be on the scan. Three quarters of the paper just around it has
 // to be clean too, or a dark photograph would fit every form.
@@ -114,6 +143,7 @@ fn Counts.fit(self, blank_ink: Int) -> Bool {
 
 fn count(scan: Bitmap, blank: Bitmap, strips: [Strip]) -> Counts {
   var scanned = Ring(scan.height, 3), print = Ring(scan.height, 3), counts = Counts {}
+  var tallies = List.filled(strips.size, StripTally {})
   for next in 0..=scan.columns() {
     scanned.load(scan, next)
     lay_column(blank, strips, scan.width, next, edit print.rows(next))
@@ -123,30 +153,34 @@ fn count(scan: Bitmap, blank: Bitmap, strips: [Strip]) -> Counts {
       nearness.beside(scanned, column),
       nearness.beside(print, column),
       bitmap.column_mask(scan.width, column),
+      edit tallies,
     )
   }
 
+  counts.found = tallies.sum(strip => strip.found.total())
+  counts.is_any_strip_astray = tallies.any(strip => strip.is_astray())
   counts
 }
 
 // Adds a column, of which the pixels in `inside` are on the scan.
-simd fn Counts.add(edit self, scan: Beside, print: Beside, inside: u64) {
+simd fn Counts.add(edit self, scan: Beside, print: Beside, inside: u64, edit strips: [StripTally]) {
   require scan.here.height == print.here.height
 
-  var differences = Tally.new(), found = Tally.new(), around = Tally.new(), smudged = Tally.new()
+  var differences = Tally.new(), around = Tally.new(), smudged = Tally.new()
   for top in 0..scan.here.height by tile_rows {
     (ink, printed) = (scan.here.tile(top), print.here.tile(top))
     differences.add(tiles.xor(ink, printed))
     if not print.may_be_near(top, slack + 1) { continue }
 
-    found.add_shared(printed, scan.near(top, slack))
+    edit strip = strips[top / tile_rows]
+    strip.printed.add(printed)
+    strip.found.add_shared(printed, scan.near(top, slack))
     rim = tiles.xor(print.near(top, slack + 1), print.near(top, slack))
     around.add_shared(rim, tiles.rectangle(inside, 0, scan.here.height - top))
     smudged.add_shared(rim, ink)
   }
 
   @differences += differences.total()
-  @found += found.total()
   @around += around.total()
   @smudged += smudged.total()
 }

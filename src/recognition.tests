@@ -5,6 +5,7 @@ import ./post { all_forms, editions, filled_scan, form_of, paper, scanner_for }
 import ./samples/filling
 import ./samples/office { Edition }
 import ./samples/scanner { Scanner }
+import ./plain/recognition as plain
 import ./plain/growing { grown }
 
 fn best_name(scan: Bitmap, forms: [Form]) -> Text? {
@@ -69,5 +70,6 @@ test "a blank is counted against a scan as whole pictures would count it" (
     found: bitmap.shared_ink(print.words, grown(scan, 2).words),
     around: rim.ink(),
     smudged: bitmap.shared_ink(rim.words, scan.words),
+    is_any_strip_astray: plain.is_any_strip_astray(scan, print),
   }
 }

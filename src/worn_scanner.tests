@@ -11,16 +11,24 @@ pub type Tone =
   | thin       // each line is a pixel thinner
   | patchy     // a third of the ink is missing
 
+// From this row down, the paper is this many pixels further along.
+pub data Slip { row: Int = 0, x: Int = 0, y: Int = 0 }
+
 pub data WornScanner {
   tone: Tone = :true_to_life,
   slope: Int = 0,  // in pixels for each thousand
   shift_x: Int = 0,
   shift_y: Int = 0,
+  slip: Slip = Slip {},
 }
 
 // Returns the pixel of the paper that a pixel of the scan shows.
 pub fn WornScanner.on_paper(self, x: Int, y: Int) -> (Int, Int) {
-  (x + (y * @slope).floor_div(1000) + @shift_x, y - (x * @slope).floor_div(1000) + @shift_y)
+  (slip_x, slip_y) = if y >= @slip.row { (@slip.x, @slip.y) } else { (0, 0) }
+  (
+    x + (y * @slope).floor_div(1000) + @shift_x + slip_x,
+    y - (x * @slope).floor_div(1000) + @shift_y + slip_y,
+  )
 }
 
 // Returns a picture as it lies on the scan, in its true tone.

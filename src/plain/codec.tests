@@ -18,7 +18,8 @@ pub fn encode(scan: Bitmap, forms: [Form], tolerance: Tolerance) -> Stored {
     return Stored { width, height, underlay: none, coded_marks }
   }
 
-  found = marks.find(scan, best.print, discardable(scan, matches, forms), tolerance)
+  allowed = if recognition.is_steady(scan, best.print, best.strips) { tolerance } else { 0 }
+  found = marks.find(scan, best.print, discardable(scan, matches, forms), allowed)
   chosen = forms[best.form].blank
   underlay = Underlay { edition: chosen.edition, name: chosen.name, strips: best.strips }
   Stored { width, height, underlay, coded_marks: mark_coding.encode(found, best.print) }
