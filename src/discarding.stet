@@ -67,13 +67,14 @@ fn Discardable.load_dispute(edit self, column: Int) {
   best = @matches[0]
   var print = List.filled(disputed.height, u64(0)), other = List.filled(disputed.height, u64(0))
   recognition.lay_column(best.blank, best.strips, @width, column, edit print)
-  edit rows = disputed.rows(column)
-  rows.fill(0)
+  var rows = List.filled(disputed.height, u64(0))
   for rival in @matches[1..] {
     if not rival.is_close_behind(best) { continue }
     recognition.lay_column(rival.blank, rival.strips, @width, column, edit other)
     for y in 0..rows.size { rows[y] |= print[y] ^ other[y] }
   }
+
+  disputed.rows(column).copy_from(rows)
 }
 
 // Returns where noise may be discarded in the column's tile at this row. Off the page, that's

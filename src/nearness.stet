@@ -1,4 +1,7 @@
 // Finds the pixels of a tile that are near ink.
+part proofs/nearness
+
+import ./grid { has_pixel }
 import ./tiles { Column, Ring, Tile, tile_rows }
 
 must not panic
@@ -14,13 +17,38 @@ pub inline fn beside(ring: read Ring, column: Int) -> Beside {
   Beside { left: ring.at(column - 1), here: ring.at(column), right: ring.at(column + 1) }
 }
 
+// `x` is counted from the left of the middle column.
+pub spec fn Beside.is_ink(self, x: Int, y: Int) -> Bool {
+  has_pixel(@left.word(y), x + 64)
+    or has_pixel(@here.word(y), x)
+    or has_pixel(@right.word(y), x - 64)
+}
+
+pub spec fn Beside.has_ink_near(self, x: Int, y: Int, distance: Int) -> Bool {
+  any ink_x in x - distance..=x + distance {
+    any ink_y in y - distance..=y + distance {
+      @is_ink(ink_x, ink_y) and (ink_x - x).abs() + (ink_y - y).abs() <= distance
+    }
+  }
+}
+
 // Returns the pixels of a tile that are within the distance of ink. Each step takes in one more row
 // above and below, and spreads all the rows so far sideways by the distance that's left.
 pub inline fn Beside.near(self, top: Int, distance: Distance) -> Tile {
   require 0 <= top < @here.height
+  claim every k in 0..tile_rows {
+    every x in 0..64 {
+      has_pixel(result[k], x) == @has_ink_near(x, top + k, distance)
+    }
+  }
 
   var near = tiles.white, left = tiles.white, here = tiles.white, right = tiles.white
   for rows in 0..distance {
+    invariant every k in 0..tile_rows { left[k] == smear(@left, top + k, rows) }
+    invariant every k in 0..tile_rows { here[k] == smear(@here, top + k, rows) }
+    invariant every k in 0..tile_rows { right[k] == smear(@right, top + k, rows) }
+    invariant every k in 0..tile_rows { near[k] == @spread(top + k, distance, rows) }
+
     take_in(edit left, @left, top, rows)
     take_in(edit here, @here, top, rows)
     take_in(edit right, @right, top, rows)
@@ -35,11 +63,21 @@ pub inline fn Beside.near(self, top: Int, distance: Distance) -> Tile {
 
   take_in(edit here, @here, top, distance)
   for k in 0..tile_rows { near[k] |= here[k] }
+  prove every k in 0..tile_rows { near[k] == @near_word(top + k, distance) }
+  prove every k in 0..tile_rows {
+    every x in 0..64 { has_pixel(near[k], x) == @has_ink_near(x, top + k, distance) }
+  } by {
+    near_word_is_near(self, top + k, distance, x)
+  }
+
   near
 }
 
 inline fn take_in(edit ink: Tile, column: Column, top: Int, rows: Distance) {
   require 0 <= top < column.height
+  claim every k in 0..tile_rows {
+    ink[k] == (old ink)[k] | (column.word(top + k - rows) | column.word(top + k + rows))
+  }
 
   (above, below) = (column.tile(top - rows), column.tile(top + rows))
   for k in 0..tile_rows { ink[k] |= above[k] | below[k] }

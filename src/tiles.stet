@@ -16,9 +16,16 @@ pub const margin = 40
 // edges.
 pub type Column { pub readonly height: Side, padded: List<u64> }
   where padded.size == margin + height + margin + tile_rows
+  claim every i in 0..@padded.size { margin <= i < margin + @height or @padded[i] == 0 }
+
+// Everything above and below a column is white.
+pub spec fn Column.word(self, y: Int) -> u64 {
+  if 0 <= y < @height { @padded[margin + y] } else { 0 }
+}
 
 pub fn Column.white(height: Side) -> Column {
   claim result.height == height
+  claim every y in 0..height { result.word(y) == 0 }
 
   Column { height, padded: List.filled(margin + height + margin + tile_rows, u64(0)) }
 }
@@ -39,6 +46,7 @@ pub inline fn Column.set(edit self, y: Int, word: u64) {
 
 pub inline fn Column.tile(self, top: Int) -> [u64] {
   require -margin <= top <= @height + margin
+  claim every k in 0..tile_rows { result[k] == @word(top + k) }
 
   @padded[margin + top..margin + top + tile_rows]
 }
@@ -46,6 +54,11 @@ pub inline fn Column.tile(self, top: Int) -> [u64] {
 // Rows that are below the column have to be white.
 pub inline fn Column.set_tile(edit self, top: Int, tile: Tile) {
   require 0 <= top < @height
+  proved require every k in 0..tile_rows { top + k < @height or tile[k] == 0 }
+  claim @height == old @height
+  claim every y in 0..@height {
+    @word(y) == if top <= y < top + tile_rows { tile[y - top] } else { (old self).word(y) }
+  }
 
   edit rows = @padded[margin + top..margin + top + tile_rows]
   for k in 0..tile_rows { rows[k] = tile[k] }
@@ -116,6 +129,7 @@ pub inline fn without(a: [u64], b: [u64]) -> Tile {
 
 pub inline fn union(tile: [u64]) -> u64 {
   require tile.size == tile_rows
+  claim (result == 0) == every k in 0..tile_rows { tile[k] == 0 }
 
   var all = u64(0)
   for k in 0..tile_rows { all |= tile[k] }
