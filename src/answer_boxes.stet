@@ -1,6 +1,7 @@
 // The list of a blank's answer boxes. Each line has a box's left, top, width and height in pixels.
 // A # starts a comment.
 import ./bitmap { Coordinate, Side }
+import ./grid { has_pixel }
 import ./tiles { Tile, tile_rows }
 
 pub type Position = Int where 0 <= it < bitmap.max_side
@@ -52,8 +53,24 @@ pub fn format(boxes: [AnswerBox]) -> Text {
 // more pixels on each side are treated as part of it.
 const margin = 3
 
+// Whether a pixel of the blank is in a box, or within 3 pixels of one.
+pub spec fn is_boxed(boxes: [AnswerBox], x: Int, y: Int) -> Bool {
+  any box in boxes {
+    -3 <= x - box.left < box.width + 3 and -3 <= y - box.top < box.height + 3
+  }
+}
+
+// Whether a pixel is on a blank of this size, and clear of its boxes.
+pub spec fn is_outside(boxes: [AnswerBox], width: Int, height: Int, x: Int, y: Int) -> Bool {
+  0 <= x < width and 0 <= y < height and not is_boxed(boxes, x, y)
+}
+
 // Returns the boxes that a tile could meet, if its left edge is anywhere from `least` to `most`.
 pub fn within_reach(boxes: [AnswerBox], least: Coordinate, most: Coordinate) -> List<AnswerBox> {
+  claim every x in least..most + 64 {
+    every y: Int { is_boxed(result, x, y) == is_boxed(boxes, x, y) }
+  }
+
   boxes.filter(box => box.left - margin < most + 64 and box.left + box.width + margin > least)
 }
 
@@ -66,8 +83,20 @@ pub inline fn outside(
   x: Coordinate,
   y: Coordinate,
 ) -> Tile {
+  claim every k in 0..tile_rows {
+    every i in 0..64 {
+      has_pixel(result[k], i) == is_outside(boxes, width, height, x + i, y + k)
+    }
+  }
+
   var tile = tiles.rectangle(span(-x, width - x), -y, height - y)
-  for box in boxes {
+  for done, box in boxes {
+    invariant every k in 0..tile_rows {
+      every i in 0..64 {
+        has_pixel(tile[k], i) == is_outside(boxes[..done], width, height, x + i, y + k)
+      }
+    }
+
     (top, bottom) = (box.top - margin - y, box.top + box.height + margin - y)
     if (top < tile_rows) & (bottom > 0) {
       pixels = span(box.left - margin - x, box.left + box.width + margin - x)
@@ -80,6 +109,8 @@ pub inline fn outside(
 
 // Returns those of the pixels from `first` up to `end` that are in a word.
 inline fn span(first: Int, end: Int) -> u64 {
+  claim every i in 0..64 { has_pixel(result, i) == (first <= i < end) }
+
   if first >= 64 or end <= 0 { return 0 }
   (u64.max_value() >> max(first, 0)) & (u64.max_value() <<% (64 - min(end, 64)))
 }

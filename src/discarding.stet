@@ -5,6 +5,7 @@
 // runner-up's print isn't the winner's.
 import ./answer_boxes { AnswerBox }
 import ./bitmap { Coordinate, Side }
+import ./grid { has_pixel }
 import ./nearness
 import ./placement { strip_rows }
 import ./recognition { Match }
@@ -17,11 +18,22 @@ type Place = Int where -1 <= it < 1024
 
 // `disputed` has the pixels where any of the close runners-up differs from the winner.
 pub type Discardable {
-  matches: [Match],
-  width: Side,
-  column: Place,
+  pub readonly matches: [Match],
+  pub readonly width: Side,
+  pub readonly column: Place,
   disputed: Ring?,
   sheets: List<Sheet>,
+}
+  claim @column < 0
+    or @sheets.size == @matches.size
+      and every i in 0..@sheets.size { @sheets[i].is_of(@matches[i], @width, @column) }
+
+// Whether a pixel of the scan lies on the blank of every match, and outside all of their boxes.
+pub spec fn is_unboxed(matches: [Match], width: Side, x: Int, y: Int) -> Bool {
+  every each in matches {
+    (blank_x, blank_y) = placement.under(each.strips, width, x, y)
+    answer_boxes.is_outside(each.boxes, each.blank.width, each.blank.height, blank_x, blank_y)
+  }
 }
 
 // One match's blank, as it lies under the column: where each tile is on it, and the boxes that
@@ -33,8 +45,38 @@ type Sheet {
   boxes: List<AnswerBox>,
 }
 
+spec fn Sheet.is_of(self, each: Match, width: Side, column: Int) -> Bool {
+  @width == each.blank.width and @height == each.blank.height and every i, corner in @corners {
+    corner == placement.corner(each.strips, width, column, i)
+      and every x in corner.0..corner.0 + 64 {
+        every y: Int {
+          answer_boxes.is_boxed(@boxes, x, y) == answer_boxes.is_boxed(each.boxes, x, y)
+        }
+      }
+  }
+}
+
+fn Sheet.new(each: Match, width: Side, column: Int) -> Sheet {
+  claim result.is_of(each, width, column)
+
+  columns = bitmap.columns_for(width)
+  corners =
+    List.filled_by(each.strips.size, i => each.strips[i].source(column, i * strip_rows, columns))
+  var least = corners[0].0, most = corners[0].0
+  for done, (x, _) in corners {
+    invariant every i in 0..done { least <= corners[i].0 <= most }
+
+    (least, most) = (min(least, x), max(most, x))
+  }
+
+  boxes = answer_boxes.within_reach(each.boxes, least, most)
+  Sheet { width: each.blank.width, height: each.blank.height, corners, boxes }
+}
+
 // The best match comes first. It starts just left of the page.
 pub fn Discardable.new(matches: [Match], width: Side, height: Side) -> Discardable {
+  claim identical(result.matches, matches) and result.width == width and result.column == -1
+
   is_close = matches[1..].any(rival => rival.is_close_behind(matches[0]))
   var discardable = Discardable {
     matches,
@@ -49,20 +91,16 @@ pub fn Discardable.new(matches: [Match], width: Side, height: Side) -> Discardab
 }
 
 pub fn Discardable.next_column(edit self) {
+  claim identical(@matches, old @matches) and @width == old @width and @column == old @column + 1
+
+  @load_dispute(@column + 2)
+  @sheets = @matches.map(each => Sheet(each, @width, @column + 1))
   @column += 1
-  @load_dispute(@column + 1)
-  columns = bitmap.columns_for(@width)
-  @sheets = @matches.map(each => {
-    corners =
-      List.filled_by(each.strips.size, i => each.strips[i].source(@column, i * strip_rows, columns))
-    var least = corners[0].0, most = corners[0].0
-    for (x, _) in corners { (least, most) = (min(least, x), max(most, x)) }
-    boxes = answer_boxes.within_reach(each.boxes, least, most)
-    Sheet { width: each.blank.width, height: each.blank.height, corners, boxes }
-  })
 }
 
 fn Discardable.load_dispute(edit self, column: Int) {
+  claim identical(self, Discardable { ..old self, disputed: @disputed })
+
   edit disputed = @disputed else return
   best = @matches[0]
   var print = List.filled(disputed.height, u64(0)), other = List.filled(disputed.height, u64(0))
@@ -80,8 +118,26 @@ fn Discardable.load_dispute(edit self, column: Int) {
 // Returns where noise may be discarded in the column's tile at this row. Off the page, that's
 // nowhere.
 pub inline fn Discardable.tile(self, top: Int) -> Tile {
+  claim if @column >= 0 and top >= 0 and top % strip_rows == 0 {
+    every k in 0..strip_rows {
+      every i in 0..64 {
+        if has_pixel(result[k], i) { is_unboxed(@matches, @width, 64 * @column + i, top + k) }
+      }
+    }
+  }
+
   var tile = [u64.max_value(); strip_rows]
-  for sheet in @sheets {
+  for done, sheet in @sheets {
+    invariant if @column >= 0 and top >= 0 and top % strip_rows == 0 {
+      every k in 0..strip_rows {
+        every i in 0..64 {
+          if has_pixel(tile[k], i) {
+            is_unboxed(@matches[..done], @width, 64 * @column + i, top + k)
+          }
+        }
+      }
+    }
+
     (x, y) = sheet.corners.get(top / strip_rows) else return tiles.white
     tile = tiles.both(tile, answer_boxes.outside(sheet.boxes, sheet.width, sheet.height, x, y))
   }

@@ -45,6 +45,22 @@ pub inline fn Strip.source(self, column: Int, y: Int, columns: Int) -> (Coordina
   )
 }
 
+// Returns the pixel of the blank that lies under a pixel of a scan that's this wide.
+pub spec fn under(strips: [Strip], width: Side, x: Int, y: Int) -> (Int, Int) {
+  (left, top) = corner(strips, width, x / 64, y / strip_rows)
+  (left + x % 64, top + y % strip_rows)
+}
+
+// Returns where a tile's first pixel is on the blank. It means nothing for a tile that's off the
+// scan.
+pub spec fn corner(strips: [Strip], width: Side, column: Int, strip: Int) -> (Int, Int) {
+  opaque
+
+  columns = bitmap.columns_for(width)
+  if not (0 <= column < columns and 0 <= strip < min(strips.size, 2048)) { return (0, 0) }
+  strips[strip].source(column, strip * strip_rows, columns)
+}
+
 // Fills `words` with one column of the picture as it lies on a scan that's this wide.
 pub simd fn place_column(
   picture: Bitmap,

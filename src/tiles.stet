@@ -167,6 +167,10 @@ simd fn at_edge(picture: Bitmap, x: Coordinate, y: Coordinate) -> Tile {
 
 // Returns a tile that has these pixels in the rows from `top` up to `bottom`.
 pub inline fn rectangle(pixels: u64, top: Int, bottom: Int) -> Tile {
+  claim every k in 0..tile_rows {
+    result[k] == if top <= k < bottom { pixels } else { 0 }
+  }
+
   var tile = white
   for k in 0..tile_rows {
     tile[k] = if (top <= k) & (k < bottom) { pixels } else { 0 }
