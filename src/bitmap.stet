@@ -5,6 +5,8 @@
 // memory, and a loop that shifts, compares or thickens rows runs over plain slices, which
 // vectorizes.
 
+import ./grid { Grid, has_pixel }
+
 pub const max_side = 65_535
 
 pub type Side = Int where 1 <= it <= max_side
@@ -73,6 +75,7 @@ pub fn Bitmap.columns(self) -> Int { columns_for(@width) }
 pub fn Bitmap.column(self, column: Int) -> [u64] {
   require 0 <= column < @columns()
   claim result.size == @height
+  claim every y in 0..@height { result[y] == @word(column, y) }
 
   @words[column * @height..(column + 1) * @height]
 }
@@ -80,6 +83,53 @@ pub fn Bitmap.column(self, column: Int) -> [u64] {
 // Everything outside the picture is white.
 pub fn Bitmap.is_ink(self, x: Int, y: Int) -> Bool {
   0 <= x < @width and 0 <= y < @height and (@words[x / 64 * @height + y] >> (63 - x % 64)) & 1 == 1
+}
+
+pub spec fn Bitmap.word(self, column: Int, y: Int) -> u64 {
+  if 0 <= column < @columns() and 0 <= y < @height { @words[column * @height + y] } else { 0 }
+}
+
+// The 64 pixels that start at (x, y).
+pub spec fn Bitmap.window(self, x: Int, y: Int) -> u64 {
+  joined(@word(x >> 6, y), @word((x >> 6) + 1, y), x & 63)
+}
+
+pub spec fn joined(left: u64, right: u64, shift: Int) -> u64 {
+  if 0 < shift < 64 { left <<% shift | right >> (64 - shift) } else { left }
+}
+
+pub proof fn word_has_pixels(picture: Bitmap, column: Int, y: Int, i: Int) {
+  require 0 <= i < 64, -(1 << 50) <= column <= 1 << 50
+  claim has_pixel(picture.word(column, y), i) == picture.is_ink(64 * column + i, y)
+
+  if column == picture.columns() - 1 and 0 <= y < picture.height {
+    prove picture.word(column, y) & ~last_word_mask(picture.width) == 0
+    mask_has_pixels(picture.width, column, i)
+  }
+}
+
+pub proof fn mask_has_pixels(width: Side, column: Int, i: Int) {
+  require 0 <= i < 64, 0 <= column < columns_for(width)
+  claim has_pixel(column_mask(width, column), i) == (64 * column + i < width)
+}
+
+proof fn joined_has_pixels(left: u64, right: u64, shift: Shift, i: Int) {
+  require 0 <= i < 64
+  claim has_pixel(joined(left, right, shift), i)
+    == if shift + i < 64 { has_pixel(left, shift + i) } else { has_pixel(right, shift + i - 64) }
+}
+
+pub proof fn window_has_pixels(picture: Bitmap, x: Coordinate, y: Int, i: Int) {
+  require 0 <= i < 64
+  claim has_pixel(picture.window(x, y), i) == picture.is_ink(x + i, y)
+
+  (column, shift) = (x >> 6, x & 63)
+  joined_has_pixels(picture.word(column, y), picture.word(column + 1, y), shift, i)
+  if shift + i < 64 {
+    word_has_pixels(picture, column, y, shift + i)
+  } else {
+    word_has_pixels(picture, column + 1, y, shift + i - 64)
+  }
 }
 
 pub simd fn Bitmap.ink(self) -> Int {
@@ -126,6 +176,8 @@ pub type Coordinate = Int where -(1 << 48) <= it <= 1 << 48
 // Fills each word of `rows` with 64 pixels, starting at (x, y) and going down. Those outside the
 // picture are white.
 pub inline fn Bitmap.read(self, x: Coordinate, y: Coordinate, edit rows: [u64]) {
+  claim every i in 0..rows.size { rows[i] == @window(x, y + i) }
+
   column = x >> 6
   shift = x & 63
   if 0 <= column < @columns() - 1 and 0 <= y <= @height - rows.size {
@@ -147,6 +199,10 @@ simd fn Bitmap.read_at_edge(
   y: Coordinate,
   edit rows: [u64],
 ) {
+  claim every i in 0..rows.size {
+    rows[i] == joined(@word(column, y + i), @word(column + 1, y + i), shift)
+  }
+
   rows.fill(0)
   top = max(y, 0)
   bottom = min(y + rows.size, @height)

@@ -3,6 +3,21 @@
 // Whether a word has ink at this pixel, counting from its left.
 pub spec fn has_pixel(word: u64, x: Int) -> Bool { has_bit(word, 63 - x) }
 
+// The words of a picture, a column at a time. Everything outside it is white.
+pub spec data Grid { height: Int, columns: List<List<u64>> }
+
+pub spec fn Grid.word(self, column: Int, y: Int) -> u64 {
+  if 0 <= column < @columns.size and 0 <= y < min(@height, @columns[column].size) {
+    @columns[column][y]
+  } else {
+    0
+  }
+}
+
+pub spec fn Grid.is_ink(self, x: Int, y: Int) -> Bool {
+  x >= 0 and has_pixel(@word(x / 64, y), x % 64)
+}
+
 pub proof fn either_pixel(a: u64, b: u64, x: Int) {
   claim has_pixel(a | b, x) == (has_pixel(a, x) or has_pixel(b, x))
 }

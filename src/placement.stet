@@ -3,6 +3,7 @@
 // It's always the blank that moves. The scan is never resampled, which is why its pixels can come
 // back exactly. Stored pages depend on the arithmetic here.
 import ./bitmap { Bitmap, Coordinate, Side }
+import ./grid { Grid, has_pixel }
 import ./tiles
 
 must not panic
@@ -53,12 +54,61 @@ pub spec fn under(strips: [Strip], width: Side, x: Int, y: Int) -> (Int, Int) {
 
 // Returns where a tile's first pixel is on the blank. It means nothing for a tile that's off the
 // scan.
-pub spec fn corner(strips: [Strip], width: Side, column: Int, strip: Int) -> (Int, Int) {
+pub spec fn corner(
+  strips: [Strip],
+  width: Side,
+  column: Int,
+  strip: Int,
+) -> (Coordinate, Coordinate) {
   opaque
 
   columns = bitmap.columns_for(width)
   if not (0 <= column < columns and 0 <= strip < min(strips.size, 2048)) { return (0, 0) }
   strips[strip].source(column, strip * strip_rows, columns)
+}
+
+// The picture as it lies on a scan of this size.
+pub spec fn laid(picture: Bitmap, strips: [Strip], width: Side, height: Side) -> Grid {
+  opaque
+
+  claim result.height == height and result.columns.size == bitmap.columns_for(width)
+  claim every column in 0..bitmap.columns_for(width) {
+    every y in 0..height {
+      result.word(column, y) == laid_word(picture, strips, width, column, y)
+    }
+  }
+
+  Grid {
+    height,
+    columns: range_list(0, bitmap.columns_for(width))
+      .map(column => range_list(0, height).map(y => laid_word(picture, strips, width, column, y))),
+  }
+}
+
+pub spec fn laid_word(picture: Bitmap, strips: [Strip], width: Side, column: Int, y: Int) -> u64 {
+  if not (0 <= column < bitmap.columns_for(width)) { return 0 }
+  (left, top) = corner(strips, width, column, y / strip_rows)
+  picture.window(left, top + y % strip_rows) & bitmap.column_mask(width, column)
+}
+
+// Each pixel of the scan has the blank's pixel that's under it, and there's no print off the scan.
+pub proof fn print_is_under(
+  picture: Bitmap,
+  strips: [Strip],
+  width: Side,
+  height: Side,
+  x: Int,
+  y: Int,
+) {
+  spec at = under(strips, width, x, y)
+  claim laid(picture, strips, width, height).is_ink(x, y)
+    == (0 <= x < width and 0 <= y < height and picture.is_ink(at.0, at.1))
+
+  if 0 <= x < 64 * bitmap.columns_for(width) and 0 <= y < height {
+    (left, top) = corner(strips, width, x / 64, y / strip_rows)
+    bitmap.window_has_pixels(picture, left, top + y % strip_rows, x % 64)
+    bitmap.mask_has_pixels(width, x / 64, x % 64)
+  }
 }
 
 // Fills `words` with one column of the picture as it lies on a scan that's this wide.
@@ -71,13 +121,23 @@ pub simd fn place_column(
 ) {
   require 1 <= words.size <= bitmap.max_side, strips.size == strips_for(words.size)
   require 0 <= column < bitmap.columns_for(width)
+  claim every y in 0..words.size { words[y] == laid_word(picture, strips, width, column, y) }
 
   columns = bitmap.columns_for(width)
   inside = bitmap.column_mask(width, column)
   for i, strip in strips {
+    invariant every y in 0..min(i * strip_rows, words.size) {
+      words[y] == laid_word(picture, strips, width, column, y)
+    }
+
     top = i * strip_rows
     (x, y) = strip.source(column, top, columns)
     tile = tiles.at(picture, x, y)
+    prove (x, y) == corner(strips, width, column, i)
+    prove every row in top..top + strip_rows {
+      tile[row - top] & inside == laid_word(picture, strips, width, column, row)
+    }
+
     if top + strip_rows <= words.size {
       edit rows = words[top..top + strip_rows]
       for k in 0..strip_rows { rows[k] = tile[k] & inside }

@@ -138,6 +138,8 @@ pub inline fn union(tile: [u64]) -> u64 {
 
 // Returns the tile whose first pixel is at (x, y). What's outside the picture is white.
 pub inline fn at(picture: Bitmap, x: Coordinate, y: Coordinate) -> Tile {
+  claim every k in 0..tile_rows { result[k] == picture.window(x, y + k) }
+
   if not (0 <= y <= picture.height - tile_rows) { return at_edge(picture, x, y) }
 
   shift = x & 63
@@ -151,6 +153,7 @@ pub inline fn at(picture: Bitmap, x: Coordinate, y: Coordinate) -> Tile {
 inline fn rows_of(picture: Bitmap, column: Int, top: Int) -> [u64] {
   require 0 <= top <= picture.height - tile_rows
   claim result.size == tile_rows
+  claim every k in 0..tile_rows { result[k] == picture.word(column, top + k) }
 
   if 0 <= column < picture.columns() {
     picture.column(column)[top..top + tile_rows]
