@@ -34,6 +34,7 @@ pub fn Bitmap.white(width: Side, height: Side) -> Bitmap {
 
 pub fn white_words(width: Side, height: Side) -> List<u64> {
   claim result.size == columns_for(width) * height
+  claim every word in result { word == 0 }
 
   List.filled(columns_for(width) * height, u64(0))
 }
@@ -42,6 +43,10 @@ pub fn white_words(width: Side, height: Side) -> List<u64> {
 pub inline fn Bitmap.of_words(width: Side, height: Side, take words: List<u64>) -> Bitmap {
   require words.size == columns_for(width) * height
   claim result.width == width and result.height == height
+  claim every i in 0..words.size {
+    result.words[i]
+      == if i < words.size - height { words[i] } else { words[i] & last_word_mask(width) }
+  }
 
   inside = last_word_mask(width)
   for i in words.size - height..words.size { words[i] &= inside }

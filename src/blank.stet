@@ -1,5 +1,6 @@
 // A printed form with nothing written on it.
 import sha256
+import ./bitmap { Bitmap }
 import ./packed { Packed }
 import ./pbm
 
@@ -12,9 +13,12 @@ pub type Blank {
   pub readonly print: Packed,
   pub readonly edition: Edition,
 }
-  claim @edition == sha256.sha256(pbm.format(@print.unpack()))
+  claim @edition == sha256.sha256(pbm.format(@print.original))
 
-pub fn Blank.new(take name: Text, take print: Packed) -> Blank {
-  edition = sha256.sha256(pbm.format(print.unpack()))
-  Blank { name, print, edition }
+pub fn Blank.new(take name: Text, picture: Bitmap) -> Blank {
+  // The picture that was read is the one that's hashed, and the one that's laid under pages.
+  claim result.edition == sha256.sha256(pbm.format(picture))
+  claim result.print.unpack() == picture
+
+  Blank { name, print: Packed(picture), edition: sha256.sha256(pbm.format(picture)) }
 }

@@ -2,7 +2,6 @@ import codec as encodings
 import random
 import sha256
 import ./answer_boxes { AnswerBox }
-import ./packed { Packed }
 import ./pbm
 import ./pictures { Height, Speckle, Width, has_ink_near }
 import ./plain/codec as plain
@@ -87,14 +86,14 @@ test "odd pictures and odd blanks keep their boxes" (
   print = printed.picture(width, height)
   scan = written_on(print, written.picture(width, height))
   everywhere = AnswerBox { left: 0, top: 0, width: width.pixels, height }
-  expect round_trip(scan, [Form(Blank("odd", Packed(print)), [everywhere])], 2) == scan
+  expect round_trip(scan, [Form(Blank("odd", print), [everywhere])], 2) == scan
 }
 
 test "a box at the blank's very edge is kept, even if a strip is a pixel off" {
   print = Speckle { density: :half, seed: 16 }.picture(:over_a_word, 57)
   scan = written_on(print, Speckle { density: :half, seed: 0 }.picture(:over_a_word, 57))
   everywhere = AnswerBox { left: 0, top: 0, width: 65, height: 57 }
-  expect round_trip(scan, [Form(Blank("odd", Packed(print)), [everywhere])], 2) == scan
+  expect round_trip(scan, [Form(Blank("odd", print), [everywhere])], 2) == scan
 }
 
 test "of two forms that look alike, the boxes of both are kept" {
@@ -122,11 +121,11 @@ test "a blank that differs by one pixel is refused, and one that's only renamed 
   page = encode(filled_scan(editions[0], scanner_for(1), 1), [form], 2)
   changed = Blank(
     "p1-2026",
-    Packed(Bitmap.by_pixels(600, 720, (x, y) => print.is_ink(x, y) or (x, y) == (599, 719))),
+    Bitmap.by_pixels(600, 720, (x, y) => print.is_ink(x, y) or (x, y) == (599, 719)),
   )
   expect decode(page, [changed]) fails EditionMissing { name: "p1-2026", has_namesake: true }
   expect decode(page, []) fails EditionMissing { name: "p1-2026", has_namesake: false }
-  expect decode(page, [changed, Blank("old", Packed(print))]) == decode(page, [form.blank])
+  expect decode(page, [changed, Blank("old", print)]) == decode(page, [form.blank])
 }
 
 test "marks of the wrong length are refused" {
@@ -174,7 +173,7 @@ const version1_page: [u8] = embed "version1/page.marks"
 // If this fails, a change has made the pages that people have already stored unreadable. Don't
 // make the sample again. Give the new format a new version, and go on reading this one.
 test "a page that the first version stored is still rebuilt" {
-  page = decode(stored.parse(version1_page), [Blank("blank", Packed(pbm.parse(version1_blank)))])
+  page = decode(stored.parse(version1_page), [Blank("blank", pbm.parse(version1_blank))])
   expect encodings.hex(sha256.sha256(page))
     == "899e9c514e9cb76492e9805f0436df35592006f4dd9fb6ae5cd442241879957b"
 }
@@ -213,6 +212,6 @@ test "odd pictures and odd blanks are stored as the plain version stores them" (
     height: height.ceil_div(3),
   }
 
-  forms = [Form(Blank("odd", Packed(print)), [corner]), Form(Blank("reprint", Packed(reprint)), [])]
+  forms = [Form(Blank("odd", print), [corner]), Form(Blank("reprint", reprint), [])]
   expect_plain_file(print.xor(changed.picture(width, height)), forms, tolerance)
 }

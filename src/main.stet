@@ -10,7 +10,6 @@ import ./bitmap { Bitmap }
 import ./blank { Blank }
 import ./codec
 import ./marks { Tolerance }
-import ./packed { Packed }
 import ./pbm
 import ./recognition { Form }
 import ./samples/canvas
@@ -101,9 +100,9 @@ fn blank_names(folder: Path) -> List<Text> {
 }
 
 fn load_blank(folder: Path, name: Str) -> Blank {
-  print = Packed(read_picture("{folder}/{name}.pbm") catch pbm.Invalid(e) {
+  print = read_picture("{folder}/{name}.pbm") catch pbm.Invalid(e) {
     fail BadBlank { file_name: "{name}.pbm", problem: "{e}" }
-  })
+  }
 
   Blank(name, print)
 }

@@ -1,6 +1,5 @@
 // A small office for tests: its forms, and filled-in scans whose truth is known.
 import random
-import ./packed { Packed }
 import ./bitmap { Bitmap }
 import ./blank { Blank }
 import ./recognition { Form }
@@ -13,7 +12,7 @@ pub const paper = Paper { width: 300, height: 360, scale: 2 }
 
 pub fn form_of(edition: Edition) -> Form {
   drawn = edition.draw(paper)
-  Form(Blank(edition.name(), Packed(drawn.sheet.picture())), drawn.boxes())
+  Form(Blank(edition.name(), drawn.sheet.picture()), drawn.boxes())
 }
 
 // These are p1-2026, p2-2026, p3-2026 and p1-2028.

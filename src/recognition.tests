@@ -1,5 +1,4 @@
 import random
-import ./packed { Packed }
 import ./pictures { Height, Speckle, Width }
 import ./post { all_forms, editions, filled_scan, form_of, paper, scanner_for }
 import ./samples/filling
@@ -51,7 +50,7 @@ test "a letter, an unknown form and an upside-down page match nothing" {
 
 test "a white page and a black page match nothing, not even an empty blank" {
   is_black = each(false, true)
-  forms = [form_of(editions[0]), Form(Blank("empty", Packed(Bitmap.white(600, 720))), [])]
+  forms = [form_of(editions[0]), Form(Blank("empty", Bitmap.white(600, 720)), [])]
   expect best_name(Bitmap.by_pixels(600, 720, (_, _) => is_black), forms) is none
 }
 
