@@ -19,7 +19,7 @@
 - Distance is counted in steps up, down, left and right, so nothing is discarded that's further than the tolerance in a straight line.
 - The 3 pixels around each answer box are kept exactly too, and so is anything that lies off the blank's edge.
 - Differences within the tolerance plus 8 pixels of a mark are kept, so that a stroke has no gap where it crosses the print.
-- If the paper seems to have slipped, the page is stored over its blank with no tolerance, since the boxes may not be where the strips put them. That's when a strip of 32 rows lies more than 3 pixels from the one above it, or when over a tenth of its print, and over 16 pixels, has no ink within 2 pixels. So correction fluid on the print can also make a page exact, and larger.
+- When the paper slips, the boxes may not be where the strips of 32 rows put them. So where a strip lies more than 2 pixels from the one above it, both are kept exactly. And if over a tenth of any strip's print, and over 16 pixels, has no ink within 2 pixels, the whole page is stored over its blank with no tolerance. So correction fluid on the print can also make a page exact, and larger.
 - If several blanks fit, the one with the fewest differing pixels is used, and the answer boxes of them all are kept. Where a close runner-up's print differs from the winner's, the scan is kept too. So noise can make a page's report name the wrong edition, but it doesn't change the words on the page.
 - A scan can be turned by about 2 degrees, shifted by a thirty-second of its longer side, and differ from its blank's size by an eighth. Much beyond that, it's stored whole.
 - A blank with no ink matches nothing.

@@ -25,8 +25,8 @@ pub fn encode(scan: Bitmap, forms: [Form], tolerance: Tolerance) -> Stored {
   chosen = forms[best.form].blank
   underlay = Underlay { edition: chosen.edition, name: chosen.name, strips: best.strips }
 
-  // If the paper slipped, the boxes and the print may not be where the strips put them.
-  allowed = if best.is_steady() { tolerance } else { 0 }
+  // If the strips have lost track of the paper, the boxes may not be where they put them.
+  allowed = if best.is_any_strip_astray { 0 } else { tolerance }
   Stored { width, height, underlay, coded_marks: encode_marks(scan, matches, allowed) }
 }
 

@@ -2,26 +2,32 @@
 //
 // Two editions can look so alike that the wrong one is picked, and that mustn't lose an answer or
 // change a word. So this leaves out the boxes of every form that fits, and wherever a close
-// runner-up's print isn't the winner's.
+// runner-up's print isn't the winner's. It also leaves out the strips in which the paper may have
+// slipped, since part of such a strip is out of place.
 import ./answer_boxes { AnswerBox }
 import ./bitmap { Coordinate, Side }
 import ./grid { has_pixel }
 import ./nearness
-import ./placement { strip_rows }
+import ./placement { Strip, strip_rows }
 import ./recognition { Match }
 import ./tiles { Ring, Tile }
 
 // How far around a pixel that two blanks disagree on the scan is kept.
 const dispute_margin = 4
 
+// Skew, stretch and rounding seldom move a strip by more pixels than this from the one above it.
+const max_jump = 2
+
 type Place = Int where -1 <= it < 1024
 
-// `disputed` has the pixels where any of the close runners-up differs from the winner.
+// `disputed` has the pixels where any of the close runners-up differs from the winner, and
+// `slipped` says which strips jump from the one above or below.
 pub type Discardable {
   pub readonly matches: [Match],
   pub readonly width: Side,
   pub readonly column: Place,
   disputed: Ring?,
+  slipped: List<Bool>,
   sheets: List<Sheet>,
 }
   claim @column < 0
@@ -77,17 +83,23 @@ fn Sheet.new(each: Match, width: Side, column: Int) -> Sheet {
 pub fn Discardable.new(matches: [Match], width: Side, height: Side) -> Discardable {
   claim identical(result.matches, matches) and result.width == width and result.column == -1
 
+  strips = matches[0].strips
   is_close = matches[1..].any(rival => rival.is_close_behind(matches[0]))
   var discardable = Discardable {
     matches,
     width,
     column: -1,
     disputed: if is_close { Ring(height, 3) } else { none },
+    slipped: List.filled_by(strips.size, i => is_jump(strips, i) or is_jump(strips, i + 1)),
     sheets: [],
   }
 
   discardable.load_dispute(0)
   discardable
+}
+
+fn is_jump(strips: [Strip], i: Int) -> Bool {
+  0 < i < strips.size and strips[i].distance_from(strips[i - 1]) > max_jump
 }
 
 pub fn Discardable.next_column(edit self) {
@@ -126,6 +138,7 @@ pub inline fn Discardable.tile(self, top: Int) -> Tile {
     }
   }
 
+  if @slipped.get(top / strip_rows) == true { return tiles.white }
   var tile = [u64.max_value(); strip_rows]
   for done, sheet in @sheets {
     invariant if @column >= 0 and top >= 0 and top % strip_rows == 0 {

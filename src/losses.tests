@@ -86,15 +86,20 @@ test "a page that slips loses nothing in a box or away from the print" (
   _ = checked_round_trip(tone, most_slip, seed, tolerance)
 }
 
-// Each of these once lost pixels in a box, or far from the print.
-test "a page whose strips jump, or don't follow a slip, comes back exactly" {
+// Each page in the next tests once lost pixels in a box, or far from the print.
+test "a page whose strips don't follow a slip comes back exactly" {
   (tone, most_slip, seed, tolerance) = each(
     (Tone.dark, 12, 22, 2),
-    (Tone.dark, 5, 11, 8),
     (Tone.thin, 8, 19, 8),
     (Tone.patchy, 5, 9, 4),
     (Tone.true_to_life, 12, 52, 32),
   )
   expect checked_round_trip(tone, most_slip, seed, tolerance)
     == Outcome { is_recognized: true, lost: 0 }
+}
+
+test "a page whose strips jump keeps its boxes, and loses its noise elsewhere" {
+  (most_slip, seed) = each((3, 20), (4, 118), (5, 11), (14, 261), (14, 311))
+  outcome = checked_round_trip(:dark, most_slip, seed, each(8, 32))
+  expect outcome.is_recognized and outcome.lost > 1000
 }

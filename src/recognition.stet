@@ -49,16 +49,6 @@ pub fn Match.is_close_behind(self, best: Match) -> Bool {
   @differences - best.differences <= best.differences / 32
 }
 
-// Whether the strips can be trusted to say where the boxes are. When the paper slips, part of a
-// strip is out of place, and the strips below it either jump or stay out of place too.
-pub fn Match.is_steady(self) -> Bool {
-  not @is_any_strip_astray
-    and every i in 1..@strips.size { @strips[i].distance_from(@strips[i - 1]) <= max_jump }
-}
-
-// Skew, stretch and rounding move a strip by up to this many pixels from the one above it.
-const max_jump = 3
-
 // The shortlist is in order, so after this many forms that don't fit, the rest won't either.
 const max_misses = 3
 

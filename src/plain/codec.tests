@@ -5,7 +5,7 @@ import ../answer_boxes { AnswerBox }
 import ../bitmap { Bitmap, Side }
 import ./mark_coding
 import ./marks { Tolerance }
-import ../placement
+import ../placement { Strip }
 import ./recognition { Form, Match }
 import ../stored { Stored, Underlay }
 import ./growing { grown }
@@ -18,7 +18,7 @@ pub fn encode(scan: Bitmap, forms: [Form], tolerance: Tolerance) -> Stored {
     return Stored { width, height, underlay: none, coded_marks }
   }
 
-  allowed = if recognition.is_steady(scan, best.print, best.strips) { tolerance } else { 0 }
+  allowed = if recognition.is_any_strip_astray(scan, best.print) { 0 } else { tolerance }
   found = marks.find(scan, best.print, discardable(scan, matches, forms), allowed)
   chosen = forms[best.form].blank
   underlay = Underlay { edition: chosen.edition, name: chosen.name, strips: best.strips }
@@ -30,7 +30,8 @@ const dispute_margin = 4
 
 // Returns where noise may be discarded. Two editions can look so alike that the wrong one is
 // picked, and that mustn't lose an answer or change a word. So this leaves out the boxes of every
-// form that fits, and wherever a close runner-up's print isn't the winner's.
+// form that fits, and wherever a close runner-up's print isn't the winner's. It also leaves
+// out the two strips at each jump.
 fn discardable(scan: Bitmap, matches: [Match], forms: [Form]) -> Bitmap {
   var all =
     Bitmap.by_columns(scan.width, scan.height, (_, edit words) => words.fill(u64.max_value()))
@@ -46,7 +47,22 @@ fn discardable(scan: Bitmap, matches: [Match], forms: [Form]) -> Bitmap {
     all = all.without(grown(rival.print.xor(matches[0].print), dispute_margin))
   }
 
+  strips = matches[0].strips
+  for i in 1..strips.size {
+    if not is_jump(strips[i - 1], strips[i]) { continue }
+    all = all.masked(at => if i - 1 <= at % scan.height / 32 <= i { 0 } else { u64.max_value() })
+  }
+
   all
+}
+
+fn is_jump(above: Strip, below: Strip) -> Bool {
+  [
+    above.left.x - below.left.x,
+    above.left.y - below.left.y,
+    above.right.x - below.right.x,
+    above.right.y - below.right.y,
+  ].any(pixels => pixels.abs() > 2)
 }
 
 const margin = 3

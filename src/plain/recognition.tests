@@ -96,20 +96,6 @@ fn fits(scan: Bitmap, print: Bitmap, blank_ink: Int) -> Bool {
     and 4 * bitmap.shared_ink(around.words, scan.words) <= around.ink()
 }
 
-// Whether no strip jumps from the one above it, and each has its print on the scan.
-pub fn is_steady(scan: Bitmap, print: Bitmap, strips: [Strip]) -> Bool {
-  for i in 1..strips.size {
-    for (now, above) in [
-      (strips[i].left, strips[i - 1].left),
-      (strips[i].right, strips[i - 1].right),
-    ] {
-      if (now.x - above.x).abs() > 3 or (now.y - above.y).abs() > 3 { return false }
-    }
-  }
-
-  not is_any_strip_astray(scan, print)
-}
-
 pub fn is_any_strip_astray(scan: Bitmap, print: Bitmap) -> Bool {
   missing = print.without(grown(scan, slack))
   for strip in 0..placement.strips_for(scan.height) {
