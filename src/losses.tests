@@ -45,7 +45,7 @@ fn checked_round_trip(tone: Tone, most_slip: Int, seed: Int, tolerance: Toleranc
 
       // Strips move by whole pixels, so the lined-up print can be a pixel off each way.
       expect has_ink_near(true_print, x, y, tolerance + 2)
-      expect has_ink_near(scan, x, y, tolerance)
+      expect has_ink_near(scan, x, y, min(tolerance, 2))
     }
   }
 
@@ -102,4 +102,11 @@ test "a page whose strips jump keeps its boxes, and loses its noise elsewhere" {
   (most_slip, seed) = each((3, 20), (4, 118), (5, 11), (14, 261), (14, 311))
   outcome = checked_round_trip(:dark, most_slip, seed, each(8, 32))
   expect outcome.is_recognized and outcome.lost > 1000
+}
+
+test "a wide tolerance doesn't hide that part of a strip is out of place" {
+  (tone, most_slip, seed) =
+    each((Tone.dark, 4, 53), (Tone.dark, 14, 106), (Tone.true_to_life, 14, 106))
+  outcome = checked_round_trip(tone, most_slip, seed, each(5, 32))
+  expect outcome.is_recognized and outcome.lost > 0
 }

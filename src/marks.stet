@@ -12,9 +12,13 @@ pub type Tolerance = Int where 0 <= it <= 32
 // a signature would have a gap on both sides of each line that it crosses.
 const reach = 8
 
+// Print that's further than this from the scan's ink is missing, whatever the tolerance. It was
+// erased, or its strip is out of place, and then the boxes around it are too.
+const max_gap = 2
+
 // Whether a difference at this pixel of a column could be noise.
 pub spec fn hugs_ink(scan: Beside, print: Beside, x: Int, y: Int, tolerance: Int) -> Bool {
-  print.has_ink_near(x, y, tolerance) and scan.has_ink_near(x, y, tolerance)
+  print.has_ink_near(x, y, tolerance) and scan.has_ink_near(x, y, min(tolerance, 2))
 }
 
 // Whether the word has just the differences in this row that can't be noise.
@@ -51,7 +55,7 @@ inline fn clear_in(scan: Beside, print: Beside, top: Int, tolerance: Tolerance) 
   if tiles.union(differences) == 0 { return differences }
   near_print = tiles.both(differences, print.near(top, tolerance))
   if tiles.union(near_print) == 0 { return differences }
-  tiles.xor(differences, tiles.both(near_print, scan.near(top, tolerance)))
+  tiles.xor(differences, tiles.both(near_print, scan.near(top, min(tolerance, max_gap))))
 }
 
 // Nothing is made up, since each mark is a difference. And a difference is only lost if it may be

@@ -69,7 +69,7 @@ test "a stroke that crosses a line has no gaps" {
 
 test "print that was erased stays erased" {
   scan = drawn(["........", "........", "........", "##......", "##......", "........", "........"])
-  expect rebuilt(scan, line(), 2) == scan
+  expect rebuilt(scan, line(), each(2, 8, 32)) == scan
 }
 
 test "the allowed distance is the last that's discarded" {
@@ -98,7 +98,7 @@ test "only a difference outside the boxes that hugs both pictures' ink is ever l
     for x in 0..width.pixels {
       if page.is_ink(x, y) == scan.is_ink(x, y) { continue }
       expect page.is_ink(x, y) == print.is_ink(x, y) and outside_boxes.is_ink(x, y)
-      expect has_ink_near(print, x, y, tolerance) and has_ink_near(scan, x, y, tolerance)
+      expect has_ink_near(print, x, y, tolerance) and has_ink_near(scan, x, y, min(tolerance, 2))
     }
   }
 }

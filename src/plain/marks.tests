@@ -15,7 +15,7 @@ pub fn find(scan: Bitmap, print: Bitmap, outside_boxes: Bitmap, tolerance: Toler
   require scan.width == outside_boxes.width, scan.height == outside_boxes.height
 
   differences = scan.xor(print)
-  (near_print, near_ink) = (grown(print, tolerance), grown(scan, tolerance))
+  (near_print, near_ink) = (grown(print, tolerance), grown(scan, min(tolerance, 2)))
   clear = differences.masked(i => ~(near_print.words[i] & near_ink.words[i]))
 
   // Without the reach, a signature would have a gap on both sides of each line that it crosses.
