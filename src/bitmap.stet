@@ -94,6 +94,21 @@ pub spec fn Bitmap.word(self, column: Int, y: Int) -> u64 {
   if 0 <= column < @columns() and 0 <= y < @height { @words[column * @height + y] } else { 0 }
 }
 
+pub spec fn Bitmap.grid(self) -> Grid {
+  opaque
+
+  claim result.height == @height and result.columns.size == @columns()
+  claim every column in 0..@columns() {
+    every y in 0..@height { result.word(column, y) == @word(column, y) }
+  }
+
+  Grid {
+    height: @height,
+    columns: range_list(0, @columns())
+      .map(column => range_list(0, @height).map(y => @word(column, y))),
+  }
+}
+
 // The 64 pixels that start at (x, y).
 pub spec fn Bitmap.window(self, x: Int, y: Int) -> u64 {
   joined(@word(x >> 6, y), @word((x >> 6) + 1, y), x & 63)

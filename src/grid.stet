@@ -14,6 +14,21 @@ pub spec fn Grid.word(self, column: Int, y: Int) -> u64 {
   }
 }
 
+pub spec fn Grid.column(self, column: Int) -> List<u64> {
+  opaque
+
+  claim result.size == max(@height, 0) and every y in 0..@height { result[y] == @word(column, y) }
+
+  range_list(0, @height).map(y => @word(column, y))
+}
+
+pub spec fn white(height: Int) -> Grid { Grid { height, columns: [] } }
+
+// One word of a column, or white if it's above or below.
+pub spec fn row(words: [u64], y: Int) -> u64 {
+  if 0 <= y < words.size { words[y] } else { 0 }
+}
+
 pub spec fn Grid.is_ink(self, x: Int, y: Int) -> Bool {
   x >= 0 and has_pixel(@word(x / 64, y), x % 64)
 }

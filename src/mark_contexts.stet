@@ -3,6 +3,7 @@
 //
 // Stored pages depend on which pixels each context looks at, but not on the order of its bits. The
 // low bits are those that depend on what was coded just before, which the decoder adds as it goes.
+import ./grid { row }
 import ./range_coder { Context, Decision }
 import ./tiles { Column, Tile, tile_rows }
 
@@ -24,18 +25,54 @@ pub data Layers {
     and print_left.height == marks.height
     and print.height == marks.height
 
+// The same four columns, as the claims see them.
+pub spec data Band {
+  marks_left: List<u64>,
+  marks: List<u64>,
+  print_left: List<u64>,
+  print: List<u64>,
+}
+
+pub spec fn Layers.band(self) -> Band {
+  Band {
+    marks_left: @marks_left.words(),
+    marks: @marks.words(),
+    print_left: @print_left.words(),
+    print: @print.words(),
+  }
+}
+
+pub spec fn tile_context(marks_left: [u64], top: Int, is_above_marked: Bool) -> Context {
+  is_left_clean = every k in 0..tile_rows { row(marks_left, top + k) & 0xf == 0 }
+  tile_contexts + u32(is_above_marked) + 2 * u32(not is_left_clean)
+}
+
 pub inline fn Layers.tile_context(self, top: Int, is_above_marked: Bool) -> Context {
   require 0 <= top < @marks.height
+  claim result == tile_context(@marks_left.words(), top, is_above_marked)
 
   tile_contexts + u32(is_above_marked) + 2 * u32(tiles.union(@marks_left.tile(top)) & 0xf != 0)
 }
 
 inline fn edges(above: u64, print: u64, below: u64) -> u64 { (print ^ above) | (print ^ below) }
 
+pub spec fn Band.fixed_word_context(self, y: Int) -> u32 {
+  4 * u32(row(@marks_left, y) & 1)
+    + 8 * u32(edges(row(@print, y - 1), row(@print, y), row(@print, y + 1)) != 0)
+}
+
+pub spec fn Band.word_context(self, y: Int) -> Context {
+  word_contexts
+    + @fixed_word_context(y)
+    + 2 * u32(row(@marks, y - 2) != 0)
+    + u32(row(@marks, y - 1) != 0)
+}
+
 // For each word, 4 if the pixel before it is marked, and 8 if the print has a level edge there. The
 // rest of its context is 1 if the word above is marked, and 2 if the one above that is.
 pub inline fn Layers.fixed_word_contexts(self, top: Int) -> Tile {
   require 0 <= top < @marks.height
+  claim every k in 0..tile_rows { result[k] == @band().fixed_word_context(top + k) }
 
   left = @marks_left.tile(top)
   (above, print, below) = (@print.tile(top - 1), @print.tile(top), @print.tile(top + 1))
@@ -50,6 +87,10 @@ pub inline fn Layers.fixed_word_contexts(self, top: Int) -> Tile {
 // Each word's decision, counted from the first that's for a word.
 pub inline fn Layers.word_decisions(self, top: Int) -> Tile {
   require 0 <= top < @marks.height
+  claim every k in 0..tile_rows {
+    result[k]
+      == 2 * (@band().word_context(top + k) - word_contexts) + u32(@marks.word(top + k) != 0)
+  }
 
   (two_above, above, marks) = (@marks.tile(top - 2), @marks.tile(top - 1), @marks.tile(top))
   var decisions = @fixed_word_contexts(top)
@@ -93,8 +134,23 @@ pub data Surroundings {
   print_below: u64,
 }
 
+pub spec fn Band.surroundings(self, y: Int) -> Surroundings {
+  opaque
+
+  Surroundings {
+    marks_two_above: Row { left: row(@marks_left, y - 2), word: row(@marks, y - 2) },
+    marks_above: Row { left: row(@marks_left, y - 1), word: row(@marks, y - 1) },
+    marks: Row { left: row(@marks_left, y), word: row(@marks, y) },
+    print_two_above: Row { left: row(@print_left, y - 2), word: row(@print, y - 2) },
+    print_above: Row { left: row(@print_left, y - 1), word: row(@print, y - 1) },
+    print: Row { left: row(@print_left, y), word: row(@print, y) },
+    print_below: row(@print, y + 1),
+  }
+}
+
 pub inline fn Layers.surroundings(self, y: Int) -> Surroundings {
   require 0 <= y < @marks.height + tile_rows
+  claim result == @band().surroundings(y)
 
   Surroundings {
     marks_two_above: Row { left: @marks_left.at(y - 2), word: @marks.at(y - 2) },
@@ -137,16 +193,21 @@ pub inline fn Surroundings.byte_decisions(self) -> u64 {
 // A patch has all the pixels that a byte's decisions look at. From its low end, that's 10 of the
 // page that end with the byte, 12 of the row above, 10 of the row above that, 10 of the print, and
 // 8 each of the print above and below.
-pub inline fn Surroundings.patches(self) -> [u64; 8] {
-  var patches = [u64(0); 8]
-  for byte in 0..8 {
-    patches[byte] = @print.flipped_by(@marks).around(byte) >> 2
-      | @print_above.flipped_by(@marks_above).around(byte) <<% 10
-      | (@print_two_above.flipped_by(@marks_two_above).around(byte) & 0x7fe) <<% 21
-      | (@print.around(byte) & 0x7fe) <<% 31 | ((@print_above.word <<% (8 * byte)) >> 56) <<% 42
-      | ((@print_below <<% (8 * byte)) >> 56) <<% 50
-  }
+pub inline fn Surroundings.patch(self, byte: Int) -> u64 {
+  require 0 <= byte < 8
 
+  @print.flipped_by(@marks).around(byte) >> 2
+    | @print_above.flipped_by(@marks_above).around(byte) <<% 10
+    | (@print_two_above.flipped_by(@marks_two_above).around(byte) & 0x7fe) <<% 21
+    | (@print.around(byte) & 0x7fe) <<% 31 | ((@print_above.word <<% (8 * byte)) >> 56) <<% 42
+    | ((@print_below <<% (8 * byte)) >> 56) <<% 50
+}
+
+pub inline fn Surroundings.patches(self) -> [u64; 8] {
+  claim every byte in 0..8 { result[byte] == @patch(byte) }
+
+  var patches = [u64(0); 8]
+  for byte in 0..8 { patches[byte] = @patch(byte) }
   patches
 }
 

@@ -2,6 +2,8 @@
 // cache, and white tiles can be skipped.
 import ./bitmap { Bitmap, Coordinate, Shift, Side }
 
+import ./grid
+
 // A tile is one word wide and this many rows high.
 pub const tile_rows = 32
 
@@ -18,10 +20,10 @@ pub type Column { pub readonly height: Side, padded: List<u64> }
   where padded.size == margin + height + margin + tile_rows
   claim every i in 0..@padded.size { margin <= i < margin + @height or @padded[i] == 0 }
 
+pub spec fn Column.words(self) -> List<u64> { @padded[margin..margin + @height] }
+
 // Everything above and below a column is white.
-pub spec fn Column.word(self, y: Int) -> u64 {
-  if 0 <= y < @height { @padded[margin + y] } else { 0 }
-}
+pub spec fn Column.word(self, y: Int) -> u64 { grid.row(@words(), y) }
 
 pub fn Column.white(height: Side) -> Column {
   claim result.height == height
@@ -34,12 +36,14 @@ pub inline fn Column.rows(self) -> edit [u64] { @padded[margin..margin + @height
 
 pub inline fn Column.at(self, y: Int) -> u64 {
   require -margin <= y < @height + margin + tile_rows
+  claim result == @word(y)
 
   @padded[margin + y]
 }
 
 pub inline fn Column.set(edit self, y: Int, word: u64) {
   require 0 <= y < @height
+  claim @height == old @height and @words() == (old self).words().with_item_at(y, word)
 
   @padded[margin + y] = word
 }
@@ -130,6 +134,7 @@ pub inline fn without(a: [u64], b: [u64]) -> Tile {
 pub inline fn union(tile: [u64]) -> u64 {
   require tile.size == tile_rows
   claim (result == 0) == every k in 0..tile_rows { tile[k] == 0 }
+  claim (result & 0xf == 0) == every k in 0..tile_rows { tile[k] & 0xf == 0 }
 
   var all = u64(0)
   for k in 0..tile_rows { all |= tile[k] }
