@@ -128,6 +128,11 @@ pub proof fn word_has_pixels(picture: Bitmap, column: Int, y: Int, i: Int) {
   }
 }
 
+pub proof fn word_is_inside(picture: Bitmap, column: Int, y: Int) {
+  require 0 <= column < picture.columns()
+  claim picture.word(column, y) & ~column_mask(picture.width, column) == 0
+}
+
 pub proof fn mask_has_pixels(width: Side, column: Int, i: Int) {
   require 0 <= i < 64, 0 <= column < columns_for(width)
   claim has_pixel(column_mask(width, column), i) == (64 * column + i < width)

@@ -1,5 +1,8 @@
 // Reads and writes PBM, the black-and-white format of Netpbm.
+part proofs/pbm
+
 import ./bitmap { Bitmap, Side }
+import ./grid { Grid }
 
 must not panic
 
@@ -154,46 +157,153 @@ fn parse_plain(width: Side, height: Side, text: [u8]) -> Bitmap fails Invalid {
   Bitmap.by_pixels(width, height, (x, y) => pixels[y * width + x])
 }
 
+// The binary form of a picture of this size.
+pub spec fn file_of(width: Side, height: Side, picture: Grid) -> List<u8> {
+  opaque
+
+  step = row_size(width)
+  header(width, height)
+    + range_list(0, step * height).map(i => byte_at(picture, i % step, i / step))
+}
+
+spec fn header(width: Side, height: Side) -> [u8] { "P4\n{width} {height}\n".bytes }
+
+// Eight pixels of a row, with the leftmost in the highest bit.
+spec fn byte_at(picture: Grid, across: Int, y: Int) -> u8 {
+  byte_in(picture.word(across / 8, y), across % 8)
+}
+
+spec fn byte_in(word: u64, i: Int) -> u8 {
+  if 0 <= i < 8 { u8.wrap(word >> (56 - 8 * i)) } else { 0 }
+}
+
 // A binary PBM file that's being filled in. A row's last word may reach past the row, so the file
 // has some spare bytes at its end.
 pub type Draft { pub readonly width: Side, pub readonly height: Side, start: Size, file: List<u8> }
   where file.size == start + row_size(width) * height + 8
+  claim @file[..@start] == header(@width, @height)
+
+// Whether the file has these pixels where the word at this column and row goes.
+pub spec fn Draft.has(self, column: Int, y: Int, word: u64) -> Bool {
+  opaque
+
+  every i in 0..8 {
+    8 * column + i >= row_size(@width) or @byte(8 * column + i, y) == byte_in(word, i)
+  }
+}
 
 pub fn Draft.white(width: Side, height: Side) -> Draft {
   claim result.width == width and result.height == height
+  claim every column in 0..bitmap.columns_for(width) {
+    every y in 0..height { result.has(column, y, 0) }
+  }
 
-  header = "P4\n{width} {height}\n"
-  var file = List.filled(header.size + row_size(width) * height + 8, u8(0))
-  file[..header.size].copy_from(header.bytes)
-  Draft { width, height, start: header.size, file }
+  start = "P4\n{width} {height}\n"
+  var file = List.filled(start.size + row_size(width) * height + 8, u8(0))
+  file[..start.size].copy_from(start.bytes)
+  Draft { width, height, start: start.size, file }
 }
 
 // Inks some of a column's words, from this row down. What's past the right edge has to be white.
 pub inline fn Draft.add(edit self, column: Int, top: Int, words: [u64]) {
   require 0 <= column < bitmap.columns_for(@width), 0 <= top <= @height - words.size
+  proved require every y in 0..words.size { words[y] & ~bitmap.column_mask(@width, column) == 0 }
+  claim @width == old @width and @height == old @height
+  claim every y in top..top + words.size {
+    if (old self).has(column, y, 0) { @has(column, y, words[y - top]) }
+  }
+
+  claim every other in 0..bitmap.columns_for(@width) {
+    every y in 0..@height {
+      every word: u64 {
+        if (old self).has(other, y, word)
+            and not (other == column and top <= y < top + words.size) {
+          @has(other, y, word)
+        }
+      }
+    }
+  }
 
   step = row_size(@width)
   first = @start + top * step + column * 8
+  spec (start, width, height) = (@start, @width, @height)
+  spec before = @file
   edit file = @file[..]
   for y, word in words {
-    file.store_be64(first + y * step, file.load_be64(first + y * step) | word)
+    invariant file[..start] == before[..start]
+    invariant is_inked(file, before, start, width, height, column, top, words[..y])
+
+    spec so_far = file
+    ink_word(edit file, first + y * step, word)
+    proof one_more_word(file, so_far, before, start, width, height, column, top, words[..y + 1])
   }
 }
 
+inline fn ink_word(edit file: [u8], at: Int, word: u64) {
+  require 0 <= at <= file.size - 8
+  claim every i in 0..file.size { file[i] == (old file)[i] | byte_in(word, i - at) }
+
+  had = file.load_be64(at)
+  proof loaded_bytes(file, at)
+  file.store_be64(at, had | word)
+  proof loaded_bytes(file, at)
+  prove every i in 0..8 { byte_in(had | word, i) == byte_in(had, i) | byte_in(word, i) }
+  prove every i in at..at + 8 { file[i] == byte_in(had | word, i - at) }
+}
+
 pub fn Draft.finish(take self) -> List<u8> {
+  claim every picture: Grid {
+    if @shows(picture) { result == file_of(@width, @height, picture) }
+  } by {
+    finished(self, picture)
+  }
+
   var file = take @file
   file.truncate(file.size - 8)
   file
 }
 
+pub spec fn Draft.shows(self, picture: Grid) -> Bool {
+  every column in 0..bitmap.columns_for(@width) {
+    every y in 0..@height { @has(column, y, picture.word(column, y)) }
+  }
+}
+
 // Writes the binary form.
 pub simd fn format(picture: Bitmap) -> List<u8> {
+  claim result == file_of(picture.width, picture.height, picture.grid())
+
   var draft = Draft.white(picture.width, picture.height)
   for top in 0..picture.height by block_rows {
+    invariant draft.width == picture.width and draft.height == picture.height
+    invariant every at in 0..picture.columns() {
+      every y in 0..picture.height {
+        draft.has(at, y, if y < top { picture.word(at, y) } else { 0 })
+      }
+    }
+
     for column in 0..picture.columns() {
+      invariant draft.width == picture.width and draft.height == picture.height
+      invariant every at in 0..picture.columns() {
+        every y in 0..picture.height {
+          draft.has(
+            at,
+            y,
+            if y < top or y < top + block_rows and at < column { picture.word(at, y) } else { 0 },
+          )
+        }
+      }
+
+      prove every y in 0..picture.height {
+        picture.word(column, y) & ~bitmap.column_mask(picture.width, column) == 0
+      } by {
+        bitmap.word_is_inside(picture, column, y)
+      }
+
       draft.add(column, top, picture.column(column)[top..min(top + block_rows, picture.height)])
     }
   }
 
+  prove draft.shows(picture.grid())
   draft.finish()
 }
