@@ -104,11 +104,8 @@ pub fn decode(page: Stored, blanks: [Blank]) -> List<u8> {
 fn rebuild(page: Stored, print: Bitmap?, strips: [Strip]) -> List<u8> {
   require print is none or strips.size == placement.strips_for(page.height)
 
-  mark_coding.decode(page.coded_marks, page.width, page.height, (column, edit rows) => {
-    if print is some(blank) {
-      placement.place_column(blank, strips, page.width, column, edit rows)
-    }
-  }) else fail stored.Unreadable.damaged
+  mark_coding.decode(page.coded_marks, page.width, page.height, print, strips)
+    else fail stored.Unreadable.damaged
 }
 
 fn blank_for(underlay: Underlay, blanks: [Blank]) -> read Blank {

@@ -8,12 +8,13 @@
 //
 // Stored pages depend on the order of this walk, and on every context. plain/mark_coding.tests
 // spells them out a bit at a time.
-part proofs/mark_coding
+part mark_decoding, proofs/mark_coding, proofs/mark_decoding
 
 import ./bitmap { Bitmap, Side }
 import ./grid { Grid, row }
 import ./mark_contexts { Band, Layers, Surroundings, byte_contexts, word_contexts }
 import ./pbm
+import ./placement { Strip }
 import ./range_coder { Decision, Decoder, Encoder, Model, decision_of }
 import ./tiles { Column, tile_rows }
 
@@ -39,6 +40,15 @@ pub spec fn decisions_for(marks: Grid, print: Grid, columns: Int) -> List<Decisi
 
   if columns <= 0 { return [] }
   decisions_for(marks, print, columns - 1) + tiles_from(band_at(marks, print, columns - 1), 0)
+}
+
+// Whether the input is what the encoder writes for these marks over this print.
+pub spec fn is_coding(input: [u8], marks: Grid, print: Grid, width: Side) -> Bool {
+  opaque
+
+  marks.height == print.height
+    and marks.columns.size == bitmap.columns_for(width)
+    and input == range_coder.coded(decisions_for(marks, print, bitmap.columns_for(width)))
 }
 
 // Lists each tile's decisions and then codes them, since neither loop then has much to branch on.
@@ -164,15 +174,16 @@ inline fn list_eight(edit decisions: [Decision], at: Int, decision: fn(Int) -> D
 }
 
 inline fn byte_decision(bytes: u64, i: Int) -> Decision {
+  require 0 <= i < 8
+
   (2 * byte_contexts) | u32((bytes >> (8 * i)) & 0xff)
 }
 
 // Codes a page that has no print under it, so that all of its ink is marks.
 pub fn encode_whole(page: Bitmap) -> List<u8> {
-  tested claim decode(result, page.width, page.height, (_, _) => {}) == pbm.format(page)
   spec all_ink = page.grid()
   spec no_print = grid.white(page.height)
-  claim result == range_coder.coded(decisions_for(all_ink, no_print, page.columns()))
+  claim is_coding(result, all_ink, no_print, page.width)
 
   var encoder = Encoder.new()
   var marks_left = Column.white(page.height), marks = Column.white(page.height)
@@ -191,120 +202,4 @@ pub fn encode_whole(page: Bitmap) -> List<u8> {
   }
 
   encoder.finish()
-}
-
-// Lays the marks over the print, and returns the page as a PBM file. `place_print` fills in a
-// column of the print, or leaves every column white. Returns none if the input isn't as long as the
-// marks that it describes.
-pub simd fn decode(
-  input: [u8],
-  width: Side,
-  height: Side,
-  place_print: fn(Int, edit [u64]),
-) -> List<u8>? {
-  var decoder = try Decoder.new(input), model = Model.new(), page = pbm.Draft.white(width, height)
-  var marks_left = Column.white(height), marks = Column.white(height)
-  var print_left = Column.white(height), print = Column.white(height)
-  for column in 0..bitmap.columns_for(width) {
-    swap(edit marks_left, edit marks)
-    swap(edit print_left, edit print)
-    marks.rows().fill(0)
-    place_print(column, edit print.rows())
-    read_column(edit decoder, edit model, marks_left, edit marks, print_left, print)
-    lay_over(marks, print, column, edit page)
-  }
-
-  if decoder.is_at_end() { page.finish() } else { none }
-}
-
-// Marks that no encoder wrote can be past the right edge, and are dropped.
-simd fn lay_over(marks: Column, print: Column, column: Int, edit page: pbm.Draft) {
-  require marks.height == page.height, print.height == page.height
-  require 0 <= column < bitmap.columns_for(page.width)
-
-  inside = [bitmap.column_mask(page.width, column); tile_rows]
-  for top in 0..page.height by tile_rows {
-    tile = tiles.both(tiles.xor(marks.tile(top), print.tile(top)), inside)
-    if tiles.union(tile) != 0 {
-      page.add(column, top, tile[..min(tile_rows, page.height - top)])
-    }
-  }
-}
-
-inline fn read_column(
-  edit decoder: Decoder,
-  edit model: Model,
-  marks_left: Column,
-  edit marks: Column,
-  print_left: Column,
-  print: Column,
-) {
-  var is_marked = false
-  for top in 0..marks.height by tile_rows {
-    layers = Layers { marks_left, marks, print_left, print }
-    is_marked = decoder.read(edit model, layers.tile_context(top, is_marked))
-    if not is_marked { continue }
-
-    beside = layers.fixed_word_contexts(top)
-    var above = u32(marks.at(top - 1) != 0) | u32(marks.at(top - 2) != 0) << 1
-    for k in 0..min(tile_rows, marks.height - top) {
-      is_word_marked = decoder.read(edit model, word_contexts + (u32(beside[k] & 12) | above))
-      above = (above & 1) << 1
-      if not is_word_marked { continue }
-
-      near = Layers { marks_left, marks, print_left, print }.surroundings(top + k)
-      word = read_word(edit decoder, edit model, near)
-      marks.set(top + k, word)
-      above |= u32(word != 0)
-    }
-  }
-}
-
-// `near` has no marks in the word yet, so those that contexts depend on are added as they're read.
-inline fn read_word(edit decoder: Decoder, edit model: Model, near: Surroundings) -> u64 {
-  patches = near.patches()
-  var contexts = near.fixed_byte_contexts().swap_bytes()
-  var marks = near.marks.left & 3, is_any_marked = false
-  for byte in 0..8 {
-    context = byte_contexts | u32(contexts & 0x7f) | u32(marks & 1) | u32(is_any_marked) << 1
-    contexts >>= 8
-    if not decoder.read(edit model, context) {
-      marks = marks <<% 8
-      continue
-    }
-
-    found = read_byte(edit decoder, edit model, patches[byte], if byte == 0 { 0 } else { marks })
-    marks = marks <<% 8 | found
-    is_any_marked = is_any_marked | (found != 0)
-  }
-
-  marks
-}
-
-// Returns a byte's marks. `earlier` ends with the marks to its left that the patch doesn't have.
-inline fn read_byte(edit decoder: Decoder, edit model: Model, patch: u64, earlier: u64) -> u64 {
-  var fixed = [u32(0); 8]
-  for pixel in 0..8 {
-    fixed[pixel] = (mark_contexts.pixel_decision(patch, pixel) >> 1) & 0x7ffc
-  }
-
-  var page = u32(((patch >> 8) ^ earlier) & 3)
-
-  // These are written out, since the end of a loop would be one more branch to guess.
-  page = read_pixel(edit decoder, edit model, fixed[0], page)
-  page = read_pixel(edit decoder, edit model, fixed[1], page)
-  page = read_pixel(edit decoder, edit model, fixed[2], page)
-  page = read_pixel(edit decoder, edit model, fixed[3], page)
-  page = read_pixel(edit decoder, edit model, fixed[4], page)
-  page = read_pixel(edit decoder, edit model, fixed[5], page)
-  page = read_pixel(edit decoder, edit model, fixed[6], page)
-  page = read_pixel(edit decoder, edit model, fixed[7], page)
-  (u64(page) ^ patch) & 0xff
-}
-
-// Returns the page's pixels so far, with one more at the end.
-inline fn read_pixel(edit decoder: Decoder, edit model: Model, fixed: u32, page: u32) -> u32 {
-  require fixed < 1 << 15
-
-  if decoder.read(edit model, fixed | (page & 3)) { page +% page +% 1 } else { page +% page }
 }

@@ -18,12 +18,8 @@ fn encode(marks: Bitmap, print: Bitmap) -> List<u8> {
 }
 
 fn decoded(input: [u8], print: Bitmap) -> Bitmap? {
-  file = try decode(
-    input,
-    print.width,
-    print.height,
-    (column, edit rows) => rows.copy_from(print.column(column)),
-  )
+  unmoved = List.filled(placement.strips_for(print.height), placement.shift_by(0, 0))
+  file = try decode(input, print.width, print.height, print, unmoved)
   page = pbm.parse(file) catch _ { panic("it isn't PBM") }
   expect pbm.format(page) == file
   page.xor(print)

@@ -95,6 +95,8 @@ pub inline fn Model.new() -> Model { Model { odds: List.filled(context_count, Od
 pub spec fn coded(decisions: [Decision]) -> [u8] {
   opaque
 
+  claim result.size >= 4
+
   state_after(decisions).output + big_endian_bytes(state_after(decisions).low, 4)
 }
 
@@ -184,6 +186,25 @@ pub spec fn gives(input: [u8], taken: [Decision], next: [Decision]) -> Bool {
     and gives(input, taken + [first], next[1..])
 }
 
+// Whether the decoder will read these decisions next.
+pub spec fn Decoder.awaits(self, model: Model, next: [Decision]) -> Bool {
+  @is_in_step(model) and gives(@input, @taken, next)
+}
+
+pub proof fn gives_both(input: [u8], taken: [Decision], first: [Decision], second: [Decision]) {
+  decreases first.size
+  claim gives(input, taken, first + second)
+    == (gives(input, taken, first) and gives(input, taken + first, second))
+
+  unfold gives(input, taken, first)
+  if first.size > 0 {
+    unfold gives(input, taken, first + second)
+    prove (first + second)[1..] == first[1..] + second
+    prove taken + [first[0]] + first[1..] == taken + first
+    gives_both(input, taken + [first[0]], first[1..], second)
+  }
+}
+
 // Decoding undoes encoding.
 pub proof fn reads_back(decisions: [Decision]) {
   claim gives(coded(decisions), [], decisions)
@@ -211,8 +232,9 @@ pub inline fn Decoder.new(input: [u8]) -> Decoder? {
 // This one branches on the bit, so that the processor can guess it and start on the next.
 pub inline fn Decoder.read(edit self, edit model: Model, context: Context) -> Bool {
   claim @input == old @input and @taken == old @taken + [decision_of(context, result)]
+  claim if (old self).is_in_step(old model) { @is_in_step(model) }
   claim if (old self).is_in_step(old model) {
-    @is_in_step(model) and gives(@input, old @taken, [decision_of(context, result)])
+    not gives(@input, old @taken, [decision_of(context, not result)])
   }
 
   spec before = state_after(@taken)
