@@ -1,7 +1,7 @@
 # Notes
 
 ## Open questions
-- **What is the allowed distance?** SPEC.md gives no number. It's 2 pixels unless `--tolerance` says otherwise. It's measured from the blank's ink as lined up with the scan, which can be a pixel or so off the ink on the paper.
+- **What is the allowed distance?** SPEC.md gives no number. It's 2 pixels unless `--tolerance` says otherwise. It's measured from the blank's ink as lined up with the scan, which can be a pixel or so each way off the ink on the paper, and one more if the print scans dark.
 - **Is missing ink a difference that hugs the print?** By the letter it always is, so a clause under correction fluid would be printed back in. We keep it out: missing print only counts as noise if the scan has ink within 2 pixels, or within the tolerance if that's less.
 - **Are the answer boxes part of an edition?** We say no. An edition is the blank's size and pixels, which are all that decoding uses, so mending a list of boxes doesn't lock anyone out of the pages that are already stored.
 - **What is "well enough"?** Nine tenths of the blank's ink has scanned ink within 2 pixels, and three quarters of the paper just around the print is clean. So an edition that isn't among the blanks is usually stored over one that is, and a change of wording that stays within the allowed distance is then lost as noise.
@@ -17,7 +17,7 @@
 
 ## Other rules
 - Distance is counted in steps up, down, left and right, so nothing is discarded that's further than the tolerance in a straight line.
-- The 3 pixels around each answer box are kept exactly too, and so is anything that lies off the blank's edge.
+- The 3 pixels around each answer box are kept exactly too, or one more than the tolerance if that's wider, and so is anything that lies off the blank's edge.
 - Differences within the tolerance plus 8 pixels of a mark are kept, so that a stroke has no gap where it crosses the print.
 - When the paper slips, the boxes may not be where the strips of 32 rows put them. So where a strip lies more than 2 pixels from the one above it, both are kept exactly. And if over a tenth of any strip's print, and over 16 pixels, has no ink within 2 pixels, the whole page is stored over its blank with no tolerance. So correction fluid on the print can also make a page exact, and larger.
 - If several blanks fit, the one with the fewest differing pixels is used, and the answer boxes of them all are kept. Where a close runner-up's print differs from the winner's, the scan is kept too. So noise can make a page's report name the wrong edition, but it doesn't change the words on the page.

@@ -49,26 +49,39 @@ pub fn format(boxes: [AnswerBox]) -> Text {
   text
 }
 
-// Strips move by whole pixels, so a placed box can be a little off the one on the paper. This many
-// more pixels on each side are treated as part of it.
-const margin = 3
+// How many more pixels on each side of a box are treated as part of it.
+pub type Margin = Int where 0 <= it <= 64
 
-// Whether a pixel of the blank is in a box, or within 3 pixels of one.
-pub spec fn is_boxed(boxes: [AnswerBox], x: Int, y: Int) -> Bool {
+// Whether a pixel of the blank is in a box or its margin.
+pub spec fn is_boxed(boxes: [AnswerBox], margin: Int, x: Int, y: Int) -> Bool {
   any box in boxes {
-    -3 <= x - box.left < box.width + 3 and -3 <= y - box.top < box.height + 3
+    -margin <= x - box.left < box.width + margin and -margin <= y - box.top < box.height + margin
   }
 }
 
 // Whether a pixel is on a blank of this size, and clear of its boxes.
-pub spec fn is_outside(boxes: [AnswerBox], width: Int, height: Int, x: Int, y: Int) -> Bool {
-  0 <= x < width and 0 <= y < height and not is_boxed(boxes, x, y)
+pub spec fn is_outside(
+  boxes: [AnswerBox],
+  margin: Int,
+  width: Int,
+  height: Int,
+  x: Int,
+  y: Int,
+) -> Bool {
+  0 <= x < width and 0 <= y < height and not is_boxed(boxes, margin, x, y)
 }
 
 // Returns the boxes that a tile could meet, if its left edge is anywhere from `least` to `most`.
-pub fn within_reach(boxes: [AnswerBox], least: Coordinate, most: Coordinate) -> List<AnswerBox> {
+pub fn within_reach(
+  boxes: [AnswerBox],
+  margin: Margin,
+  least: Coordinate,
+  most: Coordinate,
+) -> List<AnswerBox> {
   claim every x in least..most + 64 {
-    every y: Int { is_boxed(result, x, y) == is_boxed(boxes, x, y) }
+    every y: Int {
+      is_boxed(result, margin, x, y) == is_boxed(boxes, margin, x, y)
+    }
   }
 
   boxes.filter(box => box.left - margin < most + 64 and box.left + box.width + margin > least)
@@ -78,6 +91,7 @@ pub fn within_reach(boxes: [AnswerBox], least: Coordinate, most: Coordinate) -> 
 // margins. So whatever is off the blank's edge gets the same care as a box, which may end there.
 pub inline fn outside(
   boxes: [AnswerBox],
+  margin: Margin,
   width: Side,
   height: Side,
   x: Coordinate,
@@ -85,7 +99,7 @@ pub inline fn outside(
 ) -> Tile {
   claim every k in 0..tile_rows {
     every i in 0..64 {
-      has_pixel(result[k], i) == is_outside(boxes, width, height, x + i, y + k)
+      has_pixel(result[k], i) == is_outside(boxes, margin, width, height, x + i, y + k)
     }
   }
 
@@ -93,7 +107,7 @@ pub inline fn outside(
   for done, box in boxes {
     invariant every k in 0..tile_rows {
       every i in 0..64 {
-        has_pixel(tile[k], i) == is_outside(boxes[..done], width, height, x + i, y + k)
+        has_pixel(tile[k], i) == is_outside(boxes[..done], margin, width, height, x + i, y + k)
       }
     }
 

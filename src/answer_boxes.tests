@@ -20,6 +20,7 @@ test "the mask leaves out the boxes and their margins" (
   corners: List<(Place, Place, Extent, Extent)>,
   x: Corner,
   y: Corner,
+  margin: Margin,
 ) {
   boxes = corners.first_items(3)
     .map(((left, top, width, height)) => AnswerBox { left, top, width, height })
@@ -30,10 +31,12 @@ test "the mask leaves out the boxes and their margins" (
       0 <= at_x < 150
         and 0 <= at_y < 150
         and not boxes.any(
-          box => -3 <= at_x - box.left < box.width + 3 and -3 <= at_y - box.top < box.height + 3
+          box => -margin <= at_x - box.left < box.width + margin
+            and -margin <= at_y - box.top < box.height + margin
         )
     })
 
-    expect outside(within_reach(boxes, left, left), 150, 150, left, top)[..] == wanted.words
+    expect outside(within_reach(boxes, margin, left, left), margin, 150, 150, left, top)[..]
+      == wanted.words
   }
 }

@@ -36,7 +36,7 @@ fn encode_marks(scan: Bitmap, matches: [Match], tolerance: Tolerance) -> List<u8
   (width, height, best) = (scan.width, scan.height, matches[0])
   var ink = Ring(height, 3), print = Ring(height, 4), clear = Ring(height, 3)
   var found = Ring(height, 2)
-  var discardable = Discardable(matches, width, height), encoder = Encoder.new()
+  var discardable = Discardable(matches, width, height, tolerance), encoder = Encoder.new()
   for column in -2..scan.columns() {
     ink.load(scan, column + 2)
     recognition.lay_column(best.blank, best.strips, width, column + 2, edit print.rows(column + 2))

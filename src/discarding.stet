@@ -4,9 +4,10 @@
 // change a word. So this leaves out the boxes of every form that fits, and wherever a close
 // runner-up's print isn't the winner's. It also leaves out the strips in which the paper may have
 // slipped, since part of such a strip is out of place.
-import ./answer_boxes { AnswerBox }
+import ./answer_boxes { AnswerBox, Margin }
 import ./bitmap { Coordinate, Side }
 import ./grid { has_pixel }
+import ./marks { Tolerance }
 import ./nearness
 import ./placement { Strip, strip_rows }
 import ./recognition { Match }
@@ -14,6 +15,11 @@ import ./tiles { Ring, Tile }
 
 // How far around a pixel that two blanks disagree on the scan is kept.
 const dispute_margin = 4
+
+// Strips move by whole pixels, so a placed box can be a little off the one on the paper. And a
+// strip can be off by the whole tolerance before that shows as a mark, so a wide one widens the
+// margin.
+const least_margin = 3
 
 // Skew, stretch and rounding seldom move a strip by more pixels than this from the one above it.
 const max_jump = 2
@@ -24,6 +30,7 @@ type Place = Int where -1 <= it < 1024
 // `slipped` says which strips jump from the one above or below.
 pub type Discardable {
   pub readonly matches: [Match],
+  pub readonly margin: Margin,
   pub readonly width: Side,
   pub readonly column: Place,
   disputed: Ring?,
@@ -32,13 +39,15 @@ pub type Discardable {
 }
   claim @column < 0
     or @sheets.size == @matches.size
-      and every i in 0..@sheets.size { @sheets[i].is_of(@matches[i], @width, @column) }
+      and every i in 0..@sheets.size { @sheets[i].is_of(@matches[i], @margin, @width, @column) }
 
 // Whether a pixel of the scan lies on the blank of every match, and outside all of their boxes.
-pub spec fn is_unboxed(matches: [Match], width: Side, x: Int, y: Int) -> Bool {
+pub spec fn is_unboxed(matches: [Match], margin: Int, width: Side, x: Int, y: Int) -> Bool {
   every each in matches {
     (blank_x, blank_y) = placement.under(each.strips, width, x, y)
-    answer_boxes.is_outside(each.boxes, each.blank.width, each.blank.height, blank_x, blank_y)
+    answer_boxes.is_outside(
+      each.boxes, margin, each.blank.width, each.blank.height, blank_x, blank_y,
+    )
   }
 }
 
@@ -51,19 +60,20 @@ type Sheet {
   boxes: List<AnswerBox>,
 }
 
-spec fn Sheet.is_of(self, each: Match, width: Side, column: Int) -> Bool {
+spec fn Sheet.is_of(self, each: Match, margin: Margin, width: Side, column: Int) -> Bool {
   @width == each.blank.width and @height == each.blank.height and every i, corner in @corners {
     corner == placement.corner(each.strips, width, column, i)
       and every x in corner.0..corner.0 + 64 {
         every y: Int {
-          answer_boxes.is_boxed(@boxes, x, y) == answer_boxes.is_boxed(each.boxes, x, y)
+          answer_boxes.is_boxed(@boxes, margin, x, y)
+            == answer_boxes.is_boxed(each.boxes, margin, x, y)
         }
       }
   }
 }
 
-fn Sheet.new(each: Match, width: Side, column: Int) -> Sheet {
-  claim result.is_of(each, width, column)
+fn Sheet.new(each: Match, margin: Margin, width: Side, column: Int) -> Sheet {
+  claim result.is_of(each, margin, width, column)
 
   columns = bitmap.columns_for(width)
   corners =
@@ -75,18 +85,25 @@ fn Sheet.new(each: Match, width: Side, column: Int) -> Sheet {
     (least, most) = (min(least, x), max(most, x))
   }
 
-  boxes = answer_boxes.within_reach(each.boxes, least, most)
+  boxes = answer_boxes.within_reach(each.boxes, margin, least, most)
   Sheet { width: each.blank.width, height: each.blank.height, corners, boxes }
 }
 
 // The best match comes first. It starts just left of the page.
-pub fn Discardable.new(matches: [Match], width: Side, height: Side) -> Discardable {
+pub fn Discardable.new(
+  matches: [Match],
+  width: Side,
+  height: Side,
+  tolerance: Tolerance,
+) -> Discardable {
   claim identical(result.matches, matches) and result.width == width and result.column == -1
+  claim result.margin == max(tolerance + 1, 3)
 
   strips = matches[0].strips
   is_close = matches[1..].any(rival => rival.is_close_behind(matches[0]))
   var discardable = Discardable {
     matches,
+    margin: max(tolerance + 1, least_margin),
     width,
     column: -1,
     disputed: if is_close { Ring(height, 3) } else { none },
@@ -104,9 +121,10 @@ fn is_jump(strips: [Strip], i: Int) -> Bool {
 
 pub fn Discardable.next_column(edit self) {
   claim identical(@matches, old @matches) and @width == old @width and @column == old @column + 1
+  claim @margin == old @margin
 
   @load_dispute(@column + 2)
-  @sheets = @matches.map(each => Sheet(each, @width, @column + 1))
+  @sheets = @matches.map(each => Sheet(each, @margin, @width, @column + 1))
   @column += 1
 }
 
@@ -133,7 +151,9 @@ pub inline fn Discardable.tile(self, top: Int) -> Tile {
   claim if @column >= 0 and top >= 0 and top % strip_rows == 0 {
     every k in 0..strip_rows {
       every i in 0..64 {
-        if has_pixel(result[k], i) { is_unboxed(@matches, @width, 64 * @column + i, top + k) }
+        if has_pixel(result[k], i) {
+          is_unboxed(@matches, @margin, @width, 64 * @column + i, top + k)
+        }
       }
     }
   }
@@ -145,14 +165,15 @@ pub inline fn Discardable.tile(self, top: Int) -> Tile {
       every k in 0..strip_rows {
         every i in 0..64 {
           if has_pixel(tile[k], i) {
-            is_unboxed(@matches[..done], @width, 64 * @column + i, top + k)
+            is_unboxed(@matches[..done], @margin, @width, 64 * @column + i, top + k)
           }
         }
       }
     }
 
     (x, y) = sheet.corners.get(top / strip_rows) else return tiles.white
-    tile = tiles.both(tile, answer_boxes.outside(sheet.boxes, sheet.width, sheet.height, x, y))
+    tile =
+      tiles.both(tile, answer_boxes.outside(sheet.boxes, @margin, sheet.width, sheet.height, x, y))
   }
 
   disputed = @disputed else return tile

@@ -43,8 +43,9 @@ fn checked_round_trip(tone: Tone, most_slip: Int, seed: Int, tolerance: Toleranc
         box => 0 <= paper_x - box.left < box.width and 0 <= paper_y - box.top < box.height
       )
 
-      // Strips move by whole pixels, so the lined-up print can be a pixel off each way.
-      expect has_ink_near(true_print, x, y, tolerance + 2)
+      // Strips move by whole pixels, so the lined-up print can be a pixel off each way. Dark print
+      // reaches a pixel further than the blank's does.
+      expect has_ink_near(true_print, x, y, tolerance + 2 + Int(tone is :dark))
       expect has_ink_near(scan, x, y, min(tolerance, 2))
     }
   }
@@ -105,8 +106,15 @@ test "a page whose strips jump keeps its boxes, and loses its noise elsewhere" {
 }
 
 test "a wide tolerance doesn't hide that part of a strip is out of place" {
-  (tone, most_slip, seed) =
-    each((Tone.dark, 4, 53), (Tone.dark, 14, 106), (Tone.true_to_life, 14, 106))
+  (tone, most_slip, seed) = each(
+    (Tone.dark, 3, 1071),
+    (Tone.dark, 4, 53),
+    (Tone.dark, 4, 883),
+    (Tone.dark, 14, 1094),
+    (Tone.dark, 14, 1222),
+    (Tone.dark, 14, 106),
+    (Tone.true_to_life, 14, 106),
+  )
   outcome = checked_round_trip(tone, most_slip, seed, each(5, 32))
   expect outcome.is_recognized and outcome.lost > 0
 }

@@ -19,7 +19,8 @@ pub fn encode(scan: Bitmap, forms: [Form], tolerance: Tolerance) -> Stored {
   }
 
   allowed = if recognition.is_any_strip_astray(scan, best.print) { 0 } else { tolerance }
-  found = marks.find(scan, best.print, discardable(scan, matches, forms), allowed)
+  found =
+    marks.find(scan, best.print, discardable(scan, matches, forms, max(allowed + 1, 3)), allowed)
   chosen = forms[best.form].blank
   underlay = Underlay { edition: chosen.edition, name: chosen.name, strips: best.strips }
   Stored { width, height, underlay, coded_marks: mark_coding.encode(found, best.print) }
@@ -32,12 +33,12 @@ const dispute_margin = 4
 // picked, and that mustn't lose an answer or change a word. So this leaves out the boxes of every
 // form that fits, and wherever a close runner-up's print isn't the winner's. It also leaves
 // out the two strips at each jump.
-fn discardable(scan: Bitmap, matches: [Match], forms: [Form]) -> Bitmap {
+fn discardable(scan: Bitmap, matches: [Match], forms: [Form], margin: Int) -> Bitmap {
   var all =
     Bitmap.by_columns(scan.width, scan.height, (_, edit words) => words.fill(u64.max_value()))
   for each in matches {
     form = forms[each.form]
-    outside = outside_boxes(form.boxes, form.blank.print.width, form.blank.print.height)
+    outside = outside_boxes(form.boxes, margin, form.blank.print.width, form.blank.print.height)
     placed = placement.place(outside, each.strips, scan.width, scan.height)
     all = all.masked(i => placed.words[i])
   }
@@ -65,11 +66,9 @@ fn is_jump(above: Strip, below: Strip) -> Bool {
   ].any(pixels => pixels.abs() > 2)
 }
 
-const margin = 3
-
 // Returns a picture that's all ink, but for the boxes and their margins. It's this way round so
 // that whatever is off the blank's edge gets the same care as a box, which may end at that edge.
-fn outside_boxes(boxes: [AnswerBox], width: Side, height: Side) -> Bitmap {
+fn outside_boxes(boxes: [AnswerBox], margin: Int, width: Side, height: Side) -> Bitmap {
   Bitmap.by_columns(width, height, (column, edit words) => {
     words.fill(u64.max_value())
     for box in boxes {
