@@ -1,25 +1,74 @@
 // Turns a scan into a stored page, and a stored page back into a picture.
-import ./bitmap { Bitmap }
+part proofs/codec
+
+import ./answer_boxes
+import ./bitmap { Bitmap, Side }
 import ./blank { Blank }
 import ./discarding { Discardable }
+import ./grid { Grid, has_pixel }
 import ./mark_coding
 import ./mark_contexts { Layers }
 import ./marks { Tolerance }
 import ./nearness { beside }
+import ./pbm
 import ./placement { Strip }
 import ./range_coder { Encoder }
 import ./recognition { Form, Match }
 import ./stored { Stored, Underlay }
 import ./tiles { Ring }
 
+// The rules for a page that's rebuilt over a form. A pixel only differs from the scan's if it's the
+// print's, it's near the print, it's near ink on the scan, and it's clear of every answer box.
+pub spec fn is_faithful(
+  page: Grid,
+  scan: Bitmap,
+  form: Form,
+  strips: [Strip],
+  tolerance: Int,
+) -> Bool {
+  blank = form.blank.print.original
+  print = placement.laid(blank, strips, scan.width, scan.height)
+  every x in 0..scan.width {
+    every y in 0..scan.height {
+      (blank_x, blank_y) = placement.under(strips, scan.width, x, y)
+      if page.is_ink(x, y) != scan.is_ink(x, y) {
+        page.is_ink(x, y) == print.is_ink(x, y)
+          and print.has_ink_near(x, y, tolerance)
+          and scan.grid().has_ink_near(x, y, min(tolerance, 2))
+          and answer_boxes.is_outside(form.boxes, 3, blank.width, blank.height, blank_x, blank_y)
+      }
+    }
+  }
+}
+
+pub spec fn is_rebuilt(stored_page: Stored, scan: Bitmap, form: Form, tolerance: Int) -> Bool {
+  opaque
+
+  stored_page.underlay is some(underlay) and any page: Grid {
+    is_faithful(page, scan, form, underlay.strips, tolerance)
+      and holds_page(stored_page, form.blank.print.original, page)
+  }
+}
+
 pub fn encode(scan: Bitmap, forms: [Form], tolerance: Tolerance) -> Stored {
+  // A page that's stored whole comes back exactly, whatever blanks there are.
+  claim every blanks: List<Blank> {
+    if result.underlay is none { decode(result, blanks) == pbm.format(scan) }
+  }
+
+  // Any other page can be rebuilt with the blank that it names, and then keeps the rules.
+  claim if result.underlay is some(underlay) {
+    any form in forms {
+      form.blank.edition == underlay.edition and is_rebuilt(result, scan, form, tolerance)
+    }
+  }
+
   (width, height) = (scan.width, scan.height)
   matches = recognition.matches(scan, forms)
-  best = matches.first() else return Stored {
-    width,
-    height,
-    underlay: none,
-    coded_marks: mark_coding.encode_whole(scan),
+  best = matches.first() else {
+    whole = Stored { width, height, underlay: none, coded_marks: mark_coding.encode_whole(scan) }
+    proof whole_page_comes_back(whole, scan)
+    return whole
   }
 
   chosen = forms[best.form].blank
@@ -27,48 +76,185 @@ pub fn encode(scan: Bitmap, forms: [Form], tolerance: Tolerance) -> Stored {
 
   // If the strips have lost track of the paper, the boxes may not be where they put them.
   allowed = if best.is_any_strip_astray { 0 } else { tolerance }
-  Stored { width, height, underlay, coded_marks: encode_marks(scan, matches, allowed) }
+  page = Stored { width, height, underlay, coded_marks: encode_marks(scan, matches, allowed) }
+  prove every found: Grid {
+    if has_marks(page.coded_marks, found, scan, matches, allowed) {
+      is_rebuilt(page, scan, forms[best.form], tolerance)
+    }
+  } by {
+    marks_keep_the_rules(page, found, scan, matches, forms[best.form], allowed, tolerance)
+  }
+
+  page
 }
 
 // Finds and codes the marks over the best match, a column at a time. A column's marks depend on the
 // clear differences of the next one, and those on the scan and the print one further on.
 fn encode_marks(scan: Bitmap, matches: [Match], tolerance: Tolerance) -> List<u8> {
+  require matches.size > 0
+  claim any found: Grid { has_marks(result, found, scan, matches, tolerance) }
+
   (width, height, best) = (scan.width, scan.height, matches[0])
   var ink = Ring(height, 3), print = Ring(height, 4), clear = Ring(height, 3)
   var found = Ring(height, 2)
   var discardable = Discardable(matches, width, height, tolerance), encoder = Encoder.new()
+  spec (scanned, laid) = (scan.grid(), print_of(scan, matches))
+  spec var so_far = grid.white(height)
   for column in -2..scan.columns() {
+    invariant ink.height == height
+      and ink.size() == 3
+      and print.height == height
+      and print.size() == 4
+    invariant clear.height == height
+      and clear.size() == 3
+      and found.height == height
+      and found.size() == 2
+    invariant ink.words(column) == scanned.column(column)
+      and ink.words(column + 1) == scanned.column(column + 1)
+    invariant print.words(column - 1) == laid.column(column - 1)
+      and print.words(column) == laid.column(column)
+      and print.words(column + 1) == laid.column(column + 1)
+    invariant column < 0 or is_clear(clear.words(column), scanned, laid, column, tolerance)
+    invariant is_for(discardable, matches, width, tolerance)
+      and discardable.column == max(column, 0) - 1
+    invariant so_far.height == height and so_far.columns.size == max(column, 0)
+    invariant found.words(max(column, 0) - 1) == so_far.column(max(column, 0) - 1)
+    invariant are_fair(so_far, scan, matches, tolerance)
+    invariant encoder.added == mark_coding.decisions_for(so_far, laid, max(column, 0))
+
     ink.load(scan, column + 2)
-    recognition.lay_column(best.blank, best.strips, width, column + 2, edit print.rows(column + 2))
+    load_print(edit print, best, width, column + 2)
     if column < -1 { continue }
 
-    clear.put(column + 1, (edit next) => {
-      marks.find_clear(beside(ink, column + 1), beside(print, column + 1), tolerance, edit next)
-    })
-
+    put_clear(edit clear, ink, print, column + 1, tolerance, proof_only((scanned, laid)))
     if column < 0 { continue }
 
     discardable.next_column()
-    found.put(column, (edit next) => {
-      marks.find(
-        ink.at(column),
-        print.at(column),
-        beside(clear, column),
-        tolerance,
-        top => discardable.tile(top),
-        edit next,
-      )
-    })
-
+    put_marks(edit found, ink, print, clear, discardable, tolerance, proof_only(scan))
+    spec next = Grid { height, columns: so_far.columns + [found.words(column)] }
+    proof one_more_column(so_far, found.words(column), scan, matches, tolerance)
     mark_coding.add_column(edit encoder, Layers {
       marks_left: found.at(column - 1),
       marks: found.at(column),
       print_left: print.at(column - 1),
       print: print.at(column),
     })
+
+    prove encoder.added == mark_coding.decisions_for(next, laid, column + 1) by {
+      unfold mark_coding.decisions_for(next, laid, column + 1)
+    }
+
+    spec so_far = next
   }
 
-  encoder.finish()
+  coded = encoder.finish()
+  prove has_marks(coded, so_far, scan, matches, tolerance)
+  coded
+}
+
+inline fn load_print(edit print: Ring, best: Match, width: Side, column: Int) {
+  require column >= 0
+  claim print.follows(old print, column)
+  claim print.words(column)
+    == placement.laid(best.blank, best.strips, width, print.height).column(column)
+
+  recognition.lay_column(best.blank, best.strips, width, column, edit print.rows(column))
+}
+
+// `pages` has the scan and the print that the rings have some columns of.
+inline fn put_clear(
+  edit clear: Ring,
+  ink: Ring,
+  print: Ring,
+  column: Int,
+  tolerance: Tolerance,
+  pages: ProofOnly<(Grid, Grid)>,
+) {
+  spec scanned = pages.0
+  spec laid = pages.1
+  require 0 <= column <= 1024, ink.height == clear.height, print.height == clear.height
+  proved require beside(ink, column).shows(scanned, column)
+    and beside(print, column).shows(laid, column)
+  claim clear.follows(old clear, column)
+    and is_clear(clear.words(column), scanned, laid, column, tolerance)
+
+  clear.put(column, (edit next) => {
+    marks.find_clear(beside(ink, column), beside(print, column), tolerance, edit next)
+  })
+
+  proof clear_on_page(
+    clear.at(column),
+    beside(ink, column),
+    beside(print, column),
+    scanned,
+    laid,
+    column,
+    tolerance,
+  )
+}
+
+// Finds the marks of the column that `discardable` has got to.
+inline fn put_marks(
+  edit found: Ring,
+  ink: Ring,
+  print: Ring,
+  clear: Ring,
+  discardable: Discardable,
+  tolerance: Tolerance,
+  scan: ProofOnly<Bitmap>,
+) {
+  spec at = discardable.column
+  spec laid = print_of(scan, discardable.matches)
+  require discardable.column >= 0,
+    ink.height == found.height,
+    print.height == found.height,
+    clear.height == found.height
+  proved require is_for(discardable, discardable.matches, scan.width, tolerance)
+    and found.height == scan.height
+  proved require ink.words(at) == scan.grid().column(at) and print.words(at) == laid.column(at)
+  proved require is_clear(clear.words(at), scan.grid(), laid, at, tolerance)
+  claim found.follows(old found, at)
+    and is_fair_column(found.words(at), scan, discardable.matches, at, tolerance)
+
+  column = discardable.column
+  found.put(column, (edit next) => {
+    marks.find(
+      ink.at(column),
+      print.at(column),
+      beside(clear, column),
+      tolerance,
+      top => discardable.tile(top),
+      edit next,
+    )
+  })
+
+  prove every y in 0..found.height {
+    is_fair_word(found.at(column).word(y), scan, discardable.matches, column, y, tolerance)
+  } by {
+    allowed = discardable.tile(y - y % 32)[y % 32]
+    prove every i in 0..64 {
+      if has_pixel(allowed, i) {
+        discarding.is_unboxed(
+          discardable.matches,
+          max(tolerance + 1, 3),
+          scan.width,
+          64 * column + i,
+          y,
+        )
+      }
+    }
+
+    fair_word(
+      found.at(column).word(y),
+      clear.at(column).word(y),
+      allowed,
+      scan,
+      discardable.matches,
+      column,
+      y,
+      tolerance,
+    )
+  }
 }
 
 // The page's own edition isn't among the blanks. `has_namesake` is whether another has its name.
@@ -84,6 +270,19 @@ EditionMissing is Shown {
   }
 }
 
+// Whether the stored page has the marks that make this picture, when they're laid over the blank.
+pub spec fn holds_page(page: Stored, blank: Bitmap?, picture: Grid) -> Bool {
+  print = mark_coding.print_of(blank, page.underlay?.strips else [], page.width, page.height)
+  any found: Grid {
+    mark_coding.is_coding(page.coded_marks, found, print, page.width)
+      and pbm.file_of(page.width, page.height, picture) == pbm.file_of(
+        page.width,
+        page.height,
+        mark_coding.rebuilt(found, print, page.width, page.height),
+      )
+  }
+}
+
 // Returns the page as a PBM file.
 pub fn decode(page: Stored, blanks: [Blank]) -> List<u8> {
   claim never panics
@@ -95,6 +294,21 @@ pub fn decode(page: Stored, blanks: [Blank]) -> List<u8> {
   claim before placement.place_column(laid, _, _, _, _) {
     page.underlay is some(underlay)
       and blanks.any(each => each.edition == underlay.edition and each.print.unpack() == laid)
+  }
+
+  // It gives the page whose marks were coded.
+  claim every picture: Grid {
+    if page.underlay is none and holds_page(page, none, picture) {
+      succeeds and result == pbm.file_of(page.width, page.height, picture)
+    }
+  }
+
+  claim every picture: Grid {
+    if page.underlay is some(underlay)
+        and blanks.first_where(each => each.edition == underlay.edition) is some(blank)
+        and holds_page(page, blank.print.original, picture) {
+      succeeds and result == pbm.file_of(page.width, page.height, picture)
+    }
   }
 
   underlay = page.underlay else return rebuild(page, none, [])

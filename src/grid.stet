@@ -33,6 +33,15 @@ pub spec fn Grid.is_ink(self, x: Int, y: Int) -> Bool {
   x >= 0 and has_pixel(@word(x / 64, y), x % 64)
 }
 
+// A distance is counted in steps up, down, left or right.
+pub spec fn Grid.has_ink_near(self, x: Int, y: Int, distance: Int) -> Bool {
+  any ink_x in x - distance..=x + distance {
+    any ink_y in y - distance..=y + distance {
+      @is_ink(ink_x, ink_y) and (ink_x - x).abs() + (ink_y - y).abs() <= distance
+    }
+  }
+}
+
 pub proof fn either_pixel(a: u64, b: u64, x: Int) {
   claim has_pixel(a | b, x) == (has_pixel(a, x) or has_pixel(b, x))
 }

@@ -1,7 +1,7 @@
 // Finds the pixels of a tile that are near ink.
 part proofs/nearness
 
-import ./grid { has_pixel }
+import ./grid { Grid, has_pixel }
 import ./tiles { Column, Ring, Tile, tile_rows }
 
 must not panic
@@ -28,6 +28,32 @@ pub spec fn Beside.has_ink_near(self, x: Int, y: Int, distance: Int) -> Bool {
   any ink_x in x - distance..=x + distance {
     any ink_y in y - distance..=y + distance {
       @is_ink(ink_x, ink_y) and (ink_x - x).abs() + (ink_y - y).abs() <= distance
+    }
+  }
+}
+
+// Whether these are one of a picture's columns and its neighbors.
+pub spec fn Beside.shows(self, picture: Grid, column: Int) -> Bool {
+  @left.words() == picture.column(column - 1)
+    and @here.words() == picture.column(column)
+    and @right.words() == picture.column(column + 1)
+}
+
+// Three columns are enough to tell what's near the middle one.
+pub proof fn near_on_page(
+  view: Beside,
+  picture: Grid,
+  column: Int,
+  x: Int,
+  y: Int,
+  distance: Distance,
+) {
+  require view.shows(picture, column), 0 <= x < 64
+  claim if view.has_ink_near(x, y, distance) { picture.has_ink_near(64 * column + x, y, distance) }
+
+  prove every ink_x in -64..128 {
+    every ink_y in y - distance..=y + distance {
+      view.is_ink(ink_x, ink_y) == picture.is_ink(64 * column + ink_x, ink_y)
     }
   }
 }

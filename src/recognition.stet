@@ -34,9 +34,18 @@ pub data Match {
   is_any_strip_astray: Bool,
 }
 
+// Whether it has the print and the boxes of the form that it names.
+pub spec fn Match.is_of(self, forms: [Form]) -> Bool {
+  forms.get(@form) is some(form) and @blank == form.blank.print.original and @boxes == form.boxes
+}
+
 // Fills `words` with one column of a blank as it lies on a scan that's this wide, or with white if
 // the scan has no more.
 pub fn lay_column(blank: Bitmap, strips: [Strip], width: Side, column: Int, edit words: [u64]) {
+  claim every y in 0..words.size {
+    words[y] == placement.laid_word(blank, strips, width, column, y)
+  }
+
   if column < bitmap.columns_for(width) {
     placement.place_column(blank, strips, width, column, edit words)
   } else {
@@ -54,6 +63,8 @@ const max_misses = 3
 
 // Returns the forms that fit well enough, with the best one first.
 pub fn matches(scan: Bitmap, forms: [Form]) -> List<Match> {
+  claim every each in result { each.is_of(forms) }
+
   fall = skew.measure(scan)
   turned = skew.turn(fall, scan.width, scan.height)
   candidates = shortlist.make(
@@ -62,6 +73,8 @@ pub fn matches(scan: Bitmap, forms: [Form]) -> List<Match> {
   )
   var found = List<Match>(), misses = 0
   for guess in candidates.guesses {
+    invariant every each in found { each.is_of(forms) }
+
     shift = placement.shift_by(guess.x * candidates.cell, guess.y * candidates.cell)
     form = forms[guess.blank]
     blank = form.blank.print.unpack()
@@ -83,15 +96,20 @@ pub fn matches(scan: Bitmap, forms: [Form]) -> List<Match> {
     }
   }
 
-  rank(scan, edit found)
+  rank(scan, edit found, proof_only(forms))
   found
 }
 
 // Two editions may differ by one digit, which is less than a lucky strip is worth. So each of the
 // others also gets to try the leader's strips.
-fn rank(scan: Bitmap, edit found: List<Match>) {
+fn rank(scan: Bitmap, edit found: List<Match>, forms: ProofOnly<List<Form>>) {
+  proved require every each in found { each.is_of(forms) }
+  claim every each in found { each.is_of(forms) }
+
   found.sort_by(each => each.differences)
   for i in 1..found.size {
+    invariant every each in found { each.is_of(forms) }
+
     counts = count(scan, found[i].blank, found[0].strips)
     if counts.differences < found[i].differences {
       (found[i].strips, found[i].differences) = (found[0].strips, counts.differences)

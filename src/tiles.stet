@@ -72,10 +72,23 @@ pub inline fn Column.set_tile(edit self, top: Int, tile: Tile) {
 // which stands for what's left of the picture.
 pub type Ring { pub readonly height: Side, columns: List<Column> }
   where columns.size > 0 and columns.all(column => column.height == height)
+  claim @columns.size <= 4
+
+pub spec fn Ring.size(self) -> Int { @columns.size }
+
+pub spec fn Ring.words(self, column: Int) -> List<u64> { @at(column).words() }
+
+// Whether the ring is the one from before, but for one column.
+pub spec fn Ring.follows(self, before: Ring, column: Int) -> Bool {
+  @height == before.height
+    and @size() == before.size()
+    and every other in column - @size() + 1..column { @words(other) == before.words(other) }
+}
 
 pub fn Ring.new(height: Side, count: Int) -> Ring {
   require 1 <= count <= 4
-  claim result.height == height
+  claim result.height == height and result.size() == count
+  claim every column in -4..0 { result.words(column) == grid.white(height).column(column) }
 
   Ring { height, columns: List.filled_by(count, _ => Column.white(height)) }
 }
@@ -97,6 +110,7 @@ pub inline fn Ring.rows(self, column: Int) -> edit [u64] {
 // Puts one of a picture's columns, or a white one if it has no more.
 pub fn Ring.load(edit self, picture: Bitmap, column: Int) {
   require picture.height == @height, column >= 0
+  claim @follows(old self, column) and @words(column) == picture.grid().column(column)
 
   edit rows = @rows(column)
   if column < picture.columns() { rows.copy_from(picture.column(column)) } else { rows.fill(0) }

@@ -108,3 +108,21 @@ proof fn finished(draft: Draft, picture: Grid) {
     unfold file_of(draft.width, draft.height, picture)
   }
 }
+
+pub proof fn same_file(a: Grid, b: Grid, width: Side, height: Side) {
+  require every column in 0..bitmap.columns_for(width) {
+    every y in 0..height { a.word(column, y) == b.word(column, y) }
+  }
+
+  claim file_of(width, height, a) == file_of(width, height, b)
+
+  step = row_size(width)
+  prove every i in 0..step * height {
+    byte_at(a, i % step, i / step) == byte_at(b, i % step, i / step)
+  } by {
+    prove 0 <= i / step < height
+  }
+
+  unfold file_of(width, height, a)
+  unfold file_of(width, height, b)
+}

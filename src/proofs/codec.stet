@@ -1,0 +1,313 @@
+// How the claims about a column add up to the rules for a page.
+part of codec
+
+spec fn print_of(scan: Bitmap, matches: [Match]) -> Grid {
+  best = matches.first() else return grid.white(scan.height)
+  placement.laid(best.blank, best.strips, scan.width, scan.height)
+}
+
+spec fn is_for(discardable: Discardable, matches: [Match], width: Side, tolerance: Int) -> Bool {
+  identical(discardable.matches, matches)
+    and discardable.width == width
+    and discardable.margin == max(tolerance + 1, 3)
+}
+
+spec fn hugs_ink(scan: Grid, print: Grid, x: Int, y: Int, tolerance: Int) -> Bool {
+  opaque
+
+  print.has_ink_near(x, y, tolerance) and scan.has_ink_near(x, y, min(tolerance, 2))
+}
+
+// Whether the words have every difference in a column that doesn't hug the ink.
+spec fn is_clear(words: [u64], scan: Grid, print: Grid, column: Int, tolerance: Int) -> Bool {
+  every y in 0..words.size { is_clear_word(words[y], scan, print, column, y, tolerance) }
+}
+
+spec fn is_clear_word(
+  word: u64,
+  scan: Grid,
+  print: Grid,
+  column: Int,
+  y: Int,
+  tolerance: Int,
+) -> Bool {
+  opaque
+
+  every i in 0..64 {
+    if has_pixel(scan.word(column, y) ^ print.word(column, y), i) and not has_pixel(word, i) {
+      hugs_ink(scan, print, 64 * column + i, y, tolerance)
+    }
+  }
+}
+
+proof fn clear_on_page(
+  clear: tiles.Column,
+  ink: nearness.Beside,
+  print: nearness.Beside,
+  scanned: Grid,
+  laid: Grid,
+  column: Int,
+  tolerance: Tolerance,
+) {
+  require ink.shows(scanned, column),
+    print.shows(laid, column),
+    clear.height == ink.here.height,
+    clear.height == print.here.height
+  require every y in 0..clear.height {
+    marks.is_clear_word(ink, print, y, tolerance, clear.word(y))
+  }
+
+  claim is_clear(clear.words(), scanned, laid, column, tolerance)
+
+  prove every y in 0..clear.height {
+    is_clear_word(clear.words()[y], scanned, laid, column, y, tolerance)
+  } by {
+    prove marks.is_clear_word(ink, print, y, tolerance, clear.word(y))
+    prove ink.here.word(y) == scanned.word(column, y) and print.here.word(y) == laid.word(column, y)
+    prove every i in 0..64 {
+      if marks.hugs_ink(ink, print, i, y, tolerance) {
+        hugs_ink(scanned, laid, 64 * column + i, y, tolerance)
+      }
+    } by {
+      nearness.near_on_page(print, laid, column, i, y, tolerance)
+      nearness.near_on_page(ink, scanned, column, i, y, min(tolerance, 2))
+      unfold hugs_ink(scanned, laid, 64 * column + i, y, tolerance)
+    }
+
+    unfold is_clear_word(clear.words()[y], scanned, laid, column, y, tolerance)
+  }
+}
+
+// Whether each mark in a word is a difference, and each other difference is noise outside the boxes
+// of every match.
+spec fn is_fair_word(
+  word: u64,
+  scan: Bitmap,
+  matches: [Match],
+  column: Int,
+  y: Int,
+  tolerance: Int,
+) -> Bool {
+  opaque
+
+  print = print_of(scan, matches)
+  differences = scan.grid().word(column, y) ^ print.word(column, y)
+  every i in 0..64 {
+    if has_pixel(word, i) != has_pixel(differences, i) {
+      has_pixel(differences, i)
+        and hugs_ink(scan.grid(), print, 64 * column + i, y, tolerance)
+        and discarding.is_unboxed(matches, max(tolerance + 1, 3), scan.width, 64 * column + i, y)
+    }
+  }
+}
+
+spec fn is_fair_column(
+  words: [u64],
+  scan: Bitmap,
+  matches: [Match],
+  column: Int,
+  tolerance: Int,
+) -> Bool {
+  every y in 0..words.size { is_fair_word(words[y], scan, matches, column, y, tolerance) }
+}
+
+spec fn are_fair(found: Grid, scan: Bitmap, matches: [Match], tolerance: Int) -> Bool {
+  opaque
+
+  every column in 0..found.columns.size {
+    every y in 0..found.height {
+      is_fair_word(found.word(column, y), scan, matches, column, y, tolerance)
+    }
+  }
+}
+
+spec fn has_marks(
+  coded: [u8],
+  found: Grid,
+  scan: Bitmap,
+  matches: [Match],
+  tolerance: Int,
+) -> Bool {
+  mark_coding.is_coding(coded, found, print_of(scan, matches), scan.width)
+    and are_fair(found, scan, matches, tolerance)
+}
+
+proof fn marks_by_pixel(word: u64, differences: u64, clear: u64, allowed: u64, i: Int) {
+  require marks.are_marks(word, differences, clear, allowed), 0 <= i < 64
+  claim if has_pixel(word, i) != has_pixel(differences, i) {
+    has_pixel(differences, i) and not has_pixel(clear, i) and has_pixel(allowed, i)
+  }
+}
+
+proof fn fair_word(
+  word: u64,
+  clear: u64,
+  allowed: u64,
+  scan: Bitmap,
+  matches: [Match],
+  column: Int,
+  y: Int,
+  tolerance: Int,
+) {
+  spec print = print_of(scan, matches)
+  spec differences = scan.grid().word(column, y) ^ print.word(column, y)
+
+  require marks.are_marks(word, differences, clear, allowed)
+  require is_clear_word(clear, scan.grid(), print, column, y, tolerance)
+  require every i in 0..64 {
+    if has_pixel(allowed, i) {
+      discarding.is_unboxed(matches, max(tolerance + 1, 3), scan.width, 64 * column + i, y)
+    }
+  }
+
+  claim is_fair_word(word, scan, matches, column, y, tolerance)
+
+  prove every i in 0..64 {
+    if has_pixel(word, i) != has_pixel(differences, i) {
+      has_pixel(differences, i) and not has_pixel(clear, i) and has_pixel(allowed, i)
+    }
+  } by {
+    marks_by_pixel(word, differences, clear, allowed, i)
+  }
+
+  unfold is_clear_word(clear, scan.grid(), print, column, y, tolerance)
+  unfold is_fair_word(word, scan, matches, column, y, tolerance)
+}
+
+proof fn one_more_column(
+  so_far: Grid,
+  words: [u64],
+  scan: Bitmap,
+  matches: [Match],
+  tolerance: Int,
+) {
+  spec column = so_far.columns.size
+  spec next = Grid { height: so_far.height, columns: so_far.columns + [words] }
+  spec print = print_of(scan, matches)
+
+  require words.size == so_far.height, are_fair(so_far, scan, matches, tolerance)
+  require is_fair_column(words, scan, matches, column, tolerance)
+
+  claim are_fair(next, scan, matches, tolerance)
+  claim next.column(column) == words and next.column(column - 1) == so_far.column(column - 1)
+  claim mark_coding.decisions_for(next, print, column)
+    == mark_coding.decisions_for(so_far, print, column)
+
+  unfold are_fair(so_far, scan, matches, tolerance)
+  unfold are_fair(next, scan, matches, tolerance)
+  prove every at in -1..column { next.column(at) == so_far.column(at) }
+  same_decisions(next, so_far, print, column)
+}
+
+proof fn same_decisions(a: Grid, b: Grid, print: Grid, columns: Int) {
+  require every at in -1..columns { a.column(at) == b.column(at) }
+  decreases max(columns, 0)
+  claim mark_coding.decisions_for(a, print, columns) == mark_coding.decisions_for(b, print, columns)
+
+  unfold mark_coding.decisions_for(a, print, columns)
+  unfold mark_coding.decisions_for(b, print, columns)
+  if columns > 0 { same_decisions(a, b, print, columns - 1) }
+}
+
+proof fn faithful_pixel(
+  found: Grid,
+  scan: Bitmap,
+  matches: [Match],
+  form: Form,
+  allowed: Int,
+  tolerance: Int,
+  x: Int,
+  y: Int,
+) {
+  spec print = print_of(scan, matches)
+  spec page = mark_coding.rebuilt(found, print, scan.width, scan.height)
+  spec blank = form.blank.print.original
+
+  require matches.size > 0, matches[0].blank == blank, matches[0].boxes == form.boxes
+  require are_fair(found, scan, matches, allowed),
+    found.height == scan.height,
+    found.columns.size == scan.columns()
+  require allowed <= tolerance, 0 <= x < scan.width, 0 <= y < scan.height
+
+  spec at = placement.under(matches[0].strips, scan.width, x, y)
+  claim if page.is_ink(x, y) != scan.is_ink(x, y) {
+    page.is_ink(x, y) == print.is_ink(x, y)
+      and print.has_ink_near(x, y, tolerance)
+      and scan.grid().has_ink_near(x, y, min(tolerance, 2))
+      and answer_boxes.is_outside(form.boxes, 3, blank.width, blank.height, at.0, at.1)
+  }
+
+  (column, i) = (x / 64, x % 64)
+  bitmap.mask_has_pixels(scan.width, column, i)
+  bitmap.word_has_pixels(scan, column, y, i)
+  prove page.is_ink(x, y) == (found.is_ink(x, y) != print.is_ink(x, y))
+  prove has_pixel(scan.grid().word(column, y) ^ print.word(column, y), i)
+    == (scan.is_ink(x, y) != print.is_ink(x, y))
+  unfold are_fair(found, scan, matches, allowed)
+  prove is_fair_word(found.word(column, y), scan, matches, column, y, allowed)
+  unfold is_fair_word(found.word(column, y), scan, matches, column, y, allowed)
+  if page.is_ink(x, y) != scan.is_ink(x, y) {
+    prove hugs_ink(scan.grid(), print, x, y, allowed)
+    prove discarding.is_unboxed(matches, max(allowed + 1, 3), scan.width, x, y)
+    unfold hugs_ink(scan.grid(), print, x, y, allowed)
+  }
+}
+
+proof fn marks_keep_the_rules(
+  page: Stored,
+  found: Grid,
+  scan: Bitmap,
+  matches: [Match],
+  form: Form,
+  allowed: Int,
+  tolerance: Int,
+) {
+  require matches.size > 0,
+    matches[0].blank == form.blank.print.original,
+    matches[0].boxes == form.boxes
+  require page.width == scan.width,
+    page.height == scan.height,
+    page.underlay?.strips == matches[0].strips
+  require has_marks(page.coded_marks, found, scan, matches, allowed), allowed <= tolerance
+  claim is_rebuilt(page, scan, form, tolerance)
+
+  print = print_of(scan, matches)
+  picture = mark_coding.rebuilt(found, print, scan.width, scan.height)
+  blank = form.blank.print.original
+  unfold mark_coding.is_coding(page.coded_marks, found, print, scan.width)
+  prove every x in 0..scan.width {
+    every y in 0..scan.height {
+      (blank_x, blank_y) = placement.under(matches[0].strips, scan.width, x, y)
+      if picture.is_ink(x, y) != scan.is_ink(x, y) {
+        picture.is_ink(x, y) == print.is_ink(x, y)
+          and print.has_ink_near(x, y, tolerance)
+          and scan.grid().has_ink_near(x, y, min(tolerance, 2))
+          and answer_boxes.is_outside(form.boxes, 3, blank.width, blank.height, blank_x, blank_y)
+      }
+    }
+  } by {
+    faithful_pixel(found, scan, matches, form, allowed, tolerance, x, y)
+  }
+
+  prove is_faithful(picture, scan, form, matches[0].strips, tolerance)
+  prove holds_page(page, blank, picture)
+  unfold is_rebuilt(page, scan, form, tolerance)
+}
+
+proof fn whole_page_comes_back(page: Stored, scan: Bitmap) {
+  spec no_print = grid.white(scan.height)
+
+  require page.width == scan.width, page.height == scan.height, page.underlay is none
+  require mark_coding.is_coding(page.coded_marks, scan.grid(), no_print, scan.width)
+
+  claim holds_page(page, none, scan.grid())
+
+  picture = mark_coding.rebuilt(scan.grid(), no_print, scan.width, scan.height)
+  prove every column in 0..scan.columns() {
+    every y in 0..scan.height { picture.word(column, y) == scan.grid().word(column, y) }
+  } by {
+    bitmap.word_is_inside(scan, column, y)
+  }
+
+  pbm.same_file(picture, scan.grid(), scan.width, scan.height)
+}
