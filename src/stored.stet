@@ -10,6 +10,8 @@
 //               a zigzag varint, and is the change from the strip above
 //   the rest  the marks, as mark_coding.stet writes them
 //   4 bytes   the CRC-32 of all the bytes before
+part proofs/stored
+
 import crc
 import cursor
 import leb128
@@ -38,7 +40,12 @@ Unreadable is Shown {
   fn text(self) -> Text { @message }
 }
 
+// Any page reads back from its file.
+pub proof fn reads_back(page: Stored) { claim parse(format(page)) == page }
+
 pub fn format(page: Stored) -> List<u8> {
+  claim result == file_bytes(page)
+
   var file = copy magic.bytes
   file.push(version)
   file.put_be16(u16(page.width))
@@ -46,27 +53,54 @@ pub fn format(page: Stored) -> List<u8> {
   file.push(u8(page.underlay is not none))
   if page.underlay is some(underlay) { put_underlay(edit file, underlay) }
   file.extend(page.coded_marks)
+  prove file == checked_bytes(page)
   file.put_be32(crc.crc32(0, file))
   file
 }
 
 fn put_underlay(edit file: List<u8>, underlay: Underlay) {
+  claim file == old file + underlay_bytes(underlay)
+
   file.extend(underlay.edition)
   cursor.put_length_prefixed(edit file, underlay.name)
   var above = placement.shift_by(0, 0)
-  for strip in underlay.strips {
-    for (now, before) in [(strip.left, above.left), (strip.right, above.right)] {
-      leb128.put_zigzag(edit file, now.x - before.x)
-      leb128.put_zigzag(edit file, now.y - before.y)
-    }
+  for i, strip in underlay.strips {
+    invariant above == strip_above(underlay.strips, i)
+    invariant file + strip_bytes(underlay.strips, i) == old file + underlay_bytes(underlay)
 
+    proof unfold strip_bytes(underlay.strips, i)
+    put_offset(edit file, strip.left, above.left)
+    put_offset(edit file, strip.right, above.right)
     above = strip
   }
+}
+
+fn put_offset(edit file: List<u8>, offset: Offset, above: Offset) {
+  claim file == old file + offset_bytes(offset, above)
+
+  leb128.put_zigzag(edit file, offset.x - above.x)
+  leb128.put_zigzag(edit file, offset.y - above.y)
 }
 
 pub fn parse(file: [u8]) -> Stored fails Unreadable {
   claim if succeeds {
     file.size >= 4 and file.be32(file.size - 4) == crc.crc32(0, file[..file.size - 4])
+  }
+
+  claim every page: Stored {
+    if file == file_bytes(page) { succeeds and result == page }
+  }
+
+  prove every page: Stored {
+    if file == file_bytes(page) {
+      file.size >= 9
+        and file.starts_with(magic)
+        and file[4] == version
+        and file[..file.size - 4][5..] == field_bytes(page)
+        and file.be32(file.size - 4) == crc.crc32(0, file[..file.size - 4])
+    }
+  } by {
+    file_parts(page)
   }
 
   if not file.starts_with(magic) { fail :not_a_page }
@@ -78,6 +112,16 @@ pub fn parse(file: [u8]) -> Stored fails Unreadable {
 }
 
 fn parse_fields(fields: [u8]) -> Stored {
+  claim every page: Stored {
+    if fields == field_bytes(page) { succeeds and result == page }
+  }
+
+  prove every page: Stored {
+    if fields == field_bytes(page) { has_fields(fields, page) }
+  } by {
+    field_parts(page)
+  }
+
   var input = cursor.new(fields)
   width = Side.of(input.be16()) else fail Unreadable.damaged
   height = Side.of(input.be16()) else fail Unreadable.damaged
@@ -92,26 +136,97 @@ fn parse_fields(fields: [u8]) -> Stored {
 
 fn parse_underlay(edit input: cursor.Cursor, strip_count: Size) -> Underlay {
   claim if succeeds { result.strips.size == strip_count }
+  claim every wanted: Underlay {
+    if (old input.rest).starts_with(underlay_bytes(wanted)) and wanted.strips.size == strip_count {
+      succeeds and result == wanted and old input.rest == underlay_bytes(wanted) + input.rest
+    }
+  }
 
   var edition = [u8(0); 32]
   edition.copy_from(input.bytes(32))
-  name = input.length_prefixed().utf8() else fail Unreadable.damaged
+  prove every wanted: Underlay {
+    if (old input.rest).starts_with(underlay_bytes(wanted)) {
+      edition == wanted.edition and input.rest.starts_with(name_bytes(wanted.name))
+    }
+  }
+
+  name = parse_name(edit input)
+  prove every wanted: Underlay {
+    if (old input.rest).starts_with(underlay_bytes(wanted)) {
+      name == wanted.name and input.rest.starts_with(strip_bytes(wanted.strips, 0))
+    }
+  }
+
+  Underlay { edition, name, strips: parse_strips(edit input, strip_count) }
+}
+
+fn parse_name(edit input: cursor.Cursor) -> Text {
+  claim every wanted: Text {
+    if (old input.rest).starts_with(name_bytes(wanted)) {
+      succeeds and result == wanted and old input.rest == name_bytes(wanted) + input.rest
+    }
+  }
+
+  input.length_prefixed().utf8() else fail Unreadable.damaged
+}
+
+fn parse_strips(edit input: cursor.Cursor, count: Size) -> List<Strip> {
+  claim if succeeds { result.size == count }
+  claim every wanted: List<Strip> {
+    if (old input.rest).starts_with(strip_bytes(wanted, 0)) and wanted.size == count {
+      succeeds and result == wanted and old input.rest == strip_bytes(wanted, 0) + input.rest
+    }
+  }
+
   var strips = List<Strip>(), strip = placement.shift_by(0, 0)
-  for _ in 0..strip_count {
+  for i in 0..count {
+    invariant strips.size == i
+    invariant every wanted: List<Strip> {
+      if (old input.rest).starts_with(strip_bytes(wanted, 0)) and wanted.size == count {
+        strips == wanted[..i]
+          and strip == strip_above(wanted, i)
+          and input.rest == strip_bytes(wanted, i) + (old input.rest)[strip_bytes(wanted, 0).size..]
+      }
+    }
+
+    prove every wanted: List<Strip> {
+      if (old input.rest).starts_with(strip_bytes(wanted, 0)) and wanted.size == count {
+        input.rest
+          == offset_bytes(wanted[i].left, strip.left)
+            + offset_bytes(wanted[i].right, strip.right)
+            + strip_bytes(wanted, i + 1)
+            + (old input.rest)[strip_bytes(wanted, 0).size..]
+      }
+    } by {
+      unfold strip_bytes(wanted, i)
+    }
+
     left = parse_offset(edit input, strip.left)
     strip = Strip { left, right: parse_offset(edit input, strip.right) }
     strips.push(strip)
   }
 
-  Underlay { edition, name, strips }
+  strips
 }
 
 fn parse_offset(edit input: cursor.Cursor, above: Offset) -> Offset {
+  claim every wanted: Offset {
+    if (old input.rest).starts_with(offset_bytes(wanted, above)) {
+      succeeds and result == wanted and old input.rest == offset_bytes(wanted, above) + input.rest
+    }
+  }
+
   x = parse_pixels(edit input, above.x)
   Offset { x, y: parse_pixels(edit input, above.y) }
 }
 
 fn parse_pixels(edit input: cursor.Cursor, above: Pixels) -> Pixels {
+  claim every wanted: Pixels {
+    if (old input.rest).starts_with(change_bytes(wanted, above)) {
+      succeeds and result == wanted and old input.rest == change_bytes(wanted, above) + input.rest
+    }
+  }
+
   sum = input.zigzag_varint().checked_add(above) else fail Unreadable.damaged
   Pixels.of(sum) else fail Unreadable.damaged
 }

@@ -1,0 +1,79 @@
+// The bytes of each part of a stored page.
+part of stored
+
+spec fn change_bytes(now: Pixels, above: Pixels) -> List<u8> {
+  leb128.encoding(leb128.zigzag(now - above))
+}
+
+spec fn offset_bytes(offset: Offset, above: Offset) -> List<u8> {
+  change_bytes(offset.x, above.x) + change_bytes(offset.y, above.y)
+}
+
+spec fn strip_above(strips: [Strip], i: Int) -> Strip {
+  strips.get(i - 1) else placement.shift_by(0, 0)
+}
+
+// The strips from this one down.
+spec fn strip_bytes(strips: [Strip], i: Int) -> List<u8> {
+  opaque
+
+  decreases strips.size - i
+
+  strip = strips.get(i) else return []
+  above = strip_above(strips, i)
+  offset_bytes(strip.left, above.left)
+    + offset_bytes(strip.right, above.right)
+    + strip_bytes(strips, i + 1)
+}
+
+spec fn name_bytes(name: Str) -> List<u8> { leb128.encoding(name.size) + name.bytes }
+
+spec fn underlay_bytes(underlay: Underlay) -> List<u8> {
+  underlay.edition + name_bytes(underlay.name) + strip_bytes(underlay.strips, 0)
+}
+
+spec fn kind_bytes(page: Stored) -> List<u8> {
+  if page.underlay is some(underlay) { [1] + underlay_bytes(underlay) } else { [0] }
+}
+
+spec fn field_bytes(page: Stored) -> List<u8> {
+  opaque
+
+  big_endian_bytes(page.width, 2)
+    + big_endian_bytes(page.height, 2)
+    + kind_bytes(page)
+    + page.coded_marks
+}
+
+spec fn checked_bytes(page: Stored) -> List<u8> { magic.bytes + [version] + field_bytes(page) }
+
+spec fn file_bytes(page: Stored) -> List<u8> {
+  opaque
+
+  checked_bytes(page) + big_endian_bytes(Int(crc.crc32_of(0, checked_bytes(page))), 4)
+}
+
+proof fn file_parts(page: Stored) {
+  spec file = file_bytes(page)
+  claim file.size >= 9 and file[..file.size - 4] == checked_bytes(page)
+  claim file.be32(file.size - 4) == crc.crc32_of(0, checked_bytes(page))
+
+  unfold file_bytes(page)
+}
+
+spec fn has_fields(fields: [u8], page: Stored) -> Bool {
+  fields.size >= 5
+    and big_endian(fields[..2]) == page.width
+    and big_endian(fields[2..4]) == page.height
+    and if page.underlay is some(underlay) {
+      fields[4] == 1 and fields[5..] == underlay_bytes(underlay) + page.coded_marks
+    } else {
+      fields[4] == 0 and fields[5..] == page.coded_marks
+    }
+}
+
+proof fn field_parts(page: Stored) {
+  claim has_fields(field_bytes(page), page)
+
+  unfold field_bytes(page)
+}
