@@ -1,8 +1,8 @@
 // Reads and writes PBM, the black-and-white format of Netpbm.
-part proofs/pbm
+part proofs/pbm, proofs/pbm_reading
 
 import ./bitmap { Bitmap, Side }
-import ./grid { Grid }
+import ./grid { Grid, has_pixel }
 
 must not panic
 
@@ -22,8 +22,37 @@ const spaces = ascii_set(" \t\r\n\u{b}\u{c}")
 const digits = ascii_set("0123456789")
 const line_ends = ascii_set("\r\n")
 
+pub spec fn shows(found: Bitmap, width: Side, height: Side, picture: Grid) -> Bool {
+  found.width == width and found.height == height and every x in 0..width {
+    every y in 0..height { found.is_ink(x, y) == picture.is_ink(x, y) }
+  }
+}
+
 // Takes both the binary form, P4, and the plain one, P1.
 pub fn parse(file: [u8]) -> Bitmap fails Invalid {
+  // It reads back what the writer writes.
+  claim every wide: Side {
+    every high: Side {
+      every picture: Grid {
+        if file == file_of(wide, high, picture) { succeeds and shows(result, wide, high, picture) }
+      }
+    }
+  }
+
+  prove every wide: Side {
+    every high: Side {
+      every picture: Grid {
+        if file == file_of(wide, high, picture) {
+          file.starts_with("P4")
+            and file.starts_with(header(wide, high))
+            and is_raster_of(file[header(wide, high).size..], wide, high, picture)
+        }
+      }
+    }
+  } by {
+    file_parts(wide, high, picture)
+  }
+
   (width, height, rest) = parse_header(file)
   if file.starts_with("P4") {
     parse_binary(width, height, rest)
@@ -34,6 +63,31 @@ pub fn parse(file: [u8]) -> Bitmap fails Invalid {
 
 // Returns the width, the height, and the bytes that have the pixels.
 fn parse_header(file: [u8]) -> (Side, Side, [u8]) fails Invalid {
+  claim every wide: Side {
+    every high: Side {
+      if file.starts_with(header(wide, high)) {
+        succeeds
+          and result.0 == wide
+          and result.1 == high
+          and result.2 == file[header(wide, high).size..]
+      }
+    }
+  }
+
+  prove every wide: Side {
+    every high: Side {
+      if file.starts_with(header(wide, high)) {
+        file.starts_with("P4")
+          and has_side(file[2..], wide)
+          and has_side(after_side(file[2..], wide), high)
+          and after_side(after_side(file[2..], wide), high)
+            == ['\n'] + file[header(wide, high).size..]
+      }
+    }
+  } by {
+    header_parts(file, wide, high)
+  }
+
   is_binary = file.starts_with("P4")
   if not is_binary and not file.starts_with("P1") { fail :not_pbm }
   (width, after_width) = parse_side(file[2..])
@@ -77,8 +131,12 @@ fn skip_comment(text: [u8]) -> [u8] {
 }
 
 fn skip_filler(text: [u8]) -> [u8] {
+  claim if is_spaced_number(text) { result == text[1..] }
+
   var rest = text[text.skip(0, spaces)..]
   while rest.starts_with("#") {
+    invariant if is_spaced_number(text) { rest == text[1..] }
+
     rest = skip_comment(rest)
     rest = rest[rest.skip(0, spaces)..]
   }
@@ -88,7 +146,23 @@ fn skip_filler(text: [u8]) -> [u8] {
 
 // Returns the number, and what follows it.
 fn parse_side(text: [u8]) -> (Side, [u8]) fails Invalid {
+  claim every side: Side {
+    if has_side(text, side) {
+      succeeds and result.0 == side and result.1 == after_side(text, side)
+    }
+  }
+
   rest = skip_filler(text)
+  prove every side: Side {
+    if has_side(text, side) {
+      is_spaced_number(text)
+        and rest.skip(0, digits) == decimal(side).size
+        and rest[..decimal(side).size].parse_digits(10) == side
+    }
+  } by {
+    side_parts(text, side)
+  }
+
   if rest.is_empty() { fail :truncated }
   end = rest.skip(0, digits)
   number = rest[..end].parse_digits(10) else fail :bad_size
@@ -96,13 +170,27 @@ fn parse_side(text: [u8]) -> (Side, [u8]) fails Invalid {
 }
 
 fn parse_binary(width: Side, height: Side, raster: [u8]) -> Bitmap fails Invalid {
+  claim every picture: Grid {
+    if is_raster_of(raster, width, height, picture) {
+      succeeds and shows(result, width, height, picture)
+    }
+  }
+
   size = row_size(width) * height
   if raster.size < size { fail :truncated }
   if raster.skip(size, spaces) < raster.size { fail :trailing_data }
 
   var words = bitmap.white_words(width, height)
   read_rows(raster, width, height, 0, height, edit words)
-  Bitmap.of_words(width, height, words)
+  spec all = words
+  found = Bitmap.of_words(width, height, words)
+  prove every picture: Grid {
+    if is_raster_of(raster, width, height, picture) { shows(found, width, height, picture) }
+  } by {
+    raster_is_read(found, all, raster, picture)
+  }
+
+  found
 }
 
 fn row_size(width: Side) -> Int { (width + 7) / 8 }
@@ -121,26 +209,103 @@ simd fn read_rows(
   edit words: [u64],
 ) {
   require 0 <= first <= end <= height, words.size == bitmap.columns_for(width) * height
+  claim every at in 0..bitmap.columns_for(width) {
+    every y in 0..height {
+      word_in(words, height, at, y)
+        == if first <= y < end {
+          raster_word(raster, width, at, y - first)
+        } else {
+          word_in(old words, height, at, y)
+        }
+    }
+  }
 
-  step = row_size(width)
   for top in first..end by block_rows {
+    invariant every at in 0..bitmap.columns_for(width) {
+      every y in 0..height {
+        word_in(words, height, at, y)
+          == if first <= y < min(top, end) {
+            raster_word(raster, width, at, y - first)
+          } else {
+            word_in(old words, height, at, y)
+          }
+      }
+    }
+
     rows = min(block_rows, end - top)
     for column in 0..bitmap.columns_for(width) {
-      edit part = words[column * height + top..column * height + top + rows]
-      at = (top - first) * step + column * 8
-      if rows == block_rows and at + (block_rows - 1) * step + 8 <= raster.size {
-        for y in 0..block_rows { part[y] = raster.load_be64(at + y * step) }
-      } else {
-        for y in 0..rows { part[y] = padded_word(raster, at + y * step) }
+      invariant every at in 0..bitmap.columns_for(width) {
+        every y in 0..height {
+          word_in(words, height, at, y)
+            == if first <= y < (if at < column { top + rows } else { top }) {
+              raster_word(raster, width, at, y - first)
+            } else {
+              word_in(old words, height, at, y)
+            }
+        }
+      }
+
+      spec before = words
+      read_block(
+        raster,
+        width,
+        column,
+        top - first,
+        edit words[column * height + top..column * height + top + rows],
+      )
+      prove every at in 0..bitmap.columns_for(width) {
+        every y in 0..height {
+          word_in(words, height, at, y)
+            == if at == column and top <= y < top + rows {
+              raster_word(raster, width, at, y - first)
+            } else {
+              word_in(before, height, at, y)
+            }
+        }
+      } by {
+        rows_are_apart(height, at, column)
+        rows_are_apart(height, column, at)
       }
     }
   }
 }
 
+// Reads some of a column's words, from this row of the raster down.
+inline fn read_block(raster: [u8], width: Side, column: Int, top: Int, edit part: [u64]) {
+  require 0 <= column < 1024, 0 <= top <= bitmap.max_side, part.size <= block_rows
+  claim every y in 0..part.size { part[y] == raster_word(raster, width, column, top + y) }
+
+  step = row_size(width)
+  at = top * step + column * 8
+  if part.size == block_rows and at + (block_rows - 1) * step + 8 <= raster.size {
+    for y in 0..block_rows {
+      invariant every done in 0..y { part[done] == raster_word(raster, width, column, top + done) }
+
+      part[y] = raster.load_be64(at + y * step)
+      prove part[y] == raster_word(raster, width, column, top + y)
+    }
+  } else {
+    for y in 0..part.size {
+      invariant every done in 0..y { part[done] == raster_word(raster, width, column, top + done) }
+
+      part[y] = padded_word(raster, at + y * step)
+      prove part[y] == raster_word(raster, width, column, top + y)
+    }
+  }
+}
+
 inline fn padded_word(bytes: [u8], at: Int) -> u64 {
+  require 0 <= at <= 1 << 40
+  claim result == word_at(bytes, at)
+
   if bytes.be64(at) is some(word) { return word }
   var word = u64(0)
-  for i in 0..8 { word = (word <<% 8) | u64(bytes.get(at + i) else 0) }
+  for i in 0..8 {
+    invariant word == bytes_at(bytes, at, i)
+
+    word = (word <<% 8) | u64(bytes.get(at + i) else 0)
+  }
+
   word
 }
 
