@@ -128,6 +128,34 @@ pub proof fn word_has_pixels(picture: Bitmap, column: Int, y: Int, i: Int) {
   }
 }
 
+pub proof fn grid_has_pixels(picture: Bitmap, x: Coordinate, y: Coordinate) {
+  claim picture.grid().is_ink(x, y) == picture.is_ink(x, y)
+
+  if x >= 0 { word_has_pixels(picture, x / 64, y, x % 64) }
+}
+
+pub proof fn same_pixels(a: Bitmap, b: Bitmap) {
+  require a.width == b.width, a.height == b.height
+  require every x in 0..a.width {
+    every y in 0..a.height { a.is_ink(x, y) == b.is_ink(x, y) }
+  }
+
+  claim a == b
+
+  prove every at in 0..a.words.size { a.words[at] == b.words[at] } by {
+    (column, y) = (at / a.height, at % a.height)
+    prove 0 <= column < a.columns() and at == column * a.height + y
+    prove every i in 0..64 {
+      has_pixel(a.word(column, y), i) == has_pixel(b.word(column, y), i)
+    } by {
+      word_has_pixels(a, column, y, i)
+      word_has_pixels(b, column, y, i)
+    }
+
+    grid.same_word(a.word(column, y), b.word(column, y))
+  }
+}
+
 pub proof fn word_is_inside(picture: Bitmap, column: Int, y: Int) {
   require 0 <= column < picture.columns()
   claim picture.word(column, y) & ~column_mask(picture.width, column) == 0

@@ -1,5 +1,5 @@
 // Turns a scan into a stored page, and a stored page back into a picture.
-part proofs/codec
+part rules, proofs/codec
 
 import ./answer_boxes
 import ./bitmap { Bitmap, Side }
@@ -17,50 +17,15 @@ import ./recognition { Form, Match }
 import ./stored { Stored, Underlay }
 import ./tiles { Ring }
 
-// The rules for a page that's rebuilt over a form. A pixel only differs from the scan's if it's the
-// print's, it's near the print, it's near ink on the scan, and it's clear of every answer box.
-pub spec fn is_faithful(
-  page: Grid,
-  scan: Bitmap,
-  form: Form,
-  strips: [Strip],
-  tolerance: Int,
-) -> Bool {
-  blank = form.blank.print.original
-  print = placement.laid(blank, strips, scan.width, scan.height)
-  every x in 0..scan.width {
-    every y in 0..scan.height {
-      (blank_x, blank_y) = placement.under(strips, scan.width, x, y)
-      if page.is_ink(x, y) != scan.is_ink(x, y) {
-        page.is_ink(x, y) == print.is_ink(x, y)
-          and print.has_ink_near(x, y, tolerance)
-          and scan.grid().has_ink_near(x, y, min(tolerance, 2))
-          and answer_boxes.is_outside(form.boxes, 3, blank.width, blank.height, blank_x, blank_y)
-      }
-    }
-  }
-}
-
-pub spec fn is_rebuilt(stored_page: Stored, scan: Bitmap, form: Form, tolerance: Int) -> Bool {
-  opaque
-
-  stored_page.underlay is some(underlay) and any page: Grid {
-    is_faithful(page, scan, form, underlay.strips, tolerance)
-      and holds_page(stored_page, form.blank.print.original, page)
-  }
-}
-
 pub fn encode(scan: Bitmap, forms: [Form], tolerance: Tolerance) -> Stored {
-  // A page that's stored whole comes back exactly, whatever blanks there are.
-  claim every blanks: List<Blank> {
-    if result.underlay is none { decode(result, blanks) == pbm.format(scan) }
-  }
-
-  // Any other page can be rebuilt with the blank that it names, and then keeps the rules.
+  // The lemmas in rules.stet build on these, and say what they mean for a page.
+  claim result.width == scan.width and result.height == scan.height
   claim if result.underlay is some(underlay) {
     any form in forms {
       form.blank.edition == underlay.edition and is_rebuilt(result, scan, form, tolerance)
     }
+  } else {
+    holds_page(result, none, scan.grid())
   }
 
   (width, height) = (scan.width, scan.height)
@@ -286,6 +251,7 @@ pub spec fn holds_page(page: Stored, blank: Bitmap?, picture: Grid) -> Bool {
 // Returns the page as a PBM file.
 pub fn decode(page: Stored, blanks: [Blank]) -> List<u8> {
   claim never panics
+  claim terminates
   claim if page.underlay is some(underlay) and succeeds {
     blanks.any(each => each.edition == underlay.edition)
   }

@@ -12,9 +12,8 @@ import ./samples/office
 import ./samples/scanner { Scanner }
 import ./plain/growing { grown }
 
-fn round_trip(scan: Bitmap, forms: [Form], tolerance: Tolerance) -> Bitmap {
-  file = stored.format(encode(scan, forms, tolerance))
-  pbm.parse(decode(stored.parse(file), forms.map(form => form.blank)))
+fn rebuilt(scan: Bitmap, forms: [Form], tolerance: Tolerance) -> Bitmap {
+  round_trip(scan, forms, tolerance, forms.map(form => form.blank)).page
 }
 
 fn written_on(print: Bitmap, ink: Bitmap) -> Bitmap {
@@ -39,7 +38,7 @@ test "answer boxes come back exactly, and so does everything that's away from th
   expect underlay.name.starts_with("p{edition.number}-")
   chosen = forms.first_where(each => each.blank.name == underlay.name) else panic("it's a form")
 
-  page = round_trip(scan, forms, 2)
+  page = rebuilt(scan, forms, 2)
   (true_blank, chosen_blank) = (form.blank.print.unpack(), chosen.blank.print.unpack())
   print = placement.place(chosen_blank, underlay.strips, 600, 720)
 
@@ -67,7 +66,7 @@ test "answer boxes come back exactly, and so does everything that's away from th
 test "with no tolerance, a recognized page comes back exactly" {
   scan = filled_scan(editions[1], scanner_for(1), 1)
   expect encode(scan, all_forms(), 0).underlay is not none
-  expect round_trip(scan, all_forms(), 0) == scan
+  expect rebuilt(scan, all_forms(), 0) == scan
 }
 
 test "a page that matches no blank comes back exactly, and needs no blanks" {
@@ -86,22 +85,22 @@ test "odd pictures and odd blanks keep their boxes" (
   print = printed.picture(width, height)
   scan = written_on(print, written.picture(width, height))
   everywhere = AnswerBox { left: 0, top: 0, width: width.pixels, height }
-  expect round_trip(scan, [Form(Blank("odd", print), [everywhere])], 2) == scan
+  expect rebuilt(scan, [Form(Blank("odd", print), [everywhere])], 2) == scan
 }
 
 test "a box at the blank's very edge is kept, even if a strip is a pixel off" {
   print = Speckle { density: :half, seed: 16 }.picture(:over_a_word, 57)
   scan = written_on(print, Speckle { density: :half, seed: 0 }.picture(:over_a_word, 57))
   everywhere = AnswerBox { left: 0, top: 0, width: 65, height: 57 }
-  expect round_trip(scan, [Form(Blank("odd", print), [everywhere])], 2) == scan
+  expect rebuilt(scan, [Form(Blank("odd", print), [everywhere])], 2) == scan
 }
 
 test "of two forms that look alike, the boxes of both are kept" {
   with_boxes = form_of(editions[0])
   without = Form(with_boxes.blank, [])
   scan = filled_scan(editions[0], scanner_for(1), 1)
-  expect round_trip(scan, [without, with_boxes], 2) == round_trip(scan, [with_boxes], 2)
-  expect round_trip(scan, [without], 2) != round_trip(scan, [with_boxes], 2)
+  expect rebuilt(scan, [without, with_boxes], 2) == rebuilt(scan, [with_boxes], 2)
+  expect rebuilt(scan, [without], 2) != rebuilt(scan, [with_boxes], 2)
 }
 
 test "the year comes back as it was scanned, even when noise makes the other edition closer" {
@@ -112,7 +111,7 @@ test "the year comes back as it was scanned, even when noise makes the other edi
 
   years = forms[0].blank.print.unpack().xor(forms[3].blank.print.unpack())
   digit = grown(truly_placed(machine, (x, y) => years.is_ink(x, y)), 2)
-  expect round_trip(scan, forms, 2).xor(scan).masked(i => digit.words[i]).ink() == 0
+  expect rebuilt(scan, forms, 2).xor(scan).masked(i => digit.words[i]).ink() == 0
 }
 
 test "a blank that differs by one pixel is refused, and one that's only renamed isn't" {
@@ -142,7 +141,7 @@ test "handwriting and stamps are kept, even where they cross the print" {
   var rng = random.new(seed)
   ink = filling.fill_in(editions[seed].draw(paper), edit rng)
   written = truly_placed(scanner_for(seed), (x, y) => ink.is_ink(x, y)).masked(i => scan.words[i])
-  page = round_trip(scan, all_forms(), 2)
+  page = rebuilt(scan, all_forms(), 2)
   expect written.masked(i => ~page.words[i]).ink() * 200 < written.ink()
 }
 
@@ -155,7 +154,7 @@ test "a black border and correction fluid are kept, and don't hide the form" {
   )
   expect encode(scan, all_forms(), 2).underlay?.name == "p2-2026"
 
-  page = round_trip(scan, all_forms(), 2)
+  page = rebuilt(scan, all_forms(), 2)
   expect Bitmap.by_pixels(600, 720, (x, y) => is_painted_over(x, y) and clean.is_ink(x, y)).ink()
     > 500
   for y in 0..720 {

@@ -45,3 +45,7 @@ pub spec fn Grid.has_ink_near(self, x: Int, y: Int, distance: Int) -> Bool {
 pub proof fn either_pixel(a: u64, b: u64, x: Int) {
   claim has_pixel(a | b, x) == (has_pixel(a, x) or has_pixel(b, x))
 }
+
+pub proof fn same_word(a: u64, b: u64) {
+  claim if every x in 0..64 { has_pixel(a, x) == has_pixel(b, x) } { a == b } by bits
+}

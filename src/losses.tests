@@ -4,7 +4,6 @@ import random
 import ./bitmap { Bitmap }
 import ./codec
 import ./marks { Tolerance }
-import ./pbm
 import ./pictures { has_ink_near }
 import ./post { editions, form_of, paper }
 import ./samples/filling
@@ -33,8 +32,8 @@ fn checked_round_trip(tone: Tone, most_slip: Int, seed: Int, tolerance: Toleranc
   ink = filling.fill_in(editions[seed % 3].draw(paper), edit rng)
   sheet = Bitmap.by_pixels(600, 720, (x, y) => ink.is_ink(x, y) or print.is_ink(x, y))
   (scan, true_print) = (machine.scan(sheet, seed), machine.place(print))
-  stored = codec.encode(scan, [form], tolerance)
-  changes = pbm.parse(codec.decode(stored, [form.blank])).xor(scan)
+  trip = codec.round_trip(scan, [form], tolerance, [form.blank])
+  changes = trip.page.xor(scan)
   for y in 0..720 {
     for x in 0..600 {
       if not changes.is_ink(x, y) { continue }
@@ -50,7 +49,7 @@ fn checked_round_trip(tone: Tone, most_slip: Int, seed: Int, tolerance: Toleranc
     }
   }
 
-  Outcome { is_recognized: stored.underlay is not none, lost: changes.ink() }
+  Outcome { is_recognized: trip.underlay is not none, lost: changes.ink() }
 }
 
 test "dark or faint print loses nothing in a box or away from the print" (

@@ -284,7 +284,10 @@ inline fn Decoder.refill(edit self, decision: ProofOnly<Decision>) {
   proof one_more(@taken, decision)
   spec var state = state_after(@taken).narrowed(decision)
   spec was_in_step = @is_at(state)
+  spec var shifts = 0
   while @interval.is_settled() {
+    invariant 0 <= shifts <= 4 and @interval.is_shifted(shifts)
+    decreases 4 - shifts
     invariant if was_in_step {
       @is_at(state) and state.is_valid() and state.settled() == state_after(@taken + [decision])
     }
@@ -292,6 +295,7 @@ inline fn Decoder.refill(edit self, decision: ProofOnly<Decision>) {
     proof settling(state)
     proof window_moves(@input, state.output.size)
     proof code_moves(@interval.low, @code, @rest.first() else 0)
+    proof shifting_ends(@interval, shifts)
     _ = @interval.shift()
     @code = @code <<% 8
     if @rest.is_empty() {
@@ -302,6 +306,7 @@ inline fn Decoder.refill(edit self, decision: ProofOnly<Decision>) {
     }
 
     spec state = state.shifted()
+    spec shifts += 1
   }
 
   proof settling(state)

@@ -209,6 +209,29 @@ proof fn same_decisions(a: Grid, b: Grid, print: Grid, columns: Int) {
   if columns > 0 { same_decisions(a, b, print, columns - 1) }
 }
 
+spec fn has_only_lost_noise(
+  picture: Grid,
+  scan: Bitmap,
+  form: Form,
+  strips: [Strip],
+  tolerance: Int,
+) -> Bool {
+  every x in 0..scan.width {
+    every y in 0..scan.height {
+      if picture.is_ink(x, y) != scan.is_ink(x, y) { is_noise(scan, form, strips, tolerance, x, y) }
+    }
+  }
+}
+
+spec fn is_rebuilt(page: Stored, scan: Bitmap, form: Form, tolerance: Int) -> Bool {
+  opaque
+
+  page.underlay is some(underlay) and any picture: Grid {
+    has_only_lost_noise(picture, scan, form, underlay.strips, tolerance)
+      and holds_page(page, form.blank.print.original, picture)
+  }
+}
+
 proof fn faithful_pixel(
   found: Grid,
   scan: Bitmap,
@@ -229,12 +252,8 @@ proof fn faithful_pixel(
     found.columns.size == scan.columns()
   require allowed <= tolerance, 0 <= x < scan.width, 0 <= y < scan.height
 
-  spec at = placement.under(matches[0].strips, scan.width, x, y)
   claim if page.is_ink(x, y) != scan.is_ink(x, y) {
-    page.is_ink(x, y) == print.is_ink(x, y)
-      and print.has_ink_near(x, y, tolerance)
-      and scan.grid().has_ink_near(x, y, min(tolerance, 2))
-      and answer_boxes.is_outside(form.boxes, 3, blank.width, blank.height, at.0, at.1)
+    is_noise(scan, form, matches[0].strips, tolerance, x, y)
   }
 
   (column, i) = (x / 64, x % 64)
@@ -250,6 +269,7 @@ proof fn faithful_pixel(
     prove hugs_ink(scan.grid(), print, x, y, allowed)
     prove discarding.is_unboxed(matches, max(allowed + 1, 3), scan.width, x, y)
     unfold hugs_ink(scan.grid(), print, x, y, allowed)
+    unfold is_noise(scan, form, matches[0].strips, tolerance, x, y)
   }
 }
 
@@ -277,19 +297,15 @@ proof fn marks_keep_the_rules(
   unfold mark_coding.is_coding(page.coded_marks, found, print, scan.width)
   prove every x in 0..scan.width {
     every y in 0..scan.height {
-      (blank_x, blank_y) = placement.under(matches[0].strips, scan.width, x, y)
       if picture.is_ink(x, y) != scan.is_ink(x, y) {
-        picture.is_ink(x, y) == print.is_ink(x, y)
-          and print.has_ink_near(x, y, tolerance)
-          and scan.grid().has_ink_near(x, y, min(tolerance, 2))
-          and answer_boxes.is_outside(form.boxes, 3, blank.width, blank.height, blank_x, blank_y)
+        is_noise(scan, form, matches[0].strips, tolerance, x, y)
       }
     }
   } by {
     faithful_pixel(found, scan, matches, form, allowed, tolerance, x, y)
   }
 
-  prove is_faithful(picture, scan, form, matches[0].strips, tolerance)
+  prove has_only_lost_noise(picture, scan, form, matches[0].strips, tolerance)
   prove holds_page(page, blank, picture)
   unfold is_rebuilt(page, scan, form, tolerance)
 }
@@ -310,4 +326,32 @@ proof fn whole_page_comes_back(page: Stored, scan: Bitmap) {
   }
 
   pbm.same_file(picture, scan.grid(), scan.width, scan.height)
+}
+
+proof fn is_the_scan(page: Bitmap, scan: Bitmap) {
+  require pbm.shows(page, scan.width, scan.height, scan.grid())
+  claim page == scan
+
+  prove every x in 0..scan.width {
+    every y in 0..scan.height { page.is_ink(x, y) == scan.is_ink(x, y) }
+  } by {
+    bitmap.grid_has_pixels(scan, x, y)
+  }
+
+  bitmap.same_pixels(page, scan)
+}
+
+// With no tolerance there's no noise.
+proof fn no_tolerance_is_exact(page: Bitmap, scan: Bitmap, form: Form, strips: [Strip]) {
+  claim if is_faithful(page, scan, form, strips, 0) { page == scan }
+
+  if is_faithful(page, scan, form, strips, 0) {
+    prove every x in 0..scan.width {
+      every y in 0..scan.height { not is_noise(scan, form, strips, 0, x, y) }
+    } by {
+      unfold is_noise(scan, form, strips, 0, x, y)
+    }
+
+    bitmap.same_pixels(page, scan)
+  }
 }

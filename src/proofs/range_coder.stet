@@ -11,6 +11,23 @@ spec fn state_of(interval: Interval, odds: [Odds], output: [u8]) -> State {
 
 spec fn Interval.is_whole(self) -> Bool { @low + @span < 1 << 32 }
 
+// Whether the low bytes are as this many shifts leave them.
+spec fn Interval.is_shifted(self, count: Int) -> Bool {
+  mask = u32((1 << (8 * count.clamp(0, 4))) - 1)
+  @low & mask == 0 and @span & mask == mask
+}
+
+// After four shifts, the interval has every code.
+proof fn shifting_ends(interval: Interval, count: Int) {
+  require 0 <= count <= 4, interval.is_shifted(count), interval.is_settled()
+  claim count < 4
+      and Interval { low: interval.low <<% 8, span: interval.span <<% 8 | 0xff }.is_shifted(
+        count + 1
+      ) by {
+    cases count
+  }
+}
+
 spec fn State.is_valid(self) -> Bool {
   0 <= @low and 0 <= @span and @low + @span < 1 << 32 and @odds.size == context_count
 }

@@ -1,0 +1,89 @@
+// What's proved of a page's whole trip: from the scan to a stored file, from that to a PBM file,
+// and from that back to a picture. The claims hold for whatever forms and strips recognition finds.
+part of codec
+
+pub data Trip { underlay: Underlay?, page: Bitmap }
+
+// Makes the calls that the commands `encode` and `decode` do, and reads the rebuilt file. The
+// program doesn't call this, but the tests do.
+pub fn round_trip(scan: Bitmap, forms: [Form], tolerance: Tolerance, blanks: [Blank]) -> Trip {
+  spec has_blanks = every form in forms { has_blank(blanks, form.blank) }
+
+  // A page can be rebuilt as long as the blanks are kept.
+  claim if has_blanks { succeeds }
+
+  // A page that's stored whole comes back exactly, and so does any page with no tolerance.
+  claim if succeeds and result.underlay is none { result.page == scan }
+  claim if succeeds and has_blanks and tolerance == 0 { result.page == scan }
+
+  // Any other page is stored over one of the forms, and only noise is lost.
+  claim if succeeds and has_blanks and result.underlay is some(underlay) {
+    any form in forms {
+      form.blank.edition == underlay.edition
+        and is_faithful(result.page, scan, form, underlay.strips, tolerance)
+    }
+  }
+
+  saved = stored.parse(stored.format(encode(scan, forms, tolerance)))
+  page = pbm.parse(decode(saved, blanks))
+  proof if saved.underlay is some(underlay) {
+    prove every form in forms {
+      if has_blanks
+          and form.blank.edition == underlay.edition
+          and is_rebuilt(saved, scan, form, tolerance) {
+        is_faithful(page, scan, form, underlay.strips, tolerance)
+          and (tolerance > 0 or page == scan)
+      }
+    } by {
+      unfold is_rebuilt(saved, scan, form, tolerance)
+      no_tolerance_is_exact(page, scan, form, underlay.strips)
+    }
+  } else {
+    is_the_scan(page, scan)
+  }
+
+  Trip { underlay: saved.underlay, page }
+}
+
+// Whether the blank is there, and no other picture there has the same SHA-256.
+pub spec fn has_blank(blanks: [Blank], wanted: Blank) -> Bool {
+  blanks.any(each => each.edition == wanted.edition) and every each in blanks {
+    if each.edition == wanted.edition { each.print.original == wanted.print.original }
+  }
+}
+
+// Whether the page is the scan's size, and only differs from it by noise.
+pub spec fn is_faithful(
+  page: Bitmap,
+  scan: Bitmap,
+  form: Form,
+  strips: [Strip],
+  tolerance: Int,
+) -> Bool {
+  page.width == scan.width and page.height == scan.height and every x in 0..scan.width {
+    every y in 0..scan.height {
+      if page.is_ink(x, y) != scan.is_ink(x, y) { is_noise(scan, form, strips, tolerance, x, y) }
+    }
+  }
+}
+
+// Noise is a difference from the print that's near the print, near ink on the scan, and on the
+// blank but more than 3 pixels from any answer box.
+pub spec fn is_noise(
+  scan: Bitmap,
+  form: Form,
+  strips: [Strip],
+  tolerance: Int,
+  x: Int,
+  y: Int,
+) -> Bool {
+  opaque
+
+  blank = form.blank.print.original
+  print = placement.laid(blank, strips, scan.width, scan.height)
+  (blank_x, blank_y) = placement.under(strips, scan.width, x, y)
+  scan.grid().is_ink(x, y) != print.is_ink(x, y)
+    and print.has_ink_near(x, y, tolerance)
+    and scan.grid().has_ink_near(x, y, min(tolerance, 2))
+    and answer_boxes.is_outside(form.boxes, 3, blank.width, blank.height, blank_x, blank_y)
+}
