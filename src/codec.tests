@@ -76,6 +76,14 @@ test "a page that matches no blank comes back exactly, and needs no blanks" {
   expect decode(page, []) == pbm.format(letter)
 }
 
+// Ink is near everything on such a page, so it can pass for any form.
+test "a dithered picture comes back exactly, even if it's stored over a form" {
+  var rng = random.new(each(0..3))
+  chance = each(0.16, 0.2, 0.24)
+  scan = Bitmap.by_pixels(600, 720, (_, _) => rng.chance(chance))
+  expect rebuilt(scan, all_forms(), 2) == scan
+}
+
 test "odd pictures and odd blanks keep their boxes" (
   printed: Speckle,
   written: Speckle,
