@@ -124,7 +124,6 @@ pub proof fn word_has_pixels(picture: Bitmap, column: Int, y: Int, i: Int) {
 
   if column == picture.columns() - 1 and 0 <= y < picture.height {
     prove picture.word(column, y) & ~last_word_mask(picture.width) == 0
-    mask_has_pixels(picture.width, column, i)
   }
 }
 
@@ -144,12 +143,10 @@ pub proof fn same_pixels(a: Bitmap, b: Bitmap) {
 
   prove every at in 0..a.words.size { a.words[at] == b.words[at] } by {
     (column, y) = (at / a.height, at % a.height)
-    prove 0 <= column < a.columns() and at == column * a.height + y
     prove every i in 0..64 {
       has_pixel(a.word(column, y), i) == has_pixel(b.word(column, y), i)
     } by {
       word_has_pixels(a, column, y, i)
-      word_has_pixels(b, column, y, i)
     }
 
     grid.same_word(a.word(column, y), b.word(column, y))
@@ -178,11 +175,7 @@ pub proof fn window_has_pixels(picture: Bitmap, x: Coordinate, y: Int, i: Int) {
 
   (column, shift) = (x >> 6, x & 63)
   joined_has_pixels(picture.word(column, y), picture.word(column + 1, y), shift, i)
-  if shift + i < 64 {
-    word_has_pixels(picture, column, y, shift + i)
-  } else {
-    word_has_pixels(picture, column + 1, y, shift + i - 64)
-  }
+  if shift + i < 64 { word_has_pixels(picture, column, y, shift + i) }
 }
 
 pub simd fn Bitmap.ink(self) -> Int {

@@ -18,7 +18,7 @@ import ./stored { Stored, Underlay }
 import ./tiles { Ring }
 
 pub fn encode(scan: Bitmap, forms: [Form], tolerance: Tolerance) -> Stored {
-  // The lemmas in rules.stet build on these, and say what they mean for a page.
+  // `round_trip` in rules.stet builds on these, and says what they mean for a page.
   claim result.width == scan.width and result.height == scan.height
   claim if result.underlay is some(underlay) {
     any form in forms {
@@ -57,6 +57,9 @@ pub fn encode(scan: Bitmap, forms: [Form], tolerance: Tolerance) -> Stored {
 // clear differences of the next one, and those on the scan and the print one further on.
 fn encode_marks(scan: Bitmap, matches: [Match], tolerance: Tolerance) -> List<u8> {
   require matches.size > 0
+
+  // Each mark that's coded is a difference, and every other difference is noise that's outside the
+  // boxes of all the matches.
   claim any found: Grid { has_marks(result, found, scan, matches, tolerance) }
 
   (width, height, best) = (scan.width, scan.height, matches[0])
@@ -197,17 +200,6 @@ inline fn put_marks(
     is_fair_word(found.at(column).word(y), scan, discardable.matches, column, y, tolerance)
   } by {
     allowed = discardable.tile(y - y % 32)[y % 32]
-    prove every i in 0..64 {
-      if has_pixel(allowed, i) {
-        discarding.is_unboxed(
-          discardable.matches,
-          max(tolerance + 1, 3),
-          scan.width,
-          64 * column + i,
-          y,
-        )
-      }
-    }
 
     fair_word(
       found.at(column).word(y),

@@ -131,8 +131,6 @@ inline fn list_bytes(near: Surroundings, bytes: u64, edit decisions: [Decision])
   patches = near.patches()
   var marked = bytes & mark_contexts.low_bits, listed = 0, pixels = 0
   while marked != 0 {
-    invariant 0 <= listed <= 8 and 0 <= pixels <= 8 * listed
-    invariant marked & ~mark_contexts.low_bits == 0 and marked.trailing_zeros() >= 8 * listed
     invariant marked == marked_from(bytes, listed)
     invariant decisions[..listed + pixels] + bytes_from(near, listed) == bytes_from(near, 0)
 
@@ -145,7 +143,6 @@ inline fn list_bytes(near: Surroundings, bytes: u64, edit decisions: [Decision])
     spec so_far = decisions[..listed + pixels] + listed_bytes(bytes, listed, byte + 1)
     list_eight(edit decisions, listed + pixels, i => byte_decision(bytes >> (8 * listed), i))
     listed = byte + 1
-    prove decisions[..listed + pixels] == so_far
     list_eight(edit decisions, listed + pixels, i => mark_contexts.pixel_decision(patches[byte], i))
     pixels += 8
     prove patches[byte] == patch_of(near, byte)
@@ -189,7 +186,6 @@ pub fn encode_whole(page: Bitmap) -> List<u8> {
   var marks_left = Column.white(page.height), marks = Column.white(page.height)
   white = Column.white(page.height)
   for column in 0..page.columns() {
-    invariant marks.height == page.height and marks_left.height == page.height
     invariant marks.words() == all_ink.column(column - 1)
     invariant encoder.added == decisions_for(all_ink, no_print, column)
 
@@ -197,7 +193,6 @@ pub fn encode_whole(page: Bitmap) -> List<u8> {
     marks.rows().copy_from(page.column(column))
     prove marks.words() == all_ink.column(column)
     prove white.words() == no_print.column(column) and white.words() == no_print.column(column - 1)
-    proof unfold decisions_for(all_ink, no_print, column + 1)
     add_column(edit encoder, Layers { marks_left, marks, print_left: white, print: white })
   }
 

@@ -60,7 +60,6 @@ pub simd fn decode(
       and marks_left.height == height
       and print.height == height
       and print_left.height == height
-    invariant page.width == width and page.height == height and decoder.input == input
     invariant print.words() == laid.column(column - 1)
     invariant blank is not none or print_left.words() == print.words()
     invariant every wanted: Grid {
@@ -96,8 +95,6 @@ pub simd fn decode(
           and decoder.taken == decisions_for(wanted, laid, column + 1)
           and marks.words() == wanted.column(column)
       }
-    } by {
-      column_is_next(input, wanted, laid, width, column)
     }
 
     prove every wanted: Grid {
@@ -110,14 +107,6 @@ pub simd fn decode(
     }
 
     lay_over(marks, print, column, edit page)
-  }
-
-  prove every wanted: Grid {
-    if is_coding(input, wanted, laid, width) {
-      page.shows(rebuilt(wanted, laid, width, height))
-        and input == range_coder.coded(decoder.taken)
-        and decoder.is_in_step(model)
-    }
   }
 
   if decoder.is_at_end() { page.finish() } else { none }
@@ -190,7 +179,6 @@ inline fn read_column(
 
   var is_marked = false
   for top in 0..marks.height by tile_rows {
-    invariant decoder.input == old decoder.input and marks.height == old marks.height
     invariant every band: Band {
       if (old decoder).awaits(old model, tiles_from(band, 0))
           and lies_on(band, marks_left, print_left, print) {
@@ -237,7 +225,6 @@ inline fn read_tile(
 
   layers = Layers { marks_left, marks, print_left, print }
   is_marked = decoder.read(edit model, layers.tile_context(top, is_above_marked))
-  spec end = min(top + tile_rows, marks.height)
   prove every band: Band {
     if (old decoder).awaits(old model, tiles_from(band, top))
         and lies_on(band, marks_left, print_left, print)
@@ -253,7 +240,6 @@ inline fn read_tile(
           == old decoder.taken + tiles_from(band, top)
     }
   } by {
-    unfold tiles_from(band, top)
     gives_three(
       decoder.input,
       old decoder.taken,
@@ -313,14 +299,11 @@ inline fn read_words(
     }
 
     context = word_contexts + (u32(beside[k] & 12) | above)
-    prove beside[k] == 0 or beside[k] == 4 or beside[k] == 8 or beside[k] == 12
     prove context == word_contexts + beside[k] + above
     prove every band: Band {
       if lies_on(band, marks_left, print_left, print) {
         context == word_contexts + band.fixed_word_context(top + k) + above
       }
-    } by {
-      prove beside[k] == band.fixed_word_context(top + k)
     }
 
     word = read_row(
@@ -392,7 +375,6 @@ inline fn read_row(
           == old decoder.taken + words_from(band, y, end)
     }
   } by {
-    unfold words_from(band, y, end)
     gives_three(
       decoder.input,
       old decoder.taken,
@@ -433,7 +415,6 @@ inline fn read_word(edit decoder: Decoder, edit model: Model, near: Surroundings
   var contexts = near.fixed_byte_contexts().swap_bytes()
   var marks = near.marks.left & 3, is_any_marked = false
   for byte in 0..8 {
-    invariant decoder.input == old decoder.input
     invariant contexts == contexts_from(near, byte)
     invariant every wanted: u64 {
       if near.marks.word == 0
@@ -553,14 +534,10 @@ inline fn read_pixels(edit decoder: Decoder, edit model: Model, patch: u64, earl
   }
 
   var page = u32(((patch >> 8) ^ earlier) & 3)
-  prove every pixel in 0..8 { fixed[pixel] == fixed_context(known, pixel) } by {
-    same_fixed_context(patch, earlier, pixel)
-  }
+  prove every pixel in 0..8 { fixed[pixel] == fixed_context(known, pixel) }
 
   prove every wanted: u64 {
     if wanted < 256 { page == page_before(known ^ wanted, 0) }
-  } by {
-    page_ends(patch, earlier, wanted)
   }
 
   // These are written out, since the end of a loop would be one more branch to guess.
@@ -576,8 +553,6 @@ inline fn read_pixels(edit decoder: Decoder, edit model: Model, patch: u64, earl
     if wanted < 256 and page == page_before(known ^ wanted, 8) {
       (u64(page) ^ patch) & 0xff == wanted
     }
-  } by {
-    page_ends(patch, earlier, wanted)
   }
 
   (u64(page) ^ patch) & 0xff

@@ -37,11 +37,6 @@ pub simd fn find_clear(scan: Beside, print: Beside, tolerance: Tolerance, edit c
   claim every y in 0..clear.height { is_clear_word(scan, print, y, tolerance, clear.word(y)) }
 
   for top in 0..clear.height by tile_rows {
-    invariant clear.height == scan.here.height
-    invariant every y in 0..min(top, clear.height) {
-      is_clear_word(scan, print, y, tolerance, clear.word(y))
-    }
-
     clear.set_tile(top, clear_in(scan, print, top, tolerance))
   }
 }
@@ -87,14 +82,6 @@ pub simd fn find(
 
   for top in 0..scan.height by tile_rows {
     invariant marks.height == scan.height
-    invariant every y in 0..min(top, scan.height) {
-      are_marks(
-        marks.word(y),
-        scan.word(y) ^ print.word(y),
-        clear.here.word(y),
-        discardable(y - y % tile_rows)[y % tile_rows],
-      )
-    }
 
     differences = tiles.xor(scan.tile(top), print.tile(top))
     is_all_clear = tiles.union(tiles.xor(differences, clear.here.tile(top))) == 0

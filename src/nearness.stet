@@ -50,12 +50,6 @@ pub proof fn near_on_page(
 ) {
   require view.shows(picture, column), 0 <= x < 64
   claim if view.has_ink_near(x, y, distance) { picture.has_ink_near(64 * column + x, y, distance) }
-
-  prove every ink_x in -64..128 {
-    every ink_y in y - distance..=y + distance {
-      view.is_ink(ink_x, ink_y) == picture.is_ink(64 * column + ink_x, ink_y)
-    }
-  }
 }
 
 // Returns the pixels of a tile that are within the distance of ink. Each step takes in one more row

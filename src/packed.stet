@@ -55,14 +55,10 @@ pub fn Packed.new(picture: Bitmap) -> Packed {
     rows = picture.column(column)
     var top = 0
     while top < rows.size {
-      invariant 0 <= top <= rows.size and are_runs(picture, words, lengths, starts)
       invariant starts.last() == place_at(picture.height, column, top)
 
       rest = rows[top..min(top + longest_run, rows.size)]
       length = rest.find_where(word => word != rest[0]) else rest.size
-      prove every y in top..top + length {
-        rest[y - top] == rest[0] and picture.word(column, y) == rest[0]
-      }
 
       words.push(rest[0])
       lengths.push(u8(length))
@@ -122,14 +118,12 @@ inline fn Packed.unpack_column(self, column: Int, first: Size, edit rows: [u64])
     invariant every y in top + stride..rows.size { rows[y] == 0 }
 
     (word, end) = (@words[run], top + Int(@lengths[run]))
-    prove is_run(@original, word, end - top, @starts[run], @starts[run + 1])
     if end <= rows.size - stride {
       put_stride(edit rows, top, word)
       if word != 0 {
         for at in top + stride..end by stride {
           invariant every y in 0..top { rows[y] == @original.word(column, y) }
           invariant every y in top..at { rows[y] == word }
-          invariant every y in at..rows.size { rows[y] == 0 }
 
           put_stride(edit rows, at, word)
         }

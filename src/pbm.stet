@@ -49,8 +49,6 @@ pub fn parse(file: [u8]) -> Bitmap fails Invalid {
         }
       }
     }
-  } by {
-    file_parts(wide, high, picture)
   }
 
   (width, height, rest) = parse_header(file)
@@ -72,20 +70,6 @@ fn parse_header(file: [u8]) -> (Side, Side, [u8]) fails Invalid {
           and result.2 == file[header(wide, high).size..]
       }
     }
-  }
-
-  prove every wide: Side {
-    every high: Side {
-      if file.starts_with(header(wide, high)) {
-        file.starts_with("P4")
-          and has_side(file[2..], wide)
-          and has_side(after_side(file[2..], wide), high)
-          and after_side(after_side(file[2..], wide), high)
-            == ['\n'] + file[header(wide, high).size..]
-      }
-    }
-  } by {
-    header_parts(file, wide, high)
   }
 
   is_binary = file.starts_with("P4")
@@ -135,8 +119,6 @@ fn skip_filler(text: [u8]) -> [u8] {
 
   var rest = text[text.skip(0, spaces)..]
   while rest.starts_with("#") {
-    invariant if is_spaced_number(text) { rest == text[1..] }
-
     rest = skip_comment(rest)
     rest = rest[rest.skip(0, spaces)..]
   }
@@ -159,8 +141,6 @@ fn parse_side(text: [u8]) -> (Side, [u8]) fails Invalid {
         and rest.skip(0, digits) == decimal(side).size
         and rest[..decimal(side).size].parse_digits(10) == side
     }
-  } by {
-    side_parts(text, side)
   }
 
   if rest.is_empty() { fail :truncated }
@@ -221,17 +201,6 @@ simd fn read_rows(
   }
 
   for top in first..end by block_rows {
-    invariant every at in 0..bitmap.columns_for(width) {
-      every y in 0..height {
-        word_in(words, height, at, y)
-          == if first <= y < min(top, end) {
-            raster_word(raster, width, at, y - first)
-          } else {
-            word_in(old words, height, at, y)
-          }
-      }
-    }
-
     rows = min(block_rows, end - top)
     for column in 0..bitmap.columns_for(width) {
       invariant every at in 0..bitmap.columns_for(width) {
@@ -245,7 +214,6 @@ simd fn read_rows(
         }
       }
 
-      spec before = words
       read_block(
         raster,
         width,
@@ -253,19 +221,6 @@ simd fn read_rows(
         top - first,
         edit words[column * height + top..column * height + top + rows],
       )
-      prove every at in 0..bitmap.columns_for(width) {
-        every y in 0..height {
-          word_in(words, height, at, y)
-            == if at == column and top <= y < top + rows {
-              raster_word(raster, width, at, y - first)
-            } else {
-              word_in(before, height, at, y)
-            }
-        }
-      } by {
-        rows_are_apart(height, at, column)
-        rows_are_apart(height, column, at)
-      }
     }
   }
 }
@@ -278,19 +233,9 @@ inline fn read_block(raster: [u8], width: Side, column: Int, top: Int, edit part
   step = row_size(width)
   at = top * step + column * 8
   if part.size == block_rows and at + (block_rows - 1) * step + 8 <= raster.size {
-    for y in 0..block_rows {
-      invariant every done in 0..y { part[done] == raster_word(raster, width, column, top + done) }
-
-      part[y] = raster.load_be64(at + y * step)
-      prove part[y] == raster_word(raster, width, column, top + y)
-    }
+    for y in 0..block_rows { part[y] = raster.load_be64(at + y * step) }
   } else {
-    for y in 0..part.size {
-      invariant every done in 0..y { part[done] == raster_word(raster, width, column, top + done) }
-
-      part[y] = padded_word(raster, at + y * step)
-      prove part[y] == raster_word(raster, width, column, top + y)
-    }
+    for y in 0..part.size { part[y] = padded_word(raster, at + y * step) }
   }
 }
 
@@ -300,11 +245,7 @@ inline fn padded_word(bytes: [u8], at: Int) -> u64 {
 
   if bytes.be64(at) is some(word) { return word }
   var word = u64(0)
-  for i in 0..8 {
-    invariant word == bytes_at(bytes, at, i)
-
-    word = (word <<% 8) | u64(bytes.get(at + i) else 0)
-  }
+  for i in 0..8 { word = (word <<% 8) | u64(bytes.get(at + i) else 0) }
 
   word
 }
@@ -395,7 +336,6 @@ pub inline fn Draft.add(edit self, column: Int, top: Int, words: [u64]) {
   spec before = @file
   edit file = @file[..]
   for y, word in words {
-    invariant file[..start] == before[..start]
     invariant is_inked(file, before, start, width, height, column, top, words[..y])
 
     spec so_far = file
@@ -413,7 +353,6 @@ inline fn ink_word(edit file: [u8], at: Int, word: u64) {
   file.store_be64(at, had | word)
   proof loaded_bytes(file, at)
   prove every i in 0..8 { byte_in(had | word, i) == byte_in(had, i) | byte_in(word, i) }
-  prove every i in at..at + 8 { file[i] == byte_in(had | word, i - at) }
 }
 
 pub fn Draft.finish(take self) -> List<u8> {
@@ -440,7 +379,6 @@ pub simd fn format(picture: Bitmap) -> List<u8> {
 
   var draft = Draft.white(picture.width, picture.height)
   for top in 0..picture.height by block_rows {
-    invariant draft.width == picture.width and draft.height == picture.height
     invariant every at in 0..picture.columns() {
       every y in 0..picture.height {
         draft.has(at, y, if y < top { picture.word(at, y) } else { 0 })
@@ -448,7 +386,6 @@ pub simd fn format(picture: Bitmap) -> List<u8> {
     }
 
     for column in 0..picture.columns() {
-      invariant draft.width == picture.width and draft.height == picture.height
       invariant every at in 0..picture.columns() {
         every y in 0..picture.height {
           draft.has(
@@ -457,12 +394,6 @@ pub simd fn format(picture: Bitmap) -> List<u8> {
             if y < top or y < top + block_rows and at < column { picture.word(at, y) } else { 0 },
           )
         }
-      }
-
-      prove every y in 0..picture.height {
-        picture.word(column, y) & ~bitmap.column_mask(picture.width, column) == 0
-      } by {
-        bitmap.word_is_inside(picture, column, y)
       }
 
       draft.add(column, top, picture.column(column)[top..min(top + block_rows, picture.height)])

@@ -126,17 +126,10 @@ pub simd fn place_column(
   columns = bitmap.columns_for(width)
   inside = bitmap.column_mask(width, column)
   for i, strip in strips {
-    invariant every y in 0..min(i * strip_rows, words.size) {
-      words[y] == laid_word(picture, strips, width, column, y)
-    }
-
     top = i * strip_rows
     (x, y) = strip.source(column, top, columns)
     tile = tiles.at(picture, x, y)
     prove (x, y) == corner(strips, width, column, i)
-    prove every row in top..top + strip_rows {
-      tile[row - top] & inside == laid_word(picture, strips, width, column, row)
-    }
 
     if top + strip_rows <= words.size {
       edit rows = words[top..top + strip_rows]

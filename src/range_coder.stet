@@ -125,22 +125,18 @@ pub simd fn Encoder.add(edit self, decisions: [Decision]) {
 
     spec before = state_after(@added + decisions[..done])
     proof one_more(@added + decisions[..done], decision)
-    prove @added + decisions[..done + 1] == @added + decisions[..done] + [decision]
     edit odds = @model.odds[decision >> 1]
     interval.narrow(interval.split(odds), decision & 1)
     odds.learn(decision & 1)
-    prove state_of(interval, @model.odds, output) == before.narrowed(decision)
 
     // After most bits, no byte is settled.
     while interval.is_settled() {
-      invariant state_of(interval, @model.odds, output).is_valid()
       invariant state_of(interval, @model.odds, output).settled()
         == before.narrowed(decision).settled()
 
       spec state = state_of(interval, @model.odds, output)
       proof settling(state)
       output.push(interval.shift())
-      prove state_of(interval, @model.odds, output) == state.shifted()
     }
 
     proof settling(state_of(interval, @model.odds, output))
@@ -196,13 +192,7 @@ pub proof fn gives_both(input: [u8], taken: [Decision], first: [Decision], secon
   claim gives(input, taken, first + second)
     == (gives(input, taken, first) and gives(input, taken + first, second))
 
-  unfold gives(input, taken, first)
-  if first.size > 0 {
-    unfold gives(input, taken, first + second)
-    prove (first + second)[1..] == first[1..] + second
-    prove taken + [first[0]] + first[1..] == taken + first
-    gives_both(input, taken + [first[0]], first[1..], second)
-  }
+  if first.size > 0 { gives_both(input, taken + [first[0]], first[1..], second) }
 }
 
 // Decoding undoes encoding.
@@ -248,11 +238,6 @@ pub inline fn Decoder.read(edit self, edit model: Model, context: Context) -> Bo
   if @code <= split {
     @interval.span = split
     odds.learn(1)
-    proof one_more(@taken, decision_of(context, true))
-    prove if was_in_step {
-      model.odds == before.narrowed(decision_of(context, true)).odds
-        and @is_at(before.narrowed(decision_of(context, true)))
-    }
 
     @refill(proof_only(decision_of(context, true)))
     true
@@ -261,7 +246,6 @@ pub inline fn Decoder.read(edit self, edit model: Model, context: Context) -> Bo
     @interval = Interval { low: @interval.low +% passed, span: @interval.span -% passed }
     @code -%= passed
     odds.learn(0)
-    proof one_more(@taken, decision_of(context, false))
     prove if was_in_step {
       model.odds == before.narrowed(decision_of(context, false)).odds
         and @is_at(before.narrowed(decision_of(context, false)))

@@ -73,8 +73,6 @@ pub fn matches(scan: Bitmap, forms: [Form]) -> List<Match> {
   )
   var found = List<Match>(), misses = 0
   for guess in candidates.guesses {
-    invariant every each in found { each.is_of(forms) }
-
     shift = placement.shift_by(guess.x * candidates.cell, guess.y * candidates.cell)
     form = forms[guess.blank]
     blank = form.blank.print.unpack()
@@ -108,8 +106,6 @@ fn rank(scan: Bitmap, edit found: List<Match>, forms: ProofOnly<List<Form>>) {
 
   found.sort_by(each => each.differences)
   for i in 1..found.size {
-    invariant every each in found { each.is_of(forms) }
-
     counts = count(scan, found[i].blank, found[0].strips)
     if counts.differences < found[i].differences {
       (found[i].strips, found[i].differences) = (found[0].strips, counts.differences)

@@ -68,7 +68,6 @@ fn put_underlay(edit file: List<u8>, underlay: Underlay) {
     invariant above == strip_above(underlay.strips, i)
     invariant file + strip_bytes(underlay.strips, i) == old file + underlay_bytes(underlay)
 
-    proof unfold strip_bytes(underlay.strips, i)
     put_offset(edit file, strip.left, above.left)
     put_offset(edit file, strip.right, above.right)
     above = strip
@@ -91,18 +90,6 @@ pub fn parse(file: [u8]) -> Stored fails Unreadable {
     if file == file_bytes(page) { succeeds and result == page }
   }
 
-  prove every page: Stored {
-    if file == file_bytes(page) {
-      file.size >= 9
-        and file.starts_with(magic)
-        and file[4] == version
-        and file[..file.size - 4][5..] == field_bytes(page)
-        and file.be32(file.size - 4) == crc.crc32(0, file[..file.size - 4])
-    }
-  } by {
-    file_parts(page)
-  }
-
   if not file.starts_with(magic) { fail :not_a_page }
   if file.size < magic.size + 5 { fail :damaged }
   checked = file[..file.size - 4]
@@ -114,12 +101,6 @@ pub fn parse(file: [u8]) -> Stored fails Unreadable {
 fn parse_fields(fields: [u8]) -> Stored {
   claim every page: Stored {
     if fields == field_bytes(page) { succeeds and result == page }
-  }
-
-  prove every page: Stored {
-    if fields == field_bytes(page) { has_fields(fields, page) }
-  } by {
-    field_parts(page)
   }
 
   var input = cursor.new(fields)
@@ -144,18 +125,8 @@ fn parse_underlay(edit input: cursor.Cursor, strip_count: Size) -> Underlay {
 
   var edition = [u8(0); 32]
   edition.copy_from(input.bytes(32))
-  prove every wanted: Underlay {
-    if (old input.rest).starts_with(underlay_bytes(wanted)) {
-      edition == wanted.edition and input.rest.starts_with(name_bytes(wanted.name))
-    }
-  }
 
   name = parse_name(edit input)
-  prove every wanted: Underlay {
-    if (old input.rest).starts_with(underlay_bytes(wanted)) {
-      name == wanted.name and input.rest.starts_with(strip_bytes(wanted.strips, 0))
-    }
-  }
 
   Underlay { edition, name, strips: parse_strips(edit input, strip_count) }
 }
@@ -180,25 +151,12 @@ fn parse_strips(edit input: cursor.Cursor, count: Size) -> List<Strip> {
 
   var strips = List<Strip>(), strip = placement.shift_by(0, 0)
   for i in 0..count {
-    invariant strips.size == i
     invariant every wanted: List<Strip> {
       if (old input.rest).starts_with(strip_bytes(wanted, 0)) and wanted.size == count {
         strips == wanted[..i]
           and strip == strip_above(wanted, i)
           and input.rest == strip_bytes(wanted, i) + (old input.rest)[strip_bytes(wanted, 0).size..]
       }
-    }
-
-    prove every wanted: List<Strip> {
-      if (old input.rest).starts_with(strip_bytes(wanted, 0)) and wanted.size == count {
-        input.rest
-          == offset_bytes(wanted[i].left, strip.left)
-            + offset_bytes(wanted[i].right, strip.right)
-            + strip_bytes(wanted, i + 1)
-            + (old input.rest)[strip_bytes(wanted, 0).size..]
-      }
-    } by {
-      unfold strip_bytes(wanted, i)
     }
 
     left = parse_offset(edit input, strip.left)

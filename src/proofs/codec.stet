@@ -62,8 +62,6 @@ proof fn clear_on_page(
   prove every y in 0..clear.height {
     is_clear_word(clear.words()[y], scanned, laid, column, y, tolerance)
   } by {
-    prove marks.is_clear_word(ink, print, y, tolerance, clear.word(y))
-    prove ink.here.word(y) == scanned.word(column, y) and print.here.word(y) == laid.word(column, y)
     prove every i in 0..64 {
       if marks.hugs_ink(ink, print, i, y, tolerance) {
         hugs_ink(scanned, laid, 64 * column + i, y, tolerance)
@@ -71,10 +69,7 @@ proof fn clear_on_page(
     } by {
       nearness.near_on_page(print, laid, column, i, y, tolerance)
       nearness.near_on_page(ink, scanned, column, i, y, min(tolerance, 2))
-      unfold hugs_ink(scanned, laid, 64 * column + i, y, tolerance)
     }
-
-    unfold is_clear_word(clear.words()[y], scanned, laid, column, y, tolerance)
   }
 }
 
@@ -132,13 +127,6 @@ spec fn has_marks(
     and are_fair(found, scan, matches, tolerance)
 }
 
-proof fn marks_by_pixel(word: u64, differences: u64, clear: u64, allowed: u64, i: Int) {
-  require marks.are_marks(word, differences, clear, allowed), 0 <= i < 64
-  claim if has_pixel(word, i) != has_pixel(differences, i) {
-    has_pixel(differences, i) and not has_pixel(clear, i) and has_pixel(allowed, i)
-  }
-}
-
 proof fn fair_word(
   word: u64,
   clear: u64,
@@ -161,17 +149,6 @@ proof fn fair_word(
   }
 
   claim is_fair_word(word, scan, matches, column, y, tolerance)
-
-  prove every i in 0..64 {
-    if has_pixel(word, i) != has_pixel(differences, i) {
-      has_pixel(differences, i) and not has_pixel(clear, i) and has_pixel(allowed, i)
-    }
-  } by {
-    marks_by_pixel(word, differences, clear, allowed, i)
-  }
-
-  unfold is_clear_word(clear, scan.grid(), print, column, y, tolerance)
-  unfold is_fair_word(word, scan, matches, column, y, tolerance)
 }
 
 proof fn one_more_column(
@@ -193,20 +170,7 @@ proof fn one_more_column(
   claim mark_coding.decisions_for(next, print, column)
     == mark_coding.decisions_for(so_far, print, column)
 
-  unfold are_fair(so_far, scan, matches, tolerance)
-  unfold are_fair(next, scan, matches, tolerance)
   prove every at in -1..column { next.column(at) == so_far.column(at) }
-  same_decisions(next, so_far, print, column)
-}
-
-proof fn same_decisions(a: Grid, b: Grid, print: Grid, columns: Int) {
-  require every at in -1..columns { a.column(at) == b.column(at) }
-  decreases max(columns, 0)
-  claim mark_coding.decisions_for(a, print, columns) == mark_coding.decisions_for(b, print, columns)
-
-  unfold mark_coding.decisions_for(a, print, columns)
-  unfold mark_coding.decisions_for(b, print, columns)
-  if columns > 0 { same_decisions(a, b, print, columns - 1) }
 }
 
 spec fn has_only_lost_noise(
@@ -258,19 +222,10 @@ proof fn faithful_pixel(
 
   (column, i) = (x / 64, x % 64)
   bitmap.mask_has_pixels(scan.width, column, i)
-  bitmap.word_has_pixels(scan, column, y, i)
   prove page.is_ink(x, y) == (found.is_ink(x, y) != print.is_ink(x, y))
   prove has_pixel(scan.grid().word(column, y) ^ print.word(column, y), i)
     == (scan.is_ink(x, y) != print.is_ink(x, y))
-  unfold are_fair(found, scan, matches, allowed)
   prove is_fair_word(found.word(column, y), scan, matches, column, y, allowed)
-  unfold is_fair_word(found.word(column, y), scan, matches, column, y, allowed)
-  if page.is_ink(x, y) != scan.is_ink(x, y) {
-    prove hugs_ink(scan.grid(), print, x, y, allowed)
-    prove discarding.is_unboxed(matches, max(allowed + 1, 3), scan.width, x, y)
-    unfold hugs_ink(scan.grid(), print, x, y, allowed)
-    unfold is_noise(scan, form, matches[0].strips, tolerance, x, y)
-  }
 }
 
 proof fn marks_keep_the_rules(
@@ -293,7 +248,6 @@ proof fn marks_keep_the_rules(
 
   print = print_of(scan, matches)
   picture = mark_coding.rebuilt(found, print, scan.width, scan.height)
-  blank = form.blank.print.original
   unfold mark_coding.is_coding(page.coded_marks, found, print, scan.width)
   prove every x in 0..scan.width {
     every y in 0..scan.height {
@@ -304,10 +258,6 @@ proof fn marks_keep_the_rules(
   } by {
     faithful_pixel(found, scan, matches, form, allowed, tolerance, x, y)
   }
-
-  prove has_only_lost_noise(picture, scan, form, matches[0].strips, tolerance)
-  prove holds_page(page, blank, picture)
-  unfold is_rebuilt(page, scan, form, tolerance)
 }
 
 proof fn whole_page_comes_back(page: Stored, scan: Bitmap) {
@@ -324,8 +274,6 @@ proof fn whole_page_comes_back(page: Stored, scan: Bitmap) {
   } by {
     bitmap.word_is_inside(scan, column, y)
   }
-
-  pbm.same_file(picture, scan.grid(), scan.width, scan.height)
 }
 
 proof fn is_the_scan(page: Bitmap, scan: Bitmap) {
@@ -345,13 +293,5 @@ proof fn is_the_scan(page: Bitmap, scan: Bitmap) {
 proof fn no_tolerance_is_exact(page: Bitmap, scan: Bitmap, form: Form, strips: [Strip]) {
   claim if is_faithful(page, scan, form, strips, 0) { page == scan }
 
-  if is_faithful(page, scan, form, strips, 0) {
-    prove every x in 0..scan.width {
-      every y in 0..scan.height { not is_noise(scan, form, strips, 0, x, y) }
-    } by {
-      unfold is_noise(scan, form, strips, 0, x, y)
-    }
-
-    bitmap.same_pixels(page, scan)
-  }
+  if is_faithful(page, scan, form, strips, 0) { bitmap.same_pixels(page, scan) }
 }

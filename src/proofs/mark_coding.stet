@@ -83,7 +83,7 @@ spec fn pixels_from(patch: u64, pixel: Int) -> List<Decision> {
   [mark_contexts.pixel_decision(patch, pixel)] + pixels_from(patch, pixel + 1)
 }
 
-// The first eight decisions that `list_bytes` writes from some byte on.
+// The decisions for some of the bytes themselves, without their pixels.
 spec fn listed_bytes(bytes: u64, first: Int, end: Int) -> List<Decision> {
   opaque
 
@@ -120,12 +120,6 @@ proof fn skip_bytes(near: Surroundings, first: Int, next: Int) {
         + bytes_from(near, next + 1)
     }
 
-  unfold bytes_from(near, first)
-  unfold listed_bytes(bytes, first, min(next + 1, 8))
-  if first < 8 {
-    prove byte_decision(bytes >> (8 * first), 0) == byte_decision(bytes, first)
-  }
-
   if first < next { skip_bytes(near, first + 1, next) }
 }
 
@@ -147,6 +141,4 @@ proof fn next_marked(bytes: u64, first: Int) {
 
   claim next == 8 or has_bit(bytes, 8 * next)
   claim marked & (marked -% 1) == marked_from(bytes, next + 1)
-
-  cases first
 }

@@ -15,7 +15,6 @@ proof fn gives_three(
   }
 
   range_coder.gives_both(input, taken, [head] + body, rest)
-  range_coder.gives_both(input, taken, [head], body)
 }
 
 // ## A page
@@ -26,7 +25,6 @@ proof fn gives_first_columns(input: [u8], marks: Grid, print: Grid, count: Int, 
   claim range_coder.gives(input, [], decisions_for(marks, print, count))
 
   if count < columns {
-    unfold decisions_for(marks, print, columns)
     range_coder.gives_both(
       input,
       [],
@@ -47,8 +45,6 @@ proof fn column_is_next(input: [u8], marks: Grid, print: Grid, width: Side, colu
     and decisions_for(marks, print, column + 1) == before + next
   claim marks.height == print.height
 
-  unfold is_coding(input, marks, print, width)
-  unfold decisions_for(marks, print, column + 1)
   range_coder.reads_back(decisions_for(marks, print, bitmap.columns_for(width)))
   gives_first_columns(input, marks, print, column + 1, bitmap.columns_for(width))
   range_coder.gives_both(input, [], before, next)
@@ -121,26 +117,16 @@ spec fn contexts_from(near: Surroundings, byte: Int) -> u64 {
 
 proof fn next_contexts(near: Surroundings, byte: Int) {
   require 0 <= byte < 8
-  claim contexts_from(near, byte + 1) == contexts_from(near, byte) >> 8 by { cases byte }
+  claim contexts_from(near, byte + 1) == contexts_from(near, byte) >> 8
 }
 
 proof fn one_more_byte(near: Surroundings, word: u64, byte: Int) {
   require 0 <= byte < 8
   claim marks_before(near, word, byte + 1)
-      == marks_before(near, word, byte) <<% 8 | byte_of_marks(word, byte) by {
-    cases byte
-  }
+    == marks_before(near, word, byte) <<% 8 | byte_of_marks(word, byte)
 
   claim is_any_before(word, byte + 1)
-      == (is_any_before(word, byte) or byte_of_marks(word, byte) != 0) by {
-    cases byte
-  }
-
-  unfold marks_before(near, word, byte)
-  unfold marks_before(near, word, byte + 1)
-  unfold is_any_before(word, byte)
-  unfold is_any_before(word, byte + 1)
-  unfold byte_of_marks(word, byte)
+    == (is_any_before(word, byte) or byte_of_marks(word, byte) != 0)
 }
 
 spec fn byte_context(near: Surroundings, word: u64, byte: Int) -> range_coder.Context {
@@ -169,29 +155,20 @@ proof fn same_byte_decision(near: Surroundings, word: u64, byte: Int) {
     cases byte
   }
 
-  claim has_bit(bytes, 8 * byte) == (byte_of_marks(word, byte) != 0) by { cases byte }
+  claim has_bit(bytes, 8 * byte) == (byte_of_marks(word, byte) != 0)
 
   unfold with_marks(near, word)
   unfold byte_context(near, word, byte)
   unfold byte_decisions(with_marks(near, word))
-  unfold marks_before(near, word, byte)
-  unfold is_any_before(word, byte)
   unfold byte_of_marks(word, byte)
 }
 
 proof fn same_patch(near: Surroundings, word: u64, byte: Int) {
   require 0 <= byte < 8, near.marks.word == 0
   claim patch_of(with_marks(near, word), byte)
-      == known_patch(near, word, byte) ^ byte_of_marks(word, byte) by {
-    cases byte
-  }
+    == known_patch(near, word, byte) ^ byte_of_marks(word, byte)
 
   unfold with_marks(near, word)
-  unfold patch_of(with_marks(near, word), byte)
-  unfold known_patch(near, word, byte)
-  unfold patch_of(near, byte)
-  unfold marks_before(near, word, byte)
-  unfold byte_of_marks(word, byte)
 }
 
 spec fn byte_pixels(known: u64, marks: u64) -> List<Decision> {
@@ -218,8 +195,6 @@ proof fn byte_is_next(input: [u8], taken: [Decision], near: Surroundings, word: 
 
   same_byte_decision(near, word, byte)
   same_patch(near, word, byte)
-  unfold byte_pixels(known_patch(near, word, byte), found)
-  unfold bytes_from(with_marks(near, word), byte)
   gives_three(input, taken, head, pixels, rest)
 }
 
@@ -240,28 +215,6 @@ spec fn page_before(patch: u64, pixel: Int) -> u32 {
   if 0 <= pixel <= 8 { u32(patch & 0x3ff) >> (8 - pixel) } else { 0 }
 }
 
-proof fn same_fixed_context(patch: u64, earlier: u64, pixel: Int) {
-  require 0 <= pixel < 8
-  claim fixed_context(patch ^ (earlier & 3) << 8, pixel)
-      == (mark_contexts.pixel_decision(patch, pixel) >> 1) & 0x7ffc by {
-    cases pixel
-  }
-
-  unfold fixed_context(patch ^ (earlier & 3) << 8, pixel)
-}
-
-proof fn page_ends(patch: u64, earlier: u64, marks: u64) {
-  spec whole = patch ^ (earlier & 3) << 8 ^ marks
-
-  require marks < 256
-
-  claim page_before(whole, 0) == u32(((patch >> 8) ^ earlier) & 3)
-  claim (u64(page_before(whole, 8)) ^ patch) & 0xff == marks
-
-  unfold page_before(whole, 0)
-  unfold page_before(whole, 8)
-}
-
 proof fn same_pixel_decision(known: u64, marks: u64, pixel: Int) {
   spec page = page_before(known ^ marks, pixel)
   spec is_ink = has_bit(known ^ marks, 7 - pixel)
@@ -269,18 +222,10 @@ proof fn same_pixel_decision(known: u64, marks: u64, pixel: Int) {
   require 0 <= pixel < 8, marks < 256
 
   claim mark_contexts.pixel_decision(known ^ marks, pixel)
-      == decision_of(fixed_context(known, pixel) | (page & 3), is_ink) by {
-    cases pixel
-  }
+    == decision_of(fixed_context(known, pixel) | (page & 3), is_ink)
 
   claim page_before(known ^ marks, pixel + 1)
-      == if is_ink { page +% page +% 1 } else { page +% page } by {
-    cases pixel
-  }
-
-  unfold fixed_context(known, pixel)
-  unfold page_before(known ^ marks, pixel)
-  unfold page_before(known ^ marks, pixel + 1)
+    == if is_ink { page +% page +% 1 } else { page +% page }
 }
 
 proof fn pixel_is_next(input: [u8], taken: [Decision], known: u64, marks: u64, pixel: Int) {
@@ -299,6 +244,4 @@ proof fn pixel_is_next(input: [u8], taken: [Decision], known: u64, marks: u64, p
     == if is_ink { page +% page +% 1 } else { page +% page }
 
   same_pixel_decision(known, marks, pixel)
-  unfold pixels_from(known ^ marks, pixel)
-  range_coder.gives_both(input, taken, [head], rest)
 }

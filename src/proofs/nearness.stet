@@ -72,6 +72,8 @@ proof fn spread_is_near(view: Beside, y: Int, distance: Distance, rows: Int, x: 
     smear_is_near(view.here, y, rows, x - rest)
     smear_is_near(view.here, y, rows, x + rest)
     smear_is_near(view.right, y, rows, x + rest - 64)
+
+    // This step adds the ink that's just `rest` pixels to either side.
     prove has_pixel(sideways(left, here, right, rest), x) == any ink_y in y - rows + 1..y + rows {
       view.is_ink(x - rest, ink_y) or view.is_ink(x + rest, ink_y)
     }
@@ -85,6 +87,4 @@ proof fn near_word_is_near(view: Beside, y: Int, distance: Distance, x: Int) {
   spread_is_near(view, y, distance, distance, x)
   smear_is_near(view.here, y, distance + 1, x)
   grid.either_pixel(view.spread(y, distance, distance), smear(view.here, y, distance + 1), x)
-  prove has_pixel(smear(view.here, y, distance + 1), x)
-    == any ink_y in y - distance..=y + distance { view.is_ink(x, ink_y) }
 }

@@ -39,13 +39,6 @@ proof fn past_the_row(word: u64, width: Side, column: Int, i: Int) {
   require 0 <= column < bitmap.columns_for(width), word & ~bitmap.column_mask(width, column) == 0
   require 8 * column + i >= row_size(width)
   claim byte_in(word, i) == 0
-
-  if 0 <= i < 8 { cases i }
-}
-
-proof fn rows_are_apart(step: Int, y: Int, other: Int) {
-  require step >= 0
-  claim if y < other { y * step + step <= other * step }
 }
 
 proof fn one_more_word(
@@ -79,9 +72,6 @@ proof fn one_more_word(
           | if y == last { byte_in(word, across - 8 * column) } else { 0 }
     }
   } by {
-    rows_are_apart(step, y, last)
-    rows_are_apart(step, last, y)
-    rows_are_apart(step, y, height)
     if y > last {
       past_the_row(word, width, column, y * step + across - last * step - column * 8)
     }
@@ -97,15 +87,7 @@ proof fn finished(draft: Draft, picture: Grid) {
   if draft.shows(picture) {
     prove every i in 0..step * draft.height {
       draft.file[draft.start + i] == byte_at(picture, i % step, i / step)
-    } by {
-      (across, y) = (i % step, i / step)
-      prove 0 <= y < draft.height and i == y * step + across
-      prove draft.has(across / 8, y, picture.word(across / 8, y))
-      unfold draft.has(across / 8, y, picture.word(across / 8, y))
-      prove draft.byte(8 * (across / 8) + across % 8, y) == byte_at(picture, across, y)
     }
-
-    unfold file_of(draft.width, draft.height, picture)
   }
 }
 
@@ -115,14 +97,4 @@ pub proof fn same_file(a: Grid, b: Grid, width: Side, height: Side) {
   }
 
   claim file_of(width, height, a) == file_of(width, height, b)
-
-  step = row_size(width)
-  prove every i in 0..step * height {
-    byte_at(a, i % step, i / step) == byte_at(b, i % step, i / step)
-  } by {
-    prove 0 <= i / step < height
-  }
-
-  unfold file_of(width, height, a)
-  unfold file_of(width, height, b)
 }

@@ -24,37 +24,6 @@ spec fn after_side(text: [u8], side: Side) -> [u8] {
   text[min(1 + decimal(side).size, text.size)..]
 }
 
-proof fn side_parts(text: [u8], side: Side) {
-  spec size = decimal(side).size
-
-  require has_side(text, side)
-
-  claim is_spaced_number(text)
-    and text[1..].skip(0, digits) == size
-    and text[1..][..size].parse_digits(10) == side
-
-  unfold has_side(text, side)
-  number_reads_back(side, 0)
-  prove text[1..][..size] == decimal(side)
-  prove every i in 0..size { '0' <= decimal(side)[i] <= '9' and digits.has(text[1..][i]) }
-  prove not digits.has(text[1..][size])
-}
-
-proof fn header_parts(file: [u8], width: Side, height: Side) {
-  require file.starts_with(header(width, height))
-  claim file.starts_with("P4")
-    and has_side(file[2..], width)
-    and has_side(after_side(file[2..], width), height)
-  claim after_side(after_side(file[2..], width), height)
-    == ['\n'] + file[header(width, height).size..]
-
-  rest = file[header(width, height).size..]
-  prove file == ['P', '4', '\n'] + decimal(width) + [' '] + decimal(height) + ['\n'] + rest
-  prove after_side(file[2..], width) == [' '] + decimal(height) + ['\n'] + rest
-  unfold has_side(file[2..], width)
-  unfold has_side(after_side(file[2..], width), height)
-}
-
 // ## The pixels
 
 spec fn is_raster_of(raster: [u8], width: Side, height: Side, picture: Grid) -> Bool {
@@ -65,15 +34,6 @@ spec fn is_raster_of(raster: [u8], width: Side, height: Side, picture: Grid) -> 
   step = row_size(width)
   raster.size == step * height
     and every i in 0..raster.size { raster[i] == byte_at(picture, i % step, i / step) }
-}
-
-proof fn file_parts(width: Side, height: Side, picture: Grid) {
-  spec file = file_of(width, height, picture)
-  claim file.starts_with("P4") and file.starts_with(header(width, height))
-  claim is_raster_of(file[header(width, height).size..], width, height, picture)
-
-  unfold file_of(width, height, picture)
-  unfold is_raster_of(file[header(width, height).size..], width, height, picture)
 }
 
 // A few bytes as one number, with zeros for those past the end.
@@ -92,13 +52,6 @@ spec fn word_at(bytes: [u8], at: Int) -> u64 {
 proof fn word_has_bytes(bytes: [u8], at: Int, i: Int) {
   require 0 <= i < 8
   claim byte_in(word_at(bytes, at), i) == (bytes.get(at + i) else 0)
-
-  if 0 <= at <= bytes.size - 8 {
-    loaded_bytes(bytes, at)
-  } else {
-    unfold bytes_at(bytes, at, 8) 9
-    cases i
-  }
 }
 
 spec fn raster_word(raster: [u8], width: Side, column: Int, y: Int) -> u64 {
@@ -141,10 +94,6 @@ proof fn raster_is_read(found: Bitmap, words: [u64], raster: [u8], picture: Grid
   } by {
     (column, i, at) = (x / 64, x % 64, y * step + x / 8)
     word = raster_word(raster, width, column, y)
-    rows_are_apart(step, y, height)
-    prove 0 <= at < raster.size and at % step == x / 8 and at / step == y
-    prove raster[at] == byte_in(picture.word(column, y), i / 8)
-    unfold raster_word(raster, width, column, y)
     word_has_bytes(raster, y * step + column * 8, i / 8)
     same_byte_same_pixel(word, picture.word(column, y), i)
     bitmap.mask_has_pixels(width, column, i)

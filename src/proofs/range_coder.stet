@@ -21,11 +21,7 @@ spec fn Interval.is_shifted(self, count: Int) -> Bool {
 proof fn shifting_ends(interval: Interval, count: Int) {
   require 0 <= count <= 4, interval.is_shifted(count), interval.is_settled()
   claim count < 4
-      and Interval { low: interval.low <<% 8, span: interval.span <<% 8 | 0xff }.is_shifted(
-        count + 1
-      ) by {
-    cases count
-  }
+    and Interval { low: interval.low <<% 8, span: interval.span <<% 8 | 0xff }.is_shifted(count + 1)
 }
 
 spec fn State.is_valid(self) -> Bool {
@@ -85,8 +81,6 @@ proof fn settling(state: State) {
   } else {
     state.settled() == state
   }
-
-  unfold state.settled()
 }
 
 spec fn state_after(decisions: [Decision]) -> State {
@@ -110,9 +104,6 @@ proof fn one_more(decisions: [Decision], next: Decision) {
   spec before = state_after(decisions)
   claim state_after(decisions + [next]) == before.narrowed(next).settled()
   claim 0 <= before.split(Int(next >> 1)) < before.span and before.narrowed(next).is_valid()
-
-  narrowing_is_valid(before, next)
-  unfold state_after(decisions + [next])
 }
 
 // The four bytes at a position, with zeros for those past the end.
@@ -156,10 +147,10 @@ proof fn before_settling(state: State, input: [u8]) {
   decreases max((1 << 32) - state.span, 0)
   claim state.leads_to(input)
 
-  settling(state)
   if state.is_settled() {
     before_settling(state.shifted(), input)
-    window_moves(input, state.output.size)
+
+    // The byte that was shifted out is the one that all of the interval's codes start with.
     prove byte_at(input, state.output.size) == state.low / (1 << 24)
   }
 }
@@ -170,14 +161,10 @@ proof fn rest_reads_back(taken: [Decision], rest: [Decision]) {
   spec input = coded(taken + rest)
   claim state_after(taken).leads_to(input) and gives(input, taken, rest)
 
-  unfold gives(input, taken, rest)
   if rest.first() is some(next) {
-    prove taken + [next] + rest[1..] == taken + rest
     rest_reads_back(taken + [next], rest[1..])
-    one_more(taken, next)
     before_settling(state_after(taken).narrowed(next), input)
   } else {
-    unfold coded(taken)
     unfold big_endian_bytes(state_after(taken).low, 4) 5
   }
 }

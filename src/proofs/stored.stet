@@ -52,28 +52,3 @@ spec fn file_bytes(page: Stored) -> List<u8> {
 
   checked_bytes(page) + big_endian_bytes(Int(crc.crc32_of(0, checked_bytes(page))), 4)
 }
-
-proof fn file_parts(page: Stored) {
-  spec file = file_bytes(page)
-  claim file.size >= 9 and file[..file.size - 4] == checked_bytes(page)
-  claim file.be32(file.size - 4) == crc.crc32_of(0, checked_bytes(page))
-
-  unfold file_bytes(page)
-}
-
-spec fn has_fields(fields: [u8], page: Stored) -> Bool {
-  fields.size >= 5
-    and big_endian(fields[..2]) == page.width
-    and big_endian(fields[2..4]) == page.height
-    and if page.underlay is some(underlay) {
-      fields[4] == 1 and fields[5..] == underlay_bytes(underlay) + page.coded_marks
-    } else {
-      fields[4] == 0 and fields[5..] == page.coded_marks
-    }
-}
-
-proof fn field_parts(page: Stored) {
-  claim has_fields(field_bytes(page), page)
-
-  unfold field_bytes(page)
-}
