@@ -4,7 +4,8 @@
 - **What is the allowed distance?** SPEC.md gives no number. It's 2 pixels unless `--tolerance` says otherwise. It's measured from the blank's ink as lined up with the scan, which can be a pixel or so each way off the ink on the paper, and one more if the print scans dark.
 - **Is missing ink a difference that hugs the print?** By the letter it always is, so a clause under correction fluid would be printed back in. We keep it out: missing print only counts as noise if the scan has ink within 2 pixels, or within the tolerance if that's less.
 - **Are the answer boxes part of an edition?** We say no. An edition is the blank's size and pixels, which are all that decoding uses, so mending a list of boxes doesn't lock anyone out of the pages that are already stored.
-- **What is "well enough"?** Nine tenths of the blank's ink has scanned ink within 2 pixels, and three quarters of the paper just around the print is clean. So an edition that isn't among the blanks is usually stored over one that is, and a change of wording that stays within the allowed distance is then lost as noise.
+- **What is "well enough"?** Nine tenths of the blank's ink has scanned ink within 2 pixels, and three quarters of the paper just around the print is clean. So an edition that isn't among the blanks is usually stored over one that is, and a change of wording that stays within the allowed distance is then lost as noise. A dithered picture that's about a fifth black can pass for a form too.
+- **How sure must we be of where the boxes are?** Rule 1 is about the boxes on the paper, and we only know where the print lines up. We discard nothing where there's a sign of a slip (see below). A slip that leaves no sign, because the print falls on other ink, could still cost pixels in a box. Only `--tolerance 0` rules that out.
 
 ## Rules that must always hold
 1. Every pixel inside an answer box comes back as it was scanned.
