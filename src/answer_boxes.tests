@@ -7,6 +7,11 @@ test "comments and empty lines are skipped" {
   ]
 }
 
+test "a comment ends at a carriage return, and doesn't hide the boxes after it" {
+  expect parse("# left top width height\r1 2 3 4\r", 10, 10)
+    == [AnswerBox { left: 1, top: 2, width: 3, height: 4 }]
+}
+
 test "a bad line is refused by its number" {
   line = each("1 2 3", "1 2 3 4 5", "1 2 3 x", "-1 2 3 4", "1 2 0 4", "8 0 3 1", "0 8 1 3")
   expect parse("0 0 1 1\n{line}", 10, 10) fails BadLine { line_number: 2 }
