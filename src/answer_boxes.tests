@@ -45,3 +45,28 @@ test "the mask leaves out the boxes and their margins" (
       == wanted.words
   }
 }
+
+table LineEnd | text: Str {
+  lf          | "\n"
+  cr_lf       | "\r\n"
+  cr          | "\r"
+}
+
+data Line { box: (Place, Place, Extent, Extent)?, has_comment: Bool, end: LineEnd }
+
+test "every listed box is read, whatever the comments and line ends" (lines: List<Line>) {
+  var text = "", boxes = List<AnswerBox>()
+  for line in lines {
+    if line.box is some((left, top, width, height)) {
+      text.add("{left} {top} {width} {height}")
+      boxes.push(AnswerBox { left, top, width, height })
+    }
+
+    // An empty line has a space, so that two line ends can't join into one.
+    text.add(if line.has_comment { "# 1 2 3 4" } else { " " })
+    text.add(line.end.text)
+  }
+
+  expect parse(text, 280, 280) == boxes
+  expect parse("{text}x", 280, 280) fails BadLine { line_number: lines.size + 1 }
+}
