@@ -1,5 +1,5 @@
 // The list of a blank's answer boxes. Each line has a box's left, top, width and height in pixels.
-// A # starts a comment.
+// A # starts a comment. A line ends with LF, CR LF or CR.
 import ./bitmap { Coordinate, Side }
 import ./grid { has_pixel }
 import ./tiles { Tile, tile_rows }
@@ -18,7 +18,7 @@ BadLine is Shown {
 
 pub fn parse(text: Str, width: Side, height: Side) -> List<AnswerBox> {
   var boxes = List<AnswerBox>()
-  for index, line in text.lines() {
+  for index, line in text.replace("\r\n", "\n").replace("\r", "\n").lines() {
     fields = line.cut('#').0
     if fields.is_blank() { continue }
     if parse_box(fields) is some(box)
