@@ -84,6 +84,11 @@ test "a dithered picture comes back exactly, even if it's stored over a form" {
   expect rebuilt(scan, all_forms(), 2) == scan
 }
 
+test "an evenly dithered gray page doesn't come back with a form's print on it" {
+  scan = Bitmap.by_pixels(600, 720, (x, y) => x % 3 == 0 and y % 3 == 0)
+  expect rebuilt(scan, all_forms(), each(2, 8)).xor(scan).ink() == 0
+}
+
 test "odd pictures and odd blanks keep their boxes" (
   printed: Speckle,
   written: Speckle,
