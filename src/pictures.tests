@@ -36,6 +36,16 @@ pub fn Speckle.picture(self, width: Width, height: bitmap.Side) -> Bitmap {
   Bitmap.by_pixels(width.pixels, height, (_, _) => rng.chance(@density.chance))
 }
 
+pub type Pitch = Int where 1 <= it <= 8
+
+// A regular pattern of dots or lines, as a dither or a printer's shading has. Each row of dots is
+// `stagger` pixels along from the one above.
+pub data Screen { across: Pitch, down: Pitch, dot_width: Pitch, dot_height: Pitch, stagger: Pitch }
+
+pub fn Screen.is_ink(self, x: Int, y: Int) -> Bool {
+  (x + y / @down * @stagger) % @across < @dot_width and y % @down < @dot_height
+}
+
 // The slow and obvious way to ask whether there's ink within a distance of a pixel.
 pub fn has_ink_near(picture: Bitmap, x: Int, y: Int, distance: Int) -> Bool {
   for dy in -distance..=distance {

@@ -1,5 +1,5 @@
 import random
-import ./pictures { Height, Speckle, Width }
+import ./pictures { Height, Pitch, Screen, Speckle, Width }
 import ./post { all_forms, editions, filled_scan, form_of, paper, scanner_for }
 import ./samples/filling
 import ./samples/office { Edition }
@@ -52,6 +52,23 @@ test "a white page and a black page match nothing, not even an empty blank" {
   is_black = each(false, true)
   forms = [form_of(editions[0]), Form(Blank("empty", Bitmap.white(600, 720)), [])]
   expect best_name(Bitmap.by_pixels(600, 720, (_, _) => is_black), forms) is none
+}
+
+test "a dithered picture matches nothing, whatever its pattern" (
+  across: Pitch,
+  down: Pitch,
+  stagger: Pitch,
+  is_lined: Bool,
+  has_margins: Bool,
+) {
+  // Light patterns are the ones that leave the paper around the print clean.
+  screen = Screen { across, down, dot_width: if is_lined { 8 } else { 1 }, dot_height: 1, stagger }
+  scan = Bitmap.by_pixels(600, 720, (x, y) => {
+    screen.is_ink(x, y) and (not has_margins or 50 <= x < 550 and 50 <= y < 670)
+  })
+
+  ruled = Bitmap.by_pixels(600, 720, (x, y) => 60 <= x < 540 and 60 <= y < 660 and y % 60 == 0)
+  expect best_name(scan, [form_of(editions[0]), Form(Blank("ruled", ruled), [])]) is none
 }
 
 test "a blank is counted against a scan as whole pictures would count it" (
