@@ -120,13 +120,17 @@ fn rank(scan: Bitmap, edit found: List<Match>, forms: ProofOnly<List<Form>>) {
 // for exact pages doesn't stop them from being recognized.
 const slack = 2
 
-// How a blank lies on a scan, in pixels. `found` is the print that's near ink, and `around` is the
-// paper just beyond the slack, of which `smudged` has ink on it.
+// How a blank lies on a scan, in pixels. `found` is the print that's near ink, and `landed` is the
+// print that's right on it. `around` is the paper just beyond the slack, of which `smudged` has ink
+// on it. `open` is the paper beyond that in the tiles that have print, of which `busy` is near ink.
 type Counts {
   differences: Int = 0,
   found: Int = 0,
+  landed: Int = 0,
   around: Int = 0,
   smudged: Int = 0,
+  open: Int = 0,
+  busy: Int = 0,
   is_any_strip_astray: Bool = false,
 }
 
@@ -140,9 +144,13 @@ fn StripTally.is_astray(self) -> Bool {
 }
 
 // Nine tenths of the print has to be on the scan. Three quarters of the paper just around it has
-// to be clean too, or a dark photograph would fit every form.
+// to be clean too, or a dark photograph would fit every form. A dithered one has ink near
+// everything, so print also has to land on ink twice as often as open paper is near some.
 fn Counts.fit(self, blank_ink: Int) -> Bool {
-  blank_ink > 0 and 10 * @found >= 9 * blank_ink and 4 * @smudged <= @around
+  blank_ink > 0
+    and 10 * @found >= 9 * blank_ink
+    and 4 * @smudged <= @around
+    and i128(@landed) * i128(@open) >= 2 * i128(@busy) * i128(blank_ink)
 }
 
 fn count(scan: Bitmap, blank: Bitmap, strips: [Strip]) -> Counts {
@@ -171,6 +179,7 @@ simd fn Counts.add(edit self, scan: Beside, print: Beside, inside: u64, edit str
   require scan.here.height == print.here.height
 
   var differences = Tally.new(), around = Tally.new(), smudged = Tally.new()
+  var landed = Tally.new(), open = Tally.new(), busy = Tally.new()
   for top in 0..scan.here.height by tile_rows {
     (ink, printed) = (scan.here.tile(top), print.here.tile(top))
     differences.add(tiles.xor(ink, printed))
@@ -178,13 +187,24 @@ simd fn Counts.add(edit self, scan: Beside, print: Beside, inside: u64, edit str
 
     edit strip = strips[top / tile_rows]
     strip.printed.add(printed)
-    strip.found.add_shared(printed, scan.near(top, slack))
-    rim = tiles.xor(print.near(top, slack + 1), print.near(top, slack))
-    around.add_shared(rim, tiles.rectangle(inside, 0, scan.here.height - top))
+    (near_ink, near_print) = (scan.near(top, slack), print.near(top, slack + 1))
+    strip.found.add_shared(printed, near_ink)
+    rim = tiles.xor(near_print, print.near(top, slack))
+    on_scan = tiles.rectangle(inside, 0, scan.here.height - top)
+    around.add_shared(rim, on_scan)
     smudged.add_shared(rim, ink)
+    if tiles.union(printed) == 0 { continue }
+
+    landed.add_shared(printed, ink)
+    paper = tiles.without(on_scan, near_print)
+    open.add(paper)
+    busy.add_shared(paper, near_ink)
   }
 
   @differences += differences.total()
   @around += around.total()
   @smudged += smudged.total()
+  @landed += landed.total()
+  @open += open.total()
+  @busy += busy.total()
 }

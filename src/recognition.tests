@@ -54,6 +54,15 @@ test "a white page and a black page match nothing, not even an empty blank" {
   expect best_name(Bitmap.by_pixels(600, 720, (_, _) => is_black), forms) is none
 }
 
+fn expect_no_match(screen: Screen, has_margins: Bool) {
+  scan = Bitmap.by_pixels(600, 720, (x, y) => {
+    screen.is_ink(x, y) and (not has_margins or 50 <= x < 550 and 50 <= y < 670)
+  })
+
+  ruled = Bitmap.by_pixels(600, 720, (x, y) => 60 <= x < 540 and 60 <= y < 660 and y % 60 == 0)
+  expect best_name(scan, [form_of(editions[0]), Form(Blank("ruled", ruled), [])]) is none
+}
+
 test "a dithered picture matches nothing, whatever its pattern" (
   across: Pitch,
   down: Pitch,
@@ -62,13 +71,12 @@ test "a dithered picture matches nothing, whatever its pattern" (
   has_margins: Bool,
 ) {
   // Light patterns are the ones that leave the paper around the print clean.
-  screen = Screen { across, down, dot_width: if is_lined { 8 } else { 1 }, dot_height: 1, stagger }
-  scan = Bitmap.by_pixels(600, 720, (x, y) => {
-    screen.is_ink(x, y) and (not has_margins or 50 <= x < 550 and 50 <= y < 670)
-  })
+  dot_width = if is_lined { 8 } else { 1 }
+  expect_no_match(Screen { across, down, dot_width, dot_height: 1, stagger }, has_margins)
+}
 
-  ruled = Bitmap.by_pixels(600, 720, (x, y) => 60 <= x < 540 and 60 <= y < 660 and y % 60 == 0)
-  expect best_name(scan, [form_of(editions[0]), Form(Blank("ruled", ruled), [])]) is none
+test "rows of dots don't pass for ruled lines" {
+  expect_no_match(Screen { across: 4, down: 5, dot_width: 1, dot_height: 1, stagger: 1 }, true)
 }
 
 test "a blank is counted against a scan as whole pictures would count it" (
@@ -84,8 +92,11 @@ test "a blank is counted against a scan as whole pictures would count it" (
   expect count(scan, blank, strips) == Counts {
     differences: scan.xor(print).ink(),
     found: bitmap.shared_ink(print.words, grown(scan, 2).words),
+    landed: bitmap.shared_ink(print.words, scan.words),
     around: rim.ink(),
     smudged: bitmap.shared_ink(rim.words, scan.words),
+    open: plain.open_paper(print).ink(),
+    busy: bitmap.shared_ink(plain.open_paper(print).words, grown(scan, 2).words),
     is_any_strip_astray: plain.is_any_strip_astray(scan, print),
   }
 }

@@ -86,14 +86,33 @@ fn rank(scan: Bitmap, forms: [Form], edit found: List<Match>) {
 const slack = 2
 
 // Nine tenths of the print has to be on the scan. Three quarters of the paper just around it has
-// to be clean too, or a dark photograph would fit every form.
+// to be clean too, or a dark photograph would fit every form. A dithered one has ink near
+// everything, so print also has to land on ink twice as often as open paper is near some.
 fn fits(scan: Bitmap, print: Bitmap, blank_ink: Int) -> Bool {
   found = bitmap.shared_ink(print.words, grown(scan, slack).words)
   near_print = grown(print, slack)
   around = grown(near_print, 1).xor(near_print)
+  open = open_paper(print)
+  landed = bitmap.shared_ink(print.words, scan.words)
+  busy = bitmap.shared_ink(open.words, grown(scan, slack).words)
   blank_ink > 0
     and 10 * found >= 9 * blank_ink
     and 4 * bitmap.shared_ink(around.words, scan.words) <= around.ink()
+    and landed * open.ink() >= 2 * busy * blank_ink
+}
+
+// Returns the paper that's more than a pixel beyond the slack, in the tiles that have print.
+pub fn open_paper(print: Bitmap) -> Bitmap {
+  printed_tiles = Bitmap.by_columns(print.width, print.height, (column, edit words) => {
+    for top in 0..print.height by 32 {
+      bottom = min(top + 32, print.height)
+      if print.column(column)[top..bottom].any(word => word != 0) {
+        words[top..bottom].fill(u64.max_value())
+      }
+    }
+  })
+
+  printed_tiles.without(grown(print, slack + 1))
 }
 
 pub fn is_any_strip_astray(scan: Bitmap, print: Bitmap) -> Bool {
