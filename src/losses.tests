@@ -1,11 +1,14 @@
 // What's lost from a worn scanner's pages, measured against where the boxes and the print really
 // are.
 import random
+import ./answer_boxes { AnswerBox }
 import ./bitmap { Bitmap }
+import ./blank { Blank }
 import ./codec
 import ./marks { Tolerance }
 import ./pictures { has_ink_near }
 import ./post { editions, form_of, paper }
+import ./recognition { Form }
 import ./samples/filling
 import ./worn_scanner { Slip, Tone, WornScanner }
 
@@ -31,6 +34,17 @@ fn checked_round_trip(tone: Tone, most_slip: Int, seed: Int, tolerance: Toleranc
   print = form.blank.print.unpack()
   ink = filling.fill_in(editions[seed % 3].draw(paper), edit rng)
   sheet = Bitmap.by_pixels(600, 720, (x, y) => ink.is_ink(x, y) or print.is_ink(x, y))
+  check_losses(form, sheet, machine, seed, tolerance)
+}
+
+fn check_losses(
+  form: Form,
+  sheet: Bitmap,
+  machine: WornScanner,
+  seed: Int,
+  tolerance: Tolerance,
+) -> Outcome {
+  print = form.blank.print.unpack()
   (scan, true_print) = (machine.scan(sheet, seed), machine.place(print))
   trip = codec.round_trip(scan, [form], tolerance, [form.blank])
   changes = trip.page.xor(scan)
@@ -44,7 +58,7 @@ fn checked_round_trip(tone: Tone, most_slip: Int, seed: Int, tolerance: Toleranc
 
       // Strips move by whole pixels, so the lined-up print can be a pixel off each way. Dark print
       // reaches a pixel further than the blank's does.
-      expect has_ink_near(true_print, x, y, tolerance + 2 + Int(tone is :dark))
+      expect has_ink_near(true_print, x, y, tolerance + 2 + Int(machine.tone is :dark))
       expect has_ink_near(scan, x, y, min(tolerance, 2))
     }
   }
@@ -116,4 +130,22 @@ test "a wide tolerance doesn't hide that part of a strip is out of place" {
   )
   outcome = checked_round_trip(tone, most_slip, seed, each(5, 32))
   expect outcome.is_recognized and outcome.lost > 0
+}
+
+// Between its heading and its foot, a ledger has only upright lines, and its boxes have no frames.
+// So it looks the same there however far the paper has slipped down.
+fn ledger() -> Form {
+  print = Bitmap.by_pixels(600, 720, (x, y) => {
+    40 <= x < 562 and 40 <= y < 680 and ((x - 40) % 130 < 2 or y / 2 is 20 | 30 | 330 | 339)
+  })
+
+  boxes = List.filled_by(8, i => AnswerBox { left: 42, top: 100 + 70 * i, width: 128, height: 30 })
+  Form(Blank("ledger", print), boxes)
+}
+
+test "a slip between a ledger's heading and its foot loses nothing in a box" {
+  form = ledger()
+  machine = WornScanner { tone: :dark, slip: Slip { row: 600, y: 6 } }
+  outcome = check_losses(form, form.blank.print.unpack(), machine, 0, 2)
+  expect outcome.is_recognized and outcome.lost > 1000
 }
