@@ -149,3 +149,37 @@ test "a slip between a ledger's heading and its foot loses nothing in a box" {
   outcome = check_losses(form, form.blank.print.unpack(), machine, 0, 2)
   expect outcome.is_recognized and outcome.lost > 1000
 }
+
+// Its ruled lines run from edge to edge and through the boxes, so they can't show a slip sideways.
+fn ruled_sheet() -> Form {
+  print = Bitmap.by_pixels(600, 720, (x, y) => {
+    if 100 <= y < 620 { y % 40 < 2 } else { 40 <= x < 562 and 40 <= y < 680 and x % 47 < 2 }
+  })
+
+  boxes =
+    List.filled_by(12, i => AnswerBox { left: 200, top: 110 + 40 * i, width: 150, height: 20 })
+  Form(Blank("ruled", print), boxes)
+}
+
+type SlipRow = Int where 100 <= it <= 620
+type Shift = Int where -16 <= it <= 16
+type Slope = Int where -25 <= it <= 25
+
+test "a slip that only shows far away loses nothing in a box" (
+  is_sideways: Bool,
+  tone: Tone,
+  slope: Slope,
+  row: SlipRow,
+  pixels: Shift,
+  tolerance: Tolerance,
+) {
+  set_time_limit(120s)
+  (form, slip) = if is_sideways {
+    (ruled_sheet(), Slip { row, x: pixels })
+  } else {
+    (ledger(), Slip { row, y: pixels })
+  }
+
+  machine = WornScanner { tone, slope, slip }
+  _ = check_losses(form, form.blank.print.unpack(), machine, row, tolerance)
+}
