@@ -5,6 +5,7 @@ import ./answer_boxes { AnswerBox }
 import ./bitmap { Bitmap }
 import ./blank { Blank }
 import ./codec
+import ./kept_areas
 import ./marks { Tolerance }
 import ./pictures { has_ink_near }
 import ./post { editions, form_of, paper }
@@ -46,7 +47,8 @@ fn check_losses(
 ) -> Outcome {
   print = form.blank.print.unpack()
   (scan, true_print) = (machine.scan(sheet, seed), machine.place(print))
-  trip = codec.round_trip(scan, [form], tolerance, [form.blank])
+  loaded = Form(form.blank, kept_areas.find(print, form.boxes))
+  trip = codec.round_trip(scan, [loaded], tolerance, [form.blank])
   changes = trip.page.xor(scan)
   for y in 0..720 {
     for x in 0..600 {
@@ -159,6 +161,13 @@ fn ruled_sheet() -> Form {
   boxes =
     List.filled_by(12, i => AnswerBox { left: 200, top: 110 + 40 * i, width: 150, height: 20 })
   Form(Blank("ruled", print), boxes)
+}
+
+test "a slip that the strips follow a pixel or two at a time loses nothing in a box" {
+  form = ruled_sheet()
+  machine = WornScanner { tone: :dark, slope: -11, slip: Slip { row: 100, x: 4 } }
+  outcome = check_losses(form, form.blank.print.unpack(), machine, 0, 2)
+  expect outcome.is_recognized and outcome.lost > 1000
 }
 
 type SlipRow = Int where 100 <= it <= 620

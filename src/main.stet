@@ -9,6 +9,7 @@ import ./answer_boxes
 import ./bitmap { Bitmap }
 import ./blank { Blank }
 import ./codec
+import ./kept_areas
 import ./marks { Tolerance }
 import ./pbm
 import ./recognition { Form }
@@ -135,7 +136,7 @@ fn load_forms(folder: Path) -> List<Form> {
       fail BadBlank { file_name: "{name}.boxes", problem: "{e}" }
     }
 
-    Form(loaded, boxes)
+    Form(loaded, kept_areas.find(loaded.print.unpack(), boxes))
   })
 }
 

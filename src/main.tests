@@ -5,8 +5,12 @@ import server/scenarios {
 
 const letter = "P4\n8 2\nhi"
 
+// The answer box is ruled off in the top left corner.
 fn is_frame(x: Int, y: Int) -> Bool {
-  10 <= x < 90 and (y == 10 or y == 40) or 10 <= y <= 40 and (x == 10 or x == 89)
+  10 <= x < 90 and (y == 10 or y == 40)
+    or 10 <= y <= 40 and (x == 10 or x == 89)
+    or 10 <= x < 40 and y == 19
+    or 10 <= y < 20 and x == 39
 }
 
 fn picture(is_ink: fn(Int, Int) -> Bool) -> Text {
