@@ -2,6 +2,7 @@
 import server/scenarios {
   CommandResult, check_all_or_nothing, check_concurrent, read_file_bytes, run_command, write_file,
 }
+import ./pictures { Screen }
 
 const letter = "P4\n8 2\nhi"
 
@@ -221,4 +222,31 @@ test "pages that are under way together are reported in order, and each name is 
 
     expect run_command(command) == CommandResult { exit_code: 1, stdout, stderr }
   })
+}
+
+fn is_stamp(x: Int, y: Int) -> Bool {
+  distance = ((x - 120) * (x - 120) + (y - 120) * (y - 120)).isqrt()
+  30 <= distance < 33
+}
+
+// Stamps a form's shaded panel, which is no answer box, and counts the stamp's pixels that don't
+// come back.
+fn lost_from_stamp(shading: Screen, tolerance: Tolerance) -> Int {
+  print = Bitmap.by_pixels(240, 240, (x, y) => {
+    20 <= x < 220 and 20 <= y < 220 and shading.is_ink(x, y)
+  })
+
+  stamp = Bitmap.by_pixels(240, 240, is_stamp)
+  scan = Bitmap.by_pixels(240, 240, (x, y) => print.is_ink(x, y) or stamp.is_ink(x, y))
+  write_file("shaded/panel.pbm", pbm.format(print))
+  write_file("shaded/panel.boxes", "")
+  write_file("stamped.pbm", pbm.format(scan))
+  expect run_command("encode -b shaded -o . -t {tolerance} stamped.pbm").exit_code == 0
+  expect run_command("decode -b shaded -o back stamped.marks").exit_code == 0
+  stamp.without(pbm.parse(read_file_bytes("back/stamped.pbm") else [])).ink()
+}
+
+test "a stamp on a shaded panel is kept" with scenarios {
+  shading = Screen { across: 4, down: 2, dot_width: 1, dot_height: 1, stagger: 2 }
+  with_office(() => { expect lost_from_stamp(shading, 2) == 0 })
 }
