@@ -250,3 +250,10 @@ test "a stamp on a shaded panel is kept" with scenarios {
   shading = Screen { across: 4, down: 2, dot_width: 1, dot_height: 1, stagger: 2 }
   with_office(() => { expect lost_from_stamp(shading, 2) == 0 })
 }
+
+// The widest of these takes in all of the paper in any shading.
+type ModestTolerance = Int where 0 <= it <= 8
+
+test "a stamp is kept on any shading" (shading: Screen, tolerance: ModestTolerance) with scenarios {
+  with_office(() => { expect lost_from_stamp(shading, tolerance) == 0 })
+}
