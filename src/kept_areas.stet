@@ -2,12 +2,14 @@
 // print can't show that something would be lost.
 import ./answer_boxes { AnswerBox }
 import ./bitmap { Bitmap }
+import ./marks { Tolerance }
+import ./shading
 
-pub fn find(print: Bitmap, boxes: [AnswerBox]) -> List<AnswerBox> {
+pub fn find(print: Bitmap, boxes: [AnswerBox], tolerance: Tolerance) -> List<AnswerBox> {
   // No part of an answer box is left out.
   claim every i in 0..boxes.size { i < result.size and covers(result[i], boxes[i]) }
 
-  List.filled_by(boxes.size, i => widened(print, boxes[i]))
+  List.filled_by(boxes.size, i => widened(print, boxes[i])) + shading.areas(print, tolerance)
 }
 
 spec fn covers(area: AnswerBox, box: AnswerBox) -> Bool {

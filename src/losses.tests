@@ -47,7 +47,7 @@ fn check_losses(
 ) -> Outcome {
   print = form.blank.print.unpack()
   (scan, true_print) = (machine.scan(sheet, seed), machine.place(print))
-  loaded = Form(form.blank, kept_areas.find(print, form.boxes))
+  loaded = Form(form.blank, kept_areas.find(print, form.boxes, tolerance))
   trip = codec.round_trip(scan, [loaded], tolerance, [form.blank])
   changes = trip.page.xor(scan)
   for y in 0..720 {

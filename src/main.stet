@@ -78,8 +78,10 @@ fn main() -> u8 {
 
 fn run(command: Command) -> u8 {
   match command {
-    :encode(scans, options) =>
-      encode_all(scans, load_forms(options.blanks.path()), options.tolerance, options.out.path())
+    :encode(scans, options) => {
+      forms = load_forms(options.blanks.path(), options.tolerance)
+      encode_all(scans, forms, options.tolerance, options.out.path())
+    }
     :decode(pages, options) =>
       decode_all(pages, load_blanks(options.blanks.path()), options.out.path())
     :sample(options) => {
@@ -128,7 +130,7 @@ fn load_blanks(folder: Path) -> List<Blank> {
 }
 
 // A missing list of boxes is an error, since taking it for an empty one would lose answers.
-fn load_forms(folder: Path) -> List<Form> {
+fn load_forms(folder: Path, tolerance: Tolerance) -> List<Form> {
   cores.map(blank_names(folder), name => {
     loaded = load_blank(folder, name)
     list = io.read_text("{folder}/{name}.boxes")
@@ -136,7 +138,7 @@ fn load_forms(folder: Path) -> List<Form> {
       fail BadBlank { file_name: "{name}.boxes", problem: "{e}" }
     }
 
-    Form(loaded, kept_areas.find(loaded.print.unpack(), boxes))
+    Form(loaded, kept_areas.find(loaded.print.unpack(), boxes, tolerance))
   })
 }
 
