@@ -56,6 +56,8 @@ pub simd fn decode(
   var marks_left = Column.white(height), marks = Column.white(height)
   var print_left = Column.white(height), print = Column.white(height)
   for column in 0..bitmap.columns_for(width) {
+    // A few bytes can claim to be a huge page, so no column is begun once they've run out.
+    invariant not decoder.ran_out
     invariant marks.height == height
       and marks_left.height == height
       and print.height == height

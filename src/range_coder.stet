@@ -159,7 +159,7 @@ pub type Decoder {
   interval: Interval,
   code: u32,
   rest: [u8],
-  ran_out: Bool,
+  pub readonly ran_out: Bool,
   pub readonly input: ProofOnly<List<u8>>,
   pub readonly taken: ProofOnly<List<Decision>>,
 }
@@ -205,7 +205,10 @@ pub proof fn reads_back(decisions: [Decision]) {
 pub inline fn Decoder.new(input: [u8]) -> Decoder? {
   claim (result is not none) == (input.size >= 4)
   claim if result is some(decoder) {
-    decoder.input == input and decoder.taken == [] and decoder.is_in_step(Model.new())
+    decoder.input == input
+      and decoder.taken == []
+      and decoder.is_in_step(Model.new())
+      and not decoder.ran_out
   }
 
   code = try input.be32(0)
