@@ -35,6 +35,21 @@ proof fn gives_first_columns(input: [u8], marks: Grid, print: Grid, count: Int, 
   }
 }
 
+proof fn first_columns_fit(marks: Grid, print: Grid, count: Int, columns: Int) {
+  require 0 <= count <= columns
+  decreases columns
+  claim range_coder.coded(decisions_for(marks, print, count)).size
+    <= range_coder.coded(decisions_for(marks, print, columns)).size
+
+  if count < columns {
+    range_coder.coding_grows(
+      decisions_for(marks, print, columns - 1),
+      tiles_from(band_at(marks, print, columns - 1), 0),
+    )
+    first_columns_fit(marks, print, count, columns - 1)
+  }
+}
+
 proof fn column_is_next(input: [u8], marks: Grid, print: Grid, width: Side, column: Int) {
   spec before = decisions_for(marks, print, column)
   spec next = tiles_from(band_at(marks, print, column), 0)

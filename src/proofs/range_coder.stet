@@ -83,6 +83,14 @@ proof fn settling(state: State) {
   }
 }
 
+proof fn settling_only_adds(state: State) {
+  decreases max((1 << 32) - state.span, 0)
+  claim state.output.size <= state.settled().output.size
+
+  settling(state)
+  if state.is_settled() { settling_only_adds(state.shifted()) }
+}
+
 spec fn state_after(decisions: [Decision]) -> State {
   opaque
 
