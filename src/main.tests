@@ -80,6 +80,14 @@ test "a bad file is reported, and the others are still done" with scenarios {
   })
 }
 
+test "a file's name can't add a line to the report, or send the terminal an escape" with scenarios {
+  with_office(() => {
+    write_file("a\nb\u{1b}.pbm", letter)
+    expect run_command("encode -b blanks -o stored 'a\nb\u{1b}.pbm'")
+      == CommandResult { stdout: "a\\x0ab\\x1b.pbm: stored whole, 21 bytes\n" }
+  })
+}
+
 test "a run can be repeated, but it never replaces another page" with scenarios {
   with_office(() => {
     for _ in 0..2 {
