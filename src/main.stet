@@ -230,7 +230,7 @@ fn Progress.finish(edit self, index: Int, take outcome: Outcome) {
   @waiting[index] = outcome
   while @waiting.swap_remove(@reported) is some(next) {
     match next {
-      :done(line) => Console.print(line)
+      :done(line) => Console.print("{system.unquoted_line(line)}")
       :failed(line) => @code = complain(some_page_failed, line)
     }
 
