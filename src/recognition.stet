@@ -18,6 +18,11 @@ pub type Form {
 }
 
 pub fn Form.new(take blank: Blank, take boxes: List<AnswerBox>) -> Form {
+  // The rules for a page are about a form's own blank and boxes, so it has to keep those it's
+  // given.
+  claim result.blank.edition == blank.edition and result.boxes == boxes
+  claim result.blank.print.original == blank.print.original
+
   print = blank.print.unpack()
   (thumbnails, ink) = (Frozen.of(Thumbnails.of_blank(print)), print.ink())
   Form { blank, boxes, thumbnails, ink }
