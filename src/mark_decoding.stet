@@ -102,7 +102,6 @@ pub simd fn decode(
     prove every wanted: Grid {
       if is_coding(input, wanted, laid, width) { not decoder.ran_out }
     } by {
-      unfold is_coding(input, wanted, laid, width)
       first_columns_fit(wanted, laid, column + 1, bitmap.columns_for(width))
       range_coder.runs_out_when_short(decoder, model)
     }

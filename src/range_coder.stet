@@ -208,11 +208,8 @@ pub proof fn coding_grows(first: [Decision], rest: [Decision]) {
   claim coded(first).size <= coded(first + rest).size
 
   if rest.first() is some(next) {
-    one_more(first, next)
     settling_only_adds(state_after(first).narrowed(next))
-    prove coded(first).size <= coded(first + [next]).size
     coding_grows(first + [next], rest[1..])
-    prove first + [next] + rest[1..] == first + rest
   }
 }
 
@@ -221,9 +218,6 @@ pub proof fn runs_out_when_short(decoder: Decoder, model: Model) {
   claim if decoder.is_in_step(model) {
     decoder.ran_out == (decoder.input.size < coded(decoder.taken).size)
   }
-
-  unfold decoder.is_in_step(model)
-  unfold coded(decoder.taken)
 }
 
 pub inline fn Decoder.new(input: [u8]) -> Decoder? {

@@ -87,7 +87,6 @@ proof fn settling_only_adds(state: State) {
   decreases max((1 << 32) - state.span, 0)
   claim state.output.size <= state.settled().output.size
 
-  settling(state)
   if state.is_settled() { settling_only_adds(state.shifted()) }
 }
 
