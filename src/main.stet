@@ -16,6 +16,7 @@ import ./recognition { Form }
 import ./samples/canvas
 import ./samples/office
 import ./stored
+import ./turning { Turn }
 
 // Stores scanned forms as just what was written or stamped on them.
 type Command =
@@ -37,14 +38,18 @@ data Decoding {
 }
 
 data Sampling {
-  out: cli.File,     // the folder to make blanks/ and scans/ in
-  forms: Count = 4,  // how many different forms
-  pages: Count = 6,  // how many scans
-  dpi: Dpi = 300,    // dots per inch
+  out: cli.File,        // the folder to make blanks/ and scans/ in
+  forms: Count = 4,     // how many different forms
+  pages: Count = 6,     // how many scans
+  dpi: Dpi = 300,       // dots per inch
+  turn: Degrees = 0,    // how far the scans are turned clockwise
+  size: Percent = 100,  // how large the scanned pages were printed, in percent
 }
 
 type Count = Int where it >= 1, "has to be at least 1"
 type Dpi = Int where 100 <= it <= 600 and it % 100 == 0, "has to be 100, 200, 300, 400, 500 or 600"
+type Degrees = Int where it is 0 | 90 | 180 | 270, "has to be 0, 90, 180 or 270"
+type Percent = Int where 90 <= it <= 105, "has to be from 90 to 105"
 
 Command is cli.Cli
 
@@ -85,7 +90,7 @@ fn run(command: Command) -> u8 {
     :decode(pages, options) =>
       decode_all(pages, load_blanks(options.blanks.path()), options.out.path())
     :sample(options) => {
-      make_samples(options.out.path(), canvas.a4(options.dpi / 100), options.forms, options.pages)
+      make_samples(options.out.path(), options)
       0
     }
   }
@@ -162,19 +167,23 @@ fn decode_all(pages: [cli.File], blanks: [Blank], out: Path) -> u8 {
   })
 }
 
-fn make_samples(out: Path, paper: canvas.Paper, form_count: Count, page_count: Count) {
+fn make_samples(out: Path, options: Sampling) {
+  paper = canvas.a4(options.dpi / 100)
   io.make_folders("{out}/blanks")
   io.make_folders("{out}/scans")
-  editions = office.editions(form_count)
+  editions = office.editions(options.forms)
   _ = cores.map(editions, edition => {
     form = edition.draw(paper)
     save_once("{out}/blanks/{edition.name()}.pbm", pbm.format(form.sheet.picture()))
     save_once("{out}/blanks/{edition.name()}.boxes", answer_boxes.format(form.boxes()))
   })
 
-  _ = cores.map(List.filled_by(page_count, i => i + 1), page_number => {
-    (name, scan) = office.post(paper, editions, page_number)
-    save_once("{out}/scans/{name}.pbm", pbm.format(scan))
+  _ = cores.map(List.filled_by(options.pages, i => i + 1), page_number => {
+    (name, scan) = office.post(paper, editions, page_number, F64(options.size))
+    save_once(
+      "{out}/scans/{name}.pbm",
+      pbm.format(turning.turned(scan, Turn.all[options.turn / 90])),
+    )
   })
 }
 

@@ -162,6 +162,11 @@ test "a wrong command line exits with 2" with scenarios {
         "encode -b blanks a/letter.pbm",
         "decode -b blanks -o back",
         "encode -b blanks -o out -t 33 a/letter.pbm",
+        "sample -o out --turn 45",
+        "sample -o out --turn 360",
+        "sample -o out --size 89",
+        "sample -o out --size 106",
+        "sample -o out --size 94.5",
       )
     ).exit_code == 2
   })

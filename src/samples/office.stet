@@ -4,7 +4,7 @@ import ../bitmap { Bitmap }
 import ./canvas { Paper }
 import ./filling
 import ./forms { Form }
-import ./scanner
+import ./scanner { Scanner }
 
 pub data Edition { number: Int, year: Int }
 
@@ -20,10 +20,15 @@ pub fn editions(form_count: Int) -> List<Edition> {
 
 // Returns the scan of one page of post, and a name that says what it is. The pages go through the
 // editions in turn, and then there's a handwritten letter.
-pub fn post(paper: Paper, editions: [Edition], page_number: Int) -> (Text, Bitmap) {
+pub fn post(
+  paper: Paper,
+  editions: [Edition],
+  page_number: Int,
+  percent: F64 = 100.0,
+) -> (Text, Bitmap) {
   var rng = random.new(page_number)
   prefix = page_number.zero_pad(4)
-  machine = scanner.random_scanner(edit rng, paper.height * paper.scale)
+  machine = Scanner { ..scanner.random_scanner(edit rng, paper.height * paper.scale), percent }
   edition = editions.get((page_number - 1) % (editions.size + 1)) else {
     ink = filling.letter(paper, edit rng)
     return (

@@ -11,6 +11,7 @@ pub data Scanner {
   stretch: F64 = 0.0,    // how much faster than it should the paper is fed, as a fraction
   roughness: F64 = 0.0,  // how far an edge wanders, in pixels
   speck_chance: F64 = 0.0,
+  percent: F64 = 100.0,  // how large the sheet was printed, about its middle
 }
 
 // Returns a scanner that's up to 1.5 degrees and 2% of the page's height off.
@@ -37,9 +38,10 @@ pub fn Scanner.scan(
 ) -> Bitmap {
   (sin, cos) = (@degrees.to_radians().sin(), @degrees.to_radians().cos())
   (center_x, center_y) = (F64(width) / 2.0, F64(height) / 2.0)
+  size = @percent / 100.0
   Bitmap.by_pixels(width, height, (x, y) => {
-    across = F64(x) + 0.5 - center_x - @shift_x
-    down = (F64(y) + 0.5 - center_y - @shift_y) * (1.0 + @stretch)
+    across = (F64(x) + 0.5 - center_x - @shift_x) / size
+    down = (F64(y) + 0.5 - center_y - @shift_y) * (1.0 + @stretch) / size
     sheet_x = center_x + across * cos + down * sin + up_to(edit rng, @roughness)
     sheet_y = center_y - across * sin + down * cos + up_to(edit rng, @roughness)
     rng.chance(@speck_chance) or is_ink(floor(sheet_x), floor(sheet_y))

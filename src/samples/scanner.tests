@@ -12,3 +12,8 @@ test "it shifts, and turns clockwise about the middle" {
   expect scan_of_dot(Scanner { shift_x: 2.0, shift_y: -3.0 }) == dot_at(17, 7)
   expect scan_of_dot(Scanner { degrees: 90.0 }) == dot_at(10, 15)
 }
+
+test "it resizes about the middle, and shifts in the scan's pixels" {
+  expect scan_of_dot(Scanner { percent: 80.0 }) == dot_at(14, 10)
+  expect scan_of_dot(Scanner { percent: 80.0, shift_x: 5.0 }) == dot_at(19, 10)
+}
