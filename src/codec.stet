@@ -16,6 +16,7 @@ import ./range_coder { Encoder }
 import ./recognition { Form, Match }
 import ./stored { Stored, Underlay }
 import ./tiles { Ring }
+import ./turning { Turn, turned }
 
 pub fn encode(scan: Bitmap, forms: [Form], tolerance: Tolerance) -> Stored {
   // `round_trip` in rules.stet builds on these, and says what they mean for a page.
@@ -240,8 +241,18 @@ pub spec fn holds_page(page: Stored, blank: Bitmap?, picture: Grid) -> Bool {
   }
 }
 
-// Returns the page as a PBM file.
+// Returns the page as it was scanned, as a PBM file.
 pub fn decode(page: Stored, blanks: [Blank]) -> List<u8> {
+  claim never panics
+  claim terminates
+
+  upright = decode_upright(page, blanks)
+  turn = page.underlay?.turn else :upright
+  if turn is :upright { upright } else { pbm.format(turned(pbm.parse(upright), turn)) }
+}
+
+// Returns the page with its turn undone, as a PBM file.
+pub fn decode_upright(page: Stored, blanks: [Blank]) -> List<u8> {
   claim never panics
   claim terminates
   claim if page.underlay is some(underlay) and succeeds {

@@ -140,6 +140,16 @@ test "a blank that differs by one pixel is refused, and one that's only renamed 
   expect decode(page, [changed, Blank("old", print)]) == decode(page, [form.blank])
 }
 
+test "a page with a turn is rebuilt turned, unless it's wanted upright" {
+  (form, turn) = (form_of(editions[0]), each(Turn.all))
+  scan = filled_scan(editions[0], scanner_for(1), 1)
+  var page = encode(scan, [form], 0)
+  if edit page.underlay is some(underlay) { underlay.turn = turn }
+  expect decode(page, [form.blank]) == pbm.format(turned(scan, turn))
+  expect decode_upright(page, [form.blank]) == pbm.format(scan)
+  expect decode(page, []) fails EditionMissing { .. }
+}
+
 test "marks of the wrong length are refused" {
   page = encode(Bitmap.white(9, 9), [], 2)
   expect decode(

@@ -35,6 +35,7 @@ data Encoding {
 data Decoding {
   blanks: cli.File,  // the folder that has the blanks
   out: cli.File,     // the folder for the rebuilt pages
+  upright: Bool,     // turn each form the right way up
 }
 
 data Sampling {
@@ -88,7 +89,7 @@ fn run(command: Command) -> u8 {
       encode_all(scans, forms, options.tolerance, options.out.path())
     }
     :decode(pages, options) =>
-      decode_all(pages, load_blanks(options.blanks.path()), options.out.path())
+      decode_all(pages, load_blanks(options.blanks.path()), options.upright, options.out.path())
     :sample(options) => {
       make_samples(options.out.path(), options)
       0
@@ -158,11 +159,18 @@ fn encode_all(scans: [cli.File], forms: [Form], tolerance: Tolerance, out: Path)
   })
 }
 
-fn decode_all(pages: [cli.File], blanks: [Blank], out: Path) -> u8 {
+fn decode_all(pages: [cli.File], blanks: [Blank], is_upright: Bool, out: Path) -> u8 {
   io.make_folders(out)
   convert_all(pages, page => {
     stored_page = stored.parse(io.read(page.path()))
-    save_large_once(out, "{stem(page.text())}.pbm", () => codec.decode(stored_page, blanks))
+    save_large_once(out, "{stem(page.text())}.pbm", () => {
+      if is_upright {
+        codec.decode_upright(stored_page, blanks)
+      } else {
+        codec.decode(stored_page, blanks)
+      }
+    })
+
     "rebuilt"
   })
 }

@@ -1,15 +1,18 @@
 // The file that a page is stored in. Numbers are big-endian.
 //
 //   4 bytes   "DROP"
-//   1 byte    the format's version, 1
+//   1 byte    the format's version: 1, or 2 if the page is turned
 //   4 bytes   the page's width and height, 2 bytes each
-//   1 byte    0 for a page that's stored whole, or 1 for one that lies over a blank, and then:
+//   1 byte    the kind: 0 for a page that's stored whole. For one that lies over a blank, it's 1 plus
+//             its quarter turns, and then:
 //     32 bytes  the blank's edition
 //     a name    the blank's, in UTF-8 after its length as a varint
 //     strips    for each 32 rows, the x and y of the left offset and then of the right one. Each is
 //               a zigzag varint, and is the change from the strip above
 //   the rest  the marks, as mark_coding.stet writes them
 //   4 bytes   the CRC-32 of all the bytes before
+//
+// A turned page is stored upright, so its width, height, strips and marks are the upright page's.
 part proofs/stored
 
 import crc
@@ -18,17 +21,19 @@ import leb128
 import ./bitmap { Side }
 import ./blank { Edition }
 import ./placement { Offset, Pixels, Strip }
+import ./turning { Turn }
 
 must not panic
 
 const magic = "DROP"
-const version = 1
+const latest_version = 2
 
 pub data Stored { width: Side, height: Side, underlay: Underlay?, coded_marks: List<u8> }
   where if underlay is some(under) { under.strips.size == placement.strips_for(height) }
 
-// The blank that goes under a page's marks. Its name is only for messages.
-pub data Underlay { edition: Edition, name: Text, strips: List<Strip> }
+// The blank that goes under a page's marks. Its name is only for messages. `turn` is how the form
+// lay on the scan.
+pub data Underlay { edition: Edition, name: Text, strips: List<Strip>, turn: Turn = :upright }
 
 pub table Unreadable | message: Str {
   not_a_page         | "it isn't a stored page"
@@ -40,6 +45,16 @@ Unreadable is Shown {
   fn text(self) -> Text { @message }
 }
 
+fn Stored.kind(self) -> u8 {
+  underlay = @underlay else return 0
+  u8(1 + Int(underlay.turn))
+}
+
+// A page has the earliest version that can hold it.
+fn version_for(kind: u8) -> u8 {
+  if kind <= 1 { 1 } else { 2 }
+}
+
 // Any page reads back from its file.
 pub proof fn reads_back(page: Stored) { claim parse(format(page)) == page }
 
@@ -47,10 +62,10 @@ pub fn format(page: Stored) -> List<u8> {
   claim result == file_bytes(page)
 
   var file = copy magic.bytes
-  file.push(version)
+  file.push(version_for(page.kind()))
   file.put_be16(u16(page.width))
   file.put_be16(u16(page.height))
-  file.push(u8(page.underlay is not none))
+  file.push(page.kind())
   if page.underlay is some(underlay) { put_underlay(edit file, underlay) }
   file.extend(page.coded_marks)
   prove file == checked_bytes(page)
@@ -94,8 +109,11 @@ pub fn parse(file: [u8]) -> Stored fails Unreadable {
   if file.size < magic.size + 5 { fail :damaged }
   checked = file[..file.size - 4]
   if file.be32(checked.size) != crc.crc32(0, checked) { fail :damaged }
-  if checked[magic.size] != version { fail :other_version }
-  parse_fields(checked[magic.size + 1..]) catch _ { fail :damaged }
+  version = checked[magic.size]
+  if not (1 <= version <= latest_version) { fail :other_version }
+  page = parse_fields(checked[magic.size + 1..]) catch _ { fail :damaged }
+  if version != version_for(page.kind()) { fail :damaged }
+  page
 }
 
 fn parse_fields(fields: [u8]) -> Stored {
@@ -106,19 +124,22 @@ fn parse_fields(fields: [u8]) -> Stored {
   var input = cursor.new(fields)
   width = Side.of(input.be16()) else fail Unreadable.damaged
   height = Side.of(input.be16()) else fail Unreadable.damaged
-  underlay: Underlay? = match input.u8() {
+  kind = input.u8()
+  underlay: Underlay? = match kind {
     0 => none
-    1 => parse_underlay(edit input, placement.strips_for(height))
+    1..=4 => parse_underlay(edit input, Turn.all[kind - 1], placement.strips_for(height))
     else => fail Unreadable.damaged
   }
 
   Stored { width, height, underlay, coded_marks: copy input.rest }
 }
 
-fn parse_underlay(edit input: cursor.Cursor, strip_count: Size) -> Underlay {
+fn parse_underlay(edit input: cursor.Cursor, turn: Turn, strip_count: Size) -> Underlay {
   claim if succeeds { result.strips.size == strip_count }
   claim every wanted: Underlay {
-    if (old input.rest).starts_with(underlay_bytes(wanted)) and wanted.strips.size == strip_count {
+    if (old input.rest).starts_with(underlay_bytes(wanted))
+        and wanted.strips.size == strip_count
+        and wanted.turn == turn {
       succeeds and result == wanted and old input.rest == underlay_bytes(wanted) + input.rest
     }
   }
@@ -128,7 +149,7 @@ fn parse_underlay(edit input: cursor.Cursor, strip_count: Size) -> Underlay {
 
   name = parse_name(edit input)
 
-  Underlay { edition, name, strips: parse_strips(edit input, strip_count) }
+  Underlay { edition, name, strips: parse_strips(edit input, strip_count), turn }
 }
 
 fn parse_name(edit input: cursor.Cursor) -> Text {

@@ -28,6 +28,20 @@ test "the format, worked by hand" {
   ]))
 }
 
+test "a turn takes no more bytes, and needs version 2" {
+  underlay = Underlay {
+    edition: [5; 32],
+    name: "",
+    strips: [placement.shift_by(0, 0)],
+    turn: :half,
+  }
+
+  fields = concat([[0, 1, 0, 1, 3], [5; 32], [0, 0, 0, 0, 0]])
+  expect format(Stored { width: 1, height: 1, underlay, coded_marks: [] })
+    == with_checksum(concat(["DROP", [2], fields]))
+  expect parse(with_checksum(concat(["DROP", [1], fields]))) fails :damaged
+}
+
 test "a page reads back as it was written" (page: Stored) { expect parse(format(page)) == page }
 
 test "strips read back as they were written" (underlay: Underlay, last: Strip) {
@@ -56,7 +70,8 @@ test "a flipped bit or a cut is refused, wherever it is" {
 
 test "a good checksum doesn't excuse bad fields" {
   expect parse("P4 1 1 x") fails :not_a_page
-  expect parse(with_checksum(concat(["DROP", [2, 0, 1, 0, 1, 0]]))) fails :other_version
+  expect parse(with_checksum(concat(["DROP", [3, 0, 1, 0, 1, 0]]))) fails :other_version
+  expect parse(with_checksum(concat(["DROP", [2, 0, 1, 0, 1, 0]]))) fails :damaged
   expect parse(with_checksum(concat(["DROP", [1, 0, 0, 0, 1, 0]]))) fails :damaged
   expect parse(with_checksum(concat(["DROP", [1, 0, 1, 0, 1, 9]]))) fails :damaged
   expect parse(with_checksum(concat(["DROP", [1, 0, 1]]))) fails :damaged

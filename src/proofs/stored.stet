@@ -33,7 +33,7 @@ spec fn underlay_bytes(underlay: Underlay) -> List<u8> {
 }
 
 spec fn kind_bytes(page: Stored) -> List<u8> {
-  if page.underlay is some(underlay) { [1] + underlay_bytes(underlay) } else { [0] }
+  if page.underlay is some(underlay) { [page.kind()] + underlay_bytes(underlay) } else { [0] }
 }
 
 spec fn field_bytes(page: Stored) -> List<u8> {
@@ -45,7 +45,9 @@ spec fn field_bytes(page: Stored) -> List<u8> {
     + page.coded_marks
 }
 
-spec fn checked_bytes(page: Stored) -> List<u8> { magic.bytes + [version] + field_bytes(page) }
+spec fn checked_bytes(page: Stored) -> List<u8> {
+  magic.bytes + [version_for(page.kind())] + field_bytes(page)
+}
 
 spec fn file_bytes(page: Stored) -> List<u8> {
   opaque
