@@ -184,8 +184,8 @@ pub simd fn Bitmap.ink(self) -> Int {
   Int(count)
 }
 
-// Returns the pixels where two pictures differ. This and the next two are for the tests and the
-// plain version, since the program works a tile at a time.
+// Returns the pixels where two pictures differ. An ordinary page doesn't need this or the next
+// three, since it's worked on a tile at a time.
 pub simd fn Bitmap.xor(self, other: Bitmap) -> Bitmap {
   require other.width == @width, other.height == @height
   claim result.width == @width and result.height == @height
@@ -211,6 +211,12 @@ pub simd fn Bitmap.without(self, other: Bitmap) -> Bitmap {
   require other.width == @width, other.height == @height
 
   @masked(i => ~other.words[i])
+}
+
+pub simd fn Bitmap.both(self, other: Bitmap) -> Bitmap {
+  require other.width == @width, other.height == @height
+
+  @masked(i => other.words[i])
 }
 
 // How many bits a word is shifted by.

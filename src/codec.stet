@@ -4,12 +4,14 @@ part rules, proofs/codec
 import ./answer_boxes
 import ./bitmap { Bitmap, Side }
 import ./blank { Blank }
+import ./choosing { Identity }
 import ./discarding { Discardable }
 import ./grid { Grid, has_pixel }
 import ./mark_coding
 import ./mark_contexts { Layers }
 import ./marks { Tolerance }
 import ./nearness { beside }
+import ./other_turns
 import ./pbm
 import ./placement { Strip }
 import ./range_coder { Encoder }
@@ -30,28 +32,60 @@ pub fn encode(scan: Bitmap, forms: [Form], tolerance: Tolerance) -> Stored {
   }
 
   (width, height) = (scan.width, scan.height)
-  matches = recognition.matches(scan, forms)
+  matches = choosing.matches(scan, forms)
   best = matches.first() else {
     whole = Stored { width, height, underlay: none, coded_marks: mark_coding.encode_whole(scan) }
     proof whole_page_comes_back(whole, scan)
     return whole
   }
 
-  chosen = forms[best.form].blank
-  underlay = Underlay { edition: chosen.edition, name: chosen.name, strips: best.strips }
+  (form, turn) = (forms[best.form], best.turn)
+  if turn is :upright { return encode_upright(scan, form, matches, tolerance) }
+  encode_upright(turned(scan, turn.back()), form, matches, tolerance)
+}
+
+// What the report says of a stored page, or none if it's stored whole.
+pub fn identity(page: Stored) -> Identity? {
+  underlay = try page.underlay
+  Identity { name: underlay.name, turn: underlay.turn }
+}
+
+// The scan has had the turn of the best match undone, and that match is of this form.
+fn encode_upright(scan: Bitmap, form: Form, take all: List<Match>, tolerance: Tolerance) -> Stored {
+  matches = in_best_turn(all, scan.width, scan.height, tolerance)
+  (width, height, best, chosen) = (scan.width, scan.height, matches[0], form.blank)
+  underlay = Underlay {
+    edition: chosen.edition,
+    name: chosen.name,
+    strips: best.strips,
+    turn: best.turn,
+  }
 
   // If the strips have lost track of the paper, the boxes may not be where they put them.
   allowed = if best.is_any_strip_astray { 0 } else { tolerance }
   page = Stored { width, height, underlay, coded_marks: encode_marks(scan, matches, allowed) }
   prove every found: Grid {
     if has_marks(page.coded_marks, found, scan, matches, allowed) {
-      is_rebuilt(page, scan, forms[best.form], tolerance)
+      is_rebuilt(page, scan, form, tolerance)
     }
   } by {
-    marks_keep_the_rules(page, found, scan, matches, forms[best.form], allowed, tolerance)
+    marks_keep_the_rules(page, found, scan, matches, form, allowed, tolerance)
   }
 
   page
+}
+
+// Returns the matches in the best one's turn. The best one also keeps what the others would have.
+fn in_best_turn(
+  take matches: List<Match>,
+  width: Side,
+  height: Side,
+  tolerance: Tolerance,
+) -> List<Match> {
+  turn = matches[0].turn
+  matches[0].leeway = other_turns.leeway(matches, width, height, tolerance)
+  matches.retain(each => each.turn == turn)
+  matches
 }
 
 // Finds and codes the marks over the best match, a column at a time. A column's marks depend on the

@@ -14,7 +14,7 @@ import ./recognition { Match }
 import ./tiles { Ring, Tile }
 
 // How far around a pixel that two blanks disagree on the scan is kept.
-const dispute_margin = 4
+pub const dispute_margin = 4
 
 // Strips move by whole pixels, so a placed box can be a little off the one on the paper. And a
 // strip can be off by the whole tolerance before that shows as a mark, so a wide one widens the
@@ -47,7 +47,7 @@ pub spec fn is_unboxed(matches: [Match], margin: Int, width: Side, x: Int, y: In
     (blank_x, blank_y) = placement.under(each.strips, width, x, y)
     answer_boxes.is_outside(
       each.boxes, margin, each.blank.width, each.blank.height, blank_x, blank_y,
-    )
+    ) and if each.leeway is some(leeway) { leeway.is_ink(x, y) }
   }
 }
 
@@ -174,6 +174,9 @@ pub inline fn Discardable.tile(self, top: Int) -> Tile {
     (x, y) = sheet.corners.get(top / strip_rows) else return tiles.white
     tile =
       tiles.both(tile, answer_boxes.outside(sheet.boxes, @margin, sheet.width, sheet.height, x, y))
+    if @matches[done].leeway is some(leeway) {
+      tile = tiles.both(tile, tiles.at(leeway, 64 * @column, top))
+    }
   }
 
   disputed = @disputed else return tile

@@ -8,6 +8,7 @@ import tasks
 import ./answer_boxes
 import ./bitmap { Bitmap }
 import ./blank { Blank }
+import ./choosing
 import ./codec
 import ./kept_areas
 import ./marks { Tolerance }
@@ -20,16 +21,24 @@ import ./turning { Turn }
 
 // Stores scanned forms as just what was written or stamped on them.
 type Command =
-  | encode(scans: Files, Encoding)  // store each scan NAME.pbm as NAME.marks
-  | decode(pages: Files, Decoding)  // rebuild each NAME.marks as NAME.pbm
-  | sample(Sampling)                // make up some blanks and scans to try
+  | encode(scans: Files, Encoding)       // store each scan NAME.pbm as NAME.marks
+  | identify(scans: Files, Identifying)  // say which blank encode would choose for each scan
+  | decode(pages: Files, Decoding)       // rebuild each NAME.marks as NAME.pbm
+  | sample(Sampling)                     // make up some blanks and scans to try
 
 type Files = List<cli.File> where it.size > 0
 
+const default_tolerance = 2
+
 data Encoding {
-  blanks: cli.File,          // the folder that has NAME.pbm and NAME.boxes for each blank
-  out: cli.File,             // the folder for the stored pages
-  tolerance: Tolerance = 2,  // how many pixels from the print noise may be; 0 loses nothing
+  blanks: cli.File,  // the folder that has NAME.pbm and NAME.boxes for each blank
+  out: cli.File,     // the folder for the stored pages
+  // how many pixels from the print noise may be; 0 loses nothing
+  tolerance: Tolerance = default_tolerance,
+}
+
+data Identifying {
+  blanks: cli.File,  // the folder that has NAME.pbm and NAME.boxes for each blank
 }
 
 data Decoding {
@@ -58,6 +67,7 @@ Encoding is cli.Cli {
   blanks as "-b --blanks DIR", out as "-o --out DIR", tolerance as "-t --tolerance PIXELS"
 }
 
+Identifying is cli.Cli { blanks as "-b --blanks DIR" }
 Decoding is cli.Cli { blanks as "-b --blanks DIR", out as "-o --out DIR" }
 Sampling is cli.Cli { out as "-o --out DIR" }
 
@@ -88,6 +98,8 @@ fn run(command: Command) -> u8 {
       forms = load_forms(options.blanks.path(), options.tolerance)
       encode_all(scans, forms, options.tolerance, options.out.path())
     }
+    :identify(scans, options) =>
+      identify_all(scans, load_forms(options.blanks.path(), default_tolerance))
     :decode(pages, options) =>
       decode_all(pages, load_blanks(options.blanks.path()), options.upright, options.out.path())
     :sample(options) => {
@@ -154,8 +166,20 @@ fn encode_all(scans: [cli.File], forms: [Form], tolerance: Tolerance, out: Path)
     page = codec.encode(read_picture(scan.path()), forms, tolerance)
     file = stored.format(page)
     save_once("{out}/{stem(scan.text())}.marks", file)
-    how = if page.underlay is some(underlay) { "over {underlay.name}" } else { "whole" }
+    how = if codec.identity(page) is some(form) { "over {form}" } else { "whole" }
     "stored {how}, {file.size} bytes"
+  })
+}
+
+fn identify_all(scans: [cli.File], forms: [Form]) -> u8 {
+  claim never uses files except [files.read]
+
+  convert_all(scans, scan => {
+    if choosing.identify(read_picture(scan.path()), forms) is some(form) {
+      "{form}"
+    } else {
+      "no blank"
+    }
   })
 }
 

@@ -162,6 +162,7 @@ test "a wrong command line exits with 2" with scenarios {
         "encode -b blanks a/letter.pbm",
         "decode -b blanks -o back",
         "encode -b blanks -o out -t 33 a/letter.pbm",
+        "identify -b blanks",
         "sample -o out --turn 45",
         "sample -o out --turn 360",
         "sample -o out --size 89",
@@ -181,6 +182,56 @@ test "a form comes back without its noise, unless the tolerance is 0" with scena
     expect result == CommandResult { stdout: "form.pbm: stored over frame, {size} bytes\n" }
     expect run_command("decode -b blanks -o back form.marks").exit_code == 0
     expect read_file_bytes("back/form.pbm") == pbm.format(pbm.parse(filled_frame(tolerance == 0)))
+  })
+}
+
+test "a turned form is reported, and rebuilt as it was scanned or upright" with scenarios {
+  with_office(() => {
+    turn = each(Turn.quarter, :half, :three_quarters)
+    clean = pbm.parse(filled_frame(false))
+    write_file("form.pbm", pbm.format(turning.turned(pbm.parse(filled_frame(true)), turn)))
+    expect run_command("identify -b blanks form.pbm")
+      == CommandResult { stdout: "form.pbm: frame, turned {turn.degrees}\n" }
+    result = run_command("encode -b blanks -o . form.pbm")
+    size = (read_file_bytes("form.marks") else []).size
+    expect result == CommandResult {
+      stdout: "form.pbm: stored over frame, turned {turn.degrees}, {size} bytes\n",
+    }
+
+    for options in ["-o back", "--upright -o up"] {
+      expect run_command("decode -b blanks {options} form.marks")
+        == CommandResult { stdout: "form.marks: rebuilt\n" }
+    }
+
+    expect read_file_bytes("back/form.pbm") == pbm.format(turning.turned(clean, turn))
+    expect read_file_bytes("up/form.pbm") == pbm.format(clean)
+  })
+}
+
+test "a page that's stored whole stays as it was scanned, even with --upright" with scenarios {
+  with_stored_letters(() => {
+    expect run_command("decode --upright -b blanks -o . a/letter.marks").exit_code == 0
+    expect read_file_bytes("letter.pbm") == letter.bytes
+  })
+}
+
+test "identify fails as encode does, but not for want of a blank" with scenarios {
+  with_office(() => {
+    write_file("form.pbm", filled_frame(true))
+    write_file("cut.pbm", "P1\n4 4\n0110\n")
+    expect run_command("identify -b blanks a/letter.pbm")
+      == CommandResult { stdout: "a/letter.pbm: no blank\n" }
+    expect run_command("identify -b blanks form.pbm cut.pbm a/letter.pbm") == CommandResult {
+      exit_code: 1,
+      stdout: "form.pbm: frame\na/letter.pbm: no blank\n",
+      stderr: "dropout: cut.pbm: the picture is cut short\n",
+    }
+
+    write_file("blanks/new.pbm", letter)
+    expect run_command("identify -b blanks form.pbm") == CommandResult {
+      exit_code: 2,
+      stderr: "dropout: \"blanks/new.boxes\": no such file or folder\n",
+    }
   })
 }
 

@@ -1,6 +1,7 @@
 // Finds the pixels of a tile that are near ink.
 part proofs/nearness
 
+import ./bitmap { Bitmap }
 import ./grid { Grid, has_pixel }
 import ./tiles { Column, Ring, Tile, tile_rows }
 
@@ -118,4 +119,19 @@ pub inline fn Beside.may_be_near(self, top: Int, distance: Distance) -> Bool {
   }
 
   tiles.union(ink) != 0
+}
+
+// Returns the pixels of a whole picture that are within the distance of its ink.
+pub simd fn near_ink(picture: Bitmap, distance: Distance) -> Bitmap {
+  claim result.width == picture.width and result.height == picture.height
+
+  var ring = Ring(picture.height, 3)
+  ring.load(picture, 0)
+  Bitmap.by_columns(picture.width, picture.height, (column, edit words) => {
+    ring.load(picture, column + 1)
+    for top in 0..words.size by tile_rows {
+      tile = beside(ring, column).near(top, distance)
+      for k in 0..min(tile_rows, words.size - top) { words[top + k] = tile[k] }
+    }
+  })
 }

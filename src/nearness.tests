@@ -4,6 +4,7 @@ import ./plain/growing { grown }
 
 fn expect_as_grown(picture: Bitmap, distance: Distance) {
   grown = grown(picture, distance)
+  expect near_ink(picture, distance) == grown
   for column in 0..picture.columns() {
     (left, here, right) =
       (column_of(picture, column - 1), column_of(picture, column), column_of(picture, column + 1))

@@ -1,19 +1,20 @@
-// Works out which blank a scan shows, and how it lies.
+// Works out which blank a scan shows in one turn, and how it lies.
 import ./answer_boxes { AnswerBox }
 import ./bitmap { Bitmap, Side }
 import ./blank { Blank }
 import ./fitting
 import ./nearness { Beside }
 import ./placement { Strip }
-import ./shortlist { Thumbnails }
+import ./shortlist { Guess, Thumbnails }
 import ./skew
 import ./tiles { Ring, Tally, tile_rows }
+import ./turning { Turn }
 
 // A blank, with what's needed to recognize and store its scans.
 pub type Form {
   pub readonly blank: Blank,
   pub readonly boxes: List<AnswerBox>,
-  thumbnails: Frozen<Thumbnails>,
+  pub readonly thumbnails: Frozen<Thumbnails>,
   ink: Int,
 }
 
@@ -28,15 +29,17 @@ pub fn Form.new(take blank: Blank, take boxes: List<AnswerBox>) -> Form {
   Form { blank, boxes, thumbnails, ink }
 }
 
-// A form laid on the scan. `is_any_strip_astray` is whether some strip has too much print that
-// isn't on the scan.
+// A form laid on the scan, once its turn is undone. `is_any_strip_astray` is whether some strip has
+// too much print that isn't on the scan. If it has a `leeway`, noise may only be discarded there.
 pub data Match {
   form: Int,
+  turn: Turn,
   blank: Bitmap,
-  boxes: [AnswerBox],
+  boxes: List<AnswerBox>,
   strips: List<Strip>,
   differences: Int,
   is_any_strip_astray: Bool,
+  leeway: Bitmap? = none,
 }
 
 // Whether it has the print and the boxes of the form that it names.
@@ -66,41 +69,56 @@ pub fn Match.is_close_behind(self, best: Match) -> Bool {
 // The shortlist is in order, so after this many forms that don't fit, the rest won't either.
 const max_misses = 3
 
+// A scan that has had a turn undone. The `skewed` strips give a blank the scan's skew.
+pub type View { scan: read Bitmap, turn: Turn, skewed: List<Strip>, thumbnails: Thumbnails }
+
+pub fn View.new(scan: read Bitmap, turn: Turn) -> View {
+  fall = skew.measure(scan)
+  thumbnails = Thumbnails.of_scan(scan, skew.straighten(scan, fall))
+  View { scan, turn, skewed: skew.turn(fall, scan.width, scan.height), thumbnails }
+}
+
 // Returns the forms that fit well enough, with the best one first.
-pub fn matches(scan: Bitmap, forms: [Form]) -> List<Match> {
+pub fn View.at_true_size(self, forms: [Form]) -> List<Match> {
   claim every each in result { each.is_of(forms) }
 
-  fall = skew.measure(scan)
-  turned = skew.turn(fall, scan.width, scan.height)
-  candidates = shortlist.make(
-    Thumbnails.of_scan(scan, skew.straighten(scan, fall)),
-    forms.map(form => form.thumbnails),
-  )
+  candidates = shortlist.make(@thumbnails, forms.map(form => form.thumbnails))
   var found = List<Match>(), misses = 0
   for guess in candidates.guesses {
-    shift = placement.shift_by(guess.x * candidates.cell, guess.y * candidates.cell)
-    form = forms[guess.blank]
-    blank = form.blank.print.unpack()
-    strips =
-      fitting.fit(scan, blank, turned.map(strip => fitting.plus(strip, shift)), candidates.cell)
-    counts = count(scan, blank, strips)
-    if counts.fit(form.ink) {
-      found.push(Match {
-        form: guess.blank,
-        blank,
-        boxes: form.boxes,
-        strips,
-        differences: counts.differences,
-        is_any_strip_astray: counts.is_any_strip_astray,
-      })
+    // A miss takes longer than a whole ordinary page, and most turns are wrong.
+    is_doubtful = misses > 0 and @turn is not :upright
+    if is_doubtful and not guess.is_plausible(@thumbnails, forms[guess.blank].thumbnails) { break }
+    if @lay(forms, guess, candidates.cell) is some(laid) {
+      found.push(laid)
     } else {
       misses += 1
       if misses == max_misses { break }
     }
   }
 
-  rank(scan, edit found, proof_only(forms))
+  rank(@scan, edit found, proof_only(forms))
   found
+}
+
+// Returns none if the form doesn't fit well enough.
+fn View.lay(self, forms: [Form], guess: Guess, cell: Int) -> Match? {
+  claim if result is some(laid) { laid.is_of(forms) }
+
+  form = forms[guess.blank]
+  blank = form.blank.print.unpack()
+  shift = placement.shift_by(guess.x * cell, guess.y * cell)
+  strips = fitting.fit(@scan, blank, @skewed.map(strip => fitting.plus(strip, shift)), cell)
+  counts = count(@scan, blank, strips)
+  if not counts.fit(form.ink) { return none }
+  Match {
+    form: guess.blank,
+    turn: @turn,
+    blank,
+    boxes: form.boxes,
+    strips,
+    differences: counts.differences,
+    is_any_strip_astray: counts.is_any_strip_astray,
+  }
 }
 
 // Two editions may differ by one digit, which is less than a lucky strip is worth. So each of the
@@ -123,7 +141,7 @@ fn rank(scan: Bitmap, edit found: List<Match>, forms: ProofOnly<List<Form>>) {
 
 // How far print may be from ink and still count as found. It's not the tolerance, so that asking
 // for exact pages doesn't stop them from being recognized.
-const slack = 2
+pub const slack = 2
 
 // How a blank lies on a scan, in pixels. `found` is the print that's near ink, and `landed` is the
 // print that's right on it. `around` is the paper just beyond the slack, of which `smudged` has ink

@@ -1,4 +1,5 @@
 import random
+import ./choosing
 import ./pictures { Height, Pitch, Screen, Speckle, Width }
 import ./post { all_forms, editions, filled_scan, form_of, paper, scanner_for }
 import ./samples/filling
@@ -8,7 +9,7 @@ import ./plain/recognition as plain
 import ./plain/growing { grown }
 
 fn best_name(scan: Bitmap, forms: [Form]) -> Text? {
-  best = try matches(scan, forms).first()
+  best = try choosing.matches(scan, forms).first()
   forms[best.form].blank.name
 }
 
@@ -41,11 +42,15 @@ test "a page is recognized at two degrees, and a thirty-second of its height off
   expect best_name(filled_scan(editions[1], machine, 1), all_forms()) == "p2-2026"
 }
 
-test "a letter, an unknown form and an upside-down page match nothing" {
+test "a letter and an unknown form match nothing" {
   forms = all_forms()
   expect best_name(office.post(paper, [], 1).1, forms) is none
   expect best_name(filled_scan(Edition { number: 9, year: 2026 }, scanner_for(1), 1), forms) is none
-  expect best_name(filled_scan(editions[0], Scanner { degrees: 180.0 }, 1), forms) is none
+}
+
+test "an upside-down page is recognized" {
+  scan = filled_scan(editions[0], Scanner { degrees: 180.0 }, 1)
+  expect choosing.identify(scan, all_forms()) == choosing.Identity { name: "p1-2026", turn: :half }
 }
 
 test "a white page and a black page match nothing, not even an empty blank" {

@@ -154,7 +154,21 @@ pub fn make(scan: Thumbnails, blanks: [Frozen<Thumbnails>]) -> Shortlist {
 }
 
 // Scanners crop and pad a little, and A4 and Letter paper share a tray.
-fn is_about(blank: Side, scan: Side) -> Bool { (blank - scan).abs() <= blank / 8 }
+pub fn Thumbnails.is_about(self, width: Side, height: Side) -> Bool {
+  (@width - width).abs() <= @width / 8 and (@height - height).abs() <= @height / 8
+}
+
+// Whether a guess from the shortlist looks like a form, and isn't just the best of a bad lot.
+pub fn Guess.is_plausible(self, scan: Thumbnails, blank: Thumbnails) -> Bool {
+  is_plausible(@differences, scan.at(scan.first_level), blank.at(scan.first_level))
+}
+
+// Over half of the print has to be on ink. That says nothing if the scan is mostly ink, and has far
+// more than the blank.
+fn is_plausible(differences: Int, scan: Level, blank: Level) -> Bool {
+  differences < scan.ink
+    and scan.ink <= max(scan.picture.width * scan.picture.height / 2, 4 * blank.ink)
+}
 
 fn is_promising(differences: Int, fewest: Int) -> Bool { 2 * differences <= 3 * fewest }
 
@@ -170,7 +184,7 @@ fn promising(guesses: [Guess]) -> List<Guess> {
 fn first_guesses(scan: Thumbnails, blanks: [Frozen<Thumbnails>], level: Int) -> List<Guess> {
   var searches = List<Search>()
   for index, blank in blanks {
-    if is_about(blank.width, scan.width) and is_about(blank.height, scan.height) {
+    if blank.is_about(scan.width, scan.height) {
       searches.push(Search(scan.at(level), blank.at(level), index))
     }
   }

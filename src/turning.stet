@@ -1,5 +1,5 @@
 // Turns pictures by right angles, which moves each pixel and changes none.
-import ./bitmap { Bitmap }
+import ./bitmap { Bitmap, Side }
 
 must not panic
 
@@ -13,6 +13,13 @@ pub table Turn   | degrees: Int {
 
 // The turn that undoes this one.
 pub fn Turn.back(self) -> Turn { Turn.all[(4 - Int(self)) % 4] }
+
+pub fn Turn.minus(self, other: Turn) -> Turn { Turn.all[(4 + Int(self) - Int(other)) % 4] }
+
+// The width and height of a picture after this turn, or before it.
+pub fn Turn.sides(self, width: Side, height: Side) -> (Side, Side) {
+  if self is :upright | :half { (width, height) } else { (height, width) }
+}
 
 pub fn turned(picture: Bitmap, turn: Turn) -> Bitmap {
   match turn {

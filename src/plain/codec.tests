@@ -8,21 +8,29 @@ import ./marks { Tolerance }
 import ../placement { Strip }
 import ./recognition { Form, Match }
 import ../stored { Stored, Underlay }
+import ./turning { turned }
 import ./growing { grown }
 
-pub fn encode(scan: Bitmap, forms: [Form], tolerance: Tolerance) -> Stored {
-  (width, height) = (scan.width, scan.height)
-  matches = recognition.matches(scan, forms)
+pub fn encode(fed: Bitmap, forms: [Form], tolerance: Tolerance) -> Stored {
+  matches = recognition.matches(fed, forms)
   best = matches.first() else {
-    coded_marks = mark_coding.encode(scan, Bitmap.white(width, height))
-    return Stored { width, height, underlay: none, coded_marks }
+    coded_marks = mark_coding.encode(fed, Bitmap.white(fed.width, fed.height))
+    return Stored { width: fed.width, height: fed.height, underlay: none, coded_marks }
   }
 
+  scan = turned(fed, -Int(best.turn))
+  (width, height) = (scan.width, scan.height)
   allowed = if recognition.is_any_strip_astray(scan, best.print) { 0 } else { tolerance }
   found =
     marks.find(scan, best.print, discardable(scan, matches, forms, max(allowed + 1, 3)), allowed)
   chosen = forms[best.form].blank
-  underlay = Underlay { edition: chosen.edition, name: chosen.name, strips: best.strips }
+  underlay = Underlay {
+    edition: chosen.edition,
+    name: chosen.name,
+    strips: best.strips,
+    turn: best.turn,
+  }
+
   Stored { width, height, underlay, coded_marks: mark_coding.encode(found, best.print) }
 }
 
@@ -36,22 +44,28 @@ const dispute_margin = 4
 fn discardable(scan: Bitmap, matches: [Match], forms: [Form], margin: Int) -> Bitmap {
   var all =
     Bitmap.by_columns(scan.width, scan.height, (_, edit words) => words.fill(u64.max_value()))
-  for each in matches {
-    form = forms[each.form]
+  best = matches[0]
+  for index, each in matches {
+    (form, quarters) = (forms[each.form], Int(each.turn) - Int(best.turn))
     outside = outside_boxes(form.boxes, margin, form.blank.print.width, form.blank.print.height)
-    placed = placement.place(outside, each.strips, scan.width, scan.height)
-    all = all.masked(i => placed.words[i])
+    var placed = placement.place(outside, each.strips, each.print.width, each.print.height)
+    if index == 0 or quarters != 0 { placed = without_jumps(placed, each.strips) }
+    all = all.both(turned(placed, quarters))
+    if not each.is_close_behind(best) { continue }
+
+    // In another turn, the same print can lie 2 pixels away.
+    (print, slack) = (turned(each.print, quarters), if quarters == 0 { 0 } else { 2 })
+    all = all.without(grown(print.without(grown(best.print, slack)), dispute_margin))
+    all = all.without(grown(best.print.without(grown(print, slack)), dispute_margin))
   }
 
-  for rival in matches[1..] {
-    if not rival.is_close_behind(matches[0]) { continue }
-    all = all.without(grown(rival.print.xor(matches[0].print), dispute_margin))
-  }
+  all
+}
 
-  strips = matches[0].strips
+fn without_jumps(take all: Bitmap, strips: [Strip]) -> Bitmap {
   for i in 1..strips.size {
     if not is_jump(strips[i - 1], strips[i]) { continue }
-    all = all.masked(at => if i - 1 <= at % scan.height / 32 <= i { 0 } else { u64.max_value() })
+    all = all.masked(at => if i - 1 <= at % all.height / 32 <= i { 0 } else { u64.max_value() })
   }
 
   all

@@ -6,6 +6,8 @@ import ./fitting
 import ../placement { Strip }
 import ./shortlist { Thumbnails }
 import ./skew
+import ../turning as turns { Turn }
+import ./turning { turned }
 import ./growing { grown }
 
 // A blank, with what's needed to recognize and store its scans.
@@ -23,18 +25,18 @@ pub fn Form.new(take blank: Blank, take boxes: List<AnswerBox>) -> Form {
   Form { blank, print, boxes, thumbnails, ink }
 }
 
-// A form laid on the scan. `print` is its blank as the strips place it.
-pub data Match { form: Int, strips: List<Strip>, print: Bitmap, differences: Int }
+// A form laid on the scan, once its turn is undone. `print` is its blank as the strips place it.
+pub data Match { form: Int, turn: Turn, strips: List<Strip>, print: Bitmap, differences: Int }
 
 // Whether the scanner's noise could have decided between the two.
 pub fn Match.is_close_behind(self, best: Match) -> Bool {
   @differences - best.differences <= best.differences / 32
 }
 
-fn lay(scan: Bitmap, forms: [Form], form: Int, take strips: List<Strip>) -> Match {
+fn lay(scan: Bitmap, turn: Turn, forms: [Form], form: Int, take strips: List<Strip>) -> Match {
   print = placement.place(forms[form].print, strips, scan.width, scan.height)
   differences = scan.ink() + print.ink() - 2 * bitmap.shared_ink(scan.words, print.words)
-  Match { form, strips, print, differences }
+  Match { form, turn, strips, print, differences }
 }
 
 // The shortlist is in order, so after this many forms that don't fit, the rest won't either.
@@ -42,12 +44,24 @@ const max_misses = 3
 
 // Returns the forms that fit well enough, with the best one first.
 pub fn matches(scan: Bitmap, forms: [Form]) -> List<Match> {
+  Turn.all
+    .flat_map(turn => matches_in(turned(scan, -Int(turn)), turn, forms))
+    .sorted_by(each => (each.differences, each.turn.degrees))
+}
+
+fn matches_in(scan: Bitmap, turn: Turn, forms: [Form]) -> List<Match> {
   fall = skew.measure(scan)
   turned = skew.turn(fall, scan.width, scan.height)
-  candidates =
-    shortlist.make(Thumbnails(skew.straighten(scan, fall)), forms.map(form => form.thumbnails))
+  thumbnails = Thumbnails(skew.straighten(scan, fall))
+  candidates = shortlist.make(thumbnails, forms.map(form => form.thumbnails))
   var found = List<Match>(), misses = 0
   for guess in candidates.guesses {
+    if misses > 0
+        and turn is not :upright
+        and not guess.is_plausible(thumbnails, forms[guess.blank].thumbnails) {
+      break
+    }
+
     shift = placement.shift_by(guess.x * candidates.cell, guess.y * candidates.cell)
     form = forms[guess.blank]
     strips = fitting.fit(
@@ -56,7 +70,7 @@ pub fn matches(scan: Bitmap, forms: [Form]) -> List<Match> {
       turned.map(strip => fitting.plus(strip, shift)),
       candidates.cell,
     )
-    laid = lay(scan, forms, guess.blank, strips)
+    laid = lay(scan, turn, forms, guess.blank, strips)
     if fits(scan, laid.print, form.ink) {
       found.push(laid)
     } else {
@@ -74,7 +88,7 @@ pub fn matches(scan: Bitmap, forms: [Form]) -> List<Match> {
 fn rank(scan: Bitmap, forms: [Form], edit found: List<Match>) {
   found.sort_by(each => each.differences)
   for i in 1..found.size {
-    rival = lay(scan, forms, found[i].form, found[0].strips)
+    rival = lay(scan, found[i].turn, forms, found[i].form, found[0].strips)
     if rival.differences < found[i].differences { found[i] = rival }
   }
 

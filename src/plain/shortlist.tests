@@ -87,6 +87,14 @@ pub fn make(scan: Thumbnails, blanks: [Frozen<Thumbnails>]) -> Shortlist {
 // Scanners crop and pad a little, and A4 and Letter paper share a tray.
 fn is_about(blank: Side, scan: Side) -> Bool { (blank - scan).abs() <= blank / 8 }
 
+// Over half of the print has to be on ink, and the scan can't be both mostly ink and far darker.
+pub fn Guess.is_plausible(self, scan: Thumbnails, blank: Thumbnails) -> Bool {
+  last = max(start_level(scan.width, scan.height) - refinements, 0)
+  (ink, print, picture) = (scan.at(last).ink, blank.at(last).ink, scan.at(last).picture)
+  landed = (ink + print - @differences) / 2
+  2 * landed > print and not (2 * ink > picture.width * picture.height and ink > 4 * print)
+}
+
 fn promising(guesses: [Guess]) -> List<Guess> {
   fewest = guesses.map(guess => guess.differences).min() else return []
   guesses.filter(guess => 2 * guess.differences <= 3 * fewest).sorted_by(guess => guess.differences)

@@ -1,0 +1,58 @@
+import ./answer_boxes { AnswerBox }
+import ./blank { Blank }
+import ./codec
+import ./pbm
+import ./post { all_forms, editions, filled_scan, scanner_for }
+import ./stored
+
+test "a turned page is stored as it would be upright" (seed: u16, turn: Turn) {
+  forms = all_forms()
+  blanks = forms.map(form => form.blank)
+  scan = filled_scan(editions[seed % 4], scanner_for(seed), seed)
+  (upright, fed) = (codec.encode(scan, forms, 2), codec.encode(turned(scan, turn), forms, 2))
+  name = upright.underlay?.name else panic("it wasn't recognized")
+  expect identify(turned(scan, turn), forms) == Identity { name, turn }
+  expect stored.format(fed).size == stored.format(upright).size
+
+  page = codec.decode(upright, blanks)
+  expect codec.decode_upright(fed, blanks) == page
+  expect pbm.parse(codec.decode(fed, blanks)) == turned(pbm.parse(page), turn)
+}
+
+test "a mirror image isn't a turn" {
+  scan = filled_scan(editions[each(0..3)], scanner_for(1), 1)
+  mirrored = Bitmap.by_pixels(600, 720, (x, y) => scan.is_ink(599 - x, y))
+  expect identify(turned(mirrored, each(Turn.all)), all_forms()) is none
+}
+
+fn is_in(x: Int, y: Int, left: Int, top: Int, width: Int, height: Int) -> Bool {
+  0 <= x - left < width and 0 <= y - top < height
+}
+
+// Two frames and a rule, which look the same both ways up.
+fn is_sheet(x: Int, y: Int) -> Bool {
+  is_in(x, y, 10, 63, 76, 2)
+    or [14, 84].any(top => is_in(x, y, 10, top, 76, 30) and not is_in(x, y, 12, top + 2, 72, 26))
+}
+
+test "the fewest differences win, and a tie goes to the smallest turn" {
+  sheet = Bitmap.by_pixels(96, 128, is_sheet)
+  tab = Bitmap.by_pixels(96, 128, (x, y) => is_sheet(x, y) or is_in(x, y, 12, 50, 10, 6))
+  forms = [Form(Blank("sheet", sheet), []), Form(Blank("tab", tab), [])]
+  turn = each(Turn.all)
+  expect identify(turned(tab, turn), forms) == Identity { name: "tab", turn }
+  expect identify(turned(sheet, turn), forms)
+    == Identity { name: "sheet", turn: Turn.all[Int(turn) % 2] }
+}
+
+test "a form that fits both ways up keeps its box both ways up" {
+  form = Form(Blank("sheet", Bitmap.by_pixels(96, 128, is_sheet)), [
+    AnswerBox { left: 12, top: 16, width: 72, height: 26 },
+  ])
+
+  // There's a speck inside each frame, and one on the rule.
+  kept = Bitmap.by_pixels(96, 128, (x, y) => is_sheet(x, y) or x == 40 and y is 16 | 86)
+  scan = Bitmap.by_pixels(96, 128, (x, y) => kept.is_ink(x, y) or (x, y) == (40, 62))
+  turn = each(Turn.all)
+  expect codec.round_trip(turned(scan, turn), [form], 2, [form.blank]).page == turned(kept, turn)
+}

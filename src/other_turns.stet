@@ -1,0 +1,52 @@
+// A ruled form can fit both ways up. Each match lies on the scan with its own turn undone, so what
+// one says of another's pixels is worked out as a whole picture, and turned.
+import ./bitmap { Bitmap, Side }
+import ./discarding { Discardable }
+import ./marks { Tolerance }
+import ./nearness { near_ink }
+import ./placement
+import ./recognition { Match, slack }
+import ./tiles { tile_rows }
+import ./turning { turned }
+
+// Returns where the matches in other turns let noise be discarded, or none if there aren't any. The
+// best match comes first, and the picture is in its turn, in which the scan has this size.
+pub fn leeway(matches: [Match], width: Side, height: Side, tolerance: Tolerance) -> Bitmap? {
+  best = matches[0]
+  var all: Bitmap? = none
+  for i, rival in matches {
+    if rival.turn == best.turn { continue }
+    turn = rival.turn.minus(best.turn)
+    (its_width, its_height) = turn.sides(width, height)
+    var allowed = turned(discardable(matches[i..i + 1], its_width, its_height, tolerance), turn)
+    if rival.is_close_behind(best) {
+      allowed =
+        allowed.without(near_ink(disputed(best, rival, width, height), discarding.dispute_margin))
+    }
+
+    all = if all is some(so_far) { so_far.both(allowed) } else { allowed }
+  }
+
+  all
+}
+
+fn discardable(matches: [Match], width: Side, height: Side, tolerance: Tolerance) -> Bitmap {
+  var allowed = Discardable(matches, width, height, tolerance)
+  Bitmap.by_columns(width, height, (_, edit words) => {
+    allowed.next_column()
+    for top in 0..height by tile_rows {
+      tile = allowed.tile(top)
+      for k in 0..min(tile_rows, height - top) { words[top + k] = tile[k] }
+    }
+  })
+}
+
+// Returns the print that only one of the two has, in the first one's turn. Their strips run
+// different ways, so print that both have is often a pixel or two apart.
+fn disputed(best: Match, rival: Match, width: Side, height: Side) -> Bitmap {
+  turn = rival.turn.minus(best.turn)
+  (its_width, its_height) = turn.sides(width, height)
+  print = placement.place(best.blank, best.strips, width, height)
+  other = turned(placement.place(rival.blank, rival.strips, its_width, its_height), turn)
+  print.without(near_ink(other, slack)).xor(other.without(near_ink(print, slack)))
+}
