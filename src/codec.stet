@@ -16,6 +16,7 @@ import ./pbm
 import ./placement { Strip }
 import ./range_coder { Encoder }
 import ./recognition { Form, Match }
+import ./resizing { resized, true_size }
 import ./stored { Stored, Underlay }
 import ./tiles { Ring }
 import ./turning { Turn, turned }
@@ -296,7 +297,10 @@ pub fn decode_upright(page: Stored, blanks: [Blank]) -> List<u8> {
   // Whatever other blanks there are, only the page's own edition is laid under it.
   claim before placement.place_column(laid, _, _, _, _) {
     page.underlay is some(underlay)
-      and blanks.any(each => each.edition == underlay.edition and each.print.unpack() == laid)
+      and blanks.any(
+        each => each.edition == underlay.edition
+          and resized(each.print.unpack(), underlay.size) == laid
+      )
   }
 
   // It gives the page whose marks were coded.
@@ -309,13 +313,14 @@ pub fn decode_upright(page: Stored, blanks: [Blank]) -> List<u8> {
   claim every picture: Grid {
     if page.underlay is some(underlay)
         and blanks.first_where(each => each.edition == underlay.edition) is some(blank)
-        and holds_page(page, blank.print.original, picture) {
+        and holds_page(page, resized(blank.print.original, underlay.size), picture) {
       succeeds and result == pbm.file_of(page.width, page.height, picture)
     }
   }
 
   underlay = page.underlay else return rebuild(page, none, [])
-  rebuild(page, blank_for(underlay, blanks).print.unpack(), underlay.strips)
+  print = resized(blank_for(underlay, blanks).print.unpack(), underlay.size)
+  rebuild(page, print, underlay.strips)
 }
 
 fn rebuild(page: Stored, print: Bitmap?, strips: [Strip]) -> List<u8> {

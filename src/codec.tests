@@ -150,6 +150,14 @@ test "a page with a turn is rebuilt turned, unless it's wanted upright" {
   expect decode(page, []) fails EditionMissing { .. }
 }
 
+test "a page with a size is rebuilt over its blank at that size" {
+  form = form_of(editions[0])
+  print = form.blank.print.unpack()
+  var page = encode(print, [form], 0)
+  if edit page.underlay is some(underlay) { underlay.size = 9425 }
+  expect decode(page, [form.blank]) == pbm.format(resized(print, 9425))
+}
+
 test "marks of the wrong length are refused" {
   page = encode(Bitmap.white(9, 9), [], 2)
   expect decode(

@@ -1,10 +1,11 @@
 // The file that a page is stored in. Numbers are big-endian.
 //
 //   4 bytes   "DROP"
-//   1 byte    the format's version: 1, or 2 if the page is turned
+//   1 byte    the format's version: 1, or 2 if the page is turned or resized
 //   4 bytes   the page's width and height, 2 bytes each
 //   1 byte    the kind: 0 for a page that's stored whole. For one that lies over a blank, it's 1 plus
-//             its quarter turns, and then:
+//             its quarter turns, plus 4 if it's resized, and then:
+//     2 bytes   only if it's resized, the print's size in hundredths of a percent
 //     32 bytes  the blank's edition
 //     a name    the blank's, in UTF-8 after its length as a varint
 //     strips    for each 32 rows, the x and y of the left offset and then of the right one. Each is
@@ -21,6 +22,7 @@ import leb128
 import ./bitmap { Side }
 import ./blank { Edition }
 import ./placement { Offset, Pixels, Strip }
+import ./resizing { PrintSize, true_size }
 import ./turning { Turn }
 
 must not panic
@@ -32,8 +34,14 @@ pub data Stored { width: Side, height: Side, underlay: Underlay?, coded_marks: L
   where if underlay is some(under) { under.strips.size == placement.strips_for(height) }
 
 // The blank that goes under a page's marks. Its name is only for messages. `turn` is how the form
-// lay on the scan.
-pub data Underlay { edition: Edition, name: Text, strips: List<Strip>, turn: Turn = :upright }
+// lay on the scan, and `size` is how large it was printed.
+pub data Underlay {
+  edition: Edition,
+  name: Text,
+  strips: List<Strip>,
+  turn: Turn = :upright,
+  size: PrintSize = true_size,
+}
 
 pub table Unreadable | message: Str {
   not_a_page         | "it isn't a stored page"
@@ -47,7 +55,7 @@ Unreadable is Shown {
 
 fn Stored.kind(self) -> u8 {
   underlay = @underlay else return 0
-  u8(1 + Int(underlay.turn))
+  u8(1 + Int(underlay.turn) + 4 * Int(underlay.size != true_size))
 }
 
 // A page has the earliest version that can hold it.
@@ -66,7 +74,11 @@ pub fn format(page: Stored) -> List<u8> {
   file.put_be16(u16(page.width))
   file.put_be16(u16(page.height))
   file.push(page.kind())
-  if page.underlay is some(underlay) { put_underlay(edit file, underlay) }
+  if page.underlay is some(underlay) {
+    if underlay.size != true_size { file.put_be16(u16(underlay.size)) }
+    put_underlay(edit file, underlay)
+  }
+
   file.extend(page.coded_marks)
   prove file == checked_bytes(page)
   file.put_be32(crc.crc32(0, file))
@@ -127,19 +139,33 @@ fn parse_fields(fields: [u8]) -> Stored {
   kind = input.u8()
   underlay: Underlay? = match kind {
     0 => none
-    1..=4 => parse_underlay(edit input, Turn.all[kind - 1], placement.strips_for(height))
+    1..=8 => {
+      size = if kind <= 4 {
+        true_size
+      } else {
+        PrintSize.of(input.be16()) else fail Unreadable.damaged
+      }
+
+      parse_underlay(edit input, Turn.all[(kind - 1) % 4], size, placement.strips_for(height))
+    }
     else => fail Unreadable.damaged
   }
 
   Stored { width, height, underlay, coded_marks: copy input.rest }
 }
 
-fn parse_underlay(edit input: cursor.Cursor, turn: Turn, strip_count: Size) -> Underlay {
+fn parse_underlay(
+  edit input: cursor.Cursor,
+  turn: Turn,
+  size: PrintSize,
+  strip_count: Size,
+) -> Underlay {
   claim if succeeds { result.strips.size == strip_count }
   claim every wanted: Underlay {
     if (old input.rest).starts_with(underlay_bytes(wanted))
         and wanted.strips.size == strip_count
-        and wanted.turn == turn {
+        and wanted.turn == turn
+        and wanted.size == size {
       succeeds and result == wanted and old input.rest == underlay_bytes(wanted) + input.rest
     }
   }
@@ -149,7 +175,7 @@ fn parse_underlay(edit input: cursor.Cursor, turn: Turn, strip_count: Size) -> U
 
   name = parse_name(edit input)
 
-  Underlay { edition, name, strips: parse_strips(edit input, strip_count), turn }
+  Underlay { edition, name, strips: parse_strips(edit input, strip_count), turn, size }
 }
 
 fn parse_name(edit input: cursor.Cursor) -> Text {

@@ -42,6 +42,23 @@ test "a turn takes no more bytes, and needs version 2" {
   expect parse(with_checksum(concat(["DROP", [1], fields]))) fails :damaged
 }
 
+test "a size takes two bytes, and has to be in range" {
+  (start, rest) = (concat(["DROP", [2, 0, 1, 0, 1, 6]]), concat([[5; 32], [0, 0, 0, 0, 0]]))
+  expect parse(with_checksum(concat([start, [0x23, 0x28], rest]))).underlay == Underlay {
+    edition: [5; 32],
+    name: "",
+    strips: [placement.shift_by(0, 0)],
+    turn: :quarter,
+    size: 9000,
+  }
+
+  expect parse(with_checksum(concat([
+    start,
+    u16(each(0, 8999, 10_501)).be_bytes(),
+    rest,
+  ]))) fails :damaged
+}
+
 test "a page reads back as it was written" (page: Stored) { expect parse(format(page)) == page }
 
 test "strips read back as they were written" (underlay: Underlay, last: Strip) {

@@ -32,8 +32,16 @@ spec fn underlay_bytes(underlay: Underlay) -> List<u8> {
   underlay.edition + name_bytes(underlay.name) + strip_bytes(underlay.strips, 0)
 }
 
+spec fn size_bytes(size: PrintSize) -> List<u8> {
+  if size == true_size { [] } else { big_endian_bytes(size, 2) }
+}
+
 spec fn kind_bytes(page: Stored) -> List<u8> {
-  if page.underlay is some(underlay) { [page.kind()] + underlay_bytes(underlay) } else { [0] }
+  if page.underlay is some(underlay) {
+    [page.kind()] + size_bytes(underlay.size) + underlay_bytes(underlay)
+  } else {
+    [0]
+  }
 }
 
 spec fn field_bytes(page: Stored) -> List<u8> {
