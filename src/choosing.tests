@@ -3,6 +3,7 @@ import ./blank { Blank }
 import ./codec
 import ./pbm
 import ./post { all_forms, editions, filled_scan, scanner_for }
+import ./samples/scanner { Scanner }
 import ./stored
 
 test "a turned page is stored as it would be upright" (seed: u16, turn: Turn) {
@@ -17,6 +18,36 @@ test "a turned page is stored as it would be upright" (seed: u16, turn: Turn) {
   page = codec.decode(upright, blanks)
   expect codec.decode_upright(fed, blanks) == page
   expect pbm.parse(codec.decode(fed, blanks)) == turned(pbm.parse(page), turn)
+}
+
+test "a form is found at any size, in any turn" (seed: u16, turn: Turn, size: PrintSize) {
+  edition = editions[seed % 3]
+  scan = filled_scan(edition, Scanner { ..scanner_for(seed), percent: F64(size) / 100.0 }, seed)
+  found = identify(turned(scan, turn), all_forms()) else panic("it wasn't recognized")
+  expect found.name.starts_with("p{edition.number}-") and found.turn == turn
+
+  // Half a percent is about a pixel at each side of so small a form.
+  expect (found.size - size).abs() < 50
+}
+
+test "the limits on skew and shift apply on top of the size" {
+  (sign, size) = (each(-1.0, 1.0), each(90, 105))
+  machine = Scanner {
+    degrees: 2.0 * sign,
+    shift_x: 22.0 * sign,
+    shift_y: -22.0 * sign,
+    roughness: 0.6,
+    percent: F64(size),
+  }
+
+  found = identify(turned(filled_scan(editions[1], machine, 1), :quarter), all_forms())
+  expect found.map(form => "{form}") == "p2-2026, turned 90, printed at {size}%"
+}
+
+test "the report leaves out no turn, and a size that rounds to 100%" {
+  expect "{Identity { name: "p1", turn: :half, size: 9449 }}" == "p1, turned 180, printed at 94%"
+  expect "{Identity { name: "p1", turn: :upright, size: 10_050 }}" == "p1, printed at 101%"
+  expect "{Identity { name: "p1", turn: :upright, size: 9950 }}" == "p1"
 }
 
 test "a mirror image isn't a turn" {
@@ -55,4 +86,12 @@ test "a form that fits both ways up keeps its box both ways up" {
   scan = Bitmap.by_pixels(96, 128, (x, y) => kept.is_ink(x, y) or (x, y) == (40, 62))
   turn = each(Turn.all)
   expect codec.round_trip(turned(scan, turn), [form], 2, [form.blank]).page == turned(kept, turn)
+}
+
+test "a tie goes to true size before it goes to the smallest turn" {
+  large = all_forms()[1]
+  small = turned(resizing.resized(large.blank.print.unpack(), 9500), :half)
+  found = matches(turned(small, :half), [large, Form(Blank("small", small), [])])
+  expect found.map(each => (each.form, each.turn.degrees, each.size, each.differences))
+    == [(1, 180, 10_000, 0), (0, 0, 9500, 0)]
 }

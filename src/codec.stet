@@ -17,6 +17,7 @@ import ./placement { Strip }
 import ./range_coder { Encoder }
 import ./recognition { Form, Match }
 import ./resizing { resized, true_size }
+import ./shading
 import ./stored { Stored, Underlay }
 import ./tiles { Ring }
 import ./turning { Turn, turned }
@@ -48,11 +49,12 @@ pub fn encode(scan: Bitmap, forms: [Form], tolerance: Tolerance) -> Stored {
 // What the report says of a stored page, or none if it's stored whole.
 pub fn identity(page: Stored) -> Identity? {
   underlay = try page.underlay
-  Identity { name: underlay.name, turn: underlay.turn }
+  Identity { name: underlay.name, turn: underlay.turn, size: underlay.size }
 }
 
 // The scan has had the turn of the best match undone, and that match is of this form.
 fn encode_upright(scan: Bitmap, form: Form, take all: List<Match>, tolerance: Tolerance) -> Stored {
+  for edit each in all { add_shading(edit each, tolerance) }
   matches = in_best_turn(all, scan.width, scan.height, tolerance)
   (width, height, best, chosen) = (scan.width, scan.height, matches[0], form.blank)
   underlay = Underlay {
@@ -60,6 +62,7 @@ fn encode_upright(scan: Bitmap, form: Form, take all: List<Match>, tolerance: To
     name: chosen.name,
     strips: best.strips,
     turn: best.turn,
+    size: best.size,
   }
 
   // If the strips have lost track of the paper, the boxes may not be where they put them.
@@ -74,6 +77,11 @@ fn encode_upright(scan: Bitmap, form: Form, take all: List<Match>, tolerance: To
   }
 
   page
+}
+
+// Dots that are printed smaller lie closer together, so they can become shading.
+fn add_shading(edit laid: Match, tolerance: Tolerance) {
+  if laid.size != true_size { laid.boxes.append(shading.areas(laid.blank, tolerance)) }
 }
 
 // Returns the matches in the best one's turn. The best one also keeps what the others would have.

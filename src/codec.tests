@@ -210,7 +210,16 @@ test "a page that the first version stored is still rebuilt" {
 
 fn expect_plain_file(scan: Bitmap, forms: [Form], tolerance: Tolerance) {
   plain_forms = forms.map(form => plain_recognition.Form(form.blank, form.boxes))
-  expect encode(scan, forms, tolerance) == plain.encode(scan, plain_forms, tolerance)
+  proposed = choosing.matches(scan, forms)
+    .filter(each => each.size != true_size)
+    .map(each => plain_recognition.Resized {
+      form: each.form,
+      turn: each.turn,
+      size: each.size,
+      strips: each.strips,
+    })
+
+  expect encode(scan, forms, tolerance) == plain.encode(scan, plain_forms, proposed, tolerance)
 }
 
 test "a form is stored as the plain version stores it" (seed: u16, tolerance: Tolerance) {
@@ -219,6 +228,12 @@ test "a form is stored as the plain version stores it" (seed: u16, tolerance: To
     all_forms(),
     tolerance,
   )
+}
+
+test "a turned and resized form is stored as the plain version stores it" {
+  (turn, percent) = each((Turn.quarter, 100.0), (Turn.half, 91.5), (Turn.three_quarters, 104.0))
+  scan = filled_scan(editions[0], Scanner { ..scanner_for(2), percent }, 2)
+  expect_plain_file(turned(scan, turn), all_forms(), each(2, 4))
 }
 
 test "a letter and a close call between editions are stored as the plain version stores them" {

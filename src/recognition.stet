@@ -5,6 +5,7 @@ import ./blank { Blank }
 import ./fitting
 import ./nearness { Beside }
 import ./placement { Strip }
+import ./resizing { PrintSize, resized, true_size }
 import ./shortlist { Guess, Thumbnails }
 import ./skew
 import ./tiles { Ring, Tally, tile_rows }
@@ -29,11 +30,16 @@ pub fn Form.new(take blank: Blank, take boxes: List<AnswerBox>) -> Form {
   Form { blank, boxes, thumbnails, ink }
 }
 
+pub fn Form.boxes_at(self, size: PrintSize) -> List<AnswerBox> {
+  resizing.boxes(@boxes, @blank.print.width, @blank.print.height, size)
+}
+
 // A form laid on the scan, once its turn is undone. `is_any_strip_astray` is whether some strip has
 // too much print that isn't on the scan. If it has a `leeway`, noise may only be discarded there.
 pub data Match {
   form: Int,
   turn: Turn,
+  size: PrintSize,
   blank: Bitmap,
   boxes: List<AnswerBox>,
   strips: List<Strip>,
@@ -42,9 +48,11 @@ pub data Match {
   leeway: Bitmap? = none,
 }
 
-// Whether it has the print and the boxes of the form that it names.
+// Whether it has the print and the boxes of the form that it names, at its size.
 pub spec fn Match.is_of(self, forms: [Form]) -> Bool {
-  forms.get(@form) is some(form) and @blank == form.blank.print.original and @boxes == form.boxes
+  forms.get(@form) is some(form)
+    and @blank == resized(form.blank.print.original, @size)
+    and @boxes == form.boxes_at(@size)
 }
 
 // Fills `words` with one column of a blank as it lies on a scan that's this wide, or with white if
@@ -69,13 +77,13 @@ pub fn Match.is_close_behind(self, best: Match) -> Bool {
 // The shortlist is in order, so after this many forms that don't fit, the rest won't either.
 const max_misses = 3
 
-// A scan that has had a turn undone. The `skewed` strips give a blank the scan's skew.
-pub type View { scan: read Bitmap, turn: Turn, skewed: List<Strip>, thumbnails: Thumbnails }
+// A scan that has had a turn undone.
+pub type View { pub readonly scan: read Bitmap, turn: Turn, fall: Int, thumbnails: Thumbnails }
 
 pub fn View.new(scan: read Bitmap, turn: Turn) -> View {
   fall = skew.measure(scan)
   thumbnails = Thumbnails.of_scan(scan, skew.straighten(scan, fall))
-  View { scan, turn, skewed: skew.turn(fall, scan.width, scan.height), thumbnails }
+  View { scan, turn, fall, thumbnails }
 }
 
 // Returns the forms that fit well enough, with the best one first.
@@ -88,7 +96,7 @@ pub fn View.at_true_size(self, forms: [Form]) -> List<Match> {
     // A miss takes longer than a whole ordinary page, and most turns are wrong.
     is_doubtful = misses > 0 and @turn is not :upright
     if is_doubtful and not guess.is_plausible(@thumbnails, forms[guess.blank].thumbnails) { break }
-    if @lay(forms, guess, candidates.cell) is some(laid) {
+    if @lay(forms, guess.times(candidates.cell), true_size) is some(laid) {
       found.push(laid)
     } else {
       misses += 1
@@ -100,21 +108,82 @@ pub fn View.at_true_size(self, forms: [Form]) -> List<Match> {
   found
 }
 
-// Returns none if the form doesn't fit well enough.
-fn View.lay(self, forms: [Form], guess: Guess, cell: Int) -> Match? {
+// Whether most strips stretch the print across, by more than skew and rounding would.
+fn Match.is_stretched(self) -> Bool {
+  stretches = @strips.map(strip => strip.right.x - strip.left.x).sorted()
+  stretches[stretches.size / 2].abs() > 2 + @blank.width / 1000
+}
+
+// How many pixels longer or shorter the strips make the print. A scanner's feed does a little of
+// that.
+fn Match.drift(self) -> Int {
+  drops = @strips.map(strip => strip.left.y + strip.right.y).sorted()
+  (drops[drops.size - 1] - drops[0]) / 2
+}
+
+// Whether the strips of a match at true size show that it's right to within half a percent.
+pub fn Match.is_surely_true_size(self, forms: [Form]) -> Bool {
+  not @is_any_strip_astray
+    and not @is_stretched()
+    and 200 * (@drift() + 1) < forms[@form].thumbnails.ink_height()
+}
+
+// Strips can resize a blank by a percent or so, and with luck they then have fewer differences than
+// the right size has. This is whether a match at true size only fits that way.
+pub fn Match.imitates(self, other: Match, forms: [Form]) -> Bool {
+  is_strained = @is_any_strip_astray or 300 * (@drift() - 1) > forms[@form].thumbnails.ink_height()
+  @form == other.form and (@is_stretched() or is_strained and not other.is_any_strip_astray)
+}
+
+// Returns those of the wanted forms that fit well enough at another size, with the best one first.
+pub fn View.at_other_sizes(self, forms: [Form], wanted: [Int]) -> List<Match> {
+  claim every each in result { each.is_of(forms) }
+
+  var found = List<Match>(), sizes = List<PrintSize>(), misses = 0
+  for rough in shortlist.make_resized(@thumbnails, forms.map(form => form.thumbnails), wanted) {
+    blank = forms[rough.guess.blank].blank
+    fine = rough.polished(@scan, skew.straighten(@scan, @fall), blank.print.unpack())
+
+    // Close editions can only be told apart at one size.
+    size = sizes.first_where(other => @is_same_size(other, fine.size)) else fine.size
+    sizes.push(size)
+    if not @is_same_size(size, true_size) and @lay(forms, fine.guess, size) is some(laid) {
+      found.push(laid)
+    } else {
+      misses += 1
+      if misses == max_misses { break }
+    }
+  }
+
+  rank(@scan, edit found, proof_only(forms))
+  found
+}
+
+// Skew and noise can put a size this far off, and the strips take up that much.
+const size_error = 15
+
+// Sizes also look the same if the sheet's edges are less than a pixel apart.
+fn View.is_same_size(self, a: PrintSize, b: PrintSize) -> Bool {
+  (a - b).abs() <= size_error or (a - b).abs() * max(@scan.width, @scan.height) < 2 * true_size
+}
+
+// The guess is in pixels. Returns none if the form doesn't fit well enough.
+fn View.lay(self, forms: [Form], guess: Guess, size: PrintSize) -> Match? {
   claim if result is some(laid) { laid.is_of(forms) }
 
   form = forms[guess.blank]
-  blank = form.blank.print.unpack()
-  shift = placement.shift_by(guess.x * cell, guess.y * cell)
-  strips = fitting.fit(@scan, blank, @skewed.map(strip => fitting.plus(strip, shift)), cell)
+  blank = resized(form.blank.print.unpack(), size)
+  shift = placement.shift_by(guess.x, guess.y)
+  rough = skew.turn(@fall, @scan.width, @scan.height).map(strip => fitting.plus(strip, shift))
+  strips = fitting.fit(@scan, blank, rough, @thumbnails.cell())
   counts = count(@scan, blank, strips)
-  if not counts.fit(form.ink) { return none }
+  if not counts.fit(if size == true_size { form.ink } else { blank.ink() }) { return none }
   Match {
     form: guess.blank,
     turn: @turn,
+    size,
     blank,
-    boxes: form.boxes,
+    boxes: form.boxes_at(size),
     strips,
     differences: counts.differences,
     is_any_strip_astray: counts.is_any_strip_astray,

@@ -1,8 +1,11 @@
 // Finds the few blanks that a straightened scan may show, and roughly where, by comparing the
 // packed rows of their thumbnails. Every shift is tried or ruled out on the smallest thumbnail, and
 // only the promising ones are tried on the larger.
+part size_search
+
 import ./bitmap { Bitmap, Side }
 import ./placement { Strip }
+import ./resizing { PrintSize, Scale, one_percent }
 
 // A picture at some of its halvings, from the largest to the smallest.
 pub type Thumbnails { width: Side, height: Side, first_level: Int, levels: List<Level> }
@@ -68,6 +71,16 @@ fn build(
 }
 
 fn Thumbnails.at(self, level: Int) -> read Level { @levels[level - @first_level] }
+
+// How many pixels wide a cell of the largest level is.
+pub fn Thumbnails.cell(self) -> Int { 1 << @first_level }
+
+// About how many pixels it is from the highest ink to the lowest.
+pub fn Thumbnails.ink_height(self) -> Int {
+  rows = @levels[0].rows
+  top = rows.find_where(ink => ink > 0) else return 0
+  ((rows.find_last_where(ink => ink > 0) else top) - top) * @cell()
+}
 
 fn halve(picture: Bitmap) -> Bitmap {
   shrink(
@@ -137,6 +150,8 @@ inline fn squeeze(word: u64) -> u64 {
 // The scan looks like this blank at an offset of (x, y) cells, apart from `differences` cells.
 pub data Guess { blank: Int, x: Int, y: Int, differences: Int }
 
+pub fn Guess.times(self, factor: Int) -> Guess { Guess { ..self, x: @x * factor, y: @y * factor } }
+
 // The best guess comes first, and no blank has two. A cell is `cell` pixels wide.
 pub data Shortlist { guesses: List<Guess>, cell: Int }
 
@@ -158,17 +173,16 @@ pub fn Thumbnails.is_about(self, width: Side, height: Side) -> Bool {
   (@width - width).abs() <= @width / 8 and (@height - height).abs() <= @height / 8
 }
 
-// Whether a guess from the shortlist looks like a form, and isn't just the best of a bad lot.
+// Whether a guess from the shortlist looks like a form, and isn't just the best of a bad lot. That
+// the print is on ink says nothing if the scan is mostly ink, and has far more than the blank.
 pub fn Guess.is_plausible(self, scan: Thumbnails, blank: Thumbnails) -> Bool {
-  is_plausible(@differences, scan.at(scan.first_level), blank.at(scan.first_level))
+  (scanned, print) = (scan.at(scan.first_level), blank.at(scan.first_level))
+  cells = scanned.picture.width * scanned.picture.height
+  @is_half_on(scanned) and scanned.ink <= max(cells / 2, 4 * print.ink)
 }
 
-// Over half of the print has to be on ink. That says nothing if the scan is mostly ink, and has far
-// more than the blank.
-fn is_plausible(differences: Int, scan: Level, blank: Level) -> Bool {
-  differences < scan.ink
-    and scan.ink <= max(scan.picture.width * scan.picture.height / 2, 4 * blank.ink)
-}
+// Whether over half of the print is on the scan's ink.
+fn Guess.is_half_on(self, scan: Level) -> Bool { @differences < scan.ink }
 
 fn is_promising(differences: Int, fewest: Int) -> Bool { 2 * differences <= 3 * fewest }
 
@@ -257,8 +271,11 @@ fn Search.run(self, is_worth_it: fn(Int) -> Bool) -> List<Guess> {
 }
 
 fn refine(guess: Guess, scan: Level, blank: Level) -> Guess {
-  grid =
-    compare(scan, blank, guess.blank, Square { x: 2 * guess.x, y: 2 * guess.y, radius: 1 }, 0, 2)
+  best_near(guess.times(2), scan, blank)
+}
+
+fn best_near(guess: Guess, scan: Level, blank: Level) -> Guess {
+  grid = compare(scan, blank, guess.blank, Square { x: guess.x, y: guess.y, radius: 1 }, 0, 2)
   grid.min_by(tried => (tried.differences, tried.x.abs() + tried.y.abs())) else panic("it has 9")
 }
 

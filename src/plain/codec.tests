@@ -6,13 +6,15 @@ import ../bitmap { Bitmap, Side }
 import ./mark_coding
 import ./marks { Tolerance }
 import ../placement { Strip }
-import ./recognition { Form, Match }
+import ./recognition { Form, Match, Resized }
+import ./resizing { resized, resized_box }
+import ../shading
 import ../stored { Stored, Underlay }
 import ./turning { turned }
 import ./growing { grown }
 
-pub fn encode(fed: Bitmap, forms: [Form], tolerance: Tolerance) -> Stored {
-  matches = recognition.matches(fed, forms)
+pub fn encode(fed: Bitmap, forms: [Form], proposed: [Resized], tolerance: Tolerance) -> Stored {
+  matches = recognition.matches(fed, forms, proposed)
   best = matches.first() else {
     coded_marks = mark_coding.encode(fed, Bitmap.white(fed.width, fed.height))
     return Stored { width: fed.width, height: fed.height, underlay: none, coded_marks }
@@ -21,14 +23,14 @@ pub fn encode(fed: Bitmap, forms: [Form], tolerance: Tolerance) -> Stored {
   scan = turned(fed, -Int(best.turn))
   (width, height) = (scan.width, scan.height)
   allowed = if recognition.is_any_strip_astray(scan, best.print) { 0 } else { tolerance }
-  found =
-    marks.find(scan, best.print, discardable(scan, matches, forms, max(allowed + 1, 3)), allowed)
+  found = marks.find(scan, best.print, discardable(scan, matches, forms, allowed), allowed)
   chosen = forms[best.form].blank
   underlay = Underlay {
     edition: chosen.edition,
     name: chosen.name,
     strips: best.strips,
     turn: best.turn,
+    size: best.size,
   }
 
   Stored { width, height, underlay, coded_marks: mark_coding.encode(found, best.print) }
@@ -41,13 +43,19 @@ const dispute_margin = 4
 // picked, and that mustn't lose an answer or change a word. So this leaves out the boxes of every
 // form that fits, and wherever a close runner-up's print isn't the winner's. It also leaves
 // out the two strips at each jump.
-fn discardable(scan: Bitmap, matches: [Match], forms: [Form], margin: Int) -> Bitmap {
+fn discardable(scan: Bitmap, matches: [Match], forms: [Form], tolerance: Tolerance) -> Bitmap {
   var all =
     Bitmap.by_columns(scan.width, scan.height, (_, edit words) => words.fill(u64.max_value()))
   best = matches[0]
   for index, each in matches {
     (form, quarters) = (forms[each.form], Int(each.turn) - Int(best.turn))
-    outside = outside_boxes(form.boxes, margin, form.blank.print.width, form.blank.print.height)
+    var boxes = form.boxes.map(box => resized_box(box, form.print, each.size))
+    if each.size != 10_000 {
+      boxes.append(shading.areas(resized(form.print, each.size), tolerance))
+    }
+
+    outside =
+      outside_boxes(boxes, max(tolerance + 1, 3), form.blank.print.width, form.blank.print.height)
     var placed = placement.place(outside, each.strips, each.print.width, each.print.height)
     if index == 0 or quarters != 0 { placed = without_jumps(placed, each.strips) }
     all = all.both(turned(placed, quarters))

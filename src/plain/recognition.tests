@@ -4,6 +4,7 @@ import ../bitmap { Bitmap }
 import ../blank { Blank }
 import ./fitting
 import ../placement { Strip }
+import ./resizing { resized }
 import ./shortlist { Thumbnails }
 import ./skew
 import ../turning as turns { Turn }
@@ -26,27 +27,52 @@ pub fn Form.new(take blank: Blank, take boxes: List<AnswerBox>) -> Form {
 }
 
 // A form laid on the scan, once its turn is undone. `print` is its blank as the strips place it.
-pub data Match { form: Int, turn: Turn, strips: List<Strip>, print: Bitmap, differences: Int }
+pub data Match {
+  form: Int,
+  turn: Turn,
+  size: Int,
+  strips: List<Strip>,
+  print: Bitmap,
+  differences: Int,
+}
 
 // Whether the scanner's noise could have decided between the two.
 pub fn Match.is_close_behind(self, best: Match) -> Bool {
   @differences - best.differences <= best.differences / 32
 }
 
-fn lay(scan: Bitmap, turn: Turn, forms: [Form], form: Int, take strips: List<Strip>) -> Match {
-  print = placement.place(forms[form].print, strips, scan.width, scan.height)
+fn lay(
+  scan: Bitmap,
+  turn: Turn,
+  forms: [Form],
+  form: Int,
+  take strips: List<Strip>,
+  size: Int = 10_000,
+) -> Match {
+  print = placement.place(resized(forms[form].print, size), strips, scan.width, scan.height)
   differences = scan.ink() + print.ink() - 2 * bitmap.shared_ink(scan.words, print.words)
-  Match { form, turn, strips, print, differences }
+  Match { form, turn, size, strips, print, differences }
 }
 
 // The shortlist is in order, so after this many forms that don't fit, the rest won't either.
 const max_misses = 3
 
+// A form at another size. The search for sizes has no plain version, so these come from the
+// program.
+pub data Resized { form: Int, turn: Turn, size: Int, strips: List<Strip> }
+
 // Returns the forms that fit well enough, with the best one first.
-pub fn matches(scan: Bitmap, forms: [Form]) -> List<Match> {
-  Turn.all
-    .flat_map(turn => matches_in(turned(scan, -Int(turn)), turn, forms))
-    .sorted_by(each => (each.differences, each.turn.degrees))
+pub fn matches(scan: Bitmap, forms: [Form], proposed: [Resized]) -> List<Match> {
+  var found = Turn.all.flat_map(turn => matches_in(turned(scan, -Int(turn)), turn, forms))
+  for each in proposed {
+    upright = turned(scan, -Int(each.turn))
+    laid = lay(upright, each.turn, forms, each.form, each.strips, each.size)
+    if not fits(upright, laid.print, resized(forms[each.form].print, each.size).ink()) { continue }
+    found.retain(other => (other.form, other.turn) != (each.form, each.turn))
+    found.push(laid)
+  }
+
+  found.sorted_by(each => (each.differences, each.size != 10_000, each.turn.degrees))
 }
 
 fn matches_in(scan: Bitmap, turn: Turn, forms: [Form]) -> List<Match> {

@@ -3,6 +3,7 @@ import ../bitmap { Bitmap }
 
 // A size is in hundredths of a percent. Positions here are in half pixels from the sheet's middle.
 pub fn resized(picture: Bitmap, size: Int) -> Bitmap {
+  if size == 10_000 { return picture }
   (width, height) = (picture.width, picture.height)
   Bitmap.by_pixels(width, height, (x, y) => {
     across = ((2 * x + 1 - width) * 10_000).floor_div(size)

@@ -1,0 +1,144 @@
+// Finds the few blanks that a scan may show at another size. Each whole percent is tried on the
+// smallest thumbnails, and each larger level halves the step.
+part of shortlist
+
+// The guess is of the blank at this size.
+pub data SizedGuess { guess: Guess, size: PrintSize }
+
+// How many pairs of a blank and a size get a full search, and how many guesses go on to each level.
+// Without these, a page that looks like no blank would look equally like all of them.
+const most_searches = 16
+const most_refined = 64
+
+// Returns plausible guesses for the wanted blanks. The best comes first, and no blank has two.
+pub fn make_resized(
+  scan: Thumbnails,
+  blanks: [Frozen<Thumbnails>],
+  wanted: [Int],
+) -> List<SizedGuess> {
+  start = start_level(scan.width, scan.height)
+  var guesses = first_sized_guesses(scan, blanks, wanted, start), step = one_percent
+  for level in reverse scan.first_level..start {
+    step /= 2
+    guesses = best_sized(guesses)
+      .first_items(most_refined)
+      .map(sized => sized.refined(scan.at(level), blanks[sized.guess.blank].at(level), step))
+    guesses.retain(sized => sized.guess.is_half_on(scan.at(level)))
+  }
+
+  var seen = Set<Int>()
+  best_sized(guesses).filter(
+    sized => sized.guess.is_plausible(scan, blanks[sized.guess.blank])
+      and seen.add(sized.guess.blank)
+  )
+}
+
+fn best_sized(guesses: [SizedGuess]) -> List<SizedGuess> {
+  sorted = guesses.sorted_by(sized => sized.guess.differences)
+  sorted.filter(sized => is_promising(sized.guess.differences, sorted[0].guess.differences))
+}
+
+fn Level.stretched(self, across: Scale, down: Scale) -> Level {
+  Level(resizing.stretched(@picture, across, down))
+}
+
+// Resizing drops or doubles whole lines of a thumbnail, so it's done on a larger one if there is
+// one.
+fn Thumbnails.resized(self, level: Int, scale: Scale) -> Level {
+  if level == @first_level { return @at(level).stretched(scale, scale) }
+  Level(halve(resizing.stretched(@at(level - 1).picture, scale, scale)))
+}
+
+// Going by the rows' ink alone, the blank at this size could explain `gain` cells of the scan.
+type Lead { blank: Int, size: PrintSize, gain: Int }
+
+// Returns the best lead first. It's the scan that's resized here, so that all the blanks share it.
+fn leads(scan: Thumbnails, blanks: [Frozen<Thumbnails>], wanted: [Int], level: Int) -> List<Lead> {
+  var found = List<Lead>()
+  for size in resizing.smallest..=resizing.largest by one_percent {
+    restored = scan.resized(level, resizing.inverse(size))
+    for blank in wanted {
+      gain = restored.ink - Search(restored, blanks[blank].at(level), blank).least()
+      found.push(Lead { blank, size, gain })
+    }
+  }
+
+  found.sorted_by(lead => -lead.gain)
+}
+
+// Each blank's best lead is followed too, if only along one row of offsets, since handwriting can
+// make a sparse form's rows look like a dense one's.
+fn first_sized_guesses(
+  scan: Thumbnails,
+  blanks: [Frozen<Thumbnails>],
+  wanted: [Int],
+  level: Int,
+) -> List<SizedGuess> {
+  var guesses = List<SizedGuess>(), seen = Set<Int>()
+  for place, lead in leads(scan, blanks, wanted, level) {
+    if not seen.add(lead.blank) and place >= most_searches { continue }
+    print = blanks[lead.blank].resized(level, lead.size)
+    search = Search(scan.at(level), print, lead.blank)
+    for guess in search.run(bound => place < most_searches or bound == search.least()) {
+      if guess.is_half_on(scan.at(level)) { guesses.push(SizedGuess { guess, size: lead.size }) }
+    }
+  }
+
+  guesses
+}
+
+fn SizedGuess.refined(self, scan: Level, blank: Level, step: Int) -> SizedGuess {
+  tried = [0, -step, step].filter_map(change => {
+    size = try PrintSize.of(@size + change)
+    SizedGuess { guess: refine(@guess, scan, blank.stretched(size, size)), size }
+  })
+
+  tried.min_by(sized => sized.guess.differences) else panic("its own size is one")
+}
+
+// Returns a guess whose offset is in pixels, and whose size is near enough for the strips to do the
+// rest. `straightening` places the scan as it was for its thumbnails.
+pub fn SizedGuess.polished(
+  self,
+  scan: Bitmap,
+  straightening: [Strip],
+  blank: Bitmap,
+) -> SizedGuess {
+  last = max(start_level(scan.width, scan.height) - refinements, 0)
+  level = max(last - 1, 0)
+  ink = Level(shrink(scan.width, scan.height, level, (column, edit words) => {
+    placement.place_column(scan, straightening, scan.width, column, edit words)
+  }))
+
+  print = Level(shrink(blank.width, blank.height, level, (column, edit words) => {
+    words.copy_from(blank.column(column))
+  }))
+
+  // A scanner's feed stretches the page down, so the size across has the last word.
+  var best = Stretch(ink, print, @guess.times(1 << (last - level)), @size, @size)
+  for is_both_ways in [true, false] {
+    for step in [40, -40, 20, -20, 10, -10, 5, -5] {
+      while PrintSize.of(best.across + step) is some(across) {
+        tried =
+          Stretch(ink, print, best.guess, across, if is_both_ways { across } else { best.down })
+        if tried.guess.differences >= best.guess.differences { break }
+        best = tried
+      }
+    }
+  }
+
+  SizedGuess { guess: best.guess.times(1 << level), size: best.across }
+}
+
+type Stretch { guess: Guess, across: PrintSize, down: PrintSize }
+
+// Finds the best offset within a cell of the guess.
+fn Stretch.new(
+  scan: Level,
+  blank: Level,
+  guess: Guess,
+  across: PrintSize,
+  down: PrintSize,
+) -> Stretch {
+  Stretch { guess: best_near(guess, scan, blank.stretched(across, down)), across, down }
+}
