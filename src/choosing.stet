@@ -1,5 +1,6 @@
 // Looks at a scan in every turn and size, and chooses among all that fits.
 import ./bitmap { Bitmap }
+import ./probes { Target }
 import ./recognition { Form, Match, View }
 import ./resizing { PrintSize, percent, true_size }
 import ./turning { Turn, turned }
@@ -25,30 +26,68 @@ pub fn identify(scan: Bitmap, forms: [Form]) -> Identity? {
 pub fn matches(scan: Bitmap, forms: [Form]) -> List<Match> {
   claim every each in result { each.is_of(forms) }
 
-  var found = at_any_size(View(scan, :upright), forms)
+  as_fed = View(scan, :upright)
+  ordinary = as_fed.at_true_size(forms)
+  target = trusted_target(as_fed, ordinary, forms)
+  var found =
+    with_other_sizes(as_fed, ordinary, forms, Prospects(scan, :upright, forms, target).resized)
   for turn in Turn.all[1..] {
-    (width, height) = turn.sides(scan.width, scan.height)
-    if not forms.any(form => form.thumbnails.is_about(width, height)) { continue }
+    prospects = Prospects(scan, turn, forms, target)
+    if not prospects.has_true_size and prospects.resized.is_empty() { continue }
 
     // The scan is turned and not the blanks, so that it's stored just as it would be upright.
     upright = turned(scan, turn.back())
-    found.append(at_any_size(View(upright, turn), forms))
+    view = View(upright, turn)
+    found.append(with_other_sizes(view, view.at_true_size(forms), forms, prospects.resized))
   }
 
   found.sort_by(each => (each.differences, each.size != true_size, Int(each.turn)))
   found
 }
 
-// Each form that fits is given once, at the size that has the fewest differences.
-fn at_any_size(view: View, forms: [Form]) -> List<Match> {
+// Probes don't follow paper that slips, so they're only trusted on a page where they find the form
+// that's known to fit.
+fn trusted_target(view: View, found: [Match], forms: [Form]) -> Target? {
+  best = try found.first()
+  target = Target(view.thumbnails)
+  if target.may_show_at_true_size(forms[best.form].probes, :upright) { target } else { none }
+}
+
+// What's worth looking for in one turn: any form at true size, and these at other sizes.
+type Prospects { has_true_size: Bool = false, resized: List<Int> = [] }
+
+fn Prospects.new(scan: Bitmap, turn: Turn, forms: [Form], target: Target?) -> Prospects {
+  (width, height) = turn.sides(scan.width, scan.height)
+  all = List.filled_by(forms.size, i => i).filter(i => forms[i].thumbnails.is_about(width, height))
+  probed = target else return Prospects { has_true_size: all.size > 0, resized: all }
+  var prospects = Prospects {}
+  for i in all {
+    if probed.may_show_at_true_size(forms[i].probes, turn) {
+      prospects.has_true_size = true
+    } else if probed.may_show_resized(forms[i].probes, turn) {
+      prospects.resized.push(i)
+    }
+  }
+
+  prospects
+}
+
+// Adds to the matches at true size. Each form is given once, at its best size.
+fn with_other_sizes(
+  view: View,
+  take found: List<Match>,
+  forms: [Form],
+  prospects: [Int],
+) -> List<Match> {
+  proved require every each in found { each.is_of(forms) }
   claim every each in result { each.is_of(forms) }
 
-  var found = view.at_true_size(forms)
-  is_sure = found.all(each => each.is_surely_true_size(forms))
-  wanted = List.filled_by(forms.size, i => i).filter(i => {
-    forms[i].thumbnails.is_about(view.scan.width, view.scan.height)
-      and not (is_sure and found.any(each => each.form == i))
-  })
+  var wanted = prospects.filter(i => not found.any(each => each.form == i))
+  if not found.all(each => each.is_surely_true_size(forms)) {
+    wanted.append(found.map(each => each.form))
+  }
+
+  if wanted.is_empty() { return found }
 
   resized = view.at_other_sizes(forms, wanted)
   found.retain(each => not resized.any(other => each.imitates(other, forms)))

@@ -5,6 +5,7 @@ import ./blank { Blank }
 import ./fitting
 import ./nearness { Beside }
 import ./placement { Strip }
+import ./probes { Probes }
 import ./resizing { PrintSize, resized, true_size }
 import ./shortlist { Guess, Thumbnails }
 import ./skew
@@ -16,6 +17,7 @@ pub type Form {
   pub readonly blank: Blank,
   pub readonly boxes: List<AnswerBox>,
   pub readonly thumbnails: Frozen<Thumbnails>,
+  pub readonly probes: Probes,
   ink: Int,
 }
 
@@ -27,7 +29,7 @@ pub fn Form.new(take blank: Blank, take boxes: List<AnswerBox>) -> Form {
 
   print = blank.print.unpack()
   (thumbnails, ink) = (Frozen.of(Thumbnails.of_blank(print)), print.ink())
-  Form { blank, boxes, thumbnails, ink }
+  Form { blank, boxes, thumbnails, probes: Probes(print), ink }
 }
 
 pub fn Form.boxes_at(self, size: PrintSize) -> List<AnswerBox> {
@@ -78,7 +80,12 @@ pub fn Match.is_close_behind(self, best: Match) -> Bool {
 const max_misses = 3
 
 // A scan that has had a turn undone.
-pub type View { pub readonly scan: read Bitmap, turn: Turn, fall: Int, thumbnails: Thumbnails }
+pub type View {
+  pub readonly scan: read Bitmap,
+  turn: Turn,
+  fall: Int,
+  pub readonly thumbnails: Thumbnails,
+}
 
 pub fn View.new(scan: read Bitmap, turn: Turn) -> View {
   fall = skew.measure(scan)

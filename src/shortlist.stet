@@ -8,7 +8,12 @@ import ./placement { Strip }
 import ./resizing { PrintSize, Scale, one_percent }
 
 // A picture at some of its halvings, from the largest to the smallest.
-pub type Thumbnails { width: Side, height: Side, first_level: Int, levels: List<Level> }
+pub type Thumbnails {
+  pub readonly width: Side,
+  pub readonly height: Side,
+  first_level: Int,
+  levels: List<Level>,
+}
 
 // `rows` has the ink of each row.
 type Level { picture: Bitmap, ink: Int, rows: List<u16> }
@@ -27,11 +32,11 @@ simd fn Level.new(take picture: Bitmap) -> Level {
 // The search starts at the first halving whose sides are within this, so it takes about as long,
 // and allows about as many millimeters of shift, at any resolution.
 const smallest_side = 256
-const shift_cells = 8
+pub const shift_cells = 8
 const refinements = 2
 const shifts_per_blank = 4
 
-fn start_level(width: Side, height: Side) -> Int {
+pub fn start_level(width: Side, height: Side) -> Int {
   ((max(width, height) - 1) / smallest_side).bit_width()
 }
 
@@ -71,6 +76,8 @@ fn build(
 }
 
 fn Thumbnails.at(self, level: Int) -> read Level { @levels[level - @first_level] }
+
+pub fn Thumbnails.picture(self, level: Int) -> read Bitmap { @at(level).picture }
 
 // How many pixels wide a cell of the largest level is.
 pub fn Thumbnails.cell(self) -> Int { 1 << @first_level }

@@ -4,11 +4,11 @@ import ./bitmap { Bitmap, Side }
 must not panic
 
 // Turns are clockwise. After a quarter, the top is at the right.
-pub table Turn   | degrees: Int {
-  upright        | 0
-  quarter        | 90
-  half           | 180
-  three_quarters | 270
+pub table Turn   | degrees: Int | cos: Int | sin: Int {
+  upright        | 0            | 1        | 0
+  quarter        | 90           | 0        | 1
+  half           | 180          | -1       | 0
+  three_quarters | 270          | 0        | -1
 }
 
 // The turn that undoes this one.
