@@ -27,10 +27,8 @@ pub fn matches(scan: Bitmap, forms: [Form]) -> List<Match> {
   claim every each in result { each.is_of(forms) }
 
   as_fed = View(scan, :upright)
-  ordinary = as_fed.at_true_size(forms)
+  var ordinary = as_fed.at_true_size(forms, is_ordinary: true), found = List<Match>()
   target = trusted_target(as_fed, ordinary, forms)
-  var found =
-    with_other_sizes(as_fed, ordinary, forms, Prospects(scan, :upright, forms, target).resized)
   for turn in Turn.all[1..] {
     prospects = Prospects(scan, turn, forms, target)
     if not prospects.has_true_size and prospects.resized.is_empty() { continue }
@@ -41,6 +39,11 @@ pub fn matches(scan: Bitmap, forms: [Form]) -> List<Match> {
     found.append(with_other_sizes(view, view.at_true_size(forms), forms, prospects.resized))
   }
 
+  // Another turn may win, and the boxes of this one have to be in the right place even so.
+  if found.size > 0 { ordinary = as_fed.at_true_size(forms) }
+  found.append(
+    with_other_sizes(as_fed, ordinary, forms, Prospects(scan, :upright, forms, target).resized)
+  )
   found.sort_by(each => (each.differences, each.size != true_size, Int(each.turn)))
   found
 }

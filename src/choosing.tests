@@ -1,8 +1,11 @@
+import random
 import ./answer_boxes { AnswerBox }
 import ./blank { Blank }
 import ./codec
+import ./kept_areas
 import ./pbm
-import ./post { all_forms, editions, filled_scan, scanner_for }
+import ./plain/growing { grown }
+import ./post { all_forms, editions, filled_scan, form_of, scanner_for }
 import ./samples/scanner { Scanner }
 import ./stored
 
@@ -94,4 +97,53 @@ test "a tie goes to true size before it goes to the smallest turn" {
   found = matches(turned(small, :half), [large, Form(Blank("small", small), [])])
   expect found.map(each => (each.form, each.turn.degrees, each.size, each.differences))
     == [(1, 180, 10_000, 0), (0, 0, 9500, 0)]
+}
+
+fn scan_of(sheet: Bitmap, machine: Scanner) -> Bitmap {
+  var rng = random.new(0)
+  machine.scan(sheet.width, sheet.height, edit rng, (x, y) => sheet.is_ink(x, y))
+}
+
+// Checks what's lost against where the scanner really put the boxes and the print.
+fn expect_only_noise_lost(form: Form, scan: Bitmap, machine: Scanner, turn: Turn) {
+  print = form.blank.print.unpack()
+  loaded = Form(form.blank, kept_areas.find(print, form.boxes, 2))
+  trip = codec.round_trip(turned(scan, turn), [loaded], 2, [form.blank])
+  expect trip.underlay is not none
+
+  lost = turned(trip.page, turn.back()).xor(scan)
+  exact = Scanner { ..machine, roughness: 0.0, speck_chance: 0.0 }
+  boxes = Bitmap.by_pixels(
+    600,
+    720,
+    (x, y) => form.boxes.any(box => is_in(x, y, box.left, box.top, box.width, box.height)),
+  )
+  expect lost.both(scan_of(boxes, exact)).ink() == 0
+
+  // Strips move by whole pixels, so the lined-up print can be a pixel off each way.
+  expect lost.without(grown(scan_of(print, exact), 4)).ink() == 0
+}
+
+test "a turned and resized page loses nothing in a box or away from the print" (
+  seed: u16,
+  turn: Turn,
+  size: PrintSize,
+) {
+  set_time_limit(120s)
+  (edition, machine) =
+    (editions[seed % 3], Scanner { ..scanner_for(seed), percent: F64(size) / 100.0 })
+  expect_only_noise_lost(form_of(edition), filled_scan(edition, machine, seed), machine, turn)
+}
+
+// It looks the same both ways up, and nearly the same a line higher or lower.
+fn is_ruled(x: Int, y: Int) -> Bool {
+  is_in(x, y, 60, 65, 480, 590) and ((y - 65) % 21 < 2 or x < 62 or x >= 538)
+}
+
+test "a ruled form's box isn't taken to be a line away" (seed: u16, turn: Turn, size: PrintSize?) {
+  set_time_limit(120s)
+  print = Bitmap.by_pixels(600, 720, is_ruled)
+  form = Form(Blank("ruled", print), [AnswerBox { left: 62, top: 130, width: 200, height: 82 }])
+  machine = Scanner { ..scanner_for(seed), percent: F64(size else true_size) / 100.0 }
+  expect_only_noise_lost(form, scan_of(print, machine), machine, turn)
 }

@@ -7,7 +7,7 @@ import ./nearness { Beside }
 import ./placement { Strip }
 import ./probes { Probes }
 import ./resizing { PrintSize, resized, true_size }
-import ./shortlist { Guess, Thumbnails }
+import ./shortlist { Guess, SizedGuess, Thumbnails }
 import ./skew
 import ./tiles { Ring, Tally, tile_rows }
 import ./turning { Turn }
@@ -93,17 +93,19 @@ pub fn View.new(scan: read Bitmap, turn: Turn) -> View {
   View { scan, turn, fall, thumbnails }
 }
 
-// Returns the forms that fit well enough, with the best one first.
-pub fn View.at_true_size(self, forms: [Form]) -> List<Match> {
+// Returns the forms that fit well enough, with the best one first. `is_ordinary` looks for them
+// just as the first version did.
+pub fn View.at_true_size(self, forms: [Form], is_ordinary: Bool = false) -> List<Match> {
   claim every each in result { each.is_of(forms) }
 
   candidates = shortlist.make(@thumbnails, forms.map(form => form.thumbnails))
   var found = List<Match>(), misses = 0
   for guess in candidates.guesses {
     // A miss takes longer than a whole ordinary page, and most turns are wrong.
-    is_doubtful = misses > 0 and @turn is not :upright
-    if is_doubtful and not guess.is_plausible(@thumbnails, forms[guess.blank].thumbnails) { break }
-    if @lay(forms, guess.times(candidates.cell), true_size) is some(laid) {
+    blank = forms[guess.blank].thumbnails
+    if not is_ordinary and misses > 0 and not guess.is_plausible(@thumbnails, blank) { break }
+    aligned = if is_ordinary { guess } else { guess.realigned(@thumbnails, blank, true_size) }
+    if @lay(forms, aligned.times(candidates.cell), true_size) is some(laid) {
       found.push(laid)
     } else {
       misses += 1
@@ -148,8 +150,13 @@ pub fn View.at_other_sizes(self, forms: [Form], wanted: [Int]) -> List<Match> {
 
   var found = List<Match>(), sizes = List<PrintSize>(), misses = 0
   for rough in shortlist.make_resized(@thumbnails, forms.map(form => form.thumbnails), wanted) {
-    blank = forms[rough.guess.blank].blank
-    fine = rough.polished(@scan, skew.straighten(@scan, @fall), blank.print.unpack())
+    form = forms[rough.guess.blank]
+    aligned = SizedGuess {
+      ..rough,
+      guess: rough.guess.realigned(@thumbnails, form.thumbnails, rough.size),
+    }
+
+    fine = aligned.polished(@scan, skew.straighten(@scan, @fall), form.blank.print.unpack())
 
     // Close editions can only be told apart at one size.
     size = sizes.first_where(other => @is_same_size(other, fine.size)) else fine.size

@@ -4,6 +4,7 @@
 part size_search
 
 import ./bitmap { Bitmap, Side }
+import ./nearness
 import ./placement { Strip }
 import ./resizing { PrintSize, Scale, one_percent }
 
@@ -284,6 +285,40 @@ fn refine(guess: Guess, scan: Level, blank: Level) -> Guess {
 fn best_near(guess: Guess, scan: Level, blank: Level) -> Guess {
   grid = compare(scan, blank, guess.blank, Square { x: guess.x, y: guess.y, radius: 1 }, 0, 2)
   grid.min_by(tried => (tried.differences, tried.x.abs() + tried.y.abs())) else panic("it has 9")
+}
+
+// A ruled form that's off by a whole line can look best, if its lines happen to fall squarely on
+// the cells there. This moves a guess from the shortlist to wherever clearly less of its print is
+// away from ink.
+pub fn Guess.realigned(self, scan: Thumbnails, blank: Thumbnails, size: PrintSize) -> Guess {
+  level = scan.first_level
+  (ink, print) = (scan.at(level), blank.at(level).stretched(size, size))
+  near = Level(nearness.near_ink(ink.picture, 1))
+  spare = max((blank.width - scan.width).abs(), (blank.height - scan.height).abs())
+  reach = (((shift_cells + 1) << start_level(scan.width, scan.height)) + spare / 2) >> level
+  (middle_x, middle_y) =
+    ((blank.width - scan.width) >> (level + 1), (blank.height - scan.height) >> (level + 1))
+  here = best_near(self, near, print)
+  var best = here
+  for is_across in [false, true] {
+    from = best
+    for out in -reach..=reach by 3 {
+      moved = if is_across {
+        Guess { ..from, x: middle_x + out }
+      } else {
+        Guess { ..from, y: middle_y + out }
+      }
+
+      tried = best_near(moved, near, print)
+      if tried.differences < best.differences { best = tried }
+    }
+  }
+
+  if 200 * (here.differences - best.differences) > print.ink {
+    best_near(best, ink, print)
+  } else {
+    self
+  }
 }
 
 // Counts the cells that differ at each offset of the square, a column of offsets at a time. Ink

@@ -96,6 +96,9 @@ fn SizedGuess.refined(self, scan: Level, blank: Level, step: Int) -> SizedGuess 
   tried.min_by(sized => sized.guess.differences) else panic("its own size is one")
 }
 
+// Rounding to whole cells can make a step the right way look worse, so this many are tried.
+const patience = 4
+
 // Returns a guess whose offset is in pixels, and whose size is near enough for the strips to do the
 // rest. `straightening` places the scan as it was for its thumbnails.
 pub fn SizedGuess.polished(
@@ -116,14 +119,13 @@ pub fn SizedGuess.polished(
 
   // A scanner's feed stretches the page down, so the size across has the last word.
   var best = Stretch(ink, print, @guess.times(1 << (last - level)), @size, @size)
-  for is_both_ways in [true, false] {
-    for step in [40, -40, 20, -20, 10, -10, 5, -5] {
-      while PrintSize.of(best.across + step) is some(across) {
-        tried =
-          Stretch(ink, print, best.guess, across, if is_both_ways { across } else { best.down })
-        if tried.guess.differences >= best.guess.differences { break }
-        best = tried
-      }
+  for (step, is_both_ways) in [(10, true), (-10, true), (5, false), (-5, false)] {
+    var tried = best, failures = 0
+    while failures < patience and PrintSize.of(tried.across + step) is some(across) {
+      tried =
+        Stretch(ink, print, tried.guess, across, if is_both_ways { across } else { tried.down })
+      failures += 1
+      if tried.guess.differences < best.guess.differences { (best, failures) = (tried, 0) }
     }
   }
 

@@ -63,7 +63,10 @@ pub data Resized { form: Int, turn: Turn, size: Int, strips: List<Strip> }
 
 // Returns the forms that fit well enough, with the best one first.
 pub fn matches(scan: Bitmap, forms: [Form], proposed: [Resized]) -> List<Match> {
-  var found = Turn.all.flat_map(turn => matches_in(turned(scan, -Int(turn)), turn, forms))
+  var found =
+    Turn.all[1..].flat_map(turn => matches_in(turned(scan, -Int(turn)), turn, forms, false))
+  is_ordinary = found.is_empty() and proposed.all(each => each.turn is :upright)
+  found.append(matches_in(scan, :upright, forms, is_ordinary))
   for each in proposed {
     upright = turned(scan, -Int(each.turn))
     laid = lay(upright, each.turn, forms, each.form, each.strips, each.size)
@@ -75,7 +78,7 @@ pub fn matches(scan: Bitmap, forms: [Form], proposed: [Resized]) -> List<Match> 
   found.sorted_by(each => (each.differences, each.size != 10_000, each.turn.degrees))
 }
 
-fn matches_in(scan: Bitmap, turn: Turn, forms: [Form]) -> List<Match> {
+fn matches_in(scan: Bitmap, turn: Turn, forms: [Form], is_ordinary: Bool) -> List<Match> {
   fall = skew.measure(scan)
   turned = skew.turn(fall, scan.width, scan.height)
   thumbnails = Thumbnails(skew.straighten(scan, fall))
@@ -83,12 +86,18 @@ fn matches_in(scan: Bitmap, turn: Turn, forms: [Form]) -> List<Match> {
   var found = List<Match>(), misses = 0
   for guess in candidates.guesses {
     if misses > 0
-        and turn is not :upright
+        and not is_ordinary
         and not guess.is_plausible(thumbnails, forms[guess.blank].thumbnails) {
       break
     }
 
-    shift = placement.shift_by(guess.x * candidates.cell, guess.y * candidates.cell)
+    aligned = if is_ordinary {
+      guess
+    } else {
+      guess.realigned(thumbnails, forms[guess.blank].thumbnails)
+    }
+
+    shift = placement.shift_by(aligned.x * candidates.cell, aligned.y * candidates.cell)
     form = forms[guess.blank]
     strips = fitting.fit(
       scan,

@@ -2,6 +2,7 @@
 // packed rows of their thumbnails. Every shift is tried on the smallest thumbnail, and only the
 // promising ones on the larger.
 import ../bitmap { Bitmap, Side }
+import ./growing { grown }
 
 // A picture at some of its halvings, from the largest to the smallest.
 pub type Thumbnails { width: Side, height: Side, first_level: Int, levels: List<Level> }
@@ -122,8 +123,38 @@ fn first_guesses(scan: Level, blank: Level, index: Int) -> List<Guess> {
 }
 
 fn refine(guess: Guess, scan: Level, blank: Level) -> Guess {
-  grid = compare(scan, blank, guess.blank, 2 * guess.x, 2 * guess.y, 1)
+  best_near(scan, blank, guess.blank, 2 * guess.x, 2 * guess.y)
+}
+
+fn best_near(scan: Level, blank: Level, index: Int, x: Int, y: Int) -> Guess {
+  grid = compare(scan, blank, index, x, y, 1)
   grid.min_by(tried => (tried.differences, tried.x.abs() + tried.y.abs())) else panic("it has 9")
+}
+
+// Tries every offset down, and then across, for the one that has the most print near ink. It's only
+// taken if that's a four-hundredth of the print more.
+pub fn Guess.realigned(self, scan: Thumbnails, blank: Thumbnails) -> Guess {
+  start = start_level(scan.width, scan.height)
+  last = max(start - refinements, 0)
+  (ink, print) = (scan.at(last), blank.at(last))
+  near = Level { picture: grown(ink.picture, 1), ink: 0 }
+  (spare_x, spare_y) = (blank.width - scan.width, blank.height - scan.height)
+  reach = (((shift_cells + 1) << start) + max(spare_x.abs(), spare_y.abs()) / 2) >> last
+  here = best_near(near, print, @blank, @x, @y)
+  var best = here
+  for out in -reach..=reach by 3 {
+    tried = best_near(near, print, @blank, here.x, (spare_y >> (last + 1)) + out)
+    if tried.differences < best.differences { best = tried }
+  }
+
+  y = best.y
+  for out in -reach..=reach by 3 {
+    tried = best_near(near, print, @blank, (spare_x >> (last + 1)) + out, y)
+    if tried.differences < best.differences { best = tried }
+  }
+
+  gained = (here.differences - best.differences) / 2
+  if 400 * gained > print.ink { best_near(ink, print, @blank, best.x, best.y) } else { self }
 }
 
 // Counts the cells that differ at each offset within the radius of (x, y), a column of offsets at a
