@@ -1,5 +1,6 @@
 // Looks at a scan in every turn and size, and chooses among all that fits.
 import ./bitmap { Bitmap }
+import ./other_turns
 import ./probes { Target }
 import ./recognition { Form, Match, View }
 import ./resizing { PrintSize, percent, true_size }
@@ -45,7 +46,19 @@ pub fn matches(scan: Bitmap, forms: [Form]) -> List<Match> {
     with_other_sizes(as_fed, ordinary, forms, Prospects(scan, :upright, forms, target).resized)
   )
   found.sort_by(each => (each.differences, each.size != true_size, Int(each.turn)))
+  settle_close_calls(scan, edit found, forms)
   found
+}
+
+// The leader of each other turn gets to challenge the best match.
+fn settle_close_calls(scan: Bitmap, edit found: List<Match>, forms: [Form]) {
+  proved require every each in found { each.is_of(forms) }
+  claim every each in found { each.is_of(forms) }
+
+  for i in 1..found.size {
+    is_leader = found[..i].all(each => each.turn != found[i].turn)
+    if is_leader and other_turns.beats(found[i], found[0], scan, forms) { found.swap(0, i) }
+  }
 }
 
 // Probes don't follow paper that slips, so they're only trusted on a page where they find the form

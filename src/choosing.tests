@@ -147,3 +147,16 @@ test "a ruled form's box isn't taken to be a line away" (seed: u16, turn: Turn, 
   machine = Scanner { ..scanner_for(seed), percent: F64(size else true_size) / 100.0 }
   expect_only_noise_lost(form, scan_of(print, machine), machine, turn)
 }
+
+test "a page number says which way up a ruled form is, whatever the noise" {
+  print = Bitmap.by_pixels(600, 720, (x, y) => is_ruled(x, y) or is_in(x, y, 100, 52, 6, 6))
+  (seed, turn) = (each(0..8), each(Turn.upright, :three_quarters))
+  scan = turned(scan_of(print, scanner_for(seed)), turn)
+  expect identify(scan, [Form(Blank("ruled", print), [])])?.turn == turn
+}
+
+test "noise doesn't turn a form that's the same both ways up" {
+  print = Bitmap.by_pixels(600, 720, is_ruled)
+  expect identify(scan_of(print, scanner_for(each(0..8))), [Form(Blank("ruled", print), [])])?.turn
+    == :upright
+}

@@ -5,9 +5,30 @@ import ./discarding { Discardable }
 import ./marks { Tolerance }
 import ./nearness { near_ink }
 import ./placement
-import ./recognition { Match, slack }
+import ./recognition { Form, Match, slack }
 import ./tiles { tile_rows }
 import ./turning { turned }
+
+// Fewer pixels than this can be specks.
+const least_evidence = 16
+
+// Strips that run another way up have other luck, which can be worth more than a page number is.
+// So in a close call, the pixels are only counted where the two prints aren't the same.
+pub fn beats(rival: Match, best: Match, scan: Bitmap, forms: [Form]) -> Bool {
+  if rival.differences - best.differences > best.differences / 4 { return false }
+
+  // With the very same print it's a tie, but for that luck.
+  blank = forms[best.form].blank.print.unpack()
+  if best.form == rival.form and turned(blank, rival.turn.minus(best.turn)) == blank {
+    return Int(rival.turn) < Int(best.turn)
+  }
+
+  upright = turned(scan, best.turn.back())
+  dispute = disputed(best, rival, upright.width, upright.height)
+  print = placement.place(best.blank, best.strips, upright.width, upright.height)
+  for_rival = upright.xor(print).both(dispute).ink()
+  for_rival - (dispute.ink() - for_rival) >= least_evidence
+}
 
 // Returns where the matches in other turns let noise be discarded, or none if there aren't any. The
 // best match comes first, and the picture is in its turn, in which the scan has this size.
@@ -16,6 +37,12 @@ pub fn leeway(matches: [Match], width: Side, height: Side, tolerance: Tolerance)
   var all: Bitmap? = none
   for i, rival in matches {
     if rival.turn == best.turn { continue }
+
+    // It may be the right way up, and have lost track of a slip that the winner followed.
+    if rival.is_any_strip_astray and (rival.drift() - best.drift()).abs() > 2 * slack {
+      return Bitmap.white(width, height)
+    }
+
     turn = rival.turn.minus(best.turn)
     (its_width, its_height) = turn.sides(width, height)
     var allowed = turned(discardable(matches[i..i + 1], its_width, its_height, tolerance), turn)

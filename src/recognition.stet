@@ -125,7 +125,7 @@ fn Match.is_stretched(self) -> Bool {
 
 // How many pixels longer or shorter the strips make the print. A scanner's feed does a little of
 // that.
-fn Match.drift(self) -> Int {
+pub fn Match.drift(self) -> Int {
   drops = @strips.map(strip => strip.left.y + strip.right.y).sorted()
   (drops[drops.size - 1] - drops[0]) / 2
 }
