@@ -108,17 +108,21 @@ pub fn SizedGuess.polished(
   blank: Bitmap,
 ) -> SizedGuess {
   last = max(start_level(scan.width, scan.height) - refinements, 0)
-  level = max(last - 1, 0)
-  ink = Level(shrink(scan.width, scan.height, level, (column, edit words) => {
+  level = max(last - 2, 0)
+  straight = shrink(scan.width, scan.height, level, (column, edit words) => {
     placement.place_column(scan, straightening, scan.width, column, edit words)
-  }))
+  })
 
-  print = Level(shrink(blank.width, blank.height, level, (column, edit words) => {
+  small = shrink(blank.width, blank.height, level, (column, edit words) => {
     words.copy_from(blank.column(column))
-  }))
+  })
 
-  // A scanner's feed stretches the page down, so the size across has the last word.
-  var best = Stretch(ink, print, @guess.times(1 << (last - level)), @size, @size)
+  // A scanner's feed stretches the page down, so the size across has the last word, and only that
+  // needs more detail than the thumbnails have.
+  (ink, print) = (flattened(straight, last - level), flattened(small, last - level))
+  var best =
+    Stretch(ink, print, Guess { ..@guess, x: @guess.x * (1 << (last - level)) }, @size, @size)
+  for _ in level..last { best = Stretch(ink, print, best.guess, @size, @size) }
   for (step, is_both_ways) in [(10, true), (-10, true), (5, false), (-5, false)] {
     var tried = best, failures = 0
     while failures < patience and PrintSize.of(tried.across + step) is some(across) {
@@ -129,7 +133,19 @@ pub fn SizedGuess.polished(
     }
   }
 
-  SizedGuess { guess: best.guess.times(1 << level), size: best.across }
+  guess = Guess { ..best.guess, x: best.guess.x * (1 << level), y: best.guess.y * (1 << last) }
+  SizedGuess { guess, size: best.across }
+}
+
+// Halves just a picture's height, several times.
+fn flattened(take picture: Bitmap, halvings: Int) -> Level {
+  for _ in 0..halvings {
+    picture = Bitmap.by_columns(picture.width, picture.height.ceil_div(2), (column, edit words) => {
+      merge_rows(picture.column(column), edit words)
+    })
+  }
+
+  Level(picture)
 }
 
 type Stretch { guess: Guess, across: PrintSize, down: PrintSize }
