@@ -29,7 +29,7 @@ pub fn matches(scan: Bitmap, forms: [Form]) -> List<Match> {
 
   as_fed = View(scan, :upright)
   var ordinary = as_fed.at_true_size(forms, is_ordinary: true), found = List<Match>()
-  target = trusted_target(as_fed, ordinary, forms)
+  var target = trusted_target(as_fed, ordinary, forms)
   for turn in Turn.all[1..] {
     prospects = Prospects(scan, turn, forms, target)
     if not prospects.has_true_size and prospects.resized.is_empty() { continue }
@@ -37,7 +37,9 @@ pub fn matches(scan: Bitmap, forms: [Form]) -> List<Match> {
     // The scan is turned and not the blanks, so that it's stored just as it would be upright.
     upright = turned(scan, turn.back())
     view = View(upright, turn)
-    found.append(with_other_sizes(view, view.at_true_size(forms), forms, prospects.resized))
+    fitting = with_other_sizes(view, view.at_true_size(forms), forms, prospects.resized)
+    if target is none { target = trusted_target(view, fitting, forms) }
+    found.append(fitting)
   }
 
   // Another turn may win, and the boxes of this one have to be in the right place even so.
@@ -65,8 +67,8 @@ fn settle_close_calls(scan: Bitmap, edit found: List<Match>, forms: [Form]) {
 // that's known to fit.
 fn trusted_target(view: View, found: [Match], forms: [Form]) -> Target? {
   best = try found.first()
-  target = Target(view.thumbnails)
-  if target.may_show_at_true_size(forms[best.form].probes, :upright) { target } else { none }
+  target = Target(view.thumbnails, view.turn)
+  if target.may_show(forms[best.form].probes, best.turn, best.size) { target } else { none }
 }
 
 // What's worth looking for in one turn: any form at true size, and these at other sizes.
@@ -78,7 +80,7 @@ fn Prospects.new(scan: Bitmap, turn: Turn, forms: [Form], target: Target?) -> Pr
   probed = target else return Prospects { has_true_size: all.size > 0, resized: all }
   var prospects = Prospects {}
   for i in all {
-    if probed.may_show_at_true_size(forms[i].probes, turn) {
+    if probed.may_show(forms[i].probes, turn, true_size) {
       prospects.has_true_size = true
     } else if probed.may_show_resized(forms[i].probes, turn) {
       prospects.resized.push(i)

@@ -51,8 +51,9 @@ fn nth_pixel(word: u64, n: Int) -> Int {
   rest.leading_zeros()
 }
 
-// A straightened scan for probes to land on. A blank can be shifted on it by `reach` pixels.
-pub type Target { width: Side, height: Side, reach: Int, coarse: Cells, fine: Cells }
+// A straightened scan for probes to land on, which has had `turn` undone. A blank can be shifted on
+// it by `reach` pixels.
+pub type Target { width: Side, height: Side, turn: Turn, reach: Int, coarse: Cells, fine: Cells }
 
 // Shifts are tried a square of this many each way at a time, with a bit for each.
 const side = 32
@@ -95,19 +96,20 @@ inline fn Cells.square_at(self, place: u32) -> Square {
   square
 }
 
-pub fn Target.new(scan: Thumbnails) -> Target {
+pub fn Target.new(scan: Thumbnails, turn: Turn) -> Target {
   start = shortlist.start_level(scan.width, scan.height)
   Target {
     width: scan.width,
     height: scan.height,
+    turn,
     reach: shortlist.shift_cells << start,
     coarse: Cells(scan, max(start - 1, 0)),
     fine: Cells(scan, max(start - 2, 0)),
   }
 }
 
-pub fn Target.may_show_at_true_size(self, blank: Probes, turn: Turn) -> Bool {
-  @takes(@coarse, blank, turn, true_size) and @takes(@fine, blank, turn, true_size)
+pub fn Target.may_show(self, blank: Probes, turn: Turn, size: PrintSize) -> Bool {
+  @takes(@coarse, blank, turn, size) and @takes(@fine, blank, turn, size)
 }
 
 pub fn Target.may_show_resized(self, blank: Probes, turn: Turn) -> Bool {
@@ -126,13 +128,14 @@ pub fn Target.may_show_resized(self, blank: Probes, turn: Turn) -> Bool {
 
 // Whether enough of the probes land at some shift.
 fn Target.takes(self, cells: Cells, blank: Probes, turn: Turn, size: PrintSize) -> Bool {
-  (width, height) = turn.sides(blank.width, blank.height)
+  left_over = turn.minus(@turn)
+  (width, height) = left_over.sides(blank.width, blank.height)
   across = (@reach + (width - @width).abs() / 2) >> cells.level
   down = (@reach + (height - @height).abs() / 2) >> cells.level
   for x in -across..across by side {
     for y in -down..down by side {
       middle = (@width / 2 + x * (1 << cells.level), @height / 2 + y * (1 << cells.level))
-      if cells.take_any(blank, turn, size, i32(middle.0), i32(middle.1)) { return true }
+      if cells.take_any(blank, left_over, size, i32(middle.0), i32(middle.1)) { return true }
     }
   }
 

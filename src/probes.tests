@@ -2,7 +2,7 @@ import ./post { all_forms, editions, filled_scan, scanner_for }
 import ./skew
 
 fn target_of(scan: Bitmap) -> Target {
-  Target(Thumbnails.of_scan(scan, skew.straighten(scan, skew.measure(scan))))
+  Target(Thumbnails.of_scan(scan, skew.straighten(scan, skew.measure(scan))), :upright)
 }
 
 test "probes are on the print" {
@@ -17,7 +17,7 @@ test "probes are on the print" {
 test "a form that's there isn't ruled out" (turn: Turn, size: PrintSize) {
   form = all_forms()[size % 3]
   print = turning.turned(form.blank.print.unpack(), turn)
-  expect target_of(print).may_show_at_true_size(form.probes, turn)
+  expect target_of(print).may_show(form.probes, turn, true_size)
   expect target_of(resizing.resized(print, size)).may_show_resized(form.probes, turn)
 }
 
@@ -27,7 +27,7 @@ test "an ordinary page rules out every other form and turn" {
   for i, form in all_forms() {
     for turn in Turn.all {
       is_there = i == seed % 3 and turn is :upright
-      expect target.may_show_at_true_size(form.probes, turn) == is_there
+      expect target.may_show(form.probes, turn, true_size) == is_there
       expect is_there or not target.may_show_resized(form.probes, turn)
     }
   }
@@ -35,5 +35,5 @@ test "an ordinary page rules out every other form and turn" {
 
 test "a blank with no ink is ruled out" {
   black = Bitmap.by_pixels(70, 70, (_, _) => true)
-  expect not target_of(black).may_show_at_true_size(Probes(Bitmap.white(70, 70)), :upright)
+  expect not target_of(black).may_show(Probes(Bitmap.white(70, 70)), :upright, true_size)
 }

@@ -82,7 +82,7 @@ const max_misses = 3
 // A scan that has had a turn undone.
 pub type View {
   pub readonly scan: read Bitmap,
-  turn: Turn,
+  pub readonly turn: Turn,
   fall: Int,
   pub readonly thumbnails: Thumbnails,
 }

@@ -181,12 +181,15 @@ pub fn Thumbnails.is_about(self, width: Side, height: Side) -> Bool {
   (@width - width).abs() <= @width / 8 and (@height - height).abs() <= @height / 8
 }
 
-// Whether a guess from the shortlist looks like a form, and isn't just the best of a bad lot. That
-// the print is on ink says nothing if the scan is mostly ink, and has far more than the blank.
+// Whether a guess from the shortlist looks like a form, and isn't just the best of a bad lot.
 pub fn Guess.is_plausible(self, scan: Thumbnails, blank: Thumbnails) -> Bool {
-  (scanned, print) = (scan.at(scan.first_level), blank.at(scan.first_level))
-  cells = scanned.picture.width * scanned.picture.height
-  @is_half_on(scanned) and scanned.ink <= max(cells / 2, 4 * print.ink)
+  @is_half_on(scan.at(scan.first_level)) and not scan.swamps(blank)
+}
+
+// Whether a scan is mostly ink, and has far more than the blank. Any print would be on ink then.
+fn Thumbnails.swamps(self, blank: Thumbnails) -> Bool {
+  (scan, print) = (@at(@first_level), blank.at(@first_level))
+  scan.ink > max(scan.picture.width * scan.picture.height / 2, 4 * print.ink)
 }
 
 // Whether over half of the print is on the scan's ink.

@@ -17,7 +17,8 @@ pub fn make_resized(
   wanted: [Int],
 ) -> List<SizedGuess> {
   start = start_level(scan.width, scan.height)
-  var guesses = first_sized_guesses(scan, blanks, wanted, start), step = one_percent
+  visible = wanted.filter(blank => not scan.swamps(blanks[blank]))
+  var guesses = first_sized_guesses(scan, blanks, visible, start), step = one_percent
   for level in reverse scan.first_level..start {
     step /= 2
     guesses = best_sized(guesses)
@@ -27,10 +28,7 @@ pub fn make_resized(
   }
 
   var seen = Set<Int>()
-  best_sized(guesses).filter(
-    sized => sized.guess.is_plausible(scan, blanks[sized.guess.blank])
-      and seen.add(sized.guess.blank)
-  )
+  best_sized(guesses).filter(sized => seen.add(sized.guess.blank))
 }
 
 fn best_sized(guesses: [SizedGuess]) -> List<SizedGuess> {
