@@ -4,6 +4,7 @@ import ./blank { Blank }
 import ./codec
 import ./kept_areas
 import ./pbm
+import ./pictures { is_around, is_in, is_sheet }
 import ./plain/growing { grown }
 import ./post { all_forms, editions, filled_scan, form_of, scanner_for }
 import ./samples/scanner { Scanner }
@@ -57,16 +58,6 @@ test "a mirror image isn't a turn" {
   scan = filled_scan(editions[each(0..3)], scanner_for(1), 1)
   mirrored = Bitmap.by_pixels(600, 720, (x, y) => scan.is_ink(599 - x, y))
   expect identify(turned(mirrored, each(Turn.all)), all_forms()) is none
-}
-
-fn is_in(x: Int, y: Int, left: Int, top: Int, width: Int, height: Int) -> Bool {
-  0 <= x - left < width and 0 <= y - top < height
-}
-
-// Two frames and a rule, which look the same both ways up.
-fn is_sheet(x: Int, y: Int) -> Bool {
-  is_in(x, y, 10, 63, 76, 2)
-    or [14, 84].any(top => is_in(x, y, 10, top, 76, 30) and not is_in(x, y, 12, top + 2, 72, 26))
 }
 
 test "the fewest differences win, and a tie goes to the smallest turn" {
@@ -159,4 +150,22 @@ test "noise doesn't turn a form that's the same both ways up" {
   print = Bitmap.by_pixels(600, 720, is_ruled)
   expect identify(scan_of(print, scanner_for(each(0..8))), [Form(Blank("ruled", print), [])])?.turn
     == :upright
+}
+
+test "lines that only become shading when they're printed smaller are kept exactly" {
+  print = Bitmap.by_pixels(600, 720, (x, y) => {
+    is_in(x, y, 100, 100, 400, 200) and y % 10 == 0 or is_around(x, y, 60, 400, 300, 250)
+  })
+
+  form = Form(Blank("panel", print), kept_areas.find(print, [], 4))
+  expect form.boxes == []
+
+  small = scan_of(print, Scanner { percent: 90.0 })
+  scan = Bitmap.by_pixels(
+    600,
+    720,
+    (x, y) => small.is_ink(x, y) or x == 300 and y < 300 and small.is_ink(x, y - 1),
+  )
+  trip = codec.round_trip(scan, [form], 4, [form.blank])
+  expect trip.underlay is not none and trip.page == scan
 }

@@ -54,6 +54,10 @@ pub fn identity(page: Stored) -> Identity? {
 
 // The scan has had the turn of the best match undone, and that match is of this form.
 fn encode_upright(scan: Bitmap, form: Form, take all: List<Match>, tolerance: Tolerance) -> Stored {
+  // If the strips have lost track of the paper, the boxes may not be where they put them.
+  is_lost = all[0].is_any_strip_astray or other_turns.may_be_wrong_way_up(form, all)
+  allowed = if is_lost { 0 } else { tolerance }
+
   for edit each in all { add_shading(edit each, tolerance) }
   matches = in_best_turn(all, scan.width, scan.height, tolerance)
   (width, height, best, chosen) = (scan.width, scan.height, matches[0], form.blank)
@@ -65,8 +69,6 @@ fn encode_upright(scan: Bitmap, form: Form, take all: List<Match>, tolerance: To
     size: best.size,
   }
 
-  // If the strips have lost track of the paper, the boxes may not be where they put them.
-  allowed = if best.is_any_strip_astray { 0 } else { tolerance }
   page = Stored { width, height, underlay, coded_marks: encode_marks(scan, matches, allowed) }
   prove every found: Grid {
     if has_marks(page.coded_marks, found, scan, matches, allowed) {

@@ -115,6 +115,14 @@ pub fn Discardable.new(
   discardable
 }
 
+pub fn has_jump(strips: [Strip]) -> Bool {
+  for i in 1..strips.size {
+    if is_jump(strips, i) { return true }
+  }
+
+  false
+}
+
 fn is_jump(strips: [Strip], i: Int) -> Bool {
   0 < i < strips.size and strips[i].distance_from(strips[i - 1]) > max_jump
 }

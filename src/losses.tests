@@ -8,16 +8,27 @@ import ./codec
 import ./kept_areas
 import ./marks { Tolerance }
 import ./pictures { has_ink_near }
+import ./plain/resizing as plain
 import ./post { editions, form_of, paper }
 import ./recognition { Form }
+import ./resizing { PrintSize, true_size }
 import ./samples/filling
+import ./turning { Turn, turned }
 import ./worn_scanner { Slip, Tone, WornScanner }
 
 data Outcome { is_recognized: Bool, lost: Int }
 
+data Feeding { turn: Turn = :upright, size: PrintSize = true_size }
+
 // Fills in, scans, stores and rebuilds a form, and checks every pixel that has changed.
 // The paper slips once, by up to `most_slip` pixels each way.
-fn checked_round_trip(tone: Tone, most_slip: Int, seed: Int, tolerance: Tolerance) -> Outcome {
+fn checked_round_trip(
+  tone: Tone,
+  most_slip: Int,
+  seed: Int,
+  tolerance: Tolerance,
+  fed: Feeding = Feeding {},
+) -> Outcome {
   var rng = random.new(seed)
   machine = WornScanner {
     tone,
@@ -35,7 +46,7 @@ fn checked_round_trip(tone: Tone, most_slip: Int, seed: Int, tolerance: Toleranc
   print = form.blank.print.unpack()
   ink = filling.fill_in(editions[seed % 3].draw(paper), edit rng)
   sheet = Bitmap.by_pixels(600, 720, (x, y) => ink.is_ink(x, y) or print.is_ink(x, y))
-  check_losses(form, sheet, machine, seed, tolerance)
+  check_losses(form, sheet, machine, seed, tolerance, fed)
 }
 
 fn check_losses(
@@ -44,17 +55,20 @@ fn check_losses(
   machine: WornScanner,
   seed: Int,
   tolerance: Tolerance,
+  fed: Feeding = Feeding {},
 ) -> Outcome {
   print = form.blank.print.unpack()
-  (scan, true_print) = (machine.scan(sheet, seed), machine.place(print))
+  scan = machine.scan(plain.resized(sheet, fed.size), seed)
+  true_print = machine.place(plain.resized(print, fed.size))
+  boxes = form.boxes.map(box => plain.resized_box(box, print, fed.size))
   loaded = Form(form.blank, kept_areas.find(print, form.boxes, tolerance))
-  trip = codec.round_trip(scan, [loaded], tolerance, [form.blank])
-  changes = trip.page.xor(scan)
+  trip = codec.round_trip(turned(scan, fed.turn), [loaded], tolerance, [form.blank])
+  changes = turned(trip.page, fed.turn.back()).xor(scan)
   for y in 0..720 {
     for x in 0..600 {
       if not changes.is_ink(x, y) { continue }
       (paper_x, paper_y) = machine.on_paper(x, y)
-      expect not form.boxes.any(
+      expect not boxes.any(
         box => 0 <= paper_x - box.left < box.width and 0 <= paper_y - box.top < box.height
       )
 
@@ -100,6 +114,17 @@ test "a page that slips loses nothing in a box or away from the print" (
 ) {
   set_time_limit(120s)
   _ = checked_round_trip(tone, most_slip, seed, tolerance)
+}
+
+test "a turned or resized page that slips loses nothing in a box or away from the print" (
+  tone: Tone,
+  most_slip: SlipSize,
+  seed: u16,
+  tolerance: Tolerance,
+  fed: Feeding,
+) {
+  set_time_limit(120s)
+  _ = checked_round_trip(tone, most_slip, seed, tolerance, fed)
 }
 
 // Each page in the next tests once lost pixels in a box, or far from the print.
@@ -152,6 +177,13 @@ test "a slip between a ledger's heading and its foot loses nothing in a box" {
   expect outcome.is_recognized and outcome.lost > 1000
 }
 
+test "a ledger that slips, and then only fits upside down, comes back exactly" {
+  form = ledger()
+  machine = WornScanner { tone: :dark, slope: 2, slip: Slip { row: 100, y: 5 } }
+  expect check_losses(form, form.blank.print.unpack(), machine, 0, 1, Feeding { size: 9000 })
+    == Outcome { is_recognized: true, lost: 0 }
+}
+
 // Its ruled lines run from edge to edge and through the boxes, so they can't show a slip sideways.
 fn ruled_sheet() -> Form {
   print = Bitmap.by_pixels(600, 720, (x, y) => {
@@ -181,6 +213,7 @@ test "a slip that only shows far away loses nothing in a box" (
   row: SlipRow,
   pixels: Shift,
   tolerance: Tolerance,
+  fed: Feeding,
 ) {
   set_time_limit(120s)
   (form, slip) = if is_sideways {
@@ -190,5 +223,7 @@ test "a slip that only shows far away loses nothing in a box" (
   }
 
   machine = WornScanner { tone, slope, slip }
-  _ = check_losses(form, form.blank.print.unpack(), machine, row, tolerance)
+  for way in [Feeding {}, fed] {
+    _ = check_losses(form, form.blank.print.unpack(), machine, row, tolerance, way)
+  }
 }

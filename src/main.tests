@@ -2,7 +2,7 @@
 import server/scenarios {
   CommandResult, check_all_or_nothing, check_concurrent, read_file_bytes, run_command, write_file,
 }
-import ./pictures { Screen, has_ink_near }
+import ./pictures { Screen, has_ink_near, is_around, is_in, is_sheet }
 
 const letter = "P4\n8 2\nhi"
 
@@ -212,6 +212,68 @@ test "a page that's stored whole stays as it was scanned, even with --upright" w
   with_stored_letters(() => {
     expect run_command("decode --upright -b blanks -o . a/letter.marks").exit_code == 0
     expect read_file_bytes("letter.pbm") == letter.bytes
+  })
+}
+
+fn is_claim(x: Int, y: Int) -> Bool {
+  [(8, 8, 44, 6), (8, 14, 4, 16), (72, 60, 3, 58)].any(
+    bar => is_in(x, y, bar.0, bar.1, bar.2, bar.3)
+  )
+    or [(26, 26, 60, 16), (10, 58, 20, 20), (10, 98, 48, 18)].any(
+      box => is_around(x, y, box.0, box.1, box.2, box.3)
+    )
+}
+
+fn is_filled_claim(x: Int, y: Int) -> Bool {
+  is_claim(x, y)
+    or is_in(x, y, 48, 28, 2, 11)
+    or is_in(x, y, 34, 32, 30, 2)
+    or is_in(x, y, 16, 66, 9, 2)
+}
+
+fn write_page(name: Str, turn: Turn, is_ink: fn(Int, Int) -> Bool) {
+  write_file("{name}.pbm", pbm.format(turning.turned(Bitmap.by_pixels(96, 128, is_ink), turn)))
+}
+
+test "a claim is identified in each turn but not in a mirror, and is stored as before"
+    with scenarios {
+  with_office(() => {
+    write_page("forms/claim", :upright, is_claim)
+    write_file("forms/claim.boxes", "26 26 60 16\n10 58 20 20\n10 98 48 18\n")
+    for i, name in ["up", "right", "down", "left"] {
+      write_page(name, Turn.all[i], is_filled_claim)
+    }
+
+    write_page("mirror", :upright, (x, y) => is_filled_claim(95 - x, y))
+    expect run_command("identify -b forms up.pbm right.pbm down.pbm left.pbm mirror.pbm")
+      == CommandResult {
+        stdout: "up.pbm: claim\nright.pbm: claim, turned 90\ndown.pbm: claim, turned 180\nleft.pbm: claim, turned 270\nmirror.pbm: no blank\n",
+      }
+
+    expect run_command("encode -b forms -o stored up.pbm mirror.pbm") == CommandResult {
+      stdout: "up.pbm: stored over claim, 93 bytes\nmirror.pbm: stored whole, 81 bytes\n",
+    }
+
+    expect run_command("decode --upright -b forms -o rebuilt stored/up.marks stored/mirror.marks")
+      == CommandResult { stdout: "stored/up.marks: rebuilt\nstored/mirror.marks: rebuilt\n" }
+  })
+}
+
+test "identify tells a sheet from one with a tab, in any turn" with scenarios {
+  with_office(() => {
+    for name in ["sheet", "tab"] {
+      write_file("forms/{name}.boxes", "12 16 72 26\n12 86 72 26\n")
+    }
+
+    write_page("forms/sheet", :upright, is_sheet)
+    write_page("sideways", :quarter, is_sheet)
+    for (name, turn) in [("forms/tab", Turn.upright), ("up", Turn.upright), ("down", Turn.half)] {
+      write_page(name, turn, (x, y) => is_sheet(x, y) or is_in(x, y, 12, 51, 10, 5))
+    }
+
+    expect run_command("identify -b forms sideways.pbm down.pbm up.pbm") == CommandResult {
+      stdout: "sideways.pbm: sheet, turned 90\ndown.pbm: tab, turned 180\nup.pbm: tab\n",
+    }
   })
 }
 

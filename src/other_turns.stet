@@ -5,9 +5,11 @@ import ./discarding { Discardable }
 import ./marks { Tolerance }
 import ./nearness { near_ink }
 import ./placement
-import ./recognition { Form, Match, slack }
+import ./probes { Target }
+import ./recognition { Form, Match, View, slack }
+import ./resizing { true_size }
 import ./tiles { tile_rows }
-import ./turning { turned }
+import ./turning { Turn, turned }
 
 // Fewer pixels than this can be specks.
 const least_evidence = 16
@@ -30,6 +32,40 @@ pub fn beats(rival: Match, best: Match, scan: Bitmap, forms: [Form]) -> Bool {
   for_rival - (dispute.ink() - for_rival) >= least_evidence
 }
 
+// Whether the right turn may be another one, whose strips lost track of the paper. Nothing then
+// says where its boxes are.
+pub fn may_be_wrong_way_up(form: Form, matches: [Match]) -> Bool {
+  best = matches[0]
+
+  // It may have missed a slip that the best match followed.
+  if matches.any(each => {
+    each.turn != best.turn
+      and each.is_any_strip_astray
+      and (each.drift() - best.drift()).abs() > 2 * slack
+  }) {
+    return true
+  }
+
+  // Or it may not have fitted at all, though the form looks the same that way up.
+  if best.turn is :upright and best.size == true_size and not discarding.has_jump(best.strips) {
+    return false
+  }
+
+  Turn.all[1..].any(turn => {
+    not matches.any(each => each.form == best.form and each.turn.minus(best.turn) == turn)
+      and fits_itself(form, turn)
+  })
+}
+
+fn fits_itself(form: Form, turn: Turn) -> Bool {
+  (width, height) = turn.sides(form.blank.print.width, form.blank.print.height)
+  if not form.thumbnails.is_about(width, height) { return false }
+  if not Target(form.thumbnails, :upright).may_show(form.probes, turn, true_size) { return false }
+
+  print = turned(form.blank.print.unpack(), turn.back())
+  View(print, turn).at_true_size([form]).size > 0
+}
+
 // Returns where the matches in other turns let noise be discarded, or none if there aren't any. The
 // best match comes first, and the picture is in its turn, in which the scan has this size.
 pub fn leeway(matches: [Match], width: Side, height: Side, tolerance: Tolerance) -> Bitmap? {
@@ -37,12 +73,6 @@ pub fn leeway(matches: [Match], width: Side, height: Side, tolerance: Tolerance)
   var all: Bitmap? = none
   for i, rival in matches {
     if rival.turn == best.turn { continue }
-
-    // It may be the right way up, and have lost track of a slip that the winner followed.
-    if rival.is_any_strip_astray and (rival.drift() - best.drift()).abs() > 2 * slack {
-      return Bitmap.white(width, height)
-    }
-
     turn = rival.turn.minus(best.turn)
     (its_width, its_height) = turn.sides(width, height)
     var allowed = turned(discardable(matches[i..i + 1], its_width, its_height, tolerance), turn)

@@ -8,6 +8,21 @@ pub fn drawn(rows: [Str]) -> Bitmap {
   Bitmap.by_pixels(rows[0].size, rows.size, (x, y) => rows[y][x] == '#')
 }
 
+pub fn is_in(x: Int, y: Int, left: Int, top: Int, width: Int, height: Int) -> Bool {
+  0 <= x - left < width and 0 <= y - top < height
+}
+
+// Whether a pixel is on a line 2 pixels thick around a box.
+pub fn is_around(x: Int, y: Int, left: Int, top: Int, width: Int, height: Int) -> Bool {
+  is_in(x, y, left - 2, top - 2, width + 4, height + 4)
+    and not is_in(x, y, left, top, width, height)
+}
+
+// Two frames and a rule, which look the same both ways up on a sheet of 96 by 128.
+pub fn is_sheet(x: Int, y: Int) -> Bool {
+  is_in(x, y, 10, 63, 76, 2) or [16, 86].any(top => is_around(x, y, 12, top, 72, 26))
+}
+
 // These fall on both sides of a byte's edge and a word's.
 pub table Width | pixels: Int {
   one           | 1

@@ -10,6 +10,7 @@ import ./recognition { Form, Match, Resized }
 import ./resizing { resized, resized_box }
 import ../shading
 import ../stored { Stored, Underlay }
+import ../turning as turns { Turn }
 import ./turning { turned }
 import ./growing { grown }
 
@@ -22,7 +23,9 @@ pub fn encode(fed: Bitmap, forms: [Form], proposed: [Resized], tolerance: Tolera
 
   scan = turned(fed, -Int(best.turn))
   (width, height) = (scan.width, scan.height)
-  allowed = if recognition.is_any_strip_astray(scan, best.print) { 0 } else { tolerance }
+  is_lost = recognition.is_any_strip_astray(scan, best.print)
+    or may_be_wrong_way_up(fed, matches, forms[best.form])
+  allowed = if is_lost { 0 } else { tolerance }
   found = marks.find(scan, best.print, discardable(scan, matches, forms, allowed), allowed)
   chosen = forms[best.form].blank
   underlay = Underlay {
@@ -34,6 +37,35 @@ pub fn encode(fed: Bitmap, forms: [Form], proposed: [Resized], tolerance: Tolera
   }
 
   Stored { width, height, underlay, coded_marks: mark_coding.encode(found, best.print) }
+}
+
+// Whether the strips of some other turn seem to have lost track of the paper.
+fn may_be_wrong_way_up(fed: Bitmap, matches: [Match], form: Form) -> Bool {
+  best = matches[0]
+  has_jump =
+    List.filled_by(best.strips.size - 1, i => is_jump(best.strips[i], best.strips[i + 1])).has(true)
+  is_unusual = best.turn is not :upright or best.size != 10_000 or has_jump
+  for turn in Turn.all.filter(turn => turn != best.turn) {
+    rivals = matches.filter(each => each.turn == turn)
+    for rival in rivals {
+      if recognition.is_any_strip_astray(turned(fed, -Int(turn)), rival.print)
+          and (drift(rival) - drift(best)).abs() > 4 {
+        return true
+      }
+    }
+
+    if is_unusual and not rivals.any(each => each.form == best.form) {
+      itself = turned(form.print, Int(best.turn) - Int(turn))
+      if recognition.matches_in(itself, turn, [form], false).size > 0 { return true }
+    }
+  }
+
+  false
+}
+
+fn drift(laid: Match) -> Int {
+  drops = laid.strips.map(strip => strip.left.y + strip.right.y)
+  ((drops.max() else 0) - (drops.min() else 0)) / 2
 }
 
 // How far around a pixel that two blanks disagree on the scan is kept.

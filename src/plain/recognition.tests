@@ -75,10 +75,33 @@ pub fn matches(scan: Bitmap, forms: [Form], proposed: [Resized]) -> List<Match> 
     found.push(laid)
   }
 
-  found.sorted_by(each => (each.differences, each.size != 10_000, each.turn.degrees))
+  found.sort_by(each => (each.differences, each.size != 10_000, each.turn.degrees))
+  var seen = Set<Int>()
+  for i in 0..found.size {
+    if seen.add(found[i].turn.degrees)
+        and i > 0
+        and wins_close_call(scan, forms, found[i], found[0]) {
+      found.swap(0, i)
+    }
+  }
+
+  found
 }
 
-fn matches_in(scan: Bitmap, turn: Turn, forms: [Form], is_ordinary: Bool) -> List<Match> {
+// Between two turns, only the print that's over 2 pixels from the other's is counted.
+fn wins_close_call(scan: Bitmap, forms: [Form], rival: Match, best: Match) -> Bool {
+  if 4 * rival.differences > 5 * best.differences { return false }
+  blank = forms[best.form].print
+  if rival.form == best.form and turned(blank, Int(rival.turn)) == turned(blank, Int(best.turn)) {
+    return rival.turn.degrees < best.turn.degrees
+  }
+
+  (a, b) = (turned(best.print, Int(best.turn)), turned(rival.print, Int(rival.turn)))
+  apart = a.without(grown(b, 2)).xor(b.without(grown(a, 2)))
+  scan.xor(b).both(apart).ink() + 16 <= scan.xor(a).both(apart).ink()
+}
+
+pub fn matches_in(scan: Bitmap, turn: Turn, forms: [Form], is_ordinary: Bool) -> List<Match> {
   fall = skew.measure(scan)
   turned = skew.turn(fall, scan.width, scan.height)
   thumbnails = Thumbnails(skew.straighten(scan, fall))
