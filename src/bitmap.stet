@@ -127,6 +127,14 @@ pub proof fn word_has_pixels(picture: Bitmap, column: Int, y: Int, i: Int) {
   }
 }
 
+pub proof fn words_have_pixels(width: Side, height: Side, words: List<u64>, x: Int, y: Int) {
+  require words.size == columns_for(width) * height, 0 <= x < width, 0 <= y < height
+  claim Bitmap.of_words(width, height, words).is_ink(x, y)
+    == has_pixel(words[x / 64 * height + y], x % 64)
+
+  mask_has_pixels(width, x / 64, x % 64)
+}
+
 pub proof fn grid_has_pixels(picture: Bitmap, x: Coordinate, y: Coordinate) {
   claim picture.grid().is_ink(x, y) == picture.is_ink(x, y)
 
@@ -207,14 +215,22 @@ pub inline fn Bitmap.masked(self, mask: fn(Int) -> u64) -> Bitmap {
   }
 }
 
+pub spec fn Bitmap.is_part_of(self, whole: Bitmap) -> Bool {
+  every x in 0..@width {
+    every y in 0..@height { not @is_ink(x, y) or whole.is_ink(x, y) }
+  }
+}
+
 pub simd fn Bitmap.without(self, other: Bitmap) -> Bitmap {
   require other.width == @width, other.height == @height
+  claim result.is_part_of(self)
 
   @masked(i => ~other.words[i])
 }
 
 pub simd fn Bitmap.both(self, other: Bitmap) -> Bitmap {
   require other.width == @width, other.height == @height
+  claim result.is_part_of(self) and result.is_part_of(other)
 
   @masked(i => other.words[i])
 }

@@ -16,7 +16,7 @@ import ./pbm
 import ./placement { Strip }
 import ./range_coder { Encoder }
 import ./recognition { Form, Match }
-import ./resizing { resized, true_size }
+import ./resizing { PrintSize, resized, true_size }
 import ./shading
 import ./stored { Stored, Underlay }
 import ./tiles { Ring }
@@ -24,14 +24,19 @@ import ./turning { Turn, turned }
 
 pub fn encode(scan: Bitmap, forms: [Form], tolerance: Tolerance) -> Stored {
   // `round_trip` in rules.stet builds on these, and says what they mean for a page.
-  claim result.width == scan.width and result.height == scan.height
   claim if result.underlay is some(underlay) {
-    any form in forms {
-      form.blank.edition == underlay.edition and is_rebuilt(result, scan, form, tolerance)
+    upright = turned(scan, underlay.turn.back())
+    result.width == upright.width and result.height == upright.height and any form in forms {
+      form.blank.edition == underlay.edition and is_rebuilt(result, upright, form, tolerance)
     }
   } else {
-    holds_page(result, none, scan.grid())
+    result.width == scan.width
+      and result.height == scan.height
+      and holds_page(result, none, scan.grid())
   }
+
+  // Identify and encode never disagree.
+  claim identity(result) == choosing.identify(scan, forms)
 
   (width, height) = (scan.width, scan.height)
   matches = choosing.matches(scan, forms)
@@ -54,11 +59,22 @@ pub fn identity(page: Stored) -> Identity? {
 
 // The scan has had the turn of the best match undone, and that match is of this form.
 fn encode_upright(scan: Bitmap, form: Form, take all: List<Match>, tolerance: Tolerance) -> Stored {
+  proved require all.size > 0 and has_form(all[0], form)
+  claim result.width == scan.width and result.height == scan.height
+  claim result.underlay?.edition == form.blank.edition and is_rebuilt(result, scan, form, tolerance)
+  claim identity(result) == Identity { name: form.blank.name, turn: all[0].turn, size: all[0].size }
+
   // If the strips have lost track of the paper, the boxes may not be where they put them.
   is_lost = all[0].is_any_strip_astray or other_turns.may_be_wrong_way_up(form, all)
   allowed = if is_lost { 0 } else { tolerance }
 
-  for edit each in all { add_shading(edit each, tolerance) }
+  spec first = all[0]
+  for i in 0..all.size {
+    invariant keeps_more(all[0], first)
+
+    add_shading(edit all[i], tolerance)
+  }
+
   matches = in_best_turn(all, scan.width, scan.height, tolerance)
   (width, height, best, chosen) = (scan.width, scan.height, matches[0], form.blank)
   underlay = Underlay {
@@ -83,6 +99,8 @@ fn encode_upright(scan: Bitmap, form: Form, take all: List<Match>, tolerance: To
 
 // Dots that are printed smaller lie closer together, so they can become shading.
 fn add_shading(edit laid: Match, tolerance: Tolerance) {
+  claim keeps_more(laid, old laid)
+
   if laid.size != true_size { laid.boxes.append(shading.areas(laid.blank, tolerance)) }
 }
 
@@ -93,6 +111,11 @@ fn in_best_turn(
   height: Side,
   tolerance: Tolerance,
 ) -> List<Match> {
+  require matches.size > 0
+  claim result.size > 0 and keeps_more(result[0], matches[0])
+  claim result[0].leeway == other_turns.leeway(matches, width, height, tolerance)
+  claim every each in matches[1..] { each.turn != matches[0].turn or result.has(each) }
+
   turn = matches[0].turn
   matches[0].leeway = other_turns.leeway(matches, width, height, tolerance)
   matches.retain(each => each.turn == turn)
@@ -291,8 +314,19 @@ pub fn decode(page: Stored, blanks: [Blank]) -> List<u8> {
   claim never panics
   claim terminates
 
+  // It's the upright page, turned.
+  claim if succeeds {
+    file = decode_upright(page, blanks)
+    result
+      == if page.turn() is :upright {
+        file
+      } else {
+        pbm.format(turned(pbm.parse(file), page.turn()))
+      }
+  }
+
   upright = decode_upright(page, blanks)
-  turn = page.underlay?.turn else :upright
+  turn = page.turn()
   if turn is :upright { upright } else { pbm.format(turned(pbm.parse(upright), turn)) }
 }
 

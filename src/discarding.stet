@@ -5,7 +5,7 @@
 // runner-up's print isn't the winner's. It also leaves out the strips in which the paper may have
 // slipped, since part of such a strip is out of place.
 import ./answer_boxes { AnswerBox, Margin }
-import ./bitmap { Coordinate, Side }
+import ./bitmap { Bitmap, Coordinate, Side }
 import ./grid { has_pixel }
 import ./marks { Tolerance }
 import ./nearness
@@ -182,12 +182,23 @@ pub inline fn Discardable.tile(self, top: Int) -> Tile {
     (x, y) = sheet.corners.get(top / strip_rows) else return tiles.white
     tile =
       tiles.both(tile, answer_boxes.outside(sheet.boxes, @margin, sheet.width, sheet.height, x, y))
-    if @matches[done].leeway is some(leeway) {
-      tile = tiles.both(tile, tiles.at(leeway, 64 * @column, top))
+    if @matches.get(done)?.leeway is some(leeway) {
+      if not (0 <= top <= bitmap.max_side) { return tiles.white }
+      tile = tiles.both(tile, pixels_of(leeway, 64 * @column, top))
     }
   }
 
   disputed = @disputed else return tile
   if not (0 <= top < disputed.height) { return tiles.white }
   tiles.without(tile, nearness.beside(disputed, @column).near(top, dispute_margin))
+}
+
+inline fn pixels_of(picture: Bitmap, x: Coordinate, y: Coordinate) -> Tile {
+  claim every k in 0..strip_rows {
+    every i in 0..64 { has_pixel(result[k], i) == picture.is_ink(x + i, y + k) }
+  } by {
+    bitmap.window_has_pixels(picture, x, y + k, i)
+  }
+
+  tiles.at(picture, x, y)
 }

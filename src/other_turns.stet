@@ -1,7 +1,8 @@
 // A ruled form can fit both ways up. Each match lies on the scan with its own turn undone, so what
 // one says of another's pixels is worked out as a whole picture, and turned.
 import ./bitmap { Bitmap, Side }
-import ./discarding { Discardable }
+import ./discarding { Discardable, is_unboxed }
+import ./grid { has_pixel }
 import ./marks { Tolerance }
 import ./nearness { near_ink }
 import ./placement
@@ -69,33 +70,125 @@ fn fits_itself(form: Form, turn: Turn) -> Bool {
 // Returns where the matches in other turns let noise be discarded, or none if there aren't any. The
 // best match comes first, and the picture is in its turn, in which the scan has this size.
 pub fn leeway(matches: [Match], width: Side, height: Side, tolerance: Tolerance) -> Bitmap? {
-  best = matches[0]
+  claim every i in 0..matches.size {
+    if matches[i].turn != matches[0].turn {
+      result is some(allowed) and avoids_boxes(allowed, matches, i, width, height, tolerance)
+    }
+  }
+
   var all: Bitmap? = none
-  for i, rival in matches {
-    if rival.turn == best.turn { continue }
-    turn = rival.turn.minus(best.turn)
-    (its_width, its_height) = turn.sides(width, height)
-    var allowed = turned(discardable(matches[i..i + 1], its_width, its_height, tolerance), turn)
-    if rival.is_close_behind(best) {
-      allowed =
-        allowed.without(near_ink(disputed(best, rival, width, height), discarding.dispute_margin))
+  for done, rival in matches {
+    invariant every i in 0..done {
+      if matches[i].turn != matches[0].turn {
+        all is some(so_far) and avoids_boxes(so_far, matches, i, width, height, tolerance)
+      }
     }
 
-    all = if all is some(so_far) { so_far.both(allowed) } else { allowed }
+    if rival.turn == matches[0].turn { continue }
+    own = leeway_of(matches, done, width, height, tolerance)
+    all = if all is some(so_far) { so_far.both(own) } else { own }
   }
 
   all
 }
 
-fn discardable(matches: [Match], width: Side, height: Side, tolerance: Tolerance) -> Bitmap {
-  var allowed = Discardable(matches, width, height, tolerance)
-  Bitmap.by_columns(width, height, (_, edit words) => {
-    allowed.next_column()
-    for top in 0..height by tile_rows {
-      tile = allowed.tile(top)
-      for k in 0..min(tile_rows, height - top) { words[top + k] = tile[k] }
+// Whether all of the picture's ink is outside the boxes of one match, where its own strips put
+// them.
+spec fn avoids_boxes(
+  picture: Bitmap,
+  matches: [Match],
+  i: Int,
+  width: Side,
+  height: Side,
+  tolerance: Int,
+) -> Bool {
+  rival = matches.get(i) else return false
+  turn = rival.turn.minus(matches[0].turn)
+  (its_width, its_height) = turn.sides(width, height)
+  every x in 0..width {
+    every y in 0..height {
+      from = turn.origin(its_width, its_height, x, y)
+      if picture.is_ink(x, y) {
+        is_unboxed(matches[i..i + 1], max(tolerance + 1, 3), its_width, from.0, from.1)
+      }
     }
-  })
+  }
+}
+
+fn leeway_of(matches: [Match], i: Int, width: Side, height: Side, tolerance: Tolerance) -> Bitmap {
+  claim avoids_boxes(result, matches, i, width, height, tolerance)
+
+  (best, rival) = (matches[0], matches[i])
+  turn = rival.turn.minus(best.turn)
+  (its_width, its_height) = turn.sides(width, height)
+  allowed = turned(discardable(matches[i..i + 1], its_width, its_height, tolerance), turn)
+  if not rival.is_close_behind(best) { return allowed }
+  allowed.without(near_ink(disputed(best, rival, width, height), discarding.dispute_margin))
+}
+
+fn discardable(matches: [Match], width: Side, height: Side, tolerance: Tolerance) -> Bitmap {
+  claim result.width == width and result.height == height
+  claim every x in 0..width {
+    every y in 0..height {
+      if result.is_ink(x, y) { is_unboxed(matches, max(tolerance + 1, 3), width, x, y) }
+    }
+  }
+
+  var allowed = Discardable(matches, width, height, tolerance)
+  var words = bitmap.white_words(width, height)
+  spec margin = max(tolerance + 1, 3)
+  for column in 0..bitmap.columns_for(width) {
+    invariant identical(allowed.matches, matches) and allowed.margin == margin
+    invariant allowed.width == width and allowed.column == column - 1
+    invariant every at in 0..column {
+      every y in 0..height {
+        is_unboxed_word(words[at * height + y], matches, margin, width, at, y)
+      }
+    }
+
+    allowed.next_column()
+    fill_column(allowed, edit words[column * height..(column + 1) * height])
+  }
+
+  spec all = words
+  picture = Bitmap.of_words(width, height, words)
+  prove every x in 0..width {
+    every y in 0..height {
+      if picture.is_ink(x, y) { is_unboxed(matches, margin, width, x, y) }
+    }
+  } by {
+    prove is_unboxed_word(all[x / 64 * height + y], matches, margin, width, x / 64, y)
+    bitmap.words_have_pixels(width, height, all, x, y)
+  }
+
+  picture
+}
+
+spec fn is_unboxed_word(
+  word: u64,
+  matches: [Match],
+  margin: Int,
+  width: Side,
+  column: Int,
+  y: Int,
+) -> Bool {
+  opaque
+
+  every i in 0..64 {
+    if has_pixel(word, i) { is_unboxed(matches, margin, width, 64 * column + i, y) }
+  }
+}
+
+simd fn fill_column(allowed: Discardable, edit words: [u64]) {
+  require allowed.column >= 0
+  claim every y in 0..words.size {
+    is_unboxed_word(words[y], allowed.matches, allowed.margin, allowed.width, allowed.column, y)
+  }
+
+  for top in 0..words.size by tile_rows {
+    (tile, count) = (allowed.tile(top), min(tile_rows, words.size - top))
+    words[top..top + count].copy_from(tile[..count])
+  }
 }
 
 // Returns the print that only one of the two has, in the first one's turn. Their strips run

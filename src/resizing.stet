@@ -1,6 +1,6 @@
 // Resizes a blank about the middle of its sheet, as a printer does. The sheet stays the same size,
 // so print can run off it. Stored pages depend on the arithmetic here.
-import ./answer_boxes { AnswerBox, Position }
+import ./answer_boxes { AnswerBox, Position, is_boxed }
 import ./bitmap { Bitmap, Coordinate, Side }
 
 must not panic
@@ -37,12 +37,16 @@ pub simd fn stretched(picture: Bitmap, across: Scale, down: Scale) -> Bitmap {
   (width, height) = (picture.width, picture.height)
   source_rows = List.filled_by(height, y => source(y, height, down))
   var rows = List.filled(height, u64(0)), spare = List.filled(height, u64(0))
-  Bitmap.by_columns(width, height, (column, edit words) => {
+  var words = bitmap.white_words(width, height)
+  for column in 0..picture.columns() {
     stretch_across(picture, across, column, edit rows, edit spare)
 
     // What's off the sheet is white.
-    for y, from in source_rows { words[y] = rows.get(from) else 0 }
-  })
+    edit placed = words[column * height..(column + 1) * height]
+    for y, from in source_rows { placed[y] = rows.get(from) else 0 }
+  }
+
+  Bitmap.of_words(width, height, words)
 }
 
 // Fills `rows` with one column of the picture, stretched across. Neighboring pixels mostly move by
@@ -71,6 +75,15 @@ inline fn stretch_across(
 
 // Returns where the boxes of a blank of this width and height are once it's resized.
 pub fn boxes(original: [AnswerBox], width: Side, height: Side, size: PrintSize) -> List<AnswerBox> {
+  // Whatever was in a box still is.
+  claim every x in 0..width {
+    every y in 0..height {
+      if is_boxed(original, 0, source(x, width, size), source(y, height, size)) {
+        is_boxed(result, 0, x, y)
+      }
+    }
+  }
+
   if size == true_size { return original }
   original.map(box => {
     across = extent(box.left, box.width, width, size)
@@ -82,6 +95,11 @@ pub fn boxes(original: [AnswerBox], width: Side, height: Side, size: PrintSize) 
 // Returns a box's start and length along one side, rounded outward. A box that's pushed off the
 // sheet stays at its edge, since its margin may still be on it.
 fn extent(start: Position, length: Side, side: Side, size: PrintSize) -> (Position, Side) {
+  // It has each pixel of the sheet that comes from the box.
+  claim every at in 0..side {
+    if start <= source(at, side, size) < start + length { result.0 <= at < result.0 + result.1 }
+  }
+
   middle = side * (true_size - size)
   first = (middle + 2 * start * size).floor_div(2 * true_size).clamp(0, side - 1)
   end = (middle + 2 * (start + length) * size).ceil_div(2 * true_size).clamp(first + 1, side)

@@ -2,10 +2,10 @@
 // and from that back to a picture. The claims hold for whatever forms and strips recognition finds.
 part of codec
 
-pub data Trip { underlay: Underlay?, page: Bitmap }
+pub data Trip { underlay: Underlay?, page: Bitmap, upright: Bitmap }
 
-// Makes the calls that the commands `encode` and `decode` do, and reads the rebuilt file. The
-// program doesn't call this, but the tests do.
+// Makes the calls that the commands `encode` and `decode` do, with and without `--upright`, and
+// reads the rebuilt files. The program doesn't call this, but the tests do.
 pub fn round_trip(scan: Bitmap, forms: [Form], tolerance: Tolerance, blanks: [Blank]) -> Trip {
   spec has_blanks = every form in forms { has_blank(blanks, form.blank) }
 
@@ -20,29 +20,59 @@ pub fn round_trip(scan: Bitmap, forms: [Form], tolerance: Tolerance, blanks: [Bl
   claim if succeeds and has_blanks and result.underlay is some(underlay) {
     any form in forms {
       form.blank.edition == underlay.edition
-        and is_faithful(result.page, scan, form, underlay.strips, tolerance)
+        and is_faithful(
+          result.upright,
+          turned(scan, underlay.turn.back()),
+          form,
+          underlay.size,
+          underlay.strips,
+          tolerance,
+        )
     }
   }
 
+  // The upright page is the page as it was scanned, turned back.
+  claim if succeeds {
+    result.upright == turned(result.page, (result.underlay?.turn else :upright).back())
+  }
+
   saved = stored.parse(stored.format(encode(scan, forms, tolerance)))
-  page = pbm.parse(decode(saved, blanks))
+  (page, upright) = decode_both_ways(saved, blanks)
   proof if saved.underlay is some(underlay) {
+    righted = turned(scan, underlay.turn.back())
+    turning.turns_back(scan, underlay.turn.back())
+    turning.turns_back(page, underlay.turn.back())
     prove every form in forms {
       if has_blanks
           and form.blank.edition == underlay.edition
-          and is_rebuilt(saved, scan, form, tolerance) {
-        is_faithful(page, scan, form, underlay.strips, tolerance)
-          and (tolerance > 0 or page == scan)
+          and is_rebuilt(saved, righted, form, tolerance) {
+        is_faithful(upright, righted, form, underlay.size, underlay.strips, tolerance)
+          and (tolerance > 0 or upright == righted)
       }
     } by {
-      unfold is_rebuilt(saved, scan, form, tolerance)
-      no_tolerance_is_exact(page, scan, form, underlay.strips)
+      unfold is_rebuilt(saved, righted, form, tolerance)
+      no_tolerance_is_exact(upright, righted, form, underlay.size, underlay.strips)
     }
   } else {
     is_the_scan(page, scan)
   }
 
-  Trip { underlay: saved.underlay, page }
+  Trip { underlay: saved.underlay, page, upright }
+}
+
+// Returns the page as it was scanned, and upright.
+fn decode_both_ways(saved: Stored, blanks: [Blank]) -> (Bitmap, Bitmap) {
+  // For any stored page at all, `--upright` undoes the turn and does nothing else.
+  claim if succeeds { result.1 == turned(result.0, saved.turn().back()) }
+
+  upright = pbm.parse(decode_upright(saved, blanks))
+  page = pbm.parse(decode(saved, blanks))
+  proof if saved.turn() is not :upright {
+    is_the_scan(page, turned(upright, saved.turn()))
+    turning.turns_back(upright, saved.turn())
+  }
+
+  (page, upright)
 }
 
 // Whether the blank is there, and no other picture there has the same SHA-256.
@@ -57,12 +87,15 @@ pub spec fn is_faithful(
   page: Bitmap,
   scan: Bitmap,
   form: Form,
+  size: PrintSize,
   strips: [Strip],
   tolerance: Int,
 ) -> Bool {
   page.width == scan.width and page.height == scan.height and every x in 0..scan.width {
     every y in 0..scan.height {
-      if page.is_ink(x, y) != scan.is_ink(x, y) { is_noise(scan, form, strips, tolerance, x, y) }
+      if page.is_ink(x, y) != scan.is_ink(x, y) {
+        is_noise(scan, form, size, strips, tolerance, x, y)
+      }
     }
   }
 }
@@ -72,6 +105,7 @@ pub spec fn is_faithful(
 pub spec fn is_noise(
   scan: Bitmap,
   form: Form,
+  size: PrintSize,
   strips: [Strip],
   tolerance: Int,
   x: Int,
@@ -79,11 +113,11 @@ pub spec fn is_noise(
 ) -> Bool {
   opaque
 
-  blank = form.blank.print.original
+  blank = resized(form.blank.print.original, size)
   print = placement.laid(blank, strips, scan.width, scan.height)
   (blank_x, blank_y) = placement.under(strips, scan.width, x, y)
   scan.grid().is_ink(x, y) != print.is_ink(x, y)
     and print.has_ink_near(x, y, tolerance)
     and scan.grid().has_ink_near(x, y, min(tolerance, 2))
-    and answer_boxes.is_outside(form.boxes, 3, blank.width, blank.height, blank_x, blank_y)
+    and answer_boxes.is_outside(form.boxes_at(size), 3, blank.width, blank.height, blank_x, blank_y)
 }

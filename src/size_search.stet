@@ -138,9 +138,13 @@ pub fn SizedGuess.polished(
 // Halves just a picture's height, several times.
 fn flattened(take picture: Bitmap, halvings: Int) -> Level {
   for _ in 0..halvings {
-    picture = Bitmap.by_columns(picture.width, picture.height.ceil_div(2), (column, edit words) => {
-      merge_rows(picture.column(column), edit words)
-    })
+    height = picture.height.ceil_div(2)
+    var words = bitmap.white_words(picture.width, height)
+    for column in 0..picture.columns() {
+      merge_rows(picture.column(column), edit words.chunk(column, height))
+    }
+
+    picture = Bitmap.of_words(picture.width, height, words)
   }
 
   Level(picture)

@@ -53,6 +53,9 @@ Unreadable is Shown {
   fn text(self) -> Text { @message }
 }
 
+// A page that's stored whole stays as it was scanned.
+pub fn Stored.turn(self) -> Turn { @underlay?.turn else :upright }
+
 fn Stored.kind(self) -> u8 {
   underlay = @underlay else return 0
   u8(1 + Int(underlay.turn) + 4 * Int(underlay.size != true_size))

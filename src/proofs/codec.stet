@@ -6,6 +6,21 @@ spec fn print_of(scan: Bitmap, matches: [Match]) -> Grid {
   placement.laid(best.blank, best.strips, scan.width, scan.height)
 }
 
+// Whether the match has the form's print at its size, and at least its boxes.
+spec fn has_form(laid: Match, form: Form) -> Bool {
+  laid.blank == resized(form.blank.print.original, laid.size)
+    and every box in form.boxes_at(laid.size) { laid.boxes.has(box) }
+}
+
+// Whether it's the same match, but for more that's kept exactly.
+spec fn keeps_more(laid: Match, before: Match) -> Bool {
+  laid.blank == before.blank
+    and laid.strips == before.strips
+    and laid.turn == before.turn
+    and laid.size == before.size
+    and every box in before.boxes { laid.boxes.has(box) }
+}
+
 spec fn is_for(discardable: Discardable, matches: [Match], width: Side, tolerance: Int) -> Bool {
   identical(discardable.matches, matches)
     and discardable.width == width
@@ -177,12 +192,15 @@ spec fn has_only_lost_noise(
   picture: Grid,
   scan: Bitmap,
   form: Form,
+  size: PrintSize,
   strips: [Strip],
   tolerance: Int,
 ) -> Bool {
   every x in 0..scan.width {
     every y in 0..scan.height {
-      if picture.is_ink(x, y) != scan.is_ink(x, y) { is_noise(scan, form, strips, tolerance, x, y) }
+      if picture.is_ink(x, y) != scan.is_ink(x, y) {
+        is_noise(scan, form, size, strips, tolerance, x, y)
+      }
     }
   }
 }
@@ -191,8 +209,8 @@ spec fn is_rebuilt(page: Stored, scan: Bitmap, form: Form, tolerance: Int) -> Bo
   opaque
 
   page.underlay is some(underlay) and any picture: Grid {
-    has_only_lost_noise(picture, scan, form, underlay.strips, tolerance)
-      and holds_page(page, form.blank.print.original, picture)
+    has_only_lost_noise(picture, scan, form, underlay.size, underlay.strips, tolerance)
+      and holds_page(page, resized(form.blank.print.original, underlay.size), picture)
   }
 }
 
@@ -208,16 +226,15 @@ proof fn faithful_pixel(
 ) {
   spec print = print_of(scan, matches)
   spec page = mark_coding.rebuilt(found, print, scan.width, scan.height)
-  spec blank = form.blank.print.original
 
-  require matches.size > 0, matches[0].blank == blank, matches[0].boxes == form.boxes
+  require matches.size > 0, has_form(matches[0], form)
   require are_fair(found, scan, matches, allowed),
     found.height == scan.height,
     found.columns.size == scan.columns()
   require allowed <= tolerance, 0 <= x < scan.width, 0 <= y < scan.height
 
   claim if page.is_ink(x, y) != scan.is_ink(x, y) {
-    is_noise(scan, form, matches[0].strips, tolerance, x, y)
+    is_noise(scan, form, matches[0].size, matches[0].strips, tolerance, x, y)
   }
 
   (column, i) = (x / 64, x % 64)
@@ -237,12 +254,11 @@ proof fn marks_keep_the_rules(
   allowed: Int,
   tolerance: Int,
 ) {
-  require matches.size > 0,
-    matches[0].blank == form.blank.print.original,
-    matches[0].boxes == form.boxes
+  require matches.size > 0, has_form(matches[0], form)
   require page.width == scan.width,
     page.height == scan.height,
-    page.underlay?.strips == matches[0].strips
+    page.underlay?.strips == matches[0].strips,
+    page.underlay?.size == matches[0].size
   require has_marks(page.coded_marks, found, scan, matches, allowed), allowed <= tolerance
   claim is_rebuilt(page, scan, form, tolerance)
 
@@ -252,7 +268,7 @@ proof fn marks_keep_the_rules(
   prove every x in 0..scan.width {
     every y in 0..scan.height {
       if picture.is_ink(x, y) != scan.is_ink(x, y) {
-        is_noise(scan, form, matches[0].strips, tolerance, x, y)
+        is_noise(scan, form, matches[0].size, matches[0].strips, tolerance, x, y)
       }
     }
   } by {
@@ -290,8 +306,14 @@ proof fn is_the_scan(page: Bitmap, scan: Bitmap) {
 }
 
 // With no tolerance there's no noise.
-proof fn no_tolerance_is_exact(page: Bitmap, scan: Bitmap, form: Form, strips: [Strip]) {
-  claim if is_faithful(page, scan, form, strips, 0) { page == scan }
+proof fn no_tolerance_is_exact(
+  page: Bitmap,
+  scan: Bitmap,
+  form: Form,
+  size: PrintSize,
+  strips: [Strip],
+) {
+  claim if is_faithful(page, scan, form, size, strips, 0) { page == scan }
 
-  if is_faithful(page, scan, form, strips, 0) { bitmap.same_pixels(page, scan) }
+  if is_faithful(page, scan, form, size, strips, 0) { bitmap.same_pixels(page, scan) }
 }
