@@ -131,8 +131,6 @@ pub proof fn words_have_pixels(width: Side, height: Side, words: List<u64>, x: I
   require words.size == columns_for(width) * height, 0 <= x < width, 0 <= y < height
   claim Bitmap.of_words(width, height, words).is_ink(x, y)
     == has_pixel(words[x / 64 * height + y], x % 64)
-
-  mask_has_pixels(width, x / 64, x % 64)
 }
 
 pub proof fn grid_has_pixels(picture: Bitmap, x: Coordinate, y: Coordinate) {

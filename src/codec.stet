@@ -68,12 +68,7 @@ fn encode_upright(scan: Bitmap, form: Form, take all: List<Match>, tolerance: To
   is_lost = all[0].is_any_strip_astray or other_turns.may_be_wrong_way_up(form, all)
   allowed = if is_lost { 0 } else { tolerance }
 
-  spec first = all[0]
-  for i in 0..all.size {
-    invariant keeps_more(all[0], first)
-
-    add_shading(edit all[i], tolerance)
-  }
+  for i in 0..all.size { add_shading(edit all[i], tolerance) }
 
   matches = in_best_turn(all, scan.width, scan.height, tolerance)
   (width, height, best, chosen) = (scan.width, scan.height, matches[0], form.blank)

@@ -78,12 +78,6 @@ pub fn leeway(matches: [Match], width: Side, height: Side, tolerance: Tolerance)
 
   var all: Bitmap? = none
   for done, rival in matches {
-    invariant every i in 0..done {
-      if matches[i].turn != matches[0].turn {
-        all is some(so_far) and avoids_boxes(so_far, matches, i, width, height, tolerance)
-      }
-    }
-
     if rival.turn == matches[0].turn { continue }
     own = leeway_of(matches, done, width, height, tolerance)
     all = if all is some(so_far) { so_far.both(own) } else { own }
@@ -138,7 +132,6 @@ fn discardable(matches: [Match], width: Side, height: Side, tolerance: Tolerance
   var words = bitmap.white_words(width, height)
   spec margin = max(tolerance + 1, 3)
   for column in 0..bitmap.columns_for(width) {
-    invariant identical(allowed.matches, matches) and allowed.margin == margin
     invariant allowed.width == width and allowed.column == column - 1
     invariant every at in 0..column {
       every y in 0..height {

@@ -98,10 +98,6 @@ simd fn turn_column(picture: Bitmap, column: Int, edit words: [u64]) {
   top = picture.height - 64 * (column + 1)
   var block = [u64(0); 64]
   for left in 0..words.size by 64 {
-    invariant every y in 0..left {
-      y >= words.size or is_turned_word(words[y], picture, column, y)
-    }
-
     picture.read(left, top, edit block)
     rows = turned_block(block)
     count = min(64, words.size - left)
