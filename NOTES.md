@@ -1,7 +1,7 @@
 # Notes
 
 ## Open questions
-None.
+- **Is "the fewest differing pixels" a bare count?** Lining up the strips has some luck in it, which can outweigh a page number or a percent of size. So we don't take it barely in three cases. If two turns are within a quarter of each other, and one has at least 16 fewer differences where their prints are over 2 pixels apart, it wins. A blank that's the same both ways up, pixel for pixel, is a tie, so its page is never reported as turned by 180, and can be about 2% larger or smaller when it's fed that way. And a blank that only fits at true size because the strips stretch it gives way to its measured size. With a bare count, about a third of nearly symmetric pages got the wrong turn.
 
 ## Rules that must always hold
 1. Every pixel inside an answer box comes back as it was scanned, however my page was turned or sized.
@@ -24,6 +24,9 @@ None.
 - A turned page takes at most 2% more bytes than it would upright. On average, resized A4 pages at 300 dpi take at most 40% more than at true size.
 - An ordinary page is upright, at true size, and fits no other way. It's stored in the first version's bytes, and so is a letter. With 50 blanks, looking for turns and sizes adds at most a fifth to its encoding, and any other A4 page takes at most twenty times as long.
 - The report rounds the size to a whole percent, and leaves out a turn of 0 and a size that rounds to 100%.
+- The size is measured across the page, since a scanner's feed stretches it down. One within 0.15% of true size, or that moves the sheet's edges by under a pixel, counts as true size. So can one within half a percent, if the strips line it up.
+- Where a form fits in two turns, or looks the same in both, and the other turn seems to have lost track of the paper, the page is stored with no tolerance.
+- A turned or resized page is stored in version 2 of the format, which the earlier program refuses.
 - A link in the folder of blanks to a file elsewhere stops the run with "access is denied". The folder itself can be a link.
 - Distance is counted in steps up, down, left and right, so nothing is discarded that's further than the tolerance in a straight line.
 - The 3 pixels around each answer box are kept exactly too, or one more than the tolerance if that's wider, and so is anything that lies off the blank's edge.
@@ -31,12 +34,12 @@ None.
 - Shading is kept exactly. That's any square of the blank, about twelve times the tolerance wide and at least 24 pixels, in which under a sixteenth of the paper is beyond the tolerance from the print. With a wide tolerance it takes in paragraphs of text, so pages can get larger.
 - Differences within the tolerance plus 8 pixels of a mark are kept, so that a stroke has no gap where it crosses the print.
 - When the paper slips, the boxes may not be where the strips of 32 rows put them. So where a strip lies more than 2 pixels from the one above it, both are kept exactly. And if over a tenth of any strip's print, and over 16 pixels, has no ink within 2 pixels, the whole page is stored over its blank with no tolerance. So correction fluid on the print can also make a page exact, and larger.
-- Only the blanks whose thumbnails look most like the scan are tried. Where a close runner-up's print differs from the winner's, the scan is kept too. So noise can make a page's report name the wrong edition, but it doesn't change the words on the page.
+- In each turn, only the blanks whose thumbnails look most like the scan are tried. Where a close runner-up's print differs from the winner's, the scan is kept too. So noise can make a page's report name the wrong edition, but it doesn't change the words on the page.
 - On top of its turn and size, a scan can be skewed by about 2 degrees, shifted by a thirty-second of its longer side, and differ from its blank's size by an eighth. Much beyond that, it's stored whole.
 - A blank with no ink matches nothing.
 - A rebuilt page has the scan's size, shift and skew. It's always binary PBM, without the scan's comments.
 - A blank is found by its edition, so it can be renamed. Decoding doesn't need the `.boxes` files.
-- Encoding stops before the first page if a blank has no `.boxes` file, or one with a box that isn't inside the blank. An empty file means that there are no boxes. Its lines can end with LF, CR LF or CR.
+- Encoding or identifying stops before the first page if a blank has no `.boxes` file, or one with a box that isn't inside the blank. An empty file means that there are no boxes. Its lines can end with LF, CR LF or CR.
 - A PBM file that holds more than one picture is refused.
 - If an output file already exists, the page counts as done when the file has the very bytes that would be written, and fails otherwise. So an interrupted run can be repeated.
 - If two different pages of one run would get the same output name, either may get it, and the other fails.
