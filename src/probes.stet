@@ -3,7 +3,6 @@
 //
 // The shortlist can't do this. It only keeps what's nearly as good as the best, and a turn that
 // fits much worse than the best one still has its boxes kept.
-import arrays
 import ./bitmap { Bitmap, Side }
 import ./nearness
 import ./resizing { PrintSize, one_percent, true_size }
@@ -116,7 +115,7 @@ pub fn Target.may_show_resized(self, blank: Probes, turn: Turn) -> Bool {
   // Any size is within half a step of one that's tried, which is about a cell at the page's ends.
   step = min(((9 * true_size) << @coarse.level) / (2 * max(@width, @height)), 3 * one_percent)
   for low in resizing.smallest..resizing.largest by step {
-    quarters = arrays.map([1, 2, 3], n => min(low + n * step / 4, resizing.largest))
+    quarters = [quarter(low, step, 1), quarter(low, step, 2), quarter(low, step, 3)]
     if @takes(@coarse, blank, turn, quarters[1])
         and (@takes(@fine, blank, turn, quarters[0]) or @takes(@fine, blank, turn, quarters[2])) {
       return true
@@ -124,6 +123,11 @@ pub fn Target.may_show_resized(self, blank: Probes, turn: Turn) -> Bool {
   }
 
   false
+}
+
+// The last step can go past the largest size.
+fn quarter(low: Int, step: Int, quarters: Int) -> PrintSize {
+  min(low + quarters * step / 4, resizing.largest)
 }
 
 // Whether enough of the probes land at some shift.
