@@ -1,7 +1,7 @@
 # Notes
 
 ## Open questions
-- **Is "the fewest differing pixels" a bare count?** Lining up the strips has some luck in it, which can outweigh a page number or a percent of size. So we don't take it barely in three cases. If two turns are within a quarter of each other, and one has at least 16 fewer differences where their prints are over 2 pixels apart, it wins. A blank that's the same both ways up, pixel for pixel, is a tie, so its page is never reported as turned by 180, and can be about 2% larger or smaller when it's fed that way. And a blank that only fits at true size because the strips stretch it gives way to its measured size. With a bare count, about a third of nearly symmetric pages got the wrong turn.
+- **Is "the fewest differing pixels" a bare count?** Lining up the strips has some luck in it, which can outweigh a page number or a percent of size. So we make three exceptions. If two turns are within a quarter of each other, and one has at least 16 fewer differences where their prints are over 2 pixels apart, it wins. A blank that's the same both ways up, pixel for pixel, is a tie, so its page is never reported as turned by 180, and can be about 2% larger or smaller when it's fed that way. And a blank that only fits at true size because the strips stretch it gives way to its measured size. With a bare count, about a third of nearly symmetric pages got the wrong turn.
 
 ## Rules that must always hold
 1. Every pixel inside an answer box comes back as it was scanned, however my page was turned or sized.

@@ -309,6 +309,19 @@ pub fn decode(page: Stored, blanks: [Blank]) -> List<u8> {
   claim never panics
   claim terminates
 
+  // Only the page's own edition is laid under it, and it's refused if that's missing.
+  claim if page.underlay is some(underlay) and succeeds {
+    blanks.any(each => each.edition == underlay.edition)
+  }
+
+  claim before placement.place_column(laid, _, _, _, _) {
+    page.underlay is some(underlay)
+      and blanks.any(
+        each => each.edition == underlay.edition
+          and resized(each.print.unpack(), underlay.size) == laid
+      )
+  }
+
   // It's the upright page, turned.
   claim if succeeds {
     file = decode_upright(page, blanks)
