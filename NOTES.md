@@ -1,7 +1,7 @@
 # Notes
 
 ## Open questions
-- **Is "the fewest differing pixels" a bare count?** Lining up the strips has some luck in it, which can outweigh a page number or a percent of size. So we make three exceptions. If two turns are within a quarter of each other, and one has at least 16 fewer differences where their prints are over 2 pixels apart, it wins. A blank that's the same both ways up, pixel for pixel, is a tie, so its page is never reported as turned by 180, and can be about 2% larger or smaller when it's fed that way. And a blank that only fits at true size because the strips stretch it gives way to its measured size. With a bare count, about a third of nearly symmetric pages got the wrong turn.
+- **Should a scan be cleared away if `--done`'s folder already has a copy under its name?** We say no, since the program then never has to remove a file. The scan stays, with an error, even if the two have the same bytes. A crash on a disk that can't rename in one step, such as NFS, can leave a scan under both names. Someone then has to delete the one in the in-tray.
 
 ## Rules that must always hold
 1. Every pixel inside an answer box comes back as it was scanned, however my page was turned or sized.
@@ -13,6 +13,8 @@
 7. No file that I already have is overwritten.
 8. The page that `--upright` writes is the one that plain decode writes, turned back, with no pixel added, lost or changed.
 9. Identify and encode never disagree about a scan.
+10. My scan never leaves its place before its own stored page is safely on disk.
+11. However a run ends, even in a crash, each scan that I gave it is still there byte for byte, in its old place or in `--done`'s folder.
 
 ## Other rules
 - The allowed distance is in the scan's pixels, whatever the resolution or the printed size. It's measured from the blank's ink as lined up with the scan, which can be a pixel or so each way off the ink on the paper, and one more if the print scans dark.
@@ -21,8 +23,9 @@
 - A blank fits if nine tenths of its ink has scanned ink within 2 pixels, three quarters of the paper just around the print is clean, and print lands on ink twice as often as the open paper near it has ink within 2 pixels.
 - A form is recognized at a turn of 0, 90, 180 or 270 degrees clockwise, and at any size from 90% to 105% about the middle of the sheet. A mirror image isn't a turn. Boxes, their margins and shading are kept where they lie on the scan.
 - Of the blanks and turns that fit, the one with the fewest differing pixels is used. Ties go to true size, then to the smallest turn. The boxes of them all are kept.
+- Close calls aren't a bare count, since lining up the strips has some luck in it. If two turns are within a quarter of each other, and one has at least 16 fewer differences where their prints are over 2 pixels apart, it wins. A blank that's the same both ways up, pixel for pixel, is a tie, so its page is never reported as turned by 180, and can be about 2% larger or smaller when it's fed that way. And a blank that only fits at true size because the strips stretch it gives way to its measured size.
 - A turned page takes at most 2% more bytes than it would upright. On average, resized A4 pages at 300 dpi take at most 40% more than at true size.
-- An ordinary page is upright, at true size, and fits no other way. It's stored in the first version's bytes, and so is a letter. With 50 blanks, looking for turns and sizes adds at most a fifth to its encoding, and any other A4 page takes at most twenty times as long.
+- An ordinary page is upright, at true size, and fits no other way. It's stored in the first version's bytes, and so is a letter. With 50 blanks, looking for turns and sizes adds at most a fifth to its encoding, or a little more at 100 dpi, and any other A4 page takes at most twenty times as long.
 - The report rounds the size to a whole percent, and leaves out a turn of 0 and a size that rounds to 100%.
 - The size is measured across the page, since a scanner's feed stretches it down. One within 0.15% of true size, or that moves the sheet's edges by under a pixel, counts as true size. So can one within half a percent, if the strips line it up.
 - Where a form fits in two turns, or looks the same in both, and the other turn seems to have lost track of the paper, the page is stored with no tolerance.
@@ -45,3 +48,7 @@
 - If two different pages of one run would get the same output name, either may get it, and the other fails.
 - Control characters in a name are escaped in the report and in errors.
 - A page that fails doesn't stop the others.
+- If two scans of one run would get the same name in `--done`'s folder, either may get it, and the other stays, with an error.
+- A scan that's changed or replaced while it's being stored isn't moved, and nor is one that's known to be open for writing. A change is noticed by the file's size, time and identity.
+- If the disk fails just after a move, or the scan changes in the instant of it, the scan stays in `--done`'s folder. It gets an error that says that it was moved, and what went wrong.
+- A scan that's named twice in one run is moved once, and both of its lines say so. If two runs at once are given one scan, one moves it, and the other may report it as missing.
