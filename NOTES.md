@@ -50,5 +50,5 @@
 - A page that fails doesn't stop the others.
 - If two scans of one run would get the same name in `--done`'s folder, either may get it, and the other stays, with an error.
 - A scan that's changed or replaced while it's being stored isn't moved, and nor is one that's known to be open for writing. A change is noticed by the file's size, time and identity.
-- If the disk fails just after a move, or the scan changes in the instant of it, the scan stays in `--done`'s folder. It gets an error that says that it was moved, and what went wrong.
+- A scan whose size or time changes in the very instant of its move is put back. If that fails, or the disk does just after a move, the error says "stored, but its move needs checking", and the scan is in one place or the other.
 - A scan that's named twice in one run is moved once, and both of its lines say so. If two runs at once are given one scan, one moves it, and the other may report it as missing.

@@ -35,6 +35,7 @@ data Encoding {
   out: cli.File,     // the folder for the stored pages
   // how many pixels from the print noise may be; 0 loses nothing
   tolerance: Tolerance = default_tolerance,
+  done: cli.File?,  // the folder to move each scan into, once its page is stored
 }
 
 data Identifying {
@@ -64,7 +65,10 @@ type Percent = Int where 90 <= it <= 105, "has to be from 90 to 105"
 Command is cli.Cli
 
 Encoding is cli.Cli {
-  blanks as "-b --blanks DIR", out as "-o --out DIR", tolerance as "-t --tolerance PIXELS"
+  blanks as "-b --blanks DIR",
+  out as "-o --out DIR",
+  tolerance as "-t --tolerance PIXELS",
+  done as "--done DIR"
 }
 
 Identifying is cli.Cli { blanks as "-b --blanks DIR" }
@@ -75,10 +79,11 @@ const some_page_failed: u8 = 1
 const could_not_start: u8 = 2
 
 fn main() -> u8 {
-  // No file is replaced, changed or removed.
+  // No file is replaced, changed or removed, though one may be moved to a name that's free.
   claim never uses files except [
     files.read,
     io.make_folders,
+    io.rename_new,
     io.save_new,
     io.sync,
     io.sync_parent,
@@ -96,7 +101,11 @@ fn run(command: Command) -> u8 {
   match command {
     :encode(scans, options) => {
       forms = load_forms(options.blanks.path(), options.tolerance)
-      encode_all(scans, forms, options.tolerance, options.out.path())
+      if options.done is some(done) {
+        encode_and_move_all(scans, forms, options.tolerance, options.out.path(), done.path())
+      } else {
+        encode_all(scans, forms, options.tolerance, options.out.path())
+      }
     }
     :identify(scans, options) =>
       identify_all(scans, load_forms(options.blanks.path(), default_tolerance))
@@ -162,13 +171,102 @@ fn load_forms(folder: Path, tolerance: Tolerance) -> List<Form> {
 
 fn encode_all(scans: [cli.File], forms: [Form], tolerance: Tolerance, out: Path) -> u8 {
   io.make_folders(out)
-  convert_all(scans, scan => {
-    page = codec.encode(read_picture(scan.path()), forms, tolerance)
-    file = stored.format(page)
-    save_once("{out}/{stem(scan.text())}.marks", file)
-    how = if codec.identity(page) is some(form) { "over {form}" } else { "whole" }
-    "stored {how}, {file.size} bytes"
-  })
+  convert_all(scans, scan => store(scan, forms, tolerance, out))
+}
+
+fn encode_and_move_all(
+  scans: [cli.File],
+  forms: [Form],
+  tolerance: Tolerance,
+  out: Path,
+  done: Path,
+) -> u8 {
+  io.make_folders(out)
+  io.make_folders(done)
+  convert_all(scans, scan => store_and_move(scan, forms, tolerance, out, done))
+}
+
+// Returns what the report says of the scan.
+fn store(scan: cli.File, forms: [Form], tolerance: Tolerance, out: Path) -> Text {
+  page = codec.encode(read_picture(scan.path()), forms, tolerance)
+  file = stored.format(page)
+  save_once("{out}/{stem(scan.text())}.marks", file)
+  how = if codec.identity(page) is some(form) { "over {form}" } else { "whole" }
+  "stored {how}, {file.size} bytes"
+}
+
+// What went wrong with a scan after its page was stored.
+type BadMove = not_moved(io.Error) | unsettled(io.Error)
+
+BadMove is Shown {
+  fn text(self) -> Text {
+    match self {
+      :not_moved(cause) => "stored but not moved: {cause}"
+      :unsettled(cause) => "stored, but its move needs checking: {cause}"
+    }
+  }
+}
+
+fn store_and_move(
+  scan: cli.File,
+  forms: [Form],
+  tolerance: Tolerance,
+  out: Path,
+  done: Path,
+) -> Text {
+  from = scan.path()
+  seen = io.stat_no_follow(from) else fail io.error(from, :missing)
+  summary = store(scan, forms, tolerance, out)
+  name = from.name() else panic("only a folder has no name, and it isn't a picture")
+  to: Path = "{done}/{name}"
+  {
+    if is_same_place(from, to) { return summary }
+    move_unchanged(from, to, seen)
+  } catch e {
+    fail BadMove.not_moved(e)
+  }
+
+  is_moved = settle_move(from, to, seen) catch e { fail BadMove.unsettled(e) }
+  if not is_moved { fail BadMove.not_moved(io.error(from, :changed)) }
+  "{summary}, moved"
+}
+
+// Whether two paths spell one name in one folder. A link, soft or hard, is another place.
+fn is_same_place(first: Path, second: Path) -> Bool {
+  here = io.stat_no_follow(first) else return false
+  there = io.stat_no_follow(second) else return false
+  here.is_same_file(there) and (here.kind == :link or io.real_path(first) == io.real_path(second))
+}
+
+// Moves a scan if it's still as it was `seen` before it was read. Otherwise a scanner has been at
+// it, and the stored page may not be its own.
+fn move_unchanged(from: Path, to: Path, seen: io.Stat) {
+  // A link might lead nowhere from its new folder, and a pipe doesn't hold the scan.
+  if seen.kind != :file {
+    fail io.error(from, if seen.kind == :link { :link } else { :not_file })
+  }
+
+  // The syncs aren't left to the rename, so that there's no wait between it and the last look.
+  io.sync(from)
+  if io.is_open_for_writing(from) == true { fail io.error(from, :busy) }
+  now = io.stat_no_follow(from) else fail io.error(from, :missing)
+  if now != seen { fail io.error(from, :changed) }
+  io.rename_new(from, to, durable: false)
+}
+
+// Makes a move durable. But if the scan changed in the instant after the last look, this puts it
+// back and returns false.
+fn settle_move(from: Path, to: Path, seen: io.Stat) -> Bool {
+  // The inode isn't compared, since a move changes it on some disks.
+  now = io.stat_no_follow(to) else fail io.error(to, :missing)
+  if (now.size, now.modified) != (seen.size, seen.modified) {
+    io.rename_new(to, from)
+    return false
+  }
+
+  io.sync_parent(to)
+  io.sync_parent(from)
+  true
 }
 
 fn identify_all(scans: [cli.File], forms: [Form]) -> u8 {

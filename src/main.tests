@@ -1,6 +1,9 @@
 // These tests run the real main on a simulated machine.
+import file_details
+import sim
 import server/scenarios {
-  CommandResult, check_all_or_nothing, check_concurrent, read_file_bytes, run_command, write_file,
+  CommandResult, check_all_or_nothing, check_concurrent, main_host, read_file_bytes, run_command,
+  write_file,
 }
 import ./pictures { Screen, has_ink_near, is_around, is_in, is_sheet }
 
@@ -163,6 +166,9 @@ test "a wrong command line exits with 2" with scenarios {
         "decode -b blanks -o back",
         "encode -b blanks -o out -t 33 a/letter.pbm",
         "identify -b blanks",
+        "identify -b blanks --done done a/letter.pbm",
+        "decode -b blanks -o back --done done a/letter.marks",
+        "sample -o out --done done",
         "sample -o out --turn 45",
         "sample -o out --turn 360",
         "sample -o out --size 89",
@@ -235,16 +241,21 @@ fn write_page(name: Str, turn: Turn, is_ink: fn(Int, Int) -> Bool) {
   write_file("{name}.pbm", pbm.format(turning.turned(Bitmap.by_pixels(96, 128, is_ink), turn)))
 }
 
+// Writes the blank, and a scan of it in each turn and in a mirror.
+fn write_claims(prefix: Str) {
+  write_page("forms/claim", :upright, is_claim)
+  write_file("forms/claim.boxes", "26 26 60 16\n10 58 20 20\n10 98 48 18\n")
+  for i, name in ["up", "right", "down", "left"] {
+    write_page("{prefix}{name}", Turn.all[i], is_filled_claim)
+  }
+
+  write_page("{prefix}mirror", :upright, (x, y) => is_filled_claim(95 - x, y))
+}
+
 test "a claim is identified in each turn but not in a mirror, and is stored as before"
     with scenarios {
   with_office(() => {
-    write_page("forms/claim", :upright, is_claim)
-    write_file("forms/claim.boxes", "26 26 60 16\n10 58 20 20\n10 98 48 18\n")
-    for i, name in ["up", "right", "down", "left"] {
-      write_page(name, Turn.all[i], is_filled_claim)
-    }
-
-    write_page("mirror", :upright, (x, y) => is_filled_claim(95 - x, y))
+    write_claims("")
     expect run_command("identify -b forms up.pbm right.pbm down.pbm left.pbm mirror.pbm")
       == CommandResult {
         stdout: "up.pbm: claim\nright.pbm: claim, turned 90\ndown.pbm: claim, turned 180\nleft.pbm: claim, turned 270\nmirror.pbm: no blank\n",
@@ -388,5 +399,184 @@ test "a stamp is kept on any shading" (shading: Screen, tolerance: ModestToleran
     Bitmap.by_pixels(64, 64, (x, y) => not has_ink_near(patch, x + 8, y + 8, tolerance)).ink() == 0
   with_office(() => {
     expect lost_from_stamp(shading, tolerance) <= if is_fine { 0 } else { 596 / 6 }
+  })
+}
+
+const clear_tray = "encode -b blanks -o stored --done done"
+const other_letter = "P4\n8 2\nho"
+
+test "stored scans are moved, and then stay where they are" with scenarios {
+  with_office(() => {
+    write_claims("in/")
+    names = ["up.pbm", "down.pbm", "mirror.pbm"]
+    scans = names.map(name => read_file_bytes("in/{name}"))
+    command = "encode -b forms -o stored --done done/jan"
+    expect run_command("{command} in/up.pbm in/down.pbm in/mirror.pbm") == CommandResult {
+      stdout: "in/up.pbm: stored over claim, 93 bytes, moved\nin/down.pbm: stored over claim, turned 180, 93 bytes, moved\nin/mirror.pbm: stored whole, 81 bytes, moved\n",
+    }
+
+    path = each("done/jan/up.pbm", "./done/../done/jan/up.pbm", "/here/done/jan/up.pbm")
+    expect run_command("{command} {path}")
+      == CommandResult { stdout: "{path}: stored over claim, 93 bytes\n" }
+    expect names.map(name => read_file_bytes("done/jan/{name}")) == scans
+    expect names.all(name => read_file_bytes("in/{name}") is none)
+  })
+}
+
+test "a scan that an earlier run stored is moved, and one that fails isn't" with scenarios {
+  with_office(() => {
+    write_claims("in/")
+    cut = "P1\n4 4\n0110\n"
+    write_file("in/cut.pbm", cut)
+    expect run_command("encode -b forms -o stored in/right.pbm")
+      == CommandResult { stdout: "in/right.pbm: stored over claim, turned 90, 93 bytes\n" }
+    expect run_command("encode -b forms -o stored --done done in/right.pbm in/cut.pbm in/left.pbm")
+      == CommandResult {
+        exit_code: 1,
+        stdout: "in/right.pbm: stored over claim, turned 90, 93 bytes, moved\nin/left.pbm: stored over claim, turned 270, 93 bytes, moved\n",
+        stderr: "dropout: in/cut.pbm: the picture is cut short\n",
+      }
+
+    expect run_command("identify -b forms done/right.pbm done/left.pbm") == CommandResult {
+      stdout: "done/right.pbm: claim, turned 90\ndone/left.pbm: claim, turned 270\n",
+    }
+
+    expect read_file_bytes("in/cut.pbm") == cut.bytes
+  })
+}
+
+test "a folder for the scans that can't be made stops the run before any page" with scenarios {
+  with_office(() => {
+    write_file("memo", "This is a file, so no folder can be made in it.\n")
+    result = run_command("encode -b blanks -o . --done {each("memo", "memo/jan")} a/letter.pbm")
+    expect result.exit_code == 2 and result.stdout == "" and result.stderr.contains("memo")
+    expect read_file_bytes("a/letter.pbm") == letter.bytes
+    expect read_file_bytes("letter.marks") is none
+  })
+}
+
+test "a scan in a subfolder is moved up, under its whole name" with scenarios {
+  with_office(() => {
+    name = each("a.b.PBM", "page")
+    write_file("done/old/{name}", letter)
+    expect run_command("{clear_tray} done/old/{name}")
+      == CommandResult { stdout: "done/old/{name}: stored whole, 21 bytes, moved\n" }
+    expect read_file_bytes("done/{name}") == letter.bytes
+  })
+}
+
+test "a scan isn't moved on the strength of another's page" with scenarios {
+  with_office(() => {
+    expect run_command("encode -b blanks -o stored b/letter.pbm").exit_code == 0
+    expect run_command("{clear_tray} a/letter.pbm") == CommandResult {
+      exit_code: 1,
+      stderr: "dropout: a/letter.pbm: \"stored/letter.marks\": it already exists\n",
+    }
+
+    expect read_file_bytes("a/letter.pbm") == letter.bytes
+  })
+}
+
+// Expects that a/letter.pbm is stored but stays, and that the next scan is still moved.
+fn expect_not_moved(why: Str) {
+  write_file("done/new/next.pbm", letter)
+  expect run_command("{clear_tray} a/letter.pbm done/new/next.pbm") == CommandResult {
+    exit_code: 1,
+    stdout: "done/new/next.pbm: stored whole, 21 bytes, moved\n",
+    stderr: "dropout: a/letter.pbm: stored but not moved: {why}\n",
+  }
+
+  expect main_host().run_function(() => io.read("a/letter.pbm")) == letter.bytes
+  expect is_stored("stored/letter.marks", letter)
+}
+
+fn is_stored(path: Str, scan: [u8]) -> Bool {
+  file = read_file_bytes(path) else return false
+  (codec.decode(stored.parse(file), []) == scan) catch _ { false }
+}
+
+test "a scan never replaces a file, even one with the same bytes" with scenarios {
+  with_office(() => {
+    earlier = each(letter, other_letter)
+    write_file("done/letter.pbm", earlier)
+    expect_not_moved("\"done/letter.pbm\": it already exists")
+    expect read_file_bytes("done/letter.pbm") == earlier.bytes
+  })
+}
+
+test "a link to a scan doesn't count as the scan's being there already" with scenarios {
+  with_office(() => {
+    is_hard = each(false, true)
+    main_host().run_function(() => {
+      io.make_folders("done")
+      if is_hard {
+        file_details.make_hard_link("a/letter.pbm", "done/letter.pbm")
+      } else {
+        file_details.make_symlink("/here/a/letter.pbm", "done/letter.pbm")
+      }
+    })
+
+    expect_not_moved("\"done/letter.pbm\": it already exists")
+  })
+}
+
+test "a scan that's a link or on another disk isn't moved" with scenarios {
+  with_office(() => {
+    if each(false, true) {
+      main_host().run_function(() => {
+        io.rename("a/letter.pbm", "a/real.pbm")
+        file_details.make_symlink("real.pbm", "a/letter.pbm")
+      })
+
+      expect_not_moved("\"a/letter.pbm\": it's a symbolic link, which isn't followed")
+    } else {
+      main_host().edit_disk(disk => disk.mount("a"))
+      expect_not_moved("\"a/letter.pbm\": the two are on different disks")
+    }
+  })
+}
+
+test "a scan that the scanner still has open isn't moved" with scenarios {
+  with_office(() => {
+    _writer = main_host().run_function(() => io.open_to_write("a/letter.pbm"))
+    expect_not_moved("\"a/letter.pbm\": it's busy")
+  })
+}
+
+test "a scan that's written over during the run is never cleared away unstored" with scenarios {
+  with_office(() => {
+    is_in_place = each(true, false)
+    var refused = 0
+    for operation in 1..1000 {
+      (from, to) = ("in/{operation}.pbm", "done/{operation}.pbm")
+      write_file(from, letter)
+      (result, scanner) = sim.pause_at_file_operation(
+        operation,
+        1m,
+        () => run_command("{clear_tray} {from}"),
+        _ => main_host().run_function(() => {
+          sim.sleep(1s)
+          path: Path = "in/{operation}.pbm"
+          if is_in_place {
+            io.open_to_write(path).write_at(0, other_letter)
+          } else {
+            io.save(path, other_letter)
+          }
+        }),
+      )
+
+      if scanner is none { break }
+      moved = read_file_bytes(to)
+      expect read_file_bytes(from) == other_letter.bytes or moved == other_letter.bytes
+      if moved is some(scan) {
+        expect result == CommandResult { stdout: "{from}: stored whole, 21 bytes, moved\n" }
+        expect is_stored("stored/{operation}.marks", scan)
+      } else {
+        expect result.exit_code == 1 and result.stderr.contains("{from}: stored but not moved")
+        refused += 1
+      }
+    }
+
+    expect refused > 0
   })
 }
