@@ -580,3 +580,77 @@ test "a scan that's written over during the run is never cleared away unstored" 
     expect refused > 0
   })
 }
+
+// The last two have one name, so only one of them can be stored.
+const tray: List<(Text, Text, Text)> = [
+  ("a", "memo", "P4\n8 2\nme"),
+  ("a", "letter", letter),
+  ("b", "letter", other_letter),
+]
+
+// Each scan is in its old place, or else it's in the new one and its own page is stored.
+fn is_tray_safe() -> Bool {
+  tray.all(((folder, name, scan)) => {
+    read_file_bytes("{folder}/{name}.pbm") == scan.bytes
+      or read_file_bytes("done/jan/{name}.pbm") == scan.bytes
+        and is_stored("stored/jan/{name}.marks", scan)
+  })
+}
+
+fn cut_power() {
+  main_host().power_loss()
+  main_host().start()
+}
+
+test "whatever fails, no scan is lost or leaves before its page is stored" with scenarios {
+  with_office(() => {
+    renames_in_one_step = each(true, false)
+    main_host().edit_disk(disk => { disk.supports_new_renames = renames_in_one_step })
+    for (folder, name, scan) in tray { write_file("{folder}/{name}.pbm", scan) }
+    command = "encode -b blanks -o stored/jan --done done/jan a/memo.pbm a/letter.pbm b/letter.pbm"
+    result = simulate(() => run_command(command))
+    expect is_tray_safe()
+    if each(false, true) { cut_power() }
+    expect is_tray_safe()
+
+    for (folder, name, scan) in tray {
+      from = "{folder}/{name}.pbm"
+      if result.stdout.contains(from) {
+        expect read_file_bytes(from) is none
+      } else if result.stderr.contains("{from}: stored but not moved") {
+        expect read_file_bytes(from) == scan.bytes and is_stored("stored/jan/{name}.marks", scan)
+      }
+    }
+
+    // A later power cut can still undo a move that the first run didn't get to report.
+    expect run_command(command).exit_code == 1
+    cut_power()
+    expect is_tray_safe()
+
+    expect run_command(command).exit_code == 1
+    expect is_tray_safe()
+    expect tray.all(((_, name, _)) => read_file_bytes("done/jan/{name}.pbm") is not none)
+  })
+}
+
+test "of two runs that move scans to one name, only one does" with scenarios {
+  with_office(() => {
+    check_concurrent(
+      "{clear_tray} a/letter.pbm",
+      "encode -b blanks -o other --done done b/letter.pbm",
+    )
+  })
+}
+
+test "of two runs that are given one scan, one moves it" with scenarios {
+  with_office(() => {
+    renames_in_one_step = each(true, false)
+    main_host().edit_disk(disk => { disk.supports_new_renames = renames_in_one_step })
+    results =
+      simulate(only: [], () => tasks.map_index(2, _ => run_command("{clear_tray} a/letter.pbm")))
+    expect results.map(result => result.exit_code).sorted() == [0, 1]
+    expect read_file_bytes("a/letter.pbm") is none
+    expect read_file_bytes("done/letter.pbm") == letter.bytes
+    expect is_stored("stored/letter.marks", letter)
+  })
+}
