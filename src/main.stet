@@ -183,7 +183,20 @@ fn encode_and_move_all(
 ) -> u8 {
   io.make_folders(out)
   io.make_folders(done)
-  convert_all(scans, scan => store_and_move(scan, forms, tolerance, out, done))
+
+  // A scan that's named twice would be gone the second time.
+  groups = List.filled_by(scans.size, i => i).group_by(i => place_of(scans[i].path())).values()
+  convert_groups(scans, groups, scan => store_and_move(scan, forms, tolerance, out, done))
+}
+
+// Returns the same text however a file's path is spelled. Anything else goes by its spelling, and
+// what's wrong with it is reported when it's read.
+fn place_of(path: Path) -> Text {
+  {
+    if io.stat_no_follow(path)?.kind == :file { return io.real_path(path) }
+  } catch _ {}
+
+  path.display()
 }
 
 // Returns what the report says of the scan.
@@ -328,18 +341,27 @@ fn convert_all<E: Shown>(
   files: [cli.File],
   convert: concurrent fn(cli.File) -> Text fails E,
 ) -> u8 {
-  with Run = Progress { count: files.size } {
+  convert_groups(files, List.filled_by(files.size, i => List.filled(1, i)), convert)
+}
+
+// Each group has the indexes of one file, which is converted once and reported at each of them.
+fn convert_groups<E: Shown>(
+  files: [cli.File],
+  groups: [List<Int>],
+  convert: concurrent fn(cli.File) -> Text fails E,
+) -> u8 {
+  with Run = Progress { count: groups.size } {
     cores.each(
-      min(cores.count(), files.size),
+      min(cores.count(), groups.size),
       _ => tasks.each_index(tasks_per_core, tasks_per_core, _ => {
-        while Run.start_next() is some(index) {
-          file = files[index]
-          summary = convert(file) catch e {
-            Run.finish(index, :failed("{file.text()}: {e}"))
+        while Run.start_next() is some(next) {
+          group = groups[next]
+          summary = convert(files[group[0]]) catch e {
+            for index in group { Run.finish(index, :failed("{files[index].text()}: {e}")) }
             continue
           }
 
-          Run.finish(index, :done("{file.text()}: {summary}"))
+          for index in group { Run.finish(index, :done("{files[index].text()}: {summary}")) }
         }
       }),
     )

@@ -654,3 +654,24 @@ test "of two runs that are given one scan, one moves it" with scenarios {
     expect is_stored("stored/letter.marks", letter)
   })
 }
+
+test "a scan that's named twice is moved once, and the report is in order" with scenarios {
+  with_office(() => {
+    var command: Text = clear_tray, stdout = "", stderr = ""
+    for i in 0..40 {
+      // Each scan is given two spellings, and every fifth is torn.
+      name = "in/p{i % 20}.pbm"
+      path = if i < 20 { name } else { "./{name}" }
+      is_torn = i % 5 == 0
+      write_file(name, if is_torn { "P4 8" } else { letter })
+      command.add(" {path} {path}")
+      if is_torn {
+        stderr.add("dropout: {path}: the picture is cut short\n".repeat(2))
+      } else {
+        stdout.add("{path}: stored whole, 21 bytes, moved\n".repeat(2))
+      }
+    }
+
+    expect run_command(command) == CommandResult { exit_code: 1, stdout, stderr }
+  })
+}
