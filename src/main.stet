@@ -92,12 +92,15 @@ fn main() -> u8 {
     file_changes.SaveBatch.stage,
   ]
   claim before file_changes.SaveBatch.stage(_, _, _, options, _) { options.overwrite is :nothing }
+  claim never uses io.rename_new except [store_and_move]
 
   command = cli.read<Command>("dropout") catch e { return cli.report(e) }
   run(command) catch e { complain(could_not_start, "{e}") }
 }
 
 fn run(command: Command) -> u8 {
+  claim before store_and_move { command is :encode(_, options) and options.done is not none }
+
   match command {
     :encode(scans, options) => {
       forms = load_forms(options.blanks.path(), options.tolerance)
@@ -201,6 +204,16 @@ fn place_of(path: Path) -> Text {
 
 // Returns what the report says of the scan.
 fn store(scan: cli.File, forms: [Form], tolerance: Tolerance, out: Path) -> Text {
+  // What's saved is the page that was made of this very scan.
+  claim if succeeds { save_once returned _ }
+  claim before save_once(_, contents) {
+    any read_picture(path) returned picture {
+      path == scan.path() and any codec.encode(encoded, _, _) returned page {
+        encoded == picture and contents == stored.format(page)
+      }
+    }
+  }
+
   page = codec.encode(read_picture(scan.path()), forms, tolerance)
   file = stored.format(page)
   save_once("{out}/{stem(scan.text())}.marks", file)
@@ -227,11 +240,20 @@ fn store_and_move(
   out: Path,
   done: Path,
 ) -> Text {
+  claim before io.rename_new { store(scan, out: out) returned _ }
+
+  // The scan only goes to its own name in `done`, or back from there.
+  claim before io.rename_new(source, target, _) {
+    scan.path().name() is some(name)
+      and (source == scan.path() and target == path_in(done, name)
+        or source == path_in(done, name) and target == scan.path())
+  }
+
   from = scan.path()
   seen = io.stat_no_follow(from) else fail io.error(from, :missing)
   summary = store(scan, forms, tolerance, out)
   name = from.name() else panic("only a folder has no name, and it isn't a picture")
-  to: Path = "{done}/{name}"
+  to = path_in(done, name)
   {
     if is_same_place(from, to) { return summary }
     move_unchanged(from, to, seen)
@@ -243,6 +265,8 @@ fn store_and_move(
   if not is_moved { fail BadMove.not_moved(io.error(from, :changed)) }
   "{summary}, moved"
 }
+
+fn path_in(folder: Path, name: system.FileName) -> Path { "{folder}/{name}" }
 
 // Whether two paths spell one name in one folder. A link, soft or hard, is another place.
 fn is_same_place(first: Path, second: Path) -> Bool {
@@ -404,6 +428,13 @@ fn Progress.exit_code(self) -> u8 { @code }
 // A file that's already there may be the only copy of another page, so it's never replaced. It
 // counts as saved if it has these very bytes, so that a run that was interrupted can be repeated.
 fn save_once(path: Path, contents: [u8]) {
+  claim if succeeds {
+    io.save_new(path, contents) returned _
+      or any io.read(found_at, _) returned found { found_at == path and found == contents }
+        and io.sync(path) returned _
+        and io.sync_parent(path) returned _
+  }
+
   io.save_new(path, contents) catch e {
     if e.reason is not :exists or io.read(path) != contents { fail e }
     io.sync(path)
