@@ -11,7 +11,7 @@ mkdir no-blanks
 [ $# -gt 0 ] || set -- '1 1' '65535 1' '9 65535' '65535 130' '130 65535'
 for size in "$@"; do
   set -- $size
-  rm -rf blanks stored back
+  rm -rf blanks stored back moved
   mkdir blanks
 
   # Each row ends with a white byte, so that its unused bits are 0, as they'll be when it's rebuilt.
@@ -24,4 +24,8 @@ for size in "$@"; do
     "$PROGRAM" decode -b $folder -o back/$folder stored/$folder/page.marks
     cmp page.pbm back/$folder/page.pbm
   done
+
+  "$PROGRAM" encode -b blanks -o stored/blanks --done moved page.pbm
+  test ! -e page.pbm
+  cmp moved/page.pbm back/blanks/page.pbm
 done
