@@ -340,6 +340,20 @@ test "a blank that can't be used stops the run before any page" with scenarios {
   })
 }
 
+test "a blank that ends in .PBM stops encode and identify" with scenarios {
+  with_office(() => {
+    write_file("blanks/new.PBM", letter)
+    write_file("blanks/new.boxes", "")
+    expect run_command("{each("encode -o .", "identify")} -b blanks a/letter.pbm")
+      == CommandResult {
+        exit_code: 2,
+        stderr: "dropout: the blank new.PBM: its name has to end in .pbm, with no capitals\n",
+      }
+
+    expect read_file_bytes("letter.marks") is none
+  })
+}
+
 test "pages that are under way together are reported in order, and each name is saved once"
     with scenarios {
   with_office(() => {
