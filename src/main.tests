@@ -354,6 +354,31 @@ test "a blank that ends in .PBM stops encode and identify" with scenarios {
   })
 }
 
+test "however a blank's name is spelled, it's used or it stops the run, but never stops decode"
+    with scenarios {
+  with_office(() => {
+    write_file("form.pbm", picture(is_frame))
+    expect run_command("encode -b blanks -o stored form.pbm").exit_code == 0
+
+    stem = each("new", "NEW", "a.PBM", "a.pbm", "")
+    ending = ".{each("p", "P")}{each("b", "B")}{each("m", "M")}"
+    write_file("blanks/{stem}{ending}", picture(is_claim))
+    write_file("blanks/{stem}.boxes", "")
+    write_file("claim.pbm", picture(is_claim))
+    result = run_command("{each("encode -o .", "identify")} -b blanks claim.pbm form.pbm")
+    if ending == ".pbm" {
+      expect result.exit_code == 0 and not result.stdout.contains("whole")
+      expect not result.stdout.contains("no blank")
+    } else {
+      expect result.exit_code == 2 and result.stdout == ""
+      expect result.stderr.contains("{stem}{ending}") and read_file_bytes("form.marks") is none
+    }
+
+    expect run_command("decode -b blanks -o back stored/form.marks")
+      == CommandResult { stdout: "stored/form.marks: rebuilt\n" }
+  })
+}
+
 test "pages that are under way together are reported in order, and each name is saved once"
     with scenarios {
   with_office(() => {
