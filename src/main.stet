@@ -159,8 +159,15 @@ fn load_blanks(folder: Path) -> List<Blank> {
   cores.map(blank_names(folder), name => load_blank(folder, name))
 }
 
-// A missing list of boxes is an error, since taking it for an empty one would lose answers.
+// A missing list of boxes is an error, since taking it for an empty one would lose answers. So is
+// a blank that would be skipped, since its pages could be stored over another edition.
 fn load_forms(folder: Path, tolerance: Tolerance) -> List<Form> {
+  for file_name in io.list_names(folder) {
+    if file_name.lower_ascii().ends_with(".pbm") and not file_name.ends_with(".pbm") {
+      fail BadBlank { file_name, problem: "its name has to end in .pbm, with no capitals" }
+    }
+  }
+
   cores.map(blank_names(folder), name => {
     loaded = load_blank(folder, name)
     list = io.read_text("{folder}/{name}.boxes")
