@@ -620,6 +620,86 @@ test "a scan that's written over during the run is never cleared away unstored" 
   })
 }
 
+// Gives a file other bytes but the same time, as a disk that keeps whole seconds may.
+fn rescan(path: Path, scan: Str, is_in_place: Bool = false) {
+  main_host().run_function(() => {
+    time = (io.stat(path) else return).modified
+    if is_in_place { io.open_to_write(path).write_at(0, scan) } else { io.save(path, scan) }
+    file_details.set_times(path, time, time)
+  })
+}
+
+// Clears the tray of one letter, and has `meddle` run just after the letter gets to DIR. Returns
+// the letter's name too.
+fn clear_and_meddle(meddle: fn(Str)) -> (Text, CommandResult) {
+  for operation in 1..1000 {
+    name = "{operation}.pbm"
+    write_file("in/{name}", letter)
+    (result, is_met) = sim.pause_at_file_operation(
+      operation,
+      1m,
+      () => run_command("{clear_tray} in/{name}"),
+      _ => {
+        is_there = read_file_bytes("done/{name}") is not none
+        if is_there { meddle(name) }
+        is_there
+      },
+    )
+
+    if is_met == true { return (name, result) }
+  }
+
+  panic("the letter was never moved")
+}
+
+test "a scan that gets to DIR with the stored one's size and time is put back" with scenarios {
+  with_office(() => {
+    (name, result) = clear_and_meddle(moved => rescan("done/{moved}", other_letter))
+    expect result == CommandResult {
+      exit_code: 1,
+      stderr: "dropout: in/{name}: stored but not moved: \"in/{name}\": it has changed since it was read\n",
+    }
+
+    expect read_file_bytes("in/{name}") == other_letter.bytes
+    expect read_file_bytes("done/{name}") is none
+  })
+}
+
+test "a scan that can't be put back is said to be not stored, and where it is" with scenarios {
+  with_office(() => {
+    (name, result) = clear_and_meddle(moved => {
+      write_file("done/{moved}", "P4\n8 3\nnew")
+      write_file("in/{moved}", "P4\n8 4\nnext")
+    })
+
+    expect result == CommandResult {
+      exit_code: 1,
+      stderr: "dropout: in/{name}: not stored, and now at \"done/{name}\": it couldn't be put back: \"in/{name}\": it already exists\n",
+    }
+
+    expect read_file_bytes("done/{name}") == "P4\n8 3\nnew".bytes
+    expect read_file_bytes("in/{name}") == "P4\n8 4\nnext".bytes
+  })
+}
+
+// The built program's limits refuse a rename to a file that an argument names, just as another disk
+// would. The simulated machine has no such limits.
+test "a scan that can't be renamed back is copied back, and no disk is blamed" with scenarios {
+  with_office(() => {
+    (name, result) = clear_and_meddle(moved => {
+      write_file("done/{moved}", "P4\n8 3\nnew")
+      main_host().edit_disk(disk => disk.mount("in"))
+    })
+
+    expect result == CommandResult {
+      exit_code: 1,
+      stderr: "dropout: in/{name}: not stored, and now at \"done/{name}\": a copy has been put back\n",
+    }
+
+    expect ["in", "done"].all(folder => read_file_bytes("{folder}/{name}") == "P4\n8 3\nnew".bytes)
+  })
+}
+
 // The last two have one name, so only one of them can be stored.
 const tray: List<(Text, Text, Text)> = [
   ("a", "memo", "P4\n8 2\nme"),
