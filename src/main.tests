@@ -700,6 +700,42 @@ test "a scan that can't be renamed back is copied back, and no disk is blamed" w
   })
 }
 
+test "whenever a scan changes and whatever fails, one in DIR is only called stored if it is"
+    with scenarios {
+  set_time_limit(120s)
+  with_office(() => {
+    (folder, is_in_place) = (each("in", "done"), each(false, true))
+    scan = each(other_letter, "P4\n9 2\nho")
+    calls_before_failure = each(1000, 0, 1, 2, 3, 5, 8, 13, 21)
+    for operation in 1..1000 {
+      (from, to) = ("{folder}/{operation}.pbm", "done/{operation}.pbm")
+      page = "stored/{operation}.marks"
+      write_file(from, letter)
+      (result, scanner) = sim.pause_at_file_operation(
+        operation,
+        1m,
+        () => run_command("{clear_tray} {from}"),
+        _ => {
+          // No program can know what happens to a file after its last look.
+          if folder == "done" and read_file_bytes(page) is not none { return }
+          rescan("./{folder}/{operation}.pbm", scan, is_in_place)
+          main_host().edit_disk(disk => { disk.failing_calls = [calls_before_failure] })
+        },
+      )
+
+      main_host().edit_disk(disk => { disk.failing_calls = [] })
+      if scanner is none { break }
+      in_dir = read_file_bytes(to) else continue
+      if is_stored(page, in_dir) { continue }
+      expect result.exit_code != 0 and result.stdout == ""
+      expect not result.stderr.contains("{from}: stored")
+      if from != to {
+        expect result.stderr.contains("not stored, and now at \"{to}\"")
+      }
+    }
+  })
+}
+
 // The last two have one name, so only one of them can be stored.
 const tray: List<(Text, Text, Text)> = [
   ("a", "memo", "P4\n8 2\nme"),
