@@ -2,6 +2,7 @@
 import cli
 import cores
 import file_changes
+import file_details
 import io
 import system
 import tasks
@@ -90,9 +91,11 @@ fn main() -> u8 {
     io.Folder.open_to_edit,
     file_changes.save_many,
     file_changes.SaveBatch.stage,
+    file_details.copy_new,
   ]
   claim before file_changes.SaveBatch.stage(_, _, _, options, _) { options.overwrite is :nothing }
   claim never uses io.rename_new except [store_and_move]
+  claim never uses file_details.copy_new except [store_and_move]
 
   command = cli.read<Command>("dropout") catch e { return cli.report(e) }
   run(command) catch e { complain(could_not_start, "{e}") }
@@ -181,7 +184,7 @@ fn load_forms(folder: Path, tolerance: Tolerance) -> List<Form> {
 
 fn encode_all(scans: [cli.File], forms: [Form], tolerance: Tolerance, out: Path) -> u8 {
   io.make_folders(out)
-  convert_all(scans, scan => store(scan, forms, tolerance, out))
+  convert_all(scans, scan => store(scan, forms, tolerance, out).summary)
 }
 
 fn encode_and_move_all(
@@ -209,10 +212,19 @@ fn place_of(path: Path) -> Text {
   path.display()
 }
 
-// Returns what the report says of the scan.
-fn store(scan: cli.File, forms: [Form], tolerance: Tolerance, out: Path) -> Text {
+// The picture that was stored, and what the report says of it.
+type Receipt { picture: Bitmap, summary: Text }
+
+fn store(scan: cli.File, forms: [Form], tolerance: Tolerance, out: Path) -> Receipt {
   // What's saved is the page that was made of this very scan.
-  claim if succeeds { save_once returned _ }
+  claim if succeeds {
+    any save_once(_, contents) returned _ {
+      any codec.encode(encoded, _, _) returned page {
+        encoded == result.picture and contents == stored.format(page)
+      }
+    }
+  }
+
   claim before save_once(_, contents) {
     any read_picture(path) returned picture {
       path == scan.path() and any codec.encode(encoded, _, _) returned page {
@@ -221,21 +233,26 @@ fn store(scan: cli.File, forms: [Form], tolerance: Tolerance, out: Path) -> Text
     }
   }
 
-  page = codec.encode(read_picture(scan.path()), forms, tolerance)
+  picture = read_picture(scan.path())
+  page = codec.encode(picture, forms, tolerance)
   file = stored.format(page)
   save_once("{out}/{stem(scan.text())}.marks", file)
   how = if codec.identity(page) is some(form) { "over {form}" } else { "whole" }
-  "stored {how}, {file.size} bytes"
+  Receipt { picture, summary: "stored {how}, {file.size} bytes" }
 }
 
-// What went wrong with a scan after its page was stored.
-type BadMove = not_moved(io.Error) | unsettled(io.Error)
+// What went wrong with a scan after a page was stored under its name.
+type BadMove =
+  | not_moved(io.Error)
+  | unsettled(io.Error)
+  | not_stored(place: Text, why: Text)  // it isn't known to be the scan that was read
 
 BadMove is Shown {
   fn text(self) -> Text {
     match self {
       :not_moved(cause) => "stored but not moved: {cause}"
       :unsettled(cause) => "stored, but its move needs checking: {cause}"
+      :not_stored(place, why) => "not stored, and now at \"{place}\": {why}"
     }
   }
 }
@@ -256,11 +273,30 @@ fn store_and_move(
         or source == path_in(done, name) and target == scan.path())
   }
 
+  claim before file_details.copy_new(source, target, _) {
+    scan.path().name() is some(name) and source == path_in(done, name) and target == scan.path()
+  }
+
+  // Once it's been moved, it only counts as done if it's read back from `done`, and is the picture
+  // that was stored.
+  claim if succeeds {
+    any store(_, _, _, _) returned receipt {
+      after io.rename_new(_, target, _) returned _ { read_picture(target) returned receipt.picture }
+    }
+  }
+
   from = scan.path()
   seen = io.stat_no_follow(from) else fail io.error(from, :missing)
-  summary = store(scan, forms, tolerance, out)
+  Receipt { picture, summary } = store(scan, forms, tolerance, out)
   name = from.name() else panic("only a folder has no name, and it isn't a picture")
   to = path_in(done, name)
+  if seen.kind == :file {
+    check_picture(from, picture) catch e {
+      may_be_there = is_same_place(from, to) catch _ { true }
+      fail if may_be_there { BadMove.not_stored(from.display(), "{e}") } else { :not_moved(e) }
+    }
+  }
+
   {
     if is_same_place(from, to) { return summary }
     move_unchanged(from, to, seen)
@@ -268,9 +304,26 @@ fn store_and_move(
     fail BadMove.not_moved(e)
   }
 
-  is_moved = settle_move(from, to, seen) catch e { fail BadMove.unsettled(e) }
-  if not is_moved { fail BadMove.not_moved(io.error(from, :changed)) }
+  // It can still have been replaced in the instant after the last look.
+  check_picture(to, picture) catch e {
+    if e.reason is :missing { fail BadMove.unsettled(e) }
+    put_back(to, from)
+    fail BadMove.not_moved(io.error(from, e.reason))
+  }
+
+  sync_move(from, to) catch e { fail BadMove.unsettled(e) }
   "{summary}, moved"
+}
+
+// Fails unless a file has this picture. Its size, time and inode can all be those of another file.
+fn check_picture(path: Path, picture: Bitmap) {
+  claim if succeeds { read_picture(path) returned picture }
+
+  // A pipe might never end.
+  now = io.stat_no_follow(path) else fail io.error(path, :missing)
+  if now.kind != :file { fail io.error(path, :changed) }
+  found = read_picture(path) catch pbm.Invalid(_) { fail io.error(path, :changed) }
+  if found != picture { fail io.error(path, :changed) }
 }
 
 fn path_in(folder: Path, name: system.FileName) -> Path { "{folder}/{name}" }
@@ -279,7 +332,8 @@ fn path_in(folder: Path, name: system.FileName) -> Path { "{folder}/{name}" }
 fn is_same_place(first: Path, second: Path) -> Bool {
   here = io.stat_no_follow(first) else return false
   there = io.stat_no_follow(second) else return false
-  here.is_same_file(there) and (here.kind == :link or io.real_path(first) == io.real_path(second))
+  if here.kind == :link or there.kind == :link { return here.is_same_file(there) }
+  io.real_path(first) == io.real_path(second)
 }
 
 // Moves a scan if it's still as it was `seen` before it was read. Otherwise a scanner has been at
@@ -298,19 +352,27 @@ fn move_unchanged(from: Path, to: Path, seen: io.Stat) {
   io.rename_new(from, to, durable: false)
 }
 
-// Makes a move durable. But if the scan changed in the instant after the last look, this puts it
-// back and returns false.
-fn settle_move(from: Path, to: Path, seen: io.Stat) -> Bool {
-  // The inode isn't compared, since a move changes it on some disks.
-  now = io.stat_no_follow(to) else fail io.error(to, :missing)
-  if (now.size, now.modified) != (seen.size, seen.modified) {
-    io.rename_new(to, from)
-    return false
+// Undoes the move of a scan that isn't the stored one.
+fn put_back(moved: Path, home: Path) {
+  {
+    // This program's limits refuse to rename a file to one that an argument names, as if they were
+    // on different disks. It never removes a file, so the one that was moved has to stay.
+    io.rename_new(moved, home, durable: false) catch io.Error { reason: :cross_device, .. } {
+      file_details.copy_new(moved, home)
+      fail BadMove.not_stored(moved.display(), "a copy has been put back")
+    }
+  } catch io.Error(e) {
+    fail BadMove.not_stored(moved.display(), "it couldn't be put back: {e}")
   }
 
+  sync_move(moved, home) catch e {
+    fail BadMove.not_stored(home.display(), "a crash could leave it in the other folder: {e}")
+  }
+}
+
+fn sync_move(from: Path, to: Path) {
   io.sync_parent(to)
   io.sync_parent(from)
-  true
 }
 
 fn identify_all(scans: [cli.File], forms: [Form]) -> u8 {
