@@ -18,6 +18,20 @@ pub fn is_around(x: Int, y: Int, left: Int, top: Int, width: Int, height: Int) -
     and not is_in(x, y, left, top, width, height)
 }
 
+// Returns a picture that's been moved right and down on its sheet.
+pub fn moved(picture: Bitmap, right: Int, down: Int) -> Bitmap {
+  Bitmap.by_columns(picture.width, picture.height, (column, edit words) => {
+    picture.read(64 * column - right, -down, edit words)
+  })
+}
+
+// Returns a picture with a rectangle inked in.
+pub fn inked(picture: Bitmap, left: Int, top: Int, width: Int, height: Int) -> Bitmap {
+  Bitmap.by_pixels(picture.width, picture.height, (x, y) => {
+    picture.is_ink(x, y) or is_in(x, y, left, top, width, height)
+  })
+}
+
 // Two frames and a rule, which look the same both ways up on a sheet of 96 by 128.
 pub fn is_sheet(x: Int, y: Int) -> Bool {
   is_in(x, y, 10, 63, 76, 2) or [16, 86].any(top => is_around(x, y, 12, top, 72, 26))
