@@ -1,11 +1,14 @@
 // Evenly ruled forms, which look much the same a column or a row away.
+import random
 import ./answer_boxes { AnswerBox }
 import ./bitmap { Bitmap }
 import ./blank { Blank }
 import ./codec
 import ./kept_areas
-import ./pictures { inked, is_in, moved }
+import ./pictures { inked, is_around, is_in, moved }
 import ./recognition { Form }
+import ./samples/scanner { Scanner }
+import ./turning { Turn, turned }
 
 // Loads a form as the commands do.
 fn form_with(print: Bitmap, box: AnswerBox) -> Form {
@@ -35,4 +38,73 @@ test "a tally in one cell of a small grid comes back" {
 
   form = form_with(print, AnswerBox { left: 152, top: 82, width: 13, height: 68 })
   expect_exact(moved(inked(print, 152, 105, 2, 20), each(3, -5), 0), form)
+}
+
+// A sheet is just long enough for its thumbnails to be smaller than it is.
+const sheet_width = 420
+const sheet_height = 1100
+
+type Pattern = lines | frames | staggered_frames
+type Pitch = Int where 12 <= it <= 90
+
+// A pattern that repeats every `across` and `down` pixels, within margins or from edge to edge.
+data Ruling { pattern: Pattern, across: Pitch, down: Pitch, has_margins: Bool, has_heading: Bool }
+
+fn Ruling.margin(self) -> Int {
+  if @has_margins { 60 } else { 0 }
+}
+
+// One cell near the middle is an answer box.
+fn Ruling.box(self) -> AnswerBox {
+  gap = if @pattern is :lines { 0 } else { 6 }
+  AnswerBox {
+    left: @margin() + 150 / @across * @across + 2,
+    top: @margin() + 250 / @down * 2 * @down + 2,
+    width: @across - 2 - gap,
+    height: @down - 2 - gap,
+  }
+}
+
+fn Ruling.print(self) -> Bitmap {
+  (margin, box) = (@margin(), @box())
+  (width, height) = (sheet_width - 2 * margin, sheet_height - 2 * margin)
+  Bitmap.by_pixels(sheet_width, sheet_height, (x, y) => {
+    if @has_heading and is_in(x, y, 70, 40, 200, 12) { return x * x % 23 < 9 or y % 5 == 0 }
+    (left, top) = (x - margin, y - margin)
+    if not is_in(left, top, 0, 0, width / @across * @across + 2, height / @down * @down + 2) {
+      return false
+    }
+
+    stagger = if @pattern is :staggered_frames { top / @down % 2 * @across / 2 } else { 0 }
+    is_around((left + stagger) % @across, top % @down, 2, 2, box.width, box.height)
+  })
+}
+
+type Shift = Int where -sheet_height / 32 <= it <= sheet_height / 32
+
+fn scan_of(sheet: Bitmap, machine: Scanner) -> Bitmap {
+  var rng = random.new(0)
+  machine.scan(sheet.width, sheet.height, edit rng, (x, y) => sheet.is_ink(x, y))
+}
+
+type Tenths = Int where -15 <= it <= 15
+
+test "however evenly a form is ruled, its box comes back at any allowed shift" (
+  ruling: Ruling,
+  right: Shift,
+  down: Shift,
+  skew: Tenths?,
+  turn: Turn,
+) {
+  set_time_limit(120s)
+  (print, box) = (ruling.print(), ruling.box())
+  inside = inked(Bitmap.white(sheet_width, sheet_height), box.left, box.top, box.width, box.height)
+
+  // These strokes hug the rules, so they'd be noise anywhere but in the box.
+  sheet = inked(inked(print, box.left, box.top, 1, box.height), box.left, box.top, box.width, 1)
+  exact = Scanner { degrees: F64(skew else 0) / 10.0, shift_x: F64(right), shift_y: F64(down) }
+  scan = scan_of(sheet, Scanner { ..exact, roughness: if skew is none { 0.0 } else { 0.6 } })
+  form = form_with(print, box)
+  page = turned(codec.round_trip(turned(scan, turn), [form], 2, [form.blank]).page, turn.back())
+  expect page.xor(scan).both(scan_of(inside, exact)).ink() == 0
 }
