@@ -37,7 +37,7 @@ pub fn matches(scan: Bitmap, forms: [Form]) -> List<Match> {
     // The scan is turned and not the blanks, so that it's stored just as it would be upright.
     upright = turned(scan, turn.back())
     view = View(upright, turn)
-    fitting = with_other_sizes(view, view.at_true_size(forms), forms, prospects.resized)
+    fitting = all_in_turn(view, view.at_true_size(forms), forms, prospects.resized)
     if target is none { target = trusted_target(view, fitting, forms) }
     found.append(fitting)
   }
@@ -45,7 +45,7 @@ pub fn matches(scan: Bitmap, forms: [Form]) -> List<Match> {
   // Another turn may win, and the boxes of this one have to be in the right place even so.
   if found.size > 0 { ordinary = as_fed.at_true_size(forms) }
   found.append(
-    with_other_sizes(as_fed, ordinary, forms, Prospects(scan, :upright, forms, target).resized)
+    all_in_turn(as_fed, ordinary, forms, Prospects(scan, :upright, forms, target).resized)
   )
   found.sort_by(each => (each.differences, each.size != true_size, Int(each.turn)))
   settle_close_calls(scan, edit found, forms)
@@ -88,6 +88,21 @@ fn Prospects.new(scan: Bitmap, turn: Turn, forms: [Form], target: Target?) -> Pr
   }
 
   prospects
+}
+
+// Returns all the matches in one turn, given those at true size.
+fn all_in_turn(
+  view: View,
+  take at_true_size: List<Match>,
+  forms: [Form],
+  prospects: [Int],
+) -> List<Match> {
+  proved require every each in at_true_size { each.is_of(forms) }
+  claim every each in result { each.is_of(forms) }
+
+  var found = with_other_sizes(view, at_true_size, forms, prospects)
+  view.settle(edit found, proof_only(forms))
+  found
 }
 
 // Adds to the matches at true size. Each form is given once, at its best size.

@@ -64,8 +64,11 @@ fn encode_upright(scan: Bitmap, form: Form, take all: List<Match>, tolerance: To
   claim result.underlay?.edition == form.blank.edition and is_rebuilt(result, scan, form, tolerance)
   claim identity(result) == Identity { name: form.blank.name, turn: all[0].turn, size: all[0].size }
 
-  // If the strips have lost track of the paper, the boxes may not be where they put them.
-  is_lost = all[0].is_any_strip_astray or other_turns.may_be_wrong_way_up(form, all)
+  // If the strips have lost track of the paper, or may be whole columns or rows off, the boxes may
+  // not be where they put them.
+  is_lost = all[0].is_any_strip_astray
+    or all.any(each => not each.is_settled)
+    or other_turns.may_be_wrong_way_up(form, all)
   allowed = if is_lost { 0 } else { tolerance }
 
   for i in 0..all.size { add_shading(edit all[i], tolerance) }

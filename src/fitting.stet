@@ -1,6 +1,6 @@
 // Corrects a rough placement of a blank, one strip at a time.
 import ./bitmap { Bitmap, Coordinate }
-import ./placement { Offset, Strip, shift_by, strip_rows }
+import ./placement { Offset, Strip, shift_by, still, strip_rows }
 import ./tiles { Tally, Tile }
 
 // Returns strips that are near the rough ones, and put more of the print on the scan's ink. `cell`
@@ -45,7 +45,7 @@ pub fn plus(a: Strip, b: Strip) -> Strip {
   }
 }
 
-fn minus(a: Strip, b: Strip) -> Strip {
+pub fn minus(a: Strip, b: Strip) -> Strip {
   Strip {
     left: Offset { x: a.left.x - b.left.x, y: a.left.y - b.left.y },
     right: Offset { x: a.right.x - b.right.x, y: a.right.y - b.right.y },
@@ -98,8 +98,6 @@ fn Trial.beats(self, other: Trial, pixels_moved: Int) -> Bool {
 fn Trial.errors(self) -> Int { @printed - 2 * @landed }
 
 fn Trial.is_lost(self) -> Bool { 3 * @landed < 2 * @printed }
-
-const still = Offset { x: 0, y: 0 }
 
 // A step of one pixel for the whole strip, and then for each of its ends.
 const nudges: List<Strip> = [

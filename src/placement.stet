@@ -15,6 +15,8 @@ pub type Pixels = Int where -(1 << 30) <= it <= 1 << 30
 // What to add to a position on the scan to get the position on the blank.
 pub data Offset { x: Pixels, y: Pixels }
 
+pub const still = Offset { x: 0, y: 0 }
+
 // The offsets of a strip's first and last columns of words. The columns between get offsets
 // between, so a strip can be shifted, tilted and stretched.
 pub data Strip { left: Offset, right: Offset }
@@ -30,6 +32,13 @@ pub fn Strip.distance_from(self, other: Strip) -> Int {
 
 fn Offset.distance_from(self, other: Offset) -> Int {
   max((@x - other.x).abs(), (@y - other.y).abs())
+}
+
+// Returns the median of the offsets at the strips' middles.
+pub fn usual_offset(strips: [Strip]) -> Offset {
+  across = strips.map(strip => (strip.left.x + strip.right.x) >> 1).sorted()
+  down = strips.map(strip => (strip.left.y + strip.right.y) >> 1).sorted()
+  Offset { x: across.get(strips.size / 2) else 0, y: down.get(strips.size / 2) else 0 }
 }
 
 pub fn strips_for(height: Side) -> Int { height.ceil_div(strip_rows) }

@@ -1,10 +1,13 @@
 // Works out which blank a scan shows in one turn, and how it lies.
+part settling
+
 import ./answer_boxes { AnswerBox }
 import ./bitmap { Bitmap, Side }
 import ./blank { Blank }
 import ./fitting
 import ./nearness { Beside }
-import ./placement { Strip }
+import ./overlay { Area, Overlay }
+import ./placement { Offset, Strip, still }
 import ./probes { Probes }
 import ./resizing { PrintSize, resized, true_size }
 import ./shortlist { Guess, SizedGuess, Thumbnails }
@@ -36,8 +39,10 @@ pub fn Form.boxes_at(self, size: PrintSize) -> List<AnswerBox> {
   resizing.boxes(@boxes, @blank.print.width, @blank.print.height, size)
 }
 
-// A form laid on the scan, once its turn is undone. `is_any_strip_astray` is whether some strip has
-// too much print that isn't on the scan. If it has a `leeway`, noise may only be discarded there.
+// A form laid on the scan, once its turn is undone. Of the pixels that are `printed` on the scan,
+// `missing` have no ink near them. `is_any_strip_astray` is whether some strip has too many such,
+// and `is_settled` is whether the scan has been found to show which column and row is which. If it
+// has a `leeway`, noise may only be discarded there.
 pub data Match {
   form: Int,
   turn: Turn,
@@ -46,7 +51,10 @@ pub data Match {
   boxes: List<AnswerBox>,
   strips: List<Strip>,
   differences: Int,
+  printed: Int,
+  missing: Int,
   is_any_strip_astray: Bool,
+  is_settled: Bool = false,
   leeway: Bitmap? = none,
 }
 
@@ -200,6 +208,8 @@ fn View.lay(self, forms: [Form], guess: Guess, size: PrintSize) -> Match? {
     boxes: form.boxes_at(size),
     strips,
     differences: counts.differences,
+    printed: counts.printed,
+    missing: counts.printed - counts.found,
     is_any_strip_astray: counts.is_any_strip_astray,
   }
 }
@@ -215,6 +225,7 @@ fn rank(scan: Bitmap, edit found: List<Match>, forms: ProofOnly<List<Form>>) {
     counts = count(scan, found[i].blank, found[0].strips)
     if counts.differences < found[i].differences {
       (found[i].strips, found[i].differences) = (found[0].strips, counts.differences)
+      (found[i].printed, found[i].missing) = (counts.printed, counts.printed - counts.found)
       found[i].is_any_strip_astray = counts.is_any_strip_astray
     }
   }
@@ -226,11 +237,12 @@ fn rank(scan: Bitmap, edit found: List<Match>, forms: ProofOnly<List<Form>>) {
 // for exact pages doesn't stop them from being recognized.
 pub const slack = 2
 
-// How a blank lies on a scan, in pixels. `found` is the print that's near ink, and `landed` is the
-// print that's right on it. `around` is the paper just beyond the slack, of which `smudged` has ink
+// How a blank lies on a scan, in pixels. Of what's `printed` on it, `found` is near ink, and
+// `landed` is right on it. `around` is the paper just beyond the slack, of which `smudged` has ink
 // on it. `open` is the paper beyond that in the tiles that have print, of which `busy` is near ink.
 type Counts {
   differences: Int = 0,
+  printed: Int = 0,
   found: Int = 0,
   landed: Int = 0,
   around: Int = 0,
@@ -275,6 +287,7 @@ fn count(scan: Bitmap, blank: Bitmap, strips: [Strip]) -> Counts {
     )
   }
 
+  counts.printed = tallies.sum(strip => strip.printed.total())
   counts.found = tallies.sum(strip => strip.found.total())
   counts.is_any_strip_astray = tallies.any(strip => strip.is_astray())
   counts

@@ -96,6 +96,7 @@ test "a blank is counted against a scan as whole pictures would count it" (
   rim = grown(print, 3).xor(grown(print, 2))
   expect count(scan, blank, strips) == Counts {
     differences: scan.xor(print).ink(),
+    printed: print.ink(),
     found: bitmap.shared_ink(print.words, grown(scan, 2).words),
     landed: bitmap.shared_ink(print.words, scan.words),
     around: rim.ink(),

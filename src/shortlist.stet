@@ -62,6 +62,11 @@ pub fn Thumbnails.of_scan(scan: Bitmap, strips: [Strip]) -> Thumbnails {
   })
 }
 
+// Returns just the largest thumbnail that a scan of this size would have.
+pub fn thumbnail(width: Side, height: Side, fill: fn(Int, edit [u64])) -> Bitmap {
+  shrink(width, height, max(start_level(width, height) - refinements, 0), fill)
+}
+
 // Makes the levels for a search that starts anywhere from `lowest` to `highest`.
 fn build(
   width: Side,

@@ -8,6 +8,7 @@ import ./marks { Tolerance }
 import ../placement { Strip }
 import ./recognition { Form, Match, Resized }
 import ./resizing { resized, resized_box }
+import ./settling
 import ../shading
 import ../stored { Stored, Underlay }
 import ../turning as turns { Turn }
@@ -24,6 +25,7 @@ pub fn encode(fed: Bitmap, forms: [Form], proposed: [Resized], tolerance: Tolera
   scan = turned(fed, -Int(best.turn))
   (width, height) = (scan.width, scan.height)
   is_lost = recognition.is_any_strip_astray(scan, best.print)
+    or not matches.all(each => is_settled(fed, each, matches, forms))
     or may_be_wrong_way_up(fed, matches, forms[best.form])
   allowed = if is_lost { 0 } else { tolerance }
   found = marks.find(scan, best.print, discardable(scan, matches, forms, allowed), allowed)
@@ -37,6 +39,14 @@ pub fn encode(fed: Bitmap, forms: [Form], proposed: [Resized], tolerance: Tolera
   }
 
   Stored { width, height, underlay, coded_marks: mark_coding.encode(found, best.print) }
+}
+
+// A match that has the very strips of the best one in its turn goes by that one.
+fn is_settled(fed: Bitmap, laid: Match, matches: [Match], forms: [Form]) -> Bool {
+  leader = matches.first_where(each => each.turn == laid.turn) else laid
+  judged = if leader.strips == laid.strips { leader } else { laid }
+  blank = resized(forms[judged.form].print, judged.size)
+  settling.is_settled(turned(fed, -Int(laid.turn)), blank, judged.strips)
 }
 
 // Whether the strips of some other turn seem to have lost track of the paper.

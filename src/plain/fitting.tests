@@ -40,7 +40,7 @@ pub fn plus(a: Strip, b: Strip) -> Strip {
   }
 }
 
-fn minus(a: Strip, b: Strip) -> Strip {
+pub fn minus(a: Strip, b: Strip) -> Strip {
   Strip {
     left: Offset { x: a.left.x - b.left.x, y: a.left.y - b.left.y },
     right: Offset { x: a.right.x - b.right.x, y: a.right.y - b.right.y },

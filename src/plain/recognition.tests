@@ -196,6 +196,6 @@ pub fn is_any_strip_astray(scan: Bitmap, print: Bitmap) -> Bool {
   false
 }
 
-fn ink_in(picture: Bitmap, strip: Int) -> Int {
+pub fn ink_in(picture: Bitmap, strip: Int) -> Int {
   picture.masked(i => if i % picture.height / 32 == strip { u64.max_value() } else { 0 }).ink()
 }

@@ -36,6 +36,12 @@ pub fn Thumbnails.new(picture: Bitmap) -> Thumbnails {
 
 fn Thumbnails.at(self, level: Int) -> read Level { @levels[level - @first_level] }
 
+// Returns the largest thumbnail that a search uses, and how many pixels wide its cells are.
+pub fn thumbnail(picture: Bitmap) -> (Bitmap, Int) {
+  last = max(start_level(picture.width, picture.height) - refinements, 0)
+  (Thumbnails(picture).at(last).picture, 1 << last)
+}
+
 // A pixel of the result is ink if any of its four were, so thin lines survive.
 fn halve(picture: Bitmap) -> Bitmap {
   Bitmap.by_columns((picture.width + 1) / 2, (picture.height + 1) / 2, (column, edit words) => {

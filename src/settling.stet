@@ -1,0 +1,105 @@
+// Checks that a scan shows which column and row of a form is which.
+//
+// An evenly ruled form fits whole columns or rows away too, but for its ends. Those may be off the
+// scan, or written over, or too little of the print to go by.
+part of recognition
+
+// A thumbnail can tell two offsets apart if they differ by this many cells.
+const far = 4
+
+// The best match comes first. Another that has its very strips is as settled as it is.
+pub fn View.settle(self, edit found: List<Match>, forms: ProofOnly<List<Form>>) {
+  proved require every each in found { each.is_of(forms) }
+  claim every each in found { each.is_of(forms) }
+
+  for i in 0..found.size {
+    found[i].is_settled = if i > 0 and found[i].strips == found[0].strips {
+      found[0].is_settled
+    } else {
+      not (@fits_far_off(found[i]) or @fits_better_nearby(found[i]) or @has_idle_leap(found[i]))
+    }
+  }
+}
+
+// Whether some other allowed offset leaves at most a five-hundredth more of the print missing.
+fn View.fits_far_off(self, laid: Match) -> Bool {
+  (width, height) = (@scan.width, @scan.height)
+  ink = shortlist.thumbnail(width, height, (column, edit words) => {
+    words.copy_from(@scan.column(column))
+  })
+
+  print = shortlist.thumbnail(width, height, (column, edit words) => {
+    placement.place_column(laid.blank, laid.strips, width, column, edit words)
+  })
+
+  // The overlay's offsets are on top of the strips'.
+  (shift, cell) = (placement.usual_offset(laid.strips), @thumbnails.cell())
+  (spare_x, spare_y) = ((laid.blank.width - width) / 2, (laid.blank.height - height) / 2)
+  reach = max(width, height) / 32 + 2 * cell
+  allowed = Area {
+    middle: Offset { x: (spare_x - shift.x) / cell, y: (spare_y - shift.y) / cell },
+
+    // All of the print could be shifted off a very narrow scan, and none would be missing.
+    across: min((reach + spare_x.abs()) / cell, print.width / 4),
+    down: min((reach + spare_y.abs()) / cell, print.height / 4),
+  }
+
+  overlay = Overlay(print, ink, 1).within_scan()
+  overlay.fits_elsewhere(allowed, far, overlay.missing(still) + overlay.ink / 500)
+}
+
+// Rules can be too close together for a thumbnail to tell apart. This is whether so near an offset
+// leaves less of the print missing, by a two-thousandth of it.
+fn View.fits_better_nearby(self, laid: Match) -> Bool {
+  most = laid.missing - laid.printed / 2000 - 1
+  if most < 0 { return false }
+
+  print = placement.place(laid.blank, laid.strips, @scan.width, @scan.height)
+  reach = far * @thumbnails.cell()
+  near = Area { middle: still, across: reach, down: reach }
+  Overlay(print, @scan, slack).within_scan().fits_elsewhere(near, 2 * slack, most)
+}
+
+// The strips can also leap from one such rule to the next, as if the paper had slipped. This is
+// whether the run of strips on one side of a leap fits about as well without it.
+fn View.has_idle_leap(self, laid: Match) -> Bool {
+  strips = laid.strips
+  leaps = List
+    .filled_by(strips.size, i => i)
+    .filter(i => i > 0 and strips[i].distance_from(strips[i - 1]) > 2 * slack)
+  if leaps.is_empty() { return false }
+
+  ends = [0] + leaps + [strips.size]
+  near = nearness.near_ink(@scan, slack)
+  for k, i in leaps {
+    down = fitting.minus(strips[i], strips[i - 1])
+    up = fitting.minus(strips[i - 1], strips[i])
+    for (first, end, change) in [(ends[k], i, down), (i, ends[k + 2], up)] {
+      var printed = 0, lost = 0
+      for at in first..end {
+        (own, own_missing) = strip_print(laid.blank, strips[at], at, near)
+        (_, missing) = strip_print(laid.blank, fitting.plus(strips[at], change), at, near)
+        (printed, lost) = (printed + own, lost + missing - own_missing)
+      }
+
+      if 50 * lost < printed { return true }
+    }
+  }
+
+  false
+}
+
+// Returns how much print a strip lays down in this place, and how much of it isn't on `near`.
+fn strip_print(blank: Bitmap, strip: Strip, place: Int, near: Bitmap) -> (Int, Int) {
+  top = place * tile_rows
+  var printed = Tally.new(), found = Tally.new()
+  for column in 0..near.columns() {
+    (x, y) = strip.source(column, top, near.columns())
+    on_scan = tiles.rectangle(bitmap.column_mask(near.width, column), 0, near.height - top)
+    print = tiles.both(tiles.at(blank, x, y), on_scan)
+    printed.add(print)
+    found.add_shared(print, tiles.at(near, 64 * column, top))
+  }
+
+  (printed.total(), printed.total() - found.total())
+}
