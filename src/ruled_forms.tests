@@ -3,10 +3,14 @@ import random
 import ./answer_boxes { AnswerBox }
 import ./bitmap { Bitmap }
 import ./blank { Blank }
+import ./choosing { Identity, identify }
 import ./codec
 import ./kept_areas
+import ./pbm
 import ./pictures { inked, is_around, is_in, moved }
 import ./recognition { Form }
+import ./samples/canvas
+import ./samples/office { Edition }
 import ./samples/scanner { Scanner }
 import ./turning { Turn, turned }
 
@@ -38,6 +42,37 @@ test "a tally in one cell of a small grid comes back" {
 
   form = form_with(print, AnswerBox { left: 152, top: 82, width: 13, height: 68 })
   expect_exact(moved(inked(print, 152, 105, 2, 20), each(3, -5), 0), form)
+}
+
+// Returns an A4 blank at 300 dpi, under the heading of a sample form.
+fn under_heading(is_ink: fn(Int, Int) -> Bool) -> Bitmap {
+  sample = Edition { number: 1, year: 2026 }.draw(canvas.a4(3)).sheet
+  Bitmap.by_pixels(2480, 3508, (x, y) => if y < 260 { sample.is_ink(x, y) } else { is_ink(x, y) })
+}
+
+test "an A4 table is recognized, when the scan is a few pixels up or down" {
+  print = under_heading((x, y) => {
+    is_in(x, y, 240, 400, 2003, 2778) and ((x - 240) % 500 < 3 or (y - 400) % 75 < 3)
+  })
+
+  form = form_with(print, AnswerBox { left: 743, top: 403, width: 497, height: 2772 })
+  for down in -12..=12 {
+    expect identify(moved(print, 0, down), [form]) == Identity { name: "ruled", turn: :upright }
+  }
+}
+
+const small_heading: [u8] = embed "cases/heading.pbm"
+
+test "a small table is recognized upright, as it is when it's turned" {
+  heading = pbm.parse(small_heading)
+  print = Bitmap.by_pixels(320, 448, (x, y) => {
+    heading.is_ink(x, y)
+      or is_in(x, y, 30, 60, 258, 347) and ((x - 30) % 64 < 2 or (y - 60) % 23 < 2)
+  })
+
+  form = form_with(print, AnswerBox { left: 32, top: 62, width: 62, height: 343 })
+  (down, turn) = (each(0, 7, 11), each(Turn.upright, :half))
+  expect identify(turned(moved(print, 0, down), turn), [form]) == Identity { name: "ruled", turn }
 }
 
 // A sheet is just long enough for its thumbnails to be smaller than it is.
