@@ -143,3 +143,17 @@ test "however evenly a form is ruled, its box comes back at any allowed shift" (
   page = turned(codec.round_trip(turned(scan, turn), [form], 2, [form.blank]).page, turn.back())
   expect page.xor(scan).both(scan_of(inside, exact)).ink() == 0
 }
+
+test "a clean ruled form with margins is found just where it lies, at any allowed shift" (
+  ruling: Ruling,
+  right: Shift,
+  down: Shift,
+  turn: Turn,
+) {
+  set_time_limit(120s)
+  framed = Ruling { ..ruling, has_margins: true }
+  scan = turned(moved(framed.print(), right, down), turn)
+  found = choosing.matches(scan, [form_with(framed.print(), framed.box())])
+  expect found.first()?.differences == 0
+  expect found[0].is_settled
+}
