@@ -28,8 +28,8 @@ pub fn matches(scan: Bitmap, forms: [Form]) -> List<Match> {
   claim every each in result { each.is_of(forms) }
 
   as_fed = View(scan, :upright)
-  var ordinary = as_fed.at_true_size(forms, is_ordinary: true), found = List<Match>()
-  var target = trusted_target(as_fed, ordinary, forms)
+  ordinary = as_fed.at_true_size(forms)
+  var target = trusted_target(as_fed, ordinary, forms), found = List<Match>()
   for turn in Turn.all[1..] {
     prospects = Prospects(scan, turn, forms, target)
     if not prospects.has_true_size and prospects.resized.is_empty() { continue }
@@ -42,8 +42,6 @@ pub fn matches(scan: Bitmap, forms: [Form]) -> List<Match> {
     found.append(fitting)
   }
 
-  // Another turn may win, and the boxes of this one have to be in the right place even so.
-  if found.size > 0 { ordinary = as_fed.at_true_size(forms) }
   found.append(
     all_in_turn(as_fed, ordinary, forms, Prospects(scan, :upright, forms, target).resized)
   )

@@ -64,6 +64,22 @@ inline fn Overlay.missing_up_to(self, at: Offset, most: Int) -> Int {
 // The offsets that are up to `across` and `down` from the middle one.
 pub data Area { middle: Offset, across: Int, down: Int }
 
+// Returns the offset at which least is missing, as long as that's at most `most`. A tie goes to the
+// middle, and then to the first in reading order.
+pub simd fn Overlay.best_in(self, area: Area, most: Int) -> Offset? {
+  var least = min(@missing_up_to(area.middle, most), most + 1)
+  var best: Offset? = if least <= most { area.middle } else { none }
+  for y in area.middle.y - area.down..=area.middle.y + area.down {
+    for x in area.middle.x - area.across..=area.middle.x + area.across {
+      if least <= 0 { return best }
+      missing = @missing_up_to(Offset { x, y }, least - 1)
+      if missing < least { (best, least) = (Offset { x, y }, missing) }
+    }
+  }
+
+  best
+}
+
 // Whether at most `most` is missing at some offset that's at least `apart` from (0, 0), across or
 // down.
 pub simd fn Overlay.fits_elsewhere(self, area: Area, apart: Int, most: Int) -> Bool {

@@ -101,9 +101,8 @@ pub fn View.new(scan: read Bitmap, turn: Turn) -> View {
   View { scan, turn, fall, thumbnails }
 }
 
-// Returns the forms that fit well enough, with the best one first. `is_ordinary` looks for them
-// just as the first version did.
-pub fn View.at_true_size(self, forms: [Form], is_ordinary: Bool = false) -> List<Match> {
+// Returns the forms that fit well enough, with the best one first.
+pub fn View.at_true_size(self, forms: [Form]) -> List<Match> {
   claim every each in result { each.is_of(forms) }
 
   candidates = shortlist.make(@thumbnails, forms.map(form => form.thumbnails))
@@ -111,8 +110,8 @@ pub fn View.at_true_size(self, forms: [Form], is_ordinary: Bool = false) -> List
   for guess in candidates.guesses {
     // A miss takes longer than a whole ordinary page, and most turns are wrong.
     blank = forms[guess.blank].thumbnails
-    if not is_ordinary and misses > 0 and not guess.is_plausible(@thumbnails, blank) { break }
-    aligned = if is_ordinary { guess } else { guess.realigned(@thumbnails, blank, true_size) }
+    if misses > 0 and not guess.is_plausible(@thumbnails, blank) { break }
+    aligned = guess.realigned(@thumbnails, blank, true_size)
     if @lay(forms, aligned.times(candidates.cell), true_size) is some(laid) {
       found.push(laid)
     } else {

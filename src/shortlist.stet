@@ -4,8 +4,8 @@
 part size_search
 
 import ./bitmap { Bitmap, Side }
-import ./nearness
-import ./placement { Strip }
+import ./overlay { Area, Overlay }
+import ./placement { Offset, Strip }
 import ./resizing { PrintSize, Scale, one_percent }
 
 // A picture at some of its halvings, from the largest to the smallest.
@@ -165,6 +165,8 @@ pub data Guess { blank: Int, x: Int, y: Int, differences: Int }
 
 pub fn Guess.times(self, factor: Int) -> Guess { Guess { ..self, x: @x * factor, y: @y * factor } }
 
+pub fn Guess.offset(self) -> Offset { Offset { x: @x, y: @y } }
+
 // The best guess comes first, and no blank has two. A cell is `cell` pixels wide.
 pub data Shortlist { guesses: List<Guess>, cell: Int }
 
@@ -297,35 +299,26 @@ fn best_near(guess: Guess, scan: Level, blank: Level) -> Guess {
 
 // A ruled form that's off by a whole line can look best, if its lines happen to fall squarely on
 // the cells there. This moves a guess from the shortlist to wherever clearly less of its print is
-// away from ink.
+// away from ink, and little enough for the form to fit.
 pub fn Guess.realigned(self, scan: Thumbnails, blank: Thumbnails, size: PrintSize) -> Guess {
   level = scan.first_level
   (ink, print) = (scan.at(level), blank.at(level).stretched(size, size))
-  near = Level(nearness.near_ink(ink.picture, 1))
-  spare = max((blank.width - scan.width).abs(), (blank.height - scan.height).abs())
-  reach = (((shift_cells + 1) << start_level(scan.width, scan.height)) + spare / 2) >> level
-  (middle_x, middle_y) =
-    ((blank.width - scan.width) >> (level + 1), (blank.height - scan.height) >> (level + 1))
-  here = best_near(self, near, print)
-  var best = here
-  for is_across in [false, true] {
-    from = best
-    for out in -reach..=reach by 3 {
-      moved = if is_across {
-        Guess { ..from, x: middle_x + out }
-      } else {
-        Guess { ..from, y: middle_y + out }
-      }
+  overlay = Overlay(print.picture, ink.picture, 1)
+  near = Area { middle: @offset(), across: 1, down: 1 }
+  missing = overlay.missing(overlay.best_in(near, overlay.ink) else near.middle)
+  most = min(missing - overlay.ink / 400 - 1, overlay.ink / 10)
+  best = overlay.best_in(scan.searched_offsets(blank), most) else return self
+  best_near(Guess { ..self, x: best.x, y: best.y }, ink, print)
+}
 
-      tried = best_near(moved, near, print)
-      if tried.differences < best.differences { best = tried }
-    }
-  }
-
-  if 200 * (here.differences - best.differences) > print.ink {
-    best_near(best, ink, print)
-  } else {
-    self
+// Returns where a blank is looked for on this scan, in cells of the largest level.
+fn Thumbnails.searched_offsets(self, blank: Thumbnails) -> Area {
+  (spare_x, spare_y) = (blank.width - @width, blank.height - @height)
+  reach = (shift_cells + 1) << start_level(@width, @height)
+  Area {
+    middle: Offset { x: spare_x >> (@first_level + 1), y: spare_y >> (@first_level + 1) },
+    across: (reach + spare_x.abs() / 2) >> @first_level,
+    down: (reach + spare_y.abs() / 2) >> @first_level,
   }
 }
 

@@ -66,7 +66,7 @@ fn may_be_wrong_way_up(fed: Bitmap, matches: [Match], form: Form) -> Bool {
 
     if is_unusual and not rivals.any(each => each.form == best.form) {
       itself = turned(form.print, Int(best.turn) - Int(turn))
-      if recognition.matches_in(itself, turn, [form], false).size > 0 { return true }
+      if recognition.matches_in(itself, turn, [form]).size > 0 { return true }
     }
   }
 

@@ -63,10 +63,7 @@ pub data Resized { form: Int, turn: Turn, size: Int, strips: List<Strip> }
 
 // Returns the forms that fit well enough, with the best one first.
 pub fn matches(scan: Bitmap, forms: [Form], proposed: [Resized]) -> List<Match> {
-  var found =
-    Turn.all[1..].flat_map(turn => matches_in(turned(scan, -Int(turn)), turn, forms, false))
-  is_ordinary = found.is_empty() and proposed.all(each => each.turn is :upright)
-  found.append(matches_in(scan, :upright, forms, is_ordinary))
+  var found = Turn.all.flat_map(turn => matches_in(turned(scan, -Int(turn)), turn, forms))
   for each in proposed {
     upright = turned(scan, -Int(each.turn))
     laid = lay(upright, each.turn, forms, each.form, each.strips, each.size)
@@ -101,25 +98,16 @@ fn wins_close_call(scan: Bitmap, forms: [Form], rival: Match, best: Match) -> Bo
   scan.xor(b).both(apart).ink() + 16 <= scan.xor(a).both(apart).ink()
 }
 
-pub fn matches_in(scan: Bitmap, turn: Turn, forms: [Form], is_ordinary: Bool) -> List<Match> {
+pub fn matches_in(scan: Bitmap, turn: Turn, forms: [Form]) -> List<Match> {
   fall = skew.measure(scan)
   turned = skew.turn(fall, scan.width, scan.height)
   thumbnails = Thumbnails(skew.straighten(scan, fall))
   candidates = shortlist.make(thumbnails, forms.map(form => form.thumbnails))
   var found = List<Match>(), misses = 0
   for guess in candidates.guesses {
-    if misses > 0
-        and not is_ordinary
-        and not guess.is_plausible(thumbnails, forms[guess.blank].thumbnails) {
-      break
-    }
+    if misses > 0 and not guess.is_plausible(thumbnails, forms[guess.blank].thumbnails) { break }
 
-    aligned = if is_ordinary {
-      guess
-    } else {
-      guess.realigned(thumbnails, forms[guess.blank].thumbnails)
-    }
-
+    aligned = guess.realigned(thumbnails, forms[guess.blank].thumbnails)
     shift = placement.shift_by(aligned.x * candidates.cell, aligned.y * candidates.cell)
     form = forms[guess.blank]
     strips = fitting.fit(

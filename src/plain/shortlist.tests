@@ -137,30 +137,53 @@ fn best_near(scan: Level, blank: Level, index: Int, x: Int, y: Int) -> Guess {
   grid.min_by(tried => (tried.differences, tried.x.abs() + tried.y.abs())) else panic("it has 9")
 }
 
-// Tries every offset down, and then across, for the one that has the most print near ink. It's only
-// taken if that's a four-hundredth of the print more.
+// Tries every offset, for the one that has the most print near ink. It's only taken if that's a
+// four-hundredth of the print more, and nine tenths of it.
 pub fn Guess.realigned(self, scan: Thumbnails, blank: Thumbnails) -> Guess {
-  start = start_level(scan.width, scan.height)
-  last = max(start - refinements, 0)
+  last = max(start_level(scan.width, scan.height) - refinements, 0)
   (ink, print) = (scan.at(last), blank.at(last))
   near = Level { picture: grown(ink.picture, 1), ink: 0 }
-  (spare_x, spare_y) = (blank.width - scan.width, blank.height - scan.height)
-  reach = (((shift_cells + 1) << start) + max(spare_x.abs(), spare_y.abs()) / 2) >> last
-  here = best_near(near, print, @blank, @x, @y)
-  var best = here
-  for out in -reach..=reach by 3 {
-    tried = best_near(near, print, @blank, here.x, (spare_y >> (last + 1)) + out)
-    if tried.differences < best.differences { best = tried }
+  missing = (best_near(near, print, @blank, @x, @y).differences + print.ink) / 2
+  most = min(missing - print.ink / 400 - 1, print.ink / 10)
+  middle = ((blank.width - scan.width) >> (last + 1), (blank.height - scan.height) >> (last + 1))
+  best = least_missing(scan, blank, @blank, middle, most) else return self
+  best_near(ink, print, @blank, best.x, best.y)
+}
+
+// Returns the offset around the middle one at which the least print is away from ink, and how much
+// is, unless that's over `most`. A tie goes to the middle, and then to the first in reading order.
+fn least_missing(
+  scan: Thumbnails,
+  blank: Thumbnails,
+  index: Int,
+  middle: (Int, Int),
+  most: Int,
+) -> Guess? {
+  start = start_level(scan.width, scan.height)
+  last = max(start - refinements, 0)
+  (near, print) = (grown(scan.at(last).picture, 1), blank.at(last).picture)
+  across = (((shift_cells + 1) << start) + (blank.width - scan.width).abs() / 2) >> last
+  down = (((shift_cells + 1) << start) + (blank.height - scan.height).abs() / 2) >> last
+  var offsets: List<(Int, Int)> = [middle]
+  for y in -down..=down {
+    for x in -across..=across { offsets.push((middle.0 + x, middle.1 + y)) }
   }
 
-  y = best.y
-  for out in -reach..=reach by 3 {
-    tried = best_near(near, print, @blank, (spare_x >> (last + 1)) + out, y)
-    if tried.differences < best.differences { best = tried }
+  var best: Guess? = none, words = List.filled(print.height, u64(0))
+  for (x, y) in offsets {
+    limit = (best?.differences else most + 1) - 1
+    var missing = 0
+    for column in 0..print.columns() {
+      if missing > limit { break }
+      near.read(64 * column - x, -y, edit words)
+      printed = print.column(column)
+      missing += bitmap.shared_ink(printed, printed) - bitmap.shared_ink(printed, words)
+    }
+
+    if missing <= limit { best = Guess { blank: index, x, y, differences: missing } }
   }
 
-  gained = (here.differences - best.differences) / 2
-  if 400 * gained > print.ink { best_near(ink, print, @blank, best.x, best.y) } else { self }
+  best
 }
 
 // Counts the cells that differ at each offset within the radius of (x, y), a column of offsets at a
