@@ -9,6 +9,7 @@ import ./kept_areas
 import ./pbm
 import ./pictures { inked, is_around, is_in, moved }
 import ./recognition { Form }
+import ./resizing { resized }
 import ./samples/canvas
 import ./samples/office { Edition }
 import ./samples/scanner { Scanner }
@@ -58,6 +59,21 @@ test "an A4 table is recognized, when the scan is a few pixels up or down" {
   form = form_with(print, AnswerBox { left: 743, top: 403, width: 497, height: 2772 })
   for down in -12..=12 {
     expect identify(moved(print, 0, down), [form]) == Identity { name: "ruled", turn: :upright }
+  }
+}
+
+// Returns an A4 form that has just a heading and these long upright lines.
+fn columns_at(lefts: [Int]) -> Bitmap {
+  is_line = List.filled_by(2480, x => lefts.any(left => 0 <= x - left < 3))
+  under_heading((x, y) => 400 <= y < 3200 and is_line[x])
+}
+
+test "a form of six lines is recognized at 93%, when the scan is a few pixels across" {
+  print = columns_at([220, 500, 1400, 1700, 1950, 2260])
+  form = form_with(print, AnswerBox { left: 503, top: 403, width: 897, height: 2794 })
+  for right in [0, 5, -11] {
+    found = identify(moved(resized(print, 9300), right, 0), [form])
+    expect found.map(identity => "{identity}") == "ruled, printed at 93%"
   }
 }
 
