@@ -77,6 +77,22 @@ test "a form of six lines is recognized at 93%, when the scan is a few pixels ac
   }
 }
 
+type Percent = Int where 90 <= it <= 105
+type Left = Int where 200 <= it <= 2280
+
+test "a form of a few long lines is recognized at any size, wherever they fall on the cells" (
+  lefts: (Left, Left, Left, Left),
+  percent: Percent,
+) {
+  set_time_limit(120s)
+  print = columns_at([220, lefts.0, lefts.1, lefts.2, lefts.3, 2260])
+  (form, sheet) = (Form(Blank("ruled", print), []), resized(print, 100 * percent))
+  for right in 0..16 {
+    found = identify(moved(sheet, right, 0), [form])
+    expect found.map(identity => resizing.percent(identity.size)) == percent
+  }
+}
+
 const small_heading: [u8] = embed "cases/heading.pbm"
 
 test "a small table is recognized upright, as it is when it's turned" {
