@@ -152,6 +152,7 @@ pub fn Match.imitates(self, other: Match, forms: [Form]) -> Bool {
 }
 
 // Returns those of the wanted forms that fit well enough at another size, with the best one first.
+// One may be there at two sizes.
 pub fn View.at_other_sizes(self, forms: [Form], wanted: [Int]) -> List<Match> {
   claim every each in result { each.is_of(forms) }
 

@@ -79,18 +79,39 @@ test "a form of six lines is recognized at 93%, when the scan is a few pixels ac
 
 type Percent = Int where 90 <= it <= 105
 type Left = Int where 200 <= it <= 2280
+type Place = Int where 0 <= it < 4
+
+// Tries the form at every fourth place within a cell of the smallest thumbnail.
+fn expect_columns_found(lefts: [Int], percent: Percent, first: Place) {
+  print = columns_at([220, 2260] + lefts)
+  (form, sheet) = (Form(Blank("ruled", print), []), resized(print, 100 * percent))
+  for right in first..16 by 4 {
+    found = identify(moved(sheet, right, 0), [form])
+    expect found.map(identity => resizing.percent(identity.size)) == percent
+  }
+}
 
 test "a form of a few long lines is recognized at any size, wherever they fall on the cells" (
   lefts: (Left, Left, Left, Left),
   percent: Percent,
+  first: Place,
 ) {
   set_time_limit(120s)
-  print = columns_at([220, lefts.0, lefts.1, lefts.2, lefts.3, 2260])
-  (form, sheet) = (Form(Blank("ruled", print), []), resized(print, 100 * percent))
-  for right in 0..16 {
-    found = identify(moved(sheet, right, 0), [form])
-    expect found.map(identity => resizing.percent(identity.size)) == percent
-  }
+  expect_columns_found([lefts.0, lefts.1, lefts.2, lefts.3], percent, first)
+}
+
+const misleading_lines: List<(List<Int>, Percent)> = [
+  ([246, 254, 688, 2136], 91),
+  ([200, 500, 828, 1523], 96),
+  ([704, 2200], 98),
+  ([200, 206, 2243], 90),
+  ([2247], 99),
+]
+
+test "lines that look best at another size are still recognized at their own" {
+  set_time_limit(120s)
+  (lefts, percent) = each(misleading_lines)
+  expect_columns_found(lefts, percent, each(0..4))
 }
 
 const small_heading: [u8] = embed "cases/heading.pbm"

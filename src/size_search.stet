@@ -10,7 +10,8 @@ pub data SizedGuess { guess: Guess, size: PrintSize }
 const most_searches = 16
 const most_refined = 64
 
-// Returns plausible guesses for the wanted blanks. The best comes first, and no blank has two.
+// Returns plausible guesses for the wanted blanks. The best comes first, and only the last can be a
+// blank's second.
 pub fn make_resized(
   scan: Thumbnails,
   blanks: [Frozen<Thumbnails>],
@@ -18,7 +19,8 @@ pub fn make_resized(
 ) -> List<SizedGuess> {
   start = start_level(scan.width, scan.height)
   visible = wanted.filter(blank => not scan.swamps(blanks[blank]))
-  var guesses = first_sized_guesses(scan, blanks, visible, start), step = one_percent
+  first = first_sized_guesses(scan, blanks, visible, start)
+  var guesses = copy first, step = one_percent
   for level in reverse scan.first_level..start {
     step /= 2
     guesses = best_sized(guesses)
@@ -28,7 +30,52 @@ pub fn make_resized(
   }
 
   var seen = Set<Int>()
-  best_sized(guesses).filter(sized => seen.add(sized.guess.blank))
+  var found = best_sized(guesses).filter(sized => seen.add(sized.guess.blank))
+  if remeasured(scan, blanks, first, found) is some(second) { found.push(second) }
+  found
+}
+
+// How many of the first guesses are measured again.
+const most_remeasured = 8
+
+// A form of a few long lines can look best at the wrong size, if they happen to fall squarely on
+// the cells there. So the first guesses of the leading blank are also judged by how much of the
+// print is away from ink. Returns one that's clearly better at that than what was `found`, and
+// could fit.
+fn remeasured(
+  scan: Thumbnails,
+  blanks: [Frozen<Thumbnails>],
+  first: [SizedGuess],
+  found: [SizedGuess],
+) -> SizedGuess? {
+  rough = first.sorted_by(sized => sized.guess.differences)
+  index = try rough.first()?.guess.blank
+  (ink, print) = (scan.at(scan.first_level), blanks[index].at(scan.first_level))
+  var most = print.ink / 10
+  if found.first_where(sized => sized.guess.blank == index) is some(own) {
+    overlay = Overlay(print.stretched(own.size, own.size).picture, ink.picture, 1)
+    most = min(most, overlay.missing(own.guess.offset()) - print.ink / 400 - 1)
+  }
+
+  if most < 0 { return none }
+  cells = 1 << (start_level(scan.width, scan.height) - scan.first_level)
+  var tried = List<SizedGuess>()
+  for sized in rough.filter(sized => sized.guess.blank == index).first_items(most_remeasured) {
+    near = Area { middle: sized.guess.times(cells).offset(), across: cells, down: cells }
+    for quarters in -2..2 {
+      size = PrintSize.of(sized.size + quarters * one_percent / 4) else continue
+      overlay = Overlay(print.stretched(size, size).picture, ink.picture, 1)
+      at = overlay.best_in(near, most) else continue
+      guess = Guess { blank: index, x: at.x, y: at.y, differences: overlay.missing(at) }
+      tried.push(SizedGuess { guess, size })
+    }
+  }
+
+  // Several sizes are within a cell of right, and the middle one is nearest.
+  least = try tried.map(sized => sized.guess.differences).min()
+  tried.retain(sized => sized.guess.differences <= least + print.ink / 400)
+  SizedGuess { guess, size } = tried.sorted_by(sized => sized.size)[tried.size / 2]
+  SizedGuess { guess: best_near(guess, ink, print.stretched(size, size)), size }
 }
 
 fn best_sized(guesses: [SizedGuess]) -> List<SizedGuess> {
@@ -121,8 +168,10 @@ pub fn SizedGuess.polished(
   var best =
     Stretch(ink, print, Guess { ..@guess, x: @guess.x * (1 << (last - level)) }, @size, @size)
   for _ in level..last { best = Stretch(ink, print, best.guess, @size, @size) }
+  start = best
   for (step, is_both_ways) in [(10, true), (-10, true), (5, false), (-5, false)] {
-    var tried = best, failures = 0
+    // A line can fall on its neighbor one way, so the other way is tried from the same start.
+    var tried = if is_both_ways { start } else { best }, failures = 0
     while failures < patience and PrintSize.of(tried.across + step) is some(across) {
       tried =
         Stretch(ink, print, tried.guess, across, if is_both_ways { across } else { tried.down })
@@ -152,7 +201,8 @@ fn flattened(take picture: Bitmap, halvings: Int) -> Level {
 
 type Stretch { guess: Guess, across: PrintSize, down: PrintSize }
 
-// Finds the best offset within a cell of the guess.
+// Finds the best offset within a cell of the guess down, and four across. With fewer, the lines at
+// one side can hold it in place while those at the other are stretched onto their neighbors.
 fn Stretch.new(
   scan: Level,
   blank: Level,
@@ -160,5 +210,7 @@ fn Stretch.new(
   across: PrintSize,
   down: PrintSize,
 ) -> Stretch {
-  Stretch { guess: best_near(guess, scan, blank.stretched(across, down)), across, down }
+  print = blank.stretched(across, down)
+  tried = [0, -3, 3].map(out => best_near(Guess { ..guess, x: guess.x + out }, scan, print))
+  Stretch { guess: tried.min_by(each => each.differences) else panic("it has 3"), across, down }
 }
