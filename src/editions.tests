@@ -1,4 +1,5 @@
 // Editions of a form whose print lies in different places on their sheets.
+import random
 import ./answer_boxes { AnswerBox }
 import ./bitmap { Bitmap }
 import ./blank { Blank }
@@ -6,9 +7,12 @@ import ./codec
 import ./kept_areas
 import ./pbm
 import ./pictures { inked, moved }
+import ./post { paper, scanner_for }
 import ./recognition { Form }
+import ./resizing { PrintSize, true_size }
 import ./samples/canvas
 import ./samples/office { Edition }
+import ./samples/scanner { Scanner }
 import ./turning { Turn, turned }
 
 // Loads a form as the commands do, once it's been moved on its sheet.
@@ -61,4 +65,76 @@ test "a small page keeps its digit and its signature" {
   expect_exact_over("new", eight, forms)
   expect_exact_over("old", moved(six, 0, 1), forms)
   expect_exact_over("old", turned(signed, each(Turn.upright, :half)), forms)
+}
+
+// The sheet has this much room around the print, which is three times the shift that's allowed.
+const room = 80
+
+type Apart = Int where -room <= it <= room
+
+data Place { right: Apart, down: Apart }
+
+fn with_room(year: Int) -> Bitmap {
+  print = Edition { number: 1, year }.draw(paper).sheet
+  Bitmap.by_pixels(600 + 2 * room, 720 + 2 * room, (x, y) => print.is_ink(x - room, y - room))
+}
+
+fn scan_of(sheet: Bitmap, machine: Scanner) -> Bitmap {
+  var rng = random.new(0)
+  machine.scan(sheet.width, sheet.height, edit rng, (x, y) => sheet.is_ink(x, y))
+}
+
+// Only the page's own edition has this box.
+const own_box = AnswerBox { left: room + 300, top: room + 120, width: 100, height: 30 }
+
+// Scans the own edition's print, with strokes that hug it inside that box, and checks what comes
+// back against where the scanner really put things.
+fn expect_own_words_and_box(
+  own: Bitmap,
+  other: Bitmap,
+  forms: [Form],
+  machine: Scanner,
+  turn: Turn,
+) {
+  boxed = inked(
+    Bitmap.white(own.width, own.height),
+    own_box.left,
+    own_box.top,
+    own_box.width,
+    own_box.height,
+  )
+  strokes = moved(own, 0, -1).without(own).both(boxed)
+  expect strokes.ink() > 0
+
+  scan = scan_of(own.xor(strokes), machine)
+  trip = codec.round_trip(turned(scan, turn), forms, 2, forms.map(form => form.blank))
+  lost = turned(trip.page, turn.back()).xor(scan)
+  exact = Scanner { ..machine, roughness: 0.0, speck_chance: 0.0 }
+  expect lost.both(scan_of(boxed, exact)).ink() == 0
+  expect trip.underlay?.name == "own" or lost.both(scan_of(own.xor(other), exact)).ink() == 0
+}
+
+test "wherever two editions' print lies, a page keeps its own words and its own box" (
+  is_later: Bool,
+  own_place: Place,
+  other_place: Place,
+  seed: u16?,
+  turn: Turn,
+  size: PrintSize?,
+) {
+  set_time_limit(120s)
+  (own, other) = (with_room(2026 + 2 * Int(is_later)), with_room(2028 - 2 * Int(is_later)))
+  forms = [
+    form_at("other", other, [], other_place.right, other_place.down),
+    form_at("own", own, [own_box], own_place.right, own_place.down),
+  ]
+
+  machine = if seed is some(n) { scanner_for(n) } else { Scanner {} }
+  expect_own_words_and_box(
+    own,
+    other,
+    forms,
+    Scanner { ..machine, percent: F64(size else true_size) / 100.0 },
+    turn,
+  )
 }
