@@ -99,6 +99,7 @@ fn all_in_turn(
   claim every each in result { each.is_of(forms) }
 
   var found = with_other_sizes(view, at_true_size, forms, prospects)
+  view.add_editions(edit found, forms)
   view.settle(edit found, proof_only(forms))
   found
 }

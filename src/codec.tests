@@ -3,7 +3,7 @@ import random
 import sha256
 import ./answer_boxes { AnswerBox }
 import ./pbm
-import ./pictures { Height, Speckle, Width, has_ink_near }
+import ./pictures { Height, Speckle, Width, has_ink_near, moved }
 import ./plain/codec as plain
 import ./plain/recognition as plain_recognition
 import ./post { all_forms, editions, filled_scan, form_of, paper, scanner_for }
@@ -239,6 +239,21 @@ test "a turned and resized form is stored as the plain version stores it" {
 test "a letter and a close call between editions are stored as the plain version stores them" {
   expect_plain_file(office.post(paper, [], 1).1, all_forms(), 2)
   expect_plain_file(filled_scan(editions[3], scanner_for(119), 119), all_forms(), 2)
+}
+
+type Apart = Int where -12 <= it <= 12
+
+test "editions that lie apart are stored as the plain version stores them" (
+  seed: u16,
+  is_noisy: Bool,
+  right: Apart,
+  down: Apart,
+) {
+  set_time_limit(120s)
+  later = moved(form_of(editions[3]).blank.print.unpack(), right, down)
+  machine = if is_noisy { scanner_for(seed) } else { Scanner {} }
+  forms = [form_of(editions[0]), Form(Blank("later", later), [])]
+  expect_plain_file(filled_scan(editions[seed % 2 * 3], machine, seed), forms, 2)
 }
 
 test "odd pictures and odd blanks are stored as the plain version stores them" (

@@ -1,8 +1,8 @@
 // Works out where noise may be discarded, a column at a time.
 //
 // Two editions can look so alike that the wrong one is picked, and that mustn't lose an answer or
-// change a word. So this leaves out the boxes of every form that fits, and wherever a close
-// runner-up's print isn't the winner's. It also leaves out the strips in which the paper may have
+// change a word. So this leaves out the boxes of every form that fits, and wherever such a
+// form's print isn't the winner's. It also leaves out the strips in which the paper may have
 // slipped, since part of such a strip is out of place.
 import ./answer_boxes { AnswerBox, Margin }
 import ./bitmap { Bitmap, Coordinate, Side }
@@ -26,7 +26,7 @@ const max_jump = 2
 
 type Place = Int where -1 <= it < 1024
 
-// `disputed` has the pixels where any of the close runners-up differs from the winner, and
+// `disputed` has the pixels where any of the runners-up differs from the winner, and
 // `slipped` says which strips jump from the one above or below.
 pub type Discardable {
   pub readonly matches: [Match],
@@ -100,13 +100,12 @@ pub fn Discardable.new(
   claim result.margin == max(tolerance + 1, 3)
 
   strips = matches[0].strips
-  is_close = matches[1..].any(rival => rival.is_close_behind(matches[0]))
   var discardable = Discardable {
     matches,
     margin: max(tolerance + 1, least_margin),
     width,
     column: -1,
-    disputed: if is_close { Ring(height, 3) } else { none },
+    disputed: if matches.size > 1 { Ring(height, 3) } else { none },
     slipped: List.filled_by(strips.size, i => is_jump(strips, i) or is_jump(strips, i + 1)),
     sheets: [],
   }
@@ -145,7 +144,6 @@ fn Discardable.load_dispute(edit self, column: Int) {
   recognition.lay_column(best.blank, best.strips, @width, column, edit print)
   var rows = List.filled(disputed.height, u64(0))
   for rival in @matches[1..] {
-    if not rival.is_close_behind(best) { continue }
     recognition.lay_column(rival.blank, rival.strips, @width, column, edit other)
     for y in 0..rows.size { rows[y] |= print[y] ^ other[y] }
   }

@@ -67,6 +67,15 @@ test "a small page keeps its digit and its signature" {
   expect_exact_over("old", turned(signed, each(Turn.upright, :half)), forms)
 }
 
+test "an edition that lies a few pixels off doesn't make a page much larger" {
+  (seed, (right, down)) = (each(0..4), each((0, 1), (2, 2), (-7, 12)))
+  (earlier, later) = (post.form_of(post.editions[0]), post.form_of(post.editions[3]))
+  apart = form_at("apart", later.blank.print.unpack(), later.boxes, right, down)
+  scan = post.filled_scan(post.editions[0], scanner_for(seed), seed)
+  alone = codec.encode(scan, [earlier], 2).coded_marks.size
+  expect 10 * codec.encode(scan, [earlier, apart], 2).coded_marks.size <= 11 * alone
+}
+
 // The sheet has this much room around the print, which is three times the shift that's allowed.
 const room = 80
 

@@ -52,6 +52,17 @@ pub fn minus(a: Strip, b: Strip) -> Strip {
   }
 }
 
+pub fn shifted(strips: [Strip], by: Offset) -> List<Strip> {
+  strips.map(strip => plus(strip, shift_by(by.x, by.y)))
+}
+
+// Takes each of the second strips from the first one in its place.
+pub fn less(first: [Strip], second: [Strip]) -> List<Strip> {
+  require first.size == second.size
+
+  List.filled_by(first.size, i => minus(first[i], second[i]))
+}
+
 // The rows of the scan that one strip covers. Print can only land on the tiles that have ink.
 type Band { scan: read Bitmap, blank: read Bitmap, top: Int, inked: List<InkedTile> }
 

@@ -5,6 +5,7 @@
 // fits much worse than the best one still has its boxes kept.
 import ./bitmap { Bitmap, Side }
 import ./nearness
+import ./placement { Offset, still }
 import ./resizing { PrintSize, one_percent, true_size }
 import ./shortlist { Thumbnails }
 import ./turning { Turn }
@@ -107,8 +108,15 @@ pub fn Target.new(scan: Thumbnails, turn: Turn) -> Target {
   }
 }
 
-pub fn Target.may_show(self, blank: Probes, turn: Turn, size: PrintSize) -> Bool {
-  @takes(@coarse, blank, turn, size) and @takes(@fine, blank, turn, size)
+// The blank's middle is looked for around the scan's, or this far from it.
+pub fn Target.may_show(
+  self,
+  blank: Probes,
+  turn: Turn,
+  size: PrintSize,
+  off_center: Offset = still,
+) -> Bool {
+  @takes(@coarse, blank, turn, size, off_center) and @takes(@fine, blank, turn, size, off_center)
 }
 
 pub fn Target.may_show_resized(self, blank: Probes, turn: Turn) -> Bool {
@@ -131,14 +139,24 @@ fn quarter(low: Int, step: Int, quarters: Int) -> PrintSize {
 }
 
 // Whether enough of the probes land at some shift.
-fn Target.takes(self, cells: Cells, blank: Probes, turn: Turn, size: PrintSize) -> Bool {
+fn Target.takes(
+  self,
+  cells: Cells,
+  blank: Probes,
+  turn: Turn,
+  size: PrintSize,
+  off_center: Offset = still,
+) -> Bool {
   left_over = turn.minus(@turn)
   (width, height) = left_over.sides(blank.width, blank.height)
   across = (@reach + (width - @width).abs() / 2) >> cells.level
   down = (@reach + (height - @height).abs() / 2) >> cells.level
   for x in -across..across by side {
     for y in -down..down by side {
-      middle = (@width / 2 + x * (1 << cells.level), @height / 2 + y * (1 << cells.level))
+      middle = (
+        @width / 2 + off_center.x + x * (1 << cells.level),
+        @height / 2 + off_center.y + y * (1 << cells.level),
+      )
       if cells.take_any(blank, left_over, size, i32(middle.0), i32(middle.1)) { return true }
     }
   }

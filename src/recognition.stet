@@ -1,5 +1,5 @@
 // Works out which blank a scan shows in one turn, and how it lies.
-part settling
+part editions, settling
 
 import ./answer_boxes { AnswerBox }
 import ./bitmap { Bitmap, Side }
@@ -8,7 +8,7 @@ import ./fitting
 import ./nearness { Beside }
 import ./overlay { Area, Overlay }
 import ./placement { Offset, Strip, still }
-import ./probes { Probes }
+import ./probes { Probes, Target }
 import ./resizing { PrintSize, resized, true_size }
 import ./shortlist { Guess, SizedGuess, Thumbnails }
 import ./skew
@@ -101,6 +101,8 @@ pub fn View.new(scan: read Bitmap, turn: Turn) -> View {
   View { scan, turn, fall, thumbnails }
 }
 
+fn View.skewed(self) -> List<Strip> { skew.turn(@fall, @scan.width, @scan.height) }
+
 // Returns the forms that fit well enough, with the best one first.
 pub fn View.at_true_size(self, forms: [Form]) -> List<Match> {
   claim every each in result { each.is_of(forms) }
@@ -112,7 +114,7 @@ pub fn View.at_true_size(self, forms: [Form]) -> List<Match> {
     blank = forms[guess.blank].thumbnails
     if misses > 0 and not guess.is_plausible(@thumbnails, blank) { break }
     aligned = guess.realigned(@thumbnails, blank, true_size)
-    if @lay(forms, aligned.times(candidates.cell), true_size) is some(laid) {
+    if @lay(forms, aligned.times(candidates.cell), true_size, @skewed()) is some(laid) {
       found.push(laid)
     } else {
       misses += 1
@@ -169,7 +171,8 @@ pub fn View.at_other_sizes(self, forms: [Form], wanted: [Int]) -> List<Match> {
     // Close editions can only be told apart at one size.
     size = sizes.first_where(other => @is_same_size(other, fine.size)) else fine.size
     sizes.push(size)
-    if not @is_same_size(size, true_size) and @lay(forms, fine.guess, size) is some(laid) {
+    if not @is_same_size(size, true_size)
+        and @lay(forms, fine.guess, size, @skewed()) is some(laid) {
       found.push(laid)
     } else {
       misses += 1
@@ -189,15 +192,14 @@ fn View.is_same_size(self, a: PrintSize, b: PrintSize) -> Bool {
   (a - b).abs() <= size_error or (a - b).abs() * max(@scan.width, @scan.height) < 2 * true_size
 }
 
-// The guess is in pixels. Returns none if the form doesn't fit well enough.
-fn View.lay(self, forms: [Form], guess: Guess, size: PrintSize) -> Match? {
+// The guess is in pixels, and `bends` would lay the print on the scan if it weren't shifted.
+// Returns none if the form doesn't fit well enough.
+fn View.lay(self, forms: [Form], guess: Guess, size: PrintSize, bends: [Strip]) -> Match? {
   claim if result is some(laid) { laid.is_of(forms) }
 
   form = forms[guess.blank]
   blank = resized(form.blank.print.unpack(), size)
-  shift = placement.shift_by(guess.x, guess.y)
-  rough = skew.turn(@fall, @scan.width, @scan.height).map(strip => fitting.plus(strip, shift))
-  strips = fitting.fit(@scan, blank, rough, @thumbnails.cell())
+  strips = fitting.fit(@scan, blank, fitting.shifted(bends, guess.offset()), @thumbnails.cell())
   counts = count(@scan, blank, strips)
   if not counts.fit(if size == true_size { form.ink } else { blank.ink() }) { return none }
   Match {
@@ -215,16 +217,19 @@ fn View.lay(self, forms: [Form], guess: Guess, size: PrintSize) -> Match? {
 }
 
 // Two editions may differ by one digit, which is less than a lucky strip is worth. So each of the
-// others also gets to try the leader's strips.
+// others also gets to try the leader's strips, moved to where its own print lies.
 fn rank(scan: Bitmap, edit found: List<Match>, forms: ProofOnly<List<Form>>) {
   proved require every each in found { each.is_of(forms) }
   claim every each in found { each.is_of(forms) }
 
   found.sort_by(each => each.differences)
   for i in 1..found.size {
-    counts = count(scan, found[i].blank, found[0].strips)
+    apart = placement.usual_offset(fitting.less(found[i].strips, found[0].strips))
+    strips = fitting.shifted(found[0].strips, apart)
+    if strips == found[i].strips { continue }
+    counts = count(scan, found[i].blank, strips)
     if counts.differences < found[i].differences {
-      (found[i].strips, found[i].differences) = (found[0].strips, counts.differences)
+      (found[i].strips, found[i].differences) = (strips, counts.differences)
       (found[i].printed, found[i].missing) = (counts.printed, counts.printed - counts.found)
       found[i].is_any_strip_astray = counts.is_any_strip_astray
     }

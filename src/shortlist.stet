@@ -8,12 +8,14 @@ import ./overlay { Area, Overlay }
 import ./placement { Offset, Strip }
 import ./resizing { PrintSize, Scale, one_percent }
 
-// A picture at some of its halvings, from the largest to the smallest.
+// A picture at some of its halvings, from the largest to the smallest. `middle` is about where the
+// middle of its ink is, if it's a blank.
 pub type Thumbnails {
   pub readonly width: Side,
   pub readonly height: Side,
   first_level: Int,
   levels: List<Level>,
+  middle: Offset = placement.still,
 }
 
 // `rows` has the ink of each row.
@@ -45,13 +47,29 @@ pub fn start_level(width: Side, height: Side) -> Int {
 pub fn Thumbnails.of_blank(blank: Bitmap) -> Thumbnails {
   longer = max(blank.width, blank.height)
   (least, most) = (longer - longer / 8, min(longer + longer / 8, bitmap.max_side))
-  build(
+  thumbnails = build(
     blank.width,
     blank.height,
     start_level(least, least),
     start_level(most, most),
     (column, edit words) => words.copy_from(blank.column(column)),
   )
+
+  level = start_level(blank.width, blank.height)
+  middle = thumbnails.at(level).middle_of_ink(1 << level)
+  Thumbnails { ..thumbnails, middle }
+}
+
+// It's in pixels, given how many wide a cell is.
+fn Level.middle_of_ink(self, cell: Int) -> Offset {
+  var across = 0, down = 0
+  for y in 0..@picture.height {
+    for x in 0..@picture.width {
+      if @picture.is_ink(x, y) { (across, down) = (across + x, down + y) }
+    }
+  }
+
+  Offset { x: across * cell / max(@ink, 1), y: down * cell / max(@ink, 1) }
 }
 
 // The thumbnails show the scan as these strips place it.
@@ -87,6 +105,14 @@ pub fn Thumbnails.picture(self, level: Int) -> read Bitmap { @at(level).picture 
 
 // How many pixels wide a cell of the largest level is.
 pub fn Thumbnails.cell(self) -> Int { 1 << @first_level }
+
+// About where the middle of a blank's ink is, at this size.
+pub fn Thumbnails.middle_of_ink(self, size: PrintSize) -> Offset {
+  Offset {
+    x: @width / 2 + (@middle.x - @width / 2) * size / resizing.true_size,
+    y: @height / 2 + (@middle.y - @height / 2) * size / resizing.true_size,
+  }
+}
 
 // About how many pixels it is from the highest ink to the lowest.
 pub fn Thumbnails.ink_height(self) -> Int {
@@ -309,6 +335,44 @@ pub fn Guess.realigned(self, scan: Thumbnails, blank: Thumbnails, size: PrintSiz
   most = min(missing - overlay.ink / 400 - 1, overlay.ink / 10)
   best = overlay.best_in(scan.searched_offsets(blank), most) else return self
   best_near(Guess { ..self, x: best.x, y: best.y }, ink, print)
+}
+
+// Returns where a blank lies on a scan, if nine tenths of its print is near ink there. That's no
+// further from `middle` than a blank may be shifted. Both offsets are in pixels, and the guess's
+// differences are just the print that's missing.
+pub fn locate(
+  scan: Thumbnails,
+  blank: Thumbnails,
+  index: Int,
+  size: PrintSize,
+  middle: Offset,
+) -> Guess? {
+  level = scan.first_level
+  (ink, print) = (scan.at(level), blank.at(level).stretched(size, size))
+  overlay = Overlay(print.picture, ink.picture, 1)
+  area = Area {
+    ..scan.searched_offsets(blank),
+    middle: Offset { x: middle.x >> level, y: middle.y >> level },
+  }
+
+  at = try overlay.best_in(area, overlay.ink / 10)
+  rough = Guess { blank: index, x: at.x, y: at.y, differences: overlay.missing(at) }
+  Guess { ..best_near(rough, ink, print).times(scan.cell()), differences: rough.differences }
+}
+
+// Whether a blank has four fifths of another's print, if its own lies this many pixels further on.
+// They're compared as they would be on the scan.
+pub fn has_print(
+  scan: Thumbnails,
+  blank: Thumbnails,
+  other: Thumbnails,
+  size: PrintSize,
+  apart: Offset,
+) -> Bool {
+  level = scan.first_level
+  (own, theirs) = (blank.at(level).stretched(size, size), other.at(level).stretched(size, size))
+  overlay = Overlay(theirs.picture, own.picture, 2)
+  5 * overlay.missing(Offset { x: -apart.x >> level, y: -apart.y >> level }) <= overlay.ink
 }
 
 // Returns where a blank is looked for on this scan, in cells of the largest level.

@@ -83,8 +83,8 @@ const dispute_margin = 4
 
 // Returns where noise may be discarded. Two editions can look so alike that the wrong one is
 // picked, and that mustn't lose an answer or change a word. So this leaves out the boxes of every
-// form that fits, and wherever a close runner-up's print isn't the winner's. It also leaves
-// out the two strips at each jump.
+// form that fits, and wherever its print isn't the winner's, unless it's in another turn and far
+// behind. It also leaves out the two strips at each jump.
 fn discardable(scan: Bitmap, matches: [Match], forms: [Form], tolerance: Tolerance) -> Bitmap {
   var all =
     Bitmap.by_columns(scan.width, scan.height, (_, edit words) => words.fill(u64.max_value()))
@@ -101,7 +101,7 @@ fn discardable(scan: Bitmap, matches: [Match], forms: [Form], tolerance: Toleran
     var placed = placement.place(outside, each.strips, each.print.width, each.print.height)
     if index == 0 or quarters != 0 { placed = without_jumps(placed, each.strips) }
     all = all.both(turned(placed, quarters))
-    if not each.is_close_behind(best) { continue }
+    if quarters != 0 and not each.is_close_behind(best) { continue }
 
     // In another turn, the same print can lie 2 pixels away.
     (print, slack) = (turned(each.print, quarters), if quarters == 0 { 0 } else { 2 })

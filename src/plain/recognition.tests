@@ -72,6 +72,10 @@ pub fn matches(scan: Bitmap, forms: [Form], proposed: [Resized]) -> List<Match> 
     found.push(laid)
   }
 
+  found = Turn.all.flat_map(turn => {
+    with_editions(turned(scan, -Int(turn)), forms, found.filter(each => each.turn == turn))
+  })
+
   found.sort_by(each => (each.differences, each.size != 10_000, each.turn.degrees))
   var seen = Set<Int>()
   for i in 0..found.size {
@@ -83,6 +87,56 @@ pub fn matches(scan: Bitmap, forms: [Form], proposed: [Resized]) -> List<Match> 
   }
 
   found
+}
+
+// Adds the forms that have the print of a turn's best match, wherever that lies, if they fit. At
+// another size, they're among those that the program proposed.
+fn with_editions(scan: Bitmap, forms: [Form], take found: List<Match>) -> List<Match> {
+  found.sort_by(each => each.differences)
+  best = copy (found.first() else return [])
+  shift = placement.usual_offset(best.strips)
+  bends = best.strips.map(strip => fitting.minus(strip, placement.shift_by(shift.x, shift.y)))
+  unbending = bends.map(strip => fitting.minus(placement.shift_by(0, 0), strip))
+  flat = Thumbnails(placement.place(scan, unbending, scan.width, scan.height))
+  var guesses = List<shortlist.Guess>(), misses = 0
+  for index, form in forms {
+    if best.size != 10_000 or found.any(each => each.form == index) { continue }
+    leader = forms[best.form].thumbnails
+    if shortlist.edition(flat, form.thumbnails, index, leader, shift.x, shift.y) is some(guess) {
+      guesses.push(guess)
+    }
+  }
+
+  skewed = skew.turn(skew.measure(scan), scan.width, scan.height)
+  for guess in guesses.sorted_by(guess => guess.differences) {
+    if (fitted(scan, best.turn, forms, guess.blank, bends, guess.x, guess.y)
+          else fitted(scan, best.turn, forms, guess.blank, skewed, guess.x, guess.y))
+        is some(laid) {
+      found.push(laid)
+    } else {
+      misses += 1
+      if misses == max_misses { break }
+    }
+  }
+
+  rank(scan, forms, edit found)
+  found
+}
+
+// Lays a form from these strips, once they're shifted, and returns it if it fits.
+fn fitted(
+  scan: Bitmap,
+  turn: Turn,
+  forms: [Form],
+  index: Int,
+  bends: [Strip],
+  x: Int,
+  y: Int,
+) -> Match? {
+  rough = bends.map(strip => fitting.plus(strip, placement.shift_by(x, y)))
+  strips = fitting.fit(scan, forms[index].print, rough, shortlist.thumbnail(scan).1)
+  laid = lay(scan, turn, forms, index, strips)
+  if fits(scan, laid.print, forms[index].ink) { laid } else { none }
 }
 
 // Between two turns, only the print that's over 2 pixels from the other's is counted.
@@ -108,16 +162,8 @@ pub fn matches_in(scan: Bitmap, turn: Turn, forms: [Form]) -> List<Match> {
     if misses > 0 and not guess.is_plausible(thumbnails, forms[guess.blank].thumbnails) { break }
 
     aligned = guess.realigned(thumbnails, forms[guess.blank].thumbnails)
-    shift = placement.shift_by(aligned.x * candidates.cell, aligned.y * candidates.cell)
-    form = forms[guess.blank]
-    strips = fitting.fit(
-      scan,
-      form.print,
-      turned.map(strip => fitting.plus(strip, shift)),
-      candidates.cell,
-    )
-    laid = lay(scan, turn, forms, guess.blank, strips)
-    if fits(scan, laid.print, form.ink) {
+    (x, y) = (aligned.x * candidates.cell, aligned.y * candidates.cell)
+    if fitted(scan, turn, forms, guess.blank, turned, x, y) is some(laid) {
       found.push(laid)
     } else {
       misses += 1
@@ -130,11 +176,14 @@ pub fn matches_in(scan: Bitmap, turn: Turn, forms: [Form]) -> List<Match> {
 }
 
 // Two editions may differ by one digit, which is less than a lucky strip is worth. So each of the
-// others also gets to try the leader's strips.
+// others also gets to try the leader's strips, moved to where its own print lies.
 fn rank(scan: Bitmap, forms: [Form], edit found: List<Match>) {
   found.sort_by(each => each.differences)
   for i in 1..found.size {
-    rival = lay(scan, found[i].turn, forms, found[i].form, found[0].strips)
+    (own, leading) = (found[i].strips, found[0].strips)
+    apart = placement.usual_offset(List.filled_by(own.size, k => fitting.minus(own[k], leading[k])))
+    strips = leading.map(strip => fitting.plus(strip, placement.shift_by(apart.x, apart.y)))
+    rival = lay(scan, found[i].turn, forms, found[i].form, strips, found[i].size)
     if rival.differences < found[i].differences { found[i] = rival }
   }
 

@@ -150,6 +150,51 @@ pub fn Guess.realigned(self, scan: Thumbnails, blank: Thumbnails) -> Guess {
   best_near(ink, print, @blank, best.x, best.y)
 }
 
+// Returns where a blank lies on a scan, in pixels, if nine tenths of its print is near ink there,
+// and it has four fifths of the leader's print. The leader's offset is (x, y).
+pub fn edition(
+  scan: Thumbnails,
+  blank: Thumbnails,
+  index: Int,
+  leader: Thumbnails,
+  x: Int,
+  y: Int,
+) -> Guess? {
+  if not (is_about(blank.width, scan.width) and is_about(blank.height, scan.height)) { return none }
+  last = max(start_level(scan.width, scan.height) - refinements, 0)
+  (print, own, theirs) = (blank.at(last), blank.middle_of_ink(), leader.middle_of_ink())
+  aligned = ((x + own.0 - theirs.0) >> last, (y + own.1 - theirs.1) >> last)
+  centered = (((blank.width - scan.width) / 2) >> last, ((blank.height - scan.height) / 2) >> last)
+  rough = try (least_missing(scan, blank, index, aligned, print.ink / 10)
+    else least_missing(scan, blank, index, centered, print.ink / 10))
+  best = best_near(scan.at(last), print, index, rough.x, rough.y)
+  (at_x, at_y) = (best.x * (1 << last), best.y * (1 << last))
+
+  (near, leading) = (grown(print.picture, 2), leader.at(last))
+  shared = Bitmap.by_pixels(leading.picture.width, leading.picture.height, (left, top) => {
+    leading.picture.is_ink(left, top)
+      and near.is_ink(left - ((x - at_x) >> last), top - ((y - at_y) >> last))
+  })
+
+  if 5 * shared.ink() < 4 * leading.ink { return none }
+  Guess { ..rough, x: at_x, y: at_y }
+}
+
+fn Thumbnails.middle_of_ink(self) -> (Int, Int) {
+  start = start_level(@width, @height)
+  small = @at(start)
+  var across = 0, down = 0
+  for y in 0..small.picture.height {
+    for x in 0..small.picture.width {
+      if small.picture.is_ink(x, y) {
+        (across, down) = (across + (x << start), down + (y << start))
+      }
+    }
+  }
+
+  (across / max(small.ink, 1), down / max(small.ink, 1))
+}
+
 // Returns the offset around the middle one at which the least print is away from ink, and how much
 // is, unless that's over `most`. A tie goes to the middle, and then to the first in reading order.
 fn least_missing(

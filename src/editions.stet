@@ -1,0 +1,60 @@
+// Finds the other editions of a form that fits.
+//
+// The shortlist only keeps the blanks whose thumbnails differ least from the scan's. Print that
+// lies a pixel further along falls on other cells, which can count for far more than a word does.
+// So the page's own edition may have been passed over.
+part of recognition
+
+// Adds the forms that have the best match's print anywhere on their sheets, and fit at its size.
+// The best one comes first, before and after.
+pub fn View.add_editions(self, edit found: List<Match>, forms: [Form]) {
+  proved require every each in found { each.is_of(forms) }
+  claim every each in found { each.is_of(forms) }
+
+  if found.is_empty() { return }
+  size = found[0].size
+
+  // The best match's strips say how the paper bends, even if it slips.
+  bends = fitting.shifted(found[0].strips, still.minus(placement.usual_offset(found[0].strips)))
+  var misses = 0
+  for guess in @passed_over(found, forms, bends) {
+    // But they can be poor, if they're another edition's.
+    if (@lay(forms, guess, size, bends) else @lay(forms, guess, size, @skewed())) is some(laid) {
+      found.push(laid)
+    } else {
+      misses += 1
+      if misses == max_misses { break }
+    }
+  }
+
+  rank(@scan, edit found, proof_only(forms))
+}
+
+// The guesses are in pixels, and the one with the least print missing comes first.
+fn View.passed_over(self, found: [Match], forms: [Form], bends: [Strip]) -> List<Guess> {
+  (leader, size) = (forms[found[0].form].thumbnails, found[0].size)
+  shift = placement.usual_offset(found[0].strips)
+  unbending = bends.map(strip => fitting.minus(placement.shift_by(0, 0), strip))
+  flat = Thumbnails.of_scan(@scan, unbending)
+  target = Target(flat, @turn)
+  var guesses = List<Guess>()
+  for index, form in forms {
+    blank = form.thumbnails
+    if not blank.is_about(flat.width, flat.height) or found.any(each => each.form == index) {
+      continue
+    }
+
+    // It's looked for with the middle of its ink on the leader's, and then where any form may lie.
+    aligned = shift.plus(blank.middle_of_ink(size)).minus(leader.middle_of_ink(size))
+    centered = Offset { x: (blank.width - flat.width) / 2, y: (blank.height - flat.height) / 2 }
+    for middle in [aligned, centered] {
+      if not target.may_show(form.probes, @turn, size, centered.minus(middle)) { continue }
+      guess = shortlist.locate(flat, blank, index, size, middle) else continue
+      apart = guess.offset().minus(shift)
+      if shortlist.has_print(flat, blank, leader, size, apart) { guesses.push(guess) }
+      break
+    }
+  }
+
+  guesses.sorted_by(guess => guess.differences)
+}
