@@ -147,3 +147,23 @@ test "wherever two editions' print lies, a page keeps its own words and its own 
     turn,
   )
 }
+
+type Tenths = Int where -8 <= it <= 8
+
+test "a page keeps its own words, when each blank was scanned by itself and is skewed" (
+  is_later: Bool,
+  skews: (Tenths, Tenths),
+  seed: u16,
+) {
+  set_time_limit(120s)
+  (own, other) = (with_room(2026 + 2 * Int(is_later)), with_room(2028 - 2 * Int(is_later)))
+  forms = [("own", own, skews.0), ("other", other, skews.1)].map(((name, print, skew)) => {
+    form_at(name, scan_of(print, Scanner { degrees: F64(skew) / 10.0, roughness: 0.3 }), [], 0, 0)
+  })
+
+  machine = scanner_for(seed)
+  scan = scan_of(own, machine)
+  trip = codec.round_trip(scan, forms, 2, forms.map(form => form.blank))
+  words = scan_of(own.xor(other), Scanner { ..machine, roughness: 0.0, speck_chance: 0.0 })
+  expect trip.underlay?.name == "own" or trip.page.xor(scan).both(words).ink() == 0
+}
