@@ -15,9 +15,14 @@ pub fn View.add_editions(self, edit found: List<Match>, forms: [Form]) {
   size = found[0].size
 
   // The best match's strips say how the paper bends, even if it slips.
-  bends = fitting.shifted(found[0].strips, still.minus(placement.usual_offset(found[0].strips)))
+  (strips, tilt) = (found[0].strips, forms[found[0].form].tilt(@scan))
+  shift = placement.usual_offset(strips)
+  bends = fitting.shifted(
+    List.filled_by(tilt.size, i => fitting.plus(strips[i], tilt[i])),
+    still.minus(shift),
+  )
   var misses = 0
-  for guess in @passed_over(found, forms, bends) {
+  for guess in @passed_over(found, forms, bends, shift) {
     // But they can be poor, if they're another edition's.
     if (@lay(forms, guess, size, bends) else @lay(forms, guess, size, @skewed())) is some(laid) {
       found.push(laid)
@@ -30,10 +35,16 @@ pub fn View.add_editions(self, edit found: List<Match>, forms: [Form]) {
   rank(@scan, edit found, proof_only(forms))
 }
 
-// The guesses are in pixels, and the one with the least print missing comes first.
-fn View.passed_over(self, found: [Match], forms: [Form], bends: [Strip]) -> List<Guess> {
+// The best match lies at `shift` on the scan, once that's unbent. The guesses are in pixels too,
+// and the one with the least print missing comes first.
+fn View.passed_over(
+  self,
+  found: [Match],
+  forms: [Form],
+  bends: [Strip],
+  shift: Offset,
+) -> List<Guess> {
   (leader, size) = (forms[found[0].form].thumbnails, found[0].size)
-  shift = placement.usual_offset(found[0].strips)
   unbending = bends.map(strip => fitting.minus(placement.shift_by(0, 0), strip))
   flat = Thumbnails.of_scan(@scan, unbending)
   target = Target(flat, @turn)

@@ -15,13 +15,15 @@ import ./skew
 import ./tiles { Ring, Tally, tile_rows }
 import ./turning { Turn }
 
-// A blank, with what's needed to recognize and store its scans.
+// A blank, with what's needed to recognize and store its scans. It may be a skewed scan itself, so
+// its thumbnails and probes have its `fall` undone.
 pub type Form {
   pub readonly blank: Blank,
   pub readonly boxes: List<AnswerBox>,
   pub readonly thumbnails: Frozen<Thumbnails>,
   pub readonly probes: Probes,
   ink: Int,
+  fall: Int,
 }
 
 pub fn Form.new(take blank: Blank, take boxes: List<AnswerBox>) -> Form {
@@ -31,8 +33,16 @@ pub fn Form.new(take blank: Blank, take boxes: List<AnswerBox>) -> Form {
   claim result.blank.print.original == blank.print.original
 
   print = blank.print.unpack()
-  (thumbnails, ink) = (Frozen.of(Thumbnails.of_blank(print)), print.ink())
-  Form { blank, boxes, thumbnails, probes: Probes(print), ink }
+  (ink, fall) = (print.ink(), skew.measure(print))
+  straight = skew.straightened(print, fall)
+  thumbnails = Frozen.of(Thumbnails.of_blank(straight))
+  Form { blank, boxes, thumbnails, probes: Probes(straight), ink, fall }
+}
+
+// Returns the strips that give straight print the blank's own skew, on a scan of this size.
+fn Form.tilt(self, scan: Bitmap) -> List<Strip> {
+  columns = bitmap.columns_for(@blank.print.width)
+  skew.turn(@fall * (scan.columns() - 1) / max(columns - 1, 1), scan.width, scan.height)
 }
 
 pub fn Form.boxes_at(self, size: PrintSize) -> List<AnswerBox> {
@@ -166,7 +176,8 @@ pub fn View.at_other_sizes(self, forms: [Form], wanted: [Int]) -> List<Match> {
       guess: rough.guess.realigned(@thumbnails, form.thumbnails, rough.size),
     }
 
-    fine = aligned.polished(@scan, skew.straighten(@scan, @fall), form.blank.print.unpack())
+    straight = skew.straightened(form.blank.print.unpack(), form.fall)
+    fine = aligned.polished(@scan, skew.straighten(@scan, @fall), straight)
 
     // Close editions can only be told apart at one size.
     size = sizes.first_where(other => @is_same_size(other, fine.size)) else fine.size
@@ -192,14 +203,15 @@ fn View.is_same_size(self, a: PrintSize, b: PrintSize) -> Bool {
   (a - b).abs() <= size_error or (a - b).abs() * max(@scan.width, @scan.height) < 2 * true_size
 }
 
-// The guess is in pixels, and `bends` would lay the print on the scan if it weren't shifted.
+// The guess is in pixels, and `bends` would lay straight print on the scan if it weren't shifted.
 // Returns none if the form doesn't fit well enough.
 fn View.lay(self, forms: [Form], guess: Guess, size: PrintSize, bends: [Strip]) -> Match? {
   claim if result is some(laid) { laid.is_of(forms) }
 
   form = forms[guess.blank]
   blank = resized(form.blank.print.unpack(), size)
-  strips = fitting.fit(@scan, blank, fitting.shifted(bends, guess.offset()), @thumbnails.cell())
+  rough = fitting.shifted(fitting.less(bends, form.tilt(@scan)), guess.offset())
+  strips = fitting.fit(@scan, blank, rough, @thumbnails.cell())
   counts = count(@scan, blank, strips)
   if not counts.fit(if size == true_size { form.ink } else { blank.ink() }) { return none }
   Match {

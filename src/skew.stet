@@ -137,3 +137,9 @@ pub fn turn(fall: Int, width: Side, height: Side) -> List<Strip> {
 
 // Returns the strips that undo a scan's fall.
 pub fn straighten(scan: Bitmap, fall: Int) -> List<Strip> { turn(-fall, scan.width, scan.height) }
+
+// Returns a picture with its fall undone.
+pub fn straightened(take picture: Bitmap, fall: Int) -> Bitmap {
+  if fall == 0 { return picture }
+  placement.place(picture, straighten(picture, fall), picture.width, picture.height)
+}

@@ -18,12 +18,19 @@ pub type Form {
   pub readonly boxes: List<AnswerBox>,
   thumbnails: Frozen<Thumbnails>,
   ink: Int,
+  fall: Int,
 }
 
 pub fn Form.new(take blank: Blank, take boxes: List<AnswerBox>) -> Form {
   print = blank.print.unpack()
-  (thumbnails, ink) = (Frozen.of(Thumbnails(print)), print.ink())
-  Form { blank, print, boxes, thumbnails, ink }
+  (ink, fall) = (print.ink(), skew.measure(print))
+  thumbnails = Frozen.of(Thumbnails(skew.straighten(print, fall)))
+  Form { blank, print, boxes, thumbnails, ink, fall }
+}
+
+// The blank may be a skewed scan itself. These strips give straight print that skew.
+fn Form.tilt(self, scan: Bitmap) -> List<Strip> {
+  skew.turn(@fall * (scan.columns() - 1) / max(@print.columns() - 1, 1), scan.width, scan.height)
 }
 
 // A form laid on the scan, once its turn is undone. `print` is its blank as the strips place it.
@@ -95,7 +102,11 @@ fn with_editions(scan: Bitmap, forms: [Form], take found: List<Match>) -> List<M
   found.sort_by(each => each.differences)
   best = copy (found.first() else return [])
   shift = placement.usual_offset(best.strips)
-  bends = best.strips.map(strip => fitting.minus(strip, placement.shift_by(shift.x, shift.y)))
+  tilt = forms[best.form].tilt(scan)
+  bends = List.filled_by(tilt.size, i => {
+    fitting.minus(fitting.plus(best.strips[i], tilt[i]), placement.shift_by(shift.x, shift.y))
+  })
+
   unbending = bends.map(strip => fitting.minus(placement.shift_by(0, 0), strip))
   flat = Thumbnails(placement.place(scan, unbending, scan.width, scan.height))
   var guesses = List<shortlist.Guess>(), misses = 0
@@ -133,7 +144,11 @@ fn fitted(
   x: Int,
   y: Int,
 ) -> Match? {
-  rough = bends.map(strip => fitting.plus(strip, placement.shift_by(x, y)))
+  tilt = forms[index].tilt(scan)
+  rough = List.filled_by(tilt.size, i => {
+    fitting.plus(fitting.minus(bends[i], tilt[i]), placement.shift_by(x, y))
+  })
+
   strips = fitting.fit(scan, forms[index].print, rough, shortlist.thumbnail(scan).1)
   laid = lay(scan, turn, forms, index, strips)
   if fits(scan, laid.print, forms[index].ink) { laid } else { none }
