@@ -19,7 +19,7 @@ pub fn View.add_editions(self, edit found: List<Match>, forms: [Form]) {
   shift = placement.usual_offset(strips)
   bends = fitting.shifted(
     List.filled_by(tilt.size, i => fitting.plus(strips[i], tilt[i])),
-    still.minus(shift),
+    gap(shift, still),
   )
   var misses = 0
   for guess in @passed_over(found, forms, bends, shift) {
@@ -56,12 +56,13 @@ fn View.passed_over(
     }
 
     // It's looked for with the middle of its ink on the leader's, and then where any form may lie.
-    aligned = shift.plus(blank.middle_of_ink(size)).minus(leader.middle_of_ink(size))
+    ahead = gap(leader.middle_of_ink(size), blank.middle_of_ink(size))
+    aligned = Offset { x: shift.x + ahead.x, y: shift.y + ahead.y }
     centered = Offset { x: (blank.width - flat.width) / 2, y: (blank.height - flat.height) / 2 }
     for middle in [aligned, centered] {
-      if not target.may_show(form.probes, @turn, size, centered.minus(middle)) { continue }
+      if not target.may_show(form.probes, @turn, size, gap(middle, centered)) { continue }
       guess = shortlist.locate(flat, blank, index, size, middle) else continue
-      apart = guess.offset().minus(shift)
+      apart = gap(shift, guess.offset())
       if shortlist.has_print(flat, blank, leader, size, apart) { guesses.push(guess) }
       break
     }
@@ -69,3 +70,5 @@ fn View.passed_over(
 
   guesses.sorted_by(guess => guess.differences)
 }
+
+fn gap(from: Offset, to: Offset) -> Offset { Offset { x: to.x - from.x, y: to.y - from.y } }

@@ -17,9 +17,6 @@ pub data Offset { x: Pixels, y: Pixels }
 
 pub const still = Offset { x: 0, y: 0 }
 
-pub fn Offset.plus(self, other: Offset) -> Offset { Offset { x: @x + other.x, y: @y + other.y } }
-pub fn Offset.minus(self, other: Offset) -> Offset { Offset { x: @x - other.x, y: @y - other.y } }
-
 // The offsets of a strip's first and last columns of words. The columns between get offsets
 // between, so a strip can be shifted, tilted and stretched.
 pub data Strip { left: Offset, right: Offset }
