@@ -270,6 +270,75 @@ test "a claim is identified in each turn but not in a mirror, and is stored as b
   })
 }
 
+// Writes the claims, and three scans that have one name. Two have a speck on the print, and one of
+// those is in a box.
+fn write_specks() {
+  write_claims("")
+  write_page("clean/page", :upright, is_filled_claim)
+  write_page("speck/page", :upright, (x, y) => is_filled_claim(x, y) or (x, y) == (75, 100))
+  write_page("boxed/page", :upright, (x, y) => is_filled_claim(x, y) or (x, y) == (30, 98))
+}
+
+test "a speck on the print is noise, unless the tolerance is 0 or it's in a box" with scenarios {
+  with_office(() => {
+    write_specks()
+    command = "encode -b forms -o stored"
+    same = "page.pbm: stored over claim, 93 bytes\n"
+    different = "page.pbm: \"stored/page.marks\": it already exists\n"
+    expect run_command("{command} clean/page.pbm speck/page.pbm")
+      == CommandResult { stdout: "clean/{same}speck/{same}" }
+    expect run_command("{command} --tolerance 0 clean/page.pbm speck/page.pbm") == CommandResult {
+      exit_code: 1,
+      stdout: "clean/{same}",
+      stderr: "dropout: speck/{different}",
+    }
+
+    expect run_command("{command} boxed/page.pbm speck/page.pbm") == CommandResult {
+      exit_code: 1,
+      stdout: "speck/{same}",
+      stderr: "dropout: boxed/{different}",
+    }
+  })
+}
+
+test "a claim is rebuilt over its renamed blank, but not over a reprinted one" with scenarios {
+  with_office(() => {
+    write_claims("")
+    write_page("reprinted/claim", :upright, (x, y) => is_claim(x, y) or (x, y) == (0, 0))
+    write_page("renamed/old", :upright, is_claim)
+    write_file("memo.marks", "This is not a stored page.\n")
+    expect run_command("encode -b forms -o . up.pbm").exit_code == 0
+    expect run_command("decode -b reprinted -o rebuilt up.marks") == CommandResult {
+      exit_code: 1,
+      stderr: "dropout: up.marks: it was stored with a different edition of the blank claim\n",
+    }
+
+    expect run_command("decode -b renamed -o rebuilt memo.marks up.marks") == CommandResult {
+      exit_code: 1,
+      stdout: "up.marks: rebuilt\n",
+      stderr: "dropout: memo.marks: it isn't a stored page\n",
+    }
+  })
+}
+
+test "a tolerance of over 32 is refused by name" with scenarios {
+  with_office(() => {
+    result = run_command("encode -b blanks -o stored --tolerance 33 a/letter.pbm")
+    expect result.exit_code == 2 and result.stdout == "" and result.stderr.contains("tolerance")
+  })
+}
+
+test "a box that runs off its blank stops identify" with scenarios {
+  with_office(() => {
+    write_claims("")
+    write_file("forms/claim.boxes", "26 26 60 16\n90 58 7 20\n")
+    expect run_command("identify -b forms up.pbm") == CommandResult {
+      exit_code: 2,
+      stderr: "dropout: the blank claim.boxes: line 2 isn't the left, top, width and height of a box that's inside the blank\n",
+    }
+  })
+}
+
 test "identify tells a sheet from one with a tab, in any turn" with scenarios {
   with_office(() => {
     for name in ["sheet", "tab"] {
@@ -828,5 +897,15 @@ test "a scan that's named twice is moved once, and the report is in order" with 
     }
 
     expect run_command(command) == CommandResult { exit_code: 1, stdout, stderr }
+  })
+}
+
+test "a scan that an earlier run stored is moved once, under two spellings" with scenarios {
+  with_office(() => {
+    write_claims("in/")
+    expect run_command("encode -b forms -o stored in/up.pbm").exit_code == 0
+    line = "in/up.pbm: stored over claim, 93 bytes, moved\n"
+    expect run_command("encode -b forms -o stored --done done in/up.pbm ./in/up.pbm")
+      == CommandResult { stdout: "{line}./{line}" }
   })
 }
