@@ -144,34 +144,46 @@ test "a scan that the scanner still has open isn't moved" with scenarios {
   })
 }
 
+// Clears one letter after another out of a folder, and pauses each run one file operation later
+// than the last. In the pause, `meddle` is given the letter's name without its ending, and returns
+// whether this run is wanted. Returns the names and results of those that are.
+fn clear_with_pauses(folder: Str, meddle: fn(Str) -> Bool) -> List<(Text, CommandResult)> {
+  var runs = List<(Text, CommandResult)>()
+  for operation in 1..1000 {
+    name = "{operation}"
+    write_file("{folder}/{name}.pbm", letter)
+    (result, is_wanted) = sim.pause_at_file_operation(
+      operation,
+      1m,
+      () => run_command("{clear_tray} {folder}/{name}.pbm"),
+      _ => meddle(name),
+    )
+
+    // A failure that was meant for this run mustn't hit the next.
+    main_host().edit_disk(disk => { disk.failing_calls = [] })
+    if is_wanted is none { break }
+    if is_wanted == true { runs.push((name, result)) }
+  }
+
+  runs
+}
+
 test "a scan that's written over during the run is never cleared away unstored" with scenarios {
   with_office(() => {
     is_in_place = each(true, false)
-    var refused = 0
-    for operation in 1..1000 {
-      (from, to) = ("in/{operation}.pbm", "done/{operation}.pbm")
-      write_file(from, letter)
-      (result, scanner) = sim.pause_at_file_operation(
-        operation,
-        1m,
-        () => run_command("{clear_tray} {from}"),
-        _ => main_host().run_function(() => {
-          sim.sleep(1s)
-          path: Path = "in/{operation}.pbm"
-          if is_in_place {
-            io.open_to_write(path).write_at(0, other_letter)
-          } else {
-            io.save(path, other_letter)
-          }
-        }),
-      )
+    runs = clear_with_pauses("in", name => main_host().run_function(() => {
+      sim.sleep(1s)
+      write_over("in/{name}.pbm", other_letter, is_in_place)
+      true
+    }))
 
-      if scanner is none { break }
-      moved = read_file_bytes(to)
+    var refused = 0
+    for (name, result) in runs {
+      (from, moved) = ("in/{name}.pbm", read_file_bytes("done/{name}.pbm"))
       expect read_file_bytes(from) == other_letter.bytes or moved == other_letter.bytes
       if moved is some(scan) {
         expect result == CommandResult { stdout: "{from}: stored whole, 21 bytes, moved\n" }
-        expect is_stored("stored/{operation}.marks", scan)
+        expect is_stored("stored/{name}.marks", scan)
       } else {
         expect result.exit_code == 1 and result.stderr.contains("{from}: stored but not moved")
         refused += 1
@@ -182,36 +194,30 @@ test "a scan that's written over during the run is never cleared away unstored" 
   })
 }
 
+fn write_over(path: Path, scan: Str, is_in_place: Bool) {
+  if is_in_place { io.open_to_write(path).write_at(0, scan) } else { io.save(path, scan) }
+}
+
 // Gives a file other bytes but the same time, as a disk that keeps whole seconds may.
 fn rescan(path: Path, scan: Str, is_in_place: Bool = false) {
   main_host().run_function(() => {
     time = (io.stat(path) else return).modified
-    if is_in_place { io.open_to_write(path).write_at(0, scan) } else { io.save(path, scan) }
+    write_over(path, scan, is_in_place)
     file_details.set_times(path, time, time)
   })
 }
 
-// Clears the tray of one letter, and has `meddle` run just after the letter gets to DIR. Returns
-// the letter's name too.
+// Clears the tray of a letter, and has `meddle` run just after the letter gets to DIR. Returns the
+// letter's file name too.
 fn clear_and_meddle(meddle: fn(Str)) -> (Text, CommandResult) {
-  for operation in 1..1000 {
-    name = "{operation}.pbm"
-    write_file("in/{name}", letter)
-    (result, is_met) = sim.pause_at_file_operation(
-      operation,
-      1m,
-      () => run_command("{clear_tray} in/{name}"),
-      _ => {
-        is_there = read_file_bytes("done/{name}") is not none
-        if is_there { meddle(name) }
-        is_there
-      },
-    )
+  runs = clear_with_pauses("in", name => {
+    is_there = read_file_bytes("done/{name}.pbm") is not none
+    if is_there { meddle("{name}.pbm") }
+    is_there
+  })
 
-    if is_met == true { return (name, result) }
-  }
-
-  panic("the letter was never moved")
+  (name, result) = runs.first() else panic("no letter was ever moved")
+  ("{name}.pbm", result)
 }
 
 test "a scan that gets to DIR with the stored one's size and time is put back" with scenarios {
@@ -269,26 +275,18 @@ test "whenever a scan changes and whatever fails, one in DIR is only called stor
     (folder, is_in_place) = (each("in", "done"), each(false, true))
     scan = each(other_letter, "P4\n9 2\nho")
     calls_before_failure = each(1000, 0, 1, 2, 3, 5, 8, 13, 21)
-    for operation in 1..1000 {
-      (from, to) = ("{folder}/{operation}.pbm", "done/{operation}.pbm")
-      page = "stored/{operation}.marks"
-      write_file(from, letter)
-      (result, scanner) = sim.pause_at_file_operation(
-        operation,
-        1m,
-        () => run_command("{clear_tray} {from}"),
-        _ => {
-          // No program can know what happens to a file after its last look.
-          if folder == "done" and read_file_bytes(page) is not none { return }
-          rescan("./{folder}/{operation}.pbm", scan, is_in_place)
-          main_host().edit_disk(disk => { disk.failing_calls = [calls_before_failure] })
-        },
-      )
+    runs = clear_with_pauses(folder, name => {
+      // No program can know what happens to a file after its last look.
+      if folder == "done" and read_file_bytes("stored/{name}.marks") is not none { return true }
+      rescan("./{folder}/{name}.pbm", scan, is_in_place)
+      main_host().edit_disk(disk => { disk.failing_calls = [calls_before_failure] })
+      true
+    })
 
-      main_host().edit_disk(disk => { disk.failing_calls = [] })
-      if scanner is none { break }
+    for (name, result) in runs {
+      (from, to) = ("{folder}/{name}.pbm", "done/{name}.pbm")
       in_dir = read_file_bytes(to) else continue
-      if is_stored(page, in_dir) { continue }
+      if is_stored("stored/{name}.marks", in_dir) { continue }
       expect result.exit_code != 0 and result.stdout == ""
       expect not result.stderr.contains("{from}: stored")
       if from != to {
