@@ -95,22 +95,24 @@ fn encode_and_move_all(
 // The picture that was stored, and what the report says of it.
 type Receipt { picture: Bitmap, summary: Text }
 
+// Whether these are the bytes of a page that was made of this picture.
+spec fn is_page_of(contents: [u8], picture: Bitmap) -> Bool {
+  any codec.encode(encoded, _, _) returned page {
+    encoded == picture and contents == stored.format(page)
+  }
+}
+
 fn store(scan: cli.File, forms: [Form], tolerance: Tolerance, out: Path) -> Receipt {
-  // What's saved is the page that was made of this very scan.
-  claim if succeeds {
-    any save_once(_, contents) returned _ {
-      any codec.encode(encoded, _, _) returned page {
-        encoded == result.picture and contents == stored.format(page)
-      }
+  // Nothing is saved but the page of this very scan.
+  claim before save_once(_, contents) {
+    any read_picture(path) returned picture {
+      path == scan.path() and is_page_of(contents, picture)
     }
   }
 
-  claim before save_once(_, contents) {
-    any read_picture(path) returned picture {
-      path == scan.path() and any codec.encode(encoded, _, _) returned page {
-        encoded == picture and contents == stored.format(page)
-      }
-    }
+  // A receipt is only given for a picture whose page has been saved.
+  claim if succeeds {
+    any save_once(_, contents) returned _ { is_page_of(contents, result.picture) }
   }
 
   picture = read_picture(scan.path())

@@ -46,10 +46,27 @@ fn store_and_move(
   }
 
   from = scan.path()
-  seen = io.stat_no_follow(from) else fail io.error(from, :missing)
+  seen = stat_of(from)
   Receipt { picture, summary } = store(scan, forms, tolerance, out)
   name = from.name() else panic("only a folder has no name, and it isn't a picture")
   to = path_in(done, name)
+  if look_before_move(from, to, seen, picture) is :already_there { return summary }
+
+  // The syncs aren't left to the rename, so that there's no wait between it and the last look.
+  io.rename_new(from, to, durable: false) catch e { fail BadMove.not_moved(e) }
+  look_after_move(from, to, picture)
+  sync_move(from, to) catch e { fail BadMove.unsettled(e) }
+  "{summary}, moved"
+}
+
+fn path_in(folder: Path, name: system.FileName) -> Path { "{folder}/{name}" }
+
+type Readiness = ready | already_there
+
+// Fails unless a scan can be moved, or has no need to be. It has to have the picture that was
+// stored, and to be moved it also has to be as it was `seen` before that was read. Otherwise a
+// scanner has been at it, and the stored page may not be its own.
+fn look_before_move(from: Path, to: Path, seen: io.Stat, picture: Bitmap) -> Readiness {
   if seen.kind == :file {
     check_picture(from, picture) catch e {
       may_be_there = is_same_place(from, to) catch _ { true }
@@ -58,21 +75,29 @@ fn store_and_move(
   }
 
   {
-    if is_same_place(from, to) { return summary }
-    move_unchanged(from, to, seen)
+    if is_same_place(from, to) { return :already_there }
+
+    // A link might lead nowhere from its new folder, and a pipe doesn't hold the scan.
+    if seen.kind == :link { fail io.error(from, :link) }
+    if seen.kind != :file { fail io.error(from, :not_file) }
+    io.sync(from)
+    if io.is_open_for_writing(from) == true { fail io.error(from, :busy) }
+    if stat_of(from) != seen { fail io.error(from, :changed) }
   } catch e {
     fail BadMove.not_moved(e)
   }
 
-  // It can still have been replaced in the instant after the last look.
+  :ready
+}
+
+// A scan can still be replaced in the instant after the last look. So this fails unless the file
+// that was moved has the stored picture, and puts any other back.
+fn look_after_move(from: Path, to: Path, picture: Bitmap) {
   check_picture(to, picture) catch e {
     if e.reason is :missing { fail BadMove.unsettled(e) }
     put_back(to, from)
     fail BadMove.not_moved(io.error(from, e.reason))
   }
-
-  sync_move(from, to) catch e { fail BadMove.unsettled(e) }
-  "{summary}, moved"
 }
 
 // Fails unless a file has this picture. Its size, time and inode can all be those of another file.
@@ -80,29 +105,12 @@ fn check_picture(path: Path, picture: Bitmap) {
   claim if succeeds { read_picture(path) returned picture }
 
   // A pipe might never end.
-  now = io.stat_no_follow(path) else fail io.error(path, :missing)
-  if now.kind != :file { fail io.error(path, :changed) }
+  if stat_of(path).kind != :file { fail io.error(path, :changed) }
   found = read_picture(path) catch pbm.Invalid(_) { fail io.error(path, :changed) }
   if found != picture { fail io.error(path, :changed) }
 }
 
-fn path_in(folder: Path, name: system.FileName) -> Path { "{folder}/{name}" }
-
-// Moves a scan if it's still as it was `seen` before it was read. Otherwise a scanner has been at
-// it, and the stored page may not be its own.
-fn move_unchanged(from: Path, to: Path, seen: io.Stat) {
-  // A link might lead nowhere from its new folder, and a pipe doesn't hold the scan.
-  if seen.kind != :file {
-    fail io.error(from, if seen.kind == :link { :link } else { :not_file })
-  }
-
-  // The syncs aren't left to the rename, so that there's no wait between it and the last look.
-  io.sync(from)
-  if io.is_open_for_writing(from) == true { fail io.error(from, :busy) }
-  now = io.stat_no_follow(from) else fail io.error(from, :missing)
-  if now != seen { fail io.error(from, :changed) }
-  io.rename_new(from, to, durable: false)
-}
+fn stat_of(path: Path) -> io.Stat { io.stat_no_follow(path) else fail io.error(path, :missing) }
 
 // Undoes the move of a scan that isn't the stored one.
 fn put_back(moved: Path, home: Path) {
