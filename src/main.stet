@@ -74,7 +74,7 @@ fn run(command: Command) -> u8 {
 
 fn encode_all(scans: [cli.File], forms: [Form], tolerance: Tolerance, out: Path) -> u8 {
   io.make_folders(out)
-  convert_all(scans, scan => store(scan, forms, tolerance, out).summary)
+  convert_all(scans, :each_time, scan => store(scan, forms, tolerance, out).summary)
 }
 
 fn encode_and_move_all(
@@ -88,8 +88,7 @@ fn encode_and_move_all(
   io.make_folders(done)
 
   // A scan that's named twice would be gone the second time.
-  groups = List.filled_by(scans.size, i => i).group_by(i => place_of(scans[i].path())).values()
-  convert_groups(scans, groups, scan => store_and_move(scan, forms, tolerance, out, done))
+  convert_all(scans, :once, scan => store_and_move(scan, forms, tolerance, out, done))
 }
 
 // The picture that was stored, and what the report says of it.
@@ -126,7 +125,7 @@ fn store(scan: cli.File, forms: [Form], tolerance: Tolerance, out: Path) -> Rece
 fn identify_all(scans: [cli.File], forms: [Form]) -> u8 {
   claim never uses files except [files.read]
 
-  convert_all(scans, scan => {
+  convert_all(scans, :each_time, scan => {
     if choosing.identify(read_picture(scan.path()), forms) is some(form) {
       "{form}"
     } else {
@@ -137,7 +136,7 @@ fn identify_all(scans: [cli.File], forms: [Form]) -> u8 {
 
 fn decode_all(pages: [cli.File], blanks: [Blank], is_upright: Bool, out: Path) -> u8 {
   io.make_folders(out)
-  convert_all(pages, page => {
+  convert_all(pages, :each_time, page => {
     stored_page = stored.parse(io.read(page.path()))
     save_large_once(out, "{stem(page.text())}.pbm", () => {
       if is_upright {

@@ -110,8 +110,6 @@ fn check_picture(path: Path, picture: Bitmap) {
   if found != picture { fail io.error(path, :changed) }
 }
 
-fn stat_of(path: Path) -> io.Stat { io.stat_no_follow(path) else fail io.error(path, :missing) }
-
 // Undoes the move of a scan that isn't the stored one.
 fn put_back(moved: Path, home: Path) {
   {

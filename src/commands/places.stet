@@ -1,20 +1,24 @@
 // Tells when two paths are spellings of one place.
 part of main
 
-// Returns the same text however a file's path is spelled. Anything else goes by its spelling, and
-// what's wrong with it is reported when it's read.
-fn place_of(path: Path) -> Text {
-  {
-    if io.stat_no_follow(path)?.kind == :file { return io.real_path(path) }
-  } catch _ {}
+// One name in one folder. A link, soft or hard, is another place than the file that it leads to. A
+// soft link has no real path of its own, so it goes by its identity.
+type Place = real_path(Text) | link(device: Int, inode: Int)
 
-  path.display()
+// Returns what's at a path, without following a link.
+fn stat_of(path: Path) -> io.Stat { io.stat_no_follow(path) else fail io.error(path, :missing) }
+
+// `found` is what's at the path.
+fn place_of(path: Path, found: io.Stat) -> Place {
+  if found.kind == :link {
+    :link(found.device, found.inode)
+  } else {
+    :real_path(io.real_path(path))
+  }
 }
 
-// Whether two paths spell one name in one folder. A link, soft or hard, is another place.
 fn is_same_place(first: Path, second: Path) -> Bool {
   here = io.stat_no_follow(first) else return false
   there = io.stat_no_follow(second) else return false
-  if here.kind == :link or there.kind == :link { return here.is_same_file(there) }
-  io.real_path(first) == io.real_path(second)
+  place_of(first, here) == place_of(second, there)
 }

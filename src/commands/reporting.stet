@@ -6,21 +6,32 @@ type Outcome = done(Text) | failed(Text)
 // A core has this many files under way, so that it can work on one while others wait for the disk.
 const tasks_per_core = 4
 
+// How often a file is converted if it's named several times. It's reported each time either way.
+type Repeats = each_time | once
+
+// The arguments that have the same job share one conversion.
+type Job = argument(index: Int) | file(Place) | spelling(Text)
+
+fn job_of(files: [cli.File], index: Int, repeats: Repeats) -> Job {
+  if repeats is :each_time { return :argument(index) }
+  path = files[index].path()
+  {
+    found = stat_of(path)
+    if found.kind == :file { return :file(place_of(path, found)) }
+  } catch _ {}
+
+  // What's wrong with anything else is reported when it's read, under its own spelling.
+  :spelling(path.display())
+}
+
 // Converts the files on all cores, and reports on each in order. One that fails doesn't stop the
 // rest. Returns the exit code.
 fn convert_all<E: Shown>(
   files: [cli.File],
+  repeats: Repeats,
   convert: concurrent fn(cli.File) -> Text fails E,
 ) -> u8 {
-  convert_groups(files, List.filled_by(files.size, i => List.filled(1, i)), convert)
-}
-
-// Each group has the indexes of one file, which is converted once and reported at each of them.
-fn convert_groups<E: Shown>(
-  files: [cli.File],
-  groups: [List<Int>],
-  convert: concurrent fn(cli.File) -> Text fails E,
-) -> u8 {
+  groups = List.filled_by(files.size, i => i).group_by(i => job_of(files, i, repeats)).values()
   with Run = Progress { count: groups.size } {
     cores.each(
       min(cores.count(), groups.size),
