@@ -11,6 +11,7 @@ import ./marks { Tolerance }
 import ./nearness
 import ./placement { Strip, strip_rows }
 import ./recognition { Match }
+import ./sums
 import ./tiles { Ring, Tile }
 
 // How far around a pixel that two blanks disagree on the scan is kept.
@@ -123,7 +124,7 @@ pub fn has_jump(strips: [Strip]) -> Bool {
 }
 
 fn is_jump(strips: [Strip], i: Int) -> Bool {
-  0 < i < strips.size and strips[i].distance_from(strips[i - 1]) > max_jump
+  0 < i < strips.size and sums.distance(strips[i], strips[i - 1]) > max_jump
 }
 
 pub fn Discardable.next_column(edit self) {

@@ -16,11 +16,8 @@ pub fn View.add_editions(self, edit found: List<Match>, forms: [Form]) {
 
   // The best match's strips say how the paper bends, even if it slips.
   (strips, tilt) = (found[0].strips, forms[found[0].form].tilt(@scan))
-  shift = placement.usual_offset(strips)
-  bends = fitting.shifted(
-    List.filled_by(tilt.size, i => fitting.plus(strips[i], tilt[i])),
-    gap(shift, still),
-  )
+  shift = sums.usual_offset(strips)
+  bends = sums.shifted(sums.pairwise_plus(strips, tilt), sums.offset_negated(shift))
   var misses = 0
   for guess in @passed_over(found, forms, bends, shift) {
     // But they can be poor, if they're another edition's.
@@ -45,7 +42,7 @@ fn View.passed_over(
   shift: Offset,
 ) -> List<Guess> {
   (leader, size) = (forms[found[0].form].thumbnails, found[0].size)
-  unbending = bends.map(strip => fitting.minus(placement.shift_by(0, 0), strip))
+  unbending = bends.map(strip => sums.strip_negated(strip))
   flat = Thumbnails.of_scan(@scan, unbending)
   target = Target(flat, @turn)
   var guesses = List<Guess>()
@@ -56,13 +53,16 @@ fn View.passed_over(
     }
 
     // It's looked for with the middle of its ink on the leader's, and then where any form may lie.
-    ahead = gap(leader.middle_of_ink(size), blank.middle_of_ink(size))
-    aligned = Offset { x: shift.x + ahead.x, y: shift.y + ahead.y }
+    ahead = sums.offset_minus(blank.middle_of_ink(size), leader.middle_of_ink(size))
+    aligned = sums.offset_plus(shift, ahead)
     centered = Offset { x: (blank.width - flat.width) / 2, y: (blank.height - flat.height) / 2 }
     for middle in [aligned, centered] {
-      if not target.may_show(form.probes, @turn, size, gap(middle, centered)) { continue }
+      if not target.may_show(form.probes, @turn, size, sums.offset_minus(centered, middle)) {
+        continue
+      }
+
       guess = shortlist.locate(flat, blank, index, size, middle) else continue
-      apart = gap(shift, guess.offset())
+      apart = sums.offset_minus(guess.offset(), shift)
       if shortlist.has_print(flat, blank, leader, size, apart) { guesses.push(guess) }
       break
     }
@@ -70,5 +70,3 @@ fn View.passed_over(
 
   guesses.sorted_by(guess => guess.differences)
 }
-
-fn gap(from: Offset, to: Offset) -> Offset { Offset { x: to.x - from.x, y: to.y - from.y } }

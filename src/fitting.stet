@@ -1,6 +1,7 @@
 // Corrects a rough placement of a blank, one strip at a time.
 import ./bitmap { Bitmap, Coordinate }
 import ./placement { Offset, Strip, shift_by, still, strip_rows }
+import ./sums { strip_minus, strip_plus }
 import ./tiles { Tally, Tile }
 
 // Returns strips that are near the rough ones, and put more of the print on the scan's ink. `cell`
@@ -16,19 +17,19 @@ pub fn fit(scan: Bitmap, blank: Bitmap, rough: [Strip], cell: Int) -> List<Strip
   var band = Band { scan, blank, top: 0, inked: [] }
   for i, guess in rough {
     band.move_to(i * strip_rows)
-    var best = band.climb(plus(guess, correction))
+    var best = band.climb(strip_plus(guess, correction))
     if best.is_lost() {
       found = band.climb(band.search(best, cell).strip)
       if not found.is_lost() { best = found }
     }
 
-    if not best.is_lost() { correction = minus(best.strip, guess) }
+    if not best.is_lost() { correction = strip_minus(best.strip, guess) }
     fitted.push(best)
   }
 
   // A strip with only a sliver of print can't tell that it's off, but the one below it could.
   for i in reverse 1..rough.size {
-    strip = plus(rough[i - 1], minus(fitted[i].strip, rough[i]))
+    strip = strip_plus(rough[i - 1], strip_minus(fitted[i].strip, rough[i]))
     if strip == fitted[i - 1].strip { continue }
     band.move_to((i - 1) * strip_rows)
     tried = band.trial(strip)
@@ -36,31 +37,6 @@ pub fn fit(scan: Bitmap, blank: Bitmap, rough: [Strip], cell: Int) -> List<Strip
   }
 
   fitted.map(trial => trial.strip)
-}
-
-pub fn plus(a: Strip, b: Strip) -> Strip {
-  Strip {
-    left: Offset { x: a.left.x + b.left.x, y: a.left.y + b.left.y },
-    right: Offset { x: a.right.x + b.right.x, y: a.right.y + b.right.y },
-  }
-}
-
-pub fn minus(a: Strip, b: Strip) -> Strip {
-  Strip {
-    left: Offset { x: a.left.x - b.left.x, y: a.left.y - b.left.y },
-    right: Offset { x: a.right.x - b.right.x, y: a.right.y - b.right.y },
-  }
-}
-
-pub fn shifted(strips: [Strip], by: Offset) -> List<Strip> {
-  strips.map(strip => plus(strip, shift_by(by.x, by.y)))
-}
-
-// Takes each of the second strips from the first one in its place.
-pub fn less(first: [Strip], second: [Strip]) -> List<Strip> {
-  require first.size == second.size
-
-  List.filled_by(first.size, i => minus(first[i], second[i]))
 }
 
 // The rows of the scan that one strip covers. Print can only land on the tiles that have ink.
@@ -130,7 +106,12 @@ fn Band.climb(self, start: Strip) -> Trial {
   while failures < turns {
     if near.gains[turn] > stiffness {
       nudge = nudges[turn / 2]
-      strip = if turn % 2 == 0 { plus(best.strip, nudge) } else { minus(best.strip, nudge) }
+      strip = if turn % 2 == 0 {
+        strip_plus(best.strip, nudge)
+      } else {
+        strip_minus(best.strip, nudge)
+      }
+
       tried = Trial { strip, printed: @printed(strip), landed: best.landed + near.gains[turn] }
       if tried.beats(best, 1) {
         (best, near, failures) = (tried, @survey(strip), 0)
@@ -153,7 +134,7 @@ type Survey { landed: Int, gains: [Int; turns] }
 simd fn Band.survey(self, strip: Strip) -> Survey {
   columns = @scan.columns()
   corner = Strip { left: still, right: Offset { x: 1, y: 1 } }
-  (ahead, behind) = (plus(strip, corner), minus(strip, corner))
+  (ahead, behind) = (strip_plus(strip, corner), strip_minus(strip, corner))
   var landed = 0, across = Gains {}, down = Gains {}
   for tile in @inked {
     (x, y) = strip.source(tile.column, @top, columns)
@@ -238,13 +219,18 @@ fn Band.search(self, start: Trial, cell: Int) -> Trial {
   step = max(cell / 2, 1)
   counts = List.filled_by(
     shifts,
-    i => @count_down(plus(start.strip, shift_by((i - reach) * step, -reach * step)), step),
+    i => @count_down(strip_plus(start.strip, shift_by((i - reach) * step, -reach * step)), step),
   )
   var best = start, best_moved = 0
   for y in -reach..=reach {
     for x in -reach..=reach {
       (printed, landed) = counts[x + reach][y + reach]
-      tried = Trial { strip: plus(start.strip, shift_by(x * step, y * step)), printed, landed }
+      tried = Trial {
+        strip: strip_plus(start.strip, shift_by(x * step, y * step)),
+        printed,
+        landed,
+      }
+
       moved = (x.abs() + y.abs()) * step
       if tried.beats(best, moved - best_moved) { (best, best_moved) = (tried, moved) }
     }

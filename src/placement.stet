@@ -1,7 +1,8 @@
 // Lays a blank onto a scan, strip by strip.
 //
 // It's always the blank that moves. The scan is never resampled, which is why its pixels can come
-// back exactly. Stored pages depend on the arithmetic here.
+// back exactly. Stored pages depend on the arithmetic here. The sums that only encoding needs are
+// in sums.stet.
 import ./bitmap { Bitmap, Coordinate, Side }
 import ./grid { Grid, has_pixel }
 import ./tiles
@@ -23,22 +24,6 @@ pub data Strip { left: Offset, right: Offset }
 
 pub fn shift_by(x: Pixels, y: Pixels) -> Strip {
   Strip { left: Offset { x, y }, right: Offset { x, y } }
-}
-
-// The most that either end's offset differs by, across or down.
-pub fn Strip.distance_from(self, other: Strip) -> Int {
-  max(@left.distance_from(other.left), @right.distance_from(other.right))
-}
-
-fn Offset.distance_from(self, other: Offset) -> Int {
-  max((@x - other.x).abs(), (@y - other.y).abs())
-}
-
-// Returns the median of the offsets at the strips' middles.
-pub fn usual_offset(strips: [Strip]) -> Offset {
-  across = strips.map(strip => (strip.left.x + strip.right.x) >> 1).sorted()
-  down = strips.map(strip => (strip.left.y + strip.right.y) >> 1).sorted()
-  Offset { x: across.get(strips.size / 2) else 0, y: down.get(strips.size / 2) else 0 }
 }
 
 pub fn strips_for(height: Side) -> Int { height.ceil_div(strip_rows) }

@@ -12,6 +12,7 @@ import ./probes { Probes, Target }
 import ./resizing { PrintSize, resized, true_size }
 import ./shortlist { Guess, SizedGuess, Thumbnails }
 import ./skew
+import ./sums
 import ./tiles { Ring, Tally, tile_rows }
 import ./turning { Turn }
 
@@ -210,7 +211,7 @@ fn View.lay(self, forms: [Form], guess: Guess, size: PrintSize, bends: [Strip]) 
 
   form = forms[guess.blank]
   blank = resized(form.blank.print.unpack(), size)
-  rough = fitting.shifted(fitting.less(bends, form.tilt(@scan)), guess.offset())
+  rough = sums.shifted(sums.pairwise_minus(bends, form.tilt(@scan)), guess.offset())
   strips = fitting.fit(@scan, blank, rough, @thumbnails.cell())
   counts = count(@scan, blank, strips)
   if not counts.fit(if size == true_size { form.ink } else { blank.ink() }) { return none }
@@ -236,8 +237,8 @@ fn rank(scan: Bitmap, edit found: List<Match>, forms: ProofOnly<List<Form>>) {
 
   found.sort_by(each => each.differences)
   for i in 1..found.size {
-    apart = placement.usual_offset(fitting.less(found[i].strips, found[0].strips))
-    strips = fitting.shifted(found[0].strips, apart)
+    apart = sums.usual_offset(sums.pairwise_minus(found[i].strips, found[0].strips))
+    strips = sums.shifted(found[0].strips, apart)
     if strips == found[i].strips { continue }
     counts = count(scan, found[i].blank, strips)
     if counts.differences < found[i].differences {

@@ -33,7 +33,7 @@ fn View.fits_far_off(self, laid: Match) -> Bool {
   })
 
   // The overlay's offsets are on top of the strips'.
-  (shift, cell) = (placement.usual_offset(laid.strips), @thumbnails.cell())
+  (shift, cell) = (sums.usual_offset(laid.strips), @thumbnails.cell())
   (spare_x, spare_y) = ((laid.blank.width - width) / 2, (laid.blank.height - height) / 2)
   reach = max(width, height) / 32 + 2 * cell
   allowed = Area {
@@ -66,19 +66,19 @@ fn View.has_idle_leap(self, laid: Match) -> Bool {
   strips = laid.strips
   leaps = List
     .filled_by(strips.size, i => i)
-    .filter(i => i > 0 and strips[i].distance_from(strips[i - 1]) > 2 * slack)
+    .filter(i => i > 0 and sums.distance(strips[i], strips[i - 1]) > 2 * slack)
   if leaps.is_empty() { return false }
 
   ends = [0] + leaps + [strips.size]
   near = nearness.near_ink(@scan, slack)
   for k, i in leaps {
-    down = fitting.minus(strips[i], strips[i - 1])
-    up = fitting.minus(strips[i - 1], strips[i])
+    down = sums.strip_minus(strips[i], strips[i - 1])
+    up = sums.strip_minus(strips[i - 1], strips[i])
     for (first, end, change) in [(ends[k], i, down), (i, ends[k + 2], up)] {
       var printed = 0, lost = 0
       for at in first..end {
         (own, own_missing) = strip_print(laid.blank, strips[at], at, near)
-        (_, missing) = strip_print(laid.blank, fitting.plus(strips[at], change), at, near)
+        (_, missing) = strip_print(laid.blank, sums.strip_plus(strips[at], change), at, near)
         (printed, lost) = (printed + own, lost + missing - own_missing)
       }
 

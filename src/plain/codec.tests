@@ -3,6 +3,7 @@
 // first.
 import ../answer_boxes { AnswerBox }
 import ../bitmap { Bitmap, Side }
+import ./fitting
 import ./mark_coding
 import ./marks { Tolerance }
 import ../placement { Strip }
@@ -121,14 +122,7 @@ fn without_jumps(take all: Bitmap, strips: [Strip]) -> Bitmap {
   all
 }
 
-fn is_jump(above: Strip, below: Strip) -> Bool {
-  [
-    above.left.x - below.left.x,
-    above.left.y - below.left.y,
-    above.right.x - below.right.x,
-    above.right.y - below.right.y,
-  ].any(pixels => pixels.abs() > 2)
-}
+fn is_jump(above: Strip, below: Strip) -> Bool { fitting.differ_by_over(above, below, 2) }
 
 // Returns a picture that's all ink, but for the boxes and their margins. It's this way round so
 // that whatever is off the blank's edge gets the same care as a box, which may end at that edge.

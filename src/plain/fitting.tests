@@ -47,6 +47,20 @@ pub fn minus(a: Strip, b: Strip) -> Strip {
   }
 }
 
+// Whether either end's offset differs by more than this, across or down.
+pub fn differ_by_over(a: Strip, b: Strip, most: Int) -> Bool {
+  apart = minus(a, b)
+  [apart.left.x, apart.left.y, apart.right.x, apart.right.y].any(pixels => pixels.abs() > most)
+}
+
+// Returns the median of the offsets at the strips' middles.
+pub fn usual_offset(strips: [Strip]) -> Offset {
+  Offset {
+    x: strips.map(strip => strip.left.x + strip.right.x).sorted()[strips.size / 2].floor_div(2),
+    y: strips.map(strip => strip.left.y + strip.right.y).sorted()[strips.size / 2].floor_div(2),
+  }
+}
+
 // The rows of the scan that one strip covers.
 type Band { scan: read Bitmap, blank: read Bitmap, top: Int }
 

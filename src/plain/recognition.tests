@@ -101,7 +101,7 @@ pub fn matches(scan: Bitmap, forms: [Form], proposed: [Resized]) -> List<Match> 
 fn with_editions(scan: Bitmap, forms: [Form], take found: List<Match>) -> List<Match> {
   found.sort_by(each => each.differences)
   best = copy (found.first() else return [])
-  shift = placement.usual_offset(best.strips)
+  shift = fitting.usual_offset(best.strips)
   tilt = forms[best.form].tilt(scan)
   bends = List.filled_by(tilt.size, i => {
     fitting.minus(fitting.plus(best.strips[i], tilt[i]), placement.shift_by(shift.x, shift.y))
@@ -196,7 +196,7 @@ fn rank(scan: Bitmap, forms: [Form], edit found: List<Match>) {
   found.sort_by(each => each.differences)
   for i in 1..found.size {
     (own, leading) = (found[i].strips, found[0].strips)
-    apart = placement.usual_offset(List.filled_by(own.size, k => fitting.minus(own[k], leading[k])))
+    apart = fitting.usual_offset(List.filled_by(own.size, k => fitting.minus(own[k], leading[k])))
     strips = leading.map(strip => fitting.plus(strip, placement.shift_by(apart.x, apart.y)))
     rival = lay(scan, found[i].turn, forms, found[i].form, strips, found[i].size)
     if rival.differences < found[i].differences { found[i] = rival }

@@ -35,7 +35,7 @@ fn missing(print: Bitmap, paper: Bitmap, x: Int, y: Int, most: Int) -> Int {
 fn fits_far_off(scan: Bitmap, print: Bitmap, blank: Bitmap, strips: [Strip]) -> Bool {
   ((small, cell), paper) = (thumbnail(print), bare(thumbnail(scan).0, 1))
   most = missing(small, paper, 0, 0, small.ink()) + small.ink() / 500
-  (shift, reach) = (placement.usual_offset(strips), max(scan.width, scan.height) / 32 + 2 * cell)
+  (shift, reach) = (fitting.usual_offset(strips), max(scan.width, scan.height) / 32 + 2 * cell)
   (spare_x, spare_y) = ((blank.width - scan.width) / 2, (blank.height - scan.height) / 2)
   across = min((reach + spare_x.abs()) / cell, small.width / 4)
   down = min((reach + spare_y.abs()) / cell, small.height / 4)
@@ -67,7 +67,7 @@ fn fits_better_nearby(scan: Bitmap, print: Bitmap) -> Bool {
 fn has_idle_leap(scan: Bitmap, blank: Bitmap, strips: [Strip]) -> Bool {
   var runs = List<List<Int>>()
   for i, strip in strips {
-    if i == 0 or strip.distance_from(strips[i - 1]) > 4 { runs.push([]) }
+    if i == 0 or fitting.differ_by_over(strip, strips[i - 1], 4) { runs.push([]) }
     runs[runs.size - 1].push(i)
   }
 
