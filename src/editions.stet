@@ -12,16 +12,15 @@ pub fn View.add_editions(self, edit found: List<Match>, forms: [Form]) {
   claim every each in found { each.is_of(forms) }
 
   if found.is_empty() { return }
-  size = found[0].size
 
   // The best match's strips say how the paper bends, even if it slips.
   (strips, tilt) = (found[0].strips, forms[found[0].form].tilt(@scan))
   shift = sums.usual_offset(strips)
   bends = sums.shifted(sums.pairwise_plus(strips, tilt), sums.offset_negated(shift))
   var misses = 0
-  for guess in @passed_over(found, forms, bends, shift) {
+  for estimate in @passed_over(found, forms, bends, shift) {
     // But they can be poor, if they're another edition's.
-    if (@lay(forms, guess, size, bends) else @lay(forms, guess, size, @skewed())) is some(laid) {
+    if (@lay(forms, estimate, bends) else @lay(forms, estimate, @skewed())) is some(laid) {
       found.push(laid)
     } else {
       misses += 1
@@ -32,20 +31,20 @@ pub fn View.add_editions(self, edit found: List<Match>, forms: [Form]) {
   rank(@scan, edit found, proof_only(forms))
 }
 
-// The best match lies at `shift` on the scan, once that's unbent. The guesses are in pixels too,
-// and the one with the least print missing comes first.
+// The best match lies at `shift` on the scan, once that's unbent. The form with the least print
+// missing comes first.
 fn View.passed_over(
   self,
   found: [Match],
   forms: [Form],
   bends: [Strip],
   shift: Offset,
-) -> List<Guess> {
+) -> List<Estimate> {
   (leader, size) = (forms[found[0].form].thumbnails, found[0].size)
   unbending = bends.map(strip => sums.strip_negated(strip))
   flat = Thumbnails.of_scan(@scan, unbending)
   target = Target(flat, @turn)
-  var guesses = List<Guess>()
+  var sightings = List<Sighting>()
   for index, form in forms {
     blank = form.thumbnails
     if not blank.is_about(flat.width, flat.height) or found.any(each => each.form == index) {
@@ -61,12 +60,12 @@ fn View.passed_over(
         continue
       }
 
-      guess = shortlist.locate(flat, blank, index, size, middle) else continue
-      apart = sums.offset_minus(guess.offset(), shift)
-      if shortlist.has_print(flat, blank, leader, size, apart) { guesses.push(guess) }
+      sighting = shortlist.locate(flat, blank, index, size, middle) else continue
+      apart = sums.offset_minus(sighting.estimate.offset, shift)
+      if shortlist.has_print(flat, blank, leader, size, apart) { sightings.push(sighting) }
       break
     }
   }
 
-  guesses.sorted_by(guess => guess.differences)
+  sightings.sorted_by(each => each.missing).map(each => each.estimate)
 }

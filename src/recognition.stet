@@ -10,7 +10,7 @@ import ./overlay { Area, Overlay }
 import ./placement { Offset, Strip, still }
 import ./probes { Probes, Target }
 import ./resizing { PrintSize, resized, true_size }
-import ./shortlist { Guess, SizedGuess, Thumbnails }
+import ./shortlist { Estimate, Sighting, SizedGuess, Thumbnails }
 import ./skew
 import ./sums
 import ./tiles { Ring, Tally, tile_rows }
@@ -125,7 +125,7 @@ pub fn View.at_true_size(self, forms: [Form]) -> List<Match> {
     blank = forms[guess.blank].thumbnails
     if misses > 0 and not guess.is_plausible(@thumbnails, blank) { break }
     aligned = guess.realigned(@thumbnails, blank, true_size)
-    if @lay(forms, aligned.times(candidates.cell), true_size, @skewed()) is some(laid) {
+    if @lay(forms, aligned.in_pixels(candidates.cell, true_size), @skewed()) is some(laid) {
       found.push(laid)
     } else {
       misses += 1
@@ -184,7 +184,7 @@ pub fn View.at_other_sizes(self, forms: [Form], wanted: [Int]) -> List<Match> {
     size = sizes.first_where(other => @is_same_size(other, fine.size)) else fine.size
     sizes.push(size)
     if not @is_same_size(size, true_size)
-        and @lay(forms, fine.guess, size, @skewed()) is some(laid) {
+        and @lay(forms, Estimate { ..fine, size }, @skewed()) is some(laid) {
       found.push(laid)
     } else {
       misses += 1
@@ -204,19 +204,19 @@ fn View.is_same_size(self, a: PrintSize, b: PrintSize) -> Bool {
   (a - b).abs() <= size_error or (a - b).abs() * max(@scan.width, @scan.height) < 2 * true_size
 }
 
-// The guess is in pixels, and `bends` would lay straight print on the scan if it weren't shifted.
-// Returns none if the form doesn't fit well enough.
-fn View.lay(self, forms: [Form], guess: Guess, size: PrintSize, bends: [Strip]) -> Match? {
+// `bends` would lay straight print on the scan if it weren't shifted. Returns none if the form
+// doesn't fit well enough.
+fn View.lay(self, forms: [Form], estimate: Estimate, bends: [Strip]) -> Match? {
   claim if result is some(laid) { laid.is_of(forms) }
 
-  form = forms[guess.blank]
+  (form, size) = (forms[estimate.blank], estimate.size)
   blank = resized(form.blank.print.unpack(), size)
-  rough = sums.shifted(sums.pairwise_minus(bends, form.tilt(@scan)), guess.offset())
+  rough = sums.shifted(sums.pairwise_minus(bends, form.tilt(@scan)), estimate.offset)
   strips = fitting.fit(@scan, blank, rough, @thumbnails.cell())
   counts = count(@scan, blank, strips)
   if not counts.fit(if size == true_size { form.ink } else { blank.ink() }) { return none }
   Match {
-    form: guess.blank,
+    form: estimate.blank,
     turn: @turn,
     size,
     blank,

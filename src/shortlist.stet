@@ -1,12 +1,13 @@
 // Finds the few blanks that a straightened scan may show, and roughly where, by comparing the
 // packed rows of their thumbnails. Every shift is tried or ruled out on the smallest thumbnail, and
 // only the promising ones are tried on the larger.
-part size_search
+part size_search, missing_print
 
 import ./bitmap { Bitmap, Side }
 import ./overlay { Area, Overlay }
 import ./placement { Offset, Strip }
 import ./resizing { PrintSize, Scale, one_percent }
+import ./sums
 
 // A picture at some of its halvings, from the largest to the smallest. `middle` is about where the
 // middle of its ink is, if it's a blank.
@@ -186,12 +187,19 @@ inline fn squeeze(word: u64) -> u64 {
   (bits | (bits >> 16)) & 0xffff_ffff
 }
 
-// The scan looks like this blank at an offset of (x, y) cells, apart from `differences` cells.
+// A scan's thumbnail looks like this blank's at an offset of (x, y) cells, apart from `differences`
+// cells.
 pub data Guess { blank: Int, x: Int, y: Int, differences: Int }
 
-pub fn Guess.times(self, factor: Int) -> Guess { Guess { ..self, x: @x * factor, y: @y * factor } }
+fn Guess.offset(self) -> Offset { Offset { x: @x, y: @y } }
 
-pub fn Guess.offset(self) -> Offset { Offset { x: @x, y: @y } }
+// About where a blank lies on a straightened scan, at this size. The offset is in pixels.
+pub data Estimate { blank: Int, size: PrintSize, offset: Offset }
+
+// The guess is of the blank at this size, and its cells are this many pixels wide.
+pub fn Guess.in_pixels(self, cell: Int, size: PrintSize) -> Estimate {
+  Estimate { blank: @blank, size, offset: sums.scaled(@offset(), cell) }
+}
 
 // The best guess comes first, and no blank has two. A cell is `cell` pixels wide.
 pub data Shortlist { guesses: List<Guess>, cell: Int }
@@ -315,64 +323,13 @@ fn Search.run(self, is_worth_it: fn(Int) -> Bool) -> List<Guess> {
 }
 
 fn refine(guess: Guess, scan: Level, blank: Level) -> Guess {
-  best_near(guess.times(2), scan, blank)
+  best_near(sums.scaled(guess.offset(), 2), scan, blank, guess.blank)
 }
 
-fn best_near(guess: Guess, scan: Level, blank: Level) -> Guess {
-  grid = compare(scan, blank, guess.blank, Square { x: guess.x, y: guess.y, radius: 1 }, 0, 2)
+// Returns the best guess that's within a cell of an offset.
+fn best_near(at: Offset, scan: Level, blank: Level, index: Int) -> Guess {
+  grid = compare(scan, blank, index, Square { x: at.x, y: at.y, radius: 1 }, 0, 2)
   grid.min_by(tried => (tried.differences, tried.x.abs() + tried.y.abs())) else panic("it has 9")
-}
-
-// A ruled form that's off by a whole line can look best, if its lines happen to fall squarely on
-// the cells there. This moves a guess from the shortlist to wherever clearly less of its print is
-// away from ink, and little enough for the form to fit.
-pub fn Guess.realigned(self, scan: Thumbnails, blank: Thumbnails, size: PrintSize) -> Guess {
-  level = scan.first_level
-  (ink, print) = (scan.at(level), blank.at(level).stretched(size, size))
-  overlay = Overlay(print.picture, ink.picture, 1)
-  near = Area { middle: @offset(), across: 1, down: 1 }
-  missing = overlay.missing(overlay.best_in(near, overlay.ink) else near.middle)
-  most = min(missing - overlay.ink / 400 - 1, overlay.ink / 10)
-  best = overlay.best_in(scan.searched_offsets(blank), most) else return self
-  best_near(Guess { ..self, x: best.x, y: best.y }, ink, print)
-}
-
-// Returns where a blank lies on a scan, if nine tenths of its print is near ink there. That's no
-// further from `middle` than a blank may be shifted. Both offsets are in pixels, and the guess's
-// differences are just the print that's missing.
-pub fn locate(
-  scan: Thumbnails,
-  blank: Thumbnails,
-  index: Int,
-  size: PrintSize,
-  middle: Offset,
-) -> Guess? {
-  level = scan.first_level
-  (ink, print) = (scan.at(level), blank.at(level).stretched(size, size))
-  overlay = Overlay(print.picture, ink.picture, 1)
-  area = Area {
-    ..scan.searched_offsets(blank),
-    middle: Offset { x: middle.x >> level, y: middle.y >> level },
-  }
-
-  at = try overlay.best_in(area, overlay.ink / 10)
-  rough = Guess { blank: index, x: at.x, y: at.y, differences: overlay.missing(at) }
-  Guess { ..best_near(rough, ink, print).times(scan.cell()), differences: rough.differences }
-}
-
-// Whether a blank has four fifths of another's print, if its own lies this many pixels further on.
-// They're compared as they would be on the scan.
-pub fn has_print(
-  scan: Thumbnails,
-  blank: Thumbnails,
-  other: Thumbnails,
-  size: PrintSize,
-  apart: Offset,
-) -> Bool {
-  level = scan.first_level
-  (own, theirs) = (blank.at(level).stretched(size, size), other.at(level).stretched(size, size))
-  overlay = Overlay(theirs.picture, own.picture, 2)
-  5 * overlay.missing(Offset { x: -apart.x >> level, y: -apart.y >> level }) <= overlay.ink
 }
 
 // Returns where a blank is looked for on this scan, in cells of the largest level.

@@ -35,49 +35,6 @@ pub fn make_resized(
   found
 }
 
-// How many of the first guesses are measured again.
-const most_remeasured = 8
-
-// A form of a few long lines can look best at the wrong size, if they happen to fall squarely on
-// the cells there. So the first guesses of the leading blank are also judged by how much of the
-// print is away from ink. Returns one that's clearly better at that than what was `found`, and
-// could fit.
-fn remeasured(
-  scan: Thumbnails,
-  blanks: [Frozen<Thumbnails>],
-  first: [SizedGuess],
-  found: [SizedGuess],
-) -> SizedGuess? {
-  rough = first.sorted_by(sized => sized.guess.differences)
-  index = try rough.first()?.guess.blank
-  (ink, print) = (scan.at(scan.first_level), blanks[index].at(scan.first_level))
-  var most = print.ink / 10
-  if found.first_where(sized => sized.guess.blank == index) is some(own) {
-    overlay = Overlay(print.stretched(own.size, own.size).picture, ink.picture, 1)
-    most = min(most, overlay.missing(own.guess.offset()) - print.ink / 400 - 1)
-  }
-
-  if most < 0 { return none }
-  cells = 1 << (start_level(scan.width, scan.height) - scan.first_level)
-  var tried = List<SizedGuess>()
-  for sized in rough.filter(sized => sized.guess.blank == index).first_items(most_remeasured) {
-    near = Area { middle: sized.guess.times(cells).offset(), across: cells, down: cells }
-    for quarters in -2..2 {
-      size = PrintSize.of(sized.size + quarters * one_percent / 4) else continue
-      overlay = Overlay(print.stretched(size, size).picture, ink.picture, 1)
-      at = overlay.best_in(near, most) else continue
-      guess = Guess { blank: index, x: at.x, y: at.y, differences: overlay.missing(at) }
-      tried.push(SizedGuess { guess, size })
-    }
-  }
-
-  // Several sizes are within a cell of right, and the middle one is nearest.
-  least = try tried.map(sized => sized.guess.differences).min()
-  tried.retain(sized => sized.guess.differences <= least + print.ink / 400)
-  SizedGuess { guess, size } = tried.sorted_by(sized => sized.size)[tried.size / 2]
-  SizedGuess { guess: best_near(guess, ink, print.stretched(size, size)), size }
-}
-
 fn best_sized(guesses: [SizedGuess]) -> List<SizedGuess> {
   sorted = guesses.sorted_by(sized => sized.guess.differences)
   sorted.filter(sized => is_promising(sized.guess.differences, sorted[0].guess.differences))
@@ -144,14 +101,9 @@ fn SizedGuess.refined(self, scan: Level, blank: Level, step: Int) -> SizedGuess 
 // Rounding to whole cells can make a step the right way look worse, so this many are tried.
 const patience = 4
 
-// Returns a guess whose offset is in pixels, and whose size is near enough for the strips to do the
-// rest. `straightening` places the scan as it was for its thumbnails.
-pub fn SizedGuess.polished(
-  self,
-  scan: Bitmap,
-  straightening: [Strip],
-  blank: Bitmap,
-) -> SizedGuess {
+// Returns an estimate whose size is near enough for the strips to do the rest.
+// `straightening` places the scan as it was for its thumbnails.
+pub fn SizedGuess.polished(self, scan: Bitmap, straightening: [Strip], blank: Bitmap) -> Estimate {
   last = max(start_level(scan.width, scan.height) - refinements, 0)
   level = max(last - 2, 0)
   straight = shrink(scan.width, scan.height, level, (column, edit words) => {
@@ -165,23 +117,26 @@ pub fn SizedGuess.polished(
   // A scanner's feed stretches the page down, so the size across has the last word, and only that
   // needs more detail than the thumbnails have.
   (ink, print) = (flattened(straight, last - level), flattened(small, last - level))
-  var best =
-    Stretch(ink, print, Guess { ..@guess, x: @guess.x * (1 << (last - level)) }, @size, @size)
-  for _ in level..last { best = Stretch(ink, print, best.guess, @size, @size) }
+  (index, at) = (@guess.blank, Offset { x: @guess.x * (1 << (last - level)), y: @guess.y })
+  var best = Stretch(ink, print, index, at, @size, @size)
+  for _ in level..last {
+    best = Stretch(ink, print, index, best.guess.offset(), @size, @size)
+  }
+
   start = best
   for (step, is_both_ways) in [(10, true), (-10, true), (5, false), (-5, false)] {
     // A line can fall on its neighbor one way, so the other way is tried from the same start.
     var tried = if is_both_ways { start } else { best }, failures = 0
     while failures < patience and PrintSize.of(tried.across + step) is some(across) {
-      tried =
-        Stretch(ink, print, tried.guess, across, if is_both_ways { across } else { tried.down })
+      down = if is_both_ways { across } else { tried.down }
+      tried = Stretch(ink, print, index, tried.guess.offset(), across, down)
       failures += 1
       if tried.guess.differences < best.guess.differences { (best, failures) = (tried, 0) }
     }
   }
 
-  guess = Guess { ..best.guess, x: best.guess.x * (1 << level), y: best.guess.y * (1 << last) }
-  SizedGuess { guess, size: best.across }
+  offset = Offset { x: best.guess.x * (1 << level), y: best.guess.y * (1 << last) }
+  Estimate { blank: index, size: best.across, offset }
 }
 
 // Halves just a picture's height, several times.
@@ -201,16 +156,17 @@ fn flattened(take picture: Bitmap, halvings: Int) -> Level {
 
 type Stretch { guess: Guess, across: PrintSize, down: PrintSize }
 
-// Finds the best offset within a cell of the guess down, and four across. With fewer, the lines at
+// Finds the best offset within a cell of this one down, and four across. With fewer, the lines at
 // one side can hold it in place while those at the other are stretched onto their neighbors.
 fn Stretch.new(
   scan: Level,
   blank: Level,
-  guess: Guess,
+  index: Int,
+  at: Offset,
   across: PrintSize,
   down: PrintSize,
 ) -> Stretch {
   print = blank.stretched(across, down)
-  tried = [0, -3, 3].map(out => best_near(Guess { ..guess, x: guess.x + out }, scan, print))
+  tried = [0, -3, 3].map(out => best_near(Offset { ..at, x: at.x + out }, scan, print, index))
   Stretch { guess: tried.min_by(each => each.differences) else panic("it has 3"), across, down }
 }

@@ -11,6 +11,10 @@ pub fn offset_minus(a: Offset, b: Offset) -> Offset { Offset { x: a.x - b.x, y: 
 
 pub fn offset_negated(offset: Offset) -> Offset { Offset { x: -offset.x, y: -offset.y } }
 
+pub fn scaled(offset: Offset, factor: Int) -> Offset {
+  Offset { x: offset.x * factor, y: offset.y * factor }
+}
+
 pub fn strip_plus(a: Strip, b: Strip) -> Strip {
   Strip { left: offset_plus(a.left, b.left), right: offset_plus(a.right, b.right) }
 }
