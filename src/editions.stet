@@ -54,7 +54,7 @@ fn View.passed_over(
     // It's looked for with the middle of its ink on the leader's, and then where any form may lie.
     ahead = sums.offset_minus(blank.middle_of_ink(size), leader.middle_of_ink(size))
     aligned = sums.offset_plus(shift, ahead)
-    centered = Offset { x: (blank.width - flat.width) / 2, y: (blank.height - flat.height) / 2 }
+    centered = Spare { x: blank.width - flat.width, y: blank.height - flat.height }.centered()
     for middle in [aligned, centered] {
       if not target.may_show(form.probes, @turn, size, sums.offset_minus(centered, middle)) {
         continue

@@ -23,6 +23,12 @@ fn Pairing.new(scan: read Thumbnails, blank: Thumbnails, size: PrintSize) -> Pai
   Pairing { ink, print, overlay }
 }
 
+// Returns where a blank is looked for on this scan, in cells of the largest level.
+fn Thumbnails.searched_offsets(self, blank: Thumbnails) -> Area {
+  spare = Spare { x: blank.width - @width, y: blank.height - @height }
+  allowed_shift.for_missing_print(spare, start_level(@width, @height), @first_level)
+}
+
 // A ruled form that's off by a whole line can look best, if its lines happen to fall squarely on
 // the cells there. This moves a guess from the shortlist to wherever clearly less of its print is
 // away from ink, and little enough for the form to fit.

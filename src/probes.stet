@@ -3,6 +3,7 @@
 //
 // The shortlist can't do this. It only keeps what's nearly as good as the best, and a turn that
 // fits much worse than the best one still has its boxes kept.
+import ./allowed_shift { Spare }
 import ./bitmap { Bitmap, Side }
 import ./nearness
 import ./placement { Offset, still }
@@ -51,9 +52,9 @@ fn nth_pixel(word: u64, n: Int) -> Int {
   rest.leading_zeros()
 }
 
-// A straightened scan for probes to land on, which has had `turn` undone. A blank can be shifted on
-// it by `reach` pixels.
-pub type Target { width: Side, height: Side, turn: Turn, reach: Int, coarse: Cells, fine: Cells }
+// A straightened scan for probes to land on, which has had `turn` undone. `start` is the level of
+// its smallest thumbnail.
+pub type Target { width: Side, height: Side, turn: Turn, start: Int, coarse: Cells, fine: Cells }
 
 // Shifts are tried a square of this many each way at a time, with a bit for each.
 const side = 32
@@ -102,7 +103,7 @@ pub fn Target.new(scan: Thumbnails, turn: Turn) -> Target {
     width: scan.width,
     height: scan.height,
     turn,
-    reach: shortlist.shift_cells << start,
+    start,
     coarse: Cells(scan, max(start - 1, 0)),
     fine: Cells(scan, max(start - 2, 0)),
   }
@@ -149,8 +150,8 @@ fn Target.takes(
 ) -> Bool {
   left_over = turn.minus(@turn)
   (width, height) = left_over.sides(blank.width, blank.height)
-  across = (@reach + (width - @width).abs() / 2) >> cells.level
-  down = (@reach + (height - @height).abs() / 2) >> cells.level
+  spare = Spare { x: width - @width, y: height - @height }
+  (across, down) = allowed_shift.for_probes(spare, @start, cells.level)
   for x in -across..across by side {
     for y in -down..down by side {
       middle = (

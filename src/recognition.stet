@@ -1,6 +1,7 @@
 // Works out which blank a scan shows in one turn, and how it lies.
 part editions, settling
 
+import ./allowed_shift { Spare }
 import ./answer_boxes { AnswerBox }
 import ./bitmap { Bitmap, Side }
 import ./blank { Blank }

@@ -32,18 +32,9 @@ fn View.fits_far_off(self, laid: Match) -> Bool {
     placement.place_column(laid.blank, laid.strips, width, column, edit words)
   })
 
-  // The overlay's offsets are on top of the strips'.
-  (shift, cell) = (sums.usual_offset(laid.strips), @thumbnails.cell())
-  (spare_x, spare_y) = ((laid.blank.width - width) / 2, (laid.blank.height - height) / 2)
-  reach = max(width, height) / 32 + 2 * cell
-  allowed = Area {
-    middle: Offset { x: (spare_x - shift.x) / cell, y: (spare_y - shift.y) / cell },
-
-    // All of the print could be shifted off a very narrow scan, and none would be missing.
-    across: min((reach + spare_x.abs()) / cell, print.width / 4),
-    down: min((reach + spare_y.abs()) / cell, print.height / 4),
-  }
-
+  spare = Spare { x: laid.blank.width - width, y: laid.blank.height - height }
+  shift = sums.usual_offset(laid.strips)
+  allowed = allowed_shift.for_settling(spare, width, height, @thumbnails.first_level, shift)
   overlay = Overlay(print, ink, 1).within_scan()
   overlay.fits_elsewhere(allowed, far, overlay.missing(still) + overlay.ink / 500)
 }

@@ -3,6 +3,7 @@
 // only the promising ones are tried on the larger.
 part size_search, missing_print
 
+import ./allowed_shift { Spare, Square }
 import ./bitmap { Bitmap, Side }
 import ./overlay { Area, Overlay }
 import ./placement { Offset, Strip }
@@ -14,7 +15,7 @@ import ./sums
 pub type Thumbnails {
   pub readonly width: Side,
   pub readonly height: Side,
-  first_level: Int,
+  pub readonly first_level: Int,
   levels: List<Level>,
   middle: Offset = placement.still,
 }
@@ -36,7 +37,6 @@ simd fn Level.new(take picture: Bitmap) -> Level {
 // The search starts at the first halving whose sides are within this, so it takes about as long,
 // and allows about as many millimeters of shift, at any resolution.
 const smallest_side = 256
-pub const shift_cells = 8
 const refinements = 2
 const shifts_per_blank = 4
 
@@ -268,17 +268,16 @@ fn first_guesses(scan: Thumbnails, blanks: [Frozen<Thumbnails>], level: Int) -> 
   guesses
 }
 
-// The offsets within the radius of (x, y).
-type Square { x: Int, y: Int, radius: Int }
-
 // The offsets to try for one blank. For each row of them, at least `bounds` cells differ.
 type Search { scan: read Level, blank: read Level, index: Int, square: Square, bounds: List<Int> }
 
 fn Search.new(scan: read Level, blank: read Level, index: Int) -> Search {
-  spare_x = blank.picture.width - scan.picture.width
-  spare_y = blank.picture.height - scan.picture.height
-  radius = shift_cells + (max(spare_x.abs(), spare_y.abs()) + 1) / 2
-  square = Square { x: spare_x / 2, y: spare_y / 2, radius }
+  square = allowed_shift.for_shortlist(Spare {
+    x: blank.picture.width - scan.picture.width,
+    y: blank.picture.height - scan.picture.height,
+  })
+
+  radius = square.radius
   bounds = List.filled_by(2 * radius + 1, down => {
     scan.ink + blank.ink - 2 * most_shared(scan.rows, blank.rows, square.y - radius + down)
   })
@@ -330,17 +329,6 @@ fn refine(guess: Guess, scan: Level, blank: Level) -> Guess {
 fn best_near(at: Offset, scan: Level, blank: Level, index: Int) -> Guess {
   grid = compare(scan, blank, index, Square { x: at.x, y: at.y, radius: 1 }, 0, 2)
   grid.min_by(tried => (tried.differences, tried.x.abs() + tried.y.abs())) else panic("it has 9")
-}
-
-// Returns where a blank is looked for on this scan, in cells of the largest level.
-fn Thumbnails.searched_offsets(self, blank: Thumbnails) -> Area {
-  (spare_x, spare_y) = (blank.width - @width, blank.height - @height)
-  reach = (shift_cells + 1) << start_level(@width, @height)
-  Area {
-    middle: Offset { x: spare_x >> (@first_level + 1), y: spare_y >> (@first_level + 1) },
-    across: (reach + spare_x.abs() / 2) >> @first_level,
-    down: (reach + spare_y.abs() / 2) >> @first_level,
-  }
 }
 
 // Counts the cells that differ at each offset of the square, a column of offsets at a time. Ink

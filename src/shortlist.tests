@@ -69,12 +69,12 @@ fn expect_plain_shortlist(scan: Bitmap, blanks: [Bitmap]) {
     == wanted.guesses.map(guess => (guess.blank, guess.x, guess.y, guess.differences))
 }
 
-type Spare = Int where -70 <= it <= 70
+type Extra = Int where -70 <= it <= 70
 
-test "a form's shortlist is the plain version's" (number: u8, x: Near, y: Near, spare: Spare) {
+test "a form's shortlist is the plain version's" (number: u8, x: Near, y: Near, extra: Extra) {
   shown = blank(number % 5)
   scan =
-    Bitmap.by_pixels(330, 520 + spare, (at_x, at_y) => shown.is_ink(at_x + x / 2, at_y + y / 2))
+    Bitmap.by_pixels(330, 520 + extra, (at_x, at_y) => shown.is_ink(at_x + x / 2, at_y + y / 2))
   expect_plain_shortlist(scan, [blank(1), blank(2), blank(3), blank(1)])
 }
 
