@@ -19,17 +19,21 @@ pub Identity is Shown {
 }
 
 pub fn identify(scan: Bitmap, forms: [Form]) -> Identity? {
-  best = try matches(scan, forms).first()
+  best = try find(scan, forms).matches.first()
   Identity { name: forms[best.form].blank.name, turn: best.turn, size: best.size }
 }
 
-// Returns the forms and turns that fit well enough, with the best one first.
-pub fn matches(scan: Bitmap, forms: [Form]) -> List<Match> {
-  claim every each in result { each.is_of(forms) }
+// `matches` are the forms and turns that fit well enough, with the best one first. In the
+// `unsettled` turns, the scan doesn't show which column or row is which for some match.
+pub data Findings { matches: List<Match>, unsettled: List<Turn> }
+
+pub fn find(scan: Bitmap, forms: [Form]) -> Findings {
+  claim every each in result.matches { each.is_of(forms) }
 
   as_fed = View(scan, :upright)
   ordinary = as_fed.at_true_size(forms)
-  var target = trusted_target(as_fed, ordinary, forms), found = List<Match>()
+  var target = trusted_target(as_fed, ordinary, forms)
+  var found = List<Match>(), unsettled = List<Turn>()
   for turn in Turn.all[1..] {
     prospects = Prospects(scan, turn, forms, target)
     if not prospects.has_true_size and prospects.resized.is_empty() { continue }
@@ -39,19 +43,21 @@ pub fn matches(scan: Bitmap, forms: [Form]) -> List<Match> {
     view = View(upright, turn)
     fitting = all_in_turn(view, view.at_true_size(forms), forms, prospects.resized)
     if target is none { target = trusted_target(view, fitting, forms) }
+    if not view.settles(fitting) { unsettled.push(turn) }
     found.append(fitting)
   }
 
-  found.append(
-    all_in_turn(as_fed, ordinary, forms, Prospects(scan, :upright, forms, target).resized)
-  )
-  found.sort_by(each => (each.differences, each.size != true_size, Int(each.turn)))
-  settle_close_calls(scan, edit found, forms)
-  found
+  unturned = all_in_turn(as_fed, ordinary, forms, Prospects(scan, :upright, forms, target).resized)
+  if not as_fed.settles(unturned) { unsettled.push(:upright) }
+  found.append(unturned)
+
+  found.sort_by(each => (each.counts.differences, each.size != true_size, Int(each.turn)))
+  decide_close_calls(scan, edit found, forms)
+  Findings { matches: found, unsettled }
 }
 
 // The leader of each other turn gets to challenge the best match.
-fn settle_close_calls(scan: Bitmap, edit found: List<Match>, forms: [Form]) {
+fn decide_close_calls(scan: Bitmap, edit found: List<Match>, forms: [Form]) {
   proved require every each in found { each.is_of(forms) }
   claim every each in found { each.is_of(forms) }
 
@@ -100,7 +106,6 @@ fn all_in_turn(
 
   var found = with_other_sizes(view, at_true_size, forms, prospects)
   view.add_editions(edit found, forms)
-  view.settle(edit found, proof_only(forms))
   found
 }
 
@@ -124,7 +129,7 @@ fn with_other_sizes(
   resized = view.at_other_sizes(forms, wanted)
   found.retain(each => not resized.any(other => each.imitates(other, forms)))
   found.append(resized)
-  found.sort_by(each => each.differences)
+  found.sort_by(each => each.counts.differences)
   var seen = Set<Int>()
   found.retain(each => seen.add(each.form))
   found

@@ -85,8 +85,8 @@ test "a form that fits both ways up keeps its box both ways up" {
 test "a tie goes to true size before it goes to the smallest turn" {
   large = all_forms()[1]
   small = turned(resizing.resized(large.blank.print.unpack(), 9500), :half)
-  found = matches(turned(small, :half), [large, Form(Blank("small", small), [])])
-  expect found.map(each => (each.form, each.turn.degrees, each.size, each.differences))
+  found = find(turned(small, :half), [large, Form(Blank("small", small), [])]).matches
+  expect found.map(each => (each.form, each.turn.degrees, each.size, each.counts.differences))
     == [(1, 180, 10_000, 0), (0, 0, 9500, 0)]
 }
 

@@ -4,8 +4,9 @@ part rules, proofs/codec
 import ./answer_boxes
 import ./bitmap { Bitmap, Side }
 import ./blank { Blank }
-import ./choosing { Identity }
+import ./choosing { Findings, Identity }
 import ./discarding { Discardable }
+import ./doubts
 import ./grid { Grid, has_pixel }
 import ./mark_coding
 import ./mark_contexts { Layers }
@@ -39,16 +40,16 @@ pub fn encode(scan: Bitmap, forms: [Form], tolerance: Tolerance) -> Stored {
   claim identity(result) == choosing.identify(scan, forms)
 
   (width, height) = (scan.width, scan.height)
-  matches = choosing.matches(scan, forms)
-  best = matches.first() else {
+  findings = choosing.find(scan, forms)
+  best = findings.matches.first() else {
     whole = Stored { width, height, underlay: none, coded_marks: mark_coding.encode_whole(scan) }
     proof whole_page_comes_back(whole, scan)
     return whole
   }
 
   (form, turn) = (forms[best.form], best.turn)
-  if turn is :upright { return encode_upright(scan, form, matches, tolerance) }
-  encode_upright(turned(scan, turn.back()), form, matches, tolerance)
+  if turn is :upright { return encode_upright(scan, form, findings, tolerance) }
+  encode_upright(turned(scan, turn.back()), form, findings, tolerance)
 }
 
 // What the report says of a stored page, or none if it's stored whole.
@@ -58,19 +59,23 @@ pub fn identity(page: Stored) -> Identity? {
 }
 
 // The scan has had the turn of the best match undone, and that match is of this form.
-fn encode_upright(scan: Bitmap, form: Form, take all: List<Match>, tolerance: Tolerance) -> Stored {
-  proved require all.size > 0 and has_form(all[0], form)
+fn encode_upright(
+  scan: Bitmap,
+  form: Form,
+  take findings: Findings,
+  tolerance: Tolerance,
+) -> Stored {
+  proved require findings.matches.size > 0 and has_form(findings.matches[0], form)
   claim result.width == scan.width and result.height == scan.height
   claim result.underlay?.edition == form.blank.edition and is_rebuilt(result, scan, form, tolerance)
-  claim identity(result) == Identity { name: form.blank.name, turn: all[0].turn, size: all[0].size }
+  claim identity(result) == Identity {
+    name: form.blank.name,
+    turn: findings.matches[0].turn,
+    size: findings.matches[0].size,
+  }
 
-  // If the strips have lost track of the paper, or may be whole columns or rows off, the boxes may
-  // not be where they put them.
-  is_lost = all[0].is_any_strip_astray
-    or all.any(each => not each.is_settled)
-    or other_turns.may_be_wrong_way_up(form, all)
-  allowed = if is_lost { 0 } else { tolerance }
-
+  allowed = doubts.allowed_tolerance(findings, form, tolerance)
+  var all = take findings.matches
   for i in 0..all.size { add_shading(edit all[i], tolerance) }
 
   matches = in_best_turn(all, scan.width, scan.height, tolerance)

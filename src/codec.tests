@@ -210,7 +210,7 @@ test "a page that the first version stored is still rebuilt" {
 
 fn expect_plain_file(scan: Bitmap, forms: [Form], tolerance: Tolerance) {
   plain_forms = forms.map(form => plain_recognition.Form(form.blank, form.boxes))
-  proposed = choosing.matches(scan, forms)
+  proposed = choosing.find(scan, forms).matches
     .filter(each => each.size != true_size)
     .map(each => plain_recognition.Resized {
       form: each.form,

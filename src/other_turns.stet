@@ -6,9 +6,7 @@ import ./grid { has_pixel }
 import ./marks { Tolerance }
 import ./nearness { near_ink }
 import ./placement
-import ./probes { Target }
-import ./recognition { Form, Match, View, slack }
-import ./resizing { true_size }
+import ./recognition { Form, Match, slack }
 import ./tiles { tile_rows }
 import ./turning { Turn, turned }
 
@@ -18,7 +16,9 @@ const least_evidence = 16
 // Strips that run another way up have other luck, which can be worth more than a page number is.
 // So in a close call, the pixels are only counted where the two prints aren't the same.
 pub fn beats(rival: Match, best: Match, scan: Bitmap, forms: [Form]) -> Bool {
-  if rival.differences - best.differences > best.differences / 4 { return false }
+  if rival.counts.differences - best.counts.differences > best.counts.differences / 4 {
+    return false
+  }
 
   // With the very same print it's a tie, but for that luck.
   blank = forms[best.form].blank.print.unpack()
@@ -31,40 +31,6 @@ pub fn beats(rival: Match, best: Match, scan: Bitmap, forms: [Form]) -> Bool {
   print = placement.place(best.blank, best.strips, upright.width, upright.height)
   for_rival = upright.xor(print).both(dispute).ink()
   for_rival - (dispute.ink() - for_rival) >= least_evidence
-}
-
-// Whether the right turn may be another one, whose strips lost track of the paper. Nothing then
-// says where its boxes are.
-pub fn may_be_wrong_way_up(form: Form, matches: [Match]) -> Bool {
-  best = matches[0]
-
-  // It may have missed a slip that the best match followed.
-  if matches.any(each => {
-    each.turn != best.turn
-      and each.is_any_strip_astray
-      and (each.drift() - best.drift()).abs() > 2 * slack
-  }) {
-    return true
-  }
-
-  // Or it may not have fitted at all, though the form looks the same that way up.
-  if best.turn is :upright and best.size == true_size and not discarding.has_jump(best.strips) {
-    return false
-  }
-
-  Turn.all[1..].any(turn => {
-    not matches.any(each => each.form == best.form and each.turn.minus(best.turn) == turn)
-      and fits_itself(form, turn)
-  })
-}
-
-fn fits_itself(form: Form, turn: Turn) -> Bool {
-  (width, height) = turn.sides(form.blank.print.width, form.blank.print.height)
-  if not form.thumbnails.is_about(width, height) { return false }
-  if not Target(form.thumbnails, :upright).may_show(form.probes, turn, true_size) { return false }
-
-  print = turned(form.blank.print.unpack(), turn.back())
-  View(print, turn).at_true_size([form]).size > 0
 }
 
 // Returns where the matches in other turns let noise be discarded, or none if there aren't any. The

@@ -51,10 +51,7 @@ pub fn Form.boxes_at(self, size: PrintSize) -> List<AnswerBox> {
   resizing.boxes(@boxes, @blank.print.width, @blank.print.height, size)
 }
 
-// A form laid on the scan, once its turn is undone. Of the pixels that are `printed` on the scan,
-// `missing` have no ink near them. `is_any_strip_astray` is whether some strip has too many such,
-// and `is_settled` is whether the scan has been found to show which column and row is which. If it
-// has a `leeway`, noise may only be discarded there.
+// A form laid on the scan, once its turn is undone. `counts` are those of its blank and strips.
 pub data Match {
   form: Int,
   turn: Turn,
@@ -62,12 +59,8 @@ pub data Match {
   blank: Bitmap,
   boxes: List<AnswerBox>,
   strips: List<Strip>,
-  differences: Int,
-  printed: Int,
-  missing: Int,
-  is_any_strip_astray: Bool,
-  is_settled: Bool = false,
-  leeway: Bitmap? = none,
+  counts: Counts,
+  leeway: Bitmap? = none,  // If it has one, noise may only be discarded there.
 }
 
 // Whether it has the print and the boxes of the form that it names, at its size.
@@ -93,7 +86,7 @@ pub fn lay_column(blank: Bitmap, strips: [Strip], width: Side, column: Int, edit
 
 // Whether the scanner's noise could have decided between the two.
 pub fn Match.is_close_behind(self, best: Match) -> Bool {
-  @differences - best.differences <= best.differences / 32
+  @counts.differences - best.counts.differences <= best.counts.differences / 32
 }
 
 // The shortlist is in order, so after this many forms that don't fit, the rest won't either.
@@ -153,7 +146,7 @@ pub fn Match.drift(self) -> Int {
 
 // Whether the strips of a match at true size show that it's right to within half a percent.
 pub fn Match.is_surely_true_size(self, forms: [Form]) -> Bool {
-  not @is_any_strip_astray
+  not @counts.is_any_strip_astray
     and not @is_stretched()
     and 200 * (@drift() + 1) < forms[@form].thumbnails.ink_height()
 }
@@ -161,8 +154,9 @@ pub fn Match.is_surely_true_size(self, forms: [Form]) -> Bool {
 // Strips can resize a blank by a percent or so, and with luck they then have fewer differences than
 // the right size has. This is whether a match at true size only fits that way.
 pub fn Match.imitates(self, other: Match, forms: [Form]) -> Bool {
-  is_strained = @is_any_strip_astray or 300 * (@drift() - 1) > forms[@form].thumbnails.ink_height()
-  @form == other.form and (@is_stretched() or is_strained and not other.is_any_strip_astray)
+  is_strained =
+    @counts.is_any_strip_astray or 300 * (@drift() - 1) > forms[@form].thumbnails.ink_height()
+  @form == other.form and (@is_stretched() or is_strained and not other.counts.is_any_strip_astray)
 }
 
 // Returns those of the wanted forms that fit well enough at another size, with the best one first.
@@ -223,10 +217,7 @@ fn View.lay(self, forms: [Form], estimate: Estimate, bends: [Strip]) -> Match? {
     blank,
     boxes: form.boxes_at(size),
     strips,
-    differences: counts.differences,
-    printed: counts.printed,
-    missing: counts.printed - counts.found,
-    is_any_strip_astray: counts.is_any_strip_astray,
+    counts,
   }
 }
 
@@ -236,20 +227,18 @@ fn rank(scan: Bitmap, edit found: List<Match>, forms: ProofOnly<List<Form>>) {
   proved require every each in found { each.is_of(forms) }
   claim every each in found { each.is_of(forms) }
 
-  found.sort_by(each => each.differences)
+  found.sort_by(each => each.counts.differences)
   for i in 1..found.size {
     apart = sums.usual_offset(sums.pairwise_minus(found[i].strips, found[0].strips))
     strips = sums.shifted(found[0].strips, apart)
     if strips == found[i].strips { continue }
     counts = count(scan, found[i].blank, strips)
-    if counts.differences < found[i].differences {
-      (found[i].strips, found[i].differences) = (strips, counts.differences)
-      (found[i].printed, found[i].missing) = (counts.printed, counts.printed - counts.found)
-      found[i].is_any_strip_astray = counts.is_any_strip_astray
+    if counts.differences < found[i].counts.differences {
+      (found[i].strips, found[i].counts) = (strips, counts)
     }
   }
 
-  found.sort_by(each => each.differences)
+  found.sort_by(each => each.counts.differences)
 }
 
 // How far print may be from ink and still count as found. It's not the tolerance, so that asking
@@ -259,8 +248,9 @@ pub const slack = 2
 // How a blank lies on a scan, in pixels. Of what's `printed` on it, `found` is near ink, and
 // `landed` is right on it. `around` is the paper just beyond the slack, of which `smudged` has ink
 // on it. `open` is the paper beyond that in the tiles that have print, of which `busy` is near ink.
-type Counts {
-  differences: Int = 0,
+// A strip is astray if too much of its own print has no ink near it.
+pub type Counts {
+  pub readonly differences: Int = 0,
   printed: Int = 0,
   found: Int = 0,
   landed: Int = 0,
@@ -268,7 +258,7 @@ type Counts {
   smudged: Int = 0,
   open: Int = 0,
   busy: Int = 0,
-  is_any_strip_astray: Bool = false,
+  pub readonly is_any_strip_astray: Bool = false,
 }
 
 // A strip's print, and how much of that is near ink.

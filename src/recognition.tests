@@ -9,7 +9,7 @@ import ./plain/recognition as plain
 import ./plain/growing { grown }
 
 fn best_name(scan: Bitmap, forms: [Form]) -> Text? {
-  best = try choosing.matches(scan, forms).first()
+  best = try choosing.find(scan, forms).matches.first()
   forms[best.form].blank.name
 }
 

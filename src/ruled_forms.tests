@@ -206,7 +206,7 @@ test "a clean ruled form with margins is found just where it lies, at any allowe
   set_time_limit(120s)
   framed = Ruling { ..ruling, has_margins: true }
   scan = turned(moved(framed.print(), right, down), turn)
-  found = choosing.matches(scan, [form_with(framed.print(), framed.box())])
-  expect found.first()?.differences == 0
-  expect found[0].is_settled
+  found = choosing.find(scan, [form_with(framed.print(), framed.box())])
+  expect found.matches.first()?.counts.differences == 0
+  expect not found.unsettled.has(found.matches[0].turn)
 }

@@ -7,18 +7,15 @@ part of recognition
 // A thumbnail can tell two offsets apart if they differ by this many cells.
 const far = 4
 
-// The best match comes first. Another that has its very strips is as settled as it is.
-pub fn View.settle(self, edit found: List<Match>, forms: ProofOnly<List<Form>>) {
-  proved require every each in found { each.is_of(forms) }
-  claim every each in found { each.is_of(forms) }
-
-  for i in 0..found.size {
-    found[i].is_settled = if i > 0 and found[i].strips == found[0].strips {
-      found[0].is_settled
-    } else {
-      not (@fits_far_off(found[i]) or @fits_better_nearby(found[i]) or @has_idle_leap(found[i]))
-    }
+// Whether the scan settles all of these matches. The best one comes first, and another that has its
+// very strips goes by that one.
+pub fn View.settles(self, found: [Match]) -> Bool {
+  for i, laid in found {
+    if i > 0 and laid.strips == found[0].strips { continue }
+    if @fits_far_off(laid) or @fits_better_nearby(laid) or @has_idle_leap(laid) { return false }
   }
+
+  true
 }
 
 // Whether some other allowed offset leaves at most a five-hundredth more of the print missing.
@@ -42,7 +39,8 @@ fn View.fits_far_off(self, laid: Match) -> Bool {
 // Rules can be too close together for a thumbnail to tell apart. This is whether so near an offset
 // leaves less of the print missing, by a two-thousandth of it.
 fn View.fits_better_nearby(self, laid: Match) -> Bool {
-  most = laid.missing - laid.printed / 2000 - 1
+  Counts { printed, found, .. } = laid.counts
+  most = printed - found - printed / 2000 - 1
   if most < 0 { return false }
 
   print = placement.place(laid.blank, laid.strips, @scan.width, @scan.height)

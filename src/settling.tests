@@ -17,13 +17,10 @@ fn is_settled_at(print: Bitmap, across: fn(Int) -> Int) -> Bool {
   forms = [Form(Blank("graph", print), [])]
   view = View(print, :upright)
   strips = List.filled_by(placement.strips_for(print.height), i => shift_by(across(i), 0))
-  counts = count(print, print, strips)
-  var found = view.at_true_size(forms)
-  found[0].strips = strips
-  (found[0].printed, found[0].missing) = (counts.printed, counts.printed - counts.found)
-  view.settle(edit found, proof_only(forms))
-  expect found[0].is_settled == plain.is_settled(print, print, strips)
-  found[0].is_settled
+  laid = Match { ..view.at_true_size(forms)[0], strips, counts: count(print, print, strips) }
+  is_settled = view.settles([laid])
+  expect is_settled == plain.is_settled(print, print, strips)
+  is_settled
 }
 
 test "a grid is settled where it lies, and not a column away, however fine it is" {

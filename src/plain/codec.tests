@@ -25,10 +25,10 @@ pub fn encode(fed: Bitmap, forms: [Form], proposed: [Resized], tolerance: Tolera
 
   scan = turned(fed, -Int(best.turn))
   (width, height) = (scan.width, scan.height)
-  is_lost = recognition.is_any_strip_astray(scan, best.print)
+  is_in_doubt = recognition.is_any_strip_astray(scan, best.print)
     or not matches.all(each => is_settled(fed, each, matches, forms))
     or may_be_wrong_way_up(fed, matches, forms[best.form])
-  allowed = if is_lost { 0 } else { tolerance }
+  allowed = if is_in_doubt { 0 } else { tolerance }
   found = marks.find(scan, best.print, discardable(scan, matches, forms, allowed), allowed)
   chosen = forms[best.form].blank
   underlay = Underlay {
