@@ -5,7 +5,7 @@ import ./answer_boxes
 import ./bitmap { Bitmap, Side }
 import ./blank { Blank }
 import ./choosing { Findings, Identity }
-import ./discarding { Discardable }
+import ./discarding { Discardable, promised_margin }
 import ./doubts
 import ./grid { Grid, has_pixel }
 import ./mark_coding

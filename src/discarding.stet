@@ -22,6 +22,10 @@ pub const dispute_margin = 4
 // margin.
 const least_margin = 3
 
+// The margin as the claims have it. It doesn't use `least_margin`, so that a slip there fails a
+// proof.
+pub spec fn promised_margin(tolerance: Int) -> Int { max(tolerance + 1, 3) }
+
 // Skew, stretch and rounding seldom move a strip by more pixels than this from the one above it.
 const max_jump = 2
 
@@ -98,7 +102,7 @@ pub fn Discardable.new(
   tolerance: Tolerance,
 ) -> Discardable {
   claim identical(result.matches, matches) and result.width == width and result.column == -1
-  claim result.margin == max(tolerance + 1, 3)
+  claim result.margin == promised_margin(tolerance)
 
   strips = matches[0].strips
   var discardable = Discardable {

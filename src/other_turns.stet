@@ -1,7 +1,7 @@
 // A ruled form can fit both ways up. Each match lies on the scan with its own turn undone, so what
 // one says of another's pixels is worked out as a whole picture, and turned.
 import ./bitmap { Bitmap, Side }
-import ./discarding { Discardable, is_unboxed }
+import ./discarding { Discardable, is_unboxed, promised_margin }
 import ./grid { has_pixel }
 import ./marks { Tolerance }
 import ./nearness { near_ink }
@@ -69,7 +69,7 @@ spec fn avoids_boxes(
     every y in 0..height {
       from = turn.origin(its_width, its_height, x, y)
       if picture.is_ink(x, y) {
-        is_unboxed(matches[i..i + 1], max(tolerance + 1, 3), its_width, from.0, from.1)
+        is_unboxed(matches[i..i + 1], promised_margin(tolerance), its_width, from.0, from.1)
       }
     }
   }
@@ -90,13 +90,13 @@ fn discardable(matches: [Match], width: Side, height: Side, tolerance: Tolerance
   claim result.width == width and result.height == height
   claim every x in 0..width {
     every y in 0..height {
-      if result.is_ink(x, y) { is_unboxed(matches, max(tolerance + 1, 3), width, x, y) }
+      if result.is_ink(x, y) { is_unboxed(matches, promised_margin(tolerance), width, x, y) }
     }
   }
 
   var allowed = Discardable(matches, width, height, tolerance)
   var words = bitmap.white_words(width, height)
-  spec margin = max(tolerance + 1, 3)
+  spec margin = promised_margin(tolerance)
   for column in 0..bitmap.columns_for(width) {
     invariant allowed.width == width and allowed.column == column - 1
     invariant every at in 0..column {

@@ -24,7 +24,7 @@ spec fn keeps_more(laid: Match, before: Match) -> Bool {
 spec fn is_for(discardable: Discardable, matches: [Match], width: Side, tolerance: Int) -> Bool {
   identical(discardable.matches, matches)
     and discardable.width == width
-    and discardable.margin == max(tolerance + 1, 3)
+    and discardable.margin == promised_margin(tolerance)
 }
 
 spec fn hugs_ink(scan: Grid, print: Grid, x: Int, y: Int, tolerance: Int) -> Bool {
@@ -106,7 +106,13 @@ spec fn is_fair_word(
     if has_pixel(word, i) != has_pixel(differences, i) {
       has_pixel(differences, i)
         and hugs_ink(scan.grid(), print, 64 * column + i, y, tolerance)
-        and discarding.is_unboxed(matches, max(tolerance + 1, 3), scan.width, 64 * column + i, y)
+        and discarding.is_unboxed(
+          matches,
+          promised_margin(tolerance),
+          scan.width,
+          64 * column + i,
+          y,
+        )
     }
   }
 }
@@ -159,7 +165,7 @@ proof fn fair_word(
   require is_clear_word(clear, scan.grid(), print, column, y, tolerance)
   require every i in 0..64 {
     if has_pixel(allowed, i) {
-      discarding.is_unboxed(matches, max(tolerance + 1, 3), scan.width, 64 * column + i, y)
+      discarding.is_unboxed(matches, promised_margin(tolerance), scan.width, 64 * column + i, y)
     }
   }
 
