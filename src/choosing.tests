@@ -98,7 +98,7 @@ fn scan_of(sheet: Bitmap, machine: Scanner) -> Bitmap {
 // Checks what's lost against where the scanner really put the boxes and the print.
 fn expect_only_noise_lost(form: Form, scan: Bitmap, machine: Scanner, turn: Turn) {
   print = form.blank.print.unpack()
-  loaded = Form(form.blank, kept_areas.find(print, form.boxes, 2))
+  loaded = Form(form.blank, kept_areas.find(print, form.kept_areas, 2))
   trip = codec.round_trip(turned(scan, turn), [loaded], 2, [form.blank])
   expect trip.underlay is not none
 
@@ -107,7 +107,7 @@ fn expect_only_noise_lost(form: Form, scan: Bitmap, machine: Scanner, turn: Turn
   boxes = Bitmap.by_pixels(
     600,
     720,
-    (x, y) => form.boxes.any(box => is_in(x, y, box.left, box.top, box.width, box.height)),
+    (x, y) => form.kept_areas.any(box => is_in(x, y, box.left, box.top, box.width, box.height)),
   )
   expect lost.both(scan_of(boxes, exact)).ink() == 0
 
@@ -158,7 +158,7 @@ test "lines that only become shading when they're printed smaller are kept exact
   })
 
   form = Form(Blank("panel", print), kept_areas.find(print, [], 4))
-  expect form.boxes == []
+  expect form.kept_areas == []
 
   small = scan_of(print, Scanner { percent: 90.0 })
   scan = Bitmap.by_pixels(

@@ -5,7 +5,7 @@ import ./answer_boxes
 import ./bitmap { Bitmap, Side }
 import ./blank { Blank }
 import ./choosing { Findings, Identity }
-import ./discarding { Discardable, promised_margin }
+import ./discarding { Discardable, Stencil, promised_margin }
 import ./doubts
 import ./grid { Grid, has_pixel }
 import ./mark_coding
@@ -18,7 +18,6 @@ import ./placement { Strip }
 import ./range_coder { Encoder }
 import ./recognition { Form, Match }
 import ./resizing { PrintSize, resized, true_size }
-import ./shading
 import ./stored { Stored, Underlay }
 import ./tiles { Ring }
 import ./turning { Turn, turned }
@@ -47,9 +46,9 @@ pub fn encode(scan: Bitmap, forms: [Form], tolerance: Tolerance) -> Stored {
     return whole
   }
 
-  (form, turn) = (forms[best.form], best.turn)
-  if turn is :upright { return encode_upright(scan, form, findings, tolerance) }
-  encode_upright(turned(scan, turn.back()), form, findings, tolerance)
+  turn = best.turn
+  if turn is :upright { return encode_upright(scan, forms, findings, tolerance) }
+  encode_upright(turned(scan, turn.back()), forms, findings, tolerance)
 }
 
 // What the report says of a stored page, or none if it's stored whole.
@@ -58,28 +57,25 @@ pub fn identity(page: Stored) -> Identity? {
   Identity { name: underlay.name, turn: underlay.turn, size: underlay.size }
 }
 
-// The scan has had the turn of the best match undone, and that match is of this form.
+// The scan has had the turn of the best match undone.
 fn encode_upright(
   scan: Bitmap,
-  form: Form,
+  forms: [Form],
   take findings: Findings,
   tolerance: Tolerance,
 ) -> Stored {
-  proved require findings.matches.size > 0 and has_form(findings.matches[0], form)
+  proved require findings.matches.size > 0 and every each in findings.matches { each.is_of(forms) }
+  spec first = (old findings).matches[0]
+  spec own = forms[first.form]
   claim result.width == scan.width and result.height == scan.height
-  claim result.underlay?.edition == form.blank.edition and is_rebuilt(result, scan, form, tolerance)
-  claim identity(result) == Identity {
-    name: form.blank.name,
-    turn: findings.matches[0].turn,
-    size: findings.matches[0].size,
-  }
+  claim result.underlay?.edition == own.blank.edition and is_rebuilt(result, scan, own, tolerance)
+  claim identity(result) == Identity { name: own.blank.name, turn: first.turn, size: first.size }
 
+  form = forms[findings.matches[0].form]
   allowed = doubts.allowed_tolerance(findings, form, tolerance)
-  var all = take findings.matches
-  for i in 0..all.size { add_shading(edit all[i], tolerance) }
-
-  matches = in_best_turn(all, scan.width, scan.height, tolerance)
-  (width, height, best, chosen) = (scan.width, scan.height, matches[0], form.blank)
+  stencils = stencils_for(take findings.matches, forms, tolerance)
+  layout = Layout(stencils, scan.width, scan.height, tolerance)
+  (width, height, best, chosen) = (scan.width, scan.height, layout.stencils[0].laid, form.blank)
   underlay = Underlay {
     edition: chosen.edition,
     name: chosen.name,
@@ -88,57 +84,64 @@ fn encode_upright(
     size: best.size,
   }
 
-  page = Stored { width, height, underlay, coded_marks: encode_marks(scan, matches, allowed) }
+  page = Stored { width, height, underlay, coded_marks: encode_marks(scan, layout, allowed) }
   prove every found: Grid {
-    if has_marks(page.coded_marks, found, scan, matches, allowed) {
+    if has_marks(page.coded_marks, found, scan, layout, allowed) {
       is_rebuilt(page, scan, form, tolerance)
     }
   } by {
-    marks_keep_the_rules(page, found, scan, matches, form, allowed, tolerance)
+    marks_keep_the_rules(page, found, scan, layout, form, allowed, tolerance)
   }
 
   page
 }
 
-// Dots that are printed smaller lie closer together, so they can become shading.
-fn add_shading(edit laid: Match, tolerance: Tolerance) {
-  claim keeps_more(laid, old laid)
+fn stencils_for(take matches: List<Match>, forms: [Form], tolerance: Tolerance) -> List<Stencil> {
+  proved require every each in matches { each.is_of(forms) }
+  claim result.size == matches.size
+  claim every i in 0..matches.size {
+    result[i].laid == matches[i] and result[i].is_of(forms[matches[i].form])
+  }
 
-  if laid.size != true_size { laid.boxes.append(shading.areas(laid.blank, tolerance)) }
+  // This moves each match, whose blank is as large as the page.
+  var stencils = List<Stencil>()
+  for laid in take matches { stencils.push(Stencil(laid, forms, tolerance)) }
+  stencils
 }
 
-// Returns the matches in the best one's turn. The best one also keeps what the others would have.
-fn in_best_turn(
-  take matches: List<Match>,
-  width: Side,
-  height: Side,
-  tolerance: Tolerance,
-) -> List<Match> {
-  require matches.size > 0
-  claim result.size > 0 and keeps_more(result[0], matches[0])
-  claim result[0].leeway == other_turns.leeway(matches, width, height, tolerance)
-  claim every each in matches[1..] { each.turn != matches[0].turn or result.has(each) }
+// The stencils in the best match's turn, with its own first. If any other turn fits, `leeway` is
+// where those let noise be discarded.
+type Layout { stencils: List<Stencil>, leeway: Bitmap? }
 
-  turn = matches[0].turn
-  matches[0].leeway = other_turns.leeway(matches, width, height, tolerance)
-  matches.retain(each => each.turn == turn)
-  matches
+fn Layout.new(take all: List<Stencil>, width: Side, height: Side, tolerance: Tolerance) -> Layout {
+  require all.size > 0
+  claim result.stencils.size > 0 and result.stencils[0] == all[0]
+  claim result.leeway == other_turns.leeway(all, width, height, tolerance)
+  claim every each in all {
+    each.laid.turn != all[0].laid.turn or result.stencils.has(each)
+  }
+
+  turn = all[0].laid.turn
+  leeway = other_turns.leeway(all, width, height, tolerance)
+  all.retain(each => each.laid.turn == turn)
+  Layout { stencils: all, leeway }
 }
 
 // Finds and codes the marks over the best match, a column at a time. A column's marks depend on the
 // clear differences of the next one, and those on the scan and the print one further on.
-fn encode_marks(scan: Bitmap, matches: [Match], tolerance: Tolerance) -> List<u8> {
-  require matches.size > 0
+fn encode_marks(scan: Bitmap, layout: Layout, tolerance: Tolerance) -> List<u8> {
+  require layout.stencils.size > 0
 
   // Each mark that's coded is a difference, and every other difference is noise that's outside the
-  // boxes of all the matches.
-  claim any found: Grid { has_marks(result, found, scan, matches, tolerance) }
+  // kept areas of all the stencils, and within the leeway.
+  claim any found: Grid { has_marks(result, found, scan, layout, tolerance) }
 
-  (width, height, best) = (scan.width, scan.height, matches[0])
+  (width, height, best) = (scan.width, scan.height, layout.stencils[0].laid)
   var ink = Ring(height, 3), print = Ring(height, 4), clear = Ring(height, 3)
   var found = Ring(height, 2)
-  var discardable = Discardable(matches, width, height, tolerance), encoder = Encoder.new()
-  spec (scanned, laid) = (scan.grid(), print_of(scan, matches))
+  var discardable = Discardable(layout.stencils, layout.leeway, width, height, tolerance)
+  var encoder = Encoder.new()
+  spec (scanned, laid) = (scan.grid(), print_of(scan, layout))
   spec var so_far = grid.white(height)
   for column in -2..scan.columns() {
     invariant ink.height == height
@@ -155,11 +158,11 @@ fn encode_marks(scan: Bitmap, matches: [Match], tolerance: Tolerance) -> List<u8
       and print.words(column) == laid.column(column)
       and print.words(column + 1) == laid.column(column + 1)
     invariant column < 0 or is_clear(clear.words(column), scanned, laid, column, tolerance)
-    invariant is_for(discardable, matches, width, tolerance)
+    invariant is_for(discardable, layout, width, tolerance)
       and discardable.column == max(column, 0) - 1
     invariant so_far.height == height and so_far.columns.size == max(column, 0)
     invariant found.words(max(column, 0) - 1) == so_far.column(max(column, 0) - 1)
-    invariant are_fair(so_far, scan, matches, tolerance)
+    invariant are_fair(so_far, scan, layout, tolerance)
     invariant encoder.added == mark_coding.decisions_for(so_far, laid, max(column, 0))
 
     ink.load(scan, column + 2)
@@ -170,9 +173,18 @@ fn encode_marks(scan: Bitmap, matches: [Match], tolerance: Tolerance) -> List<u8
     if column < 0 { continue }
 
     discardable.next_column()
-    put_marks(edit found, ink, print, clear, discardable, tolerance, proof_only(scan))
+    put_marks(
+      edit found,
+      ink,
+      print,
+      clear,
+      discardable,
+      tolerance,
+      proof_only(scan),
+      proof_only(layout),
+    )
     spec next = Grid { height, columns: so_far.columns + [found.words(column)] }
-    proof one_more_column(so_far, found.words(column), scan, matches, tolerance)
+    proof one_more_column(so_far, found.words(column), scan, layout, tolerance)
     mark_coding.add_column(edit encoder, Layers {
       marks_left: found.at(column - 1),
       marks: found.at(column),
@@ -188,7 +200,7 @@ fn encode_marks(scan: Bitmap, matches: [Match], tolerance: Tolerance) -> List<u8
   }
 
   coded = encoder.finish()
-  prove has_marks(coded, so_far, scan, matches, tolerance)
+  prove has_marks(coded, so_far, scan, layout, tolerance)
   coded
 }
 
@@ -242,19 +254,19 @@ inline fn put_marks(
   discardable: Discardable,
   tolerance: Tolerance,
   scan: ProofOnly<Bitmap>,
+  layout: ProofOnly<Layout>,
 ) {
   spec at = discardable.column
-  spec laid = print_of(scan, discardable.matches)
+  spec laid = print_of(scan, layout)
   require discardable.column >= 0,
     ink.height == found.height,
     print.height == found.height,
     clear.height == found.height
-  proved require is_for(discardable, discardable.matches, scan.width, tolerance)
-    and found.height == scan.height
+  proved require is_for(discardable, layout, scan.width, tolerance) and found.height == scan.height
   proved require ink.words(at) == scan.grid().column(at) and print.words(at) == laid.column(at)
   proved require is_clear(clear.words(at), scan.grid(), laid, at, tolerance)
   claim found.follows(old found, at)
-    and is_fair_column(found.words(at), scan, discardable.matches, at, tolerance)
+    and is_fair_column(found.words(at), scan, layout, at, tolerance)
 
   column = discardable.column
   found.put(column, (edit next) => {
@@ -269,7 +281,7 @@ inline fn put_marks(
   })
 
   prove every y in 0..found.height {
-    is_fair_word(found.at(column).word(y), scan, discardable.matches, column, y, tolerance)
+    is_fair_word(found.at(column).word(y), scan, layout, column, y, tolerance)
   } by {
     allowed = discardable.tile(y - y % 32)[y % 32]
 
@@ -278,7 +290,7 @@ inline fn put_marks(
       clear.at(column).word(y),
       allowed,
       scan,
-      discardable.matches,
+      layout,
       column,
       y,
       tolerance,

@@ -47,7 +47,7 @@ test "answer boxes come back exactly, and so does everything that's away from th
   true_print = truly_placed(machine, (x, y) => true_blank.is_ink(x, y))
   boxes = truly_placed(
     machine,
-    (x, y) => form.boxes.any(
+    (x, y) => form.kept_areas.any(
       box => 0 <= x - box.left < box.width and 0 <= y - box.top < box.height
     ),
   )
@@ -209,7 +209,7 @@ test "a page that the first version stored is still rebuilt" {
 }
 
 fn expect_plain_file(scan: Bitmap, forms: [Form], tolerance: Tolerance) {
-  plain_forms = forms.map(form => plain_recognition.Form(form.blank, form.boxes))
+  plain_forms = forms.map(form => plain_recognition.Form(form.blank, form.kept_areas))
   proposed = choosing.find(scan, forms).matches
     .filter(each => each.size != true_size)
     .map(each => plain_recognition.Resized {

@@ -70,7 +70,7 @@ test "a small page keeps its digit and its signature" {
 test "an edition that lies a few pixels off doesn't make a page much larger" {
   (seed, (right, down)) = (each(0..4), each((0, 1), (2, 2), (-7, 12)))
   (earlier, later) = (post.form_of(post.editions[0]), post.form_of(post.editions[3]))
-  apart = form_at("apart", later.blank.print.unpack(), later.boxes, right, down)
+  apart = form_at("apart", later.blank.print.unpack(), later.kept_areas, right, down)
   scan = post.filled_scan(post.editions[0], scanner_for(seed), seed)
   alone = codec.encode(scan, [earlier], 2).coded_marks.size
   expect 10 * codec.encode(scan, [earlier, apart], 2).coded_marks.size <= 11 * alone

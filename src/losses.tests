@@ -60,8 +60,8 @@ fn check_losses(
   print = form.blank.print.unpack()
   scan = machine.scan(plain.resized(sheet, fed.size), seed)
   true_print = machine.place(plain.resized(print, fed.size))
-  boxes = form.boxes.map(box => plain.resized_box(box, print, fed.size))
-  loaded = Form(form.blank, kept_areas.find(print, form.boxes, tolerance))
+  boxes = form.kept_areas.map(box => plain.resized_box(box, print, fed.size))
+  loaded = Form(form.blank, kept_areas.find(print, form.kept_areas, tolerance))
   trip = codec.round_trip(turned(scan, fed.turn), [loaded], tolerance, [form.blank])
   changes = turned(trip.page, fed.turn.back()).xor(scan)
   for y in 0..720 {

@@ -1,7 +1,7 @@
 // A ruled form can fit both ways up. Each match lies on the scan with its own turn undone, so what
 // one says of another's pixels is worked out as a whole picture, and turned.
 import ./bitmap { Bitmap, Side }
-import ./discarding { Discardable, is_unboxed, promised_margin }
+import ./discarding { Discardable, Stencil, is_unboxed, promised_margin }
 import ./grid { has_pixel }
 import ./marks { Tolerance }
 import ./nearness { near_ink }
@@ -35,17 +35,17 @@ pub fn beats(rival: Match, best: Match, scan: Bitmap, forms: [Form]) -> Bool {
 
 // Returns where the matches in other turns let noise be discarded, or none if there aren't any. The
 // best match comes first, and the picture is in its turn, in which the scan has this size.
-pub fn leeway(matches: [Match], width: Side, height: Side, tolerance: Tolerance) -> Bitmap? {
-  claim every i in 0..matches.size {
-    if matches[i].turn != matches[0].turn {
-      result is some(allowed) and avoids_boxes(allowed, matches, i, width, height, tolerance)
+pub fn leeway(stencils: [Stencil], width: Side, height: Side, tolerance: Tolerance) -> Bitmap? {
+  claim every i in 0..stencils.size {
+    if stencils[i].laid.turn != stencils[0].laid.turn {
+      result is some(allowed) and avoids_boxes(allowed, stencils, i, width, height, tolerance)
     }
   }
 
   var all: Bitmap? = none
-  for done, rival in matches {
-    if rival.turn == matches[0].turn { continue }
-    own = leeway_of(matches, done, width, height, tolerance)
+  for done, rival in stencils {
+    if rival.laid.turn == stencils[0].laid.turn { continue }
+    own = leeway_of(stencils, done, width, height, tolerance)
     all = if all is some(so_far) { so_far.both(own) } else { own }
   }
 
@@ -56,52 +56,60 @@ pub fn leeway(matches: [Match], width: Side, height: Side, tolerance: Tolerance)
 // them.
 spec fn avoids_boxes(
   picture: Bitmap,
-  matches: [Match],
+  stencils: [Stencil],
   i: Int,
   width: Side,
   height: Side,
   tolerance: Int,
 ) -> Bool {
-  rival = matches.get(i) else return false
-  turn = rival.turn.minus(matches[0].turn)
+  rival = stencils.get(i)?.laid else return false
+  turn = rival.turn.minus(stencils[0].laid.turn)
   (its_width, its_height) = turn.sides(width, height)
   every x in 0..width {
     every y in 0..height {
       from = turn.origin(its_width, its_height, x, y)
       if picture.is_ink(x, y) {
-        is_unboxed(matches[i..i + 1], promised_margin(tolerance), its_width, from.0, from.1)
+        is_unboxed(stencils[i..i + 1], promised_margin(tolerance), its_width, from.0, from.1)
       }
     }
   }
 }
 
-fn leeway_of(matches: [Match], i: Int, width: Side, height: Side, tolerance: Tolerance) -> Bitmap {
-  claim avoids_boxes(result, matches, i, width, height, tolerance)
+fn leeway_of(
+  stencils: [Stencil],
+  i: Int,
+  width: Side,
+  height: Side,
+  tolerance: Tolerance,
+) -> Bitmap {
+  claim avoids_boxes(result, stencils, i, width, height, tolerance)
 
-  (best, rival) = (matches[0], matches[i])
+  (best, rival) = (stencils[0].laid, stencils[i].laid)
   turn = rival.turn.minus(best.turn)
   (its_width, its_height) = turn.sides(width, height)
-  allowed = turned(discardable(matches[i..i + 1], its_width, its_height, tolerance), turn)
+  allowed = turned(discardable(stencils[i..i + 1], its_width, its_height, tolerance), turn)
   if not rival.is_close_behind(best) { return allowed }
   allowed.without(near_ink(disputed(best, rival, width, height), discarding.dispute_margin))
 }
 
-fn discardable(matches: [Match], width: Side, height: Side, tolerance: Tolerance) -> Bitmap {
+fn discardable(stencils: [Stencil], width: Side, height: Side, tolerance: Tolerance) -> Bitmap {
   claim result.width == width and result.height == height
   claim every x in 0..width {
     every y in 0..height {
-      if result.is_ink(x, y) { is_unboxed(matches, promised_margin(tolerance), width, x, y) }
+      if result.is_ink(x, y) {
+        is_unboxed(stencils, promised_margin(tolerance), width, x, y)
+      }
     }
   }
 
-  var allowed = Discardable(matches, width, height, tolerance)
+  var allowed = Discardable(stencils, none, width, height, tolerance)
   var words = bitmap.white_words(width, height)
   spec margin = promised_margin(tolerance)
   for column in 0..bitmap.columns_for(width) {
     invariant allowed.width == width and allowed.column == column - 1
     invariant every at in 0..column {
       every y in 0..height {
-        is_unboxed_word(words[at * height + y], matches, margin, width, at, y)
+        is_unboxed_word(words[at * height + y], stencils, margin, width, at, y)
       }
     }
 
@@ -113,10 +121,10 @@ fn discardable(matches: [Match], width: Side, height: Side, tolerance: Tolerance
   picture = Bitmap.of_words(width, height, words)
   prove every x in 0..width {
     every y in 0..height {
-      if picture.is_ink(x, y) { is_unboxed(matches, margin, width, x, y) }
+      if picture.is_ink(x, y) { is_unboxed(stencils, margin, width, x, y) }
     }
   } by {
-    prove is_unboxed_word(all[x / 64 * height + y], matches, margin, width, x / 64, y)
+    prove is_unboxed_word(all[x / 64 * height + y], stencils, margin, width, x / 64, y)
     bitmap.words_have_pixels(width, height, all, x, y)
   }
 
@@ -125,7 +133,7 @@ fn discardable(matches: [Match], width: Side, height: Side, tolerance: Tolerance
 
 spec fn is_unboxed_word(
   word: u64,
-  matches: [Match],
+  stencils: [Stencil],
   margin: Int,
   width: Side,
   column: Int,
@@ -134,14 +142,14 @@ spec fn is_unboxed_word(
   opaque
 
   every i in 0..64 {
-    if has_pixel(word, i) { is_unboxed(matches, margin, width, 64 * column + i, y) }
+    if has_pixel(word, i) { is_unboxed(stencils, margin, width, 64 * column + i, y) }
   }
 }
 
 simd fn fill_column(allowed: Discardable, edit words: [u64]) {
   require allowed.column >= 0
   claim every y in 0..words.size {
-    is_unboxed_word(words[y], allowed.matches, allowed.margin, allowed.width, allowed.column, y)
+    is_unboxed_word(words[y], allowed.stencils, allowed.margin, allowed.width, allowed.column, y)
   }
 
   for top in 0..words.size by tile_rows {

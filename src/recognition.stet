@@ -18,27 +18,28 @@ import ./tiles { Ring, Tally, tile_rows }
 import ./turning { Turn }
 
 // A blank, with what's needed to recognize and store its scans. It may be a skewed scan itself, so
-// its thumbnails and probes have its `fall` undone.
+// its thumbnails and probes have its `fall` undone. `kept_areas` come back exactly, and are its
+// answer boxes and the rest of what kept_areas.stet finds.
 pub type Form {
   pub readonly blank: Blank,
-  pub readonly boxes: List<AnswerBox>,
+  pub readonly kept_areas: List<AnswerBox>,
   pub readonly thumbnails: Frozen<Thumbnails>,
   pub readonly probes: Probes,
   ink: Int,
   fall: Int,
 }
 
-pub fn Form.new(take blank: Blank, take boxes: List<AnswerBox>) -> Form {
-  // The rules for a page are about a form's own blank and boxes, so it has to keep those it's
+pub fn Form.new(take blank: Blank, take kept_areas: List<AnswerBox>) -> Form {
+  // The rules for a page are about a form's own blank and areas, so it has to keep those it's
   // given.
-  claim result.blank.edition == blank.edition and result.boxes == boxes
+  claim result.blank.edition == blank.edition and result.kept_areas == kept_areas
   claim result.blank.print.original == blank.print.original
 
   print = blank.print.unpack()
   (ink, fall) = (print.ink(), skew.measure(print))
   straight = skew.straightened(print, fall)
   thumbnails = Frozen.of(Thumbnails.of_blank(straight))
-  Form { blank, boxes, thumbnails, probes: Probes(straight), ink, fall }
+  Form { blank, kept_areas, thumbnails, probes: Probes(straight), ink, fall }
 }
 
 // Returns the strips that give straight print the blank's own skew, on a scan of this size.
@@ -47,8 +48,8 @@ fn Form.tilt(self, scan: Bitmap) -> List<Strip> {
   skew.turn(@fall * (scan.columns() - 1) / max(columns - 1, 1), scan.width, scan.height)
 }
 
-pub fn Form.boxes_at(self, size: PrintSize) -> List<AnswerBox> {
-  resizing.boxes(@boxes, @blank.print.width, @blank.print.height, size)
+pub fn Form.kept_areas_at(self, size: PrintSize) -> List<AnswerBox> {
+  resizing.boxes(@kept_areas, @blank.print.width, @blank.print.height, size)
 }
 
 // A form laid on the scan, once its turn is undone. `counts` are those of its blank and strips.
@@ -57,17 +58,13 @@ pub data Match {
   turn: Turn,
   size: PrintSize,
   blank: Bitmap,
-  boxes: List<AnswerBox>,
   strips: List<Strip>,
   counts: Counts,
-  leeway: Bitmap? = none,  // If it has one, noise may only be discarded there.
 }
 
-// Whether it has the print and the boxes of the form that it names, at its size.
+// Whether it has the print of the form that it names, at its size.
 pub spec fn Match.is_of(self, forms: [Form]) -> Bool {
-  forms.get(@form) is some(form)
-    and @blank == resized(form.blank.print.original, @size)
-    and @boxes == form.boxes_at(@size)
+  forms.get(@form) is some(form) and @blank == resized(form.blank.print.original, @size)
 }
 
 // Fills `words` with one column of a blank as it lies on a scan that's this wide, or with white if
@@ -210,15 +207,7 @@ fn View.lay(self, forms: [Form], estimate: Estimate, bends: [Strip]) -> Match? {
   strips = fitting.fit(@scan, blank, rough, @thumbnails.cell())
   counts = count(@scan, blank, strips)
   if not counts.fit(if size == true_size { form.ink } else { blank.ink() }) { return none }
-  Match {
-    form: estimate.blank,
-    turn: @turn,
-    size,
-    blank,
-    boxes: form.boxes_at(size),
-    strips,
-    counts,
-  }
+  Match { form: estimate.blank, turn: @turn, size, blank, strips, counts }
 }
 
 // Two editions may differ by one digit, which is less than a lucky strip is worth. So each of the

@@ -101,7 +101,7 @@ pub spec fn is_faithful(
 }
 
 // Noise is a difference from the print that's near the print, near ink on the scan, and on the
-// blank but more than 3 pixels from any answer box.
+// blank but more than 3 pixels from its answer boxes and other kept areas.
 pub spec fn is_noise(
   scan: Bitmap,
   form: Form,
@@ -119,5 +119,12 @@ pub spec fn is_noise(
   scan.grid().is_ink(x, y) != print.is_ink(x, y)
     and print.has_ink_near(x, y, tolerance)
     and scan.grid().has_ink_near(x, y, min(tolerance, 2))
-    and answer_boxes.is_outside(form.boxes_at(size), 3, blank.width, blank.height, blank_x, blank_y)
+    and answer_boxes.is_outside(
+      form.kept_areas_at(size),
+      3,
+      blank.width,
+      blank.height,
+      blank_x,
+      blank_y,
+    )
 }

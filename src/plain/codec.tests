@@ -92,7 +92,7 @@ fn discardable(scan: Bitmap, matches: [Match], forms: [Form], tolerance: Toleran
   best = matches[0]
   for index, each in matches {
     (form, quarters) = (forms[each.form], Int(each.turn) - Int(best.turn))
-    var boxes = form.boxes.map(box => resized_box(box, form.print, each.size))
+    var boxes = form.kept_areas.map(box => resized_box(box, form.print, each.size))
     if each.size != 10_000 {
       boxes.append(shading.areas(resized(form.print, each.size), tolerance))
     }

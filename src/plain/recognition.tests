@@ -15,17 +15,17 @@ import ./growing { grown }
 pub type Form {
   pub readonly blank: Blank,
   pub readonly print: Bitmap,
-  pub readonly boxes: List<AnswerBox>,
+  pub readonly kept_areas: List<AnswerBox>,
   thumbnails: Frozen<Thumbnails>,
   ink: Int,
   fall: Int,
 }
 
-pub fn Form.new(take blank: Blank, take boxes: List<AnswerBox>) -> Form {
+pub fn Form.new(take blank: Blank, take kept_areas: List<AnswerBox>) -> Form {
   print = blank.print.unpack()
   (ink, fall) = (print.ink(), skew.measure(print))
   thumbnails = Frozen.of(Thumbnails(skew.straighten(print, fall)))
-  Form { blank, print, boxes, thumbnails, ink, fall }
+  Form { blank, print, kept_areas, thumbnails, ink, fall }
 }
 
 // The blank may be a skewed scan itself. These strips give straight print that skew.

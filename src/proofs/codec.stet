@@ -1,28 +1,20 @@
 // How the claims about a column add up to the rules for a page.
 part of codec
 
-spec fn print_of(scan: Bitmap, matches: [Match]) -> Grid {
-  best = matches.first() else return grid.white(scan.height)
+spec fn print_of(scan: Bitmap, layout: Layout) -> Grid {
+  best = layout.stencils.first()?.laid else return grid.white(scan.height)
   placement.laid(best.blank, best.strips, scan.width, scan.height)
 }
 
-// Whether the match has the form's print at its size, and at least its boxes.
-spec fn has_form(laid: Match, form: Form) -> Bool {
-  laid.blank == resized(form.blank.print.original, laid.size)
-    and every box in form.boxes_at(laid.size) { laid.boxes.has(box) }
+// Whether every form and turn that fits lets noise be discarded at this pixel.
+spec fn Layout.allows(self, tolerance: Int, width: Side, x: Int, y: Int) -> Bool {
+  discarding.is_unboxed(@stencils, promised_margin(tolerance), width, x, y)
+    and discarding.has_leeway(@leeway, x, y)
 }
 
-// Whether it's the same match, but for more that's kept exactly.
-spec fn keeps_more(laid: Match, before: Match) -> Bool {
-  laid.blank == before.blank
-    and laid.strips == before.strips
-    and laid.turn == before.turn
-    and laid.size == before.size
-    and every box in before.boxes { laid.boxes.has(box) }
-}
-
-spec fn is_for(discardable: Discardable, matches: [Match], width: Side, tolerance: Int) -> Bool {
-  identical(discardable.matches, matches)
+spec fn is_for(discardable: Discardable, layout: Layout, width: Side, tolerance: Int) -> Bool {
+  identical(discardable.stencils, layout.stencils[..])
+    and discardable.leeway == layout.leeway
     and discardable.width == width
     and discardable.margin == promised_margin(tolerance)
 }
@@ -93,26 +85,20 @@ proof fn clear_on_page(
 spec fn is_fair_word(
   word: u64,
   scan: Bitmap,
-  matches: [Match],
+  layout: Layout,
   column: Int,
   y: Int,
   tolerance: Int,
 ) -> Bool {
   opaque
 
-  print = print_of(scan, matches)
+  print = print_of(scan, layout)
   differences = scan.grid().word(column, y) ^ print.word(column, y)
   every i in 0..64 {
     if has_pixel(word, i) != has_pixel(differences, i) {
       has_pixel(differences, i)
         and hugs_ink(scan.grid(), print, 64 * column + i, y, tolerance)
-        and discarding.is_unboxed(
-          matches,
-          promised_margin(tolerance),
-          scan.width,
-          64 * column + i,
-          y,
-        )
+        and layout.allows(tolerance, scan.width, 64 * column + i, y)
     }
   }
 }
@@ -120,32 +106,26 @@ spec fn is_fair_word(
 spec fn is_fair_column(
   words: [u64],
   scan: Bitmap,
-  matches: [Match],
+  layout: Layout,
   column: Int,
   tolerance: Int,
 ) -> Bool {
-  every y in 0..words.size { is_fair_word(words[y], scan, matches, column, y, tolerance) }
+  every y in 0..words.size { is_fair_word(words[y], scan, layout, column, y, tolerance) }
 }
 
-spec fn are_fair(found: Grid, scan: Bitmap, matches: [Match], tolerance: Int) -> Bool {
+spec fn are_fair(found: Grid, scan: Bitmap, layout: Layout, tolerance: Int) -> Bool {
   opaque
 
   every column in 0..found.columns.size {
     every y in 0..found.height {
-      is_fair_word(found.word(column, y), scan, matches, column, y, tolerance)
+      is_fair_word(found.word(column, y), scan, layout, column, y, tolerance)
     }
   }
 }
 
-spec fn has_marks(
-  coded: [u8],
-  found: Grid,
-  scan: Bitmap,
-  matches: [Match],
-  tolerance: Int,
-) -> Bool {
-  mark_coding.is_coding(coded, found, print_of(scan, matches), scan.width)
-    and are_fair(found, scan, matches, tolerance)
+spec fn has_marks(coded: [u8], found: Grid, scan: Bitmap, layout: Layout, tolerance: Int) -> Bool {
+  mark_coding.is_coding(coded, found, print_of(scan, layout), scan.width)
+    and are_fair(found, scan, layout, tolerance)
 }
 
 proof fn fair_word(
@@ -153,40 +133,32 @@ proof fn fair_word(
   clear: u64,
   allowed: u64,
   scan: Bitmap,
-  matches: [Match],
+  layout: Layout,
   column: Int,
   y: Int,
   tolerance: Int,
 ) {
-  spec print = print_of(scan, matches)
+  spec print = print_of(scan, layout)
   spec differences = scan.grid().word(column, y) ^ print.word(column, y)
 
   require marks.are_marks(word, differences, clear, allowed)
   require is_clear_word(clear, scan.grid(), print, column, y, tolerance)
   require every i in 0..64 {
-    if has_pixel(allowed, i) {
-      discarding.is_unboxed(matches, promised_margin(tolerance), scan.width, 64 * column + i, y)
-    }
+    if has_pixel(allowed, i) { layout.allows(tolerance, scan.width, 64 * column + i, y) }
   }
 
-  claim is_fair_word(word, scan, matches, column, y, tolerance)
+  claim is_fair_word(word, scan, layout, column, y, tolerance)
 }
 
-proof fn one_more_column(
-  so_far: Grid,
-  words: [u64],
-  scan: Bitmap,
-  matches: [Match],
-  tolerance: Int,
-) {
+proof fn one_more_column(so_far: Grid, words: [u64], scan: Bitmap, layout: Layout, tolerance: Int) {
   spec column = so_far.columns.size
   spec next = Grid { height: so_far.height, columns: so_far.columns + [words] }
-  spec print = print_of(scan, matches)
+  spec print = print_of(scan, layout)
 
-  require words.size == so_far.height, are_fair(so_far, scan, matches, tolerance)
-  require is_fair_column(words, scan, matches, column, tolerance)
+  require words.size == so_far.height, are_fair(so_far, scan, layout, tolerance)
+  require is_fair_column(words, scan, layout, column, tolerance)
 
-  claim are_fair(next, scan, matches, tolerance)
+  claim are_fair(next, scan, layout, tolerance)
   claim next.column(column) == words and next.column(column - 1) == so_far.column(column - 1)
   claim mark_coding.decisions_for(next, print, column)
     == mark_coding.decisions_for(so_far, print, column)
@@ -223,24 +195,32 @@ spec fn is_rebuilt(page: Stored, scan: Bitmap, form: Form, tolerance: Int) -> Bo
 proof fn faithful_pixel(
   found: Grid,
   scan: Bitmap,
-  matches: [Match],
+  layout: Layout,
   form: Form,
   allowed: Int,
   tolerance: Int,
   x: Int,
   y: Int,
 ) {
-  spec print = print_of(scan, matches)
+  spec print = print_of(scan, layout)
   spec page = mark_coding.rebuilt(found, print, scan.width, scan.height)
 
-  require matches.size > 0, has_form(matches[0], form)
-  require are_fair(found, scan, matches, allowed),
+  require layout.stencils.size > 0, layout.stencils[0].is_of(form)
+  require are_fair(found, scan, layout, allowed),
     found.height == scan.height,
     found.columns.size == scan.columns()
   require allowed <= tolerance, 0 <= x < scan.width, 0 <= y < scan.height
 
   claim if page.is_ink(x, y) != scan.is_ink(x, y) {
-    is_noise(scan, form, matches[0].size, matches[0].strips, tolerance, x, y)
+    is_noise(
+      scan,
+      form,
+      layout.stencils[0].laid.size,
+      layout.stencils[0].laid.strips,
+      tolerance,
+      x,
+      y,
+    )
   }
 
   (column, i) = (x / 64, x % 64)
@@ -248,37 +228,45 @@ proof fn faithful_pixel(
   prove page.is_ink(x, y) == (found.is_ink(x, y) != print.is_ink(x, y))
   prove has_pixel(scan.grid().word(column, y) ^ print.word(column, y), i)
     == (scan.is_ink(x, y) != print.is_ink(x, y))
-  prove is_fair_word(found.word(column, y), scan, matches, column, y, allowed)
+  prove is_fair_word(found.word(column, y), scan, layout, column, y, allowed)
 }
 
 proof fn marks_keep_the_rules(
   page: Stored,
   found: Grid,
   scan: Bitmap,
-  matches: [Match],
+  layout: Layout,
   form: Form,
   allowed: Int,
   tolerance: Int,
 ) {
-  require matches.size > 0, has_form(matches[0], form)
+  require layout.stencils.size > 0, layout.stencils[0].is_of(form)
   require page.width == scan.width,
     page.height == scan.height,
-    page.underlay?.strips == matches[0].strips,
-    page.underlay?.size == matches[0].size
-  require has_marks(page.coded_marks, found, scan, matches, allowed), allowed <= tolerance
+    page.underlay?.strips == layout.stencils[0].laid.strips,
+    page.underlay?.size == layout.stencils[0].laid.size
+  require has_marks(page.coded_marks, found, scan, layout, allowed), allowed <= tolerance
   claim is_rebuilt(page, scan, form, tolerance)
 
-  print = print_of(scan, matches)
+  print = print_of(scan, layout)
   picture = mark_coding.rebuilt(found, print, scan.width, scan.height)
   unfold mark_coding.is_coding(page.coded_marks, found, print, scan.width)
   prove every x in 0..scan.width {
     every y in 0..scan.height {
       if picture.is_ink(x, y) != scan.is_ink(x, y) {
-        is_noise(scan, form, matches[0].size, matches[0].strips, tolerance, x, y)
+        is_noise(
+          scan,
+          form,
+          layout.stencils[0].laid.size,
+          layout.stencils[0].laid.strips,
+          tolerance,
+          x,
+          y,
+        )
       }
     }
   } by {
-    faithful_pixel(found, scan, matches, form, allowed, tolerance, x, y)
+    faithful_pixel(found, scan, layout, form, allowed, tolerance, x, y)
   }
 }
 
