@@ -1,4 +1,5 @@
 import ./bitmap { Bitmap }
+import ./pictures { is_in }
 
 test "comments and empty lines are skipped" {
   expect parse("# name\n\n1 2 3 4  # surname\r\n0\t0 10 10", 10, 10) == [
@@ -33,12 +34,10 @@ test "the mask leaves out the boxes and their margins" (
   for (left, top) in [(x, y), (0, 0), (64, 32), (128, 128)] {
     wanted = Bitmap.by_pixels(64, 32, (dx, dy) => {
       (at_x, at_y) = (left + dx, top + dy)
-      0 <= at_x < 150
-        and 0 <= at_y < 150
-        and not boxes.any(
-          box => -margin <= at_x - box.left < box.width + margin
-            and -margin <= at_y - box.top < box.height + margin
-        )
+      is_in(at_x, at_y, 0, 0, 150, 150) and not boxes.any(box => {
+        (width, height) = (box.width + 2 * margin, box.height + 2 * margin)
+        is_in(at_x, at_y, box.left - margin, box.top - margin, width, height)
+      })
     })
 
     expect outside(within_reach(boxes, margin, left, left), margin, 150, 150, left, top)[..]

@@ -1,12 +1,12 @@
-import random
 import ./answer_boxes { AnswerBox }
 import ./blank { Blank }
 import ./codec
-import ./kept_areas
 import ./pbm
-import ./pictures { is_around, is_in, is_sheet }
+import ./pictures { boxes_on, is_around, is_in, is_sheet }
 import ./plain/growing { grown }
-import ./post { all_forms, editions, filled_scan, form_of, scanner_for }
+import ./post {
+  all_forms, editions, filled_scan, form_of, loaded_form, scan_of, scanner_for, truly_placed,
+}
 import ./samples/scanner { Scanner }
 import ./stored
 
@@ -90,29 +90,18 @@ test "a tie goes to true size before it goes to the smallest turn" {
     == [(1, 180, 10_000, 0), (0, 0, 9500, 0)]
 }
 
-fn scan_of(sheet: Bitmap, machine: Scanner) -> Bitmap {
-  var rng = random.new(0)
-  machine.scan(sheet.width, sheet.height, edit rng, (x, y) => sheet.is_ink(x, y))
-}
-
 // Checks what's lost against where the scanner really put the boxes and the print.
 fn expect_only_noise_lost(form: Form, scan: Bitmap, machine: Scanner, turn: Turn) {
   print = form.blank.print.unpack()
-  loaded = Form(form.blank, kept_areas.find(print, form.kept_areas, 2))
+  loaded = loaded_form(form.blank.name, print, form.kept_areas)
   trip = codec.round_trip(turned(scan, turn), [loaded], 2, [form.blank])
   expect trip.underlay is not none
 
   lost = turned(trip.page, turn.back()).xor(scan)
-  exact = Scanner { ..machine, roughness: 0.0, speck_chance: 0.0 }
-  boxes = Bitmap.by_pixels(
-    600,
-    720,
-    (x, y) => form.kept_areas.any(box => is_in(x, y, box.left, box.top, box.width, box.height)),
-  )
-  expect lost.both(scan_of(boxes, exact)).ink() == 0
+  expect lost.both(truly_placed(boxes_on(print, form.kept_areas), machine)).ink() == 0
 
   // Strips move by whole pixels, so the lined-up print can be a pixel off each way.
-  expect lost.without(grown(scan_of(print, exact), 4)).ink() == 0
+  expect lost.without(grown(truly_placed(print, machine), 4)).ink() == 0
 }
 
 test "a turned and resized page loses nothing in a box or away from the print" (
@@ -157,7 +146,7 @@ test "lines that only become shading when they're printed smaller are kept exact
     is_in(x, y, 100, 100, 400, 200) and y % 10 == 0 or is_around(x, y, 60, 400, 300, 250)
   })
 
-  form = Form(Blank("panel", print), kept_areas.find(print, [], 4))
+  form = loaded_form("panel", print, [], 4)
   expect form.kept_areas == []
 
   small = scan_of(print, Scanner { percent: 90.0 })

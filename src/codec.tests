@@ -3,10 +3,10 @@ import random
 import sha256
 import ./answer_boxes { AnswerBox }
 import ./pbm
-import ./pictures { Height, Speckle, Width, has_ink_near, moved }
+import ./pictures { Height, Speckle, Width, boxes_on, has_ink_near, is_in, moved }
 import ./plain/codec as plain
 import ./plain/recognition as plain_recognition
-import ./post { all_forms, editions, filled_scan, form_of, paper, scanner_for }
+import ./post { all_forms, editions, filled_scan, form_of, paper, scanner_for, truly_placed }
 import ./samples/filling
 import ./samples/office
 import ./samples/scanner { Scanner }
@@ -18,12 +18,6 @@ fn rebuilt(scan: Bitmap, forms: [Form], tolerance: Tolerance) -> Bitmap {
 
 fn written_on(print: Bitmap, ink: Bitmap) -> Bitmap {
   Bitmap.by_pixels(print.width, print.height, (x, y) => print.is_ink(x, y) or ink.is_ink(x, y))
-}
-
-// Where the scanner really put something that's on the paper.
-fn truly_placed(machine: Scanner, is_on_paper: fn(Int, Int) -> Bool) -> Bitmap {
-  var rng = random.new(0)
-  Scanner { ..machine, roughness: 0.0, speck_chance: 0.0 }.scan(600, 720, edit rng, is_on_paper)
 }
 
 test "answer boxes come back exactly, and so does everything that's away from the print" (
@@ -43,14 +37,9 @@ test "answer boxes come back exactly, and so does everything that's away from th
   print = placement.place(chosen_blank, underlay.strips, 600, 720)
 
   // Noise or a stamp can hide which edition it is, but then the year has to come back as scanned.
-  misprinted = truly_placed(machine, (x, y) => true_blank.is_ink(x, y) != chosen_blank.is_ink(x, y))
-  true_print = truly_placed(machine, (x, y) => true_blank.is_ink(x, y))
-  boxes = truly_placed(
-    machine,
-    (x, y) => form.kept_areas.any(
-      box => 0 <= x - box.left < box.width and 0 <= y - box.top < box.height
-    ),
-  )
+  misprinted = truly_placed(true_blank.xor(chosen_blank), machine)
+  true_print = truly_placed(true_blank, machine)
+  boxes = truly_placed(boxes_on(true_blank, form.kept_areas), machine)
   for y in 0..720 {
     for x in 0..600 {
       if page.is_ink(x, y) == scan.is_ink(x, y) { continue }
@@ -123,7 +112,7 @@ test "the year comes back as it was scanned, even when noise makes the other edi
   expect encode(scan, forms, 2).underlay?.name == "p1-2026"
 
   years = forms[0].blank.print.unpack().xor(forms[3].blank.print.unpack())
-  digit = grown(truly_placed(machine, (x, y) => years.is_ink(x, y)), 2)
+  digit = grown(truly_placed(years, machine), 2)
   expect rebuilt(scan, forms, 2).xor(scan).masked(i => digit.words[i]).ink() == 0
 }
 
@@ -171,7 +160,7 @@ test "handwriting and stamps are kept, even where they cross the print" {
   scan = filled_scan(editions[seed], scanner_for(seed), seed)
   var rng = random.new(seed)
   ink = filling.fill_in(editions[seed].draw(paper), edit rng)
-  written = truly_placed(scanner_for(seed), (x, y) => ink.is_ink(x, y)).masked(i => scan.words[i])
+  written = truly_placed(ink.picture(), scanner_for(seed)).masked(i => scan.words[i])
   page = rebuilt(scan, all_forms(), 2)
   expect written.masked(i => ~page.words[i]).ink() * 200 < written.ink()
 }
@@ -195,7 +184,7 @@ test "a black border and correction fluid are kept, and don't hide the form" {
   }
 }
 
-fn is_painted_over(x: Int, y: Int) -> Bool { 70 <= x < 170 and 60 <= y < 125 }
+fn is_painted_over(x: Int, y: Int) -> Bool { is_in(x, y, 70, 60, 100, 65) }
 
 const version1_blank: [u8] = embed "version1/blank.pbm"
 const version1_page: [u8] = embed "version1/page.marks"

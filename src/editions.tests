@@ -1,13 +1,10 @@
 // Editions of a form whose print lies in different places on their sheets.
-import random
 import ./answer_boxes { AnswerBox }
 import ./bitmap { Bitmap }
-import ./blank { Blank }
 import ./codec
-import ./kept_areas
 import ./pbm
-import ./pictures { inked, moved }
-import ./post { paper, scanner_for }
+import ./pictures { boxes_on, inked, moved }
+import ./post { loaded_form, paper, scan_of, scanner_for, truly_placed }
 import ./recognition { Form }
 import ./resizing { PrintSize, true_size }
 import ./samples/canvas
@@ -15,11 +12,10 @@ import ./samples/office { Edition }
 import ./samples/scanner { Scanner }
 import ./turning { Turn, turned }
 
-// Loads a form as the commands do, once it's been moved on its sheet.
+// Loads a form once it's been moved on its sheet.
 fn form_at(name: Str, print: Bitmap, boxes: [AnswerBox], right: Int, down: Int) -> Form {
-  placed = moved(print, right, down)
   listed = boxes.map(box => AnswerBox { ..box, left: box.left + right, top: box.top + down })
-  Form(Blank(name, placed), kept_areas.find(placed, listed, 2))
+  loaded_form(name, moved(print, right, down), listed)
 }
 
 fn expect_exact_over(name: Str, scan: Bitmap, forms: [Form]) {
@@ -88,11 +84,6 @@ fn with_room(year: Int) -> Bitmap {
   Bitmap.by_pixels(600 + 2 * room, 720 + 2 * room, (x, y) => print.is_ink(x - room, y - room))
 }
 
-fn scan_of(sheet: Bitmap, machine: Scanner) -> Bitmap {
-  var rng = random.new(0)
-  machine.scan(sheet.width, sheet.height, edit rng, (x, y) => sheet.is_ink(x, y))
-}
-
 // Only the page's own edition has this box.
 const own_box = AnswerBox { left: room + 300, top: room + 120, width: 100, height: 30 }
 
@@ -105,22 +96,15 @@ fn expect_own_words_and_box(
   machine: Scanner,
   turn: Turn,
 ) {
-  boxed = inked(
-    Bitmap.white(own.width, own.height),
-    own_box.left,
-    own_box.top,
-    own_box.width,
-    own_box.height,
-  )
+  boxed = boxes_on(own, [own_box])
   strokes = moved(own, 0, -1).without(own).both(boxed)
   expect strokes.ink() > 0
 
   scan = scan_of(own.xor(strokes), machine)
   trip = codec.round_trip(turned(scan, turn), forms, 2, forms.map(form => form.blank))
   lost = turned(trip.page, turn.back()).xor(scan)
-  exact = Scanner { ..machine, roughness: 0.0, speck_chance: 0.0 }
-  expect lost.both(scan_of(boxed, exact)).ink() == 0
-  expect trip.underlay?.name == "own" or lost.both(scan_of(own.xor(other), exact)).ink() == 0
+  expect lost.both(truly_placed(boxed, machine)).ink() == 0
+  expect trip.underlay?.name == "own" or lost.both(truly_placed(own.xor(other), machine)).ink() == 0
 }
 
 test "wherever two editions' print lies, a page keeps its own words and its own box" (
@@ -158,12 +142,12 @@ test "a page keeps its own words, when each blank was scanned by itself and is s
   set_time_limit(120s)
   (own, other) = (with_room(2026 + 2 * Int(is_later)), with_room(2028 - 2 * Int(is_later)))
   forms = [("own", own, skews.0), ("other", other, skews.1)].map(((name, print, skew)) => {
-    form_at(name, scan_of(print, Scanner { degrees: F64(skew) / 10.0, roughness: 0.3 }), [], 0, 0)
+    loaded_form(name, scan_of(print, Scanner { degrees: F64(skew) / 10.0, roughness: 0.3 }), [])
   })
 
   machine = scanner_for(seed)
   scan = scan_of(own, machine)
   trip = codec.round_trip(scan, forms, 2, forms.map(form => form.blank))
-  words = scan_of(own.xor(other), Scanner { ..machine, roughness: 0.0, speck_chance: 0.0 })
+  words = truly_placed(own.xor(other), machine)
   expect trip.underlay?.name == "own" or trip.page.xor(scan).both(words).ink() == 0
 }

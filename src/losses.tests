@@ -5,11 +5,10 @@ import ./answer_boxes { AnswerBox }
 import ./bitmap { Bitmap }
 import ./blank { Blank }
 import ./codec
-import ./kept_areas
 import ./marks { Tolerance }
-import ./pictures { has_ink_near }
+import ./pictures { has_ink_near, is_in, is_in_any }
 import ./plain/resizing as plain
-import ./post { editions, form_of, paper }
+import ./post { editions, form_of, loaded_form, paper }
 import ./recognition { Form }
 import ./resizing { PrintSize, true_size }
 import ./samples/filling
@@ -61,16 +60,14 @@ fn check_losses(
   scan = machine.scan(plain.resized(sheet, fed.size), seed)
   true_print = machine.place(plain.resized(print, fed.size))
   boxes = form.kept_areas.map(box => plain.resized_box(box, print, fed.size))
-  loaded = Form(form.blank, kept_areas.find(print, form.kept_areas, tolerance))
+  loaded = loaded_form(form.blank.name, print, form.kept_areas, tolerance)
   trip = codec.round_trip(turned(scan, fed.turn), [loaded], tolerance, [form.blank])
   changes = turned(trip.page, fed.turn.back()).xor(scan)
   for y in 0..720 {
     for x in 0..600 {
       if not changes.is_ink(x, y) { continue }
       (paper_x, paper_y) = machine.on_paper(x, y)
-      expect not boxes.any(
-        box => 0 <= paper_x - box.left < box.width and 0 <= paper_y - box.top < box.height
-      )
+      expect not is_in_any(paper_x, paper_y, boxes)
 
       // Strips move by whole pixels, so the lined-up print can be a pixel off each way. Dark print
       // reaches a pixel further than the blank's does.
@@ -163,7 +160,7 @@ test "a wide tolerance doesn't hide that part of a strip is out of place" {
 // So it looks the same there however far the paper has slipped down.
 fn ledger() -> Form {
   print = Bitmap.by_pixels(600, 720, (x, y) => {
-    40 <= x < 562 and 40 <= y < 680 and ((x - 40) % 130 < 2 or y / 2 is 20 | 30 | 330 | 339)
+    is_in(x, y, 40, 40, 522, 640) and ((x - 40) % 130 < 2 or y / 2 is 20 | 30 | 330 | 339)
   })
 
   boxes = List.filled_by(8, i => AnswerBox { left: 42, top: 100 + 70 * i, width: 128, height: 30 })
@@ -187,7 +184,7 @@ test "a ledger that slips, and then only fits upside down, comes back exactly" {
 // Its ruled lines run from edge to edge and through the boxes, so they can't show a slip sideways.
 fn ruled_sheet() -> Form {
   print = Bitmap.by_pixels(600, 720, (x, y) => {
-    if 100 <= y < 620 { y % 40 < 2 } else { 40 <= x < 562 and 40 <= y < 680 and x % 47 < 2 }
+    if 100 <= y < 620 { y % 40 < 2 } else { is_in(x, y, 40, 40, 522, 640) and x % 47 < 2 }
   })
 
   boxes =

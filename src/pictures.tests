@@ -1,5 +1,6 @@
 // Small pictures for tests.
 import random
+import ./answer_boxes { AnswerBox }
 import ./bitmap { Bitmap }
 import ./tiles { Column }
 
@@ -10,6 +11,15 @@ pub fn drawn(rows: [Str]) -> Bitmap {
 
 pub fn is_in(x: Int, y: Int, left: Int, top: Int, width: Int, height: Int) -> Bool {
   0 <= x - left < width and 0 <= y - top < height
+}
+
+pub fn is_in_any(x: Int, y: Int, boxes: [AnswerBox]) -> Bool {
+  boxes.any(box => is_in(x, y, box.left, box.top, box.width, box.height))
+}
+
+// Returns a picture the size of a sheet, that has just these boxes inked in.
+pub fn boxes_on(sheet: Bitmap, boxes: [AnswerBox]) -> Bitmap {
+  Bitmap.by_pixels(sheet.width, sheet.height, (x, y) => is_in_any(x, y, boxes))
 }
 
 // Whether a pixel is on a line 2 pixels thick around a box.

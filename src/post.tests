@@ -1,7 +1,10 @@
 // A small office for tests: its forms, and filled-in scans whose truth is known.
 import random
+import ./answer_boxes { AnswerBox }
 import ./bitmap { Bitmap }
 import ./blank { Blank }
+import ./kept_areas
+import ./marks { Tolerance }
 import ./recognition { Form }
 import ./samples/canvas { Paper }
 import ./samples/filling
@@ -10,6 +13,12 @@ import ./samples/scanner { Scanner }
 
 pub const paper = Paper { width: 300, height: 360, scale: 2 }
 
+// Loads a form as the commands do, so it keeps its shading and the room around unframed boxes.
+pub fn loaded_form(name: Str, print: Bitmap, boxes: [AnswerBox], tolerance: Tolerance = 2) -> Form {
+  Form(Blank(name, print), kept_areas.find(print, boxes, tolerance))
+}
+
+// This one keeps just its answer boxes.
 pub fn form_of(edition: Edition) -> Form {
   drawn = edition.draw(paper)
   Form(Blank(edition.name(), drawn.sheet.picture()), drawn.boxes())
@@ -35,4 +44,14 @@ pub fn filled_scan(edition: Edition, machine: Scanner, seed: Int) -> Bitmap {
 pub fn scanner_for(seed: Int) -> Scanner {
   var rng = random.new(seed)
   scanner.random_scanner(edit rng, paper.height * paper.scale)
+}
+
+pub fn scan_of(sheet: Bitmap, machine: Scanner) -> Bitmap {
+  var rng = random.new(0)
+  machine.scan(sheet.width, sheet.height, edit rng, (x, y) => sheet.is_ink(x, y))
+}
+
+// Where the scanner really puts what's on a sheet, which is its scan without the noise.
+pub fn truly_placed(sheet: Bitmap, machine: Scanner) -> Bitmap {
+  scan_of(sheet, Scanner { ..machine, roughness: 0.0, speck_chance: 0.0 })
 }

@@ -1,6 +1,6 @@
 import random
 import ./choosing
-import ./pictures { Height, Pitch, Screen, Speckle, Width }
+import ./pictures { Height, Pitch, Screen, Speckle, Width, is_in }
 import ./post { all_forms, editions, filled_scan, form_of, paper, scanner_for }
 import ./samples/filling
 import ./samples/office { Edition }
@@ -61,10 +61,10 @@ test "a white page and a black page match nothing, not even an empty blank" {
 
 fn expect_no_match(screen: Screen, has_margins: Bool) {
   scan = Bitmap.by_pixels(600, 720, (x, y) => {
-    screen.is_ink(x, y) and (not has_margins or 50 <= x < 550 and 50 <= y < 670)
+    screen.is_ink(x, y) and (not has_margins or is_in(x, y, 50, 50, 500, 620))
   })
 
-  ruled = Bitmap.by_pixels(600, 720, (x, y) => 60 <= x < 540 and 60 <= y < 660 and y % 60 == 0)
+  ruled = Bitmap.by_pixels(600, 720, (x, y) => is_in(x, y, 60, 60, 480, 600) and y % 60 == 0)
   expect best_name(scan, [form_of(editions[0]), Form(Blank("ruled", ruled), [])]) is none
 }
 

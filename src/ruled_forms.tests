@@ -1,24 +1,18 @@
 // Evenly ruled forms, which look much the same a column or a row away.
-import random
 import ./answer_boxes { AnswerBox }
 import ./bitmap { Bitmap }
 import ./blank { Blank }
 import ./choosing { Identity, identify }
 import ./codec
-import ./kept_areas
 import ./pbm
-import ./pictures { inked, is_around, is_in, moved }
+import ./pictures { boxes_on, inked, is_around, is_in, moved }
+import ./post { loaded_form, scan_of, truly_placed }
 import ./recognition { Form }
 import ./resizing { resized }
 import ./samples/canvas
 import ./samples/office { Edition }
 import ./samples/scanner { Scanner }
 import ./turning { Turn, turned }
-
-// Loads a form as the commands do.
-fn form_with(print: Bitmap, box: AnswerBox) -> Form {
-  Form(Blank("ruled", print), kept_areas.find(print, [box], 2))
-}
 
 fn expect_exact(scan: Bitmap, form: Form) {
   trip = codec.round_trip(scan, [form], 2, [form.blank])
@@ -31,7 +25,7 @@ test "a stroke in one cell of an A4 grid comes back, when the scan is a few pixe
       and ((x - 240) % 60 < 3 or y is 400..=402 | 520..=522 | 900..=902 | 2300..=2302)
   })
 
-  form = form_with(print, AnswerBox { left: 1203, top: 523, width: 57, height: 377 })
+  form = loaded_form("ruled", print, [AnswerBox { left: 1203, top: 523, width: 57, height: 377 }])
   sheet = inked(print, 1203, 690, 2, 40)
   for right in -16..=16 { expect_exact(moved(sheet, right, 0), form) }
 }
@@ -41,7 +35,7 @@ test "a tally in one cell of a small grid comes back" {
     is_in(x, y, 30, 50, 257, 300) and ((x - 30) % 15 < 2 or y / 2 is 25 | 40 | 75 | 174)
   })
 
-  form = form_with(print, AnswerBox { left: 152, top: 82, width: 13, height: 68 })
+  form = loaded_form("ruled", print, [AnswerBox { left: 152, top: 82, width: 13, height: 68 }])
   expect_exact(moved(inked(print, 152, 105, 2, 20), each(3, -5), 0), form)
 }
 
@@ -56,7 +50,7 @@ test "an A4 table is recognized, when the scan is a few pixels up or down" {
     is_in(x, y, 240, 400, 2003, 2778) and ((x - 240) % 500 < 3 or (y - 400) % 75 < 3)
   })
 
-  form = form_with(print, AnswerBox { left: 743, top: 403, width: 497, height: 2772 })
+  form = loaded_form("ruled", print, [AnswerBox { left: 743, top: 403, width: 497, height: 2772 }])
   for down in -12..=12 {
     expect identify(moved(print, 0, down), [form]) == Identity { name: "ruled", turn: :upright }
   }
@@ -70,7 +64,7 @@ fn columns_at(lefts: [Int]) -> Bitmap {
 
 test "a form of six lines is recognized at 93%, when the scan is a few pixels across" {
   print = columns_at([220, 500, 1400, 1700, 1950, 2260])
-  form = form_with(print, AnswerBox { left: 503, top: 403, width: 897, height: 2794 })
+  form = loaded_form("ruled", print, [AnswerBox { left: 503, top: 403, width: 897, height: 2794 }])
   for right in [0, 5, -11] {
     found = identify(moved(resized(print, 9300), right, 0), [form])
     expect found.map(identity => "{identity}") == "ruled, printed at 93%"
@@ -123,7 +117,7 @@ test "a small table is recognized upright, as it is when it's turned" {
       or is_in(x, y, 30, 60, 258, 347) and ((x - 30) % 64 < 2 or (y - 60) % 23 < 2)
   })
 
-  form = form_with(print, AnswerBox { left: 32, top: 62, width: 62, height: 343 })
+  form = loaded_form("ruled", print, [AnswerBox { left: 32, top: 62, width: 62, height: 343 }])
   (down, turn) = (each(0, 7, 11), each(Turn.upright, :half))
   expect identify(turned(moved(print, 0, down), turn), [form]) == Identity { name: "ruled", turn }
 }
@@ -170,11 +164,6 @@ fn Ruling.print(self) -> Bitmap {
 
 type Shift = Int where -sheet_height / 32 <= it <= sheet_height / 32
 
-fn scan_of(sheet: Bitmap, machine: Scanner) -> Bitmap {
-  var rng = random.new(0)
-  machine.scan(sheet.width, sheet.height, edit rng, (x, y) => sheet.is_ink(x, y))
-}
-
 type Tenths = Int where -15 <= it <= 15
 
 test "however evenly a form is ruled, its box comes back at any allowed shift" (
@@ -186,15 +175,20 @@ test "however evenly a form is ruled, its box comes back at any allowed shift" (
 ) {
   set_time_limit(120s)
   (print, box) = (ruling.print(), ruling.box())
-  inside = inked(Bitmap.white(sheet_width, sheet_height), box.left, box.top, box.width, box.height)
 
   // These strokes hug the rules, so they'd be noise anywhere but in the box.
   sheet = inked(inked(print, box.left, box.top, 1, box.height), box.left, box.top, box.width, 1)
-  exact = Scanner { degrees: F64(skew else 0) / 10.0, shift_x: F64(right), shift_y: F64(down) }
-  scan = scan_of(sheet, Scanner { ..exact, roughness: if skew is none { 0.0 } else { 0.6 } })
-  form = form_with(print, box)
+  machine = Scanner {
+    degrees: F64(skew else 0) / 10.0,
+    shift_x: F64(right),
+    shift_y: F64(down),
+    roughness: if skew is none { 0.0 } else { 0.6 },
+  }
+
+  scan = scan_of(sheet, machine)
+  form = loaded_form("ruled", print, [box])
   page = turned(codec.round_trip(turned(scan, turn), [form], 2, [form.blank]).page, turn.back())
-  expect page.xor(scan).both(scan_of(inside, exact)).ink() == 0
+  expect page.xor(scan).both(truly_placed(boxes_on(print, [box]), machine)).ink() == 0
 }
 
 test "a clean ruled form with margins is found just where it lies, at any allowed shift" (
@@ -206,7 +200,7 @@ test "a clean ruled form with margins is found just where it lies, at any allowe
   set_time_limit(120s)
   framed = Ruling { ..ruling, has_margins: true }
   scan = turned(moved(framed.print(), right, down), turn)
-  found = choosing.find(scan, [form_with(framed.print(), framed.box())])
+  found = choosing.find(scan, [loaded_form("ruled", framed.print(), [framed.box()])])
   expect found.matches.first()?.counts.differences == 0
   expect not found.unsettled.has(found.matches[0].turn)
 }

@@ -1,8 +1,8 @@
-import ./pictures { Screen, has_ink_near }
+import ./pictures { Screen, boxes_on, has_ink_near, is_in }
 import ./post { editions, paper }
 
 test "a panel is one rectangle, and reaches at most two cells further" {
-  print = Bitmap.by_pixels(200, 200, (x, y) => 40 <= x < 160 and 80 <= y < 120 and x % 3 == 0)
+  print = Bitmap.by_pixels(200, 200, (x, y) => is_in(x, y, 40, 80, 120, 40) and x % 3 == 0)
   expect areas(print, 2) == [AnswerBox { left: 32, top: 72, width: 136, height: 56 }]
 }
 
@@ -21,15 +21,10 @@ test "shading that's wide enough is all covered, wherever it lies on the blank" 
 ) {
   side = if tolerance <= 2 { 31 } else { 63 }
   (width, height) = (max(left + side, 131), max(top + side, 133))
-  panel = Bitmap.by_pixels(width, height, (x, y) => 0 <= x - left < side and 0 <= y - top < side)
+  panel = Bitmap.by_pixels(width, height, (x, y) => is_in(x, y, left, top, side, side))
   print = Bitmap.by_pixels(width, height, (x, y) => panel.is_ink(x, y) and screen.is_ink(x, y))
   open = Bitmap.by_pixels(width, height, (x, y) => not has_ink_near(print, x, y, tolerance))
   if panel.without(open) != panel { return }
 
-  found = areas(print, tolerance)
-  covered = Bitmap.by_pixels(width, height, (x, y) => {
-    found.any(area => 0 <= x - area.left < area.width and 0 <= y - area.top < area.height)
-  })
-
-  expect panel.without(covered).ink() == 0
+  expect panel.without(boxes_on(print, areas(print, tolerance))).ink() == 0
 }

@@ -1,5 +1,5 @@
 import server/scenarios { CommandResult, read_file_bytes, run_command, write_file }
-import ../pictures { Screen, has_ink_near }
+import ../pictures { Screen, has_ink_near, is_in }
 
 test "a blank that can't be used stops the run before any page" with scenarios {
   with_office(() => {
@@ -77,9 +77,8 @@ fn is_stamp(x: Int, y: Int) -> Bool {
 // Stamps a form's shaded panel, which is no answer box, and counts the stamp's pixels that don't
 // come back.
 fn lost_from_stamp(shading: Screen, tolerance: Tolerance) -> Int {
-  print = Bitmap.by_pixels(240, 240, (x, y) => {
-    20 <= x < 220 and 20 <= y < 220 and shading.is_ink(x, y)
-  })
+  print =
+    Bitmap.by_pixels(240, 240, (x, y) => { is_in(x, y, 20, 20, 200, 200) and shading.is_ink(x, y) })
 
   stamp = Bitmap.by_pixels(240, 240, is_stamp)
   scan = Bitmap.by_pixels(240, 240, (x, y) => print.is_ink(x, y) or stamp.is_ink(x, y))
