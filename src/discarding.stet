@@ -29,7 +29,8 @@ const least_margin = 3
 pub spec fn promised_margin(tolerance: Int) -> Int { max(tolerance + 1, 3) }
 
 // Skew, stretch and rounding seldom move a strip by more pixels than this from the one above it.
-const max_jump = 2
+// A larger step may be a slip. settling.stet has a wider limit, for a step onto another rule.
+const max_step_without_slip = 2
 
 // A match, and the areas of its blank that are kept exactly.
 pub data Stencil { laid: Match, kept_areas: List<AnswerBox> }
@@ -55,7 +56,7 @@ type Place = Int where -1 <= it < 1024
 
 // The stencils are all in one turn. If there are others, `leeway` is where those let noise be
 // discarded. `disputed` has the pixels where any of the runners-up differs from the winner, and
-// `slipped` says which strips jump from the one above or below.
+// `slipped` says which strips are on either side of what may be a slip.
 pub type Discardable {
   pub readonly stencils: [Stencil],
   pub readonly leeway: read Bitmap?,
@@ -145,7 +146,7 @@ pub fn Discardable.new(
     width,
     column: -1,
     disputed: if stencils.size > 1 { Ring(height, 3) } else { none },
-    slipped: List.filled_by(strips.size, i => is_jump(strips, i) or is_jump(strips, i + 1)),
+    slipped: List.filled_by(strips.size, i => may_be_slip(strips, i) or may_be_slip(strips, i + 1)),
     sheets: [],
   }
 
@@ -153,16 +154,16 @@ pub fn Discardable.new(
   discardable
 }
 
-pub fn has_jump(strips: [Strip]) -> Bool {
+pub fn may_have_slipped(strips: [Strip]) -> Bool {
   for i in 1..strips.size {
-    if is_jump(strips, i) { return true }
+    if may_be_slip(strips, i) { return true }
   }
 
   false
 }
 
-fn is_jump(strips: [Strip], i: Int) -> Bool {
-  0 < i < strips.size and sums.distance(strips[i], strips[i - 1]) > max_jump
+fn may_be_slip(strips: [Strip], i: Int) -> Bool {
+  0 < i < strips.size and sums.distance(strips[i], strips[i - 1]) > max_step_without_slip
 }
 
 pub fn Discardable.next_column(edit self) {

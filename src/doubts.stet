@@ -40,7 +40,9 @@ fn is_astray_in_other_turn(rival: Match, best: Match) -> Bool {
 
 fn may_have_missed_turn(matches: [Match], form: Form) -> Bool {
   best = matches[0]
-  if best.turn is :upright and best.size == true_size and not discarding.has_jump(best.strips) {
+  if best.turn is :upright
+      and best.size == true_size
+      and not discarding.may_have_slipped(best.strips) {
     return false
   }
 

@@ -18,12 +18,12 @@ pub fn fit(scan: Bitmap, blank: Bitmap, rough: [Strip], cell: Int) -> List<Strip
   for i, guess in rough {
     band.move_to(i * strip_rows)
     var best = band.climb(strip_plus(guess, correction))
-    if best.is_lost() {
+    if best.lands_poorly() {
       found = band.climb(band.search(best, cell).strip)
-      if not found.is_lost() { best = found }
+      if not found.lands_poorly() { best = found }
     }
 
-    if not best.is_lost() { correction = strip_minus(best.strip, guess) }
+    if not best.lands_poorly() { correction = strip_minus(best.strip, guess) }
     fitted.push(best)
   }
 
@@ -84,7 +84,7 @@ fn Trial.beats(self, other: Trial, pixels_moved: Int) -> Bool {
 // How many more pixels differ from the scan than would with no print at all.
 fn Trial.errors(self) -> Int { @printed - 2 * @landed }
 
-fn Trial.is_lost(self) -> Bool { 3 * @landed < 2 * @printed }
+fn Trial.lands_poorly(self) -> Bool { 3 * @landed < 2 * @printed }
 
 // A step of one pixel for the whole strip, and then for each of its ends.
 const nudges: List<Strip> = [
@@ -96,23 +96,23 @@ const nudges: List<Strip> = [
   Strip { left: still, right: Offset { x: 1, y: 0 } },
 ]
 
-// Each nudge is tried forward and then backward.
-const turns = 12
+// A climb has two moves for each nudge: forward, and then backward.
+const move_count = 12
 
 // Nudges a strip for as long as that helps. Most nudges land too little for their print to matter.
 fn Band.climb(self, start: Strip) -> Trial {
-  var near = @survey(start), failures = 0, turn = 0
+  var near = @survey(start), failures = 0, move = 0
   var best = Trial { strip: start, printed: @printed(start), landed: near.landed }
-  while failures < turns {
-    if near.gains[turn] > stiffness {
-      nudge = nudges[turn / 2]
-      strip = if turn % 2 == 0 {
+  while failures < move_count {
+    if near.gains[move] > stiffness {
+      nudge = nudges[move / 2]
+      strip = if move % 2 == 0 {
         strip_plus(best.strip, nudge)
       } else {
         strip_minus(best.strip, nudge)
       }
 
-      tried = Trial { strip, printed: @printed(strip), landed: best.landed + near.gains[turn] }
+      tried = Trial { strip, printed: @printed(strip), landed: best.landed + near.gains[move] }
       if tried.beats(best, 1) {
         (best, near, failures) = (tried, @survey(strip), 0)
         continue
@@ -120,14 +120,14 @@ fn Band.climb(self, start: Strip) -> Trial {
     }
 
     failures += 1
-    turn = (turn + 1) % turns
+    move = (move + 1) % move_count
   }
 
   best
 }
 
-// How much print a strip lands, and how much more it would at each turn of a climb.
-type Survey { landed: Int, gains: [Int; turns] }
+// How much print a strip lands, and how much more it would after each move of a climb.
+type Survey { landed: Int, gains: [Int; move_count] }
 
 // A nudge moves each column by a pixel or not at all, so five counts for each column are enough for
 // every nudge.

@@ -11,14 +11,16 @@ fn sheet() -> Bitmap {
   forms.draw(Paper { width: 330, height: 400, scale: 2 }, 2, 2026).sheet.picture()
 }
 
-fn unmoved(picture: Bitmap) -> List<Strip> { skew.turn(0, picture.width, picture.height) }
+fn unmoved(picture: Bitmap) -> List<Strip> {
+  skew.strips_with_fall(0, picture.width, picture.height)
+}
 
 test "a perfect placement is left alone" {
   blank = sheet()
   expect fit(blank, blank, unmoved(blank), 1) == unmoved(blank)
 }
 
-test "strips follow a page that's shifted, turned and stretched" {
+test "strips follow a page that's shifted, skewed and stretched" {
   blank = sheet()
   var rng = random.new(1)
   machine = Scanner { degrees: 0.2, shift_x: 5.0, shift_y: -3.0, stretch: 0.008, roughness: 0.6 }

@@ -136,7 +136,7 @@ test "a page whose strips don't follow a slip comes back exactly" {
     == Outcome { is_recognized: true, lost: 0 }
 }
 
-test "a page whose strips jump keeps its boxes, and loses its noise elsewhere" {
+test "a page whose strips follow a slip keeps its boxes, and loses its noise elsewhere" {
   (most_slip, seed) = each((3, 20), (4, 118), (5, 11), (14, 261), (14, 311))
   outcome = checked_round_trip(:dark, most_slip, seed, each(8, 32))
   expect outcome.is_recognized and outcome.lost > 1000

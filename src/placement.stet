@@ -134,8 +134,8 @@ pub simd fn place_column(
   }
 }
 
-// Returns the picture as it lies on a scan of this size. This is for the tests and the plain
-// version.
+// Returns the picture as it lies on a scan of this size. That takes a whole page of memory, so the
+// work that every page needs uses `place_column` instead.
 pub fn place(picture: Bitmap, strips: [Strip], width: Side, height: Side) -> Bitmap {
   require strips.size == strips_for(height)
   claim result.width == width and result.height == height

@@ -45,7 +45,7 @@ pub fn Form.new(take blank: Blank, take kept_areas: List<AnswerBox>) -> Form {
 // Returns the strips that give straight print the blank's own skew, on a scan of this size.
 fn Form.tilt(self, scan: Bitmap) -> List<Strip> {
   columns = bitmap.columns_for(@blank.print.width)
-  skew.turn(@fall * (scan.columns() - 1) / max(columns - 1, 1), scan.width, scan.height)
+  skew.strips_with_fall(@fall * (scan.columns() - 1) / max(columns - 1, 1), scan.width, scan.height)
 }
 
 pub fn Form.kept_areas_at(self, size: PrintSize) -> List<AnswerBox> {
@@ -103,7 +103,7 @@ pub fn View.new(scan: read Bitmap, turn: Turn) -> View {
   View { scan, turn, fall, thumbnails }
 }
 
-fn View.skewed(self) -> List<Strip> { skew.turn(@fall, @scan.width, @scan.height) }
+fn View.skewed(self) -> List<Strip> { skew.strips_with_fall(@fall, @scan.width, @scan.height) }
 
 // Returns the forms that fit well enough, with the best one first.
 pub fn View.at_true_size(self, forms: [Form]) -> List<Match> {

@@ -12,7 +12,7 @@ const far = 4
 pub fn View.settles(self, found: [Match]) -> Bool {
   for i, laid in found {
     if i > 0 and laid.strips == found[0].strips { continue }
-    if @fits_far_off(laid) or @fits_better_nearby(laid) or @has_idle_leap(laid) { return false }
+    if @fits_far_off(laid) or @fits_better_nearby(laid) or @may_skip_a_rule(laid) { return false }
   }
 
   true
@@ -49,18 +49,22 @@ fn View.fits_better_nearby(self, laid: Match) -> Bool {
   Overlay(print, @scan, slack).within_scan().fits_elsewhere(near, 2 * slack, most)
 }
 
-// The strips can also leap from one such rule to the next, as if the paper had slipped. This is
-// whether the run of strips on one side of a leap fits about as well without it.
-fn View.has_idle_leap(self, laid: Match) -> Bool {
-  strips = laid.strips
-  leaps = List
-    .filled_by(strips.size, i => i)
-    .filter(i => i > 0 and sums.distance(strips[i], strips[i - 1]) > 2 * slack)
-  if leaps.is_empty() { return false }
+// Print within the slack on either side of a rule still counts as on it, so a strip has to lie
+// further than this from the one above to be on another.
+const max_step_on_one_rule = 2 * slack
 
-  ends = [0] + leaps + [strips.size]
+// The strips can also skip from one close rule to the next, as if the paper had slipped. This is
+// whether the run of strips on one side of such a step fits about as well without it.
+fn View.may_skip_a_rule(self, laid: Match) -> Bool {
+  strips = laid.strips
+  steps = List
+    .filled_by(strips.size, i => i)
+    .filter(i => i > 0 and sums.distance(strips[i], strips[i - 1]) > max_step_on_one_rule)
+  if steps.is_empty() { return false }
+
+  ends = [0] + steps + [strips.size]
   near = nearness.near_ink(@scan, slack)
-  for k, i in leaps {
+  for k, i in steps {
     down = sums.strip_minus(strips[i], strips[i - 1])
     up = sums.strip_minus(strips[i - 1], strips[i])
     for (first, end, change) in [(ends[k], i, down), (i, ends[k + 2], up)] {

@@ -35,7 +35,7 @@ test "a grid that runs off the sheet is never settled" {
   expect not is_settled_at(graph_paper(each(12, 40), 0), _ => 0)
 }
 
-test "strips that leap a column and back aren't settled" {
+test "strips that skip a column and back aren't settled" {
   print = graph_paper(8, 100)
   expect not is_settled_at(print, strip => if 20 <= strip < 22 { 8 } else { 0 })
 }

@@ -1,7 +1,8 @@
-// Measures how a scan is turned, from the scan alone, so that it's done once for all the blanks.
+// Measures the skew of a scan, or of a blank, which may be a skewed scan itself. It goes by that
+// picture alone, so it's done once for each, and not for each pair of them.
 //
-// Skew is given as a fall: how many rows a printed line drops from the scan's first column of words
-// to its last. It's positive if the page is turned clockwise.
+// Skew is given as a fall: how many rows a printed line drops from the picture's first column of
+// words to its last. It's positive if the page is skewed clockwise.
 import ./bitmap { Bitmap, Side }
 import ./placement { Offset, Strip, strip_rows }
 
@@ -10,11 +11,11 @@ const steepest = 24
 
 // Rules and lines of text have level edges, so the right fall is the one along which they add up
 // most sharply.
-pub fn measure(scan: Bitmap) -> Int {
-  if scan.height <= 2 { return 0 }  // No word has a word two rows above it.
-  limit = (scan.columns() - 1) * 64 / steepest
-  step = max(scan.columns() / 10, 1)
-  counts = count_ink(scan, limit + step)
+pub fn measure(picture: Bitmap) -> Int {
+  if picture.height <= 2 { return 0 }  // No word has a word two rows above it.
+  limit = (picture.columns() - 1) * 64 / steepest
+  step = max(picture.columns() / 10, 1)
+  counts = count_ink(picture, limit + step)
   counts.sharpest(counts.sharpest(0, limit / step, step), step - 1, 1)
 }
 
@@ -26,12 +27,12 @@ type Counts { columns: Int, height: Side, margin: Int, ink: List<u8> }
 // This many rows are added up at once, and give two fewer edges.
 const block_rows = 256
 
-simd fn count_ink(scan: Bitmap, most_fall: Int) -> Counts {
+simd fn count_ink(picture: Bitmap, most_fall: Int) -> Counts {
   margin = 2 * most_fall + block_rows
-  stride = margin + scan.height + margin
-  var ink = List.filled(scan.columns() * stride, u8(0))
-  for column in 0..scan.columns() {
-    words = scan.column(column)
+  stride = margin + picture.height + margin
+  var ink = List.filled(picture.columns() * stride, u8(0))
+  for column in 0..picture.columns() {
+    words = picture.column(column)
     edit counts = ink[column * stride..(column + 1) * stride]
     edit inside = counts[margin..margin + words.size]
     for y in 0..words.size { inside[y] = u8(words[y].count_ones()) }
@@ -40,7 +41,7 @@ simd fn count_ink(scan: Bitmap, most_fall: Int) -> Counts {
     repeat_pair(edit counts[end..], counts[end - 2..end])
   }
 
-  Counts { columns: scan.columns(), height: scan.height, margin, ink }
+  Counts { columns: picture.columns(), height: picture.height, margin, ink }
 }
 
 inline fn repeat_pair(edit counts: [u8], pair: [u8]) {
@@ -124,9 +125,9 @@ inline fn block_sharpness(ink: [u8], starts: [Int], top: Int) -> u64 {
 
 inline fn block(ink: [u8], at: Int) -> [u8] { ink[at..at + block_rows] }
 
-// Returns the strips that turn an upright picture about its middle, so that its lines have this
+// Returns the strips that skew a straight picture about its middle, so that its lines have this
 // fall.
-pub fn turn(fall: Int, width: Side, height: Side) -> List<Strip> {
+pub fn strips_with_fall(fall: Int, width: Side, height: Side) -> List<Strip> {
   span = max(bitmap.columns_for(width) - 1, 1) * 64
   List.filled_by(placement.strips_for(height), i => {
     below_middle = i * strip_rows + strip_rows / 2 - height / 2
@@ -135,8 +136,10 @@ pub fn turn(fall: Int, width: Side, height: Side) -> List<Strip> {
   })
 }
 
-// Returns the strips that undo a scan's fall.
-pub fn straighten(scan: Bitmap, fall: Int) -> List<Strip> { turn(-fall, scan.width, scan.height) }
+// Returns the strips that undo a picture's fall.
+pub fn straighten(picture: Bitmap, fall: Int) -> List<Strip> {
+  strips_with_fall(-fall, picture.width, picture.height)
+}
 
 // Returns a picture with its fall undone.
 pub fn straightened(take picture: Bitmap, fall: Int) -> Bitmap {

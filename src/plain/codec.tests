@@ -53,9 +53,10 @@ fn is_settled(fed: Bitmap, laid: Match, matches: [Match], forms: [Form]) -> Bool
 // Whether the strips of some other turn seem to have lost track of the paper.
 fn may_be_wrong_way_up(fed: Bitmap, matches: [Match], form: Form) -> Bool {
   best = matches[0]
-  has_jump =
-    List.filled_by(best.strips.size - 1, i => is_jump(best.strips[i], best.strips[i + 1])).has(true)
-  is_unusual = best.turn is not :upright or best.size != 10_000 or has_jump
+  may_have_slipped = List
+    .filled_by(best.strips.size - 1, i => may_be_slip(best.strips[i], best.strips[i + 1]))
+    .has(true)
+  is_unusual = best.turn is not :upright or best.size != 10_000 or may_have_slipped
   for turn in Turn.all.filter(turn => turn != best.turn) {
     rivals = matches.filter(each => each.turn == turn)
     for rival in rivals {
@@ -85,7 +86,7 @@ const dispute_margin = 4
 // Returns where noise may be discarded. Two editions can look so alike that the wrong one is
 // picked, and that mustn't lose an answer or change a word. So this leaves out the boxes of every
 // form that fits, and wherever its print isn't the winner's, unless it's in another turn and far
-// behind. It also leaves out the two strips at each jump.
+// behind. It also leaves out the two strips at each slip.
 fn discardable(scan: Bitmap, matches: [Match], forms: [Form], tolerance: Tolerance) -> Bitmap {
   var all =
     Bitmap.by_columns(scan.width, scan.height, (_, edit words) => words.fill(u64.max_value()))
@@ -100,7 +101,7 @@ fn discardable(scan: Bitmap, matches: [Match], forms: [Form], tolerance: Toleran
     outside =
       outside_boxes(boxes, max(tolerance + 1, 3), form.blank.print.width, form.blank.print.height)
     var placed = placement.place(outside, each.strips, each.print.width, each.print.height)
-    if index == 0 or quarters != 0 { placed = without_jumps(placed, each.strips) }
+    if index == 0 or quarters != 0 { placed = without_slips(placed, each.strips) }
     all = all.both(turned(placed, quarters))
     if quarters != 0 and not each.is_close_behind(best) { continue }
 
@@ -113,16 +114,16 @@ fn discardable(scan: Bitmap, matches: [Match], forms: [Form], tolerance: Toleran
   all
 }
 
-fn without_jumps(take all: Bitmap, strips: [Strip]) -> Bitmap {
+fn without_slips(take all: Bitmap, strips: [Strip]) -> Bitmap {
   for i in 1..strips.size {
-    if not is_jump(strips[i - 1], strips[i]) { continue }
+    if not may_be_slip(strips[i - 1], strips[i]) { continue }
     all = all.masked(at => if i - 1 <= at % all.height / 32 <= i { 0 } else { u64.max_value() })
   }
 
   all
 }
 
-fn is_jump(above: Strip, below: Strip) -> Bool { fitting.differ_by_over(above, below, 2) }
+fn may_be_slip(above: Strip, below: Strip) -> Bool { fitting.differ_by_over(above, below, 2) }
 
 // Returns a picture that's all ink, but for the boxes and their margins. It's this way round so
 // that whatever is off the blank's edge gets the same care as a box, which may end at that edge.

@@ -14,12 +14,12 @@ pub fn fit(scan: Bitmap, blank: Bitmap, rough: [Strip], cell: Int) -> List<Strip
   for i, guess in rough {
     band = Band { scan, blank, top: i * strip_rows }
     var best = band.climb(band.trial(plus(guess, correction)))
-    if best.is_lost() {
+    if best.lands_poorly() {
       found = band.climb(band.search(best, cell))
-      if not found.is_lost() { best = found }
+      if not found.lands_poorly() { best = found }
     }
 
-    if not best.is_lost() { correction = minus(best.strip, guess) }
+    if not best.lands_poorly() { correction = minus(best.strip, guess) }
     fitted.push(best)
   }
 
@@ -93,7 +93,7 @@ fn Trial.beats(self, other: Trial, pixels_moved: Int) -> Bool {
 // How many more pixels differ from the scan than would with no print at all.
 fn Trial.errors(self) -> Int { @printed - 2 * @landed }
 
-fn Trial.is_lost(self) -> Bool { 3 * @landed < 2 * @printed }
+fn Trial.lands_poorly(self) -> Bool { 3 * @landed < 2 * @printed }
 
 const still = Offset { x: 0, y: 0 }
 
@@ -109,16 +109,16 @@ const nudges: List<Strip> = [
 
 // Nudges a strip for as long as that helps.
 fn Band.climb(self, start: Trial) -> Trial {
-  var best = start, failures = 0, turn = 0
+  var best = start, failures = 0, move = 0
   while failures < 2 * nudges.size {
-    nudge = nudges[turn / 2 % nudges.size]
-    tried = @trial(if turn % 2 == 0 { plus(best.strip, nudge) } else { minus(best.strip, nudge) })
+    nudge = nudges[move / 2 % nudges.size]
+    tried = @trial(if move % 2 == 0 { plus(best.strip, nudge) } else { minus(best.strip, nudge) })
     if tried.beats(best, 1) {
       best = tried
       failures = 0
     } else {
       failures += 1
-      turn += 1
+      move += 1
     }
   }
 

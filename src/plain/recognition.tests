@@ -30,7 +30,11 @@ pub fn Form.new(take blank: Blank, take kept_areas: List<AnswerBox>) -> Form {
 
 // The blank may be a skewed scan itself. These strips give straight print that skew.
 fn Form.tilt(self, scan: Bitmap) -> List<Strip> {
-  skew.turn(@fall * (scan.columns() - 1) / max(@print.columns() - 1, 1), scan.width, scan.height)
+  skew.strips_with_fall(
+    @fall * (scan.columns() - 1) / max(@print.columns() - 1, 1),
+    scan.width,
+    scan.height,
+  )
 }
 
 // A form laid on the scan, once its turn is undone. `print` is its blank as the strips place it.
@@ -118,7 +122,7 @@ fn with_editions(scan: Bitmap, forms: [Form], take found: List<Match>) -> List<M
     }
   }
 
-  skewed = skew.turn(skew.measure(scan), scan.width, scan.height)
+  skewed = skew.strips_with_fall(skew.measure(scan), scan.width, scan.height)
   for guess in guesses.sorted_by(guess => guess.differences) {
     if (fitted(scan, best.turn, forms, guess.blank, bends, guess.x, guess.y)
           else fitted(scan, best.turn, forms, guess.blank, skewed, guess.x, guess.y))
@@ -169,7 +173,7 @@ fn wins_close_call(scan: Bitmap, forms: [Form], rival: Match, best: Match) -> Bo
 
 pub fn matches_in(scan: Bitmap, turn: Turn, forms: [Form]) -> List<Match> {
   fall = skew.measure(scan)
-  turned = skew.turn(fall, scan.width, scan.height)
+  skewed = skew.strips_with_fall(fall, scan.width, scan.height)
   thumbnails = Thumbnails(skew.straighten(scan, fall))
   candidates = shortlist.make(thumbnails, forms.map(form => form.thumbnails))
   var found = List<Match>(), misses = 0
@@ -178,7 +182,7 @@ pub fn matches_in(scan: Bitmap, turn: Turn, forms: [Form]) -> List<Match> {
 
     aligned = guess.realigned(thumbnails, forms[guess.blank].thumbnails)
     (x, y) = (aligned.x * candidates.cell, aligned.y * candidates.cell)
-    if fitted(scan, turn, forms, guess.blank, turned, x, y) is some(laid) {
+    if fitted(scan, turn, forms, guess.blank, skewed, x, y) is some(laid) {
       found.push(laid)
     } else {
       misses += 1

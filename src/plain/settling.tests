@@ -10,7 +10,7 @@ pub fn is_settled(scan: Bitmap, blank: Bitmap, strips: [Strip]) -> Bool {
   print = placement.place(blank, strips, scan.width, scan.height)
   not fits_far_off(scan, print, blank, strips)
     and not fits_better_nearby(scan, print)
-    and not has_idle_leap(scan, blank, strips)
+    and not may_skip_a_rule(scan, blank, strips)
 }
 
 // Returns the paper that has no ink within a distance.
@@ -64,7 +64,7 @@ fn fits_better_nearby(scan: Bitmap, print: Bitmap) -> Bool {
 
 // A strip lies over 4 pixels from the one above. But if the run of strips above or below is moved
 // to close that gap, under a fiftieth more of its print is missing.
-fn has_idle_leap(scan: Bitmap, blank: Bitmap, strips: [Strip]) -> Bool {
+fn may_skip_a_rule(scan: Bitmap, blank: Bitmap, strips: [Strip]) -> Bool {
   var runs = List<List<Int>>()
   for i, strip in strips {
     if i == 0 or fitting.differ_by_over(strip, strips[i - 1], 4) { runs.push([]) }

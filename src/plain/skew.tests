@@ -1,7 +1,8 @@
-// Measures how a scan is turned, from the scan alone, so that it's done once for all the blanks.
+// Measures the skew of a scan, or of a blank, which may be a skewed scan itself. It goes by that
+// picture alone, so it's done once for each, and not for each pair of them.
 //
-// Skew is given as a fall: how many rows a printed line drops from the scan's first column of words
-// to its last. It's positive if the page is turned clockwise.
+// Skew is given as a fall: how many rows a printed line drops from the picture's first column of
+// words to its last. It's positive if the page is skewed clockwise.
 import ../bitmap { Bitmap, Side }
 import ../placement { Offset, Strip, strip_rows }
 
@@ -10,21 +11,21 @@ const steepest = 24
 
 // Rules and lines of text have level edges, so the right fall is the one along which they add up
 // most sharply.
-pub fn measure(scan: Bitmap) -> Int {
-  edges = level_edges(scan)
-  limit = (scan.columns() - 1) * 64 / steepest
-  step = max(scan.columns() / 10, 1)
-  rough = sharpest(edges, scan.height, 0, limit / step, step)
-  sharpest(edges, scan.height, rough, step - 1, 1)
+pub fn measure(picture: Bitmap) -> Int {
+  edges = level_edges(picture)
+  limit = (picture.columns() - 1) * 64 / steepest
+  step = max(picture.columns() / 10, 1)
+  rough = sharpest(edges, picture.height, 0, limit / step, step)
+  sharpest(edges, picture.height, rough, step - 1, 1)
 }
 
 // For each word, how much more ink it has than the word two rows above it.
-fn level_edges(scan: Bitmap) -> List<i8> {
-  var edges = List.filled(scan.words.size, i8(0))
-  for i, word in scan.words { edges[i] = i8(word.count_ones()) }
-  var counts = List.filled(scan.height, i8(0))
-  for top in 0..edges.size by scan.height {
-    edit column = edges[top..top + scan.height]
+fn level_edges(picture: Bitmap) -> List<i8> {
+  var edges = List.filled(picture.words.size, i8(0))
+  for i, word in picture.words { edges[i] = i8(word.count_ones()) }
+  var counts = List.filled(picture.height, i8(0))
+  for top in 0..edges.size by picture.height {
+    edit column = edges[top..top + picture.height]
     counts[..].copy_from(column)
     column[..min(2, column.size)].fill(0)
     for y in 2..column.size { column[y] = counts[y] -% counts[y - 2] }
@@ -66,9 +67,9 @@ inline fn add_to(edit totals: [i32], edges: [i8]) {
   for y in 0..totals.size { totals[y] +%= i32(edges[y]) }
 }
 
-// Returns the strips that turn an upright picture about its middle, so that its lines have this
+// Returns the strips that skew a straight picture about its middle, so that its lines have this
 // fall.
-pub fn turn(fall: Int, width: Side, height: Side) -> List<Strip> {
+pub fn strips_with_fall(fall: Int, width: Side, height: Side) -> List<Strip> {
   span = max(bitmap.columns_for(width) - 1, 1) * 64
   List.filled_by(placement.strips_for(height), i => {
     below_middle = i * strip_rows + strip_rows / 2 - height / 2
@@ -77,6 +78,11 @@ pub fn turn(fall: Int, width: Side, height: Side) -> List<Strip> {
   })
 }
 
-pub fn straighten(scan: Bitmap, fall: Int) -> Bitmap {
-  placement.place(scan, turn(-fall, scan.width, scan.height), scan.width, scan.height)
+pub fn straighten(picture: Bitmap, fall: Int) -> Bitmap {
+  placement.place(
+    picture,
+    strips_with_fall(-fall, picture.width, picture.height),
+    picture.width,
+    picture.height,
+  )
 }

@@ -1,4 +1,4 @@
-// A made-up scanner. It turns each pixel by trigonometry, and shares nothing with the strips that
+// A made-up scanner. It places each pixel by trigonometry, and shares nothing with the strips that
 // are fitted to its scans, so tests can use it as the truth about where things are.
 import random { Rng }
 import ../bitmap { Bitmap, Side }
