@@ -17,10 +17,10 @@ import ./pbm
 import ./placement { Strip }
 import ./range_coder { Encoder }
 import ./recognition { Form, Match }
-import ./resizing { PrintSize, resized, true_size }
+import ./resizing { PrintSize, resized }
 import ./stored { Stored, Underlay }
 import ./tiles { Ring }
-import ./turning { Turn, turned }
+import ./turning { turned }
 
 pub fn encode(scan: Bitmap, forms: [Form], tolerance: Tolerance) -> Stored {
   // `round_trip` in rules.stet builds on these, and says what they mean for a page.

@@ -7,9 +7,11 @@ import ./pictures { Height, Speckle, Width, boxes_on, has_ink_near, is_in, moved
 import ./plain/codec as plain
 import ./plain/recognition as plain_recognition
 import ./post { all_forms, editions, filled_scan, form_of, paper, scanner_for, truly_placed }
+import ./resizing { true_size }
 import ./samples/filling
 import ./samples/office
 import ./samples/scanner { Scanner }
+import ./turning { Turn }
 import ./plain/growing { grown }
 
 fn rebuilt(scan: Bitmap, forms: [Form], tolerance: Tolerance) -> Bitmap {
@@ -130,7 +132,7 @@ test "a blank that differs by one pixel is refused, and one that's only renamed 
 }
 
 test "a page with a turn is rebuilt turned, unless it's wanted upright" {
-  (form, turn) = (form_of(editions[0]), each(Turn.all))
+  (form, turn) = (form_of(editions[0]), each(turning.Turn.all))
   scan = filled_scan(editions[0], scanner_for(1), 1)
   var page = encode(scan, [form], 0)
   if edit page.underlay is some(underlay) { underlay.turn = turn }
@@ -220,7 +222,11 @@ test "a form is stored as the plain version stores it" (seed: u16, tolerance: To
 }
 
 test "a turned and resized form is stored as the plain version stores it" {
-  (turn, percent) = each((Turn.quarter, 100.0), (Turn.half, 91.5), (Turn.three_quarters, 104.0))
+  (turn, percent) = each(
+    (turning.Turn.quarter, 100.0),
+    (turning.Turn.half, 91.5),
+    (turning.Turn.three_quarters, 104.0),
+  )
   scan = filled_scan(editions[0], Scanner { ..scanner_for(2), percent }, 2)
   expect_plain_file(turned(scan, turn), all_forms(), each(2, 4))
 }

@@ -1,9 +1,6 @@
 // These tests run the real main on a simulated machine. So do those in commands/, which share the
 // helpers here.
-import server/scenarios {
-  CommandResult, check_all_or_nothing, check_concurrent, main_host, read_file_bytes, run_command,
-  write_file,
-}
+import server/scenarios { CommandResult, read_file_bytes, run_command, write_file }
 import ./pictures { is_around, is_in, is_sheet }
 
 const letter = "P4\n8 2\nhi"

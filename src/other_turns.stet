@@ -8,7 +8,7 @@ import ./nearness { near_ink }
 import ./placement
 import ./recognition { Form, Match, slack }
 import ./tiles { tile_rows }
-import ./turning { Turn, turned }
+import ./turning { turned }
 
 // Fewer pixels than this can be specks.
 const least_evidence = 16

@@ -4,7 +4,7 @@
 // back exactly. Stored pages depend on the arithmetic here. The sums that only encoding needs are
 // in sums.stet.
 import ./bitmap { Bitmap, Coordinate, Side }
-import ./grid { Grid, has_pixel }
+import ./grid { Grid }
 import ./tiles
 
 must not panic
